@@ -1,0 +1,111 @@
+// Reads the text that writers type, which is a small part of Markdown. Each line is a block.
+//
+// A page is saved as blocks. Those are both what visitors are shown and what the link check reads,
+// so the two can't disagree about what's a link.
+import ./addresses
+
+pub type Link = page(address: Text) | outside(url: Text)
+pub data Span { text: Text, is_bold: Bool = false, link: Link? = none }
+
+pub type BlockKind = paragraph | heading | bullet | quote
+pub data Block { kind: BlockKind, spans: List<Span> }
+
+pub fn parse(text: Str) -> List<Block> {
+  text.lines().filter(line => not line.is_blank()).map(line => parse_line(line.trim()))
+}
+
+// The pages of this site that the blocks link to, each once, in the order that they first appear.
+pub fn linked_pages(blocks: [Block]) -> Set<Text> {
+  claim every address: Text { result.has(address) == links_to(blocks, address) }
+
+  var found = Set<Text>()
+  for block in blocks {
+    for span in block.spans {
+      if span.link is some(:page(address)) { found.add(address) }
+    }
+  }
+
+  found
+}
+
+pub spec fn links_to(blocks: [Block], address: Text) -> Bool {
+  any block in blocks {
+    any span in block.spans { span.link == some(Link.page(address)) }
+  }
+}
+
+fn parse_line(line: Str) -> Block {
+  if line.cut(' ') is (mark, some(rest)) and kind_marked(mark) is some(kind) {
+    return Block { kind, spans: parse_spans(rest.trim()) }
+  }
+
+  Block { kind: :paragraph, spans: parse_spans(line) }
+}
+
+table kind_marked(mark: Str) -> BlockKind? {
+  "#" or "##" or "###" => :heading
+  "-" or "*"           => :bullet
+  ">"                  => :quote
+  else                 => none
+}
+
+fn parse_spans(line: Str) -> List<Span> {
+  var writer = SpanWriter {}, rest = line
+  while first_link(rest) is some(found) {
+    writer.add(found.before, none)
+    writer.add(found.label, read_link(found.target))
+    rest = found.after
+  }
+
+  writer.add(rest, none)
+  writer.spans
+}
+
+// A line that's been cut up as before[label](target)after.
+type FoundLink { before: Str, label: Str, target: Str, after: Str }
+
+fn first_link(line: Str) -> FoundLink? {
+  start = try line.find('[')
+  middle = start + try line[start..].find_bytes("](")
+  opening = try line[..middle].find_last('[')
+  closing = try closing_bracket(line, middle + 2)
+  (label, target) = (line[opening + 1..middle], line[middle + 2..closing].trim())
+  FoundLink {
+    before: line[..opening],
+    label: if label.is_blank() { target } else { label },
+    target,
+    after: line[closing + 1..],
+  }
+}
+
+// An outside address may have brackets of its own.
+fn closing_bracket(line: Str, start: Int) -> Int? {
+  var depth = 1
+  for at in start..line.size {
+    if line[at] == '(' { depth += 1 }
+    if line[at] == ')' { depth -= 1 }
+    if depth == 0 { return at }
+  }
+
+  none
+}
+
+const outside_schemes: List<Text> = ["https://", "http://", "mailto:", "tel:"]
+
+// Whatever doesn't plainly leave the site counts as a link to one of its pages. So a mistyped
+// address is reported as broken, and isn't left unchecked.
+fn read_link(target: Str) -> Link {
+  lowered = target.lower_ascii()
+  if outside_schemes.any(scheme => lowered.starts_with(scheme)) { return :outside(target) }
+  :page(addresses.tidy(target))
+}
+
+// Bold text can run across a link, so this remembers whether a ** is still open.
+type SpanWriter { spans: List<Span> = [], is_bold: Bool = false }
+
+fn SpanWriter.add(edit self, text: Str, link: Link?) {
+  for index, piece in text.split_text("**").list() {
+    if index > 0 { @is_bold = not @is_bold }
+    if not piece.is_empty() { @spans.push(Span { text: piece, is_bold: @is_bold, link }) }
+  }
+}
