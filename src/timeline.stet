@@ -1,0 +1,68 @@
+// Works out the site at any moment. Nothing runs when a bundle's time comes: its versions just
+// start to count, all at once, since they share that time.
+import ./page { Page }
+
+// From `at` until a later version, `address` shows `page`, which is none if it has been removed.
+pub data Version { address: Text, at: Moment, bundle_id: Text, page: Frozen<Page>? }
+
+// The version that each address has at one moment.
+pub type Site = Map<Text, Version>
+
+// The versions may be in any order.
+pub fn site_at(versions: [Version], moment: Moment) -> Site {
+  // Nothing is shown before its time.
+  claim every address, shown in result {
+    shown.address == address and shown.at <= moment and versions.has(shown)
+  }
+
+  // Everything whose time has come is shown, until something at least as late replaces it.
+  claim every version in versions {
+    if version.at <= moment {
+      result.get(version.address) is some(shown) and shown.at >= version.at
+    }
+  }
+
+  newest(due_by(versions, moment))
+}
+
+fn due_by(versions: [Version], moment: Moment) -> List<Version> {
+  versions.filter(version => version.at <= moment)
+}
+
+fn newest(versions: [Version]) -> Site {
+  var site = Map<Text, Version>()
+  for version in versions {
+    if site.get(version.address) is some(other) and other.at > version.at { continue }
+    site[version.address] = version
+  }
+
+  site
+}
+
+pub fn has_page(site: Site, address: Text) -> Bool {
+  site.get(address) is some(version) and version.page is not none
+}
+
+// The site only changes at the moments that have a version.
+pub proof fn same_between_versions(versions: [Version], first: Moment, second: Moment) {
+  require every version in versions { (version.at <= first) == (version.at <= second) }
+  claim identical(site_at(versions, first), site_at(versions, second))
+
+  maps_go_by_entries()
+  filter_same(versions, version => version.at <= first, version => version.at <= second)
+}
+
+// `now` and each later moment at which the site changes, in order.
+pub fn moments_from(versions: [Version], now: Moment) -> List<Moment> {
+  claim result.has(now) and every moment in result { moment >= now }
+  claim every version in versions {
+    if version.at > now { result.has(version.at) }
+  }
+
+  var moments: List<Moment> = [now]
+  for version in versions {
+    if version.at > now and not moments.has(version.at) { moments.push(version.at) }
+  }
+
+  moments.sorted()
+}
