@@ -3,7 +3,8 @@ import ../share/page_text
 import ../share/page_text { Block }
 
 pub type Title = Text
-  where not it.is_blank() and it.char_count() <= 120, "Give the page a title of up to 120 characters."
+  where not it.is_blank() and it.char_count() <= 120,
+    "Give the page a title of up to 120 characters."
 
 pub type MenuLabel = Text where it.char_count() <= 30, "Keep the menu label to 30 characters."
 pub type Body = Text where it.char_count() <= 20_000, "Keep the text to 20,000 characters."
@@ -13,4 +14,6 @@ pub data Content { title: Title, menu_label: MenuLabel = "", body: Body = "" }
 
 pub data Page { content: Content, blocks: List<Block> }
 
-pub fn Page.new(content: Content) -> Page { Page { content, blocks: page_text.parse(content.body) } }
+pub fn Page.new(content: Content) -> Page {
+  Page { content, blocks: page_text.parse(content.body) }
+}
