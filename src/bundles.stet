@@ -17,6 +17,6 @@ export query list(user: User, db: State) -> List<Summary> {
 
 export mutation create(user: User, edit db: State, edit tx: Tx, details: Details) -> Text {
   id = tx.new_id()
-  db.save(id, Bundle { details, author_id: user.id })
+  db.add(id, Bundle { details, author_id: user.id })
   id
 }

@@ -5,7 +5,9 @@ import server/private_rows { Private }
 import server/saved_state
 import server/store
 import ./bundle { Bundle }
+import ./link_check
 import ./roles { Role }
+import ./timeline { Version }
 
 // A form shows the message that follows each `where`.
 pub type UserName = Text
@@ -21,8 +23,14 @@ pub type State {
 
 pub State is store.Tables
 
+const owner = "team"
+
+pub fn State.add(edit self, id: Str, take added: Bundle) {
+  @bundles.insert(id, Private(owner, added))
+}
+
 pub fn State.save(edit self, id: Str, take saved: Bundle) {
-  @bundles.put(id, Private("team", saved))
+  @bundles.put(id, Private(owner, saved))
 }
 
 pub const database = saved_state.Database<State>.new()
@@ -46,12 +54,67 @@ pub State is saved_state.Stored {
   // This runs after every change, whichever mutation, job or sign-up made it. If a rule is broken,
   // nothing is saved.
   fn rules(before: State, after: State, edit tx: saved_state.Tx) {
-    State { names, bundles: _ } = after
+    State { names, bundles } = after
+    is_publisher = tx.role >= Role.publisher.rank()
 
     only_own_name = names.all_changes(before.names, (member_id, _, _) => member_id == tx.user_id)
+    tx.guard_rule("only a publisher can set someone else's name", only_own_name or is_publisher)
+
+    past_is_fixed = bundles.all_old_rows(before.bundles, row => not inside(row).is_released(tx.now))
+    kept_past = tx.keeps_rule("a bundle that has gone live never changes", past_is_fixed)
+    proved require kept_past
+
+    not_backdated = bundles.all_new_values(
+      before.bundles,
+      row => inside(row).release_time(),
+      time => time is not some(at) or at >= tx.now,
+    )
+    kept_not_backdated =
+      tx.keeps_rule("nothing is scheduled for a time that has passed", not_backdated)
+    proved require kept_not_backdated
+
+    same_schedule = bundles.all_changes(before.bundles, (_, old_row, new_row) => {
+      not is_scheduled(old_row) and not is_scheduled(new_row)
+    })
+
+    kept_schedule = tx.keeps_rule(
+      "only a publisher changes what's on the schedule",
+      same_schedule or is_publisher,
+    )
+    proved require kept_schedule
+
+    deletes_own = bundles.all_changes(before.bundles, (_, old_row, new_row) => {
+      new_row is not none or (old_row is some(row) and inside(row).author_id == tx.user_id)
+    })
+
+    kept_deletes_own =
+      tx.keeps_rule("a writer can't delete someone else's bundle", deletes_own or is_publisher)
+    proved require kept_deletes_own
+
+    if same_schedule { return }
+    versions = scheduled_versions(after)
     tx.guard_rule(
-      "only a publisher can set someone else's name",
-      only_own_name or tx.role >= Role.publisher.rank(),
+      "no link is broken, now or later",
+      link_check.broken_from(versions, tx.now).is_empty(),
+    )
+    tx.guard_rule(
+      "two bundles never change the same page at the same moment",
+      link_check.clashes_from(versions, tx.now).is_empty(),
     )
   }
+}
+
+// Only the rules may use this, as main.stet claims.
+fn inside(row: Private<Bundle>) -> read Bundle {
+  row.read(private_rows.read_as(row.owner)) else never
+}
+
+fn is_scheduled(found: Private<Bundle>?) -> Bool {
+  found is some(row) and inside(row).stage is :scheduled(_)
+}
+
+fn scheduled_versions(state: State) -> List<Version> {
+  var versions = List<Version>()
+  for row in state.bundles.all() { versions.append(inside(row.value()).versions(row.key())) }
+  versions
 }

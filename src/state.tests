@@ -1,17 +1,81 @@
 // These tests break each rule in `State.rules` on purpose. The mutations never do, so nothing else
 // would notice if a rule were weakened or removed.
+import ./bundle { Change, Details, Stage }
+import ./page { Content, Page }
+import ./timeline { hour }
 
-// Returns whether the rules let `user_id` make this edit.
-fn is_allowed(user_id: Str, role: Int = 0, make_edit: fn(edit State)) -> Bool {
-  before = State {}
-  var after = copy before, tx = saved_state.fake_tx(user_id, Moment.epoch(), role)
+// One of Ann's bundles, which writes one page, or removes it if there's no body.
+fn changing(address: Str, body: Str?, stage: Stage) -> Bundle {
+  var made = Bundle { details: Details { name: "A bundle" }, author_id: "ann", stage }
+  made.changes[address] = Change {
+    page: body.map(text => Frozen.of(Page(Content { title: "A page", body: text }))),
+  }
+
+  made
+}
+
+fn at(number: Int) -> Stage { :scheduled(hour(number)) }
+
+// It's hour 10, and the home page has just gone live. /shop comes at 20, and /sale links to it
+// from 30.
+fn broken_rule(user_id: Str, role: Role, make_edit: fn(edit State)) -> Text? {
+  var before = State {}
+  before.save("live", changing("/", "", at(10)))
+  before.save("shop", changing("/shop", "", at(20)))
+  before.save("sale", changing("/sale", "[Shop](/shop)", at(30)))
+  before.save("draft", changing("/jobs", "", :draft))
+  var after = copy before, tx = saved_state.fake_tx(user_id, hour(10), role.rank())
   make_edit(edit after)
   saved_state.run_rules(before, after, edit tx)
-  tx.broken_rule is none  // It's an Error, whose text() is the rule's message, or else its name.
+  tx.broken_rule.map(rule => "{rule.text()}")
+}
+
+fn saving(role: Role, id: Str, saved: Bundle) -> Text? {
+  broken_rule("ann", role, current => current.save(id, saved))
 }
 
 test "only a publisher can set someone else's name" {
-  expect is_allowed("ann", current => current.names.put("ann", "Ann"))
-  expect not is_allowed("bo", current => current.names.put("ann", "Ann"))
-  expect is_allowed("bo", Role.publisher.rank(), current => current.names.put("ann", "Ann"))
+  expect broken_rule("ann", :writer, current => current.names.put("ann", "Ann")) is none
+  expect broken_rule("bo", :writer, current => current.names.put("ann", "Ann")) is not none
+  expect broken_rule("bo", :publisher, current => current.names.put("ann", "Ann")) is none
+}
+
+test "a bundle that has gone live never changes" {
+  rule = "a bundle that has gone live never changes"
+  expect saving(:admin, "live", changing("/", "New", each(at(10), at(11), :draft))) == rule
+  expect broken_rule("ann", :admin, current => current.bundles.remove("live")) == rule
+}
+
+test "nothing is scheduled for a time that has passed" {
+  expect saving(:publisher, "draft", changing("/jobs", "", at(10))) is none
+  expect saving(:publisher, each("draft", "new"), changing("/jobs", "", at(9)))
+    == "nothing is scheduled for a time that has passed"
+}
+
+test "only a publisher changes what's on the schedule" {
+  rule = "only a publisher changes what's on the schedule"
+  expect saving(:writer, "draft", changing("/jobs", "", at(40))) == rule
+  expect saving(:writer, "sale", changing("/sale", "", each(at(30), at(40), :draft))) == rule
+  expect broken_rule("ann", :writer, current => current.bundles.remove("sale")) == rule
+}
+
+test "a writer can't delete someone else's bundle" {
+  expect broken_rule("ann", :writer, current => current.bundles.remove("draft")) is none
+  expect broken_rule("bo", :publisher, current => current.bundles.remove("draft")) is none
+  expect broken_rule("bo", :writer, current => current.bundles.remove("draft")) is not none
+}
+
+test "no link is broken, now or later, though a draft's may be" {
+  rule = "no link is broken, now or later"
+  expect saving(:writer, "draft", changing("/jobs", "[x](/nowhere)", :draft)) is none
+  expect saving(:publisher, "shop", changing("/shop", "", at(30))) is none
+  expect saving(:publisher, "shop", changing("/shop", "", each(at(31), :draft))) == rule
+  expect saving(:publisher, "new", changing("/shop", none, at(99))) == rule
+  expect saving(:publisher, "new", changing("/jobs", "[x](/shop)", at(10))) == rule
+}
+
+test "two bundles never change the same page at the same moment" {
+  expect saving(:publisher, "new", changing("/shop", "Rival", at(21))) is none
+  expect saving(:publisher, "new", changing("/shop", "Rival", at(20)))
+    == "two bundles never change the same page at the same moment"
 }
