@@ -1,8 +1,11 @@
 // Who may see and do what. Saved bundles are private, so queries and mutations get them from these
 // functions, and don't test the user themselves.
+import calls
 import server/backend { User }
 import server/private_rows { Private }
-import ./bundle { Bundle }
+import ./bundle { Bundle, Status }
+import ./roles { Role }
+import ./schedule { Schedule }
 import ./state { State }
 
 // Everyone who has an account is on the team, and sees every bundle.
@@ -12,9 +15,36 @@ pub fn open(_user: User, stored: Private<Bundle>) -> read Bundle {
   stored.read(private_rows.read_as(stored.owner)) else never
 }
 
-// Every bundle by its id, oldest first.
-pub fn all_bundles(db: State, user: User) -> Map<Text, Bundle> {
+pub fn schedule(db: State, user: User, now: Moment) -> Schedule {
   var bundles = Map<Text, Bundle>()
   for row in db.bundles.all() { bundles[row.key()] = open(user, row.value()) }
-  bundles
+  Schedule { bundles, now }
+}
+
+// Returns the bundle if `user` may do `action` to it. Otherwise the page shows why they may not.
+pub fn bundle(db: State, user: User, now: Moment, id: Str, action: Action) -> Bundle {
+  stored = db.bundles.get(id) else fail calls.not_found("That bundle has been deleted.")
+  saved = open(user, stored)
+  if refusal(user, now, saved, action) is some(reason) { fail calls.forbidden(reason) }
+  saved
+}
+
+pub type Action = read | write | hand_over | delete | schedule
+
+// The screens ask this too, so they offer only what the server would allow.
+pub fn refusal(user: User, now: Moment, saved: Bundle, action: Action) -> Str? {
+  is_publisher = user.role >= Role.publisher.rank()
+  who_may(action, saved.status(now), is_publisher, is_author: saved.author_id == user.id)
+}
+
+// The first row that matches wins.
+table who_may(action: Action, status: Status, is_publisher: Bool, is_author: Bool) -> Str? {
+  :read      | _          | _     | _     => none
+  _          | :released  | _     | _     => "This bundle has gone live, so it can't be changed."
+  :schedule  | _          | false | _     => "Only a publisher can change the schedule."
+  :write     | :scheduled | false | _     => "Only a publisher can edit a scheduled bundle."
+  :hand_over | :scheduled | _     | _     => "This bundle is already scheduled."
+  :delete    | :scheduled | _     | _     => "Cancel this bundle's release before deleting it."
+  :delete    | _          | false | false => "Only its author or a publisher can delete a bundle."
+  _          | _          | _     | _     => none
 }

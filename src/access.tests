@@ -12,6 +12,8 @@ test "each route keeps users apart" with scenarios {
     :shared("/_calls/account/join"),
     :shared("/_calls/reset/*"),
     :shared("/_calls/bundles/*"),
+    :shared("/_calls/changes/*"),
+    :shared("/_calls/editor/*"),
   ])
 }
 

@@ -17,12 +17,39 @@ pub type Stage = draft | ready | scheduled(at: Moment)
 // `page` is none if the bundle removes it.
 pub data Change { page: Frozen<Page>? }
 
+// How a bundle stands at a given moment.
+pub type Status = draft | ready | scheduled | released
+
+pub type Happening =
+  | started
+  | described
+  | wrote(address: Text)
+  | removed(address: Text)
+  | discarded(address: Text)
+  | marked_ready
+  | took_back
+  | scheduled(at: Moment)
+  | released
+  | canceled
+
+pub data Event { happening: Happening, user_id: Text, at: Moment }
+
+// Stands for a bundle as someone saw it. Every change adds an event, and `number` counts those.
+pub data Revision { id: Text, number: Int }
+
 pub data Bundle {
   details: Details,
   author_id: Text,
   stage: Stage = :draft,
   changes: Map<Text, Change> = Map(),  // by address
+  history: List<Event> = [],
 }
+
+pub fn Bundle.record(edit self, happening: Happening, user_id: Str, at: Moment) {
+  @history.push(Event { happening, user_id, at })
+}
+
+pub fn Bundle.revision(self, id: Str) -> Revision { Revision { id, number: @history.size } }
 
 pub fn Bundle.release_time(self) -> Moment? {
   if @stage is :scheduled(at) { at } else { none }
@@ -33,6 +60,19 @@ pub fn Bundle.is_released(self, now: Moment) -> Bool {
   claim result == (@stage is :scheduled(at) and at <= now)
 
   @release_time() is some(time) and time <= now
+}
+
+pub fn Bundle.status(self, now: Moment) -> Status {
+  match @stage {
+    :draft => :draft
+    :ready => :ready
+    :scheduled(_) => if @is_released(now) { :released } else { :scheduled }
+  }
+}
+
+// The moment that its pages are written and checked for. With no better idea, that's now.
+pub fn Bundle.expected_at(self, now: Moment) -> Moment {
+  @release_time() else max(now, @details.aiming_for else now)
 }
 
 // The versions that this bundle would add to the site, if it went live at `at`.

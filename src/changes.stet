@@ -1,0 +1,104 @@
+// Putting new pages, edits and removals in a bundle.
+import calls { Edit, Seen }
+import server/backend { Tx, User }
+import ../share/addresses { Address }
+import ./access
+import ./bundle { Bundle, Change, Happening, Revision }
+import ./page { Content, Page, Title }
+import ./state { State }
+
+export mutation add_page(
+  user: User,
+  edit db: State,
+  edit tx: Tx,
+  id: Text,
+  address: Address,
+  title: Title,
+) {
+  var saved = access.bundle(db, user, tx.now, id, :write)
+  if saved.changes.has(address) {
+    fail calls.invalid("This bundle already has a change to {address}.", field: "address")
+  }
+
+  if page_without(db, user, tx.now, id, address) is not none {
+    fail calls.invalid(
+      "There's already a page at {address}. Edit that one instead.",
+      field: "address",
+    )
+  }
+
+  saved.changes[address] = Change { page: Frozen.of(Page(Content { title })) }
+  save_changes(edit db, tx, id, saved, :wrote(address))
+}
+
+// The first save of one of the site's pages is what puts that edit in the bundle.
+export mutation save_page(
+  user: User,
+  edit db: State,
+  edit tx: Tx,
+  id: Text,
+  address: Address,
+  content: Edit<Content>,
+) -> Content {
+  var saved = access.bundle(db, user, tx.now, id, :write)
+  current = page_to_edit(saved, address, page_without(db, user, tx.now, id, address))
+  typed = content.over(current.content)
+  if typed == current.content { return typed }
+
+  saved.changes[address] = Change { page: Frozen.of(Page(typed)) }
+  save_changes(edit db, tx, id, saved, :wrote(address))
+  typed
+}
+
+export mutation remove_page(user: User, edit db: State, edit tx: Tx, id: Text, address: Address) {
+  var saved = access.bundle(db, user, tx.now, id, :write)
+  if saved.changes.has(address) {
+    fail calls.invalid("This bundle already has a change to {address}. Discard that first.")
+  }
+
+  if page_without(db, user, tx.now, id, address) is none {
+    fail calls.invalid("There's no page at {address} to remove.")
+  }
+
+  saved.changes[address] = Change { page: none }
+  save_changes(edit db, tx, id, saved, :removed(address))
+}
+
+// Takes a change out of the bundle, so that it leaves that address alone.
+export mutation discard(
+  user: User,
+  edit db: State,
+  edit tx: Tx,
+  seen: Seen<Revision>,
+  address: Address,
+) {
+  id = seen.value.id
+  var saved = access.bundle(db, user, tx.now, id, :write)
+  seen.check_unchanged(saved.revision(id))
+  if not saved.changes.has(address) { fail calls.invalid("This bundle doesn't change {address}.") }
+
+  saved.changes.retain((other, _) => other != address)
+  save_changes(edit db, tx, id, saved, :discarded(address))
+}
+
+// A bundle's own version of a page comes before the site's.
+pub fn page_to_edit(saved: Bundle, address: Text, on_site: Frozen<Page>?) -> Frozen<Page> {
+  if saved.changes.get(address) is some(change) {
+    return change.page else fail calls.not_found("This bundle removes {address}.")
+  }
+
+  on_site else fail calls.not_found("There's no page at {address} to edit.")
+}
+
+// The page that the site would have at this bundle's time, if it weren't for this bundle.
+pub fn page_without(db: State, user: User, now: Moment, id: Text, address: Text) -> Frozen<Page>? {
+  at = access.bundle(db, user, now, id, :read).expected_at(now)
+  access.schedule(db, user, now).site_without(id, at).get(address)?.page
+}
+
+// What was handed to the publisher isn't what's there now, so a ready bundle becomes a draft again.
+fn save_changes(edit db: State, tx: Tx, id: Text, take changed: Bundle, happening: Happening) {
+  if changed.stage is :ready { changed.stage = :draft }
+  changed.record(happening, tx.user_id, tx.now)
+  db.save(id, changed)
+}

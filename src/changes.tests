@@ -1,0 +1,40 @@
+import server/scenarios
+import ./account { joined }
+import ./main { play }
+import ./team
+import ./editor
+
+with scenarios
+
+test "any writer can add a page to a draft, edit it and discard it" {
+  play(() => {
+    (ann, bo) = (joined("ann"), joined("bo"))
+    id = team.start_bundle(ann, "Spring")
+    team.add_page(bo, id, "/sale", "Sale", "Half price")
+    expect ann.send(Server.editor.open(id, "/sale")).content.body == "Half price"
+    expect ann.send(Server.changes.add_page(id, "/sale", "Again")) fails e
+      and e.message == "This bundle already has a change to /sale."
+
+    ann.send(Server.changes.discard(team.seen(ann, id), "/sale"))
+    expect ann.send(Server.editor.open(id, "/sale")) fails e and e.kind is :not_found
+    expect ann.send(Server.changes.remove_page(id, "/sale")) fails e
+      and e.message == "There's no page at /sale to remove."
+  })
+}
+
+test "a screen that's out of date can't overwrite or discard someone else's writing" {
+  play(() => {
+    (ann, bo) = (joined("ann"), joined("bo"))
+    id = team.start_bundle(ann, "Spring")
+    team.add_page(ann, id, "/sale", "Sale")
+    earlier = team.seen(ann, id)
+    team.edit_page(bo, id, "/sale", Content { title: "Sale", body: "Bo's" })
+
+    late_edit = Edit.of(Content { title: "Sale" }, Content { title: "Sale", body: "Ann's" })
+    expect ann.send(Server.changes.save_page(id, "/sale", late_edit)) fails e
+      and e.code == "changed_elsewhere"
+    expect ann.send(Server.changes.discard(earlier, "/sale")) fails e
+      and e.code == "changed_elsewhere"
+    expect ann.send(Server.editor.open(id, "/sale")).content.body == "Bo's"
+  })
+}

@@ -1,0 +1,27 @@
+// All the team's bundles, and what the site would be if some of them had other times.
+import ./bundle { Bundle }
+import ./timeline
+import ./timeline { Site, Version }
+
+pub data Schedule { bundles: Map<Text, Bundle>, now: Moment }  // by id, oldest first
+
+pub fn Schedule.versions(self) -> List<Version> { @versions_if([], none) }
+
+// The versions if the bundles in `ids` all went live at `at`, or were canceled if that's none.
+pub fn Schedule.versions_if(self, ids: [Text], at: Moment?) -> List<Version> {
+  var versions = List<Version>()
+  for id, saved in @bundles {
+    if not ids.has(id) {
+      versions.append(saved.versions(id))
+    } else if at is some(moment) {
+      versions.append(saved.versions_if(id, moment))
+    }
+  }
+
+  versions
+}
+
+// The site that a bundle's changes would land on, if it went live at `at`.
+pub fn Schedule.site_without(self, id: Text, at: Moment) -> Site {
+  timeline.site_at(@versions_if([id], none), at)
+}
