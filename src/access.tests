@@ -14,6 +14,7 @@ test "each route keeps users apart" with scenarios {
     :shared("/_calls/bundles/*"),
     :shared("/_calls/changes/*"),
     :shared("/_calls/editor/*"),
+    :shared("/_calls/releases/*"),
   ])
 }
 

@@ -5,6 +5,7 @@ import ../share/addresses { Address }
 import ./access
 import ./bundle { Bundle, Change, Happening, Revision }
 import ./page { Content, Page, Title }
+import ./releases
 import ./state { State }
 
 export mutation add_page(
@@ -28,7 +29,7 @@ export mutation add_page(
   }
 
   saved.changes[address] = Change { page: Frozen.of(Page(Content { title })) }
-  save_changes(edit db, tx, id, saved, :wrote(address))
+  save_changes(edit db, user, tx, id, saved, :wrote(address))
 }
 
 // The first save of one of the site's pages is what puts that edit in the bundle.
@@ -46,7 +47,7 @@ export mutation save_page(
   if typed == current.content { return typed }
 
   saved.changes[address] = Change { page: Frozen.of(Page(typed)) }
-  save_changes(edit db, tx, id, saved, :wrote(address))
+  save_changes(edit db, user, tx, id, saved, :wrote(address))
   typed
 }
 
@@ -61,7 +62,7 @@ export mutation remove_page(user: User, edit db: State, edit tx: Tx, id: Text, a
   }
 
   saved.changes[address] = Change { page: none }
-  save_changes(edit db, tx, id, saved, :removed(address))
+  save_changes(edit db, user, tx, id, saved, :removed(address))
 }
 
 // Takes a change out of the bundle, so that it leaves that address alone.
@@ -78,7 +79,7 @@ export mutation discard(
   if not saved.changes.has(address) { fail calls.invalid("This bundle doesn't change {address}.") }
 
   saved.changes.retain((other, _) => other != address)
-  save_changes(edit db, tx, id, saved, :discarded(address))
+  save_changes(edit db, user, tx, id, saved, :discarded(address))
 }
 
 // A bundle's own version of a page comes before the site's.
@@ -97,8 +98,17 @@ pub fn page_without(db: State, user: User, now: Moment, id: Text, address: Text)
 }
 
 // What was handed to the publisher isn't what's there now, so a ready bundle becomes a draft again.
-fn save_changes(edit db: State, tx: Tx, id: Text, take changed: Bundle, happening: Happening) {
+fn save_changes(
+  edit db: State,
+  user: User,
+  tx: Tx,
+  id: Text,
+  take changed: Bundle,
+  happening: Happening,
+) {
   if changed.stage is :ready { changed.stage = :draft }
-  changed.record(happening, tx.user_id, tx.now)
+  changed.record(happening, user.id, tx.now)
+  is_scheduled = changed.stage is :scheduled(_)
   db.save(id, changed)
+  if is_scheduled { releases.check_schedule(db, user, tx.now) }
 }

@@ -5,6 +5,14 @@ import ./timeline { Site, Version }
 
 pub data Schedule { bundles: Map<Text, Bundle>, now: Moment }  // by id, oldest first
 
+// Enough for a screen to link to a bundle.
+pub data Named { key id: Text, name: Text }
+
+pub fn Schedule.named(self, id: Text) -> Named {
+  saved = @bundles.get(id) else panic("the id came from this schedule")
+  Named { id, name: saved.details.name }
+}
+
 pub fn Schedule.versions(self) -> List<Version> { @versions_if([], none) }
 
 // The versions if the bundles in `ids` all went live at `at`, or were canceled if that's none.

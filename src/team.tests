@@ -1,11 +1,13 @@
 // Shorthand for what the team does, by the same calls that the page makes.
 import calls { Edit, Seen }
-import server/scenarios { TestClient }
+import time
+import server/scenarios { TestClient, wait }
 import ./bundle { Details, Revision }
 import ./bundles
 import ./changes
 import ./editor
 import ./page { Content }
+import ./releases
 
 pub fn start_bundle(writer: TestClient, name: Str) -> Text {
   writer.send(Server.bundles.create(Details { name }))
@@ -25,4 +27,28 @@ pub fn edit_page(writer: TestClient, id: Str, address: Str, content: Content) {
 pub fn seen(member: TestClient, id: Str) -> Seen<Revision> {
   listed = member.send(Server.bundles.list())
   Seen.of((listed.first_where(it => it.id == id) else panic("it isn't listed")).revision)
+}
+
+// Noon UTC on a day in March 2027. A scene starts on the morning of the 1st, which is a Monday.
+pub fn march(day: Int) -> Moment { time.parse("2027-03-{day.zero_pad(2)}T12:00:00Z") else never }
+
+// Starts a bundle that has one new page, which is named after it.
+pub fn draft(writer: TestClient, name: Str, address: Str, body: Str = "") -> Text {
+  id = start_bundle(writer, name)
+  add_page(writer, id, address, name, body)
+  id
+}
+
+pub fn schedule(publisher: TestClient, id: Str, at: Moment) {
+  publisher.send(Server.releases.schedule(seen(publisher, id), [], at))
+}
+
+pub fn cancel(publisher: TestClient, id: Str) {
+  publisher.send(Server.releases.cancel(seen(publisher, id), []))
+}
+
+// A scene's clock stands still between calls, so this waits until the release is in the past.
+pub fn release(publisher: TestClient, id: Str) {
+  publisher.send(Server.releases.release_now(seen(publisher, id), []))
+  wait(1s)
 }

@@ -1,0 +1,79 @@
+// Says what would go wrong if some bundles went live at a given time, or were canceled, and why.
+import ./link_check
+import ./link_check { BrokenLink }
+import ./schedule { Named, Schedule }
+import ./timeline { Version }
+
+// Why there's no page for a link to lead to.
+pub type Cause = removed_by(Named) | comes_later(Named) | not_scheduled(Named) | unwritten
+
+// `at` is when the link first breaks, and `source` is the bundle that wrote it.
+pub data Problem { at: Moment, from: Text, to: Text, source: Named, cause: Cause }
+
+pub data Clash { address: Text, first: Named, second: Named }
+pub data Forecast { problems: List<Problem> = [], clashes: List<Clash> = [] }
+
+pub fn Forecast.new(schedule: Schedule, ids: [Text], at: Moment?) -> Forecast {
+  versions = schedule.versions_if(ids, at)
+  var reported = Set<(Text, Text)>(), problems = List<Problem>()
+  for link in link_check.broken_from(versions, schedule.now) {
+    if reported.has((link.from, link.to)) { continue }
+    reported.add((link.from, link.to))
+    problems.push(explain(schedule, versions, link))
+  }
+
+  clashes = link_check.clashes_from(versions, schedule.now).map(clash => Clash {
+    address: clash.address,
+    first: schedule.named(clash.bundle_id),
+    second: schedule.named(clash.other_bundle_id),
+  })
+
+  Forecast { problems, clashes }
+}
+
+pub fn explain(schedule: Schedule, versions: [Version], link: BrokenLink) -> Problem {
+  source_id = last_to_change(versions, link.from, link.at) else panic("a link is on a page")
+  cause = cause_of(schedule, versions, link)
+  Problem { at: link.at, from: link.from, to: link.to, source: schedule.named(source_id), cause }
+}
+
+fn cause_of(schedule: Schedule, versions: [Version], link: BrokenLink) -> Cause {
+  pages = versions.filter(version => version.address == link.to and version.page is not none)
+  if last_to_change(versions, link.to, link.at) is some(id) {
+    return :removed_by(schedule.named(id))
+  }
+
+  if pages.min_by(version => version.at) is some(first) {
+    return :comes_later(schedule.named(first.bundle_id))
+  }
+
+  for id, saved in schedule.bundles {
+    if saved.changes.get(link.to)?.page is not none { return :not_scheduled(schedule.named(id)) }
+  }
+
+  :unwritten
+}
+
+fn last_to_change(versions: [Version], address: Text, moment: Moment) -> Text? {
+  so_far = versions.filter(version => version.address == address and version.at <= moment)
+  so_far.max_by(version => version.at)?.bundle_id
+}
+
+// One sentence for a refusal, or none if all is well. It gives no times, since the server doesn't
+// know the reader's zone.
+pub fn Forecast.objection(self) -> Text? {
+  if @clashes.first() is some(clash) {
+    return "“{clash.first.name}” and “{clash.second.name}” would both change {clash.address} at the same moment."
+  }
+
+  problem = try @problems.first()
+  reason = match problem.cause {
+    :removed_by(other) => "which “{other.name}” removes"
+    :comes_later(other) => "which comes later, in “{other.name}”"
+    :not_scheduled(other) => "which needs “{other.name}” on the schedule"
+    :unwritten => "which nobody has written"
+  }
+
+  count = @problems.size.with_noun("link", "links")
+  "That would break {count}. {problem.from} links to {problem.to}, {reason}."
+}

@@ -1,0 +1,93 @@
+// What a publisher does to the schedule. Each call takes a bundle and any `others` that go with it,
+// since bundles that link to each other can only come and go together.
+import calls { Seen }
+import server/backend { Tx, User }
+import ./access
+import ./bundle { Happening, Revision }
+import ./forecast { Forecast }
+import ./state { State }
+
+// Schedules them, or moves those that already have a time.
+export mutation schedule(
+  user: User,
+  edit db: State,
+  edit tx: Tx,
+  seen: Seen<Revision>,
+  others: List<Revision>,
+  at: Moment,
+) {
+  if at <= tx.now {
+    fail calls.invalid("That time has passed. Choose a later one, or release it now.")
+  }
+
+  set_times(edit db, user, tx, seen, others, at, :scheduled(at))
+}
+
+export mutation release_now(
+  user: User,
+  edit db: State,
+  edit tx: Tx,
+  seen: Seen<Revision>,
+  others: List<Revision>,
+) {
+  set_times(edit db, user, tx, seen, others, tx.now, :released)
+}
+
+// Makes them drafts again.
+export mutation cancel(
+  user: User,
+  edit db: State,
+  edit tx: Tx,
+  seen: Seen<Revision>,
+  others: List<Revision>,
+) {
+  set_times(edit db, user, tx, seen, others, none, :canceled)
+}
+
+fn set_times(
+  edit db: State,
+  user: User,
+  tx: Tx,
+  seen: Seen<Revision>,
+  others: [Revision],
+  at: Moment?,
+  happening: Happening,
+) {
+  set_time(edit db, user, tx, seen, at, happening)
+  for other in others { set_time(edit db, user, tx, Seen.of(other), at, happening) }
+  check_schedule(db, user, tx.now)
+}
+
+fn set_time(
+  edit db: State,
+  user: User,
+  tx: Tx,
+  seen: Seen<Revision>,
+  at: Moment?,
+  happening: Happening,
+) {
+  id = seen.value.id
+  var saved = access.bundle(db, user, tx.now, id, :schedule)
+  seen.check_unchanged(
+    saved.revision(id),
+    "“{saved.details.name}” has changed since you saw it. Look it over, and try again.",
+  )
+  if at is none and saved.release_time() is none {
+    fail calls.invalid("“{saved.details.name}” isn't scheduled.")
+  }
+
+  if at is not none and saved.changes.is_empty() {
+    fail calls.invalid("“{saved.details.name}” has no changes in it yet.")
+  }
+
+  saved.stage = if at is some(moment) { :scheduled(moment) } else { :draft }
+  saved.record(happening, user.id, tx.now)
+  db.save(id, saved)
+}
+
+// Refuses the change that's being made if it has spoiled the schedule, and then none of it is
+// saved. `State.rules` would stop it too, but couldn't say which link is at fault.
+pub fn check_schedule(db: State, user: User, now: Moment) {
+  outlook = Forecast(access.schedule(db, user, now), [], none)
+  if outlook.objection() is some(reason) { fail calls.invalid(reason) }
+}
