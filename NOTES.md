@@ -7,6 +7,7 @@ The brief doesn't settle these. Each has the answer that the app gives today.
 - **What if two bundles have the same time?** They go live together, and links are checked once both are in. That's refused if both change the same page, since neither would be the later one.
 - **What if two bundles link to each other?** Neither can go first, so a publisher can schedule, move or cancel several bundles in one step.
 - **What if two bundles edit the same page at different times?** The later one replaces the whole page. Nothing is merged.
+- **Whose clock counts?** The server's. If it's set back, the site goes back to how it was at that time, and later bundles count as scheduled until their time comes again.
 - **Can a release be undone?** No. A mistake is put right by another bundle, which can be released at once.
 
 ## Rules that must always hold

@@ -1,4 +1,5 @@
 @import "stet/look";
+@import "./website.css";
 
 @palette { color: #4f46e5 }
 

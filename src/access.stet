@@ -7,6 +7,21 @@ import ./bundle { Bundle, Status }
 import ./roles { Role }
 import ./schedule { Schedule }
 import ./state { State }
+import ./timeline { Version }
+
+// This is all that a visitor's query can get out of the bundles.
+pub fn released_versions(db: State, now: Moment) -> List<Version> {
+  claim every version in result { version.at <= now }
+
+  var versions = List<Version>()
+  for row in db.bundles.all() {
+    stored = row.value()
+    saved = stored.read(private_rows.read_as(stored.owner)) else never
+    if saved.is_released(now) { versions.append(saved.versions(row.key())) }
+  }
+
+  versions
+}
 
 // Everyone who has an account is on the team, and sees every bundle.
 pub fn open(_user: User, stored: Private<Bundle>) -> read Bundle {

@@ -3,7 +3,11 @@ import server/scenarios { anonymous }
 import server/two_worlds
 import ./account { joined, signed_in }
 import ./main { play }
+import ./page { Content }
 import ./people { invited }
+import ./team
+import ./releases
+import ./website
 
 // The team shares its bundles, so this is about accounts and roles. It finds each export by itself.
 test "each route keeps users apart" with scenarios {
@@ -15,12 +19,12 @@ test "each route keeps users apart" with scenarios {
     :shared("/_calls/changes/*"),
     :shared("/_calls/editor/*"),
     :shared("/_calls/releases/*"),
+    :shared("/_calls/website/*"),
   ])
 }
 
 // The test above lets a `:shared` route send anything. This one plays a scene twice, changing only
-// a secret, and fails if any route then sends an outsider something different. Copy it for each
-// thing that your app hides, such as a private title or a bid.
+// a secret, and fails if any route then sends an outsider something different.
 test "only staff can tell what a member's email address is" with scenarios {
   set_time_limit(5m)
   two_worlds.run(play, worlds => {
@@ -31,6 +35,20 @@ test "only staff can tell what a member's email address is" with scenarios {
       () => admin.post_call(Server.people.invite("Ann", "ann@example.com", :writer)),
       () => admin.post_call(Server.people.invite("Ann", "amy@example.com", :writer)),
     )
+  })
+}
+
+test "a visitor can't tell that a bundle is about to go live" with scenarios {
+  set_time_limit(5m)
+  two_worlds.run(play, worlds => {
+    pat = signed_in("admin")
+    team.release(pat, team.draft(pat, "Welcome", "/"))
+    id = team.draft(pat, "Merger", "/merger")
+    team.edit_page(pat, id, "/merger", Content { title: "Merger", menu_label: "Merger" })
+    team.edit_page(pat, id, "/", Content { title: "Big news", menu_label: "New name" })
+    scheduling = Server.releases.schedule(team.seen(pat, id), [], team.march(2))
+    _ = worlds.secretly(owner: pat, outsiders: [anonymous()], () => pat.post_call(scheduling))
+    for address in ["/", "/merger"] { _ = anonymous().send(Server.website.read(address)) }
   })
 }
 

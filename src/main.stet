@@ -17,8 +17,12 @@ import ./people
 import ./routes
 import ./state { database }
 
-// Looking inside a saved bundle takes someone who is signed in.
-claim never uses private_rows.read_as except [access.open, state.State.rules]
+// Looking inside a saved bundle takes someone who is signed in, unless it has been released.
+claim never uses private_rows.read_as except [
+  access.open,
+  access.released_versions,
+  state.State.rules,
+]
 
 fn main() {
   system.private_file_modes()  // so that this machine's other users can't read what it saves

@@ -1,0 +1,115 @@
+import test_tabs { css, open_tab }
+import server/scenarios { TestClient, anonymous, kill, start, wait }
+import ./account { signed_in }
+import ./main { play }
+import ./page { Content }
+import ./team { march }
+import ./changes
+import ./releases
+
+with scenarios
+
+// At noon, one bundle edits the home page, adds /sale and removes /winter. Returns its id.
+fn schedule_sale(pat: TestClient) -> Text {
+  first = team.draft(pat, "Welcome", "/", "[Winter](/winter)")
+  team.add_page(pat, first, "/winter", "Winter")
+  team.release(pat, first)
+
+  sale = team.draft(pat, "Sale", "/sale")
+  team.edit_page(pat, sale, "/sale", Content { title: "Sale", menu_label: "Offers" })
+  team.edit_page(pat, sale, "/", Content {
+    title: "Spring",
+    menu_label: "Acme",
+    body: "[Save](/sale)",
+  })
+
+  pat.send(Server.changes.remove_page(sale, "/winter"))
+  team.schedule(pat, sale, march(1))
+  sale
+}
+
+fn titles() -> List<Text> {
+  ["/", "/sale", "/winter"].map(
+    address => anonymous().send(Server.website.read(address)).article?.title else "none"
+  )
+}
+
+test "visitors get none of a bundle just before its time, and all of it just after" {
+  play(() => {
+    _ = schedule_sale(signed_in("admin"))
+    wait(march(1) - Clock.now() - 1s)
+    expect titles() == ["Welcome", "none", "Winter"]
+    wait(1s)
+    expect titles() == ["Spring", "Sale", "none"]
+  })
+}
+
+test "a bundle goes live even if the server was down at its time" {
+  play(() => {
+    _ = schedule_sale(signed_in("admin"))
+    kill()
+    wait(4h)
+    start([])
+    expect titles() == ["Spring", "Sale", "none"]
+  })
+}
+
+test "a bundle that was canceled or put off doesn't go live at its old time" {
+  play(() => {
+    pat = signed_in("admin")
+    sale = schedule_sale(pat)
+    if each(true, false) { team.cancel(pat, sale) } else { team.schedule(pat, sale, march(2)) }
+    wait(4h)
+    expect titles() == ["Welcome", "none", "Winter"]
+  })
+}
+
+test "a crash while two bundles are released together lets out both or neither" {
+  play(() => {
+    pat = signed_in("admin")
+    (home, sale) =
+      (team.draft(pat, "Home", "/", "[x](/sale)"), team.draft(pat, "Sale", "/sale", "[x](/)"))
+    both = Server.releases.release_now(team.seen(pat, home), [team.seen(pat, sale).value])
+    afterward = Clock.now() + 1m
+    same_call = pat.with_header("idempotency-key", "both")
+    _ = simulate(() => same_call.post_call(both))
+    expect titles() == ["Home", "Sale", "none"] or titles() == ["none", "none", "none"]
+
+    // One fault sets the clock back, to before the release's time, so this lets that time come.
+    if Clock.now() < afterward { wait(afterward - Clock.now()) }
+    same_call.send(both)
+    expect titles() == ["Home", "Sale", "none"]
+  })
+}
+
+test "a page that's left open catches up with a release, menu and all" with test_tabs {
+  play(() => {
+    _ = schedule_sale(signed_in("admin"))
+    wait(march(1) - Clock.now() - 10s)
+    tab = open_tab("/")
+    expect tab.title() == "Welcome" and tab.texts(css(".website a")) == ["Home", "Winter"]
+    wait(31s)
+    expect tab.texts(css(".website a")) == ["Acme", "Offers", "Save"]
+    tab.click("Save")
+    expect tab.address() == "/sale" and tab.texts(css("h1")) == ["Sale"]
+    tab.visit("/winter")
+    expect tab.texts(css("h1")) == ["Page not found"]
+  })
+}
+
+test "a page is drawn with its headings, lists and links, and never with a writer's HTML"
+    with test_tabs {
+  play(() => {
+    tab = open_tab("/")
+    expect tab.texts(css("h1")) == ["Coming soon"]
+
+    pat = signed_in("admin")
+    body = "## Why\n- **Fresh** beans\n- Fair\n> <b>Wow</b>\n- [Map](https://maps.example/a)"
+    team.release(pat, team.draft(pat, "News", "/news/spring", body))
+    tab.visit("/news/spring")
+    expect tab.texts(css("h2")) == ["Why"] and tab.texts(css("strong")) == ["Fresh"]
+    expect tab.count(css("ul")) == 2 and tab.texts(css("li")) == ["Fresh beans", "Fair", "Map"]
+    expect tab.texts(css("blockquote")) == ["<b>Wow</b>"]
+    expect tab.attribute(css("li a"), "href") == "https://maps.example/a"
+  })
+}
