@@ -16,10 +16,6 @@ export mutation schedule(
   others: List<Revision>,
   at: Moment,
 ) {
-  if at <= tx.now {
-    fail calls.invalid("That time has passed. Choose a later one, or release it now.")
-  }
-
   set_times(edit db, user, tx, seen, others, at, :scheduled(at))
 }
 
@@ -54,7 +50,16 @@ fn set_times(
   happening: Happening,
 ) {
   set_time(edit db, user, tx, seen, at, happening)
-  for other in others { set_time(edit db, user, tx, Seen.of(other), at, happening) }
+  for other in others {
+    invariant every id: Text {
+      if db.bundles.row(id) is some(row) and access.open(user, row).stage is :scheduled(time) {
+        time >= tx.now or identical(db.bundles.row(id), (old db).bundles.row(id))
+      }
+    }
+
+    set_time(edit db, user, tx, Seen.of(other), at, happening)
+  }
+
   check_schedule(db, user, tx.now)
 }
 
@@ -72,6 +77,10 @@ fn set_time(
     saved.revision(id),
     "“{saved.details.name}” has changed since you saw it. Look it over, and try again.",
   )
+  if at is some(moment) and moment < tx.now {
+    fail calls.invalid("That time has passed. Choose a later one, or release it now.")
+  }
+
   if at is none and saved.release_time() is none {
     fail calls.invalid("“{saved.details.name}” isn't scheduled.")
   }

@@ -64,11 +64,10 @@ pub State is saved_state.Stored {
     kept_past = tx.keeps_rule("a bundle that has gone live never changes", past_is_fixed)
     proved require kept_past
 
-    not_backdated = bundles.all_new_values(
-      before.bundles,
-      row => inside(row).release_time(),
-      time => time is not some(at) or at >= tx.now,
-    )
+    not_backdated = bundles.all_changes(before.bundles, (_, _, new_row) => {
+      not (new_row is some(row) and inside(row).stage is :scheduled(at) and at < tx.now)
+    })
+
     kept_not_backdated =
       tx.keeps_rule("nothing is scheduled for a time that has passed", not_backdated)
     proved require kept_not_backdated
