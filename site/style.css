@@ -5,6 +5,34 @@
 
 .hint { display: block; margin-top: 0.35rem; color: var(--muted-foreground) }
 
+.with-aside { display: grid; grid-template-columns: minmax(0, 1fr) 21rem; gap: 2rem; align-items: start }
+.with-aside > .stack { --gap: 1.75rem }
+.with-aside section { --gap: 0.75rem }
+@media (max-width: 56rem) {
+  .with-aside { grid-template-columns: minmax(0, 1fr) }
+  .aside-first > aside { display: contents }
+  .aside-first > aside > :first-child { order: -1 }
+}
+
+/* The three kinds of change */
+.kind { display: inline-grid; flex: none; place-items: center; width: 1.5em; height: 1.5em; border-radius: 0.35em; color: var(--kind); background: color-mix(in srgb, var(--kind) 14%, transparent) }
+.kind svg { width: 0.85em; height: 0.85em; stroke-width: 2.75 }
+.kind-addition { --kind: light-dark(#15803d, #6ee7a0) }
+.kind-rewrite { --kind: light-dark(#1d4ed8, #93b8fd) }
+.kind-removal { --kind: light-dark(#b91c1c, #fca5a5) }
+
+/* A bundle */
+.note { white-space: pre-line }
+.change { display: grid; grid-template-columns: minmax(0, 1fr); gap: 0.75rem; padding: 1rem }
+.change .kind { font-size: 1.4rem }
+.change hgroup { flex: 1 1 10rem; gap: 0 }
+.change summary { color: var(--muted-foreground) }
+.page-diff { margin-top: 0.5rem }
+.release .release-time { font-size: 1.15rem; font-weight: 600; color: var(--primary-text) }
+.activity ol { display: grid; gap: 0.75rem; margin: 0; padding-inline-start: 0.9rem; border-inline-start: 2px solid var(--border); list-style: none }
+.activity time { font-size: 0.85em }
+.activity button { align-self: start; justify-self: start }
+
 /* Signing in */
 .entrance { max-width: 28rem; padding-top: 12vh }
 .wordmark { display: flex; gap: 0.5rem; align-items: center; justify-content: center; font-size: 1.5rem; font-weight: 700; color: var(--primary-text) }

@@ -1,5 +1,5 @@
 // A bundle is a set of changes to the site's pages that go live together.
-import ./page { Page }
+import ./page { Content, Page }
 import ./timeline { Version }
 
 // A form shows the message that follows each `where`.
@@ -14,8 +14,14 @@ pub data Details { name: BundleName, note: Note = "", aiming_for: Moment? = none
 // A bundle stays `scheduled` once it has gone live, so no job has to run on time.
 pub type Stage = draft | ready | scheduled(at: Moment)
 
-// `page` is none if the bundle removes it.
-pub data Change { page: Frozen<Page>? }
+// `page` is none if the bundle removes it. `base` is what the writer started from, if anything.
+pub data Change { page: Frozen<Page>?, base: Frozen<Content>? = none }
+
+pub type ChangeKind = addition | rewrite | removal
+
+pub fn Change.kind(self) -> ChangeKind {
+  if @page is none { :removal } else if @base is none { :addition } else { :rewrite }
+}
 
 // How a bundle stands at a given moment.
 pub type Status = draft | ready | scheduled | released
@@ -43,6 +49,13 @@ pub data Bundle {
   stage: Stage = :draft,
   changes: Map<Text, Change> = Map(),  // by address
   history: List<Event> = [],
+}
+
+// `on_site` is what the site has there without this bundle. A change keeps the base that it began
+// with, however often it's edited.
+pub fn Bundle.set_page(edit self, address: Text, page: Page?, on_site: Frozen<Page>?) {
+  base = on_site.map(found => Frozen.of(found.content))
+  @changes.get_or_insert(address, Change { page: none, base }).page = page.map(it => Frozen.of(it))
 }
 
 pub fn Bundle.record(edit self, happening: Happening, user_id: Str, at: Moment) {

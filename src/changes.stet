@@ -3,7 +3,7 @@ import calls { Edit, Seen }
 import server/backend { Tx, User }
 import ../share/addresses { Address }
 import ./access
-import ./bundle { Bundle, Change, Happening, Revision }
+import ./bundle { Bundle, Happening, Revision }
 import ./page { Content, Page, Title }
 import ./releases
 import ./state { State }
@@ -28,7 +28,7 @@ export mutation add_page(
     )
   }
 
-  saved.changes[address] = Change { page: Frozen.of(Page(Content { title })) }
+  saved.set_page(address, Page(Content { title }), on_site: none)
   save_changes(edit db, user, tx, id, saved, :wrote(address))
 }
 
@@ -42,11 +42,12 @@ export mutation save_page(
   content: Edit<Content>,
 ) -> Content {
   var saved = access.bundle(db, user, tx.now, id, :write)
-  current = page_to_edit(saved, address, page_without(db, user, tx.now, id, address))
+  on_site = page_without(db, user, tx.now, id, address)
+  current = page_to_edit(saved, address, on_site)
   typed = content.over(current.content)
   if typed == current.content { return typed }
 
-  saved.changes[address] = Change { page: Frozen.of(Page(typed)) }
+  saved.set_page(address, Page(typed), on_site)
   save_changes(edit db, user, tx, id, saved, :wrote(address))
   typed
 }
@@ -57,11 +58,9 @@ export mutation remove_page(user: User, edit db: State, edit tx: Tx, id: Text, a
     fail calls.invalid("This bundle already has a change to {address}. Discard that first.")
   }
 
-  if page_without(db, user, tx.now, id, address) is none {
-    fail calls.invalid("There's no page at {address} to remove.")
-  }
-
-  saved.changes[address] = Change { page: none }
+  on_site = page_without(db, user, tx.now, id, address)
+    else fail calls.invalid("There's no page at {address} to remove.")
+  saved.set_page(address, none, on_site)
   save_changes(edit db, user, tx, id, saved, :removed(address))
 }
 

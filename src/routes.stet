@@ -9,6 +9,7 @@ import ./editor
 import ./people
 import ./releases
 import ./reset
+import ./review
 import ./state { database }
 import ./website
 
@@ -28,6 +29,7 @@ pub fn add(edit router: backend.Router) {
   people.add_routes(edit router)
   releases.add_routes(edit router)
   reset.add_routes(edit router)
+  review.add_routes(edit router)
   website.add_routes(edit router)
   backend.add_sign_out(edit router, database)
   router.background(() => account_mail.send_codes(database))

@@ -4,6 +4,7 @@ import calls { CallError }
 import site
 import ./layout { Entrance, Layout }
 import ./account_screen
+import ./bundle_screen
 import ./people_screen
 import ./reset_screens
 import ./schedule_screen

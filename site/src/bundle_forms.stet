@@ -1,6 +1,7 @@
 // The forms for a bundle's name, note and intended time.
 import editing { Draft }
 import icons { Icon }
+import router
 import widgets/dialog
 import ../../src/bundle { Details }
 import ./layout { Field }
@@ -22,15 +23,37 @@ view NewBundleDialog(on.close) {
       edits={edit @draft}
       key={1}
       on.submit={
-        _ = await Server.bundles.create(form)
+        id = await Server.bundles.create(form)
         form.reset()
-        on.close()
+        router.push("/studio/bundles/{id}")
       }
     >
       <DetailsFields details={edit @draft}/>
       <footer>
         <button type="button" on.click={on.close()}>"Close"</button>
         <button class="primary">"Start bundle"</button>
+      </footer>
+    </form>
+  </dialog.Dialog>
+}
+
+pub view DetailsDialog(id: Text, details: Details, on.close) {
+  var draft = Draft.of(details)
+
+  <dialog.Dialog aria-label="Bundle details" on.close={on.close()}>
+    <h2>"Bundle details"</h2>
+    <form
+      edits={edit @draft}
+      key={id}
+      on.submit={
+        await Server.bundles.describe(id, form)
+        on.close()
+      }
+    >
+      <DetailsFields details={edit @draft}/>
+      <footer>
+        <button type="button" on.click={on.close()}>"Close"</button>
+        <button class="primary">"Save"</button>
       </footer>
     </form>
   </dialog.Dialog>

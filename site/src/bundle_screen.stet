@@ -1,0 +1,75 @@
+// One bundle: what it changes, when it goes live, and who has worked on it.
+import calls
+import icons { Icon }
+import router
+import widgets/dialog
+import ../../src/bundles
+import ../../src/review
+import ../../src/review { Review }
+import ./activity_list { ActivityList }
+import ./bundle_forms { DetailsDialog }
+import ./change_list { ChangeList }
+import ./labels { StatusBadge }
+import ./layout { Studio }
+import ./release_card { ReleaseCard }
+
+view BundleScreen(id: Text) at "/studio/bundles/{id}" in Studio {
+  live bundle = await Server.review.of(id)
+
+  <title>{@bundle.summary.details.name}</title>
+  <main class="flow">
+    <Heading bundle={@bundle}/>
+    <div class="with-aside aside-first">
+      <div class="stack"><ChangeList bundle={@bundle}/></div>
+      <aside class="stack">
+        <ReleaseCard bundle={@bundle}/>
+        <ActivityList activity={@bundle.activity}/>
+      </aside>
+    </div>
+  </main>
+}
+
+view Heading(bundle: Review) {
+  live details = bundle.summary.details
+  live decision = calls.deciding_on(bundle.summary.revision)
+  var is_editing = false
+
+  fn delete() {
+    detail = "Its pages and edits can't be brought back."
+    if await dialog.confirm(
+      "Delete “{@details.name}”?",
+      detail: detail,
+      accept: "Delete",
+      is_destructive: true,
+    ) {
+      await Server.bundles.delete(@decision.seen)
+      router.replace("/studio")
+    }
+  }
+
+  <header>
+    <hgroup>
+      <div class="row"><h1>{@details.name}</h1><StatusBadge status={bundle.summary.status}/></div>
+      <p class="note">
+        if @details.note.is_blank() {
+          "Started by {bundle.summary.author}"
+        } else {
+          "{@details.note}"
+        }
+      </p>
+    </hgroup>
+    if bundle.allowed.has(:write) {
+      <button class="ghost" on.click={@is_editing = true}>
+        <Icon name={icons.settings_2}/>"Details"
+      </button>
+    }
+    if bundle.allowed.has(:delete) {
+      <button class="ghost" on.click={await delete()}>
+        <Icon name={icons.trash_2}/>"Delete bundle"
+      </button>
+    }
+  </header>
+  if @is_editing {
+    <DetailsDialog id={bundle.summary.id} details={@details} on.close={@is_editing = false}/>
+  }
+}

@@ -1,0 +1,34 @@
+// How the team's screens word and mark the things that they all show.
+import icons { Icon }
+import locale
+import ../../src/bundle { ChangeKind, Status }
+
+// Gives "Fri, Mar 5, 2027, 9:00 AM", in the reader's time zone.
+pub fn when(moment: Moment) -> Text {
+  "{locale.moment_date(moment, :short_weekday)}, {locale.date_time(moment)}"
+}
+
+pub view StatusBadge(status: Status) {
+  match status {
+    :draft => <span class="badge">"Draft"</span>
+    :ready => <span class="badge warning">"Ready"</span>
+    :scheduled => <span class="badge primary">"Scheduled"</span>
+    :released => <span class="badge success">"Released"</span>
+  }
+}
+
+pub table kind_label(kind: ChangeKind) -> Str {
+  :addition => "New page"
+  :rewrite  => "Edit"
+  :removal  => "Removal"
+}
+
+pub view KindIcon(kind: ChangeKind) {
+  <span class="kind kind-{kind.name}" role="img" aria-label={kind_label(kind)}>
+    match kind {
+      :addition => <Icon name={icons.plus}/>
+      :rewrite => <Icon name={icons.pencil}/>
+      :removal => <Icon name={icons.minus}/>
+    }
+  </span>
+}

@@ -1,0 +1,46 @@
+// One bundle in full, to read before deciding on it.
+import server/backend { Now, User }
+import ./access
+import ./access { Action }
+import ./account
+import ./bundle { ChangeKind, Happening }
+import ./page { Page }
+import ./state { State }
+import ./summary { Summary }
+
+// `before` is what the site has at the bundle's time without it, and `after` what it has with it.
+pub data Difference { key address: Text, kind: ChangeKind, before: Page?, after: Page? }
+
+pub data Activity { who: Text, happening: Happening, at: Moment }
+
+pub data Review {
+  summary: Summary,
+  expected_at: Moment?,  // none stands for now
+  allowed: List<Action>,
+  differences: List<Difference>,
+  activity: List<Activity>,  // newest first
+}
+
+export query of(user: User, db: State, now: Now, id: Text) -> Review {
+  saved = access.bundle(db, user, now, id, :read)
+  (schedule, at) = (access.schedule(db, user, now), saved.expected_at(now))
+  site = schedule.site_without(id, at)
+  differences = saved.changes.map((address, change) => Difference {
+    address,
+    kind: change.kind(),
+    before: site.get(address)?.page?.value,
+    after: change.page?.value,
+  })
+
+  Review {
+    summary: Summary(db, now, id, saved),
+    expected_at: if at == now { none } else { at },
+    allowed: Action.all.filter(action => access.refusal(user, now, saved, action) is none),
+    differences: differences.sorted_by(it => it.address[..]),
+    activity: saved.history.reversed().map(event => Activity {
+      who: account.name_of(db, event.user_id),
+      happening: event.happening,
+      at: event.at,
+    }),
+  }
+}
