@@ -33,6 +33,18 @@
 .activity time { font-size: 0.85em }
 .activity button { align-self: start; justify-self: start }
 
+/* The editor */
+.editor { display: grid; grid-template: auto minmax(0, 1fr) / minmax(0, 1fr); gap: 0; height: calc(100dvh - var(--look-bars)); max-width: none }
+.editor > .form-error { margin: 0.75rem 1.25rem }
+.toolbar { padding: 0.75rem 1.25rem; border-bottom: 1px solid var(--border) }
+.toolbar h1 { font-size: 1rem }
+.editor-fields { padding: 1.25rem }
+.editor-fields textarea { min-height: 18rem; max-height: none; font-family: var(--font-mono, ui-monospace, monospace); line-height: 1.6 }
+.editor-fields .columns { --column-width: 12rem; --gap: 1rem }
+.editor .website { min-height: 100% }
+.website a.broken, .website .call-to-action a.broken { color: light-dark(#b91c1c, #fca5a5); background: light-dark(#fee2e2, #4a1d1d); text-decoration: underline wavy }
+.target { display: flex; flex: 1; gap: 0.75rem; align-items: baseline }
+
 /* Signing in */
 .entrance { max-width: 28rem; padding-top: 12vh }
 .wordmark { display: flex; gap: 0.5rem; align-items: center; justify-content: center; font-size: 1.5rem; font-weight: 700; color: var(--primary-text) }

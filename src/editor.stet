@@ -5,6 +5,7 @@ import ./access
 import ./changes
 import ./page { Content }
 import ./state { State }
+import ./timeline
 
 // `refusal` says why this user can't save, if they can't.
 pub data OpenPage { bundle_name: Text, content: Content, refusal: Text? }
@@ -17,4 +18,30 @@ export query open(user: User, db: State, now: Now, id: Text, address: Address) -
     content: changes.page_to_edit(saved, address, on_site).content,
     refusal: access.refusal(user, now, saved, :write).map(reason => Text(reason)),
   }
+}
+
+// A page that a writer might link to. If it won't be there at this bundle's time, `needs` is the
+// name of the bundle that has it.
+pub data Target { key address: Text, title: Text, needs: Text? = none }
+
+export query targets(user: User, db: State, now: Now, id: Text) -> List<Target> {
+  at = access.bundle(db, user, now, id, :read).expected_at(now)
+  schedule = access.schedule(db, user, now)
+  var found = Map<Text, Target>()
+  for address, version in timeline.site_at(schedule.versions_if([id], at), at) {
+    if version.page is some(page) {
+      found[address] = Target { address, title: page.content.title }
+    }
+  }
+
+  for _, other in schedule.bundles {
+    if other.is_released(at) { continue }
+    for address, change in other.changes {
+      if change.page is some(page) and not found.has(address) {
+        found[address] = Target { address, title: page.content.title, needs: other.details.name }
+      }
+    }
+  }
+
+  found.values().sorted_by(target => target.address[..])
 }

@@ -5,6 +5,7 @@ import site
 import ./layout { Entrance, Layout }
 import ./account_screen
 import ./bundle_screen
+import ./editor_screen
 import ./people_screen
 import ./reset_screens
 import ./schedule_screen

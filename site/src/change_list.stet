@@ -1,27 +1,65 @@
 // The changes in a bundle.
+import calls
+import widgets/dialog
+import ../../share/addresses { Address }
+import ../../src/changes
 import ../../src/review { Difference, Review }
+import ./change_dialogs { ChangeButtons }
 import ./labels { KindIcon, kind_label }
 import ./page_diff { PageDiff }
 
 pub view ChangeList(bundle: Review) {
   <section class="stack" aria-label="Changes">
-    <div class="row"><h2>"Changes"</h2></div>
+    <div class="row">
+      <h2>"Changes"</h2>
+      if bundle.allowed.has(:write) { <ChangeButtons bundle={bundle.summary}/> }
+    </div>
     if bundle.differences.is_empty() {
       <p class="empty">
         "Nothing here yet. Gather the new pages, edits and removals that should go live together."
       </p>
     }
-    for change in bundle.differences { <ChangeCard change={change}/> }
+    for change in bundle.differences { <ChangeCard bundle={bundle} change={change}/> }
   </section>
 }
 
-view ChangeCard(change: Difference) {
+view ChangeCard(bundle: Review, change: Difference) {
   live title = change.after?.content.title else change.before?.content.title else "No such page"
+  live decision = calls.deciding_on(bundle.summary.revision)
+
+  fn discard() {
+    address = Address.of(change.address) else return
+    if await dialog.confirm(
+      "Discard the change to {address}?",
+      accept: "Discard it",
+      is_destructive: true,
+    ) {
+      await Server.changes.discard(@decision.seen, address)
+    }
+  }
 
   <article class="card change">
     <div class="row">
       <KindIcon kind={change.kind}/>
       <hgroup><h3>{@title}</h3><p>"{kind_label(change.kind)} · {change.address}"</p></hgroup>
+      if bundle.allowed.has(:write) {
+        if change.kind is not :removal {
+          <a
+            class="button small"
+            aria-label="Edit {change.address}"
+            href="/studio/bundles/{bundle.summary.id}/edit?page={change.address}"
+          >
+            "Edit"
+          </a>
+        }
+        <button
+          class="ghost small"
+          aria-label="Discard {change.address}"
+          on.click={await discard()}
+        >
+          "Discard"
+        </button>
+      }
     </div>
     <details open={change.kind is :rewrite}>
       <summary>"What changes"</summary>

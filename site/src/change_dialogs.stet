@@ -1,0 +1,107 @@
+// The three ways to put a change in a bundle.
+import icons { Icon }
+import router
+import text_search
+import widgets/combobox
+import widgets/dialog
+import ../../share/addresses { Address }
+import ../../src/bundle { ChangeKind }
+import ../../src/changes
+import ../../src/editor
+import ../../src/editor { Target }
+import ../../src/page { Title }
+import ../../src/summary { Summary }
+import ./layout { Field }
+
+pub view ChangeButtons(bundle: Summary) {
+  var adding: ChangeKind? = none
+
+  <div class="row end">
+    <button on.click={@adding = :addition}><Icon name={icons.plus}/>"Add a page"</button>
+    <button on.click={@adding = :rewrite}><Icon name={icons.pencil}/>"Edit a page"</button>
+    <button on.click={@adding = :removal}><Icon name={icons.minus}/>"Remove a page"</button>
+  </div>
+  match @adding {
+    some(:addition) => <NewPageDialog id={bundle.id} on.close={@adding = none}/>
+    some(:rewrite) => <PagePicker
+      title="Which page should this bundle edit?"
+      bundle={bundle}
+      on.pick={open_editor(bundle.id, value)}
+      on.close={@adding = none}
+    />
+    some(:removal) => <PagePicker
+      title="Which page should this bundle remove?"
+      bundle={bundle}
+      on.pick={
+        @adding = none
+        await Server.changes.remove_page(bundle.id, value)
+      }
+      on.close={@adding = none}
+    />
+    none => {}
+  }
+}
+
+fn open_editor(id: Str, address: Str) { router.push("/studio/bundles/{id}/edit?page={address}") }
+
+view NewPageDialog(id: Text, on.close) {
+  fn add(title: Title, address: Address) {
+    await Server.changes.add_page(id, address, title)
+    open_editor(id, address)
+  }
+
+  <dialog.Dialog aria-label="A new page" on.close={on.close()}>
+    <h2>"A new page"</h2>
+    <form on.submit={await add(form)}>
+      <Field label="Title" name="title" required autofocus/>
+      <Field
+        label="Address"
+        name="address"
+        placeholder="/spring-sale"
+        hint="The home page's address is just /."
+        required
+      />
+      <footer>
+        <button type="button" on.click={on.close()}>"Close"</button>
+        <button class="primary">"Start writing"</button>
+      </footer>
+    </form>
+  </dialog.Dialog>
+}
+
+// Offers the pages that the site has at the bundle's time, apart from those that it changes
+// already.
+view PagePicker(title: Str, bundle: Summary, on.pick: Address, on.close) {
+  var search = ""
+  live targets = Server.editor.targets(bundle.id)
+  live offered = (@targets else []).filter(target => {
+    target.needs is none
+      and not bundle.changes.any(change => change.address == target.address)
+      and text_search.contains("{target.address} {target.title}", @search)
+  })
+
+  <dialog.Dialog aria-label={title} on.close={on.close()}>
+    <h2>{title}</h2>
+    <combobox.Combobox
+      aria-label="Find a page"
+      placeholder="Find a page"
+      mode={:always_open}
+      text={@search}
+      options={@offered}
+      no_options="The site has no such page at this bundle's time."
+      on.input={@search = value}
+      on.pick={if Address.of(value.address) is some(address) { on.pick(address) }}
+    >
+      view row(target) { <TargetRow target={target}/> }
+    </combobox.Combobox>
+    <footer><button on.click={on.close()}>"Close"</button></footer>
+  </dialog.Dialog>
+}
+
+pub view TargetRow(target: Target) {
+  <span class="target">
+    <strong>{target.address}</strong>
+    <span class="muted">{target.title}</span>
+    if target.needs is some(name) { <span class="badge warning end">"Needs {name}"</span> }
+  </span>
+}
