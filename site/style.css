@@ -33,6 +33,15 @@
 .activity time { font-size: 0.85em }
 .activity button { align-self: start; justify-self: start }
 
+/* Releasing, and the links that it would break */
+.release > .row > * { flex: 1 }
+.release > :is(button, .button) { width: 100% }
+.release-dialog { width: 34rem }
+.release-dialog .multi-select { margin-top: 0.35rem }
+.problems { display: grid; gap: 0.5rem; margin: 0; padding: 0; list-style: none; overflow-wrap: anywhere }
+.problems li { padding: 0.6rem 0.85rem; border-inline-start: 3px solid var(--destructive); border-radius: 0.25rem; background: color-mix(in srgb, var(--destructive) 8%, transparent) }
+.problems small { display: block; margin-top: 0.15rem; line-height: 1.45 }
+
 /* The editor */
 .editor { display: grid; grid-template: auto minmax(0, 1fr) / minmax(0, 1fr); gap: 0; height: calc(100dvh - var(--look-bars)); max-width: none }
 .editor > .form-error { margin: 0.75rem 1.25rem }

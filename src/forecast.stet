@@ -7,8 +7,8 @@ import ./timeline { Version }
 // Why there's no page for a link to lead to.
 pub type Cause = removed_by(Named) | comes_later(Named) | not_scheduled(Named) | unwritten
 
-// `at` is when the link first breaks, and `source` is the bundle that wrote it.
-pub data Problem { at: Moment, from: Text, to: Text, source: Named, cause: Cause }
+// `since` is when the link first breaks, unless that's now. `source` is the bundle that wrote it.
+pub data Problem { since: Moment?, from: Text, to: Text, source: Named, cause: Cause }
 
 pub data Clash { address: Text, first: Named, second: Named }
 pub data Forecast { problems: List<Problem> = [], clashes: List<Clash> = [] }
@@ -34,7 +34,8 @@ pub fn Forecast.new(schedule: Schedule, ids: [Text], at: Moment?) -> Forecast {
 pub fn explain(schedule: Schedule, versions: [Version], link: BrokenLink) -> Problem {
   source_id = last_to_change(versions, link.from, link.at) else panic("a link is on a page")
   cause = cause_of(schedule, versions, link)
-  Problem { at: link.at, from: link.from, to: link.to, source: schedule.named(source_id), cause }
+  since = if link.at > schedule.now { some(link.at) } else { none }
+  Problem { since, from: link.from, to: link.to, source: schedule.named(source_id), cause }
 }
 
 fn cause_of(schedule: Schedule, versions: [Version], link: BrokenLink) -> Cause {

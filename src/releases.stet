@@ -1,11 +1,24 @@
 // What a publisher does to the schedule. Each call takes a bundle and any `others` that go with it,
 // since bundles that link to each other can only come and go together.
 import calls { Seen }
-import server/backend { Tx, User }
+import server/backend { Now, Tx, User }
 import ./access
 import ./bundle { Happening, Revision }
 import ./forecast { Forecast }
 import ./state { State }
+
+pub type Timing = now | at(Moment) | canceled
+
+// Says what would go wrong if these bundles were given this timing, and changes nothing.
+export query foresee(user: User, db: State, now: Now, ids: List<Text>, timing: Timing) -> Forecast {
+  at: Moment? = match timing {
+    :now => now
+    :at(moment) => max(moment, now)
+    :canceled => none
+  }
+
+  Forecast(access.schedule(db, user, now), ids, at)
+}
 
 // Schedules them, or moves those that already have a time.
 export mutation schedule(

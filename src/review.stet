@@ -4,6 +4,7 @@ import ./access
 import ./access { Action }
 import ./account
 import ./bundle { ChangeKind, Happening }
+import ./forecast { Forecast }
 import ./page { Page }
 import ./state { State }
 import ./summary { Summary }
@@ -18,6 +19,7 @@ pub data Review {
   expected_at: Moment?,  // none stands for now
   allowed: List<Action>,
   differences: List<Difference>,
+  forecast: Forecast?,       // until it's scheduled, after which nothing can be wrong
   activity: List<Activity>,  // newest first
 }
 
@@ -37,6 +39,7 @@ export query of(user: User, db: State, now: Now, id: Text) -> Review {
     expected_at: if at == now { none } else { at },
     allowed: Action.all.filter(action => access.refusal(user, now, saved, action) is none),
     differences: differences.sorted_by(it => it.address[..]),
+    forecast: if saved.release_time() is none { Forecast(schedule, [id], at) } else { none },
     activity: saved.history.reversed().map(event => Activity {
       who: account.name_of(db, event.user_id),
       happening: event.happening,

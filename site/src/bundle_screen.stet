@@ -9,7 +9,8 @@ import ../../src/review { Review }
 import ./activity_list { ActivityList }
 import ./bundle_forms { DetailsDialog }
 import ./change_list { ChangeList }
-import ./labels { StatusBadge }
+import ./forecast_view { ForecastView }
+import ./labels { StatusBadge, when }
 import ./layout { Studio }
 import ./release_card { ReleaseCard }
 
@@ -20,7 +21,21 @@ view BundleScreen(id: Text) at "/studio/bundles/{id}" in Studio {
   <main class="flow">
     <Heading bundle={@bundle}/>
     <div class="with-aside aside-first">
-      <div class="stack"><ChangeList bundle={@bundle}/></div>
+      <div class="stack">
+        if @bundle.forecast is some(forecast) and not @bundle.differences.is_empty() {
+          <section class="stack link-check" aria-label="Link check">
+            <h2>
+              if @bundle.expected_at is some(at) {
+                "If it went live on {when(at)}"
+              } else {
+                "If it went live now"
+              }
+            </h2>
+            <ForecastView forecast={forecast}/>
+          </section>
+        }
+        <ChangeList bundle={@bundle}/>
+      </div>
       <aside class="stack">
         <ReleaseCard bundle={@bundle}/>
         <ActivityList activity={@bundle.activity}/>

@@ -1,13 +1,31 @@
 // When a bundle goes live, and the buttons that move it toward that.
 import calls
 import widgets/relative_time { RelativeTime }
+import widgets/toasts
 import ../../src/bundles
+import ../../src/releases
 import ../../src/review { Review }
 import ./labels { when }
+import ./release_dialog { Decision, Intent, ReleaseDialog }
 
 pub view ReleaseCard(bundle: Review) {
   live summary = bundle.summary
   live decision = calls.deciding_on(@summary.revision)
+  var intent: Intent? = none
+
+  fn carry_out(chosen: Decision) {
+    match chosen.timing {
+      :at(moment) => await Server.releases.schedule(@decision.seen, chosen.others, moment)
+      :now => await Server.releases.release_now(@decision.seen, chosen.others)
+      :canceled => await Server.releases.cancel(@decision.seen, chosen.others)
+    }
+
+    @intent = none
+    toasts.show(
+      if chosen.timing is :now { "It's live." } else { "The schedule has been updated." },
+      kind: :success,
+    )
+  }
 
   <section class="card stack release" aria-label="Release">
     <hgroup>
@@ -24,6 +42,20 @@ pub view ReleaseCard(bundle: Review) {
         <p>"Aiming for {when(at)}"</p>
       }
     </hgroup>
+    if bundle.allowed.has(:schedule) {
+      is_scheduled = @summary.status is :scheduled
+      <div class="row">
+        <button class="primary" on.click={@intent = :schedule}>
+          if is_scheduled { "Move…" } else { "Schedule…" }
+        </button>
+        <button on.click={@intent = :release}>"Release now…"</button>
+      </div>
+      if is_scheduled {
+        <button on.click={@intent = :cancel}>"Cancel release…"</button>
+      }
+    } else if @summary.status is :scheduled {
+      <p class="muted">"Only a publisher can change it while it's scheduled."</p>
+    }
     if bundle.allowed.has(:hand_over) {
       is_draft = @summary.status is :draft
       <button
@@ -34,4 +66,13 @@ pub view ReleaseCard(bundle: Review) {
       </button>
     }
   </section>
+  if @intent is some(intent) {
+    <ReleaseDialog
+      key={@summary.id}
+      bundle={@summary}
+      intent={intent}
+      on.decide={await carry_out(value)}
+      on.close={@intent = none}
+    />
+  }
 }

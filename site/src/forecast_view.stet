@@ -1,0 +1,51 @@
+// Names the links that would break, and says why.
+import ../../src/forecast { Forecast, Problem }
+import ../../src/schedule { Named }
+import ./labels { when }
+
+pub fn is_clear(forecast: Forecast) -> Bool {
+  forecast.problems.is_empty() and forecast.clashes.is_empty()
+}
+
+pub view ForecastView(forecast: Forecast) {
+  if is_clear(forecast) {
+    <p class="alert success">"No link would break, then or later."</p>
+  } else {
+    <ul class="problems">
+      for i, clash in forecast.clashes key i {
+        <li>
+          <p><strong>{clash.address}</strong>" would be changed twice at once"</p>
+          <small>
+            <BundleLink bundle={clash.first}/>
+            " and "
+            <BundleLink bundle={clash.second}/>
+            " need different times."
+          </small>
+        </li>
+      }
+      for i, problem in forecast.problems key i { <ProblemItem problem={problem}/> }
+    </ul>
+  }
+}
+
+pub view ProblemItem(problem: Problem) {
+  <li>
+    <p><strong>{problem.from}</strong>" links to "<strong>{problem.to}</strong></p>
+    <small>
+      match problem.cause {
+        :removed_by(other) => { <BundleLink bundle={other}/>" removes that page." }
+        :comes_later(other) => {
+          "That page comes later, in "<BundleLink bundle={other}/>"."
+        }
+        :not_scheduled(other) => {
+          "That page needs "<BundleLink bundle={other}/>" on the schedule."
+        }
+        :unwritten => "Nobody has written that page."
+      }
+      " The link is from "<BundleLink bundle={problem.source}/>
+      if problem.since is some(at) { ", and breaks on {when(at)}." } else { "." }
+    </small>
+  </li>
+}
+
+pub view BundleLink(bundle: Named) { <a href="/studio/bundles/{bundle.id}">{bundle.name}</a> }

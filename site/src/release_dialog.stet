@@ -1,0 +1,113 @@
+// Where a publisher changes a bundle's time. It plays the schedule forward as they choose, so they
+// know the answer before they press the button.
+import calls
+import locale
+import text_search
+import widgets/combobox
+import widgets/combobox { Option }
+import widgets/dialog
+import ../../src/bundle { Revision }
+import ../../src/bundles
+import ../../src/releases
+import ../../src/releases { Timing }
+import ../../src/summary { Summary }
+import ./forecast_view { ForecastView, is_clear }
+import ./layout { Field }
+
+pub table Intent | title: Str                              | button: Str {
+  schedule       | "When should it go live?"               | "Set this time"
+  release        | "Release it now? That can't be undone." | "Go live"
+  cancel         | "Take it off the schedule?"             | "Take it off"
+}
+
+pub data Decision { timing: Timing, others: List<Revision> }
+
+pub view ReleaseDialog(bundle: Summary, intent: Intent, on.decide: Decision, on.close) {
+  var at = if bundle.release_time is none { bundle.details.aiming_for } else { bundle.release_time }
+  var others = List<Summary>()
+  live timing: Timing? = match intent {
+    :schedule => @at.map(moment => Timing.at(moment))
+    :release => Timing.now
+    :cancel => Timing.canceled
+  }
+
+  live ids = [bundle.id] + @others.map(other => other.id)
+  live forecast = Server.releases.foresee(@ids, @timing else :now)
+  live shown = calls.keep_previous(@forecast)
+
+  <dialog.Dialog class="release-dialog" aria-label={intent.title} on.close={on.close()}>
+    <hgroup><h2>{intent.title}</h2><p>{bundle.details.name}</p></hgroup>
+    <form
+      on.submit={await on.decide(Decision {
+        timing: @timing else return,
+        others: @others.map(it => it.revision),
+      })}
+    >
+      if intent is :schedule {
+        <Field
+          label="Release time"
+          hint="In your time zone, {locale.zone_name() else "UTC"}."
+          type="datetime-local"
+          value={edit @at}
+          required
+        />
+      }
+      <CompanionPicker bundle={bundle} intent={intent} chosen={edit @others}/>
+      <div role="status">
+        if @timing is not none and @shown.value is some(outlook) {
+          <ForecastView forecast={outlook}/>
+        }
+      </div>
+      <footer>
+        <button type="button" autofocus={intent is not :schedule} on.click={on.close()}>
+          "Close"
+        </button>
+        <button
+          class="primary"
+          disabled={@timing is none or (@forecast is some(outlook) and not is_clear(outlook))}
+        >
+          {intent.button}
+        </button>
+      </footer>
+    </form>
+  </dialog.Dialog>
+}
+
+// Each bundle is kept as it was when it was picked, so the server notices if it's edited afterward.
+view CompanionPicker(bundle: Summary, intent: Intent, edit chosen: List<Summary>) {
+  var search = ""
+  live all = Server.bundles.list()
+  live candidates = (@all else []).filter(other => {
+    is_movable = if intent is :cancel {
+      other.status is :scheduled
+    } else {
+      other.status is not :released
+    }
+
+    is_movable and other.id != bundle.id and text_search.contains(other.details.name, @search)
+  })
+
+  fn choose(options: [Option]) {
+    known = @chosen + (@all else [])
+    @chosen = options.filter_map(
+      option => known.first_where(other => other.id == option.value).map(it => copy it)
+    )
+  }
+
+  <div>
+    <label for="companions">"Together with"</label>
+    <combobox.MultiSelect
+      id="companions"
+      chosen={@chosen.map(as_option)}
+      options={@candidates.map(as_option)}
+      no_options="There's no such bundle."
+      on.search={@search = value}
+      on.change={choose(value)}
+    />
+    <small class="hint">
+      "Optional. Bundles that link to each other have to come and go together."
+    </small>
+  </div>
+}
+
+fn as_option(bundle: Summary) -> Option { Option { value: bundle.id, label: bundle.details.name } }
