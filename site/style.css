@@ -21,6 +21,29 @@
 .kind-rewrite { --kind: light-dark(#1d4ed8, #93b8fd) }
 .kind-removal { --kind: light-dark(#b91c1c, #fca5a5) }
 
+/* The schedule */
+.day-strip { display: grid; grid-auto-flow: column; grid-auto-columns: minmax(2.1rem, 1fr); gap: 2px; padding: 0; overflow-x: auto; list-style: none }
+.day-strip li { display: grid; justify-items: center; padding: 0.4rem 0; border-radius: 0.5rem; color: var(--muted-foreground) }
+.day-strip small { font-size: 0.7rem; color: inherit }
+.day-strip .today { box-shadow: inset 0 0 0 1.5px var(--foreground); color: var(--foreground); font-weight: 600 }
+.day-strip .busy { background: var(--primary); color: var(--primary-foreground); font-weight: 600 }
+.day-strip div { display: flex; flex-wrap: wrap; gap: 2px; justify-content: center; min-height: 5px }
+.day-strip i { width: 5px; height: 5px; border-radius: 50%; background: currentColor }
+
+.timeline { margin: 0; padding: 0 0 0 0.4rem; list-style: none }
+.timeline > li { --dot: var(--primary); position: relative; display: grid; grid-template-columns: minmax(0, 1fr); gap: 0.75rem; padding: 0 0 1.75rem 1.5rem; border-inline-start: 2px solid var(--border) }
+.timeline > .now { --dot: #16a34a }
+.timeline > li::before { content: ""; position: absolute; top: 0.3rem; left: -7px; width: 12px; height: 12px; border-radius: 50%; background: var(--dot); box-shadow: 0 0 0 5px var(--background) }
+
+.bundle-card { position: relative; display: grid; gap: 0.5rem; padding: 0.85rem 1rem; overflow-wrap: anywhere }
+.bundle-card:hover { border-color: var(--primary) }
+.bundle-card h3 a { color: inherit; text-decoration: none }
+.bundle-card h3 a::after { content: ""; position: absolute; inset: 0 }
+.bundle-card ul { display: flex; flex-wrap: wrap; gap: 0.35rem 1rem; margin: 0; padding: 0; font-size: 0.9em; list-style: none }
+.bundle-card li, .needs { display: flex; gap: 0.4rem; align-items: center; margin: 0 }
+.needs { font-size: 0.9em; color: var(--muted-foreground) }
+.needs a { position: relative }
+
 /* A bundle */
 .note { white-space: pre-line }
 .change { display: grid; grid-template-columns: minmax(0, 1fr); gap: 0.75rem; padding: 1rem }

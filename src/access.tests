@@ -18,6 +18,7 @@ test "each route keeps users apart" with scenarios {
     :shared("/_calls/bundles/*"),
     :shared("/_calls/changes/*"),
     :shared("/_calls/editor/*"),
+    :shared("/_calls/overview/*"),
     :shared("/_calls/releases/*"),
     :shared("/_calls/review/*"),
     :shared("/_calls/website/*"),

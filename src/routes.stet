@@ -6,6 +6,7 @@ import ./account_mail
 import ./bundles
 import ./changes
 import ./editor
+import ./overview
 import ./people
 import ./releases
 import ./reset
@@ -26,6 +27,7 @@ pub fn add(edit router: backend.Router) {
   bundles.add_routes(edit router)
   changes.add_routes(edit router)
   editor.add_routes(edit router)
+  overview.add_routes(edit router)
   people.add_routes(edit router)
   releases.add_routes(edit router)
   reset.add_routes(edit router)

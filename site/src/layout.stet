@@ -5,6 +5,7 @@ import router
 import widgets/dialog
 import widgets/menus
 import widgets/toasts
+import widgets/tooltips
 import ./sign_in { SignInAgain }
 import ../../src/account
 
@@ -49,6 +50,7 @@ pub view Studio(children: view()) in Layout {
   </div>
   <dialog.ConfirmDialog/>
   <toasts.ToastList/>
+  <tooltips.Tooltips/>
 }
 
 // `section` is the part of the address that follows /studio.

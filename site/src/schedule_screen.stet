@@ -1,16 +1,111 @@
-// The team's first screen.
+// The team's first screen: what's coming, and what's still being prepared.
+import icons { Icon }
+import widgets/relative_time { RelativeTime }
+import ../../src/bundle { Status }
+import ../../src/overview
+import ../../src/overview { Release, Unscheduled }
+import ../../src/summary { Summary }
 import ./bundle_forms { NewBundleButton }
+import ./day_strip { DayStrip }
+import ./forecast_view { BundleLink }
+import ./labels { KindIcon, when }
 import ./layout { Studio }
-import ../../src/bundles
 
 view ScheduleScreen() at "/studio" in Studio {
-  live bundles = await Server.bundles.list()
+  live plan = await Server.overview.get()
 
   <title>"Schedule"</title>
   <main class="flow">
-    <header><h1>"Schedule"</h1><NewBundleButton/></header>
-    <ul class="list">
-      for bundle in @bundles { <li>{bundle.details.name}</li> }
-    </ul>
+    <header>
+      <hgroup>
+        <h1>"Schedule"</h1>
+        <p>"A bundle only gets a time if every link would work, then and afterward."</p>
+      </hgroup>
+      <NewBundleButton/>
+    </header>
+    <DayStrip releases={@plan.releases}/>
+    <div class="with-aside">
+      <ol class="timeline" aria-label="Releases to come">
+        <li class="now">
+          <hgroup><h2>"Now"</h2><p>"{@plan.page_count.with_noun("page", "pages")} live"</p></hgroup>
+          if @plan.releases.is_empty() {
+            <p class="empty">"Nothing is scheduled, so the site will stay as it is."</p>
+          }
+        </li>
+        for release in @plan.releases { <ReleaseItem release={release}/> }
+      </ol>
+      <aside class="stack">
+        <Shelf
+          title="Ready to schedule"
+          status={:ready}
+          all={@plan.unscheduled}
+          empty="Nothing is waiting for a publisher."
+        />
+        <Shelf title="Drafts" status={:draft} all={@plan.unscheduled} empty="There are no drafts."/>
+      </aside>
+    </div>
   </main>
+}
+
+view ReleaseItem(release: Release) {
+  <li>
+    <div class="row">
+      <hgroup>
+        <h2>{when(release.at)}</h2>
+        <p>
+          <RelativeTime at={release.at}/>
+          " · {release.page_count.with_noun("page", "pages")} afterward"
+        </p>
+      </hgroup>
+    </div>
+    for coming in release.bundles key coming.summary.id {
+      <BundleCard bundle={coming.summary}>
+        for other in coming.needs {
+          <p class="needs">
+            <Icon name={icons.link}/><span>"Links to pages from "<BundleLink bundle={other}/></span>
+          </p>
+        }
+      </BundleCard>
+    }
+  </li>
+}
+
+view Shelf(title: Str, status: Status, all: [Unscheduled], empty: Str) {
+  live listed = all.filter(bundle => bundle.summary.status == status)
+
+  <section class="stack shelf-{status.name}" aria-label={title}>
+    <h2>{title}</h2>
+    if @listed.is_empty() { <p class="muted">{empty}</p> }
+    for bundle in @listed key bundle.summary.id {
+      <BundleCard bundle={bundle.summary}>
+        if bundle.summary.details.aiming_for is some(at) {
+          <small class="muted">"Aiming for {when(at)}"</small>
+        }
+        if bundle.summary.changes.is_empty() {
+          <p class="status">"No changes yet"</p>
+        } else if bundle.broken_links == 0 {
+          <p class="status success">"Links are fine"</p>
+        } else {
+          <p class="status danger">
+            "Would break {bundle.broken_links.with_noun("link", "links")}"
+          </p>
+        }
+      </BundleCard>
+    }
+  </section>
+}
+
+view BundleCard(bundle: Summary, children: view()) {
+  <article class="card bundle-card">
+    <div class="row">
+      <h3><a href="/studio/bundles/{bundle.id}">{bundle.details.name}</a></h3>
+      <small class="muted end">{bundle.author}</small>
+    </div>
+    if not bundle.changes.is_empty() {
+      <ul>
+        for change in bundle.changes { <li><KindIcon kind={change.kind}/>{change.address}</li> }
+      </ul>
+    }
+    children()
+  </article>
 }
