@@ -21,6 +21,7 @@ test "each route keeps users apart" with scenarios {
     :shared("/_calls/overview/*"),
     :shared("/_calls/releases/*"),
     :shared("/_calls/review/*"),
+    :shared("/_calls/sample/*"),
     :shared("/_calls/website/*"),
   ])
 }

@@ -11,6 +11,7 @@ import ./people
 import ./releases
 import ./reset
 import ./review
+import ./sample
 import ./state { database }
 import ./website
 
@@ -32,6 +33,7 @@ pub fn add(edit router: backend.Router) {
   releases.add_routes(edit router)
   reset.add_routes(edit router)
   review.add_routes(edit router)
+  sample.add_routes(edit router)
   website.add_routes(edit router)
   backend.add_sign_out(edit router, database)
   router.background(() => account_mail.send_codes(database))

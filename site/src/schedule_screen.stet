@@ -4,6 +4,7 @@ import widgets/relative_time { RelativeTime }
 import ../../src/bundle { Status }
 import ../../src/overview
 import ../../src/overview { Release, Unscheduled }
+import ../../src/sample
 import ../../src/summary { Summary }
 import ./bundle_forms { NewBundleButton }
 import ./day_strip { DayStrip }
@@ -13,6 +14,7 @@ import ./layout { Studio }
 
 view ScheduleScreen() at "/studio" in Studio {
   live plan = await Server.overview.get()
+  live offers_sample = await Server.sample.is_offered()
 
   <title>"Schedule"</title>
   <main class="flow">
@@ -23,6 +25,7 @@ view ScheduleScreen() at "/studio" in Studio {
       </hgroup>
       <NewBundleButton/>
     </header>
+    if @offers_sample { <SampleOffer/> }
     <DayStrip releases={@plan.releases}/>
     <div class="with-aside">
       <ol class="timeline" aria-label="Releases to come">
@@ -45,6 +48,18 @@ view ScheduleScreen() at "/studio" in Studio {
       </aside>
     </div>
   </main>
+}
+
+view SampleOffer() {
+  <div class="card row">
+    <hgroup>
+      <h2>"Just trying it out?"</h2>
+      <p>
+        "Load a coffee roaster's site with five launches waiting. Its first pages go live at once."
+      </p>
+    </hgroup>
+    <button class="end" on.click={await Server.sample.load()}>"Load the sample site"</button>
+  </div>
 }
 
 view ReleaseItem(release: Release) {
