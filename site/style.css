@@ -22,7 +22,7 @@
 .kind-removal { --kind: light-dark(#b91c1c, #fca5a5) }
 
 /* The schedule */
-.day-strip { display: grid; grid-auto-flow: column; grid-auto-columns: minmax(2.1rem, 1fr); gap: 2px; padding: 0; overflow-x: auto; list-style: none }
+.day-strip { display: grid; grid-auto-flow: column; grid-auto-columns: minmax(2.1rem, 1fr); gap: 2px; margin-bottom: 2rem; padding: 0; overflow-x: auto; list-style: none }
 .day-strip li { display: grid; justify-items: center; padding: 0.4rem 0; border-radius: 0.5rem; color: var(--muted-foreground) }
 .day-strip small { font-size: 0.7rem; color: inherit }
 .day-strip .today { box-shadow: inset 0 0 0 1.5px var(--foreground); color: var(--foreground); font-weight: 600 }
@@ -36,6 +36,7 @@
 .timeline > li::before { content: ""; position: absolute; top: 0.3rem; left: -7px; width: 12px; height: 12px; border-radius: 50%; background: var(--dot); box-shadow: 0 0 0 5px var(--background) }
 
 .bundle-card { position: relative; display: grid; gap: 0.5rem; padding: 0.85rem 1rem; overflow-wrap: anywhere }
+.bundle-card > * { margin: 0 }
 .bundle-card:hover { border-color: var(--primary) }
 .bundle-card h3 a { color: inherit; text-decoration: none }
 .bundle-card h3 a::after { content: ""; position: absolute; inset: 0 }
@@ -47,12 +48,16 @@
 /* A bundle */
 .note { white-space: pre-line }
 .change { display: grid; grid-template-columns: minmax(0, 1fr); gap: 0.75rem; padding: 1rem }
+.change > * { margin: 0 }
+.change > .row { --gap: 0.75rem }
+.change details { padding: 0; border: 0 }
 .change .kind { font-size: 1.4rem }
 .change hgroup { flex: 1 1 10rem; gap: 0 }
-.change summary { color: var(--muted-foreground) }
+.change summary { padding: 0; min-height: 0; color: var(--muted-foreground) }
 .page-diff { margin-top: 0.5rem }
 .release .release-time { font-size: 1.15rem; font-weight: 600; color: var(--primary-text) }
 .activity ol { display: grid; gap: 0.75rem; margin: 0; padding-inline-start: 0.9rem; border-inline-start: 2px solid var(--border); list-style: none }
+.activity p { margin: 0 }
 .activity time { font-size: 0.85em }
 .activity button { align-self: start; justify-self: start }
 
@@ -63,6 +68,7 @@
 .release-dialog .multi-select { margin-top: 0.35rem }
 .problems { display: grid; gap: 0.5rem; margin: 0; padding: 0; list-style: none; overflow-wrap: anywhere }
 .problems li { padding: 0.6rem 0.85rem; border-inline-start: 3px solid var(--destructive); border-radius: 0.25rem; background: color-mix(in srgb, var(--destructive) 8%, transparent) }
+.problems p { margin: 0 }
 .problems small { display: block; margin-top: 0.15rem; line-height: 1.45 }
 
 /* The editor */

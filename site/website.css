@@ -25,6 +25,7 @@
 .site-name { font: 700 1.4rem var(--serif) }
 
 .website article { display: grid; gap: 1.1rem; max-width: 44rem; margin-inline: auto; padding: clamp(2rem, 7cqw, 5rem) 1.5rem; font-size: 1.06rem; line-height: 1.65 }
+.website :where(article > *) { margin: 0 }
 .website h1 { font: 700 clamp(2rem, 6cqw, 3.5rem) / 1.08 var(--serif); letter-spacing: -0.02em }
 .website h1::before { content: ""; display: block; width: 3rem; height: 4px; margin-bottom: 1.25rem; background: var(--site-color) }
 .website h1 + p { font-size: 1.25rem; line-height: 1.5; color: var(--soft-ink) }

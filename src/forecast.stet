@@ -2,10 +2,15 @@
 import ./link_check
 import ./link_check { BrokenLink }
 import ./schedule { Named, Schedule }
-import ./timeline { Version }
+import ./timeline
+import ./timeline { Site, Version }
 
 // Why there's no page for a link to lead to.
-pub type Cause = removed_by(Named) | comes_later(Named) | not_scheduled(Named) | unwritten
+pub type Cause =
+  | removed_by(Named)
+  | comes_later(bundle: Named, at: Moment)
+  | not_scheduled(Named)
+  | unwritten
 
 // `since` is when the link first breaks, unless that's now. `source` is the bundle that wrote it.
 pub data Problem { since: Moment?, from: Text, to: Text, source: Named, cause: Cause }
@@ -32,32 +37,30 @@ pub fn Forecast.new(schedule: Schedule, ids: [Text], at: Moment?) -> Forecast {
 }
 
 pub fn explain(schedule: Schedule, versions: [Version], link: BrokenLink) -> Problem {
-  source_id = last_to_change(versions, link.from, link.at) else panic("a link is on a page")
-  cause = cause_of(schedule, versions, link)
-  since = if link.at > schedule.now { some(link.at) } else { none }
-  Problem { since, from: link.from, to: link.to, source: schedule.named(source_id), cause }
+  site = timeline.site_at(versions, link.at)
+  source = site.get(link.from) else panic("a broken link is on one of the site's pages")
+  Problem {
+    since: if link.at > schedule.now { link.at } else { none },
+    from: link.from,
+    to: link.to,
+    source: schedule.named(source.bundle_id),
+    cause: cause_of(schedule, versions, site, link.to),
+  }
 }
 
-fn cause_of(schedule: Schedule, versions: [Version], link: BrokenLink) -> Cause {
-  pages = versions.filter(version => version.address == link.to and version.page is not none)
-  if last_to_change(versions, link.to, link.at) is some(id) {
-    return :removed_by(schedule.named(id))
-  }
+fn cause_of(schedule: Schedule, versions: [Version], site: Site, address: Text) -> Cause {
+  if site.get(address) is some(removal) { return :removed_by(schedule.named(removal.bundle_id)) }
 
+  pages = versions.filter(version => version.address == address and version.page is not none)
   if pages.min_by(version => version.at) is some(first) {
-    return :comes_later(schedule.named(first.bundle_id))
+    return :comes_later(schedule.named(first.bundle_id), first.at)
   }
 
   for id, saved in schedule.bundles {
-    if saved.changes.get(link.to)?.page is not none { return :not_scheduled(schedule.named(id)) }
+    if saved.changes.get(address)?.page is not none { return :not_scheduled(schedule.named(id)) }
   }
 
   :unwritten
-}
-
-fn last_to_change(versions: [Version], address: Text, moment: Moment) -> Text? {
-  so_far = versions.filter(version => version.address == address and version.at <= moment)
-  so_far.max_by(version => version.at)?.bundle_id
 }
 
 // One sentence for a refusal, or none if all is well. It gives no times, since the server doesn't
@@ -70,7 +73,7 @@ pub fn Forecast.objection(self) -> Text? {
   problem = try @problems.first()
   reason = match problem.cause {
     :removed_by(other) => "which “{other.name}” removes"
-    :comes_later(other) => "which comes later, in “{other.name}”"
+    :comes_later(other, _) => "which comes later, in “{other.name}”"
     :not_scheduled(other) => "which needs “{other.name}” on the schedule"
     :unwritten => "which nobody has written"
   }

@@ -23,7 +23,7 @@ test "a publisher sees what a time would break, and picks one in their own zone"
     tab.type("Release time", "2027-03-03T07:00")
     expect tab.texts(css("dialog .problems p")) == ["/sale links to /shop"]
     expect tab.texts(css("dialog .problems small")) == [
-      "That page comes later, in Shop. The link is from Sale, and breaks on Wed, Mar 3, 2027, 7:00 AM.",
+      "That page doesn't come until Fri, Mar 5, 2027, 7:00 AM, in Shop. The link is from Sale, and breaks on Wed, Mar 3, 2027, 7:00 AM.",
     ]
     tab.type("Release time", "2027-03-05T06:59")
     expect tab.is_disabled("Set this time")

@@ -34,8 +34,8 @@ pub view ProblemItem(problem: Problem) {
     <small>
       match problem.cause {
         :removed_by(other) => { <BundleLink bundle={other}/>" removes that page." }
-        :comes_later(other) => {
-          "That page comes later, in "<BundleLink bundle={other}/>"."
+        :comes_later(other, at) => {
+          "That page doesn't come until {when(at)}, in "<BundleLink bundle={other}/>"."
         }
         :not_scheduled(other) => {
           "That page needs "<BundleLink bundle={other}/>" on the schedule."
