@@ -83,6 +83,24 @@
 .website a.broken, .website .call-to-action a.broken { color: light-dark(#b91c1c, #fca5a5); background: light-dark(#fee2e2, #4a1d1d); text-decoration: underline wavy }
 .target { display: flex; flex: 1; gap: 0.75rem; align-items: baseline }
 
+/* The preview */
+.moment-field { display: flex; gap: 0.75rem; align-items: center; width: auto; white-space: nowrap }
+.stops { display: flex; overflow-x: auto; margin-bottom: 1.5rem; padding: 0.75rem 0.25rem 0.25rem }
+.stops button { --dot: var(--input); position: relative; display: grid; flex: 1 0 10.5rem; gap: 0.1rem; align-content: start; justify-content: start; padding: 0.9rem 1rem 0 0; border-top: 2px solid var(--border); border-radius: 0; text-align: start }
+.stops button::before { content: ""; position: absolute; top: -8px; width: 14px; height: 14px; border-radius: 50%; background: var(--dot) }
+.stops .reached { --dot: var(--primary) }
+.stops button:has(+ .reached) { border-color: var(--primary) }
+.stops :is(:hover, [aria-pressed="true"]) strong { color: var(--primary-text) }
+.stops [aria-pressed="true"]::before { box-shadow: 0 0 0 4px color-mix(in srgb, var(--primary) 25%, transparent) }
+.stops small { color: var(--muted-foreground) }
+.browser { overflow: hidden; border: 1px solid var(--border); border-radius: 0.75rem; box-shadow: 0 8px 30px #0001 }
+.browser > .row { margin: 0; padding: 0.6rem 1rem; background: var(--muted); font-size: 0.9em }
+.browser .website { min-height: 32rem; margin: 0 }
+.page-list { margin: 0 -0.5rem; padding: 0; list-style: none }
+.page-list li { margin: 0 }
+.page-list a { display: flex; flex-wrap: wrap; gap: 0 1rem; justify-content: space-between; padding: 0.35rem 0.5rem; border-radius: 0.4rem; color: inherit; text-decoration: none }
+.page-list a:is(:hover, [aria-current]) { background: var(--muted) }
+
 /* Signing in */
 .entrance { max-width: 28rem; padding-top: 12vh }
 .wordmark { display: flex; gap: 0.5rem; align-items: center; justify-content: center; font-size: 1.5rem; font-weight: 700; color: var(--primary-text) }

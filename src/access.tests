@@ -19,6 +19,7 @@ test "each route keeps users apart" with scenarios {
     :shared("/_calls/changes/*"),
     :shared("/_calls/editor/*"),
     :shared("/_calls/overview/*"),
+    :shared("/_calls/preview/*"),
     :shared("/_calls/releases/*"),
     :shared("/_calls/review/*"),
     :shared("/_calls/sample/*"),

@@ -25,10 +25,10 @@ export query get(user: User, db: State, now: Now) -> Overview {
   schedule = access.schedule(db, user, now)
   versions = schedule.versions()
   live_site = timeline.site_at(versions, now)
-  later = timeline.moments_from(versions, now).filter(at => at > now)
   Overview {
     page_count: page_count(live_site),
-    releases: later.map(at => release(db, schedule, at, live_site, timeline.site_at(versions, at))),
+    releases: schedule.coming_times()
+      .map(at => release(db, schedule, at, live_site, timeline.site_at(versions, at))),
     unscheduled: unscheduled(db, schedule),
   }
 }
@@ -37,8 +37,7 @@ fn page_count(site: Site) -> Int { site.count((_, version) => version.page is no
 
 fn release(db: State, schedule: Schedule, at: Moment, live_site: Site, site: Site) -> Release {
   var bundles = List<Coming>()
-  for id, saved in schedule.bundles {
-    if saved.release_time() != at { continue }
+  for id, saved in schedule.going_live(at) {
     awaited = links_from(saved).filter(address => not timeline.has_page(live_site, address))
     suppliers = Set.of(awaited.filter_map(address => site.get(address)?.bundle_id)).keys()
     needs = suppliers.filter(other => other != id).map(other => schedule.named(other))

@@ -8,6 +8,7 @@ import ./changes
 import ./editor
 import ./overview
 import ./people
+import ./preview
 import ./releases
 import ./reset
 import ./review
@@ -30,6 +31,7 @@ pub fn add(edit router: backend.Router) {
   editor.add_routes(edit router)
   overview.add_routes(edit router)
   people.add_routes(edit router)
+  preview.add_routes(edit router)
   releases.add_routes(edit router)
   reset.add_routes(edit router)
   review.add_routes(edit router)

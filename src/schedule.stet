@@ -13,6 +13,16 @@ pub fn Schedule.named(self, id: Text) -> Named {
   Named { id, name: saved.details.name }
 }
 
+// The moments after now that have a release, in order.
+pub fn Schedule.coming_times(self) -> List<Moment> {
+  times = @bundles.map((_, saved) => saved.release_time()).filter_map(time => time)
+  Set.of(times.filter(at => at > @now)).keys().sorted()
+}
+
+pub fn Schedule.going_live(self, at: Moment) -> Map<Text, Bundle> {
+  @bundles.filter((_, saved) => saved.release_time() == at)
+}
+
 pub fn Schedule.versions(self) -> List<Version> { @versions_if([], none) }
 
 // The versions if the bundles in `ids` all went live at `at`, or were canceled if that's none.

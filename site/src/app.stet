@@ -7,6 +7,7 @@ import ./account_screen
 import ./bundle_screen
 import ./editor_screen
 import ./people_screen
+import ./preview_screen
 import ./reset_screens
 import ./schedule_screen
 import ./sign_in { SignInForm }

@@ -12,6 +12,7 @@ import ./change_list { ChangeList }
 import ./forecast_view { ForecastView }
 import ./labels { StatusBadge, when }
 import ./layout { Studio }
+import ./preview_screen { preview_path }
 import ./release_card { ReleaseCard }
 
 view BundleScreen(id: Text) at "/studio/bundles/{id}" in Studio {
@@ -73,6 +74,7 @@ view Heading(bundle: Review) {
         }
       </p>
     </hgroup>
+    <a class="button ghost" href={preview_address(bundle)}><Icon name={icons.eye}/>"Preview it"</a>
     if bundle.allowed.has(:write) {
       <button class="ghost" on.click={@is_editing = true}>
         <Icon name={icons.settings_2}/>"Details"
@@ -87,4 +89,11 @@ view Heading(bundle: Review) {
   if @is_editing {
     <DetailsDialog id={bundle.summary.id} details={@details} on.close={@is_editing = false}/>
   }
+}
+
+// Opens on the first page that the bundle writes.
+fn preview_address(bundle: Review) -> Href? {
+  address = bundle.differences.first_where(it => it.after is not none)?.address else "/"
+  moment = bundle.expected_at.map(at => "&at={at}") else ""
+  Href.on_this_site("{preview_path(address)}?drafts={bundle.summary.id}{moment}")
 }

@@ -32,6 +32,9 @@ pub view Studio(children: view()) in Layout {
       <a class="brand" href="/studio"><Icon name={icons.calendar_clock}/>"Slated"</a>
       <nav aria-label="Studio">
         <NavLink section="" href="/studio"><Icon name={icons.calendar_days}/>"Schedule"</NavLink>
+        <NavLink section="preview" href="/studio/preview">
+          <Icon name={icons.eye}/>"Preview"
+        </NavLink>
         if @is_publisher {
           <NavLink section="people" href="/studio/people">
             <Icon name={icons.users}/>"People"

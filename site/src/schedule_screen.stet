@@ -30,7 +30,14 @@ view ScheduleScreen() at "/studio" in Studio {
     <div class="with-aside">
       <ol class="timeline" aria-label="Releases to come">
         <li class="now">
-          <hgroup><h2>"Now"</h2><p>"{@plan.page_count.with_noun("page", "pages")} live"</p></hgroup>
+          <div class="row">
+            <hgroup>
+              <h2>"Now"</h2><p>"{@plan.page_count.with_noun("page", "pages")} live"</p>
+            </hgroup>
+            <a class="button ghost small end" href="/">
+              <Icon name={icons.globe}/>"Visit the site"
+            </a>
+          </div>
           if @plan.releases.is_empty() {
             <p class="empty">"Nothing is scheduled, so the site will stay as it is."</p>
           }
@@ -72,6 +79,13 @@ view ReleaseItem(release: Release) {
           " · {release.page_count.with_noun("page", "pages")} afterward"
         </p>
       </hgroup>
+      <a
+        class="button ghost small end"
+        href="/studio/preview?at={release.at}"
+        aria-label="Preview {when(release.at)}"
+      >
+        <Icon name={icons.eye}/>"Preview"
+      </a>
     </div>
     for coming in release.bundles key coming.summary.id {
       <BundleCard bundle={coming.summary}>
