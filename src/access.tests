@@ -18,6 +18,7 @@ test "each route keeps users apart" with scenarios {
     :shared("/_calls/bundles/*"),
     :shared("/_calls/changes/*"),
     :shared("/_calls/editor/*"),
+    :shared("/_calls/inventory/*"),
     :shared("/_calls/overview/*"),
     :shared("/_calls/preview/*"),
     :shared("/_calls/releases/*"),

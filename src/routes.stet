@@ -6,6 +6,7 @@ import ./account_mail
 import ./bundles
 import ./changes
 import ./editor
+import ./inventory
 import ./overview
 import ./people
 import ./preview
@@ -29,6 +30,7 @@ pub fn add(edit router: backend.Router) {
   bundles.add_routes(edit router)
   changes.add_routes(edit router)
   editor.add_routes(edit router)
+  inventory.add_routes(edit router)
   overview.add_routes(edit router)
   people.add_routes(edit router)
   preview.add_routes(edit router)

@@ -5,7 +5,9 @@ import site
 import ./layout { Entrance, Layout }
 import ./account_screen
 import ./bundle_screen
+import ./bundles_screen
 import ./editor_screen
+import ./pages_screen
 import ./people_screen
 import ./preview_screen
 import ./reset_screens

@@ -8,13 +8,22 @@ pub fn when(moment: Moment) -> Text {
   "{locale.moment_date(moment, :short_weekday)}, {locale.date_time(moment)}"
 }
 
+pub table status_label(status: Status) -> Str {
+  :draft     => "Draft"
+  :ready     => "Ready"
+  :scheduled => "Scheduled"
+  :released  => "Released"
+}
+
 pub view StatusBadge(status: Status) {
-  match status {
-    :draft => <span class="badge">"Draft"</span>
-    :ready => <span class="badge warning">"Ready"</span>
-    :scheduled => <span class="badge primary">"Scheduled"</span>
-    :released => <span class="badge success">"Released"</span>
-  }
+  <span
+    class="badge"
+    class.warning={status is :ready}
+    class.primary={status is :scheduled}
+    class.success={status is :released}
+  >
+    {status_label(status)}
+  </span>
 }
 
 pub table kind_label(kind: ChangeKind) -> Str {

@@ -32,6 +32,12 @@ pub view Studio(children: view()) in Layout {
       <a class="brand" href="/studio"><Icon name={icons.calendar_clock}/>"Slated"</a>
       <nav aria-label="Studio">
         <NavLink section="" href="/studio"><Icon name={icons.calendar_days}/>"Schedule"</NavLink>
+        <NavLink section="bundles" href="/studio/bundles">
+          <Icon name={icons.layers}/>"Bundles"
+        </NavLink>
+        <NavLink section="pages" href="/studio/pages">
+          <Icon name={icons.file_text}/>"Pages"
+        </NavLink>
         <NavLink section="preview" href="/studio/preview">
           <Icon name={icons.eye}/>"Preview"
         </NavLink>
