@@ -70,6 +70,8 @@
 .problems li { padding: 0.6rem 0.85rem; border-inline-start: 3px solid var(--destructive); border-radius: 0.25rem; background: color-mix(in srgb, var(--destructive) 8%, transparent) }
 .problems p { margin: 0 }
 .problems small { display: block; margin-top: 0.15rem; line-height: 1.45 }
+.overwrite { display: flex; flex-flow: row wrap; gap: 0.5rem 1rem; align-items: center }
+.overwrite p { flex: 1 1 16rem; margin: 0 }
 
 /* The editor */
 .editor { display: grid; grid-template: auto minmax(0, 1fr) / minmax(0, 1fr); gap: 0; height: calc(100dvh - var(--look-bars)); max-width: none }

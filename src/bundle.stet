@@ -32,6 +32,7 @@ pub type Happening =
   | wrote(address: Text)
   | removed(address: Text)
   | discarded(address: Text)
+  | checked(address: Text)
   | marked_ready
   | took_back
   | scheduled(at: Moment)

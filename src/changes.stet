@@ -81,6 +81,24 @@ export mutation discard(
   save_changes(edit db, user, tx, id, saved, :discarded(address))
 }
 
+// Says that a change has been checked against `base`, which ends the warning that it overwrites
+// that.
+export mutation accept_base(
+  user: User,
+  edit db: State,
+  edit tx: Tx,
+  id: Text,
+  address: Text,
+  base: Content?,
+) {
+  var saved = access.bundle(db, user, tx.now, id, :write)
+  edit change =
+    saved.changes.get(address) else fail calls.invalid("This bundle doesn't change that page.")
+  change.base = base.map(it => Frozen.of(it))
+  saved.record(:checked(address), user.id, tx.now)
+  db.save(id, saved)
+}
+
 // A bundle's own version of a page comes before the site's.
 pub fn page_to_edit(saved: Bundle, address: Text, on_site: Frozen<Page>?) -> Frozen<Page> {
   if saved.changes.get(address) is some(change) {

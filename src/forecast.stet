@@ -1,6 +1,8 @@
 // Says what would go wrong if some bundles went live at a given time, or were canceled, and why.
 import ./link_check
 import ./link_check { BrokenLink }
+import ./overwrites
+import ./overwrites { Overwrite }
 import ./schedule { Named, Schedule }
 import ./timeline
 import ./timeline { Site, Version }
@@ -16,7 +18,7 @@ pub type Cause =
 pub data Problem { since: Moment?, from: Text, to: Text, source: Named, cause: Cause }
 
 pub data Clash { address: Text, first: Named, second: Named }
-pub data Forecast { problems: List<Problem> = [], clashes: List<Clash> = [] }
+pub data Forecast { problems: List<Problem>, clashes: List<Clash>, overwrites: List<Overwrite> }
 
 pub fn Forecast.new(schedule: Schedule, ids: [Text], at: Moment?) -> Forecast {
   versions = schedule.versions_if(ids, at)
@@ -33,7 +35,7 @@ pub fn Forecast.new(schedule: Schedule, ids: [Text], at: Moment?) -> Forecast {
     second: schedule.named(clash.other_bundle_id),
   })
 
-  Forecast { problems, clashes }
+  Forecast { problems, clashes, overwrites: overwrites.involving(schedule, versions, ids) }
 }
 
 pub fn explain(schedule: Schedule, versions: [Version], link: BrokenLink) -> Problem {

@@ -5,6 +5,8 @@ import ./access { Action }
 import ./account
 import ./bundle { ChangeKind, Happening }
 import ./forecast { Forecast }
+import ./overwrites
+import ./overwrites { Overwrite }
 import ./page { Page }
 import ./state { State }
 import ./summary { Summary }
@@ -19,8 +21,9 @@ pub data Review {
   expected_at: Moment?,  // none stands for now
   allowed: List<Action>,
   differences: List<Difference>,
-  forecast: Forecast?,       // until it's scheduled, after which nothing can be wrong
-  activity: List<Activity>,  // newest first
+  forecast: Forecast?,          // until it's scheduled, after which no link can be broken
+  overwrites: List<Overwrite>,  // those that this bundle would make
+  activity: List<Activity>,     // newest first
 }
 
 export query of(user: User, db: State, now: Now, id: Text) -> Review {
@@ -40,6 +43,8 @@ export query of(user: User, db: State, now: Now, id: Text) -> Review {
     allowed: Action.all.filter(action => access.refusal(user, now, saved, action) is none),
     differences: differences.sorted_by(it => it.address[..]),
     forecast: if saved.release_time() is none { Forecast(schedule, [id], at) } else { none },
+    overwrites: overwrites.involving(schedule, schedule.versions_if([id], at), [id])
+      .filter(it => it.later.id == id),
     activity: saved.history.reversed().map(event => Activity {
       who: account.name_of(db, event.user_id),
       happening: event.happening,

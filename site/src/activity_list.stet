@@ -33,6 +33,7 @@ fn describe(happening: Happening) -> Text {
     :wrote(address) => "worked on {address}"
     :removed(address) => "marked {address} for removal"
     :discarded(address) => "discarded the change to {address}"
+    :checked(address) => "checked what the change to {address} replaces"
     :marked_ready => "marked it ready"
     :took_back => "took it back to draft"
     :scheduled(at) => "scheduled it for {when(at)}"

@@ -5,6 +5,7 @@ import ../../share/addresses { Address }
 import ../../src/changes
 import ../../src/review { Difference, Review }
 import ./change_dialogs { ChangeButtons }
+import ./forecast_view { BundleLink }
 import ./labels { KindIcon, kind_label }
 import ./page_diff { PageDiff }
 
@@ -61,6 +62,28 @@ view ChangeCard(bundle: Review, change: Difference) {
         </button>
       }
     </div>
+    if bundle.overwrites.first_where(it => it.address == change.address) is some(overwrite) {
+      <div class="alert warning overwrite">
+        <p>
+          "This replaces the version from "<BundleLink bundle={overwrite.earlier}/>
+          ", and wasn't written from it. Check below that nothing is lost, or let out early."
+        </p>
+        if bundle.allowed.has(:write) {
+          <button
+            class="small"
+            on.click={
+              await Server.changes.accept_base(
+                bundle.summary.id,
+                change.address,
+                change.before?.content,
+              )
+            }
+          >
+            "I've checked"
+          </button>
+        }
+      </div>
+    }
     <details open={change.kind is :rewrite}>
       <summary>"What changes"</summary>
       <PageDiff before={change.before} after={change.after}/>

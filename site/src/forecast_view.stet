@@ -28,6 +28,18 @@ pub view ForecastView(forecast: Forecast) {
   }
 }
 
+pub view OverwriteWarnings(forecast: Forecast) {
+  for i, overwrite in forecast.overwrites key i {
+    <div class="alert warning overwrite">
+      <p>
+        <BundleLink bundle={overwrite.later}/>
+        " would replace the version of {overwrite.address} from "
+        <BundleLink bundle={overwrite.earlier}/>", and wasn't written from it."
+      </p>
+    </div>
+  }
+}
+
 pub view ProblemItem(problem: Problem) {
   <li>
     <p><strong>{problem.from}</strong>" links to "<strong>{problem.to}</strong></p>

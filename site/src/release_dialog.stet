@@ -11,7 +11,7 @@ import ../../src/bundles
 import ../../src/releases
 import ../../src/releases { Timing }
 import ../../src/summary { Summary }
-import ./forecast_view { ForecastView, is_clear }
+import ./forecast_view { ForecastView, OverwriteWarnings, is_clear }
 import ./layout { Field }
 
 pub table Intent | title: Str                              | button: Str {
@@ -53,9 +53,9 @@ pub view ReleaseDialog(bundle: Summary, intent: Intent, on.decide: Decision, on.
         />
       }
       <CompanionPicker bundle={bundle} intent={intent} chosen={edit @others}/>
-      <div role="status">
+      <div class="stack" role="status">
         if @timing is not none and @shown.value is some(outlook) {
-          <ForecastView forecast={outlook}/>
+          <ForecastView forecast={outlook}/><OverwriteWarnings forecast={outlook}/>
         }
       </div>
       <footer>
