@@ -25,3 +25,13 @@ pub fn tidy(text: Str) -> Text {
   path = text.cut('#').0.cut('?').0.trim().lower_ascii()
   "/{path.split('/').list().filter(segment => not segment.is_empty()).join("/")}"
 }
+
+// Splits a whole address into its host and the rest. A host gets one spelling too.
+pub fn split_url(url: Str) -> (Text, Text) {
+  rest = url.cut_text("://").1 else url
+  end = rest.bytes.find_where(byte => byte is '/' | '?' | '#') else rest.size
+  written = rest[..end].lower_ascii()
+  with_dot = written.strip_suffix(":443") else written.strip_suffix(":80") else written[..]
+  host = with_dot.strip_suffix(".") else with_dot
+  (host.strip_prefix("www.") else host, rest[end..])
+}

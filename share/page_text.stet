@@ -10,8 +10,9 @@ pub data Span { text: Text, is_bold: Bool = false, link: Link? = none }
 pub type BlockKind = paragraph | heading | bullet | quote
 pub data Block { kind: BlockKind, spans: List<Span> }
 
-pub fn parse(text: Str) -> List<Block> {
-  text.lines().filter(line => not line.is_blank()).map(line => parse_line(line.trim()))
+// A link to one of `own_hosts` is a link to a page of this site.
+pub fn parse(text: Str, own_hosts: [Text] = []) -> List<Block> {
+  text.lines().filter(line => not line.is_blank()).map(line => parse_line(line.trim(), own_hosts))
 }
 
 // The pages of this site that the blocks link to, each once, in the order that they first appear.
@@ -34,12 +35,12 @@ pub spec fn links_to(blocks: [Block], address: Text) -> Bool {
   }
 }
 
-fn parse_line(line: Str) -> Block {
+fn parse_line(line: Str, own_hosts: [Text]) -> Block {
   if line.cut(' ') is (mark, some(rest)) and kind_marked(mark) is some(kind) {
-    return Block { kind, spans: parse_spans(rest.trim()) }
+    return Block { kind, spans: parse_spans(rest.trim(), own_hosts) }
   }
 
-  Block { kind: :paragraph, spans: parse_spans(line) }
+  Block { kind: :paragraph, spans: parse_spans(line, own_hosts) }
 }
 
 table kind_marked(mark: Str) -> BlockKind? {
@@ -49,11 +50,11 @@ table kind_marked(mark: Str) -> BlockKind? {
   else                 => none
 }
 
-fn parse_spans(line: Str) -> List<Span> {
+fn parse_spans(line: Str, own_hosts: [Text]) -> List<Span> {
   var writer = SpanWriter {}, rest = line
   while first_link(rest) is some(found) {
     writer.add(found.before, none)
-    writer.add(found.label, read_link(found.target))
+    writer.add(found.label, read_link(found.target, own_hosts))
     rest = found.after
   }
 
@@ -94,10 +95,14 @@ const outside_schemes: List<Text> = ["https://", "http://", "mailto:", "tel:"]
 
 // Whatever doesn't plainly leave the site counts as a link to one of its pages. So a mistyped
 // address is reported as broken, and isn't left unchecked.
-fn read_link(target: Str) -> Link {
+fn read_link(target: Str, own_hosts: [Text]) -> Link {
   lowered = target.lower_ascii()
-  if outside_schemes.any(scheme => lowered.starts_with(scheme)) { return :outside(target) }
-  :page(addresses.tidy(target))
+  if not outside_schemes.any(scheme => lowered.starts_with(scheme)) {
+    return :page(addresses.tidy(target))
+  }
+
+  (host, path) = addresses.split_url(target)
+  if own_hosts.has(host) { :page(addresses.tidy(path)) } else { :outside(target) }
 }
 
 // Bold text can run across a link, so this remembers whether a ** is still open.

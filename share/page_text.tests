@@ -41,3 +41,17 @@ test "any mix of marks can be read, and leaves the next line alone" (picks: List
   text = picks.map(pick => pieces[Int(pick) % pieces.size]).join("")
   expect parse("{text}\nend").last()?.spans == [Span { text: "end" }]
 }
+
+test "a whole address on this site is a link to a page, however its host is spelled" {
+  own = each(
+    "https://acme.example/a",
+    "HTTP://WWW.Acme.example:80/A/",
+    "https://acme.example.:443/a?b",
+  )
+  other = each(
+    "https://acme.example.org/b",
+    "https://shop.acme.example/b",
+    "https://x.example/acme.example",
+  )
+  expect linked_pages(parse("[a]({own}) [b]({other})", ["acme.example"])).keys() == ["/a"]
+}

@@ -4,6 +4,7 @@ import server/backend { Tx, User }
 import ../share/addresses { Address }
 import ./access
 import ./bundle { Bundle, Happening, Revision }
+import ./own_hosts
 import ./page { Content, Page, Title }
 import ./releases
 import ./state { State }
@@ -47,7 +48,7 @@ export mutation save_page(
   typed = content.over(current.content)
   if typed == current.content { return typed }
 
-  saved.set_page(address, Page(typed), on_site)
+  saved.set_page(address, Page(typed, own_hosts.names()), on_site)
   save_changes(edit db, user, tx, id, saved, :wrote(address))
   typed
 }

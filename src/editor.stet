@@ -3,12 +3,13 @@ import server/backend { Now, User }
 import ../share/addresses { Address }
 import ./access
 import ./changes
+import ./own_hosts
 import ./page { Content }
 import ./state { State }
 import ./timeline
 
 // `refusal` says why this user can't save, if they can't.
-pub data OpenPage { bundle_name: Text, content: Content, refusal: Text? }
+pub data OpenPage { bundle_name: Text, content: Content, refusal: Text?, own_hosts: List<Text> }
 
 export query open(user: User, db: State, now: Now, id: Text, address: Address) -> OpenPage {
   saved = access.bundle(db, user, now, id, :read)
@@ -16,6 +17,7 @@ export query open(user: User, db: State, now: Now, id: Text, address: Address) -
   OpenPage {
     bundle_name: saved.details.name,
     content: changes.page_to_edit(saved, address, on_site).content,
+    own_hosts: own_hosts.names(),
     refusal: access.refusal(user, now, saved, :write).map(reason => Text(reason)),
   }
 }

@@ -14,6 +14,6 @@ pub data Content { title: Title, menu_label: MenuLabel = "", body: Body = "" }
 
 pub data Page { content: Content, blocks: List<Block> }
 
-pub fn Page.new(content: Content) -> Page {
-  Page { content, blocks: page_text.parse(content.body) }
+pub fn Page.new(content: Content, own_hosts: [Text] = []) -> Page {
+  Page { content, blocks: page_text.parse(content.body, own_hosts) }
 }

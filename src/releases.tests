@@ -71,6 +71,16 @@ test "a time is refused if it has passed, or if another bundle changes the same 
   })
 }
 
+test "a link that's pasted with the site's own address is checked too" {
+  play(() => {
+    pat = signed_in("admin")
+    expect team.release(
+      pat,
+      team.draft(pat, "Sale", "/sale", "[x](https://app.example/shop)"),
+    ) fails e and e.message.contains("/sale links to /shop")
+  })
+}
+
 test "an empty bundle can't be scheduled" {
   play(() => {
     pat = signed_in("admin")

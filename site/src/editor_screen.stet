@@ -23,7 +23,11 @@ view EditorScreen(id: Text, page: Address = "/") at "/studio/bundles/{id}/edit" 
   live targets = await Server.editor.targets(id)
   var draft = Draft.of(@opened.content)
   var is_narrow = Window.matches_media("(max-width: 45rem)")
-  live article = Article { title: @draft.title.text(), blocks: page_text.parse(@draft.body.text()) }
+  live article = Article {
+    title: @draft.title.text(),
+    blocks: page_text.parse(@draft.body.text(), @opened.own_hosts),
+  }
+
   live missing = page_text.linked_pages(@article.blocks).keys().filter(address => {
     not @targets.any(target => target.address == address and target.needs is none)
   })
