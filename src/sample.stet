@@ -35,6 +35,8 @@ fn add(edit db: State, edit tx: Tx, user: User, sample: Sample) {
   var added = Bundle { details: sample.details, author_id: user.id, stage: sample.stage }
   site = access.schedule(db, user, tx.now).site_without(id, added.expected_at(tx.now))
   for (address, content) in sample.pages {
+    invariant added.stage == sample.stage
+
     added.set_page(address, content.map(it => Page(it)), on_site: site.get(address)?.page)
   }
 
