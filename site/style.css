@@ -52,8 +52,9 @@
 .change > .row { --gap: 0.75rem }
 .change details { padding: 0; border: 0 }
 .change .kind { font-size: 1.4rem }
-.change hgroup { flex: 1 1 10rem; gap: 0 }
+.change hgroup { flex: 1 1 6rem; gap: 0; overflow-wrap: anywhere }
 .change summary { padding: 0; min-height: 0; color: var(--muted-foreground) }
+.page-search { width: 100% }
 .page-diff { margin-top: 0.5rem }
 .release .release-time { font-size: 1.15rem; font-weight: 600; color: var(--primary-text) }
 .activity ol { display: grid; gap: 0.75rem; margin: 0; padding-inline-start: 0.9rem; border-inline-start: 2px solid var(--border); list-style: none }
@@ -82,7 +83,7 @@
 .editor-fields textarea { min-height: 18rem; max-height: none; font-family: var(--font-mono, ui-monospace, monospace); line-height: 1.6 }
 .editor-fields .columns { --column-width: 12rem; --gap: 1rem }
 .editor .website { min-height: 100% }
-.website a.broken, .website .call-to-action a.broken { color: light-dark(#b91c1c, #fca5a5); background: light-dark(#fee2e2, #4a1d1d); text-decoration: underline wavy }
+.website .broken, .website .call-to-action .broken { color: light-dark(#b91c1c, #fca5a5); background: light-dark(#fee2e2, #4a1d1d); text-decoration: underline wavy }
 .target { display: flex; flex: 1; gap: 0.75rem; align-items: baseline }
 
 /* The preview */
@@ -100,8 +101,12 @@
 .browser .website { min-height: 32rem; margin: 0 }
 .page-list { margin: 0 -0.5rem; padding: 0; list-style: none }
 .page-list li { margin: 0 }
-.page-list a { display: flex; flex-wrap: wrap; gap: 0 1rem; justify-content: space-between; padding: 0.35rem 0.5rem; border-radius: 0.4rem; color: inherit; text-decoration: none }
+.page-list a { display: flex; flex-wrap: wrap; gap: 0 1rem; align-items: baseline; justify-content: space-between; padding: 0.35rem 0.5rem; border-radius: 0.4rem; color: inherit; text-decoration: none }
 .page-list a:is(:hover, [aria-current]) { background: var(--muted) }
+
+/* The table of pages */
+.plans { display: grid; gap: 0.35rem }
+.plans > div { display: flex; flex-wrap: wrap; gap: 0 0.5rem; align-items: center }
 
 /* Signing in */
 .entrance { max-width: 28rem; padding-top: 12vh }

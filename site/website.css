@@ -15,7 +15,8 @@
 .visitor > footer a { color: var(--soft-ink) }
 
 .website { container-type: inline-size; overflow-wrap: anywhere }
-.website a { color: var(--site-color); text-decoration: underline; text-underline-offset: 0.2em }
+/* The editor draws a link as a <u>, so that a click doesn't leave what's being written. */
+.website :is(a, u) { color: var(--site-color); text-decoration: underline; text-underline-offset: 0.2em }
 
 .website > header { display: flex; flex-wrap: wrap; gap: 0.5rem 2rem; align-items: baseline; justify-content: space-between; padding: 1.25rem max(1.5rem, 50cqw - 30rem); border-bottom: 1px solid var(--rule) }
 .website > header:not(:has(a)) { display: none }
@@ -33,4 +34,4 @@
 .website ul { display: grid; gap: 0.4rem; margin: 0; padding-inline-start: 1.25rem; list-style: square }
 .website li::marker { color: var(--site-color) }
 .website blockquote { margin: 0.75rem 0; padding: 0.25rem 1.25rem; border-inline-start: 3px solid var(--site-color); font: italic 1.3rem / 1.45 var(--serif); color: var(--soft-ink) }
-.website .call-to-action a { display: inline-block; padding: 0.6rem 1.4rem; border-radius: 2rem; background: var(--site-color); color: var(--paper); font-size: 1rem; font-weight: 600; text-decoration: none }
+.website .call-to-action :is(a, u) { display: inline-block; padding: 0.6rem 1.4rem; border-radius: 2rem; background: var(--site-color); color: var(--paper); font-size: 1rem; font-weight: 600; text-decoration: none }

@@ -28,7 +28,7 @@ test "a writer adds a page, and sees which of its links would break" with test_t
     tab.type("Address", "/sale")
     tab.click("Start writing")
     tab.type("Text", "[shop](/shop) [club](/club) [here](/sale) [lost](/lost)")
-    expect tab.texts(css("a.broken")) == ["club", "lost"]
+    expect tab.texts(css(".broken")) == ["club", "lost"]
     expect tab.texts(css(".alert")) == [
       "/club won't be there unless “Club” goes live first, or at the same time.",
       "There will be no page at /lost.",

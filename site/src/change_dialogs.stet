@@ -83,6 +83,7 @@ view PagePicker(title: Str, bundle: Summary, on.pick: Address, on.close) {
   <dialog.Dialog aria-label={title} on.close={on.close()}>
     <h2>{title}</h2>
     <combobox.Combobox
+      class="page-search"
       aria-label="Find a page"
       placeholder="Find a page"
       mode={:always_open}

@@ -69,7 +69,7 @@ view EditorScreen(id: Text, page: Address = "/") at "/studio/bundles/{id}/edit" 
             <div class="website">
               <ArticleView article={@article}>
                 view link(address, words) {
-                  <a class.broken={@missing.has(address)} data-tip={address}>{words}</a>
+                  <u class.broken={@missing.has(address)} data-tip={address}>{words}</u>
                 }
               </ArticleView>
             </div>

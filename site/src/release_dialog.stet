@@ -88,10 +88,9 @@ view CompanionPicker(bundle: Summary, intent: Intent, edit chosen: List<Summary>
   })
 
   fn choose(options: [Option]) {
-    known = @chosen + (@all else [])
-    @chosen = options.filter_map(
-      option => known.first_where(other => other.id == option.value).map(it => copy it)
-    )
+    ids = options.map(option => option.value)
+    added = (@all else []).filter(other => not @chosen.any(it => it.id == other.id))
+    @chosen = (@chosen + added).filter(other => ids.has(other.id))
   }
 
   <div>
