@@ -1,5 +1,5 @@
 import server/access_test { Customer }
-import server/scenarios { anonymous }
+import server/scenarios { TestClient, anonymous }
 import server/two_worlds
 import ./account { joined, signed_in }
 import ./main { play }
@@ -8,6 +8,7 @@ import ./people { invited }
 import ./team
 import ./releases
 import ./website
+import ./changes
 
 // The team shares its bundles, so this is about accounts and roles. It finds each export by itself.
 test "each route keeps users apart" with scenarios {
@@ -30,7 +31,7 @@ test "each route keeps users apart" with scenarios {
 
 // The test above lets a `:shared` route send anything. This one plays a scene twice, changing only
 // a secret, and fails if any route then sends an outsider something different.
-test "only staff can tell what a member's email address is" with scenarios {
+test "only a publisher can tell what a member's email address is" with scenarios {
   set_time_limit(5m)
   two_worlds.run(play, worlds => {
     (admin, (bo, _)) = (signed_in("admin"), invited("bo"))
@@ -63,6 +64,27 @@ const only_for_admins = """
   /_calls/people/set_disabled
   """
 
+const only_for_the_team = """
+  /_calls/bundles/* /_calls/changes/* /_calls/editor/* /_calls/inventory/* /_calls/overview/*
+  /_calls/preview/* /_calls/releases/* /_calls/review/* /_calls/sample/* /_calls/account/my_name
+  """
+
+const only_for_publishers = "/_calls/releases/* /_calls/sample/load except /_calls/releases/foresee"
+
+// Makes each call that the tests can't find arguments for by themselves.
+fn prepare_launch(writer: TestClient, publisher: TestClient, name: Str) {
+  (shop, sale): (Text, Text) = ("/{name}", "/{name}/sale")
+  team.release(publisher, team.draft(writer, "Shop", shop))
+  launch = team.draft(writer, "Sale", sale, "[Shop]({shop})")
+  team.schedule(publisher, launch, team.march(2))
+  team.cancel(publisher, launch)
+  team.schedule(publisher, launch, team.march(1))
+
+  closing = team.draft(writer, "Closing", "/closed")
+  writer.send(Server.changes.remove_page(closing, shop))
+  writer.send(Server.changes.discard(team.seen(writer, closing), shop))
+}
+
 // This is called for each of two users, on one server. If the test can't make an export work, it
 // prints a line to add here, and a release waits for that.
 fn set_up_users(name: Str) -> Customer {
@@ -70,11 +92,16 @@ fn set_up_users(name: Str) -> Customer {
   expect signed_out.post("/_calls/sign_out", "").status() == 204
   ((clerk, _), (leaver, leaver_id)) =
     (invited("clerk-{name}", :publisher), invited("left-{name}", :publisher))
+  prepare_launch(user, clerk, name)
   Customer {
-    people: [user],
+    people: [copy user],
     staff: [copy admin, copy clerk],  // They may see every user's data.
     staff_only: ["/_calls/people/*"],
-    refused: [(signed_out, "/_calls/account/my_name"), (clerk, only_for_admins)],
+    refused: [
+      (signed_out, only_for_the_team),
+      (user, only_for_publishers),
+      (clerk, only_for_admins),
+    ],
     leavers: [(leaver, admin.new_call(Server.people.set_disabled(leaver_id, true)))],
   }
 }
