@@ -1,0 +1,102 @@
+#!/usr/bin/env python3
+"""Gives the built server years of releases and its largest page, and prints how long calls take."""
+import datetime
+import json
+import os
+import subprocess
+import time
+import urllib.error
+import urllib.request
+import uuid
+
+PAGES, RELEASED, SCHEDULED, DRAFTS = 100, 300, 20, 15
+URL = os.environ["URL"].rstrip("/")
+team = urllib.request.build_opener(urllib.request.HTTPCookieProcessor())
+
+
+def call(export, **arguments):
+    headers = {"Content-Type": "application/json", "Idempotency-Key": str(uuid.uuid4()), "Origin": URL}
+    request = urllib.request.Request(f"{URL}/_calls/{export}", json.dumps(arguments).encode(), headers)
+    with team.open(request, timeout=60) as reply:
+        return json.loads(reply.read() or "null")
+
+
+def visit(address):
+    try:
+        with urllib.request.urlopen(URL + address, timeout=60) as reply:
+            return reply.status
+    except urllib.error.URLError:
+        return None
+
+
+def write(bundle, address, body):
+    was = call("editor/open", id=bundle, address=address)["content"]
+    call("changes/save_page", id=bundle, address=address, content={"was": was, "now": {**was, "body": body}})
+
+
+def decide(export, bundle, **arguments):
+    seen = call("review/of", id=bundle)["summary"]["revision"]
+    call(f"releases/{export}", seen=seen, others=[], **arguments)
+
+
+def editing_three_pages(number):
+    bundle = call("bundles/create", details={"name": f"Bundle {number}"})
+    lines = [f"Edition {number}. {'Some words. ' * 20}[More](/p{(number + n) % PAGES})" for n in range(10)]
+    for page in range(3 * number, 3 * number + 3):
+        write(bundle, f"/p{page % PAGES}", "\n".join(lines))
+    return bundle
+
+
+def fill():
+    first = call("bundles/create", details={"name": "First"})
+    for address in ["/long"] + [f"/p{n}" for n in range(PAGES)]:
+        call("changes/add_page", id=first, address=address, title="A page")
+    for body in ["[" * 20_000, "[a](/p1)" * 2_500, "🍵" * 20_000, "🌱" * 20_000]:
+        write(first, "/long", body)
+    decide("release_now", first)
+
+    for number in range(RELEASED):
+        decide("release_now", editing_three_pages(number))
+    for number in range(SCHEDULED):
+        at = datetime.datetime.now(datetime.timezone.utc) + datetime.timedelta(days=number + 1)
+        decide("schedule", editing_three_pages(RELEASED + number), at=at.isoformat())
+    for number in range(DRAFTS):
+        editing_three_pages(RELEASED + SCHEDULED + number)
+
+
+def timed(export, **arguments):
+    start = time.monotonic()
+    result = call(export, **arguments)
+    print(f"{export}: {1000 * (time.monotonic() - start):.0f} ms")
+    return result
+
+
+def first_words(address):
+    return timed("website/read", address=address)["article"]["blocks"][0]["spans"][0]["text"]
+
+
+def check():
+    overview = timed("overview/get")
+    assert overview["page_count"] == PAGES + 1
+    assert (len(overview["releases"]), len(overview["unscheduled"])) == (SCHEDULED, DRAFTS)
+    assert timed("preview/get", address="/p0", at="9999-01-01T00:00:00Z", drafts=[])["problems"] == []
+    assert first_words("/long") == "🌱" * 20_000
+
+    # Bundle 266 was the last to release this page, and bundle 300 is scheduled to.
+    assert first_words("/p0").startswith("Edition 266.")
+
+
+admin = {"ADMIN_EMAIL": "admin@example.com", "ADMIN_PASSWORD": str(uuid.uuid4())}
+with open("server.log", "w") as log:
+    server = subprocess.Popen([os.environ["PROGRAM"]], env={**os.environ, **admin}, stderr=log)
+try:
+    for _ in range(300):
+        if visit("/healthz"):
+            break
+        time.sleep(0.1)
+    call("account/sign_in", email=admin["ADMIN_EMAIL"], password=admin["ADMIN_PASSWORD"])
+    fill()
+    check()
+finally:
+    server.terminate()
+    server.wait()
