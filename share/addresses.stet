@@ -4,10 +4,10 @@ pub const home = "/"
 
 pub type Address = Text
   where is_valid(it),
-    "Use an address such as /pricing or /news/spring-sale, in lowercase. /studio is taken."
+    "Use an address such as /pricing or /news/spring-sale, in lowercase. /studio is taken, and so are /assets and /healthz."
 
 // The server answers these itself, so a page there could never be read.
-const reserved: List<Text> = ["studio", "healthz"]
+const reserved: List<Text> = ["studio", "assets", "healthz"]
 
 pub fn is_valid(text: Str) -> Bool {
   if text == home { return true }

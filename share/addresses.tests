@@ -1,6 +1,9 @@
 expect is_valid(each("/", "/pricing", "/news/2027-sale", "/studios", "/our/studio"))
 expect not is_valid(each("", "pricing", "/Pricing", "/a/", "//a", "/a b", "/a/../b", "/é", "/a?b"))
-expect not is_valid(each("/studio", "/studio/people", "/healthz", "/_calls/sign_out"))
+
+expect not is_valid(
+  each("/studio", "/studio/people", "/assets/logo", "/healthz", "/_calls/sign_out")
+)
 
 expect tidy(each("/pricing", "pricing", " /Pricing/ ", "/pricing#faq", "/pricing?a=/b"))
   == "/pricing"
