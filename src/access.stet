@@ -13,11 +13,17 @@ import ./timeline { Version }
 pub fn released_versions(db: State, now: Moment) -> List<Version> {
   claim every version in result { version.at <= now }
 
+  // No change of a released bundle is left out.
+  claim every entry in db.bundles.entries() {
+    if entry.1.read(private_rows.read_as(entry.1.owner)) is some(saved) and saved.is_released(now) {
+      every version in saved.versions(entry.0) { result.has(version) }
+    }
+  }
+
   var versions = List<Version>()
-  for row in db.bundles.all() {
-    stored = row.value()
+  for (id, stored) in db.bundles.all().to_list() {
     saved = stored.read(private_rows.read_as(stored.owner)) else never
-    if saved.is_released(now) { versions.append(saved.versions(row.key())) }
+    if saved.is_released(now) { versions.append(saved.versions(id)) }
   }
 
   versions

@@ -91,7 +91,13 @@ pub fn Bundle.expected_at(self, now: Moment) -> Moment {
 
 // The versions that this bundle would add to the site, if it went live at `at`.
 pub fn Bundle.versions_if(self, id: Str, at: Moment) -> List<Version> {
-  claim every version in result { version.at == at and version.bundle_id == id }
+  claim every version in result {
+    version.at == at
+      and version.bundle_id == id
+      and @changes.get(version.address) is some(change)
+      and version.page == change.page
+  }
+
   claim every address, change in @changes {
     result.has(Version { address, at, bundle_id: id, page: change.page })
   }

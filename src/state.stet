@@ -113,7 +113,10 @@ fn is_scheduled(found: Private<Bundle>?) -> Bool {
 }
 
 fn scheduled_versions(state: State) -> List<Version> {
+  // The link check is given every bundle.
+  claim identical(result, state.bundles.entries().flat_map(((id, row)) => inside(row).versions(id)))
+
   var versions = List<Version>()
-  for row in state.bundles.all() { versions.append(inside(row.value()).versions(row.key())) }
+  for (id, row) in state.bundles.all().to_list() { versions.append(inside(row).versions(id)) }
   versions
 }
