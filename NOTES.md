@@ -6,7 +6,7 @@ The brief doesn't settle these. Each has the answer that the app gives today.
 - **May a scheduled bundle still be edited?** Only by a publisher, and only if no link would break. A writer's edit would go live without a publisher's having seen it.
 - **What if two bundles have the same time?** They go live together, and links are checked once both are in. That's refused if both change the same page, since neither would be the later one.
 - **What if two bundles link to each other?** Neither can go first, so a publisher can schedule, move or cancel several bundles in one step.
-- **What if two bundles edit the same page at different times?** The later one replaces the whole page. Nothing is merged.
+- **What if two bundles edit the same page at different times?** The later one replaces the whole page. Nothing is merged. If it wasn't written from the earlier one, its screen and the publisher's dialog warn of that until someone presses "I've checked", but it isn't refused.
 - **Whose clock counts?** The server's. If it's set back, the site goes back to how it was at that time, and later bundles count as scheduled until their time comes again.
 - **Can a release be undone?** No. A mistake is put right by another bundle, which can be released at once.
 
@@ -25,3 +25,19 @@ The brief doesn't settle these. Each has the answer that the app gives today.
 4. A bundle that has gone live is never edited, moved, canceled or deleted.
 5. Nothing is scheduled for a time that has passed.
 6. Only a publisher changes what's on the schedule.
+
+## Other rules
+- A bundle's "aiming for" time releases nothing. Its pages are written from the site as it will be then, and its links are checked from then on. With no such time, or one that has passed, that's now.
+- Marking a bundle ready only tells the publishers. They can schedule a draft too, but not an empty bundle.
+- A ready bundle becomes a draft again when its pages change, and so does a scheduled one that's canceled.
+- Scheduling, canceling, marking ready, discarding and deleting are refused if the bundle has changed since that person saw it.
+- Removing a page that's already gone by then does nothing.
+- Times are shown and typed in the reader's own zone.
+- An address has lowercase letters, digits, hyphens and slashes, up to 200 in all. /studio, /assets and /healthz are taken, with all that's below them.
+- A link is internal unless it starts with https://, http://, mailto: or tel:. One that names this site's own host is internal too, which is decided when the page is saved.
+- An internal link starts from the top of the site. Its case, a last slash, and anything after ? or # are dropped.
+- A page has a title and up to 20,000 characters of headings, bullets, quotes, bold and links. Each line is a block, and there are no pictures.
+- The menu has the pages with a menu label, in alphabetical order. The home page's label is the site's name. With no home page, / says "Coming soon".
+- In a preview, a draft that's switched on goes in at the time that it aims for, or at the previewed moment if that's sooner.
+- A visitor's open page catches up with a release within about 30 seconds.
+- Only an admin can load the sample site, and only while there are no bundles.
