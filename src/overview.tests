@@ -48,6 +48,9 @@ test "a draft's links are counted once each, for the time that it aims for" with
     tab = pat.open_tab("/studio")
     expect tab.texts(css(".shelf-ready h3, .shelf-ready .status")) == ["Patient", "Links are fine"]
     expect tab.texts(css(".shelf-draft .status")) == ["Would break 2 links", "No changes yet"]
+    tab.click("Patient")
+    expect tab.texts(css(".link-check > *"))
+      == ["If it went live on Fri, Mar 5, 2027, 12:00 PM", "No link would break, then or later."]
   })
 }
 
