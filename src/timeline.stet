@@ -48,7 +48,6 @@ pub proof fn same_between_versions(versions: [Version], first: Moment, second: M
   require every version in versions { (version.at <= first) == (version.at <= second) }
   claim identical(site_at(versions, first), site_at(versions, second))
 
-  maps_go_by_entries()
   filter_same(versions, version => version.at <= first, version => version.at <= second)
 }
 
