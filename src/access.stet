@@ -13,6 +13,15 @@ import ./timeline { Version }
 pub fn released_versions(db: State, now: Moment) -> List<Version> {
   claim every version in result { version.at <= now }
 
+  // Each version is from a bundle whose time has come.
+  claim every version in result {
+    any entry in db.bundles.entries() {
+      entry.1.read(private_rows.read_as(entry.1.owner)) is some(saved)
+        and saved.is_released(now)
+        and saved.versions(entry.0).has(version)
+    }
+  }
+
   // No change of a released bundle is left out.
   claim every entry in db.bundles.entries() {
     if entry.1.read(private_rows.read_as(entry.1.owner)) is some(saved) and saved.is_released(now) {
