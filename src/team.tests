@@ -1,16 +1,17 @@
 // Shorthand for what the team does, by the same calls that the page makes.
 import calls { Edit, Seen }
 import time
-import server/scenarios { TestClient, wait }
+import server/scenarios { TestClient, anonymous, wait }
 import ./bundle { Details, Revision }
 import ./bundles
 import ./changes
 import ./editor
 import ./page { Content }
 import ./releases
+import ./website
 
-pub fn start_bundle(writer: TestClient, name: Str) -> Text {
-  writer.send(Server.bundles.create(Details { name }))
+pub fn start_bundle(writer: TestClient, name: Str, aiming_for: Moment? = none) -> Text {
+  writer.send(Server.bundles.create(Details { name, aiming_for }))
 }
 
 pub fn add_page(writer: TestClient, id: Str, address: Str, title: Str, body: Str = "") {
@@ -23,6 +24,18 @@ pub fn edit_page(writer: TestClient, id: Str, address: Str, content: Content) {
   _ = writer.send(Server.changes.save_page(id, address, Edit.of(was, content)))
 }
 
+// Changes some words, and leaves the rest as the editor gave it.
+pub fn reword(writer: TestClient, id: Str, address: Str, from: Str, to: Str) {
+  was = writer.send(Server.editor.open(id, address)).content
+  edit_page(writer, id, address, Content { ..was, body: was.body.replace(from, to) })
+}
+
+// The lines of a live page, of which there are none if there's no such page.
+pub fn visitors_read(address: Str) -> List<Text> {
+  article = anonymous().send(Server.website.read(address)).article else return []
+  article.blocks.map(block => block.spans.map(span => span.text).join(""))
+}
+
 // The bundle as it is now, to decide on.
 pub fn seen(member: TestClient, id: Str) -> Seen<Revision> {
   listed = member.send(Server.bundles.list())
@@ -31,6 +44,8 @@ pub fn seen(member: TestClient, id: Str) -> Seen<Revision> {
 
 // Noon UTC on a day in March 2027. A scene starts on the morning of the 1st, which is a Monday.
 pub fn march(day: Int) -> Moment { time.parse("2027-03-{day.zero_pad(2)}T12:00:00Z") else never }
+
+pub fn wait_until(moment: Moment) { wait(moment - Clock.now()) }
 
 // Starts a bundle that has one new page, which is named after it.
 pub fn draft(writer: TestClient, name: Str, address: Str, body: Str = "") -> Text {
