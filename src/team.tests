@@ -30,6 +30,10 @@ pub fn reword(writer: TestClient, id: Str, address: Str, from: Str, to: Str) {
   edit_page(writer, id, address, Content { ..was, body: was.body.replace(from, to) })
 }
 
+pub fn discard(writer: TestClient, id: Str, address: Str) {
+  writer.send(Server.changes.discard(seen(writer, id), address))
+}
+
 // The lines of a live page, of which there are none if there's no such page.
 pub fn visitors_read(address: Str) -> List<Text> {
   article = anonymous().send(Server.website.read(address)).article else return []
