@@ -1,14 +1,7 @@
 # Notes
 
 ## Open questions
-The brief doesn't settle these. Each has the answer that the app gives today.
-
-- **May a scheduled bundle still be edited?** Only by a publisher, and only if no link would break. A writer's edit would go live without a publisher's having seen it.
-- **What if two bundles have the same time?** They go live together, and links are checked once both are in. That's refused if both change the same page, since neither would be the later one.
-- **What if two bundles link to each other?** Neither can go first, so a publisher can schedule, move or cancel several bundles in one step.
-- **What if two bundles edit the same page at different times?** The later one replaces the whole page. Nothing is merged. If it wasn't written from the earlier one, its screen and the publisher's dialog warn of that until someone presses "I've checked", but it isn't refused.
-- **Whose clock counts?** The server's. If it's set back, the site goes back to how it was at that time, and later bundles count as scheduled until their time comes again.
-- **Can a release be undone?** No. A mistake is put right by another bundle, which can be released at once.
+- **Should a change that was saved before the app recorded what pages build on be tied to anything?** Today it builds on nothing, since only guessing from its words could say what it was started from. So look over the bundles that were waiting at that upgrade. To tie a page, discard its change and edit it again.
 
 ## Rules that must always hold
 ### Who may see and do what
@@ -25,8 +18,18 @@ The brief doesn't settle these. Each has the answer that the app gives today.
 4. A bundle that has gone live is never edited, moved, canceled or deleted.
 5. Nothing is scheduled for a time that has passed.
 6. Only a publisher changes what's on the schedule.
+7. Words that the app copied from a bundle never reach visitors before that bundle has gone live. A page that was started from a waiting bundle's version *builds on* that bundle, whatever is typed afterward. Its own bundle can only be on the schedule if the other, still with that change, goes live earlier or already has.
+8. A move that keeps these rules is accepted. Bundles that are scheduled, moved or canceled together are judged by the outcome.
 
 ## Other rules
+- Two bundles with the same time go live together, and links are checked once both are in. A publisher can schedule, move or cancel several in one step, as bundles that link to each other need.
+- If two bundles edit the same page, the later one replaces all of it, and nothing is merged. If it wasn't written from the earlier one as that now stands, its screen and the publisher's dialog warn of that until someone presses "I've checked", but it isn't refused.
+- The server's clock is the one that counts. If it's set back, the site goes back to how it was at that time, and later bundles count as scheduled until their time comes again.
+- A release can't be undone. A mistake is put right by another bundle, which can be released at once.
+- A refusal under rule 7 names both bundles and the address.
+- Only discarding a page's change ends its tie to what it builds on. "I've checked" doesn't.
+- A draft or a ready bundle holds nothing up. If what it builds on is deleted or discarded, it can't be scheduled until its own change to that page is discarded, even if the other bundle changes that page anew.
+- A removal copies no words, so it builds on nothing.
 - A bundle's "aiming for" time releases nothing. Its pages are written from the site as it will be then, and its links are checked from then on. With no such time, or one that has passed, that's now.
 - Marking a bundle ready only tells the publishers. They can schedule a draft too, but not an empty bundle.
 - A ready bundle becomes a draft again when its pages change, and so does a scheduled one that's canceled.

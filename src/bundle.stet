@@ -14,8 +14,16 @@ pub data Details { name: BundleName, note: Note = "", aiming_for: Moment? = none
 // A bundle stays `scheduled` once it has gone live, so no job has to run on time.
 pub type Stage = draft | ready | scheduled(at: Moment)
 
-// `page` is none if the bundle removes it. `base` is what the writer started from, if anything.
-pub data Change { page: Frozen<Page>?, base: Frozen<Content>? = none }
+// The change in a waiting bundle that a page was started from. `name` is what that bundle was
+// called then, to show if it's deleted.
+pub data Source { bundle_id: Text, change_number: Int, name: BundleName }
+
+pub data Change {
+  page: Frozen<Page>?,  // none if the bundle removes it
+  base: Frozen<Content>? = none,  // what the writer started from, or has since checked it against
+  number: Int = 0,  // tells it from any change to this address that the bundle has discarded
+  builds_on: List<Source> = [],
+}
 
 pub type ChangeKind = addition | rewrite | removal
 
@@ -53,10 +61,20 @@ pub data Bundle {
 }
 
 // `on_site` is what the site has there without this bundle. A change keeps the base that it began
-// with, however often it's edited.
-pub fn Bundle.set_page(edit self, address: Text, page: Page?, on_site: Frozen<Page>?) {
+// with, and all that it builds on, however often it's edited.
+pub fn Bundle.set_page(
+  edit self,
+  address: Text,
+  page: Page?,
+  on_site: Frozen<Page>?,
+  builds_on: [Source],
+) {
   base = on_site.map(found => Frozen.of(found.content))
-  @changes.get_or_insert(address, Change { page: none, base }).page = page.map(it => Frozen.of(it))
+  edit change = @changes.get_or_insert(address, Change { page: none, base, number: @history.size })
+  change.page = page.map(it => Frozen.of(it))
+  for source in builds_on {
+    if not change.builds_on.has(source) { change.builds_on.push(source) }
+  }
 }
 
 pub fn Bundle.record(edit self, happening: Happening, user_id: Str, at: Moment) {

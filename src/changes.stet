@@ -3,7 +3,7 @@ import calls { Edit, Seen }
 import server/backend { Tx, User }
 import ../share/addresses { Address }
 import ./access
-import ./bundle { Bundle, Happening, Revision }
+import ./bundle { Bundle, Happening, Revision, Source }
 import ./own_hosts
 import ./page { Content, Page, Title }
 import ./releases
@@ -29,7 +29,7 @@ export mutation add_page(
     )
   }
 
-  saved.set_page(address, Page(Content { title }), on_site: none)
+  saved.set_page(address, Page(Content { title }), on_site: none, builds_on: [])
   save_changes(edit db, user, tx, id, saved, :wrote(address))
 }
 
@@ -45,10 +45,10 @@ export mutation save_page(
   var saved = access.bundle(db, user, tx.now, id, :write)
   on_site = page_without(db, user, tx.now, id, address)
   current = page_to_edit(saved, address, on_site)
-  typed = content.over(current.content)
-  if typed == current.content { return typed }
+  typed = content.over(current.page.content)
+  if typed == current.page.content { return typed }
 
-  saved.set_page(address, Page(typed, own_hosts.names()), on_site)
+  saved.set_page(address, Page(typed, own_hosts.names()), on_site?.page, current.builds_on)
   save_changes(edit db, user, tx, id, saved, :wrote(address))
   typed
 }
@@ -61,7 +61,7 @@ export mutation remove_page(user: User, edit db: State, edit tx: Tx, id: Text, a
 
   on_site = page_without(db, user, tx.now, id, address)
     else fail calls.invalid("There's no page at {address} to remove.")
-  saved.set_page(address, none, on_site)
+  saved.set_page(address, none, on_site.page, builds_on: [])  // A removal copies no words.
   save_changes(edit db, user, tx, id, saved, :removed(address))
 }
 
@@ -100,19 +100,36 @@ export mutation accept_base(
   db.save(id, saved)
 }
 
+// A page that a writer can start from, and what any copy of it builds on.
+pub data Original { page: Frozen<Page>, builds_on: List<Source> }
+
 // A bundle's own version of a page comes before the site's.
-pub fn page_to_edit(saved: Bundle, address: Text, on_site: Frozen<Page>?) -> Frozen<Page> {
+pub fn page_to_edit(saved: Bundle, address: Text, on_site: Original?) -> Original {
   if saved.changes.get(address) is some(change) {
-    return change.page else fail calls.not_found("This bundle removes {address}.")
+    page = change.page else fail calls.not_found("This bundle removes {address}.")
+    return Original { page, builds_on: change.builds_on }
   }
 
   on_site else fail calls.not_found("There's no page at {address} to edit.")
 }
 
 // The page that the site would have at this bundle's time, if it weren't for this bundle.
-pub fn page_without(db: State, user: User, now: Moment, id: Text, address: Text) -> Frozen<Page>? {
+pub fn page_without(db: State, user: User, now: Moment, id: Text, address: Text) -> Original? {
   at = access.bundle(db, user, now, id, :read).expected_at(now)
-  access.schedule(db, user, now).site_without(id, at).get(address)?.page
+  site = access.schedule(db, user, now).site_without(id, at)
+  version = try site.get(address)
+  page = try version.page
+  if version.at <= now { return Original { page, builds_on: [] } }
+
+  waiting = access.bundle(db, user, now, version.bundle_id, :read)
+  change = waiting.changes.get(address) else panic("the version came from this bundle")
+  source = Source {
+    bundle_id: version.bundle_id,
+    change_number: change.number,
+    name: waiting.details.name,
+  }
+
+  Original { page, builds_on: [source] }
 }
 
 // What was handed to the publisher isn't what's there now, so a ready bundle becomes a draft again.

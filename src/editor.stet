@@ -16,7 +16,7 @@ export query open(user: User, db: State, now: Now, id: Text, address: Address) -
   on_site = changes.page_without(db, user, now, id, address)
   OpenPage {
     bundle_name: saved.details.name,
-    content: changes.page_to_edit(saved, address, on_site).content,
+    content: changes.page_to_edit(saved, address, on_site).page.content,
     own_hosts: own_hosts.names(),
     refusal: access.refusal(user, now, saved, :write).map(reason => Text(reason)),
   }

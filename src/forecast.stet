@@ -4,6 +4,8 @@ import ./link_check { BrokenLink }
 import ./overwrites
 import ./overwrites { Overwrite }
 import ./schedule { Named, Schedule }
+import ./ties
+import ./ties { Tie }
 import ./timeline
 import ./timeline { Site, Version }
 
@@ -18,7 +20,13 @@ pub type Cause =
 pub data Problem { since: Moment?, from: Text, to: Text, source: Named, cause: Cause }
 
 pub data Clash { address: Text, first: Named, second: Named }
-pub data Forecast { problems: List<Problem>, clashes: List<Clash>, overwrites: List<Overwrite> }
+
+pub data Forecast {
+  problems: List<Problem>,
+  clashes: List<Clash>,
+  broken_ties: List<Tie>,
+  overwrites: List<Overwrite>,
+}
 
 pub fn Forecast.new(schedule: Schedule, ids: [Text], at: Moment?) -> Forecast {
   versions = schedule.versions_if(ids, at)
@@ -35,7 +43,12 @@ pub fn Forecast.new(schedule: Schedule, ids: [Text], at: Moment?) -> Forecast {
     second: schedule.named(clash.other_bundle_id),
   })
 
-  Forecast { problems, clashes, overwrites: overwrites.involving(schedule, versions, ids) }
+  Forecast {
+    problems,
+    clashes,
+    broken_ties: ties.broken_if(schedule, ids, at),
+    overwrites: overwrites.involving(schedule, versions, ids),
+  }
 }
 
 pub fn explain(schedule: Schedule, versions: [Version], link: BrokenLink) -> Problem {
@@ -71,6 +84,8 @@ pub fn Forecast.objection(self) -> Text? {
   if @clashes.first() is some(clash) {
     return "“{clash.first.name}” and “{clash.second.name}” would both change {clash.address} at the same moment."
   }
+
+  if @broken_ties.first() is some(tie) { return tie.objection() }
 
   problem = try @problems.first()
   reason = match problem.cause {

@@ -108,7 +108,7 @@ fn set_time(
 }
 
 // Refuses the change that's being made if it has spoiled the schedule, and then none of it is
-// saved. `State.rules` would stop it too, but couldn't say which link is at fault.
+// saved. `State.rules` would stop it too, but couldn't say which page is at fault.
 pub fn check_schedule(db: State, user: User, now: Moment) {
   outlook = Forecast(access.schedule(db, user, now), [], none)
   if outlook.objection() is some(reason) { fail calls.invalid(reason) }

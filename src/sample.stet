@@ -37,7 +37,12 @@ fn add(edit db: State, edit tx: Tx, user: User, sample: Sample) {
   for (address, content) in sample.pages {
     invariant added.stage == sample.stage
 
-    added.set_page(address, content.map(it => Page(it)), on_site: site.get(address)?.page)
+    added.set_page(
+      address,
+      content.map(it => Page(it)),
+      on_site: site.get(address)?.page,
+      builds_on: [],
+    )
   }
 
   added.record(:started, user.id, tx.now)

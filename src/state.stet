@@ -7,6 +7,8 @@ import server/store
 import ./bundle { Bundle }
 import ./link_check
 import ./roles { Role }
+import ./schedule { Schedule }
+import ./ties
 import ./timeline { Version }
 
 // A form shows the message that follows each `where`.
@@ -100,6 +102,10 @@ pub State is saved_state.Stored {
       "two bundles never change the same page at the same moment",
       link_check.clashes_from(versions, tx.now).is_empty(),
     )
+    tx.guard_rule(
+      "a page only goes live after what it builds on",
+      ties.broken_if(Schedule { bundles: all_bundles(after), now: tx.now }, [], none).is_empty(),
+    )
   }
 }
 
@@ -110,6 +116,12 @@ fn inside(row: Private<Bundle>) -> read Bundle {
 
 fn is_scheduled(found: Private<Bundle>?) -> Bool {
   found is some(row) and inside(row).stage is :scheduled(_)
+}
+
+fn all_bundles(state: State) -> Map<Text, Bundle> {
+  var bundles = Map<Text, Bundle>()
+  for (id, row) in state.bundles.all().to_list() { bundles[id] = inside(row) }
+  bundles
 }
 
 fn scheduled_versions(state: State) -> List<Version> {

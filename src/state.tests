@@ -1,6 +1,6 @@
 // These tests break each rule in `State.rules` on purpose. The mutations never do, so nothing else
 // would notice if a rule were weakened or removed.
-import ./bundle { Change, Details, Stage }
+import ./bundle { Change, Details, Source, Stage }
 import ./page { Content, Page }
 import ./timeline { hour }
 
@@ -78,4 +78,20 @@ test "two bundles never change the same page at the same moment" {
   expect saving(:publisher, "new", changing("/shop", "Rival", at(21))) is none
   expect saving(:publisher, "new", changing("/shop", "Rival", at(20)))
     == "two bundles never change the same page at the same moment"
+}
+
+fn building_on(bundle_id: Str, change_number: Int, stage: Stage) -> Bundle {
+  var made = changing("/shop", "", stage)
+  source = Source { bundle_id, change_number, name: "A bundle" }
+  made.set_page("/shop", Page(Content { title: "More" }), on_site: none, builds_on: [source])
+  made
+}
+
+test "a page only goes live after what it builds on, though a draft holds nothing up" {
+  rule = "a page only goes live after what it builds on"
+  expect saving(:publisher, "new", building_on("shop", 0, at(21))) is none
+  expect saving(:writer, "new", building_on("deleted", 0, each(:draft, :ready))) is none
+  expect saving(:publisher, "new", building_on("shop", 0, at(19))) == rule
+  expect saving(:publisher, "new", building_on("shop", 1, at(21))) == rule
+  expect saving(:publisher, "new", building_on(each("deleted", "live", "new"), 0, at(21))) == rule
 }

@@ -1,8 +1,14 @@
 // A page that's started from a waiting bundle's version builds on that bundle.
-import server/scenarios { TestClient }
-import ./account { signed_in }
+import tasks
+import server/scenarios { TestClient, wait }
+import ./account { joined, signed_in }
+import ./bundles
+import ./changes
 import ./main { play }
-import ./team { march, wait_until }
+import ./page { Content }
+import ./people { invited }
+import ./releases
+import ./team { march, seen, wait_until }
 
 with scenarios
 
@@ -27,5 +33,155 @@ test "a sale's price doesn't get out in a bundle that was started from it" {
     price = team.visitors_read("/")[0]
     wait_until(march(8))
     expect team.visitors_read("/") == [price, "Open 8 to 6"]
+  })
+}
+
+const too_soon = "/ in “Hours” builds on “Sale”, which has to go live first."
+const off_the_schedule = "/ in “Hours” builds on “Sale”, which has to be on the schedule before it."
+const discarded = "/ in “Hours” builds on “Sale”, which would no longer have that change."
+
+fn cancel_together(pat: TestClient, ids: [Text]) {
+  pat.send(Server.releases.cancel(seen(pat, ids[0]), ids[1..].map(id => seen(pat, id).value)))
+}
+
+test "each move that would let the price out early is refused, and changes nothing" {
+  play(() => {
+    pat = signed_in("admin")
+    (sale, hours) = sale_then_hours(pat)
+    before = pat.send(Server.bundles.list())
+    expect team.cancel(pat, sale) fails e and e.message == off_the_schedule
+    expect team.schedule(pat, sale, march(10)) fails e and e.message == too_soon
+    expect team.schedule(pat, hours, march(3)) fails e and e.message == too_soon
+    expect team.release(pat, hours) fails e and e.message == too_soon
+    expect team.discard(pat, sale, "/") fails e and e.message == discarded
+    expect team.schedule(pat, hours, march(5)) fails e
+      and e.message == "“Sale” and “Hours” would both change / at the same moment."
+    expect pat.send(Server.bundles.list()) == before
+
+    wait_until(march(5) - 1m)
+    expect team.visitors_read("/") == ["Beans $10", "Open 9 to 5"]
+    wait_until(march(5))
+    expect team.visitors_read("/") == ["Beans $5", "Open 9 to 5"]
+    wait_until(march(8))
+    expect team.visitors_read("/") == ["Beans $5", "Open 8 to 6"]
+  })
+}
+
+test "moves that keep the two in order are accepted" {
+  play(() => {
+    pat = signed_in("admin")
+    (sale, hours) = sale_then_hours(pat)
+    team.schedule(pat, sale, march(8) - 1ms)
+    team.schedule(pat, sale, march(7))
+    team.release(pat, sale)
+    wait(1m)
+    team.release(pat, hours)
+    expect team.visitors_read("/") == ["Beans $5", "Open 8 to 6"]
+  })
+}
+
+test "a tie outlasts canceling both, checking the page and retyping the price" {
+  play(() => {
+    pat = signed_in("admin")
+    (sale, hours) = sale_then_hours(pat)
+    cancel_together(pat, [sale, hours])
+    expect team.schedule(pat, hours, march(8)) fails e and e.message == off_the_schedule
+    live_page = Content { title: "Home", body: "Beans $10\nOpen 9 to 5" }
+    pat.send(Server.changes.accept_base(hours, "/", live_page))
+    expect team.schedule(pat, hours, march(8)) fails e and e.message == off_the_schedule
+    team.reword(pat, hours, "/", "$5", "$10")
+    expect team.schedule(pat, hours, march(8)) fails e and e.message == off_the_schedule
+
+    team.schedule(pat, sale, march(6))
+    team.schedule(pat, hours, march(8))
+  })
+}
+
+test "a draft holds nothing up, and has to start its page again if the sale is deleted" {
+  play(() => {
+    (pat, ann) = (signed_in("admin"), joined("ann"))
+    (sale, hours) = sale_then_hours(pat)
+    team.cancel(pat, hours)
+    team.cancel(pat, sale)
+    pat.send(Server.bundles.delete(seen(pat, sale)))
+    expect team.schedule(pat, hours, march(8)) fails e
+      and e.message == "/ in “Hours” builds on “Sale”, which has been deleted."
+
+    team.discard(ann, hours, "/")
+    team.reword(ann, hours, "/", "9 to 5", "8 to 6")
+    team.schedule(pat, hours, march(8))
+    wait_until(march(8))
+    expect team.visitors_read("/") == ["Beans $10", "Open 8 to 6"]
+  })
+}
+
+test "a discarded change isn't brought back by another change to the same page" {
+  play(() => {
+    pat = signed_in("admin")
+    (sale, hours) = sale_then_hours(pat)
+    team.cancel(pat, hours)
+    team.discard(pat, sale, "/")
+    team.reword(pat, sale, "/", "$10", "$8")
+    expect team.schedule(pat, hours, march(8)) fails e and e.message == discarded
+    team.release(pat, sale)
+    expect team.release(pat, hours) fails e and e.message == discarded
+  })
+}
+
+test "a chain of three is only canceled whole, or from its end" {
+  play(() => {
+    pat = signed_in("admin")
+    (sale, hours) = sale_then_hours(pat)
+    phone = team.start_bundle(pat, "Phone", aiming_for: march(12))
+    team.reword(pat, phone, "/", "8 to 6", "8 to 6\nCall 555-0100")
+    team.schedule(pat, phone, march(12))
+    expect cancel_together(pat, [sale, hours]) fails e
+      and e.message == "/ in “Phone” builds on “Hours”, which has to be on the schedule before it."
+    cancel_together(pat, [sale, hours, phone])
+  })
+}
+
+test "an edit of a page that a waiting bundle adds builds on that bundle too" {
+  play(() => {
+    (pat, ann) = (signed_in("admin"), joined("ann"))
+    (_, hours) = sale_then_hours(pat)
+    team.cancel(pat, hours)
+    team.reword(ann, hours, "/sale", "Half", "Low")
+    expect team.release(pat, hours) fails e and e.message == too_soon
+    team.discard(ann, hours, "/")
+    expect team.release(pat, hours) fails e
+      and e.message == "/sale in “Hours” builds on “Sale”, which has to go live first."
+    expect team.visitors_read("/sale").is_empty()
+  })
+}
+
+test "removing a waiting bundle's page builds on nothing" {
+  play(() => {
+    pat = signed_in("admin")
+    (sale, hours) = sale_then_hours(pat)
+    ending = team.start_bundle(pat, "Ending", aiming_for: march(12))
+    pat.send(Server.changes.remove_page(ending, "/sale"))
+    team.schedule(pat, ending, march(12))
+    cancel_together(pat, [sale, hours])
+    expect pat.send(Server.bundles.list()).map(it => it.status)
+      == [:released, :draft, :draft, :scheduled]
+  })
+}
+
+test "if one publisher cancels the sale while another schedules the hours, only one succeeds" {
+  play(() => {
+    (pat, quin) = (signed_in("admin"), invited("quin", :publisher).0)
+    (sale, hours) = sale_then_hours(pat)
+    team.cancel(pat, hours)
+    racing = [
+      (copy pat, Server.releases.cancel(seen(pat, sale), [])),
+      (copy quin, Server.releases.schedule(seen(quin, hours), [], march(8))),
+    ]
+
+    simulate(only: [], () => {
+      replies = tasks.map_index(2, i => racing[i].0.post_call(racing[i].1))
+      expect replies.count(reply => reply.status() == 200) == 1
+      expect replies.count(reply => reply.contains(off_the_schedule)) == 1
+    })
   })
 }
