@@ -73,6 +73,8 @@
 .problems small { display: block; margin-top: 0.15rem; line-height: 1.45 }
 .overwrite { display: flex; flex-flow: row wrap; gap: 0.5rem 1rem; align-items: center }
 .overwrite p { flex: 1 1 16rem; margin: 0 }
+.tie { display: flex; gap: 0.5rem; margin: 0; overflow-wrap: anywhere }
+.tie svg { flex: none; margin-top: 0.2em }
 
 /* The editor */
 .editor { display: grid; grid-template: auto minmax(0, 1fr) / minmax(0, 1fr); gap: 0; height: calc(100dvh - var(--look-bars)); max-width: none }

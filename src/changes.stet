@@ -7,6 +7,7 @@ import ./bundle { Bundle, Happening, Revision, Source }
 import ./own_hosts
 import ./page { Content, Page, Title }
 import ./releases
+import ./schedule { Schedule }
 import ./state { State }
 
 export mutation add_page(
@@ -22,7 +23,7 @@ export mutation add_page(
     fail calls.invalid("This bundle already has a change to {address}.", field: "address")
   }
 
-  if page_without(db, user, tx.now, id, address) is not none {
+  if page_without(access.schedule(db, user, tx.now), id, address) is not none {
     fail calls.invalid(
       "There's already a page at {address}. Edit that one instead.",
       field: "address",
@@ -43,7 +44,7 @@ export mutation save_page(
   content: Edit<Content>,
 ) -> Content {
   var saved = access.bundle(db, user, tx.now, id, :write)
-  on_site = page_without(db, user, tx.now, id, address)
+  on_site = page_without(access.schedule(db, user, tx.now), id, address)
   current = page_to_edit(saved, address, on_site)
   typed = content.over(current.page.content)
   if typed == current.page.content { return typed }
@@ -59,7 +60,7 @@ export mutation remove_page(user: User, edit db: State, edit tx: Tx, id: Text, a
     fail calls.invalid("This bundle already has a change to {address}. Discard that first.")
   }
 
-  on_site = page_without(db, user, tx.now, id, address)
+  on_site = page_without(access.schedule(db, user, tx.now), id, address)
     else fail calls.invalid("There's no page at {address} to remove.")
   saved.set_page(address, none, on_site.page, builds_on: [])  // A removal copies no words.
   save_changes(edit db, user, tx, id, saved, :removed(address))
@@ -114,14 +115,13 @@ pub fn page_to_edit(saved: Bundle, address: Text, on_site: Original?) -> Origina
 }
 
 // The page that the site would have at this bundle's time, if it weren't for this bundle.
-pub fn page_without(db: State, user: User, now: Moment, id: Text, address: Text) -> Original? {
-  at = access.bundle(db, user, now, id, :read).expected_at(now)
-  site = access.schedule(db, user, now).site_without(id, at)
+pub fn page_without(schedule: Schedule, id: Text, address: Text) -> Original? {
+  site = schedule.site_without(id, schedule.bundle(id).expected_at(schedule.now))
   version = try site.get(address)
   page = try version.page
-  if version.at <= now { return Original { page, builds_on: [] } }
+  if version.at <= schedule.now { return Original { page, builds_on: [] } }
 
-  waiting = access.bundle(db, user, now, version.bundle_id, :read)
+  waiting = schedule.bundle(version.bundle_id)
   change = waiting.changes.get(address) else panic("the version came from this bundle")
   source = Source {
     bundle_id: version.bundle_id,

@@ -6,17 +6,27 @@ import ./changes
 import ./own_hosts
 import ./page { Content }
 import ./state { State }
+import ./ties
+import ./ties { Tie }
 import ./timeline
 
 // `refusal` says why this user can't save, if they can't.
-pub data OpenPage { bundle_name: Text, content: Content, refusal: Text?, own_hosts: List<Text> }
+pub data OpenPage {
+  bundle_name: Text,
+  content: Content,
+  ties: List<Tie>,
+  refusal: Text?,
+  own_hosts: List<Text>,
+}
 
 export query open(user: User, db: State, now: Now, id: Text, address: Address) -> OpenPage {
   saved = access.bundle(db, user, now, id, :read)
-  on_site = changes.page_without(db, user, now, id, address)
+  schedule = access.schedule(db, user, now)
+  original = changes.page_to_edit(saved, address, changes.page_without(schedule, id, address))
   OpenPage {
     bundle_name: saved.details.name,
-    content: changes.page_to_edit(saved, address, on_site).page.content,
+    content: original.page.content,
+    ties: ties.of_page(schedule, id, address, original.builds_on),
     own_hosts: own_hosts.names(),
     refusal: access.refusal(user, now, saved, :write).map(reason => Text(reason)),
   }

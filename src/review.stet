@@ -10,9 +10,17 @@ import ./overwrites { Overwrite }
 import ./page { Page }
 import ./state { State }
 import ./summary { Summary }
+import ./ties
+import ./ties { Tie }
 
 // `before` is what the site has at the bundle's time without it, and `after` what it has with it.
-pub data Difference { key address: Text, kind: ChangeKind, before: Page?, after: Page? }
+pub data Difference {
+  key address: Text,
+  kind: ChangeKind,
+  before: Page?,
+  after: Page?,
+  ties: List<Tie>,
+}
 
 pub data Activity { who: Text, happening: Happening, at: Moment }
 
@@ -35,6 +43,7 @@ export query of(user: User, db: State, now: Now, id: Text) -> Review {
     kind: change.kind(),
     before: site.get(address)?.page?.value,
     after: change.page?.value,
+    ties: ties.of_page(schedule, id, address, change.builds_on),
   })
 
   Review {

@@ -8,10 +8,11 @@ pub data Schedule { bundles: Map<Text, Bundle>, now: Moment }  // by id, oldest 
 // Enough for a screen to link to a bundle.
 pub data Named { key id: Text, name: Text }
 
-pub fn Schedule.named(self, id: Text) -> Named {
-  saved = @bundles.get(id) else panic("the id came from this schedule")
-  Named { id, name: saved.details.name }
+pub fn Schedule.bundle(self, id: Text) -> read Bundle {
+  @bundles.get(id) else panic("the id came from this schedule")
 }
+
+pub fn Schedule.named(self, id: Text) -> Named { Named { id, name: @bundle(id).details.name } }
 
 // The moments after now that have a release, in order.
 pub fn Schedule.coming_times(self) -> List<Moment> {

@@ -27,6 +27,15 @@ pub fn broken_if(schedule: Schedule, ids: [Text], at: Moment?) -> List<Tie> {
   broken
 }
 
+// The ties of one of a bundle's pages, apart from those whose words have gone live.
+pub fn of_page(schedule: Schedule, id: Text, address: Text, builds_on: [Source]) -> List<Tie> {
+  builds_on.filter_map(source => {
+    standing = standing_if(schedule, source, address, [], none)
+    if standing is :scheduled(at) and at <= schedule.now { return none }
+    Tie(schedule, id, address, source, standing)
+  })
+}
+
 fn standing_if(
   schedule: Schedule,
   source: Source,

@@ -1,5 +1,6 @@
 // A page that's started from a waiting bundle's version builds on that bundle.
 import tasks
+import test_tabs { css, role }
 import server/scenarios { TestClient, wait }
 import ./account { joined, signed_in }
 import ./bundles
@@ -183,5 +184,93 @@ test "if one publisher cancels the sale while another schedules the hours, only 
       expect replies.count(reply => reply.status() == 200) == 1
       expect replies.count(reply => reply.contains(off_the_schedule)) == 1
     })
+  })
+}
+
+test "the publisher's dialog names a tie that a move would break" with test_tabs {
+  play(() => {
+    pat = signed_in("admin")
+    tab = pat.open_tab("/studio/bundles/{sale_then_hours(pat).0}")
+    tab.click("Move…")
+    tab.type("Release time", "2027-03-10T12:00")
+    expect tab.texts(css("dialog .problems p")) == ["/ in Hours builds on Sale"]
+    expect tab.texts(css("dialog .problems small"))
+      == ["Sale has to go live first, and its time is Wed, Mar 10, 2027, 12:00 PM."]
+    expect tab.is_disabled("Set this time")
+    tab.type("Release time", "2027-03-07T12:00")
+    tab.click("Set this time")
+
+    tab.click("Cancel release…")
+    expect tab.texts(css("dialog .problems small"))
+      == ["Sale has to be on the schedule, and go live first."]
+    expect tab.is_disabled("Take it off")
+    tab.type("Together with", "ho")
+    tab.click(role(:option, "Hours"))
+    tab.click("Take it off")
+    expect pat.send(Server.bundles.list()).map(it => it.status) == [:released, :draft, :draft]
+  })
+}
+
+test "the editor and the bundle's screen say what a page builds on, until that's live"
+    with test_tabs {
+  play(() => {
+    pat = signed_in("admin")
+    (sale, hours) = sale_then_hours(pat)
+    tab = joined("ann")
+      .open_tab("/studio/bundles/{hours}{each("", "/edit?page=/", "/edit?page=/sale")}")
+    expect tab.texts(css(".tie")) == [
+      "This page builds on Sale. Sale has to go live first, and its time is Fri, Mar 5, 2027, 12:00 PM.",
+    ]
+    team.release(pat, sale)
+    wait(5s)
+    expect tab.count(css(".tie")) == 0
+  })
+}
+
+test "a bundle's screen says to discard a change whose source is gone" with test_tabs {
+  play(() => {
+    pat = signed_in("admin")
+    (sale, hours) = sale_then_hours(pat)
+    cancel_together(pat, [sale, hours])
+    team.discard(pat, sale, "/")
+    tab = joined("ann").open_tab("/studio/bundles/{hours}")
+    way_out = "To schedule Hours, first discard its change to /."
+    expect tab.texts(css(".problems small"))
+      == ["That change has been discarded from Sale. {way_out}"]
+
+    pat.send(Server.bundles.delete(seen(pat, sale)))
+    tab.click("I've checked")
+    expect tab.texts(css(".tie")) == ["This page builds on Sale. Sale has been deleted. {way_out}"]
+    tab.click("Discard /")
+    tab.click("Discard it")
+    tab.visit("/studio/bundles/{hours}/edit?page=/")
+    expect tab.value("Text") == "Beans $10\nOpen 9 to 5" and tab.count(css(".tie")) == 0
+  })
+}
+
+test "a fix that's started from the live page builds on nothing" with test_tabs {
+  play(() => {
+    pat = signed_in("admin")
+    _ = sale_then_hours(pat)
+    typo = team.start_bundle(pat, "Typo")
+    team.reword(pat, typo, "/", "Open", "Opens")
+    tab = pat.open_tab("/studio/bundles/{typo}")
+    expect tab.count(css(".tie")) == 0
+    tab.click("Release now…")
+    expect tab.texts(css(".overwrite"))
+      == ["Sale would replace the version of / from Typo, and wasn't written from it."]
+    tab.click("Go live")
+    expect team.visitors_read("/") == ["Beans $10", "Opens 9 to 5"]
+  })
+}
+
+test "a later edit of the sale's page is accepted, and only brings a warning" with test_tabs {
+  play(() => {
+    pat = signed_in("admin")
+    (sale, hours) = sale_then_hours(pat)
+    team.reword(pat, sale, "/", "$5", "$6")
+    tab = pat.open_tab("/studio/bundles/{hours}")
+    expect tab.has_text(css(".overwrite"), "This replaces the version from Sale")
+    expect team.cancel(pat, sale) fails e and e.message == off_the_schedule
   })
 }

@@ -8,6 +8,7 @@ import ./change_dialogs { ChangeButtons }
 import ./forecast_view { BundleLink }
 import ./labels { KindIcon, kind_label }
 import ./page_diff { PageDiff }
+import ./tie_views { TieNotes }
 
 pub view ChangeList(bundle: Review) {
   <section class="stack" aria-label="Changes">
@@ -62,6 +63,7 @@ view ChangeCard(bundle: Review, change: Difference) {
         </button>
       }
     </div>
+    <TieNotes ties={change.ties}/>
     if bundle.overwrites.first_where(it => it.address == change.address) is some(overwrite) {
       <div class="alert warning overwrite">
         <p>

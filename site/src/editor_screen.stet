@@ -15,6 +15,7 @@ import ../../src/website { Article }
 import ./body_field { BodyField }
 import ./layout { Field, Studio }
 import ./site_view { ArticleView }
+import ./tie_views { TieNotes }
 
 const halves = [Pane { label: "Writing", least: 160 }, Pane { label: "Page preview", least: 120 }]
 
@@ -61,6 +62,7 @@ view EditorScreen(id: Text, page: Address = "/") at "/studio/bundles/{id}/edit" 
         view pane(index) {
           if index == 0 {
             <div class="stack editor-fields">
+              <TieNotes ties={@opened.ties}/>
               <HeadingFields content={edit @draft} is_home={page == addresses.home}/>
               <BodyField body={edit @draft.body} targets={@targets}/>
               for address in @missing { <MissingPage address={address} targets={@targets}/> }

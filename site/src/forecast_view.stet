@@ -1,10 +1,11 @@
-// Names the links that would break, and says why.
+// Names the links and ties that would break, and says why.
 import ../../src/forecast { Forecast, Problem }
 import ../../src/schedule { Named }
 import ./labels { when }
+import ./tie_views { BrokenTieItem }
 
 pub fn is_clear(forecast: Forecast) -> Bool {
-  forecast.problems.is_empty() and forecast.clashes.is_empty()
+  forecast.problems.is_empty() and forecast.clashes.is_empty() and forecast.broken_ties.is_empty()
 }
 
 pub view ForecastView(forecast: Forecast) {
@@ -23,6 +24,7 @@ pub view ForecastView(forecast: Forecast) {
           </small>
         </li>
       }
+      for i, tie in forecast.broken_ties key i { <BrokenTieItem tie={tie}/> }
       for i, problem in forecast.problems key i { <ProblemItem problem={problem}/> }
     </ul>
   }
