@@ -1,6 +1,6 @@
 // A page that's started from a waiting bundle's version builds on that bundle.
 import tasks
-import test_tabs { css, role }
+import test_tabs { BrowserTab, css, role }
 import server/scenarios { TestClient, wait }
 import ./account { joined, signed_in }
 import ./bundles
@@ -272,5 +272,32 @@ test "a later edit of the sale's page is accepted, and only brings a warning" wi
     tab = pat.open_tab("/studio/bundles/{hours}")
     expect tab.has_text(css(".overwrite"), "This replaces the version from Sale")
     expect team.cancel(pat, sale) fails e and e.message == off_the_schedule
+  })
+}
+
+// Sale is scheduled, and Hours is a draft with no changes.
+fn sale_then_empty_hours(pat: TestClient) -> (Text, Text) {
+  (sale, hours) = sale_then_hours(pat)
+  team.cancel(pat, hours)
+  team.discard(pat, hours, "/")
+  (sale, hours)
+}
+
+test "a page still builds on a sale that was canceled while the writer typed" with test_tabs {
+  play(() => {
+    pat = signed_in("admin")
+    (sale, hours) = sale_then_empty_hours(pat)
+    tab = joined("ann").open_tab("/studio/bundles/{hours}/edit?page=/")
+    expect tab.value("Text") == "Beans $5\nOpen 9 to 5"
+    tab.type("Text", "Beans $5\nOpen 8 to 6")
+    team.cancel(pat, sale)
+    wait(each(0s, 5s))
+    tab.click("Save page")
+    tab.click("Keep mine")
+    tab.click("Save page")
+    expect team.release(pat, hours) fails e and e.message == off_the_schedule
+
+    team.schedule(pat, sale, march(6))
+    team.schedule(pat, hours, march(8))
   })
 }
