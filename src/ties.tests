@@ -301,3 +301,67 @@ test "a page still builds on a sale that was canceled while the writer typed" wi
     team.schedule(pat, hours, march(8))
   })
 }
+
+type EditorStep =
+  | type_text
+  | type_title
+  | toggle_sale
+  | save
+  | keep_mine
+  | use_theirs
+  | discard
+  | reload
+  | reopen
+  | go_offline
+  | go_online
+
+type EditorSteps = List<EditorStep> where it.size <= 8
+
+fn click_any(tab: BrowserTab, label: Str) {
+  if tab.is_visible(label) { tab.click(label) }
+}
+
+// The writer only ever adds to what the editor gave them, so any "$5" was copied by the app.
+test "whatever happens while the editor is open, a canceled sale's price stays in" (
+  first: EditorSteps,
+  then: EditorSteps,
+) with test_tabs {
+  set_time_limit(5m)
+  play(() => {
+    (pat, ann) = (signed_in("admin"), joined("ann"))
+    (sale, hours) = sale_then_empty_hours(pat)
+    address: Text = "/studio/bundles/{hours}/edit?page=/"
+    var tab = ann.open_tab(address), is_on = true
+    middle: List<EditorStep> = [:type_text, :toggle_sale]
+    for step in first + middle + then + [:go_online, :save, :keep_mine, :save] {
+      tab.set_allowed(:dialogs, true)
+      if step is :go_online | :reload | :reopen { tab.set_network(:ok) }
+      match step {
+        :type_text => tab.type("Text", "{tab.value("Text")}!")
+        :type_title => tab.type("Title", "{tab.value("Title")}!")
+        :toggle_sale => {
+          if is_on { team.cancel(pat, sale) } else { team.schedule(pat, sale, march(5)) }
+          is_on = not is_on
+        }
+        :save => tab.click("Save page")
+        :keep_mine => click_any(tab, "Keep mine")
+        :use_theirs => click_any(tab, "Use theirs")
+        :discard => _ = team.discard(pat, hours, "/") fails _
+        :reload => tab.reload()
+        :reopen => {
+          tab.close()
+          tab = ann.open_tab(address)
+        }
+        :go_offline => tab.set_network(:offline)
+        :go_online => {}
+      }
+
+      wait(1m)
+      if tab.address() != address { tab.visit(address) }
+    }
+
+    if is_on { team.cancel(pat, sale) }
+    _ = team.release(pat, hours) fails _
+    expect team.visitors_read("/")[0] == "Beans $10"
+  })
+}
