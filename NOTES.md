@@ -29,6 +29,8 @@
 - A refusal under rule 7 names both bundles and the address, as the publisher's dialog does beforehand. The editor and the bundle's screen say what a page builds on, until that has gone live.
 - Only discarding a page's change ends its tie to what it builds on. "I've checked" doesn't.
 - A draft or a ready bundle holds nothing up. If what it builds on is deleted or discarded, it can't be scheduled until its own change to that page is discarded, even if the other bundle changes that page anew.
+- If the schedule changes while a writer has unsaved typing, the page builds on each waiting version that the editor has had since they began. If they give up all of that typing, as with "Use theirs", they start afresh.
+- If a waiting bundle's words come into an editor that's already open, what's typed after that doesn't survive a reload.
 - A removal copies no words, so it builds on nothing.
 - A bundle's "aiming for" time releases nothing. Its pages are written from the site as it will be then, and its links are checked from then on. With no such time, or one that has passed, that's now.
 - Marking a bundle ready only tells the publishers. They can schedule a draft too, but not an empty bundle.

@@ -1,4 +1,6 @@
 // A bundle is a set of changes to the site's pages that go live together.
+import ../share/sources
+import ../share/sources { Source }
 import ./page { Content, Page }
 import ./timeline { Version }
 
@@ -13,10 +15,6 @@ pub data Details { name: BundleName, note: Note = "", aiming_for: Moment? = none
 
 // A bundle stays `scheduled` once it has gone live, so no job has to run on time.
 pub type Stage = draft | ready | scheduled(at: Moment)
-
-// The change in a waiting bundle that a page was started from. `name` is what that bundle was
-// called then, to show if it's deleted.
-pub data Source { bundle_id: Text, change_number: Int, name: BundleName }
 
 pub data Change {
   page: Frozen<Page>?,  // none if the bundle removes it
@@ -72,9 +70,7 @@ pub fn Bundle.set_page(
   base = on_site.map(found => Frozen.of(found.content))
   edit change = @changes.get_or_insert(address, Change { page: none, base, number: @history.size })
   change.page = page.map(it => Frozen.of(it))
-  for source in builds_on {
-    if not change.builds_on.has(source) { change.builds_on.push(source) }
-  }
+  change.builds_on += sources.besides(builds_on, change.builds_on)
 }
 
 pub fn Bundle.record(edit self, happening: Happening, user_id: Str, at: Moment) {

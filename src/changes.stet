@@ -2,8 +2,9 @@
 import calls { Edit, Seen }
 import server/backend { Tx, User }
 import ../share/addresses { Address }
+import ../share/sources { Source }
 import ./access
-import ./bundle { Bundle, Happening, Revision, Source }
+import ./bundle { Bundle, Happening, Revision }
 import ./own_hosts
 import ./page { Content, Page, Title }
 import ./releases
@@ -34,7 +35,8 @@ export mutation add_page(
   save_changes(edit db, user, tx, id, saved, :wrote(address))
 }
 
-// The first save of one of the site's pages is what puts that edit in the bundle.
+// The first save of one of the site's pages is what puts that edit in the bundle. The schedule may
+// have changed while the writer typed, so `copied` is what the editor has given them in that time.
 export mutation save_page(
   user: User,
   edit db: State,
@@ -42,6 +44,7 @@ export mutation save_page(
   id: Text,
   address: Address,
   content: Edit<Content>,
+  copied: List<Source> = [],
 ) -> Content {
   var saved = access.bundle(db, user, tx.now, id, :write)
   on_site = page_without(access.schedule(db, user, tx.now), id, address)
@@ -49,7 +52,7 @@ export mutation save_page(
   typed = content.over(current.page.content)
   if typed == current.page.content { return typed }
 
-  saved.set_page(address, Page(typed, own_hosts.names()), on_site?.page, current.builds_on)
+  saved.set_page(address, Page(typed, own_hosts.names()), on_site?.page, current.builds_on + copied)
   save_changes(edit db, user, tx, id, saved, :wrote(address))
   typed
 }

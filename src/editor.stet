@@ -1,6 +1,7 @@
 // What the page editor shows.
 import server/backend { Now, User }
 import ../share/addresses { Address }
+import ../share/sources { Source }
 import ./access
 import ./changes
 import ./own_hosts
@@ -14,6 +15,7 @@ import ./timeline
 pub data OpenPage {
   bundle_name: Text,
   content: Content,
+  builds_on: List<Source>,
   ties: List<Tie>,
   refusal: Text?,
   own_hosts: List<Text>,
@@ -26,6 +28,7 @@ export query open(user: User, db: State, now: Now, id: Text, address: Address) -
   OpenPage {
     bundle_name: saved.details.name,
     content: original.page.content,
+    builds_on: original.builds_on,
     ties: ties.of_page(schedule, id, address, original.builds_on),
     own_hosts: own_hosts.names(),
     refusal: access.refusal(user, now, saved, :write).map(reason => Text(reason)),

@@ -1,6 +1,7 @@
 // These tests break each rule in `State.rules` on purpose. The mutations never do, so nothing else
 // would notice if a rule were weakened or removed.
-import ./bundle { Change, Details, Source, Stage }
+import ../share/sources { Source }
+import ./bundle { Change, Details, Stage }
 import ./page { Content, Page }
 import ./timeline { hour }
 

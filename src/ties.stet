@@ -1,6 +1,6 @@
 // A page that was started from a waiting bundle's version has that bundle's words in it. So its own
 // bundle is tied to that one, and can only go live after it.
-import ./bundle { Source }
+import ../share/sources { Source }
 import ./schedule { Named, Schedule }
 
 // What has become of the change that a page builds on.

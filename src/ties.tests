@@ -1,7 +1,7 @@
 // A page that's started from a waiting bundle's version builds on that bundle.
 import tasks
 import test_tabs { BrowserTab, css, role }
-import server/scenarios { TestClient, wait }
+import server/scenarios { TestClient, anonymous, wait }
 import ./account { joined, signed_in }
 import ./bundles
 import ./changes
@@ -10,6 +10,7 @@ import ./page { Content }
 import ./people { invited }
 import ./releases
 import ./team { march, seen, wait_until }
+import ./website
 
 with scenarios
 
@@ -294,6 +295,9 @@ test "a page still builds on a sale that was canceled while the writer typed" wi
     wait(each(0s, 5s))
     tab.click("Save page")
     tab.click("Keep mine")
+    expect tab.is_visible(
+      "You started from the version in “Sale”, so this page still builds on that bundle."
+    )
     tab.click("Save page")
     expect team.release(pat, hours) fails e and e.message == off_the_schedule
 
@@ -302,9 +306,67 @@ test "a page still builds on a sale that was canceled while the writer typed" wi
   })
 }
 
+test "taking back the typing doesn't end the tie while the sale's words are still there"
+    with test_tabs {
+  play(() => {
+    pat = signed_in("admin")
+    (sale, hours) = sale_then_empty_hours(pat)
+    tab = joined("ann").open_tab("/studio/bundles/{hours}/edit?page=/")
+    tab.type("Text", "Beans $5\nOpen 8 to 6")
+    team.cancel(pat, sale)
+    tab.click("Save page")
+    tab.type("Text", "Beans $5\nOpen 9 to 5")
+    expect tab.value("Text") == "Beans $5\nOpen 9 to 5"
+    tab.type("Text", "Beans $5\nOpen 8 to 7")
+    tab.click("Keep mine")
+    tab.click("Save page")
+    expect team.release(pat, hours) fails e and e.message == off_the_schedule
+  })
+}
+
+test "a writer who starts over from the live page builds on nothing" with test_tabs {
+  play(() => {
+    pat = signed_in("admin")
+    (sale, hours) = sale_then_empty_hours(pat)
+    tab = joined("ann").open_tab("/studio/bundles/{hours}/edit?page=/")
+    had_begun = each(false, true)
+    if had_begun { tab.type("Text", "Beans $5\nOpen 8 to 6") }
+    team.cancel(pat, sale)
+    wait(5s)
+    if had_begun {
+      tab.click("Save page")
+      tab.click("Use theirs")
+    }
+
+    expect tab.value("Text") == "Beans $10\nOpen 9 to 5"
+    tab.type("Text", "Beans $10\nOpen 8 to 6")
+    tab.click("Save page")
+    team.release(pat, hours)
+    expect team.visitors_read("/") == ["Beans $10", "Open 8 to 6"]
+  })
+}
+
+test "a reload keeps a typed title and its tie, if the sale is still scheduled" with test_tabs {
+  play(() => {
+    pat = signed_in("admin")
+    (_, hours) = sale_then_empty_hours(pat)
+    tab = joined("ann").open_tab("/studio/bundles/{hours}/edit?page=/")
+    tab.set_allowed(:dialogs, true)
+    tab.type("Title", "Welcome")
+    tab.reload()
+    expect tab.value("Title") == "Welcome"
+    tab.click("Save page")
+    expect team.release(pat, hours) fails e and e.message == too_soon
+  })
+}
+
+table EditorField | label: Str {
+  text            | "Text"
+  title           | "Title"
+}
+
 type EditorStep =
-  | type_text
-  | type_title
+  | add_to(EditorField)
   | toggle_sale
   | save
   | keep_mine
@@ -317,35 +379,34 @@ type EditorStep =
 
 type EditorSteps = List<EditorStep> where it.size <= 8
 
-fn click_any(tab: BrowserTab, label: Str) {
-  if tab.is_visible(label) { tab.click(label) }
+// The title and the text may each ask whose words to keep.
+fn answer_all(tab: BrowserTab, label: Str) {
+  for button in [css(".columns button", text: label), css("button", text: label)] {
+    if tab.count(button) > 0 { tab.click(button) }
+  }
 }
 
 // The writer only ever adds to what the editor gave them, so any "$5" was copied by the app.
-test "whatever happens while the editor is open, a canceled sale's price stays in" (
-  first: EditorSteps,
-  then: EditorSteps,
-) with test_tabs {
-  set_time_limit(5m)
+fn expect_price_stays_in(steps: [EditorStep]) {
   play(() => {
     (pat, ann) = (signed_in("admin"), joined("ann"))
     (sale, hours) = sale_then_empty_hours(pat)
+    team.edit_page(pat, sale, "/", Content { title: "$5", body: "$5" })
     address: Text = "/studio/bundles/{hours}/edit?page=/"
     var tab = ann.open_tab(address), is_on = true
-    middle: List<EditorStep> = [:type_text, :toggle_sale]
-    for step in first + middle + then + [:go_online, :save, :keep_mine, :save] {
+    finish: List<EditorStep> = [:go_online, :save, :keep_mine, :save]
+    for step in steps + finish {
       tab.set_allowed(:dialogs, true)
       if step is :go_online | :reload | :reopen { tab.set_network(:ok) }
       match step {
-        :type_text => tab.type("Text", "{tab.value("Text")}!")
-        :type_title => tab.type("Title", "{tab.value("Title")}!")
+        :add_to(field) => tab.type(field.label, "{tab.value(field.label)}!")
         :toggle_sale => {
           if is_on { team.cancel(pat, sale) } else { team.schedule(pat, sale, march(5)) }
           is_on = not is_on
         }
         :save => tab.click("Save page")
-        :keep_mine => click_any(tab, "Keep mine")
-        :use_theirs => click_any(tab, "Use theirs")
+        :keep_mine => answer_all(tab, "Keep mine")
+        :use_theirs => answer_all(tab, "Use theirs")
         :discard => _ = team.discard(pat, hours, "/") fails _
         :reload => tab.reload()
         :reopen => {
@@ -356,12 +417,39 @@ test "whatever happens while the editor is open, a canceled sale's price stays i
         :go_online => {}
       }
 
-      wait(1m)
+      wait(3s)
       if tab.address() != address { tab.visit(address) }
     }
 
     if is_on { team.cancel(pat, sale) }
     _ = team.release(pat, hours) fails _
+    expect not anonymous().post_call(Server.website.read("/")).contains("$5")
     expect team.visitors_read("/")[0] == "Beans $10"
   })
+}
+
+test "whatever happens while the editor is open, a canceled sale's price stays in" (
+  first: EditorSteps,
+  field: EditorField,
+  then: EditorSteps,
+) with test_tabs {
+  set_time_limit(5m)
+  expect_price_stays_in(first + [:add_to(field), :toggle_sale] + then)
+}
+
+test "typing that the browser has kept doesn't come back without its tie" with test_tabs {
+  set_time_limit(5m)
+
+  // The editor has the sale's words from the start, or gets them before or after some typing.
+  beginnings: List<List<EditorStep>> = [
+    [],
+    [:toggle_sale, :reload, :toggle_sale],
+    [:toggle_sale, :reload, :add_to(:title), :toggle_sale, :save, :use_theirs],
+  ]
+
+  field = each(EditorField.text, :title)
+  var steps = beginnings[each(0..3)] + [:add_to(field), :toggle_sale]
+  if each(false, true) { steps += [:save, :keep_mine, :add_to(field)] }
+  steps.push(each(:reload, :reopen))
+  expect_price_stays_in(steps)
 }

@@ -7,6 +7,7 @@ import extra/panes { Pane, Panes }
 import ../../share/addresses
 import ../../share/addresses { Address }
 import ../../share/page_text
+import ../../share/sources
 import ../../src/changes
 import ../../src/editor
 import ../../src/editor { Target }
@@ -33,6 +34,29 @@ view EditorScreen(id: Text, page: Address = "/") at "/studio/bundles/{id}/edit" 
     not @targets.any(target => target.address == address and target.needs is none)
   })
 
+  // The form follows the server's page, but a field that has been typed in keeps its words. So
+  // unsaved work builds on all that the form has been given since it last matched that page.
+  var copied = @opened.builds_on
+  live matches_server = @draft.value() == @opened.content
+
+  task remember_sources {
+    restart on @opened.builds_on, @matches_server
+
+    if @matches_server { @copied = [] }
+    @copied += sources.besides(@opened.builds_on, @copied)
+  }
+
+  // A reload forgets `copied`, but puts typing back if its field starts as it did before. So typing
+  // isn't stored once a waiting bundle's words have come in since the start.
+  var first_content = @opened.content
+  var may_store = true
+
+  task stop_storing {
+    run while @opened.content != @first_content and not @opened.builds_on.is_empty()
+
+    @may_store = false
+  }
+
   task guard_unsaved_work {
     run while form_state.is_dirty("page-form")
 
@@ -46,8 +70,9 @@ view EditorScreen(id: Text, page: Address = "/") at "/studio/bundles/{id}/edit" 
       class="editor"
       edits={edit @draft}
       key={page}
+      data-never-store={if not @may_store { "" }}
       on.submit={
-        await Server.changes.save_page(id, page, form)
+        await Server.changes.save_page(id, page, form, copied: @copied)
         router.push("/studio/bundles/{id}")
       }
     >
@@ -63,6 +88,11 @@ view EditorScreen(id: Text, page: Address = "/") at "/studio/bundles/{id}/edit" 
           if index == 0 {
             <div class="stack editor-fields">
               <TieNotes ties={@opened.ties}/>
+              for i, source in sources.besides(@copied, @opened.builds_on) key i {
+                <p class="alert warning">
+                  "You started from the version in “{source.name}”, so this page still builds on that bundle."
+                </p>
+              }
               <HeadingFields content={edit @draft} is_home={page == addresses.home}/>
               <BodyField body={edit @draft.body} targets={@targets}/>
               for address in @missing { <MissingPage address={address} targets={@targets}/> }
