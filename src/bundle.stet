@@ -73,6 +73,14 @@ pub fn Bundle.set_page(
   change.builds_on += sources.besides(builds_on, change.builds_on)
 }
 
+// Whether each change that's still there builds on all that it did `before`.
+pub fn Bundle.keeps_ties_of(self, before: Bundle) -> Bool {
+  @changes.all((address, change) => {
+    was = before.changes.get(address) else return true
+    was.builds_on.all(source => change.builds_on.has(source))
+  })
+}
+
 pub fn Bundle.record(edit self, happening: Happening, user_id: Str, at: Moment) {
   @history.push(Event { happening, user_id, at })
 }

@@ -70,6 +70,12 @@ fn set_times(
       }
     }
 
+    invariant every id: Text {
+      if db.bundles.row(id) is some(row) and (old db).bundles.row(id) is some(was) {
+        identical(access.open(user, row).changes, access.open(user, was).changes)
+      }
+    }
+
     set_time(edit db, user, tx, Seen.of(other), at, happening)
   }
 

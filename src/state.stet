@@ -92,6 +92,13 @@ pub State is saved_state.Stored {
       tx.keeps_rule("a writer can't delete someone else's bundle", deletes_own or is_publisher)
     proved require kept_deletes_own
 
+    ties_stay = bundles.all_changes(before.bundles, (_, old_row, new_row) => {
+      inside(new_row else return true).keeps_ties_of(inside(old_row else return true))
+    })
+
+    kept_ties = tx.keeps_rule("only discarding a change ends its ties", ties_stay)
+    proved require kept_ties
+
     if same_schedule { return }
     versions = scheduled_versions(after)
     tx.guard_rule(
@@ -119,6 +126,11 @@ fn is_scheduled(found: Private<Bundle>?) -> Bool {
 }
 
 fn all_bundles(state: State) -> Map<Text, Bundle> {
+  // The check of ties is given every bundle, and no other.
+  claim every id: Text {
+    result.get(id) == state.bundles.row(id).map(row => copy inside(row))
+  }
+
   var bundles = Map<Text, Bundle>()
   for (id, row) in state.bundles.all().to_list() { bundles[id] = inside(row) }
   bundles

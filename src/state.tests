@@ -18,13 +18,14 @@ fn changing(address: Str, body: Str?, stage: Stage) -> Bundle {
 fn at(number: Int) -> Stage { :scheduled(hour(number)) }
 
 // It's hour 10, and the home page has just gone live. /shop comes at 20, and /sale links to it
-// from 30.
+// from 30. One of two drafts builds on /shop.
 fn broken_rule(user_id: Str, role: Role, make_edit: fn(edit State)) -> Text? {
   var before = State {}
   before.save("live", changing("/", "", at(10)))
   before.save("shop", changing("/shop", "", at(20)))
   before.save("sale", changing("/sale", "[Shop](/shop)", at(30)))
   before.save("draft", changing("/jobs", "", :draft))
+  before.save("tied", building_on("shop", 0, :draft))
   var after = copy before, tx = saved_state.fake_tx(user_id, hour(10), role.rank())
   make_edit(edit after)
   saved_state.run_rules(before, after, edit tx)
@@ -95,4 +96,11 @@ test "a page only goes live after what it builds on, though a draft holds nothin
   expect saving(:publisher, "new", building_on("shop", 0, at(19))) == rule
   expect saving(:publisher, "new", building_on("shop", 1, at(21))) == rule
   expect saving(:publisher, "new", building_on(each("deleted", "live", "new"), 0, at(21))) == rule
+}
+
+test "only discarding a change ends its ties" {
+  expect saving(:writer, "tied", changing("/jobs", "", :draft)) is none
+  expect saving(:writer, "tied", building_on("shop", 0, :ready)) is none
+  expect saving(:admin, "tied", changing("/shop", "Retyped", :draft))
+    == "only discarding a change ends its ties"
 }

@@ -1,6 +1,7 @@
 // A page that was started from a waiting bundle's version has that bundle's words in it. So its own
 // bundle is tied to that one, and can only go live after it.
 import ../share/sources { Source }
+import ./bundle { Bundle }
 import ./schedule { Named, Schedule }
 
 // What has become of the change that a page builds on.
@@ -9,55 +10,116 @@ pub type Standing = scheduled(at: Moment) | unscheduled | discarded | deleted
 // The page at `address` in `later` builds on `earlier`.
 pub data Tie { address: Text, earlier: Named, later: Named, standing: Standing }
 
-// Finds those that would be broken if the bundles in `ids` all went live at `at`, or were canceled
-// if that's none.
-pub fn broken_if(schedule: Schedule, ids: [Text], at: Moment?) -> List<Tie> {
-  var broken = List<Tie>()
-  for id, saved in schedule.bundles {
-    time = (if ids.has(id) { at } else { saved.release_time() }) else continue
-    for address, change in saved.changes {
-      for source in change.builds_on {
-        standing = standing_if(schedule, source, address, ids, at)
-        if standing is :scheduled(sooner) and sooner < time { continue }
-        broken.push(Tie(schedule, id, address, source, standing))
-      }
-    }
-  }
-
-  broken
+// The bundle that a page was started from, so long as it has that very change.
+spec fn holder(schedule: Schedule, source: Source, address: Text) -> Bundle? {
+  found = try schedule.bundles.get(source.bundle_id)
+  if (try found.changes.get(address)).number == source.change_number { found } else { none }
 }
 
-// The ties of one of a bundle's pages, apart from those whose words have gone live.
-pub fn of_page(schedule: Schedule, id: Text, address: Text, builds_on: [Source]) -> List<Tie> {
-  builds_on.filter_map(source => {
-    standing = standing_if(schedule, source, address, [], none)
-    if standing is :scheduled(at) and at <= schedule.now { return none }
-    Tie(schedule, id, address, source, standing)
-  })
+spec fn time_if(id: Text, saved: Bundle, ids: [Text], at: Moment?) -> Moment? {
+  if ids.has(id) { at } else if saved.stage is :scheduled(time) { time } else { none }
 }
 
-fn standing_if(
+spec fn comes_before(
   schedule: Schedule,
   source: Source,
   address: Text,
   ids: [Text],
   at: Moment?,
-) -> Standing {
-  earlier = schedule.bundles.get(source.bundle_id) else return :deleted
-  if earlier.changes.get(address)?.number != source.change_number { return :discarded }
-
-  time = if ids.has(source.bundle_id) { at } else { earlier.release_time() }
-  :scheduled(time else return :unscheduled)
+  time: Moment,
+) -> Bool {
+  holder(schedule, source, address) is some(earlier)
+    and time_if(source.bundle_id, earlier, ids, at) is some(sooner)
+    and sooner < time
 }
 
-fn Tie.new(schedule: Schedule, id: Text, address: Text, source: Source, standing: Standing) -> Tie {
-  name = schedule.bundles.get(source.bundle_id)?.details.name else source.name
-  Tie {
-    address,
-    earlier: Named { id: source.bundle_id, name },
-    later: schedule.named(id),
-    standing,
+// If this bundle has a time, all that it builds on has an earlier one.
+spec fn is_in_order(schedule: Schedule, id: Text, saved: Bundle, ids: [Text], at: Moment?) -> Bool {
+  time = time_if(id, saved, ids, at) else return true
+  every address, change in saved.changes {
+    every source in change.builds_on { comes_before(schedule, source, address, ids, at, time) }
   }
+}
+
+// Finds the ties that would be broken if the bundles in `ids` all went live at `at`, or were
+// canceled if that's none.
+pub fn broken_if(schedule: Schedule, ids: [Text], at: Moment?) -> List<Tie> {
+  claim result.is_empty()
+    == every id, saved in schedule.bundles { is_in_order(schedule, id, saved, ids, at) }
+
+  var broken = List<Tie>()
+  for id, saved in schedule.bundles {
+    invariant broken.is_empty() == every key, other in schedule.bundles {
+      _rest.has(key) or is_in_order(schedule, key, other, ids, at)
+    }
+
+    broken.append(broken_in(schedule, id, saved, ids, at))
+  }
+
+  broken
+}
+
+fn broken_in(schedule: Schedule, id: Text, saved: Bundle, ids: [Text], at: Moment?) -> List<Tie> {
+  claim result.is_empty() == is_in_order(schedule, id, saved, ids, at)
+
+  time = (if ids.has(id) { at } else { saved.release_time() }) else return []
+  later = Named { id, name: saved.details.name }
+  var broken = List<Tie>()
+  for address, change in saved.changes {
+    invariant broken.is_empty() == every key, other in saved.changes {
+      _rest.has(key)
+        or every source in other.builds_on { comes_before(schedule, source, key, ids, at, time) }
+    }
+
+    ties = change.builds_on.map(source => tie_if(schedule, later, address, source, ids, at))
+    broken.append(ties.filter(tie => not (tie.standing is :scheduled(sooner) and sooner < time)))
+  }
+
+  broken
+}
+
+// If no tie is broken, there's no moment at which a page is live and what it copied from isn't.
+pub proof fn no_words_get_out(schedule: Schedule, moment: Moment) {
+  require broken_if(schedule, [], none).is_empty()
+  claim every _, saved in schedule.bundles {
+    every address, change in saved.changes {
+      every source in change.builds_on {
+        if saved.is_released(moment) {
+          holder(schedule, source, address) is some(earlier) and earlier.is_released(moment)
+        }
+      }
+    }
+  }
+}
+
+// The ties of one of a bundle's pages, apart from those whose words have gone live.
+pub fn of_page(schedule: Schedule, id: Text, address: Text, builds_on: [Source]) -> List<Tie> {
+  ties = builds_on.map(source => tie_if(schedule, schedule.named(id), address, source, [], none))
+  ties.filter(tie => not (tie.standing is :scheduled(at) and at <= schedule.now))
+}
+
+fn tie_if(
+  schedule: Schedule,
+  later: Named,
+  address: Text,
+  source: Source,
+  ids: [Text],
+  at: Moment?,
+) -> Tie {
+  id = source.bundle_id
+  saved = schedule.bundles.get(id)
+    else return Tie { address, earlier: Named { id, name: source.name }, later, standing: :deleted }
+
+  time = if ids.has(id) { at } else { saved.release_time() }
+  standing: Standing = if saved.changes.get(address)?.number != source.change_number {
+    :discarded
+  } else if time is some(moment) {
+    :scheduled(moment)
+  } else {
+    :unscheduled
+  }
+
+  Tie { address, earlier: Named { id, name: saved.details.name }, later, standing }
 }
 
 // Why a move that breaks this tie is refused.
