@@ -86,6 +86,28 @@ def check():
     assert first_words("/p0").startswith("Edition 266.")
 
 
+def check_ties():
+    """Rewrites every page twice more, each time from the versions that are waiting."""
+    ids = []
+    for name, days, longest in [("Sale", 50, "🍵" * 20_000), ("Hours", 60, "🌿" * 20_000)]:
+        at = (datetime.datetime.now(datetime.timezone.utc) + datetime.timedelta(days=days)).isoformat()
+        ids.append(call("bundles/create", details={"name": name, "aiming_for": at}))
+        write(ids[-1], "/long", longest)
+        for page in range(PAGES):
+            write(ids[-1], f"/p{page}", name)
+        decide("schedule", ids[-1], at=at)
+
+    assert len(timed("releases/foresee", ids=ids[:1], timing="canceled")["broken_ties"]) == PAGES + 1
+    assert timed("releases/foresee", ids=ids, timing="canceled")["broken_ties"] == []
+    assert all(len(page["ties"]) == 1 for page in timed("review/of", id=ids[1])["differences"])
+    assert timed("editor/open", id=ids[1], address="/long")["ties"][0]["earlier"]["name"] == "Sale"
+    try:
+        decide("cancel", ids[0])
+        raise AssertionError("Sale was canceled")
+    except urllib.error.HTTPError as refusal:
+        assert "/long in “Hours” builds on “Sale”" in refusal.read().decode()
+
+
 admin = {"ADMIN_EMAIL": "admin@example.com", "ADMIN_PASSWORD": str(uuid.uuid4())}
 with open("server.log", "w") as log:
     server = subprocess.Popen([os.environ["PROGRAM"]], env={**os.environ, **admin}, stderr=log)
@@ -97,6 +119,7 @@ try:
     call("account/sign_in", email=admin["ADMIN_EMAIL"], password=admin["ADMIN_PASSWORD"])
     fill()
     check()
+    check_ties()
 finally:
     server.terminate()
     server.wait()
