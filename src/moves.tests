@@ -1,14 +1,19 @@
 // The team writes pages and moves bundles at random on the real server. Each save adds a line that
 // no other has, so that whatever visitors read can be traced to the bundle that it was typed in.
-import server/scenarios { TestClient, wait }
+import random
+import sim
+import server/scenarios { TestClient, anonymous, wait }
 import ./account { signed_in }
 import ./bundles
 import ./changes
 import ./editor
 import ./main { play }
 import ./page { Content }
+import ./preview
 import ./releases
 import ./team { seen }
+import ./website
+import ./website { Screen }
 
 type Pick = Int where 0 <= it <= 2
 type Hour = Int where 1 <= it <= 6
@@ -16,11 +21,15 @@ type Hour = Int where 1 <= it <= 6
 table Place | address: Str {
   home      | "/"
   sale      | "/sale"
+  shop      | "/shop"
+  terms     | "/sale/terms"
 }
 
 // A second pick is a bundle that goes together with the first.
 type Move =
   | write(Pick, Place)
+  | link(Pick, Place, Place)
+  | retype(Pick, Place)
   | remove(Pick, Place)
   | discard(Pick, Place)
   | vouch(Pick, Place)
@@ -28,12 +37,14 @@ type Move =
   | release(Pick, Pick?)
   | cancel(Pick, Pick?)
   | delete(Pick)
+  | replace_if_live(Pick)
   | pass_an_hour
 
-type Moves = List<Move> where it.size <= 20
+// `link` is the address that the line links to.
+data Line { text: Text, link: Text? = none }
 
 // `first_save` tells a change from any other, and `needs` is that of the one that it builds on.
-data ModelChange { first_save: Int, needs: Int? = none, lines: List<Text>? }
+data ModelChange { first_save: Int, needs: Int? = none, lines: List<Line>? }
 data ModelBundle { aim: Moment, time: Moment? = none, pages: Map<Place, ModelChange> = Map() }
 
 // The rules in the ticket's words. Each method that makes a move says whether it's accepted.
@@ -45,6 +56,10 @@ fn Model.is_live(self, id: Text) -> Bool { @all.get(id)?.time is some(time) and 
 fn Model.version(self, place: Place, moment: Moment) -> (Moment, ModelChange)? {
   versions = @all.values().filter_map(it => some((try it.time, copy try it.pages.get(place))))
   versions.filter(it => it.0 <= moment).max_by(it => it.0)
+}
+
+fn Model.lines(self, place: Place, moment: Moment) -> List<Line>? {
+  (try @version(place, moment)).1.lines
 }
 
 fn Model.version_for(self, id: Text, place: Place) -> (Moment, ModelChange)? {
@@ -68,6 +83,22 @@ fn Model.is_in_order(self) -> Bool {
   true
 }
 
+// Each link that leads nowhere, now or at some later release.
+fn Model.broken_links(self) -> Set<(Text, Text)> {
+  var broken = Set<(Text, Text)>()
+  for _, one in @all {
+    moment = max(@now, one.time else @now)
+    pages = Map.of(Place.all, place => (Text(place.address), @lines(place, moment)))
+    for from, lines in pages {
+      for line in lines else [] {
+        if line.link is some(to) and pages[to] is none { broken.add((from, to)) }
+      }
+    }
+  }
+
+  broken
+}
+
 fn Model.attempt(edit self, ids: [Text], make_move: fn(edit ModelBundle) -> Bool) -> Bool {
   var next = copy self
   for id in ids {
@@ -75,21 +106,25 @@ fn Model.attempt(edit self, ids: [Text], make_move: fn(edit ModelBundle) -> Bool
     if @is_live(id) or not make_move(edit one) { return false }
   }
 
-  if not next.is_in_order() { return false }
+  if not next.is_in_order() or not next.broken_links().is_empty() { return false }
   @all = next.all
   true
 }
 
-fn Model.write(edit self, id: Text, place: Place, save: Int) -> Bool {
+fn Model.write(edit self, id: Text, place: Place, save: Int, line: Line, keeps_rest: Bool) -> Bool {
   var fresh = ModelChange { first_save: save, lines: [] }
   if @version_for(id, place) is some((time, source)) {
     fresh.lines = source.lines
     if time > @now { fresh.needs = source.first_save }
+  } else {
+    // A new page is added empty, and stays even if its first words are refused.
+    _ = @attempt([id], one => one.pages.get_or_insert(place, fresh).lines is not none)
   }
 
   @attempt([id], one => {
     edit lines = one.pages.get_or_insert(place, fresh).lines else return false
-    lines.push("{save}")
+    if not keeps_rest { lines.clear() }
+    lines.push(line)
     true
   })
 }
@@ -126,13 +161,23 @@ fn Run.start_bundle(edit self, hour: Int) -> Text {
   id
 }
 
-fn add_line(pat: TestClient, id: Str, address: Str, line: Int) {
+fn add_line(pat: TestClient, id: Str, address: Str, line: Line, keeps_rest: Bool) {
+  typed = if line.link is some(to) { "[{line.text}]({to})" } else { line.text }
   if pat.send(Server.editor.open(id, address)) fails _ {
-    return team.add_page(pat, id, address, "A page", "{line}")
+    return team.add_page(pat, id, address, "A page", typed)
   }
 
   was = pat.send(Server.editor.open(id, address)).content
-  team.edit_page(pat, id, address, Content { ..was, body: "{was.body}\n{line}" })
+  body = if keeps_rest { "{was.body}\n{typed}" } else { typed }
+  team.edit_page(pat, id, address, Content { ..was, body })
+}
+
+fn Run.write(edit self, i: Pick, place: Place, to: Place?, keeps_rest: Bool) -> (Bool, Bool) {
+  save = @typed_in.size
+  @typed_in.push(@ids[i])
+  line = Line { text: "{save}", link: to.map(it => Text(it.address)) }
+  is_refused = add_line(@pat, @ids[i], place.address, line, keeps_rest) fails _
+  (not is_refused, @model.write(@ids[i], place, save, line, keeps_rest))
 }
 
 // Returns whether the server accepted the move, and whether the model did.
@@ -140,12 +185,9 @@ fn Run.make(edit self, move: Move) -> (Bool, Bool) {
   pat = copy @pat
   @model.now = Clock.now()
   match move {
-    :write(i, place) => {
-      save = @typed_in.size
-      @typed_in.push(@ids[i])
-      is_refused = add_line(pat, @ids[i], place.address, save) fails _
-      (not is_refused, @model.write(@ids[i], place, save))
-    }
+    :write(i, place) => @write(i, place, none, keeps_rest: true)
+    :link(i, place, to) => @write(i, place, to, keeps_rest: true)
+    :retype(i, place) => @write(i, place, none, keeps_rest: false)
     :remove(i, place) => {
       is_refused = pat.send(Server.changes.remove_page(@ids[i], place.address)) fails _
       (not is_refused, @model.remove(@ids[i], place))
@@ -168,6 +210,10 @@ fn Run.make(edit self, move: Move) -> (Bool, Bool) {
       @ids[i] = @start_bundle(5)
       (not is_refused, true)
     }
+    :replace_if_live(i) => {
+      if @model.is_live(@ids[i]) { @ids[i] = @start_bundle(5) }
+      (true, true)
+    }
     :pass_an_hour => {
       wait(1h)
       (true, true)
@@ -178,30 +224,37 @@ fn Run.make(edit self, move: Move) -> (Bool, Bool) {
 fn Run.set_time(edit self, first: Pick, second: Pick?, timing: releases.Timing) -> (Bool, Bool) {
   ids = Set.of([first, second else first]).keys().map(i => copy @ids[i])
   (one, others) = (seen(@pat, ids[0]), ids[1..].map(id => seen(@pat, id).value))
+  dialog = @pat.send(Server.releases.foresee(ids, timing))
   (is_refused, time): (Bool, Moment?) = match timing {
     :at(at) => (@pat.send(Server.releases.schedule(one, others, at)) fails _, at)
     :now => (@pat.send(Server.releases.release_now(one, others)) fails _, @model.now)
     :canceled => (@pat.send(Server.releases.cancel(one, others)) fails _, none)
   }
 
+  // The publisher's dialog named just what would break. It takes a time that has passed for now.
+  var moved = copy @model
+  for id in ids { moved.all[id].time = time.map(at => max(at, moved.now)) }
+  if not ids.any(id => @model.is_live(id)) {
+    expect (dialog.clashes.is_empty() and dialog.broken_ties.is_empty()) == moved.is_in_order()
+
+    // If two bundles clash, there's no saying which one's links would count.
+    named = Set.of(dialog.problems.map(it => (it.from, it.to)))
+    expect named == moved.broken_links() or not dialog.clashes.is_empty()
+  }
+
   wait(1s)
   (not is_refused, @model.set_time(ids, time))
 }
 
-// The home page is live. Three bundles each start it from the one before, and all are scheduled.
-// The first also adds /sale. The last `drafts` of them are then canceled, and the moves begin.
-fn run(drafts: Int, moves: [Move], after_each: fn(Run, (Bool, Bool))) {
+// The home page is live, and there are three empty drafts. All of `opening` has to be accepted.
+fn run(opening: [Move], moves: [Move], after_each: fn(Run, (Bool, Bool))) {
   play(() => {
     pat = signed_in("admin")
     var state = Run { pat, start: Clock.now(), model: Model { now: Clock.now() } }
     state.ids = [state.start_bundle(0)]
     for move in [Move.write(0, :home), :release(0, none)] { _ = state.make(move) }
     state.ids = [state.start_bundle(2), state.start_bundle(3), state.start_bundle(5)]
-
-    var all: List<Move> = [:write(0, :sale)]
-    for i, hour in [2, 3, 5] { all += [:write(i, :home), :schedule(i, none, hour)] }
-    for i in 0..drafts { all.push(:cancel(2 - i, none)) }
-    for move in all { expect state.make(move) == (true, true) }
+    for move in opening { expect state.make(move) == (true, true) }
 
     // At the end, a publisher tries to release all that's left.
     for move in moves + [:release(0, none), :release(1, none), :release(2, none)] {
@@ -213,12 +266,33 @@ fn run(drafts: Int, moves: [Move], after_each: fn(Run, (Bool, Bool))) {
 
 type Drafts = Int where 0 <= it <= 3
 
+// Three bundles each start the home page from the one before, and all are scheduled. The first also
+// adds /sale. The last `drafts` of them are then canceled.
+fn chain(drafts: Drafts) -> List<Move> {
+  var all: List<Move> = [:write(0, :sale)]
+  for i, hour in [2, 3, 5] { all += [:write(i, :home), :schedule(i, none, hour)] }
+  for i in 0..drafts { all.push(:cancel(2 - i, none)) }
+  all
+}
+
+// With two pages and no links, most moves meet a tie.
+fn Move.is_plain(self) -> Bool {
+  match self {
+    :link(_, _, _) | :retype(_, _) | :replace_if_live(_) => false
+    :write(_, at) | :remove(_, at) | :discard(_, at) | :vouch(_, at) => at is :home | :sale
+    else => true
+  }
+}
+
+type PlainMove = Move where it.is_plain()
+type Moves = List<PlainMove> where it.size <= 20
+
 test "visitors never read a line that was typed in a bundle which hasn't gone live" (
   drafts: Drafts,
   moves: Moves,
 ) with scenarios {
   set_time_limit(5m)
-  run(drafts, moves, (state, _) => {
+  run(chain(drafts), moves, (state, _) => {
     released = state.pat.send(Server.bundles.list()).filter(it => it.status is :released)
     for line in Place.all.flat_map(place => team.visitors_read(place.address)) {
       expect released.any(it => it.id == state.typed_in[line.to_int() else panic("it's a number")])
@@ -231,11 +305,76 @@ test "a move is refused just if the model refuses it, and visitors read what the
   moves: Moves,
 ) with scenarios {
   set_time_limit(5m)
-  run(drafts, moves, (state, (by_server, by_model)) => {
+  run(chain(drafts), moves, (state, (by_server, by_model)) => {
     expect by_server == by_model
     for place in Place.all {
-      lines = state.model.version(place, Clock.now())?.1.lines else []
-      expect team.visitors_read(place.address) == lines
+      lines = state.model.lines(place, Clock.now()) else []
+      expect team.visitors_read(place.address) == lines.map(line => line.text)
+    }
+  })
+}
+
+// A sale with two pages and a shop link to each other, and go live together. Later, the home page
+// links to the sale.
+const linked_launches: List<Move> = [
+  :link(0, :sale, :terms),
+  :link(0, :terms, :shop),
+  :link(1, :shop, :sale),
+  :schedule(0, 1, 3),
+  :link(2, :home, :sale),
+  :schedule(2, none, 5),
+]
+
+// Generated lists are mostly short, and soon have every bundle live. These are long, and weighted
+// so that there's nearly always something waiting.
+fn busy_day(seed: u32) -> List<Move> {
+  var dice = random.new(seed), moves = List<Move>()
+  for _ in 0..30 {
+    (i, other) = (dice.below(3), dice.below(3))
+    (place, to) = (Place.all[dice.below(4)], Place.all[dice.below(4)])
+    if dice.below(4) > 0 { moves.push(:replace_if_live(i)) }
+    moves.push(match dice.below(20) {
+      0..=3 => :link(i, place, to)
+      4..=5 => :retype(i, place)
+      6..=8 => :remove(i, place)
+      9..=10 => :discard(i, place)
+      11..=14 => :schedule(i, other, 1 + dice.below(6))
+      15..=16 => :cancel(i, other)
+      17..=18 => :release(i, other)
+      else => :pass_an_hour
+    })
+  }
+
+  moves
+}
+
+fn lines_on(screen: Screen) -> List<Line>? {
+  (try screen.article).blocks.flat_map(block => block.spans).map(span => Line {
+    text: span.text,
+    link: if span.link is some(:page(address)) { address } else { none },
+  })
+}
+
+test "with links, the refusals, the dialog, the preview and the site all agree with the model" (
+  seed: u32,
+) with scenarios {
+  set_time_limit(5m)
+  run(linked_launches, busy_day(seed), (state, (by_server, by_model)) => {
+    expect by_server == by_model
+    visitor = anonymous()
+    for place in Place.all {
+      live = visitor.send(Server.website.read(place.address))
+      expect lines_on(live) == state.model.lines(place, Clock.now())
+
+      // Whatever the model says, a visitor who follows a link has to find a page.
+      for address in (lines_on(live) else []).filter_map(line => line.link) {
+        expect visitor.send(Server.website.read(address)).article is not none
+      }
+
+      moment = state.start + 1h * (1 + Sim.below(6))
+      ahead = state.pat.send(Server.preview.get(place.address, moment, []))
+      expect lines_on(ahead.screen) == state.model.lines(place, moment)
+      expect ahead.problems.is_empty()
     }
   })
 }
