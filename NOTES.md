@@ -39,7 +39,7 @@
 - Removing a page that's already gone by then does nothing.
 - Times are shown and typed in the reader's own zone.
 - An address has lowercase letters, digits, hyphens and slashes, up to 200 in all. /studio, /assets and /healthz are taken, with all that's below them.
-- A link is internal unless it starts with https://, http://, mailto: or tel:. One that names this site's own host is internal too, which is decided when the page is saved.
+- A link is internal unless it starts with https://, http://, mailto: or tel:. An http or https link that names this site's own host is internal too, which is decided when the page is saved. That's SITE_URL's host, or a name in HOSTS with a usual port or SITE_URL's. Another port is another site.
 - An internal link starts from the top of the site. Its case, a last slash, and anything after ? or # are dropped.
 - A page has a title and up to 20,000 characters of headings, bullets, quotes, bold and links. Each line is a block, and there are no pictures.
 - The menu has the pages with a menu label, in alphabetical order. The home page's label is the site's name. With no home page, / says "Coming soon".

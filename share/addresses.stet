@@ -30,8 +30,21 @@ pub fn tidy(text: Str) -> Text {
 pub fn split_url(url: Str) -> (Text, Text) {
   rest = url.cut_text("://").1 else url
   end = rest.bytes.find_where(byte => byte is '/' | '?' | '#') else rest.size
-  written = rest[..end].lower_ascii()
-  with_dot = written.strip_suffix(":443") else written.strip_suffix(":80") else written[..]
-  host = with_dot.strip_suffix(".") else with_dot
-  (host.strip_prefix("www.") else host, rest[end..])
+  (tidy_host(rest[..end].lower_ascii()), rest[end..])
+}
+
+// Drops a login, "www." and a last dot, and the port if it's a usual one.
+fn tidy_host(written: Str) -> Text {
+  (with_dot, port) = split_port(written.cut_last('@').1 else written)
+  with_www = with_dot.strip_suffix(".") else with_dot
+  name = with_www.strip_prefix("www.") else with_www
+  if port is 80 | 443 { name } else { "{name}:{port}" }
+}
+
+fn split_port(host: Str) -> (Str, Int) {
+  (name, some(digits)) = host.cut_last(':') else return (host, 80)
+  if digits.is_empty() { return (name, 80) }
+
+  // The colon may be inside an address such as [::1].
+  if digits.parse_digits(10) is some(port) { (name, port) } else { (host, 80) }
 }

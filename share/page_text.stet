@@ -91,13 +91,12 @@ fn closing_bracket(line: Str, start: Int) -> Int? {
   none
 }
 
-const outside_schemes: List<Text> = ["https://", "http://", "mailto:", "tel:"]
-
 // Whatever doesn't plainly leave the site counts as a link to one of its pages. So a mistyped
 // address is reported as broken, and isn't left unchecked.
 fn read_link(target: Str, own_hosts: [Text]) -> Link {
   lowered = target.lower_ascii()
-  if not outside_schemes.any(scheme => lowered.starts_with(scheme)) {
+  if lowered.starts_with("mailto:") or lowered.starts_with("tel:") { return :outside(target) }
+  if not lowered.starts_with("https://") and not lowered.starts_with("http://") {
     return :page(addresses.tidy(target))
   }
 

@@ -55,3 +55,107 @@ test "a whole address on this site is a link to a page, however its host is spel
   )
   expect linked_pages(parse("[a]({own}) [b]({other})", ["acme.example"])).keys() == ["/a"]
 }
+
+test "a mail link stays one, even if it mentions a page of this site" {
+  target = each("mailto:?body=https://acme.example/a", "tel:://acme.example")
+  expect parse("[a]({target})", ["acme.example"])[0].spans[0].link == some(:outside(target))
+}
+
+// The tests below build a text from parts whose meaning is written out by hand.
+const own_names: List<Text> = ["acme.example", "nas.lan:8080", "[::1]"]
+
+table Host    | typed: Str                                | is_own: Bool {
+  plain       | "acme.example"                            | true
+  capitals    | "WWW.Acme.Example"                        | true
+  last_dot    | "acme.example."                           | true
+  usual_port  | "acme.example:443"                        | true
+  padded_port | "acme.example:0443"                       | true
+  empty_port  | "acme.example:"                           | true
+  with_login  | "ann:pw@acme.example"                     | true
+  own_port    | "nas.lan.:8080"                           | true
+  numeric     | "[::1]:80"                                | true
+  other_port  | "nas.lan:5000"                            | false
+  longer      | "acme.example.org"                        | false
+  below       | "shop.acme.example"                       | false
+  as_login    | "acme.example@example.org"                | false
+  in_query    | "example.org?to=https://ann@acme.example" | false
+}
+
+table Place | typed: Str       | address: Str {
+  top       | ""               | "/"
+  plain     | "/a"             | "/a"
+  capitals  | "/News/Spring-2" | "/news/spring-2"
+  doubled   | "/news//spring"  | "/news/spring"
+  brackets  | "/tea_(meal)"    | "/tea_(meal)"
+  climbing  | "/b/../a"        | "/b/../a"
+}
+
+table Ending | typed: Str {
+  bare       | ""
+  slash      | "/"
+  query      | "?next=https://example.org/b#c"
+  fragment   | "/#a?/b"
+}
+
+table Scheme | typed: Str {
+  secure     | "https://"
+  capitals   | "HTTP://"
+}
+
+type Start = slash | no_slash | whole(Scheme, Host) | mail | phone
+data Target { start: Start, place: Place, ending: Ending }
+
+fn Target.typed(self) -> Text {
+  path: Text = "{@place.typed}{@ending.typed}"
+  match @start {
+    :slash => path
+    :no_slash => path.strip_prefix("/") else path[..]
+    :whole(scheme, host) => "{scheme.typed}{host.typed}{path}"
+    :mail => "MailTo:ann@acme.example{path}"
+    :phone => "tel:555{path}"
+  }
+}
+
+fn Target.meant(self) -> Link {
+  leaves = @start is :mail | :phone or (@start is :whole(_, host) and not host.is_own)
+  if leaves { :outside(@typed()) } else { :page(@place.address) }
+}
+
+test "every spelling of a whole address leads where it's meant to" {
+  start = Start.whole(each(:secure, :capitals), Host.all[each(0..Host.all.size)])
+  for place in Place.all {
+    for target in Ending.all.map(ending => Target { start, place, ending }) {
+      expect parse("[a]({target.typed()})", own_names)[0].spans[0].link == target.meant()
+    }
+  }
+}
+
+// What may come between links. None of these makes a link or hides one.
+table Filler | typed: Str {
+  nothing    | ""
+  words      | " café "
+  bold       | "**"
+  note       | " [1] "
+  aside      | " (so) "
+  opening    | "(["
+  closing    | " ])"
+  paragraph  | "\r\n\n"
+  heading    | "\n## "
+  bullet     | "\n- "
+  quote      | "\n> "
+}
+
+test "the links that are read from a text are just those that were typed" (
+  parts: List<(Filler, Target?)>,
+) {
+  var text = "", meant = List<(Text, Link)>()
+  for i, (filler, drawn) in parts {
+    text.add(filler.typed)
+    target = drawn else continue
+    text.add("[link {i}]({target.typed()})")
+    meant.push(("link {i}", target.meant()))
+  }
+
+  spans = parse(text, own_names).flat_map(block => block.spans)
+  expect spans.filter_map(span => some((span.text, try span.link))) == meant
+}
