@@ -12,18 +12,39 @@ const reserved: List<Text> = ["studio", "assets", "healthz"]
 pub fn is_valid(text: Str) -> Bool {
   if text == home { return true }
   rest = text.strip_prefix("/") else return false
-  text.size <= 200 and not reserved.has(rest.cut('/').0) and rest.split('/').list().all(is_segment)
-}
-
-fn is_segment(text: Str) -> Bool {
-  not text.is_empty() and text.bytes.all(byte => byte is 'a'..='z' | '0'..='9' | '-')
+  text.size <= 200
+    and text.bytes.all(byte => byte is 'a'..='z' | '0'..='9' | '-' | '/')
+    and rest.split('/').list().all(segment => not segment.is_empty())
+    and not reserved.has(rest.cut('/').0)
 }
 
 // Gives one spelling to all the ways that someone might write an address, so that "Pricing/" and
 // "/pricing#faq" both mean /pricing. The result needn't be valid.
 pub fn tidy(text: Str) -> Text {
+  // So every page can be reached by its own address.
+  claim if is_valid(text) { result == text }
+
   path = text.cut('#').0.cut('?').0.trim().lower_ascii()
-  "/{path.split('/').list().filter(segment => not segment.is_empty()).join("/")}"
+  segments = path.split('/').list().filter(segment => not segment.is_empty())
+  prove if is_valid(text) { path == text } by {
+    prove every byte in text.bytes { byte is 'a'..='z' | '0'..='9' | '-' | '/' }
+    prove text.cut('#').0 == text
+    prove text.cut('?').0 == text
+    prove text.trim() == text
+    prove text.lower_ascii() == text
+  }
+
+  prove if is_valid(text) and text != home { "/{segments.join("/")}" == text } by {
+    rest = text.bytes[1..]
+    prove text.bytes == ['/'] + rest
+    parts_join([], '/', rest)
+    prove text.bytes.parts('/')[1..] == rest.parts('/')
+    filter_all(rest.parts('/'), segment => not segment.is_empty())
+    prove segments == rest.parts('/')
+    parts_rejoin(rest, rest.parts('/'), "/")
+  }
+
+  "/{segments.join("/")}"
 }
 
 // Splits a whole address into its host and the rest. A host gets one spelling too.

@@ -12,8 +12,29 @@ pub data Block { kind: BlockKind, spans: List<Span> }
 
 // A link to one of `own_hosts` is a link to a page of this site.
 pub fn parse(text: Str, own_hosts: [Text] = []) -> List<Block> {
+  claim every block in result { lets_no_link_by(block.spans, own_hosts) }
+
   text.lines().filter(line => not line.is_blank()).map(line => parse_line(line.trim(), own_hosts))
 }
+
+// The check skips outside links, so each of those has to be one that leaves the site.
+spec fn lets_no_link_by(spans: [Span], own_hosts: [Text]) -> Bool {
+  every span in spans {
+    if span.link is some(:outside(url)) { leaves_site(url, own_hosts) }
+  }
+}
+
+spec fn leaves_site(target: Str, own_hosts: [Text]) -> Bool {
+  has_scheme(target, "mailto:")
+    or has_scheme(target, "tel:")
+    or (is_whole(target) and not own_hosts.has(addresses.split_url(target).0))
+}
+
+spec fn is_whole(target: Str) -> Bool {
+  has_scheme(target, "http://") or has_scheme(target, "https://")
+}
+
+spec fn has_scheme(target: Str, scheme: Str) -> Bool { target.lower_ascii().starts_with(scheme) }
 
 // The pages of this site that the blocks link to, each once, in the order that they first appear.
 pub fn linked_pages(blocks: [Block]) -> Set<Text> {
@@ -36,6 +57,8 @@ pub spec fn links_to(blocks: [Block], address: Text) -> Bool {
 }
 
 fn parse_line(line: Str, own_hosts: [Text]) -> Block {
+  claim lets_no_link_by(result.spans, own_hosts)
+
   if line.cut(' ') is (mark, some(rest)) and kind_marked(mark) is some(kind) {
     return Block { kind, spans: parse_spans(rest.trim(), own_hosts) }
   }
@@ -51,8 +74,12 @@ table kind_marked(mark: Str) -> BlockKind? {
 }
 
 fn parse_spans(line: Str, own_hosts: [Text]) -> List<Span> {
+  claim lets_no_link_by(result, own_hosts)
+
   var writer = SpanWriter {}, rest = line
   while first_link(rest) is some(found) {
+    invariant lets_no_link_by(writer.spans, own_hosts)
+
     writer.add(found.before, none)
     writer.add(found.label, read_link(found.target, own_hosts))
     rest = found.after
@@ -94,6 +121,18 @@ fn closing_bracket(line: Str, start: Int) -> Int? {
 // Whatever doesn't plainly leave the site counts as a link to one of its pages. So a mistyped
 // address is reported as broken, and isn't left unchecked.
 fn read_link(target: Str, own_hosts: [Text]) -> Link {
+  claim result
+    == if leaves_site(target, own_hosts) {
+      Link.outside(target)
+    } else if is_whole(target) {
+      Link.page(addresses.tidy(addresses.split_url(target).1))
+    } else {
+      Link.page(addresses.tidy(target))
+    }
+
+  // A writer who types a page's address gets a link to that very page.
+  claim if addresses.is_valid(target) { result == Link.page(target) }
+
   lowered = target.lower_ascii()
   if lowered.starts_with("mailto:") or lowered.starts_with("tel:") { return :outside(target) }
   if not lowered.starts_with("https://") and not lowered.starts_with("http://") {
@@ -108,6 +147,8 @@ fn read_link(target: Str, own_hosts: [Text]) -> Link {
 type SpanWriter { spans: List<Span> = [], is_bold: Bool = false }
 
 fn SpanWriter.add(edit self, text: Str, link: Link?) {
+  claim every span in @spans { span.link == link or (old @spans).has(span) }
+
   for index, piece in text.split_text("**").list() {
     if index > 0 { @is_bold = not @is_bold }
     if not piece.is_empty() { @spans.push(Span { text: piece, is_bold: @is_bold, link }) }
