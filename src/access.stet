@@ -46,8 +46,20 @@ pub fn open(_user: User, stored: Private<Bundle>) -> read Bundle {
 }
 
 pub fn schedule(db: State, user: User, now: Moment) -> Schedule {
+  claim result.now == now and db.has_just(result.bundles)
+
   var bundles = Map<Text, Bundle>()
-  for row in db.bundles.all() { bundles[row.key()] = open(user, row.value()) }
+  rows = db.bundles.all().to_list()
+  for done, (id, stored) in rows {
+    invariant bundles.size == done
+    invariant every i in 0..done {
+      bundles.entry_list()[i].key == rows[i].0
+        and identical(bundles.entry_list()[i].value, open(user, rows[i].1))
+    }
+
+    bundles[id] = open(user, stored)
+  }
+
   Schedule { bundles, now }
 }
 

@@ -111,8 +111,13 @@ pub fn Bundle.expected_at(self, now: Moment) -> Moment {
   @release_time() else max(now, @details.aiming_for else now)
 }
 
+pub spec fn Bundle.changes_at(self, id: Text, at: Moment) -> List<Version> {
+  @changes.entry_list().map(it => Version { address: it.key, at, bundle_id: id, page: it.value.page })
+}
+
 // The versions that this bundle would add to the site, if it went live at `at`.
 pub fn Bundle.versions_if(self, id: Str, at: Moment) -> List<Version> {
+  claim identical(result, @changes_at(id, at))
   claim every version in result {
     version.at == at
       and version.bundle_id == id
@@ -129,7 +134,7 @@ pub fn Bundle.versions_if(self, id: Str, at: Moment) -> List<Version> {
 
 // The versions that it does add, which is none until it's scheduled.
 pub fn Bundle.versions(self, id: Str) -> List<Version> {
-  claim if @stage is :scheduled(at) { result == @versions_if(id, at) } else { result.is_empty() }
+  claim if @stage is :scheduled(at) { identical(result, @versions_if(id, at)) } else { result.is_empty() }
 
   @versions_if(id, @release_time() else return [])
 }

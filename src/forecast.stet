@@ -28,7 +28,21 @@ pub data Forecast {
   overwrites: List<Overwrite>,
 }
 
+// Whether that move would break no link and no tie, and bring no clash.
+pub spec fn is_harmless(schedule: Schedule, ids: [Text], at: Moment?) -> Bool {
+  versions = schedule.versions_if(ids, at)
+  link_check.broken_from(versions, schedule.now).is_empty()
+    and link_check.clashes_from(versions, schedule.now).is_empty()
+    and ties.all_hold(schedule, ids, at)
+}
+
+pub spec fn Forecast.is_clear(self) -> Bool {
+  @problems.is_empty() and @clashes.is_empty() and @broken_ties.is_empty()
+}
+
 pub fn Forecast.new(schedule: Schedule, ids: [Text], at: Moment?) -> Forecast {
+  claim result.is_clear() == is_harmless(schedule, ids, at)
+
   versions = schedule.versions_if(ids, at)
   var reported = Set<(Text, Text)>(), problems = List<Problem>()
   for link in link_check.broken_from(versions, schedule.now) {
@@ -81,6 +95,8 @@ fn cause_of(schedule: Schedule, versions: [Version], site: Site, address: Text) 
 // One sentence for a refusal, or none if all is well. It gives no times, since the server doesn't
 // know the reader's zone.
 pub fn Forecast.objection(self) -> Text? {
+  claim (result is none) == @is_clear()
+
   if @clashes.first() is some(clash) {
     return "“{clash.first.name}” and “{clash.second.name}” would both change {clash.address} at the same moment."
   }

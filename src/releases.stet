@@ -4,6 +4,7 @@ import calls { Seen }
 import server/backend { Now, Tx, User }
 import ./access
 import ./bundle { Happening, Revision }
+import ./forecast
 import ./forecast { Forecast }
 import ./state { State }
 
@@ -116,6 +117,8 @@ fn set_time(
 // Refuses the change that's being made if it has spoiled the schedule, and then none of it is
 // saved. `State.rules` would stop it too, but couldn't say which page is at fault.
 pub fn check_schedule(db: State, user: User, now: Moment) {
+  claim succeeds == forecast.is_harmless(access.schedule(db, user, now), [], none)
+
   outlook = Forecast(access.schedule(db, user, now), [], none)
   if outlook.objection() is some(reason) { fail calls.invalid(reason) }
 }

@@ -28,6 +28,8 @@ pub fn Schedule.versions(self) -> List<Version> { @versions_if([], none) }
 
 // The versions if the bundles in `ids` all went live at `at`, or were canceled if that's none.
 pub fn Schedule.versions_if(self, ids: [Text], at: Moment?) -> List<Version> {
+  claim identical(result, @bundles.entry_list().flat_map(it => versions_of(it.key, it.value, ids, at)))
+
   var versions = List<Version>()
   for id, saved in @bundles {
     if not ids.has(id) {
@@ -38,6 +40,26 @@ pub fn Schedule.versions_if(self, ids: [Text], at: Moment?) -> List<Version> {
   }
 
   versions
+}
+
+pub spec fn versions_of(id: Text, saved: Bundle, ids: [Text], at: Moment?) -> List<Version> {
+  if time_if(id, saved, ids, at) is some(time) { saved.changes_at(id, time) } else { [] }
+}
+
+pub spec fn time_if(id: Text, saved: Bundle, ids: [Text], at: Moment?) -> Moment? {
+  if ids.has(id) { at } else if saved.stage is :scheduled(time) { time } else { none }
+}
+
+// Whether this has the same bundles and pages as `before`, with those in `ids` moved to `at`.
+pub spec fn Schedule.is_moved(self, before: Schedule, ids: [Text], at: Moment?) -> Bool {
+  every id: Text { is_moved(id, @bundles.get(id), before.bundles.get(id), ids, at) }
+}
+
+pub spec fn is_moved(id: Text, after: Bundle?, before: Bundle?, ids: [Text], at: Moment?) -> Bool {
+  was = before else return after is none
+  after is some(saved)
+    and identical(saved.changes, was.changes)
+    and saved.release_time() == time_if(id, was, ids, at)
 }
 
 // The site that a bundle's changes would land on, if it went live at `at`.

@@ -5,9 +5,10 @@ import server/private_rows { Private }
 import server/saved_state
 import server/store
 import ./bundle { Bundle }
+import ./forecast
 import ./link_check
 import ./roles { Role }
-import ./schedule { Schedule }
+import ./schedule { Schedule, versions_of }
 import ./ties
 import ./timeline { Version }
 
@@ -24,6 +25,21 @@ pub type State {
 }
 
 pub State is store.Tables
+
+// What a claim may know of the saved bundles. Code has to ask access.stet.
+pub spec fn State.bundle(self, id: Text) -> Bundle? {
+  @bundles.row(id).map(row => copy inside(row))
+}
+
+// Whether `bundles` is all the saved ones, in their order.
+pub spec fn State.has_just(self, bundles: Map<Text, Bundle>) -> Bool {
+  (rows, listed) = (@bundles.entries(), bundles.entry_list())
+  rows.size == listed.size
+    and (every i in 0..rows.size {
+      listed[i].key == rows[i].0 and identical(listed[i].value, inside(rows[i].1))
+    })
+    and every id: Text { identical(bundles.get(id), @bundle(id)) }
+}
 
 const owner = "team"
 
@@ -100,20 +116,56 @@ pub State is saved_state.Stored {
     proved require kept_ties
 
     if same_schedule { return }
-    versions = scheduled_versions(after)
-    tx.guard_rule(
-      "no link is broken, now or later",
-      link_check.broken_from(versions, tx.now).is_empty(),
-    )
-    tx.guard_rule(
-      "two bundles never change the same page at the same moment",
-      link_check.clashes_from(versions, tx.now).is_empty(),
-    )
-    tx.guard_rule(
-      "a page only goes live after what it builds on",
-      ties.broken_if(Schedule { bundles: all_bundles(after), now: tx.now }, [], none).is_empty(),
-    )
+    verdict = judge(after, tx.now)
+    tx.guard_rule("no link is broken, now or later", verdict.links_work)
+    tx.guard_rule("two bundles never change the same page at the same moment", verdict.has_no_clash)
+    tx.guard_rule("a page only goes live after what it builds on", verdict.ties_hold)
   }
+}
+
+data Verdict { links_work: Bool, has_no_clash: Bool, ties_hold: Bool }
+
+fn judge(state: State, now: Moment) -> Verdict {
+  // The mutations gather the bundles by other code, and come to the same answer.
+  claim every seen: Schedule {
+    if state.has_just(seen.bundles) and seen.now == now {
+      forecast.is_harmless(seen, [], none)
+        == (result.links_work and result.has_no_clash and result.ties_hold)
+    }
+  }
+
+  (versions, whole) = (scheduled_versions(state), Schedule { bundles: all_bundles(state), now })
+  prove every seen: Schedule {
+    if state.has_just(seen.bundles) {
+      identical(seen.versions_if([], none), versions)
+        and ties.all_hold(seen, [], none) == ties.all_hold(whole, [], none)
+    }
+  } by {
+    same_versions(state, seen)
+    ties.same_once_moved(seen, whole, [], none)
+  }
+
+  Verdict {
+    links_work: link_check.broken_from(versions, now).is_empty(),
+    has_no_clash: link_check.clashes_from(versions, now).is_empty(),
+    ties_hold: ties.broken_if(whole, [], none).is_empty(),
+  }
+}
+
+pub spec fn State.versions(self) -> List<Version> {
+  @bundles.entries().flat_map(((id, row)) => versions_of(id, inside(row), [], none))
+}
+
+pub proof fn same_versions(state: State, seen: Schedule) {
+  require state.has_just(seen.bundles)
+  claim identical(seen.versions_if([], none), state.versions())
+
+  flat_map_same(
+    seen.bundles.entry_list(),
+    it => versions_of(it.key, it.value, [], none),
+    state.bundles.entries(),
+    ((id, row)) => versions_of(id, inside(row), [], none),
+  )
 }
 
 // Only the rules may use this, as main.stet claims.
@@ -127,9 +179,7 @@ fn is_scheduled(found: Private<Bundle>?) -> Bool {
 
 fn all_bundles(state: State) -> Map<Text, Bundle> {
   // The check of ties is given every bundle, and no other.
-  claim every id: Text {
-    result.get(id) == state.bundles.row(id).map(row => copy inside(row))
-  }
+  claim every id: Text { identical(result.get(id), state.bundle(id)) }
 
   var bundles = Map<Text, Bundle>()
   for (id, row) in state.bundles.all().to_list() { bundles[id] = inside(row) }
@@ -138,7 +188,7 @@ fn all_bundles(state: State) -> Map<Text, Bundle> {
 
 fn scheduled_versions(state: State) -> List<Version> {
   // The link check is given every bundle.
-  claim identical(result, state.bundles.entries().flat_map(((id, row)) => inside(row).versions(id)))
+  claim identical(result, state.versions())
 
   var versions = List<Version>()
   for (id, row) in state.bundles.all().to_list() { versions.append(inside(row).versions(id)) }

@@ -2,7 +2,7 @@
 // bundle is tied to that one, and can only go live after it.
 import ../share/sources { Source }
 import ./bundle { Bundle }
-import ./schedule { Named, Schedule }
+import ./schedule { Named, Schedule, time_if }
 
 // What has become of the change that a page builds on.
 pub type Standing = scheduled(at: Moment) | unscheduled | discarded | deleted
@@ -14,10 +14,6 @@ pub data Tie { address: Text, earlier: Named, later: Named, standing: Standing }
 spec fn holder(schedule: Schedule, source: Source, address: Text) -> Bundle? {
   found = try schedule.bundles.get(source.bundle_id)
   if (try found.changes.get(address)).number == source.change_number { found } else { none }
-}
-
-spec fn time_if(id: Text, saved: Bundle, ids: [Text], at: Moment?) -> Moment? {
-  if ids.has(id) { at } else if saved.stage is :scheduled(time) { time } else { none }
 }
 
 spec fn comes_before(
@@ -41,11 +37,20 @@ spec fn is_in_order(schedule: Schedule, id: Text, saved: Bundle, ids: [Text], at
   }
 }
 
+pub spec fn all_hold(schedule: Schedule, ids: [Text], at: Moment?) -> Bool {
+  every id, saved in schedule.bundles { is_in_order(schedule, id, saved, ids, at) }
+}
+
+// Supposing a move comes to the same as making it.
+pub proof fn same_once_moved(before: Schedule, after: Schedule, ids: [Text], at: Moment?) {
+  require after.is_moved(before, ids, at)
+  claim all_hold(before, ids, at) == all_hold(after, [], none)
+}
+
 // Finds the ties that would be broken if the bundles in `ids` all went live at `at`, or were
 // canceled if that's none.
 pub fn broken_if(schedule: Schedule, ids: [Text], at: Moment?) -> List<Tie> {
-  claim result.is_empty()
-    == every id, saved in schedule.bundles { is_in_order(schedule, id, saved, ids, at) }
+  claim result.is_empty() == all_hold(schedule, ids, at)
 
   var broken = List<Tie>()
   for id, saved in schedule.bundles {
