@@ -30,9 +30,8 @@ pub data Forecast {
 
 // Whether that move would break no link and no tie, and bring no clash.
 pub spec fn is_harmless(schedule: Schedule, ids: [Text], at: Moment?) -> Bool {
-  versions = schedule.versions_if(ids, at)
-  link_check.broken_from(versions, schedule.now).is_empty()
-    and link_check.clashes_from(versions, schedule.now).is_empty()
+  link_check.all_work(schedule.planned(ids, at), schedule.now)
+    and link_check.none_clash(schedule.planned(ids, at), schedule.now)
     and ties.all_hold(schedule, ids, at)
 }
 

@@ -55,6 +55,23 @@ test "a bundle that another relies on is only canceled together with it" with te
   })
 }
 
+test "the dialog names a clash, and only offers a time that has none" with test_tabs {
+  play(() => {
+    pat = signed_in("admin")
+    (red, blue) = (team.draft(pat, "Red", "/sale"), team.draft(pat, "Blue", "/sale"))
+    team.schedule(pat, red, march(5))
+    tab = pat.open_tab("/studio/bundles/{blue}")
+    tab.click("Schedule…")
+    tab.type("Release time", "2027-03-05T12:00")
+    expect tab.texts(css("dialog .problems p")) == ["/sale would be changed twice at once"]
+    expect tab.is_disabled("Set this time")
+
+    tab.type("Release time", "2027-03-05T12:01")
+    tab.click("Set this time")
+    expect tab.texts(css(".release-time")) == ["Fri, Mar 5, 2027, 12:01 PM"]
+  })
+}
+
 test "a publisher is stopped once if a writer changes the bundle as they decide" with test_tabs {
   play(() => {
     (pat, ann) = (signed_in("admin"), joined("ann"))

@@ -14,33 +14,60 @@ pub spec fn is_broken(site: Site, from: Text, to: Text) -> Bool {
     and not (site.get(to) is some(target) and target.page is not none)
 }
 
-// A link is listed once for each change to the site that leaves it broken, earliest first.
-pub fn broken_from(versions: [Version], now: Moment) -> List<BrokenLink> {
-  // There are no false alarms.
-  claim every link in result {
-    link.at >= now and is_broken(timeline.site_at(versions, link.at), link.from, link.to)
-  }
-
-  timeline.moments_from(versions, now).flat_map(moment => broken_at(versions, moment))
+pub spec fn is_broken_at(versions: [Version], moment: Moment, from: Text, to: Text) -> Bool {
+  timeline.showing(versions, from, moment)?.page is some(page)
+    and page_text.links_to(page.blocks, to)
+    and timeline.showing(versions, to, moment)?.page is none
 }
 
-// No broken link is missed, even at a moment between two releases or long after the last.
-pub proof fn none_is_missed(versions: [Version], now: Moment, later: Moment, from: Text, to: Text) {
-  require later >= now and is_broken(timeline.site_at(versions, later), from, to)
-  claim any link in broken_from(versions, now) {
-    link.from == from and link.to == to and link.at <= later
+pub spec fn all_work(versions: [Version], now: Moment) -> Bool {
+  every link: BrokenLink {
+    link.at < now or not is_broken_at(versions, link.at, link.from, link.to)
+  }
+}
+
+// A link is listed once for each change to the site that leaves it broken, earliest first.
+pub fn broken_from(versions: [Version], now: Moment) -> List<BrokenLink> {
+  claim result.is_empty() == all_work(versions, now)
+
+  // There are no false alarms.
+  claim every link in result {
+    link.at >= now and is_broken_at(versions, link.at, link.from, link.to)
   }
 
-  // The site at `later` is the one that was checked at the last change before it.
-  checked = timeline.moments_from(versions, now).filter(moment => moment <= later).max() else now
-  timeline.same_between_versions(versions, checked, later)
-  prove broken_at(versions, checked).has(BrokenLink { at: checked, from, to })
+  // No broken link is missed, even at a moment between two releases or long after the last.
+  claim every link: BrokenLink {
+    if link.at >= now and is_broken_at(versions, link.at, link.from, link.to) {
+      any found in result {
+        found.from == link.from and found.to == link.to and found.at <= link.at
+      }
+    }
+  }
+
+  moments = timeline.moments_from(versions, now)
+  broken = moments.flat_map(moment => broken_at(versions, moment))
+
+  // The site at any moment is the one that was checked at the last change before it.
+  prove every link: BrokenLink {
+    if link.at >= now and is_broken_at(versions, link.at, link.from, link.to) {
+      any found in broken {
+        found.from == link.from and found.to == link.to and found.at <= link.at
+      }
+    }
+  } by {
+    checked = moments.filter(moment => moment <= link.at).max() else now
+    prove moments.has(checked) and checked <= link.at
+    timeline.same_between_versions(versions, checked, link.at)
+    prove is_broken_at(versions, checked, link.from, link.to)
+    prove broken.has(BrokenLink { ..link, at: checked })
+  }
+
+  broken
 }
 
 pub fn broken_at(versions: [Version], at: Moment) -> List<BrokenLink> {
   claim every link: BrokenLink {
-    result.has(link)
-      == (link.at == at and is_broken(timeline.site_at(versions, at), link.from, link.to))
+    result.has(link) == (link.at == at and is_broken_at(versions, at, link.from, link.to))
   }
 
   site = timeline.site_at(versions, at)
@@ -68,14 +95,18 @@ fn missing_from(site: Site, from: Text) -> List<Text> {
 // Two bundles change `address` at the same moment, so one of them wouldn't be seen whole.
 pub data Clash { at: Moment, address: Text, bundle_id: Text, other_bundle_id: Text }
 
-pub fn clashes_from(versions: [Version], now: Moment) -> List<Clash> {
-  claim result.is_empty() == every one in versions {
+pub spec fn none_clash(versions: [Version], now: Moment) -> Bool {
+  every one in versions {
     every other in versions {
       if one.at >= now and one.at == other.at and one.address == other.address {
         one.bundle_id == other.bundle_id
       }
     }
   }
+}
+
+pub fn clashes_from(versions: [Version], now: Moment) -> List<Clash> {
+  claim result.is_empty() == none_clash(versions, now)
 
   coming = versions.filter(version => version.at >= now)
   coming.flat_map(one => coming.filter_map(other => clash_between(one, other)))

@@ -13,6 +13,7 @@ import server/http
 import server/private_rows
 import server/saved_state
 import ./access
+import ./foresight  // so that it's proved
 import ./own_hosts
 import ./people
 import ./routes

@@ -4,8 +4,10 @@ import calls { Seen }
 import server/backend { Now, Tx, User }
 import ./access
 import ./bundle { Happening, Revision }
-import ./forecast
 import ./forecast { Forecast }
+import ./roles { Role }
+import ./schedule { is_moved }
+import ./state
 import ./state { State }
 
 pub type Timing = now | at(Moment) | canceled
@@ -54,6 +56,31 @@ export mutation cancel(
   set_times(edit db, user, tx, seen, others, none, :canceled)
 }
 
+// All that a move needs, apart from leaving the schedule sound.
+pub spec fn may_move_all(db: State, user: User, now: Moment, all: [Revision], at: Moment?) -> Bool {
+  every i in 0..all.size {
+    may_move(db, user, now, all[i], at) and every j in 0..i { all[j].id != all[i].id }
+  }
+}
+
+spec fn may_move(db: State, user: User, now: Moment, seen: Revision, at: Moment?) -> Bool {
+  saved = db.bundle(seen.id) else return false
+  user.role >= Role.publisher.rank()
+    and seen.number == saved.history.size
+    and not saved.is_released(now)
+    and match at {
+      some(moment) => moment >= now and not saved.changes.is_empty()
+      none => saved.stage is :scheduled(_)
+    }
+}
+
+// Just these bundles have the new time, and no page has changed.
+pub spec fn has_moved(db: State, before: State, all: [Revision], at: Moment?) -> Bool {
+  every id: Text {
+    is_moved(id, db.bundle(id), before.bundle(id), all.map(it => it.id), at)
+  }
+}
+
 fn set_times(
   edit db: State,
   user: User,
@@ -63,8 +90,44 @@ fn set_times(
   at: Moment?,
   happening: Happening,
 ) {
+  spec all = [seen.value] + others
+  claim if succeeds { (at else tx.now) >= tx.now }
+  claim if succeeds or may_move_all(old db, user, tx.now, all, at) {
+    has_moved(db, old db, all, at) and succeeds == db.is_sound(tx.now)
+  }
+
+  move_each(edit db, user, tx, seen, others, at, happening)
+  check_schedule(db, user, tx.now)
+}
+
+fn move_each(
+  edit db: State,
+  user: User,
+  tx: Tx,
+  seen: Seen<Revision>,
+  others: [Revision],
+  at: Moment?,
+  happening: Happening,
+) {
+  spec all = [seen.value] + others
+  claim if succeeds {
+    has_moved(db, old db, all, at) and (at else tx.now) >= tx.now
+  }
+
+  claim if may_move_all(old db, user, tx.now, all, at) { succeeds }
+
   set_time(edit db, user, tx, seen, at, happening)
-  for other in others {
+  for done, other in others {
+    invariant every id: Text {
+      identical(db.bundle(id), (old db).bundle(id)) or any i in 0..=done { all[i].id == id }
+    }
+
+    invariant every i in 0..=done {
+      db.bundle(all[i].id) is some(moved)
+        and (old db).bundle(all[i].id) is not none
+        and moved.release_time() == at
+    }
+
     invariant every id: Text {
       if db.bundles.row(id) is some(row) and access.open(user, row).stage is :scheduled(time) {
         time >= tx.now or identical(db.bundles.row(id), (old db).bundles.row(id))
@@ -79,8 +142,6 @@ fn set_times(
 
     set_time(edit db, user, tx, Seen.of(other), at, happening)
   }
-
-  check_schedule(db, user, tx.now)
 }
 
 fn set_time(
@@ -91,6 +152,18 @@ fn set_time(
   at: Moment?,
   happening: Happening,
 ) {
+  claim succeeds == may_move(old db, user, tx.now, seen.value, at)
+  claim if succeeds {
+    db.bundle(seen.value.id) is some(moved)
+      and (old db).bundle(seen.value.id) is some(was)
+      and identical(moved.changes, was.changes)
+      and moved.release_time() == at
+  }
+
+  claim every other: Text {
+    other == seen.value.id or identical(db.bundle(other), (old db).bundle(other))
+  }
+
   id = seen.value.id
   var saved = access.bundle(db, user, tx.now, id, :schedule)
   seen.check_unchanged(
@@ -117,8 +190,10 @@ fn set_time(
 // Refuses the change that's being made if it has spoiled the schedule, and then none of it is
 // saved. `State.rules` would stop it too, but couldn't say which page is at fault.
 pub fn check_schedule(db: State, user: User, now: Moment) {
-  claim succeeds == forecast.is_harmless(access.schedule(db, user, now), [], none)
+  claim succeeds == db.is_sound(now)
 
-  outlook = Forecast(access.schedule(db, user, now), [], none)
+  whole = access.schedule(db, user, now)
+  proof state.any_reading_will_do(db, whole)
+  outlook = Forecast(whole, [], none)
   if outlook.objection() is some(reason) { fail calls.invalid(reason) }
 }

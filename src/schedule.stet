@@ -28,7 +28,7 @@ pub fn Schedule.versions(self) -> List<Version> { @versions_if([], none) }
 
 // The versions if the bundles in `ids` all went live at `at`, or were canceled if that's none.
 pub fn Schedule.versions_if(self, ids: [Text], at: Moment?) -> List<Version> {
-  claim identical(result, @bundles.entry_list().flat_map(it => versions_of(it.key, it.value, ids, at)))
+  claim identical(result, @planned(ids, at))
 
   var versions = List<Version>()
   for id, saved in @bundles {
@@ -40,6 +40,10 @@ pub fn Schedule.versions_if(self, ids: [Text], at: Moment?) -> List<Version> {
   }
 
   versions
+}
+
+pub spec fn Schedule.planned(self, ids: [Text], at: Moment?) -> List<Version> {
+  @bundles.entry_list().flat_map(it => versions_of(it.key, it.value, ids, at))
 }
 
 pub spec fn versions_of(id: Text, saved: Bundle, ids: [Text], at: Moment?) -> List<Version> {

@@ -126,29 +126,37 @@ pub State is saved_state.Stored {
 data Verdict { links_work: Bool, has_no_clash: Bool, ties_hold: Bool }
 
 fn judge(state: State, now: Moment) -> Verdict {
-  // The mutations gather the bundles by other code, and come to the same answer.
-  claim every seen: Schedule {
-    if state.has_just(seen.bundles) and seen.now == now {
-      forecast.is_harmless(seen, [], none)
-        == (result.links_work and result.has_no_clash and result.ties_hold)
-    }
-  }
+  claim state.is_sound(now) == (result.links_work and result.has_no_clash and result.ties_hold)
 
   (versions, whole) = (scheduled_versions(state), Schedule { bundles: all_bundles(state), now })
-  prove every seen: Schedule {
-    if state.has_just(seen.bundles) {
-      identical(seen.versions_if([], none), versions)
-        and ties.all_hold(seen, [], none) == ties.all_hold(whole, [], none)
-    }
-  } by {
-    same_versions(state, seen)
-    ties.same_once_moved(seen, whole, [], none)
-  }
-
+  proof same_versions(state, whole)
+  proof any_reading_will_do(state, whole)
   Verdict {
     links_work: link_check.broken_from(versions, now).is_empty(),
     has_no_clash: link_check.clashes_from(versions, now).is_empty(),
     ties_hold: ties.broken_if(whole, [], none).is_empty(),
+  }
+}
+
+// No link is broken from `now` on, no two bundles clash, and every tie holds.
+pub spec fn State.is_sound(self, now: Moment) -> Bool {
+  every seen: Schedule {
+    if @has_just(seen.bundles) and seen.now == now { forecast.is_harmless(seen, [], none) }
+  }
+}
+
+pub proof fn any_reading_will_do(state: State, seen: Schedule) {
+  require state.has_just(seen.bundles)
+  claim state.is_sound(seen.now) == forecast.is_harmless(seen, [], none)
+
+  same_versions(state, seen)
+  prove every other: Schedule {
+    if state.has_just(other.bundles) and other.now == seen.now {
+      forecast.is_harmless(other, [], none) == forecast.is_harmless(seen, [], none)
+    }
+  } by {
+    same_versions(state, other)
+    ties.same_once_moved(seen, other, [], none)
   }
 }
 
@@ -158,7 +166,7 @@ pub spec fn State.versions(self) -> List<Version> {
 
 pub proof fn same_versions(state: State, seen: Schedule) {
   require state.has_just(seen.bundles)
-  claim identical(seen.versions_if([], none), state.versions())
+  claim identical(seen.planned([], none), state.versions())
 
   flat_map_same(
     seen.bundles.entry_list(),
@@ -179,10 +187,19 @@ fn is_scheduled(found: Private<Bundle>?) -> Bool {
 
 fn all_bundles(state: State) -> Map<Text, Bundle> {
   // The check of ties is given every bundle, and no other.
-  claim every id: Text { identical(result.get(id), state.bundle(id)) }
+  claim state.has_just(result)
 
   var bundles = Map<Text, Bundle>()
-  for (id, row) in state.bundles.all().to_list() { bundles[id] = inside(row) }
+  rows = state.bundles.all().to_list()
+  for done, (id, row) in rows {
+    invariant bundles.size == done
+    invariant every i in 0..done {
+      bundles.entry_list()[i].key == rows[i].0 and identical(bundles.entry_list()[i].value, inside(rows[i].1))
+    }
+
+    bundles[id] = inside(row)
+  }
+
   bundles
 }
 

@@ -8,8 +8,30 @@ pub data Version { address: Text, at: Moment, bundle_id: Text, page: Frozen<Page
 // The version that each address has at one moment.
 pub type Site = Map<Text, Version>
 
+// The newest version of a page whose time has come. If two have the same time, it's the last.
+pub spec fn showing(versions: [Version], address: Text, moment: Moment) -> Version? {
+  claim if result is some(shown) {
+    shown.address == address and shown.at <= moment and versions.has(shown)
+  }
+
+  claim every version in versions {
+    if version.address == address and version.at <= moment {
+      result is some(shown) and shown.at >= version.at
+    }
+  }
+
+  last = versions.last() else return none
+  other = showing(versions[..versions.size - 1], address, moment)
+  if last.address != address or last.at > moment { return other }
+  if other is some(rival) and rival.at > last.at { other } else { last }
+}
+
 // The versions may be in any order.
 pub fn site_at(versions: [Version], moment: Moment) -> Site {
+  claim every address: Text {
+    identical(result.get(address), showing(versions, address, moment))
+  }
+
   // Nothing is shown before its time.
   claim every address, shown in result {
     shown.address == address and shown.at <= moment and versions.has(shown)
@@ -22,16 +44,13 @@ pub fn site_at(versions: [Version], moment: Moment) -> Site {
     }
   }
 
-  newest(due_by(versions, moment))
-}
-
-fn due_by(versions: [Version], moment: Moment) -> List<Version> {
-  versions.filter(version => version.at <= moment)
-}
-
-fn newest(versions: [Version]) -> Site {
   var site = Map<Text, Version>()
-  for version in versions {
+  for done, version in versions {
+    invariant every address: Text {
+      identical(site.get(address), showing(versions[..done], address, moment))
+    }
+
+    if version.at > moment { continue }
     if site.get(version.address) is some(other) and other.at > version.at { continue }
     site[version.address] = version
   }
@@ -46,9 +65,13 @@ pub fn has_page(site: Site, address: Text) -> Bool {
 // The site only changes at the moments that have a version.
 pub proof fn same_between_versions(versions: [Version], first: Moment, second: Moment) {
   require every version in versions { (version.at <= first) == (version.at <= second) }
-  claim identical(site_at(versions, first), site_at(versions, second))
+  claim every address: Text {
+    identical(showing(versions, address, first), showing(versions, address, second))
+  }
 
-  filter_same(versions, version => version.at <= first, version => version.at <= second)
+  if versions.size > 0 {
+    same_between_versions(versions[..versions.size - 1], first, second)
+  }
 }
 
 // `now` and each later moment at which the site changes, in order.

@@ -1,0 +1,111 @@
+// Proves that the publisher's dialog foretells what then happens. Nothing calls this code.
+import calls { Seen }
+import server/backend { Tx, User }
+import ./access
+import ./bundle { Revision }
+import ./forecast
+import ./releases
+import ./releases { Timing }
+import ./schedule
+import ./schedule { Schedule }
+import ./state
+import ./state { State }
+import ./ties
+
+// A move is only accepted if the dialog was clear, and it's then accepted if each bundle may be
+// moved. This asks and then acts by the very exports that the page calls.
+pub fn is_accepted_as_foreseen(
+  user: User,
+  edit db: State,
+  edit tx: Tx,
+  seen: Seen<Revision>,
+  others: List<Revision>,
+  timing: Timing,
+) -> ProofOnly<Bool> fails nothing {
+  claim result
+
+  (before, now, all) = (copy db, tx.now, [seen.value] + others)
+  ids = all.map(it => it.id)
+  dialog = releases.foresee(user, db, now, ids, timing) catch _ { return proof_only(false) }
+  is_accepted = carry_out(user, edit db, edit tx, seen, others, timing)
+
+  at: Moment? = match timing {
+    :at(moment) => moment
+    :now => now
+    :canceled => none
+  }
+
+  spec may_move = releases.may_move_all(before, user, now, all, at)
+  (was, is_now) = (access.schedule(before, user, now), access.schedule(db, user, now))
+  prove if may_move or is_accepted { dialog.is_clear() == is_accepted } by {
+    prove releases.has_moved(db, before, all, at)
+    state.any_reading_will_do(db, is_now)
+    prove is_accepted == forecast.is_harmless(is_now, [], none)
+    prove if at is some(moment) { moment >= now }
+    prove dialog.is_clear() == forecast.is_harmless(was, ids, at)
+    prove is_now.is_moved(was, ids, at)
+    same_verdict(before, db, was, is_now, ids, at)
+  }
+
+  proof_only(if is_accepted { dialog.is_clear() } else { not (may_move and dialog.is_clear()) })
+}
+
+fn carry_out(
+  user: User,
+  edit db: State,
+  edit tx: Tx,
+  seen: Seen<Revision>,
+  others: List<Revision>,
+  timing: Timing,
+) -> Bool {
+  {
+    match timing {
+      :at(moment) => releases.schedule(user, edit db, edit tx, seen, others, moment)
+      :now => releases.release_now(user, edit db, edit tx, seen, others)
+      :canceled => releases.cancel(user, edit db, edit tx, seen, others)
+    }
+  } catch _ {
+    return false
+  }
+
+  true
+}
+
+proof fn same_verdict(
+  before: State,
+  after: State,
+  was: Schedule,
+  is_now: Schedule,
+  ids: [Text],
+  at: Moment?,
+) {
+  require before.has_just(was.bundles), after.has_just(is_now.bundles), was.now == is_now.now
+  require is_now.is_moved(was, ids, at)
+  claim forecast.is_harmless(was, ids, at) == forecast.is_harmless(is_now, [], none)
+
+  ties.same_once_moved(was, is_now, ids, at)
+  same_ids(before, after)
+  (old_list, new_list) = (was.bundles.entry_list(), is_now.bundles.entry_list())
+  prove every i in 0..old_list.size {
+    old_list[i].key == new_list[i].key
+      and schedule.is_moved(old_list[i].key, new_list[i].value, old_list[i].value, ids, at)
+  }
+
+  flat_map_same(
+    old_list,
+    it => schedule.versions_of(it.key, it.value, ids, at),
+    new_list,
+    it => schedule.versions_of(it.key, it.value, [], none),
+  )
+}
+
+proof fn same_ids(before: State, after: State) {
+  require every id: Text { (before.bundle(id) is none) == (after.bundle(id) is none) }
+  claim before.bundles.entries().map(it => it.0) == after.bundles.entries().map(it => it.0)
+
+  same_members_sorted(
+    before.bundles.entries().map(it => it.0),
+    after.bundles.entries().map(it => it.0),
+    (one, other) => one < other,
+  )
+}
