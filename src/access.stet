@@ -5,12 +5,14 @@ import server/backend { User }
 import server/private_rows { Private }
 import ./bundle { Bundle, Status }
 import ./roles { Role }
-import ./schedule { Schedule }
+import ./schedule { Schedule, versions_of }
+import ./state
 import ./state { State }
 import ./timeline { Version }
 
 // This is all that a visitor's query can get out of the bundles.
 pub fn released_versions(db: State, now: Moment) -> List<Version> {
+  claim identical(result, db.versions().filter(it => it.at <= now))
   claim every version in result { version.at <= now }
 
   // Each version is from a bundle whose time has come.
@@ -30,8 +32,16 @@ pub fn released_versions(db: State, now: Moment) -> List<Version> {
   }
 
   var versions = List<Version>()
-  for (id, stored) in db.bundles.all().to_list() {
+  rows = db.bundles.all().to_list()
+  for done, (id, stored) in rows {
+    invariant identical(versions, state.versions_in(rows[..done]).filter(it => it.at <= now))
+
     saved = stored.read(private_rows.read_as(stored.owner)) else never
+    spec own = versions_of(id, saved, [], none)
+    prove identical(state.versions_in(rows[..done + 1]), state.versions_in(rows[..done]) + own)
+    proof filter_join(state.versions_in(rows[..done]), own, it => it.at <= now)
+    prove if saved.is_released(now) { identical(own.filter(it => it.at <= now), own) } by { filter_all(own, it => it.at <= now) }
+    prove if not saved.is_released(now) { own.filter(it => it.at <= now).is_empty() } by { filter_none(own, it => it.at <= now) }
     if saved.is_released(now) { versions.append(saved.versions(id)) }
   }
 

@@ -5,6 +5,7 @@ import ./forecast
 import ./forecast { Problem }
 import ./link_check
 import ./schedule { Named, Schedule }
+import ./state
 import ./state { State }
 import ./timeline
 import ./timeline { Site, Version }
@@ -33,8 +34,15 @@ export query get(
   at: Moment?,
   drafts: List<Text>,
 ) -> Preview {
+  // It's what visitors will be sent then, if the schedule stays as it is.
+  claim succeeds
+    and if drafts.is_empty() {
+      result.screen.shows(address, it => db.page_at(it, at else now))
+    }
+
   (schedule, moment) = (access.schedule(db, user, now), at else now)
   versions = with_drafts(schedule, drafts, moment)
+  proof state.same_versions(db, schedule)
   site = timeline.site_at(versions, moment)
   unscheduled = schedule.bundles.filter((_, saved) => saved.release_time() is none)
   Preview {
@@ -51,6 +59,8 @@ export query get(
 
 // Each draft goes in at the time that it aims for, or at `moment` if that's sooner.
 fn with_drafts(schedule: Schedule, drafts: [Text], moment: Moment) -> List<Version> {
+  claim if drafts.is_empty() { identical(result, schedule.planned([], none)) }
+
   var versions = schedule.versions()
   for id, saved in schedule.bundles {
     if drafts.has(id) and saved.release_time() is none {

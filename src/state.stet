@@ -5,12 +5,13 @@ import server/private_rows { Private }
 import server/saved_state
 import server/store
 import ./bundle { Bundle }
-import ./forecast
 import ./link_check
 import ./roles { Role }
-import ./schedule { Schedule, versions_of }
+import ./schedule { Schedule }
 import ./ties
 import ./timeline { Version }
+
+part meaning
 
 // A form shows the message that follows each `where`.
 pub type UserName = Text
@@ -25,21 +26,6 @@ pub type State {
 }
 
 pub State is store.Tables
-
-// What a claim may know of the saved bundles. Code has to ask access.stet.
-pub spec fn State.bundle(self, id: Text) -> Bundle? {
-  @bundles.row(id).map(row => copy inside(row))
-}
-
-// Whether `bundles` is all the saved ones, in their order.
-pub spec fn State.has_just(self, bundles: Map<Text, Bundle>) -> Bool {
-  (rows, listed) = (@bundles.entries(), bundles.entry_list())
-  rows.size == listed.size
-    and (every i in 0..rows.size {
-      listed[i].key == rows[i].0 and identical(listed[i].value, inside(rows[i].1))
-    })
-    and every id: Text { identical(bundles.get(id), @bundle(id)) }
-}
 
 const owner = "team"
 
@@ -136,44 +122,6 @@ fn judge(state: State, now: Moment) -> Verdict {
     has_no_clash: link_check.clashes_from(versions, now).is_empty(),
     ties_hold: ties.broken_if(whole, [], none).is_empty(),
   }
-}
-
-// No link is broken from `now` on, no two bundles clash, and every tie holds.
-pub spec fn State.is_sound(self, now: Moment) -> Bool {
-  every seen: Schedule {
-    if @has_just(seen.bundles) and seen.now == now { forecast.is_harmless(seen, [], none) }
-  }
-}
-
-pub proof fn any_reading_will_do(state: State, seen: Schedule) {
-  require state.has_just(seen.bundles)
-  claim state.is_sound(seen.now) == forecast.is_harmless(seen, [], none)
-
-  same_versions(state, seen)
-  prove every other: Schedule {
-    if state.has_just(other.bundles) and other.now == seen.now {
-      forecast.is_harmless(other, [], none) == forecast.is_harmless(seen, [], none)
-    }
-  } by {
-    same_versions(state, other)
-    ties.same_once_moved(seen, other, [], none)
-  }
-}
-
-pub spec fn State.versions(self) -> List<Version> {
-  @bundles.entries().flat_map(((id, row)) => versions_of(id, inside(row), [], none))
-}
-
-pub proof fn same_versions(state: State, seen: Schedule) {
-  require state.has_just(seen.bundles)
-  claim identical(seen.planned([], none), state.versions())
-
-  flat_map_same(
-    seen.bundles.entry_list(),
-    it => versions_of(it.key, it.value, [], none),
-    state.bundles.entries(),
-    ((id, row)) => versions_of(id, inside(row), [], none),
-  )
 }
 
 // Only the rules may use this, as main.stet claims.

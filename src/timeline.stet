@@ -74,6 +74,18 @@ pub proof fn same_between_versions(versions: [Version], first: Moment, second: M
   }
 }
 
+// Versions whose time hasn't come make no difference.
+pub proof fn same_without_later(versions: [Version], moment: Moment) {
+  claim every address: Text {
+    identical(
+      showing(versions.filter(it => it.at <= moment), address, moment),
+      showing(versions, address, moment),
+    )
+  }
+
+  if versions.size > 0 { same_without_later(versions[..versions.size - 1], moment) }
+}
+
 // `now` and each later moment at which the site changes, in order.
 pub fn moments_from(versions: [Version], now: Moment) -> List<Moment> {
   claim result.has(now) and every moment in result { moment >= now }

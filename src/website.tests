@@ -97,6 +97,23 @@ test "a page that's left open catches up with a release, menu and all" with test
   })
 }
 
+test "the menu is in alphabetical order, whatever the case, and leaves out the home page" {
+  play(() => {
+    pat = signed_in("admin")
+    id = team.start_bundle(pat, "Menu")
+    for (address, label) in [
+      ("/", "Acme"), ("/a", "Zoo"), ("/b", "beans"), ("/c", " "), ("/d", "Cups"),
+    ] {
+      team.add_page(pat, id, address, "A page")
+      team.edit_page(pat, id, address, Content { title: "A page", menu_label: label })
+    }
+
+    team.release(pat, id)
+    menu = anonymous().send(Server.website.read("/nowhere")).menu
+    expect menu.map(item => item.address) == ["/b", "/d", "/a"]
+  })
+}
+
 test "a page is drawn with its headings, lists and links, and never with a writer's HTML"
     with test_tabs {
   play(() => {
