@@ -1,5 +1,6 @@
 // A page that was started from a waiting bundle's version has that bundle's words in it. So its own
 // bundle is tied to that one, and can only go live after it.
+import ../share/sources
 import ../share/sources { Source }
 import ./bundle { Bundle }
 import ./schedule { Named, Schedule, time_if }
@@ -76,7 +77,8 @@ fn broken_in(schedule: Schedule, id: Text, saved: Bundle, ids: [Text], at: Momen
         or every source in other.builds_on { comes_before(schedule, source, key, ids, at, time) }
     }
 
-    ties = change.builds_on.map(source => tie_if(schedule, later, address, source, ids, at))
+    ties = sources.once_each(change.builds_on)
+      .map(source => tie_if(schedule, later, address, source, ids, at))
     broken.append(ties.filter(tie => not (tie.standing is :scheduled(sooner) and sooner < time)))
   }
 
@@ -99,7 +101,8 @@ pub proof fn no_words_get_out(schedule: Schedule, moment: Moment) {
 
 // The ties of one of a bundle's pages, apart from those whose words have gone live.
 pub fn of_page(schedule: Schedule, id: Text, address: Text, builds_on: [Source]) -> List<Tie> {
-  ties = builds_on.map(source => tie_if(schedule, schedule.named(id), address, source, [], none))
+  ties = sources.once_each(builds_on)
+    .map(source => tie_if(schedule, schedule.named(id), address, source, [], none))
   ties.filter(tie => not (tie.standing is :scheduled(at) and at <= schedule.now))
 }
 

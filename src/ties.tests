@@ -284,6 +284,18 @@ fn sale_then_empty_hours(pat: TestClient) -> (Text, Text) {
   (sale, hours)
 }
 
+test "a page that's saved from the editor builds on the sale once" with test_tabs {
+  play(() => {
+    pat = signed_in("admin")
+    (_, hours) = sale_then_empty_hours(pat)
+    tab = pat.open_tab("/studio/bundles/{hours}/edit?page=/")
+    tab.type("Text", "Beans $5\nOpen 8 to 6")
+    tab.click("Save page")
+    expect tab.address() == "/studio/bundles/{hours}" and tab.count(css(".tie")) == 1
+    expect pat.send(Server.releases.foresee([hours], :now)).broken_ties.size == 1
+  })
+}
+
 test "a page still builds on a sale that was canceled while the writer typed" with test_tabs {
   play(() => {
     pat = signed_in("admin")
