@@ -9,7 +9,7 @@ pub spec fn mention(sources: [Source], bundle_id: Text, change_number: Int) -> B
 
 // The changes in `sources` that `known` doesn't have, each once.
 pub fn besides(sources: [Source], known: [Source]) -> List<Source> {
-  claim every it in result { sources.has(it) }
+  claim result.size <= sources.size and every it in result { sources.has(it) }
   claim every it in sources {
     mention(known, it.bundle_id, it.change_number) or mention(result, it.bundle_id, it.change_number)
   }

@@ -75,6 +75,9 @@ pub fn schedule(db: State, user: User, now: Moment) -> Schedule {
 
 // Returns the bundle if `user` may do `action` to it. Otherwise the page shows why they may not.
 pub fn bundle(db: State, user: User, now: Moment, id: Str, action: Action) -> Bundle {
+  claim succeeds == (db.bundle(id) is some(found) and refusal(user, now, found, action) is none)
+  claim if succeeds { identical(db.bundle(id), some(result)) }
+
   stored = db.bundles.get(id) else fail calls.not_found("That bundle has been deleted.")
   saved = open(user, stored)
   if refusal(user, now, saved, action) is some(reason) { fail calls.forbidden(reason) }

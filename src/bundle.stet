@@ -29,6 +29,13 @@ pub fn Change.kind(self) -> ChangeKind {
   if @page is none { :removal } else if @base is none { :addition } else { :rewrite }
 }
 
+// Whether it builds on all that it `had` and all that's `added`, and on nothing else.
+pub spec fn Change.adds_ties(self, had: [Source], added: [Source]) -> Bool {
+  (every it in had { @builds_on.has(it) })
+    and (every it in added { sources.mention(@builds_on, it.bundle_id, it.change_number) })
+    and every it in @builds_on { had.has(it) or added.has(it) }
+}
+
 // How a bundle stands at a given moment.
 pub type Status = draft | ready | scheduled | released
 
@@ -67,10 +74,26 @@ pub fn Bundle.set_page(
   on_site: Frozen<Page>?,
   builds_on: [Source],
 ) {
+  claim identical(self, Bundle { ..old self, changes: @changes })
+  claim every other: Text {
+    other == address or identical(@changes.get(other), (old @changes).get(other))
+  }
+
+  claim @keeps_ties_of(old self)
+  claim @changes.get(address) is some(made)
+    and made.page?.value == page
+    and made.number == ((old @changes).get(address)?.number else @history.size)
+    and made.adds_ties((old self).builds_on(address), builds_on)
+    and made.builds_on.size <= (old self).builds_on(address).size + builds_on.size
+
   base = on_site.map(found => Frozen.of(found.content))
   edit change = @changes.get_or_insert(address, Change { page: none, base, number: @history.size })
   change.page = page.map(it => Frozen.of(it))
   change.builds_on += sources.besides(builds_on, change.builds_on)
+}
+
+pub spec fn Bundle.builds_on(self, address: Text) -> List<Source> {
+  @changes.get(address)?.builds_on else []
 }
 
 // Whether each change that's still there builds on all that it did `before`.
@@ -112,7 +135,8 @@ pub fn Bundle.expected_at(self, now: Moment) -> Moment {
 }
 
 pub spec fn Bundle.changes_at(self, id: Text, at: Moment) -> List<Version> {
-  @changes.entry_list().map(it => Version { address: it.key, at, bundle_id: id, page: it.value.page })
+  @changes.entry_list()
+    .map(it => Version { address: it.key, at, bundle_id: id, page: it.value.page })
 }
 
 // The versions that this bundle would add to the site, if it went live at `at`.
@@ -134,7 +158,11 @@ pub fn Bundle.versions_if(self, id: Str, at: Moment) -> List<Version> {
 
 // The versions that it does add, which is none until it's scheduled.
 pub fn Bundle.versions(self, id: Str) -> List<Version> {
-  claim if @stage is :scheduled(at) { identical(result, @versions_if(id, at)) } else { result.is_empty() }
+  claim if @stage is :scheduled(at) {
+    identical(result, @versions_if(id, at))
+  } else {
+    result.is_empty()
+  }
 
   @versions_if(id, @release_time() else return [])
 }

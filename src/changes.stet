@@ -4,7 +4,7 @@ import server/backend { Tx, User }
 import ../share/addresses { Address }
 import ../share/sources { Source }
 import ./access
-import ./bundle { Bundle, Happening, Revision }
+import ./bundle { Bundle, Happening, Revision, Stage }
 import ./own_hosts
 import ./page { Content, Page, Title }
 import ./releases
@@ -19,6 +19,13 @@ export mutation add_page(
   address: Address,
   title: Title,
 ) {
+  // A new page copies no words, so it builds on nothing.
+  claim if succeeds {
+    db.bundle(id)?.changes.get(address) is some(change)
+      and change.page?.content == Content { title }
+      and change.builds_on.is_empty()
+  }
+
   var saved = access.bundle(db, user, tx.now, id, :write)
   if saved.changes.has(address) {
     fail calls.invalid("This bundle already has a change to {address}.", field: "address")
@@ -46,18 +53,39 @@ export mutation save_page(
   content: Edit<Content>,
   copied: List<Source> = [],
 ) -> Content {
+  // Unless nothing is saved, the page builds on the source of the words that the writer was
+  // editing, and on all that the editor says it copied, and on nothing else that's new.
+  claim if succeeds and not identical(db.bundle(id), (old db).bundle(id)) {
+    db.bundle(id)?.changes.get(address) is some(change)
+      and (old db).bundle(id) is some(was)
+      and change.page?.content == result
+      and any start: Original {
+        (content.over(start.page.content) succeeds)
+          and is_traced(old db, id, address, tx.now, start.page.content, start.builds_on)
+          and change.adds_ties(was.builds_on(address), start.builds_on + copied)
+      }
+  }
+
   var saved = access.bundle(db, user, tx.now, id, :write)
   on_site = page_without(access.schedule(db, user, tx.now), id, address)
   current = page_to_edit(saved, address, on_site)
   typed = content.over(current.page.content)
   if typed == current.page.content { return typed }
 
+  prove is_traced(db, id, address, tx.now, current.page.content, current.builds_on)
   saved.set_page(address, Page(typed, own_hosts.names()), on_site?.page, current.builds_on + copied)
   save_changes(edit db, user, tx, id, saved, :wrote(address))
   typed
 }
 
 export mutation remove_page(user: User, edit db: State, edit tx: Tx, id: Text, address: Address) {
+  // A removal copies no words, so it builds on nothing.
+  claim if succeeds {
+    db.bundle(id)?.changes.get(address) is some(change)
+      and change.page is none
+      and change.builds_on.is_empty()
+  }
+
   var saved = access.bundle(db, user, tx.now, id, :write)
   if saved.changes.has(address) {
     fail calls.invalid("This bundle already has a change to {address}. Discard that first.")
@@ -65,7 +93,7 @@ export mutation remove_page(user: User, edit db: State, edit tx: Tx, id: Text, a
 
   on_site = page_without(access.schedule(db, user, tx.now), id, address)
     else fail calls.invalid("There's no page at {address} to remove.")
-  saved.set_page(address, none, on_site.page, builds_on: [])  // A removal copies no words.
+  saved.set_page(address, none, on_site.page, builds_on: [])
   save_changes(edit db, user, tx, id, saved, :removed(address))
 }
 
@@ -107,6 +135,42 @@ export mutation accept_base(
 // A page that a writer can start from, and what any copy of it builds on.
 pub data Original { page: Frozen<Page>, builds_on: List<Source> }
 
+// Whether these are the words that the bundle `id` has scheduled for `address`, and `builds_on`
+// names that very change, or nothing if it has gone live.
+pub spec fn is_copied_from(
+  id: Text,
+  found: Bundle?,
+  address: Text,
+  now: Moment,
+  content: Content,
+  builds_on: [Source],
+) -> Bool {
+  saved = found else return false
+  change = saved.changes.get(address) else return false
+  source = Source { bundle_id: id, change_number: change.number, name: saved.details.name }
+  change.page?.content == content
+    and saved.stage is :scheduled(at)
+    and if at <= now { builds_on.is_empty() } else { builds_on == [source] }
+}
+
+// Whether a writer in the bundle `id` may be given these words to edit, with just these ties.
+pub spec fn is_traced(
+  db: State,
+  id: Text,
+  address: Text,
+  now: Moment,
+  content: Content,
+  builds_on: [Source],
+) -> Bool {
+  if db.bundle(id)?.changes.get(address) is some(own) {
+    return own.page?.content == content and own.builds_on == builds_on
+  }
+
+  any other: Text {
+    is_copied_from(other, db.bundle(other), address, now, content, builds_on)
+  }
+}
+
 // A bundle's own version of a page comes before the site's.
 pub fn page_to_edit(saved: Bundle, address: Text, on_site: Original?) -> Original {
   if saved.changes.get(address) is some(change) {
@@ -119,9 +183,25 @@ pub fn page_to_edit(saved: Bundle, address: Text, on_site: Original?) -> Origina
 
 // The page that the site would have at this bundle's time, if it weren't for this bundle.
 pub fn page_without(schedule: Schedule, id: Text, address: Text) -> Original? {
+  claim if result is some(found) {
+    any other: Text {
+      is_copied_from(
+        other,
+        schedule.bundles.get(other),
+        address,
+        schedule.now,
+        found.page.content,
+        found.builds_on,
+      )
+    }
+  }
+
   site = schedule.site_without(id, schedule.bundle(id).expected_at(schedule.now))
   version = try site.get(address)
   page = try version.page
+  prove schedule.bundles.get(version.bundle_id) is some(holder)
+    and holder.stage == Stage.scheduled(version.at)
+    and holder.changes.get(address)?.page == version.page
   if version.at <= schedule.now { return Original { page, builds_on: [] } }
 
   waiting = schedule.bundle(version.bundle_id)
@@ -144,6 +224,12 @@ fn save_changes(
   take changed: Bundle,
   happening: Happening,
 ) {
+  claim db.bundles.differs_only_at(old db.bundles, id) and identical(db.names, old db.names)
+  claim db.bundle(id) is some(saved)
+    and identical(saved.changes, old changed.changes)
+    and saved.release_time() == (old changed).release_time()
+    and saved.history.size == old changed.history.size + 1
+
   if changed.stage is :ready { changed.stage = :draft }
   changed.record(happening, user.id, tx.now)
   is_scheduled = changed.stage is :scheduled(_)

@@ -22,6 +22,11 @@ pub data OpenPage {
 }
 
 export query open(user: User, db: State, now: Now, id: Text, address: Address) -> OpenPage {
+  // The editor is never given a waiting bundle's words without being told whose they are.
+  claim if succeeds {
+    changes.is_traced(db, id, address, now, result.content, result.builds_on)
+  }
+
   saved = access.bundle(db, user, now, id, :read)
   schedule = access.schedule(db, user, now)
   original = changes.page_to_edit(saved, address, changes.page_without(schedule, id, address))

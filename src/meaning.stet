@@ -27,6 +27,7 @@ pub spec fn State.has_just(self, bundles: Map<Text, Bundle>) -> Bool {
 
 // No link is broken from `now` on, no two bundles clash, and every tie holds.
 pub spec fn State.is_sound(self, now: Moment) -> Bool {
+  opaque
   every seen: Schedule {
     if @has_just(seen.bundles) and seen.now == now { forecast.is_harmless(seen, [], none) }
   }
