@@ -4,14 +4,17 @@ pub data Source { bundle_id: Text, change_number: Int, name: Text }
 
 // Whether `sources` has this change, under any name.
 pub spec fn mention(sources: [Source], bundle_id: Text, change_number: Int) -> Bool {
-  any it in sources { it.bundle_id == bundle_id and it.change_number == change_number }
+  any it in sources {
+    it.bundle_id == bundle_id and it.change_number == change_number
+  }
 }
 
 // The changes in `sources` that `known` doesn't have, each once.
 pub fn besides(sources: [Source], known: [Source]) -> List<Source> {
   claim result.size <= sources.size and every it in result { sources.has(it) }
   claim every it in sources {
-    mention(known, it.bundle_id, it.change_number) or mention(result, it.bundle_id, it.change_number)
+    mention(known, it.bundle_id, it.change_number)
+      or mention(result, it.bundle_id, it.change_number)
   }
 
   var found = List<Source>()

@@ -40,8 +40,14 @@ pub fn released_versions(db: State, now: Moment) -> List<Version> {
     spec own = versions_of(id, saved, [], none)
     prove identical(state.versions_in(rows[..done + 1]), state.versions_in(rows[..done]) + own)
     proof filter_join(state.versions_in(rows[..done]), own, it => it.at <= now)
-    prove if saved.is_released(now) { identical(own.filter(it => it.at <= now), own) } by { filter_all(own, it => it.at <= now) }
-    prove if not saved.is_released(now) { own.filter(it => it.at <= now).is_empty() } by { filter_none(own, it => it.at <= now) }
+    prove if saved.is_released(now) { identical(own.filter(it => it.at <= now), own) } by {
+      filter_all(own, it => it.at <= now)
+    }
+
+    prove if not saved.is_released(now) { own.filter(it => it.at <= now).is_empty() } by {
+      filter_none(own, it => it.at <= now)
+    }
+
     if saved.is_released(now) { versions.append(saved.versions(id)) }
   }
 

@@ -104,6 +104,34 @@ pub fn Bundle.keeps_ties_of(self, before: Bundle) -> Bool {
   })
 }
 
+// A change is numbered by the event that began it, so a later one always has a higher number.
+pub fn Bundle.is_well_numbered(self) -> Bool {
+  @changes.all((_, change) => change.number < @history.size)
+}
+
+// Whether there's a new event since `before`, and each change has its old number or an unused one.
+pub fn Bundle.counts_on_from(self, before: Bundle) -> Bool {
+  @history.size > before.history.size and @changes.all((address, change) => {
+    was = before.changes.get(address) else return change.number >= before.history.size
+    change.number == was.number
+  })
+}
+
+// Whether this number has been given out, and isn't that of the present change to `address`.
+pub spec fn Bundle.has_retired(self, address: Text, number: Int) -> Bool {
+  number < @history.size and @changes.get(address)?.number != number
+}
+
+// Discarding a change retires its number for good, so a tie to it can never hold again.
+pub proof fn numbers_are_never_reused(before: Bundle, after: Bundle, address: Text, number: Int) {
+  require before.is_well_numbered(), after.counts_on_from(before)
+  claim if before.changes.get(address)?.number == number and not after.changes.has(address) {
+    after.has_retired(address, number)
+  }
+
+  claim if before.has_retired(address, number) { after.has_retired(address, number) }
+}
+
 pub fn Bundle.record(edit self, happening: Happening, user_id: Str, at: Moment) {
   @history.push(Event { happening, user_id, at })
 }

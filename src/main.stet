@@ -24,6 +24,7 @@ claim never uses private_rows.read_as except [
   access.open,
   access.released_versions,
   state.State.rules,
+  state.State.invariants,
 ]
 
 fn main() {

@@ -83,11 +83,10 @@ pub proof fn none_before_its_time(state: State, address: Text, moment: Moment) {
 
 // Each of a bundle's pages and removals counts from its time, until another bundle replaces it.
 pub proof fn whole_from_its_time(state: State, id: Text, address: Text, moment: Moment) {
-  require changed_at(state, id, address) is some(at)
-    and at <= moment
-    and every other: Text {
-      other == id or not (changed_at(state, other, address) is some(time) and at <= time <= moment)
-    }
+  require changed_at(state, id, address) is some(at) and at <= moment and every other: Text {
+    other == id or not (changed_at(state, other, address) is some(time) and at <= time <= moment)
+  }
+
   claim state.page_at(address, moment) == state.bundle(id)?.changes.get(address)?.page
 
   if state.bundle(id) is some(saved) and saved.stage is :scheduled(time) {

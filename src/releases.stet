@@ -124,7 +124,8 @@ fn move_each(
 
     invariant every i in 0..=done {
       db.bundle(all[i].id) is some(moved)
-        and (old db).bundle(all[i].id) is not none
+        and (old db).bundle(all[i].id) is some(was)
+        and moved.history.size > was.history.size
         and moved.release_time() == at
     }
 
@@ -157,6 +158,7 @@ fn set_time(
     db.bundle(seen.value.id) is some(moved)
       and (old db).bundle(seen.value.id) is some(was)
       and identical(moved.changes, was.changes)
+      and moved.history.size > was.history.size
       and moved.release_time() == at
   }
 

@@ -7,6 +7,7 @@ import ./page { Content, Page }
 import ./roles
 import ./roles { Role }
 import ./sample_pages as pages
+import ./schedule { Schedule }
 import ./state { State }
 
 export query is_offered(user: User, db: State) -> Bool {
@@ -19,23 +20,42 @@ export mutation load(user: User, edit db: State, edit tx: Tx) {
     fail calls.invalid("The sample can only be loaded while there are no bundles.")
   }
 
-  add(edit db, edit tx, user, opening(tx.now))
-  add(edit db, edit tx, user, spring_blend(tx.now))
-  add(edit db, edit tx, user, coffee_club(tx.now))
-  add(edit db, edit tx, user, end_of_winter(tx.now))
-  add(edit db, edit tx, user, gift_cards(tx.now))
-  add(edit db, edit tx, user, brewing_classes(tx.now))
+  for sample in samples(tx.now) {
+    invariant every id: Text {
+      if db.bundle(id) is some(added) {
+        added.is_well_numbered() and not (added.stage is :scheduled(at) and at < tx.now)
+      }
+    }
+
+    id = tx.new_id()
+    db.add(id, sample.as_bundle(id, user, access.schedule(db, user, tx.now)))
+  }
 }
 
 // A page that's none is removed.
 data Sample { details: Details, stage: Stage, pages: List<(Text, Content?)> }
 
-fn add(edit db: State, edit tx: Tx, user: User, sample: Sample) {
-  id = tx.new_id()
-  var added = Bundle { details: sample.details, author_id: user.id, stage: sample.stage }
-  site = access.schedule(db, user, tx.now).site_without(id, added.expected_at(tx.now))
-  for (address, content) in sample.pages {
-    invariant added.stage == sample.stage
+fn samples(now: Now) -> List<Sample> {
+  claim every sample in result { not (sample.stage is :scheduled(at) and at < now) }
+
+  [
+    opening(now),
+    spring_blend(now),
+    coffee_club(now),
+    end_of_winter(now),
+    gift_cards(now),
+    brewing_classes(now),
+  ]
+}
+
+fn Sample.as_bundle(self, id: Text, user: User, schedule: Schedule) -> Bundle {
+  claim result.stage == @stage and result.is_well_numbered()
+
+  var added = Bundle { details: @details, author_id: user.id, stage: @stage }
+  site = schedule.site_without(id, added.expected_at(schedule.now))
+  for (address, content) in @pages {
+    invariant added.stage == @stage
+    invariant added.history.is_empty() and every _, change in added.changes { change.number == 0 }
 
     added.set_page(
       address,
@@ -45,8 +65,8 @@ fn add(edit db: State, edit tx: Tx, user: User, sample: Sample) {
     )
   }
 
-  added.record(:started, user.id, tx.now)
-  db.add(id, added)
+  added.record(:started, user.id, schedule.now)
+  added
 }
 
 fn in_days(now: Now, days: Int) -> Moment { now.round_down(24h) + 24h * days + 9h }

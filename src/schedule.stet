@@ -56,7 +56,9 @@ pub spec fn time_if(id: Text, saved: Bundle, ids: [Text], at: Moment?) -> Moment
 
 // Whether this has the same bundles and pages as `before`, with those in `ids` moved to `at`.
 pub spec fn Schedule.is_moved(self, before: Schedule, ids: [Text], at: Moment?) -> Bool {
-  every id: Text { is_moved(id, @bundles.get(id), before.bundles.get(id), ids, at) }
+  every id: Text {
+    is_moved(id, @bundles.get(id), before.bundles.get(id), ids, at)
+  }
 }
 
 pub spec fn is_moved(id: Text, after: Bundle?, before: Bundle?, ids: [Text], at: Moment?) -> Bool {

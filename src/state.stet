@@ -101,11 +101,29 @@ pub State is saved_state.Stored {
     kept_ties = tx.keeps_rule("only discarding a change ends its ties", ties_stay)
     proved require kept_ties
 
+    counts_on = bundles.all_changes(before.bundles, (_, old_row, new_row) => {
+      inside(new_row else return true).counts_on_from(inside(old_row else return true))
+    })
+
+    kept_count = tx.keeps_rule("each edit adds an event, and no number is used again", counts_on)
+    proved require kept_count
+
     if same_schedule { return }
     verdict = judge(after, tx.now)
     tx.guard_rule("no link is broken, now or later", verdict.links_work)
     tx.guard_rule("two bundles never change the same page at the same moment", verdict.has_no_clash)
     tx.guard_rule("a page only goes live after what it builds on", verdict.ties_hold)
+  }
+
+  // A start runs this too, on the rows that an earlier release saved.
+  fn invariants(before: State, after: State, edit checks: saved_state.Checks) {
+    numbered = after.bundles.all_changes(before.bundles, (_, old_row, new_row) => {
+      is_well_numbered(new_row) or not is_well_numbered(old_row)
+    })
+
+    kept_numbered =
+      checks.keeps_rule("a change is numbered by one of its bundle's events", numbered)
+    proved require kept_numbered
   }
 }
 
@@ -133,6 +151,10 @@ fn is_scheduled(found: Private<Bundle>?) -> Bool {
   found is some(row) and inside(row).stage is :scheduled(_)
 }
 
+fn is_well_numbered(found: Private<Bundle>?) -> Bool {
+  inside(found else return true).is_well_numbered()
+}
+
 fn all_bundles(state: State) -> Map<Text, Bundle> {
   // The check of ties is given every bundle, and no other.
   claim state.has_just(result)
@@ -142,7 +164,8 @@ fn all_bundles(state: State) -> Map<Text, Bundle> {
   for done, (id, row) in rows {
     invariant bundles.size == done
     invariant every i in 0..done {
-      bundles.entry_list()[i].key == rows[i].0 and identical(bundles.entry_list()[i].value, inside(rows[i].1))
+      bundles.entry_list()[i].key == rows[i].0
+        and identical(bundles.entry_list()[i].value, inside(rows[i].1))
     }
 
     bundles[id] = inside(row)

@@ -12,6 +12,7 @@ fn changing(address: Str, body: Str?, stage: Stage) -> Bundle {
     page: body.map(text => Frozen.of(Page(Content { title: "A page", body: text }))),
   }
 
+  made.record(:started, "ann", hour(0))
   made
 }
 
@@ -32,7 +33,9 @@ fn broken_rule(user_id: Str, role: Role, make_edit: fn(edit State)) -> Text? {
   tx.broken_rule.map(rule => "{rule.text()}")
 }
 
-fn saving(role: Role, id: Str, saved: Bundle) -> Text? {
+// As a mutation does, this adds an event to the bundle's history.
+fn saving(role: Role, id: Str, take saved: Bundle) -> Text? {
+  saved.record(:described, "ann", hour(10))
   broken_rule("ann", role, current => current.save(id, saved))
 }
 
@@ -99,8 +102,27 @@ test "a page only goes live after what it builds on, though a draft holds nothin
 }
 
 test "only discarding a change ends its ties" {
-  expect saving(:writer, "tied", changing("/jobs", "", :draft)) is none
+  expect saving(:writer, "tied", numbered("/jobs", 1)) is none
   expect saving(:writer, "tied", building_on("shop", 0, :ready)) is none
   expect saving(:admin, "tied", changing("/shop", "Retyped", :draft))
     == "only discarding a change ends its ties"
+}
+
+fn numbered(address: Text, number: Int) -> Bundle {
+  var made = changing(address, "", :draft)
+  made.changes[address].number = number
+  made
+}
+
+test "each edit adds an event, and no number is used again" {
+  rule = "each edit adds an event, and no number is used again"
+  expect saving(:writer, "draft", each(numbered("/jobs", 0), numbered("/news", 1))) is none
+  expect saving(:writer, "draft", each(numbered("/jobs", 1), numbered("/news", 0))) == rule
+  unrecorded = changing("/jobs", "Retyped", :draft)
+  expect broken_rule("ann", :writer, current => current.save("draft", unrecorded)) == rule
+}
+
+test "a change is numbered by one of its bundle's events" {
+  expect saving(:writer, each("draft", "new"), numbered("/news", 2))
+    == "a change is numbered by one of its bundle's events"
 }
