@@ -41,6 +41,9 @@ test "only a publisher can tell what a member's email address is" with scenarios
       () => admin.post_call(Server.people.invite("Ann", "ann@example.com", :writer)),
       () => admin.post_call(Server.people.invite("Ann", "amy@example.com", :writer)),
     )
+
+    // The test can't find arguments for a writer's calls by itself.
+    prepare_launch(bo, admin, "bo")
   })
 }
 

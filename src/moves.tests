@@ -355,6 +355,23 @@ fn lines_on(screen: Screen) -> List<Line>? {
   })
 }
 
+fn Run.expect_preview(self, place: Place, hour: Hour, draft: Pick?) {
+  (moment, switched_on) =
+    (@start + 1h * hour, @ids.filter(id => draft is some(i) and id == @ids[i]))
+  shown = @pat.send(Server.preview.get(place.address, moment, switched_on))
+
+  // A draft goes in just after any bundle that has the same time.
+  var then = Model { ..@model, now: moment + 1ms }
+  for id in switched_on {
+    edit one = then.all[id]
+    if one.time is none { one.time = min(moment, max(Clock.now(), one.aim)) + 1ms }
+  }
+
+  then.all.retain((_, one) => one.time is some(time) and time <= moment + 1ms)
+  expect lines_on(shown.screen) == then.lines(place, then.now)
+  expect Set.of(shown.problems.map(it => (it.from, it.to))) == then.broken_links()
+}
+
 test "with links, the refusals, the dialog, the preview and the site all agree with the model" (
   seed: u32,
 ) with scenarios {
@@ -371,10 +388,7 @@ test "with links, the refusals, the dialog, the preview and the site all agree w
         expect visitor.send(Server.website.read(address)).article is not none
       }
 
-      moment = state.start + 1h * (1 + Sim.below(6))
-      ahead = state.pat.send(Server.preview.get(place.address, moment, []))
-      expect lines_on(ahead.screen) == state.model.lines(place, moment)
-      expect ahead.problems.is_empty()
+      state.expect_preview(place, hour: 1 + Sim.below(6), draft: Pick.of(Sim.below(4)))
     }
   })
 }
