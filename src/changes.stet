@@ -72,7 +72,6 @@ export mutation save_page(
   typed = content.over(current.page.content)
   if typed == current.page.content { return typed }
 
-  prove is_traced(db, id, address, tx.now, current.page.content, current.builds_on)
   saved.set_page(address, Page(typed, own_hosts.names()), on_site?.page, current.builds_on + copied)
   save_changes(edit db, user, tx, id, saved, :wrote(address))
   typed

@@ -37,19 +37,19 @@ pub fn is_accepted_as_foreseen(
 
   spec may_move = releases.may_move_all(before, user, now, all, at)
   (was, is_now) = (access.schedule(before, user, now), access.schedule(db, user, now))
+
+  // A refused call has made its edits to `db`, and it's the store that then drops them.
   prove if may_move or is_accepted { dialog.is_clear() == is_accepted } by {
-    prove releases.has_moved(db, before, all, at)
     state.any_reading_will_do(db, is_now)
-    prove is_accepted == forecast.is_harmless(is_now, [], none)
     prove if at is some(moment) { moment >= now }
     prove dialog.is_clear() == forecast.is_harmless(was, ids, at)
-    prove is_now.is_moved(was, ids, at)
     same_verdict(before, db, was, is_now, ids, at)
   }
 
   proof_only(if is_accepted { dialog.is_clear() } else { not (may_move and dialog.is_clear()) })
 }
 
+// Returns whether the move was accepted.
 fn carry_out(
   user: User,
   edit db: State,
@@ -71,6 +71,7 @@ fn carry_out(
   true
 }
 
+// The dialog supposes a move, and a mutation makes it and then looks. They see the same versions.
 proof fn same_verdict(
   before: State,
   after: State,
@@ -99,6 +100,7 @@ proof fn same_verdict(
   )
 }
 
+// A move leaves the bundles in the same order.
 proof fn same_ids(before: State, after: State) {
   require every id: Text { (before.bundle(id) is none) == (after.bundle(id) is none) }
   claim before.bundles.entries().map(it => it.0) == after.bundles.entries().map(it => it.0)

@@ -14,6 +14,7 @@ pub spec fn is_broken(site: Site, from: Text, to: Text) -> Bool {
     and not (site.get(to) is some(target) and target.page is not none)
 }
 
+// The same, with no need to work out the whole site.
 pub spec fn is_broken_at(versions: [Version], moment: Moment, from: Text, to: Text) -> Bool {
   timeline.showing(versions, from, moment)?.page is some(page)
     and page_text.links_to(page.blocks, to)

@@ -33,21 +33,21 @@ pub spec fn State.is_sound(self, now: Moment) -> Bool {
   }
 }
 
+// The store's rule and the mutations gather the bundles by different code, to the same effect.
 pub proof fn any_reading_will_do(state: State, seen: Schedule) {
   require state.has_just(seen.bundles)
   claim state.is_sound(seen.now) == forecast.is_harmless(seen, [], none)
 
-  same_versions(state, seen)
   prove every other: Schedule {
     if state.has_just(other.bundles) and other.now == seen.now {
       forecast.is_harmless(other, [], none) == forecast.is_harmless(seen, [], none)
     }
   } by {
-    same_versions(state, other)
     ties.same_once_moved(seen, other, [], none)
   }
 }
 
+// The changes of all the scheduled bundles, past and future.
 pub spec fn State.versions(self) -> List<Version> { versions_in(@bundles.entries()) }
 
 pub spec fn versions_in(rows: [(Text, Private<Bundle>)]) -> List<Version> {

@@ -75,7 +75,7 @@ spec fn may_move(db: State, user: User, now: Moment, seen: Revision, at: Moment?
 }
 
 // Just these bundles have the new time, and no page has changed.
-pub spec fn has_moved(db: State, before: State, all: [Revision], at: Moment?) -> Bool {
+spec fn has_moved(db: State, before: State, all: [Revision], at: Moment?) -> Bool {
   every id: Text {
     is_moved(id, db.bundle(id), before.bundle(id), all.map(it => it.id), at)
   }
@@ -127,12 +127,6 @@ fn move_each(
         and (old db).bundle(all[i].id) is some(was)
         and moved.history.size > was.history.size
         and moved.release_time() == at
-    }
-
-    invariant every id: Text {
-      if db.bundles.row(id) is some(row) and access.open(user, row).stage is :scheduled(time) {
-        time >= tx.now or identical(db.bundles.row(id), (old db).bundles.row(id))
-      }
     }
 
     invariant every id: Text {

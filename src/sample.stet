@@ -54,7 +54,6 @@ fn Sample.as_bundle(self, id: Text, user: User, schedule: Schedule) -> Bundle {
   var added = Bundle { details: @details, author_id: user.id, stage: @stage }
   site = schedule.site_without(id, added.expected_at(schedule.now))
   for (address, content) in @pages {
-    invariant added.stage == @stage
     invariant added.history.is_empty() and every _, change in added.changes { change.number == 0 }
 
     added.set_page(

@@ -42,6 +42,7 @@ pub fn Schedule.versions_if(self, ids: [Text], at: Moment?) -> List<Version> {
   versions
 }
 
+// What claims say in place of `versions_if`.
 pub spec fn Schedule.planned(self, ids: [Text], at: Moment?) -> List<Version> {
   @bundles.entry_list().flat_map(it => versions_of(it.key, it.value, ids, at))
 }

@@ -54,13 +54,7 @@ pub fn broken_if(schedule: Schedule, ids: [Text], at: Moment?) -> List<Tie> {
   claim result.is_empty() == all_hold(schedule, ids, at)
 
   var broken = List<Tie>()
-  for id, saved in schedule.bundles {
-    invariant broken.is_empty() == every key, other in schedule.bundles {
-      _rest.has(key) or is_in_order(schedule, key, other, ids, at)
-    }
-
-    broken.append(broken_in(schedule, id, saved, ids, at))
-  }
+  for id, saved in schedule.bundles { broken.append(broken_in(schedule, id, saved, ids, at)) }
 
   broken
 }

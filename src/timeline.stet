@@ -45,11 +45,7 @@ pub fn site_at(versions: [Version], moment: Moment) -> Site {
   }
 
   var site = Map<Text, Version>()
-  for done, version in versions {
-    invariant every address: Text {
-      identical(site.get(address), showing(versions[..done], address, moment))
-    }
-
+  for version in versions {
     if version.at > moment { continue }
     if site.get(version.address) is some(other) and other.at > version.at { continue }
     site[version.address] = version
