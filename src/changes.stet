@@ -223,6 +223,7 @@ fn save_changes(
   take changed: Bundle,
   happening: Happening,
 ) {
+  claim succeeds == ((old changed).release_time() is none or db.is_sound(tx.now))
   claim db.bundles.differs_only_at(old db.bundles, id) and identical(db.names, old db.names)
   claim db.bundle(id) is some(saved)
     and identical(saved.changes, old changed.changes)

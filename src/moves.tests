@@ -1,5 +1,6 @@
 // The team writes pages and moves bundles at random on the real server. Each save adds a line that
 // no other has, so that whatever visitors read can be traced to the bundle that it was typed in.
+import calls { CallError }
 import random
 import sim
 import server/scenarios { TestClient, anonymous, wait }
@@ -161,6 +162,16 @@ fn Run.start_bundle(edit self, hour: Int) -> Text {
   id
 }
 
+// A refusal has to give its reason. If it's left to `State.rules`, it's a server error.
+fn refuses(call: fn() fails CallError) -> Bool {
+  call() catch refusal {
+    expect refusal.kind is :invalid | :forbidden | :not_found
+    return true
+  }
+
+  false
+}
+
 fn add_line(pat: TestClient, id: Str, address: Str, line: Line, keeps_rest: Bool) {
   typed = if line.link is some(to) { "[{line.text}]({to})" } else { line.text }
   if pat.send(Server.editor.open(id, address)) fails _ {
@@ -176,7 +187,7 @@ fn Run.write(edit self, i: Pick, place: Place, to: Place?, keeps_rest: Bool) -> 
   save = @typed_in.size
   @typed_in.push(@ids[i])
   line = Line { text: "{save}", link: to.map(it => Text(it.address)) }
-  is_refused = add_line(@pat, @ids[i], place.address, line, keeps_rest) fails _
+  is_refused = refuses(() => add_line(@pat, @ids[i], place.address, line, keeps_rest))
   (not is_refused, @model.write(@ids[i], place, save, line, keeps_rest))
 }
 
@@ -189,22 +200,22 @@ fn Run.make(edit self, move: Move) -> (Bool, Bool) {
     :link(i, place, to) => @write(i, place, to, keeps_rest: true)
     :retype(i, place) => @write(i, place, none, keeps_rest: false)
     :remove(i, place) => {
-      is_refused = pat.send(Server.changes.remove_page(@ids[i], place.address)) fails _
+      is_refused = refuses(() => pat.send(Server.changes.remove_page(@ids[i], place.address)))
       (not is_refused, @model.remove(@ids[i], place))
     }
     :discard(i, place) => {
-      is_refused = team.discard(pat, @ids[i], place.address) fails _
+      is_refused = refuses(() => team.discard(pat, @ids[i], place.address))
       (not is_refused, @model.attempt([@ids[i]], one => one.pages.swap_remove(place) is not none))
     }
     :vouch(i, place) => {
-      is_refused = pat.send(Server.changes.accept_base(@ids[i], place.address, none)) fails _
+      is_refused = refuses(() => pat.send(Server.changes.accept_base(@ids[i], place.address, none)))
       (not is_refused, @model.attempt([@ids[i]], one => one.pages.has(place)))
     }
     :schedule(i, j, hour) => @set_time(i, j, :at(@start + 1h * hour))
     :release(i, j) => @set_time(i, j, :now)
     :cancel(i, j) => @set_time(i, j, :canceled)
     :delete(i) => {
-      is_refused = pat.send(Server.bundles.delete(seen(pat, @ids[i]))) fails _
+      is_refused = refuses(() => pat.send(Server.bundles.delete(seen(pat, @ids[i]))))
       if @model.all.get(@ids[i])?.time is not none { return (not is_refused, false) }
       _ = @model.all.swap_remove(@ids[i])
       @ids[i] = @start_bundle(5)
@@ -226,9 +237,9 @@ fn Run.set_time(edit self, first: Pick, second: Pick?, timing: releases.Timing) 
   (one, others) = (seen(@pat, ids[0]), ids[1..].map(id => seen(@pat, id).value))
   dialog = @pat.send(Server.releases.foresee(ids, timing))
   (is_refused, time): (Bool, Moment?) = match timing {
-    :at(at) => (@pat.send(Server.releases.schedule(one, others, at)) fails _, at)
-    :now => (@pat.send(Server.releases.release_now(one, others)) fails _, @model.now)
-    :canceled => (@pat.send(Server.releases.cancel(one, others)) fails _, none)
+    :at(at) => (refuses(() => @pat.send(Server.releases.schedule(one, others, at))), at)
+    :now => (refuses(() => @pat.send(Server.releases.release_now(one, others))), @model.now)
+    :canceled => (refuses(() => @pat.send(Server.releases.cancel(one, others))), none)
   }
 
   // The publisher's dialog named just what would break. It takes a time that has passed for now.
