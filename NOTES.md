@@ -33,6 +33,7 @@
 - If a waiting bundle's words come into an editor that's already open, what's typed after that doesn't survive a reload.
 - A removal copies no words, so it builds on nothing.
 - A bundle's "aiming for" time releases nothing. Its pages are written from the site as it will be then, and its links are checked from then on. With no such time, or one that has passed, that's now.
+- The publisher's dialog checks a time that has passed as if it were now. Setting that time is then refused.
 - Marking a bundle ready only tells the publishers. They can schedule a draft too, but not an empty bundle.
 - A ready bundle becomes a draft again when its pages change, and so does a scheduled one that's canceled.
 - Scheduling, canceling, marking ready, discarding and deleting are refused if the bundle has changed since that person saw it.
@@ -41,6 +42,7 @@
 - An address has lowercase letters, digits, hyphens and slashes, up to 200 in all. /studio, /assets and /healthz are taken, with all that's below them.
 - A link is internal unless it starts with https://, http://, mailto: or tel:. An http or https link that names this site's own host is internal too, which is decided when the page is saved. That's SITE_URL's host, or a name in HOSTS with a usual port or SITE_URL's. Another port is another site.
 - An internal link starts from the top of the site. Its case, a last slash, and anything after ? or # are dropped.
+- A link whose round bracket is never closed is shown as it was typed, and so is any link after it on that line.
 - A page has a title and up to 20,000 characters of headings, bullets, quotes, bold and links. Each line is a block, and there are no pictures.
 - The menu has the pages with a menu label, in alphabetical order. The home page's label is the site's name. With no home page, / says "Coming soon".
 - In a preview, a draft that's switched on goes in at the time that it aims for, or at the previewed moment if that's sooner.
