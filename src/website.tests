@@ -1,5 +1,6 @@
+import tasks
 import test_tabs { css, open_tab }
-import server/scenarios { TestClient, anonymous, kill, start, wait }
+import server/scenarios { TestClient, anonymous, kill, set_disk_fault, start, wait }
 import ./account { signed_in }
 import ./main { play }
 import ./page { Content }
@@ -61,6 +62,24 @@ test "a bundle that was canceled or put off doesn't go live at its old time" {
     if each(true, false) { team.cancel(pat, sale) } else { team.schedule(pat, sale, march(2)) }
     wait(4h)
     expect titles() == ["Welcome", "none", "Winter"]
+  })
+}
+
+test "a bundle isn't seen if its cancellation is still being saved when its time comes" {
+  play(() => {
+    pat = signed_in("admin")
+    canceling = Server.releases.cancel(team.seen(pat, schedule_sale(pat)), [])
+    team.wait_until(march(1) - 1s)
+    set_disk_fault(:slow(3s))
+    (_, meanwhile) = tasks.all(
+      () => pat.send(canceling),
+      () => {
+        _ = tasks.sleep(2s)
+        titles()
+      },
+    )
+
+    expect meanwhile == ["Welcome", "none", "Winter"]
   })
 }
 
