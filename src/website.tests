@@ -1,3 +1,4 @@
+import calls { Edit }
 import tasks
 import test_tabs { css, open_tab }
 import server/scenarios { TestClient, anonymous, kill, set_disk_fault, start, wait }
@@ -80,6 +81,50 @@ test "a bundle isn't seen if its cancellation is still being saved when its time
     )
 
     expect meanwhile == ["Welcome", "none", "Winter"]
+  })
+}
+
+type LateMove = cancel | put_off | retitle | discard
+type Tenths = Int where 0 <= it <= 30
+
+fn make(pat: TestClient, move: LateMove, id: Str) {
+  seen = team.seen(pat, id)
+  was = Content { title: "Sale", menu_label: "Offers" }
+  retitling = Edit.of(was, Content { ..was, title: "Deals" })
+  match move {
+    :cancel => pat.send(Server.releases.cancel(seen, []))
+    :put_off => pat.send(Server.releases.schedule(seen, [], march(2)))
+    :retitle => _ = pat.send(Server.changes.save_page(id, "/sale", retitling))
+    :discard => pat.send(Server.changes.discard(seen, "/winter"))
+  }
+}
+
+// The move may come just in time or just too late. Either way, visitors get only its outcome.
+test "what visitors read once a bundle's time has come is never taken back" (
+  move: LateMove,
+  moves_after: Tenths,
+  saving_takes: Tenths,
+  visits_after: (Tenths, Tenths),
+) {
+  set_time_limit(5m)
+  play(() => {
+    pat = signed_in("admin")
+    sale = schedule_sale(pat)
+    team.wait_until(march(1) - 2s)
+    expect titles() == ["Welcome", "none", "Winter"]
+    set_disk_fault(:slow(100ms * saving_takes), optional: true)
+    (_, visits) = tasks.all(
+      () => {
+        _ = tasks.sleep(100ms * moves_after)
+        _ = make(pat, move, sale) fails _
+      },
+      () => tasks.map([visits_after.0, visits_after.1], tenths => {
+        _ = tasks.sleep(2s + 100ms * tenths)
+        titles()
+      }),
+    )
+
+    expect visits == [titles(), titles()]
   })
 }
 
