@@ -46,5 +46,6 @@
 - A page has a title and up to 20,000 characters of headings, bullets, quotes, bold and links. Each line is a block, and there are no pictures.
 - The menu has the pages with a menu label, in alphabetical order. The home page's label is the site's name. With no home page, / says "Coming soon".
 - In a preview, a draft that's switched on goes in at the time that it aims for, or at the previewed moment if that's sooner.
+- If a save is under way when a release's time comes, visitors wait for it, since it may cancel or edit that release. A disk that hangs just then holds the site up, though one that's full or has failed doesn't.
 - A visitor's open page catches up with a release within about 30 seconds.
 - Only an admin can load the sample site, and only while there are no bundles.

@@ -17,6 +17,7 @@ import ./foresight  // so that it's proved
 import ./own_hosts
 import ./people
 import ./routes
+import ./settled { Progress, Settled }
 import ./state { database }
 
 // Looking inside a saved bundle takes someone who is signed in, unless it has been released.
@@ -34,7 +35,9 @@ fn main() {
   routes.config().validate(host)  // so that a bad setting stops it before it upgrades the data
   hosts = own_hosts.from_settings()
   var page = built_page.load()
-  with saved_state.Store = database.open(state.store_options), Given = settings.give(hosts) {
+  with saved_state.Store = database.open(state.store_options),
+      Given = settings.give(hosts),
+      Settled = Progress() {
     // After a deploy, a returning visitor then downloads only what has changed in the scripts.
     earlier_pages.remember(edit page, database.upload_folder().path)
     people.add_first_admin()

@@ -14,6 +14,7 @@ import ./releases
 import ./reset
 import ./review
 import ./sample
+import ./settled
 import ./state { database }
 import ./website
 
@@ -40,6 +41,7 @@ pub fn add(edit router: backend.Router) {
   sample.add_routes(edit router)
   website.add_routes(edit router)
   backend.add_sign_out(edit router, database)
+  router.background(() => settled.keep_up())
   router.background(() => account_mail.send_codes(database))
   router.background(() => account_mail.send_links(database))
 }

@@ -5,6 +5,7 @@ import ../share/addresses
 import ../share/page_text { Block }
 import ./access
 import ./page { Page }
+import ./settled
 import ./state { State }
 import ./timeline
 import ./timeline { Site, Version }
@@ -37,8 +38,17 @@ spec fn is_menu_item(item: MenuItem, page: Frozen<Page>?) -> Bool {
     and item.address != addresses.home
 }
 
-export query read(db: State, now: Now, address: Text) -> Screen by anyone {
-  claim succeeds and result.shows(address, it => db.page_at(it, now))
+export query read(now: Now, address: Text) -> Screen by anyone {
+  claim succeeds == (settled.state_at(now) returned _)
+  claim every settled.state_at(_) returned db {
+    succeeds and result.shows(address, it => db.page_at(it, now))
+  }
+
+  screen_at(settled.state_at(now), now, address)
+}
+
+fn screen_at(db: State, now: Moment, address: Text) -> Screen {
+  claim result.shows(address, it => db.page_at(it, now))
 
   proof timeline.same_without_later(db.versions(), now)
   screen(timeline.site_at(access.released_versions(db, now), now), address)

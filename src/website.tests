@@ -128,6 +128,35 @@ test "what visitors read once a bundle's time has come is never taken back" (
   })
 }
 
+test "visitors only wait for a save just after a release" {
+  play(() => {
+    pat = signed_in("admin")
+    _ = schedule_sale(pat)
+    team.wait_until(march(1))
+    expect titles() == ["Spring", "Sale", "none"]
+    set_disk_fault(:slow(5s))
+    _ = tasks.all(
+      () => team.start_bundle(pat, "Summer"),
+      () => {
+        _ = tasks.sleep(1s)
+        expect titles() == ["Spring", "Sale", "none"] and Clock.now() < march(1) + 2s
+      },
+    )
+  })
+}
+
+test "a bundle goes live even if nothing can be saved" {
+  play(() => {
+    pat = signed_in("admin")
+    _ = schedule_sale(pat)
+    team.wait_until(march(1) - 5s)
+    set_disk_fault(each(:full, :error))
+    expect team.start_bundle(pat, "Summer") fails _
+    team.wait_until(march(1))
+    expect titles() == ["Spring", "Sale", "none"]
+  })
+}
+
 test "a crash while two bundles are released together lets out both or neither" {
   play(() => {
     pat = signed_in("admin")
