@@ -1,4 +1,5 @@
 import server/scenarios
+import server/scenarios { TestClient }
 import ./account { joined }
 import ./main { play }
 import ./team
@@ -36,5 +37,27 @@ test "a screen that's out of date can't overwrite or discard someone else's writ
     expect ann.send(Server.changes.discard(earlier, "/sale")) fails e
       and e.code == "changed_elsewhere"
     expect ann.send(Server.editor.open(id, "/sale")).content.body == "Bo's"
+  })
+}
+
+// Saves /sale with sources that no editor was given. `round` makes them differ from earlier ones.
+fn save_made_up(ann: TestClient, id: Str, round: Int, count: Int, id_size: Int, name_size: Int) {
+  copied = List.filled_by(count, i => Source {
+    bundle_id: "x".repeat(id_size),
+    change_number: round * 10_000 + i,
+    name: "🍵".repeat(name_size),
+  })
+
+  was = ann.send(Server.editor.open(id, "/sale")).content
+  typed = Edit.of(was, Content { ..was, body: "Round {round}" })
+  _ = ann.send(Server.changes.save_page(id, "/sale", typed, copied: copied))
+}
+
+test "a writer can't give a page thousands of ties" {
+  play(() => {
+    ann = joined("ann")
+    id = team.draft(ann, "Sale", "/sale")
+    expect save_made_up(ann, id, round: 0, count: 2_000, id_size: 1, name_size: 1) fails e
+      and e.kind is :invalid
   })
 }
