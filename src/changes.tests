@@ -1,6 +1,6 @@
 import server/scenarios
 import server/scenarios { TestClient }
-import ./account { joined }
+import ./account { joined, signed_in }
 import ./main { play }
 import ./team
 import ./editor
@@ -59,5 +59,22 @@ test "a writer can't give a page thousands of ties" {
     id = team.draft(ann, "Sale", "/sale")
     expect save_made_up(ann, id, round: 0, count: 2_000, id_size: 1, name_size: 1) fails e
       and e.kind is :invalid
+  })
+}
+
+// The drawn sizes are powers of four.
+type Power = Int where 0 <= it <= 4
+type Saves = List<(Power, Power, Power)> where it.size <= 10
+
+test "however a page is saved, its ties take less room than its longest text" (saves: Saves) {
+  set_time_limit(5m)
+  play(() => {
+    ann = signed_in("admin")
+    id = team.draft(ann, "Sale", "/sale")
+    for round, (count, id_size, name_size) in saves {
+      _ = save_made_up(ann, id, round, 4.pow(count), 4.pow(id_size), 4.pow(name_size)) fails _
+      ties = ann.send(Server.editor.open(id, "/sale")).builds_on
+      expect ties.size <= 100 and ties.sum(tie => tie.bundle_id.size + tie.name.size) < 80_000
+    }
   })
 }
