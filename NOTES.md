@@ -31,6 +31,7 @@
 - A draft or a ready bundle holds nothing up. If what it builds on is deleted or discarded, it can't be scheduled until its own change to that page is discarded, even if the other bundle changes that page anew.
 - If the schedule changes while a writer has unsaved typing, the page builds on each waiting version that the editor has had since they began. If they give up all of that typing, as with "Use theirs", they start afresh.
 - If a waiting bundle's words come into an editor that's already open, what's typed after that doesn't survive a reload.
+- A page can build on up to 50 changes. Beyond that, a save may be refused.
 - A removal copies no words, so it builds on nothing.
 - A bundle's "aiming for" time releases nothing. Its pages are written from the site as it will be then, and its links are checked from then on. With no such time, or one that has passed, that's now.
 - The publisher's dialog checks a time that has passed as if it were now. Setting that time is then refused.

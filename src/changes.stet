@@ -4,7 +4,7 @@ import server/backend { Tx, User }
 import ../share/addresses { Address }
 import ../share/sources { Source }
 import ./access
-import ./bundle { Bundle, Happening, Revision, Stage }
+import ./bundle { Bundle, BundleName, Happening, Revision, Stage }
 import ./own_hosts
 import ./page { Content, Page, Title }
 import ./releases
@@ -72,9 +72,21 @@ export mutation save_page(
   typed = content.over(current.page.content)
   if typed == current.page.content { return typed }
 
-  saved.set_page(address, Page(typed, own_hosts.names()), on_site?.page, current.builds_on + copied)
+  builds_on = current.builds_on + copied
+  if not could_be_real(builds_on) {
+    fail calls.invalid("This page can't build on all that. Discard its change, and edit it again.")
+  }
+
+  saved.set_page(address, Page(typed, own_hosts.names()), on_site?.page, builds_on)
   save_changes(edit db, user, tx, id, saved, :wrote(address))
   typed
+}
+
+// A source's bundle may have been deleted, so the server takes the browser's word for it. But each
+// one adds to the work of every request, and a real page seldom has more than one or two.
+fn could_be_real(builds_on: [Source]) -> Bool {
+  builds_on.size <= 100
+    and builds_on.all(it => it.bundle_id.size <= 64 and BundleName.of(it.name) is not none)
 }
 
 export mutation remove_page(user: User, edit db: State, edit tx: Tx, id: Text, address: Address) {

@@ -62,6 +62,18 @@ test "a writer can't give a page thousands of ties" {
   })
 }
 
+test "a page that builds on fifty bundles with the longest names can still be edited" {
+  play(() => {
+    ann = joined("ann")
+    id = team.draft(ann, "Sale", "/sale")
+    save_made_up(ann, id, round: 0, count: 50, id_size: id.size, name_size: 80)
+    opened = ann.send(Server.editor.open(id, "/sale"))
+    typed = Edit.of(opened.content, Content { title: "Deals" })
+    _ = ann.send(Server.changes.save_page(id, "/sale", typed, copied: opened.builds_on))
+    expect ann.send(Server.editor.open(id, "/sale")).builds_on.size == 50
+  })
+}
+
 // The drawn sizes are powers of four.
 type Power = Int where 0 <= it <= 4
 type Saves = List<(Power, Power, Power)> where it.size <= 10
