@@ -56,13 +56,18 @@ test "a whole address on this site is a link to a page, however its host is spel
   expect linked_pages(parse("[a]({own}) [b]({other})", ["acme.example"])).keys() == ["/a"]
 }
 
+test "a backslash ends a host, as it does in a browser, so what follows is checked" {
+  blocks = parse(`[a](https://acme.example\gone)`, ["acme.example"])
+  expect linked_pages(blocks).keys() == [`/\gone`]
+}
+
 test "a mail link stays one, even if it mentions a page of this site" {
   target = each("mailto:?body=https://acme.example/a", "tel:://acme.example")
   expect parse("[a]({target})", ["acme.example"])[0].spans[0].link == some(:outside(target))
 }
 
 // The tests below build a text from parts whose meaning is written out by hand.
-const own_names: List<Text> = ["acme.example", "nas.lan:8080", "[::1]"]
+const own_names: List<Text> = ["acme.example", "nas.lan:8080", "[::1]", "xn--caf-dma.example"]
 
 table Host    | typed: Str                                | is_own: Bool {
   plain       | "acme.example"                            | true
@@ -74,6 +79,12 @@ table Host    | typed: Str                                | is_own: Bool {
   with_login  | "ann:pw@acme.example"                     | true
   own_port    | "nas.lan.:8080"                           | true
   numeric     | "[::1]:80"                                | true
+  accented    | "www.CAFÉ.example"                        | true
+  invisible   | "acme.example\u{200b}"                    | true
+  full_width  | "ａcme。example"                          | true
+  escaped     | "acme%2Eexample"                          | true
+  third_slash | "/acme.example"                           | true
+  no_accent   | "cafe.example"                            | false
   other_port  | "nas.lan:5000"                            | false
   longer      | "acme.example.org"                        | false
   below       | "shop.acme.example"                       | false
