@@ -1,4 +1,5 @@
 // The addresses of the site's pages, such as /pricing or /news/spring.
+import charset
 
 pub const home = "/"
 
@@ -47,19 +48,29 @@ pub fn tidy(text: Str) -> Text {
   "/{segments.join("/")}"
 }
 
-// Splits a whole address into its host and the rest. A host gets one spelling too.
+// Splits a whole address into its host and the rest, as a browser does. A host gets one spelling too.
 pub fn split_url(url: Str) -> (Text, Text) {
-  rest = url.cut_text("://").1 else url
-  end = rest.bytes.find_where(byte => byte is '/' | '?' | '#') else rest.size
+  after_scheme = url.cut_text("://").1 else url
+  rest = after_scheme[after_scheme.bytes.skip(0, slashes)..]
+  end = rest.bytes.find_where(byte => byte is '/' | '\\' | '?' | '#') else rest.size
   (tidy_host(rest[..end].lower_ascii()), rest[end..])
 }
 
+const slashes = ascii_set(`/\`)
+
 // Drops a login, "www." and a last dot, and the port if it's a usual one.
 fn tidy_host(written: Str) -> Text {
-  (with_dot, port) = split_port(written.cut_last('@').1 else written)
+  (spelled, port) = split_port(written.cut_last('@').1 else written)
+  with_dot = in_ascii(spelled)
   with_www = with_dot.strip_suffix(".") else with_dot
   name = with_www.strip_prefix("www.") else with_www
   if port is 80 | 443 { name } else { "{name}:{port}" }
+}
+
+// The settings name café.example as xn--caf-dma.example. An address such as [::1] stays as it is.
+fn in_ascii(name: Str) -> Text {
+  unescaped = name.percent_decode_lenient().utf8_lossy()
+  if charset.url_host_to_ascii(unescaped) is :ascii(converted) { converted } else { name }
 }
 
 fn split_port(host: Str) -> (Str, Int) {
