@@ -108,6 +108,17 @@ def check_ties():
         assert "/long in “Hours” builds on “Sale”" in refusal.read().decode()
 
 
+def check_broken_links():
+    """Fills a draft's pages with links that lead nowhere, which mustn't take the schedule down."""
+    draft = call("bundles/create", details={"name": "Lost"})
+    for page in range(40):
+        call("changes/add_page", id=draft, address=f"/lost{page}", title="A page")
+        write(draft, f"/lost{page}", "".join(f"[]({n})" for n in range(2_600)))
+
+    assert timed("overview/get")["unscheduled"][-1]["broken_links"] == 40 * 2_600
+    assert len(timed("review/of", id=draft)["forecast"]["problems"]) == 40 * 2_600
+
+
 admin = {"ADMIN_EMAIL": "admin@example.com", "ADMIN_PASSWORD": str(uuid.uuid4())}
 with open("server.log", "w") as log:
     server = subprocess.Popen([os.environ["PROGRAM"]], env={**os.environ, **admin}, stderr=log)
@@ -120,6 +131,7 @@ try:
     fill()
     check()
     check_ties()
+    check_broken_links()
 finally:
     server.terminate()
     server.wait()
