@@ -27,9 +27,14 @@ pub spec fn all_work(versions: [Version], now: Moment) -> Bool {
   }
 }
 
-// A link is listed once for each change to the site that leaves it broken, earliest first.
+// Each link is listed with the moment at which it first breaks, earliest first.
 pub fn broken_from(versions: [Version], now: Moment) -> List<BrokenLink> {
   claim result.is_empty() == all_work(versions, now)
+
+  // The list doesn't grow with the number of releases that a link stays broken through.
+  claim every i in 0..result.size {
+    every j in 0..i { result[i].from != result[j].from or result[i].to != result[j].to }
+  }
 
   // There are no false alarms.
   claim every link in result {
