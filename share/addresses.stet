@@ -48,7 +48,8 @@ pub fn tidy(text: Str) -> Text {
   "/{segments.join("/")}"
 }
 
-// Splits a whole address into its host and the rest, as a browser does. A host gets one spelling too.
+// Splits a whole address into its host and the rest, as a browser does. A host gets one spelling
+// too.
 pub fn split_url(url: Str) -> (Text, Text) {
   after_scheme = url.cut_text("://").1 else url
   rest = after_scheme[after_scheme.bytes.skip(0, slashes)..]

@@ -7,7 +7,7 @@ import ./schedule { Named, Schedule }
 import ./ties
 import ./ties { Tie }
 import ./timeline
-import ./timeline { Site, Version }
+import ./timeline { Version }
 
 // Why there's no page for a link to lead to.
 pub type Cause =
@@ -43,13 +43,7 @@ pub fn Forecast.new(schedule: Schedule, ids: [Text], at: Moment?) -> Forecast {
   claim result.is_clear() == is_harmless(schedule, ids, at)
 
   versions = schedule.versions_if(ids, at)
-  var reported = Set<(Text, Text)>(), problems = List<Problem>()
-  for link in link_check.broken_from(versions, schedule.now) {
-    if reported.has((link.from, link.to)) { continue }
-    reported.add((link.from, link.to))
-    problems.push(explain(schedule, versions, link))
-  }
-
+  problems = explain(schedule, versions, link_check.broken_from(versions, schedule.now))
   clashes = link_check.clashes_from(versions, schedule.now).map(clash => Clash {
     address: clash.address,
     first: schedule.named(clash.bundle_id),
@@ -64,31 +58,51 @@ pub fn Forecast.new(schedule: Schedule, ids: [Text], at: Moment?) -> Forecast {
   }
 }
 
-pub fn explain(schedule: Schedule, versions: [Version], link: BrokenLink) -> Problem {
-  site = timeline.site_at(versions, link.at)
-  source = site.get(link.from) else panic("a broken link is on one of the site's pages")
-  Problem {
-    since: if link.at > schedule.now { link.at } else { none },
-    from: link.from,
-    to: link.to,
-    source: schedule.named(source.bundle_id),
-    cause: cause_of(schedule, versions, site, link.to),
+// One draft can have thousands of broken links, so nothing is searched afresh for each of them.
+pub fn explain(schedule: Schedule, versions: [Version], links: [BrokenLink]) -> List<Problem> {
+  claim result.size == links.size
+
+  var moment = (links.first() else return []).at
+  var site = timeline.site_at(versions, moment), problems = List<Problem>()
+  awaited = awaited_pages(schedule, versions)
+  for link in links {
+    if link.at != moment {
+      moment = link.at
+      site = timeline.site_at(versions, moment)
+    }
+
+    source = site.get(link.from) else panic("a broken link is on one of the site's pages")
+    problems.push(Problem {
+      since: if link.at > schedule.now { link.at } else { none },
+      from: link.from,
+      to: link.to,
+      source: schedule.named(source.bundle_id),
+      cause: match site.get(link.to) {
+        some(removal) => :removed_by(schedule.named(removal.bundle_id))
+        none => awaited.get(link.to) else :unwritten
+      },
+    })
   }
+
+  problems
 }
 
-fn cause_of(schedule: Schedule, versions: [Version], site: Site, address: Text) -> Cause {
-  if site.get(address) is some(removal) { return :removed_by(schedule.named(removal.bundle_id)) }
-
-  pages = versions.filter(version => version.address == address and version.page is not none)
-  if pages.min_by(version => version.at) is some(first) {
-    return :comes_later(schedule.named(first.bundle_id), first.at)
+// Why each page that someone has written isn't there before its first version.
+fn awaited_pages(schedule: Schedule, versions: [Version]) -> Map<Text, Cause> {
+  var causes = Map<Text, Cause>()
+  for version in versions.filter(it => it.page is not none).sorted_by(it => it.at) {
+    if causes.has(version.address) { continue }
+    causes[version.address] = :comes_later(schedule.named(version.bundle_id), version.at)
   }
 
   for id, saved in schedule.bundles {
-    if saved.changes.get(address)?.page is not none { return :not_scheduled(schedule.named(id)) }
+    for address, change in saved.changes {
+      if change.page is none or causes.has(address) { continue }
+      causes[address] = :not_scheduled(schedule.named(id))
+    }
   }
 
-  :unwritten
+  causes
 }
 
 // One sentence for a refusal, or none if all is well. It gives no times, since the server doesn't

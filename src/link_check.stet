@@ -33,7 +33,9 @@ pub fn broken_from(versions: [Version], now: Moment) -> List<BrokenLink> {
 
   // The list doesn't grow with the number of releases that a link stays broken through.
   claim every i in 0..result.size {
-    every j in 0..i { result[i].from != result[j].from or result[i].to != result[j].to }
+    every j in 0..i {
+      result[i].from != result[j].from or result[i].to != result[j].to
+    }
   }
 
   // There are no false alarms.
@@ -51,7 +53,8 @@ pub fn broken_from(versions: [Version], now: Moment) -> List<BrokenLink> {
   }
 
   moments = timeline.moments_from(versions, now)
-  broken = moments.flat_map(moment => broken_at(versions, moment))
+  broken =
+    first_breaks(versions, moments).map((ends, at) => BrokenLink { at, from: ends.0, to: ends.1 })
 
   // The site at any moment is the one that was checked at the last change before it.
   prove every link: BrokenLink {
@@ -65,10 +68,58 @@ pub fn broken_from(versions: [Version], now: Moment) -> List<BrokenLink> {
     prove moments.has(checked) and checked <= link.at
     timeline.same_between_versions(versions, checked, link.at)
     prove is_broken_at(versions, checked, link.from, link.to)
-    prove broken.has(BrokenLink { ..link, at: checked })
   }
 
   broken
+}
+
+// The earliest of `moments` at which each link is broken, by its two ends.
+fn first_breaks(versions: [Version], moments: [Moment]) -> Map<(Text, Text), Moment> {
+  claim every ends, at in result {
+    moments.has(at) and is_broken_at(versions, at, ends.0, ends.1)
+  }
+
+  claim every link: BrokenLink {
+    if moments.has(link.at) and is_broken_at(versions, link.at, link.from, link.to) {
+      is_noted(result, link)
+    }
+  }
+
+  var since = Map<(Text, Text), Moment>()
+  for done, moment in moments {
+    invariant every ends, at in since {
+      moments.has(at) and is_broken_at(versions, at, ends.0, ends.1)
+    }
+
+    invariant every link: BrokenLink {
+      if moments[..done].has(link.at) and is_broken_at(versions, link.at, link.from, link.to) {
+        is_noted(since, link)
+      }
+    }
+
+    note_each(edit since, broken_at(versions, moment))
+  }
+
+  since
+}
+
+spec fn is_noted(since: Map<(Text, Text), Moment>, link: BrokenLink) -> Bool {
+  since.get((link.from, link.to)) is some(at) and at <= link.at
+}
+
+fn note_each(edit since: Map<(Text, Text), Moment>, links: [BrokenLink]) {
+  claim every link: BrokenLink {
+    if links.has(link) or is_noted(old since, link) { is_noted(since, link) }
+  }
+
+  claim every ends, at in since {
+    (old since).get(ends) == at or links.has(BrokenLink { at, from: ends.0, to: ends.1 })
+  }
+
+  for link in links {
+    edit first = since.get_or_insert((link.from, link.to), link.at)
+    first = min(first, link.at)
+  }
 }
 
 pub fn broken_at(versions: [Version], at: Moment) -> List<BrokenLink> {

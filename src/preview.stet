@@ -44,14 +44,13 @@ export query get(
   versions = with_drafts(schedule, drafts, moment)
   proof state.same_versions(db, schedule)
   site = timeline.site_at(versions, moment)
+  problems = forecast.explain(schedule, versions, link_check.broken_at(versions, moment))
   unscheduled = schedule.bundles.filter((_, saved) => saved.release_time() is none)
   Preview {
     screen: website.screen(site, address),
     pages: listed_pages(schedule, site),
-    problems: link_check.broken_at(versions, moment).map(link => {
-      // Only this one moment has been checked, so the link may have broken earlier.
-      Problem { ..forecast.explain(schedule, versions, link), since: none }
-    }),
+    // Only this one moment has been checked, so a link may have broken earlier.
+    problems: problems.map(problem => Problem { ..problem, since: none }),
     stops: stops(schedule),
     unscheduled: unscheduled.keys().map(id => schedule.named(id)),
   }
