@@ -190,12 +190,13 @@ test "a page that's left open catches up with a release, menu and all" with test
   })
 }
 
-test "the menu is in alphabetical order, whatever the case, and leaves out the home page" {
+test "the menu is in alphabetical order, whatever the case or accent, without the home page" {
   play(() => {
     pat = signed_in("admin")
     id = team.start_bundle(pat, "Menu")
     for (address, label) in [
-      ("/", "Acme"), ("/a", "Zoo"), ("/b", "beans"), ("/c", " "), ("/d", "Cups"),
+      ("/", "Acme"), ("/a", "Zoo"), ("/b", "beans"), ("/c", " "), ("/d", "Cups"), ("/e", "Éclairs"),
+      ("/f", "Espresso"),
     ] {
       team.add_page(pat, id, address, "A page")
       team.edit_page(pat, id, address, Content { title: "A page", menu_label: label })
@@ -203,7 +204,7 @@ test "the menu is in alphabetical order, whatever the case, and leaves out the h
 
     team.release(pat, id)
     menu = anonymous().send(Server.website.read("/nowhere")).menu
-    expect menu.map(item => item.address) == ["/b", "/d", "/a"]
+    expect menu.map(item => item.address) == ["/b", "/d", "/e", "/f", "/a"]
   })
 }
 
