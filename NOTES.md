@@ -45,7 +45,7 @@
 - An internal link starts from the top of the site. Its case, a last slash, and anything after ? or # are dropped.
 - A link whose round bracket is never closed is shown as it was typed, and so is any link after it on that line.
 - A page has a title and up to 20,000 characters of headings, bullets, quotes, bold and links. Each line is a block, and there are no pictures.
-- The menu has the pages with a menu label, in alphabetical order. The home page's label is the site's name. With no home page, / says "Coming soon".
+- The menu has the pages with a menu label, in alphabetical order, whatever their case or accents. Letters such as Ø come after Z. The home page's label is the site's name. With no home page, / says "Coming soon".
 - In a preview, a draft that's switched on goes in at the time that it aims for, or at the previewed moment if that's sooner.
 - If a save is under way when a release's time comes, visitors wait for it, since it may cancel or edit that release. A disk that hangs just then holds the site up, though one that's full or has failed doesn't.
 - A visitor's open page catches up with a release within about 30 seconds.

@@ -90,5 +90,15 @@ fn menu(site: Site) -> List<MenuItem> {
     }
   }
 
-  items.sorted_by(item => unicode.lower(item.label))
+  items.sorted_by(item => plain_letters(item.label))
+}
+
+// So that Éclairs is among the Es.
+fn plain_letters(label: Str) -> Text {
+  var letters = ""
+  for char in unicode.nfd(unicode.lower(label)).chars {
+    if unicode.mark_category(char) is none { letters.push_char(char) }
+  }
+
+  letters
 }
