@@ -1,11 +1,12 @@
 import test_tabs { css }
-import server/scenarios
+import server/scenarios { TestClient }
 import server/scenarios { wait }
 import ./account { joined, signed_in }
 import ./bundle { Details }
 import ./main { play }
 import ./team { march }
 import ./changes
+import ./editor
 import ./bundles
 
 with scenarios
@@ -63,5 +64,35 @@ test "a release leaves an open schedule when its time comes" with test_tabs {
     wait(25s)
     expect tab.is_visible("1 page live") and not tab.is_visible("Shop")
     expect tab.is_visible("Nothing is scheduled, so the site will stay as it is.")
+  })
+}
+
+// Each day from March 2, a bundle that's named after that day writes /shop or removes it. Then Sale
+// links to it. Returns the names of the bundles that Sale is said to need.
+fn needed_by_sale(pat: TestClient, has_shop_each_day: [Bool]) -> List<Text> {
+  for i, has_shop in has_shop_each_day {
+    id = team.start_bundle(pat, "March {2 + i}", aiming_for: march(2 + i))
+    if pat.send(Server.editor.open(id, "/shop")) fails _ {
+      if not has_shop { continue }
+      team.add_page(pat, id, "/shop", "Shop", "Open")
+    } else if has_shop {
+      team.reword(pat, id, "/shop", "Open", "Open!")
+    } else {
+      pat.send(Server.changes.remove_page(id, "/shop"))
+    }
+
+    team.schedule(pat, id, march(2 + i))
+  }
+
+  team.schedule(pat, team.draft(pat, "Sale", "/sale", "[x](/shop)"), march(30))
+  last = pat.send(Server.overview.get()).releases.last() else panic("Sale is scheduled")
+  last.bundles[0].needs.map(it => it.name)
+}
+
+test "a bundle needs the one that brings back a page, even if that page is live now" {
+  play(() => {
+    pat = signed_in("admin")
+    team.release(pat, team.draft(pat, "Shop", "/shop", "Open"))
+    expect needed_by_sale(pat, [false, true]) == ["March 3"]
   })
 }
