@@ -96,3 +96,16 @@ test "a bundle needs the one that brings back a page, even if that page is live 
     expect needed_by_sale(pat, [false, true]) == ["March 3"]
   })
 }
+
+type Days = List<Bool> where it.size <= 5
+
+test "a bundle needs no other just if the page that it links to is there all along" (
+  is_live: Bool,
+  days: Days,
+) {
+  play(() => {
+    pat = signed_in("admin")
+    if is_live { team.release(pat, team.draft(pat, "Shop", "/shop", "Open")) }
+    expect needed_by_sale(pat, days + [true]).is_empty() == (is_live and not days.has(false))
+  })
+}
