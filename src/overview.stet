@@ -8,7 +8,7 @@ import ./schedule { Named, Schedule }
 import ./state { State }
 import ./summary { Summary }
 import ./timeline
-import ./timeline { Site }
+import ./timeline { Site, Version }
 
 // `needs` is the other bundles that bring pages which this one links to.
 pub data Coming { summary: Summary, needs: List<Named> }
@@ -27,18 +27,30 @@ export query get(user: User, db: State, now: Now) -> Overview {
   live_site = timeline.site_at(versions, now)
   Overview {
     page_count: page_count(live_site),
-    releases: schedule.coming_times()
-      .map(at => release(db, schedule, at, live_site, timeline.site_at(versions, at))),
+    releases: schedule.coming_times().map(at => release(db, schedule, versions, live_site, at)),
     unscheduled: unscheduled(db, schedule),
   }
 }
 
 fn page_count(site: Site) -> Int { site.count((_, version) => version.page is not none) }
 
-fn release(db: State, schedule: Schedule, at: Moment, live_site: Site, site: Site) -> Release {
+fn release(
+  db: State,
+  schedule: Schedule,
+  versions: [Version],
+  live_site: Site,
+  at: Moment,
+) -> Release {
+  site = timeline.site_at(versions, at)
+  removals = versions.filter(version => version.page is none and schedule.now < version.at <= at)
+  removed_meanwhile = Set.of(removals.map(version => version.address))
+
   var bundles = List<Coming>()
   for id, saved in schedule.going_live(at) {
-    awaited = links_from(saved).filter(address => not timeline.has_page(live_site, address))
+    awaited = links_from(saved).filter(address => {
+      removed_meanwhile.has(address) or not timeline.has_page(live_site, address)
+    })
+
     suppliers = Set.of(awaited.filter_map(address => site.get(address)?.bundle_id)).keys()
     needs = suppliers.filter(other => other != id).map(other => schedule.named(other))
     bundles.push(Coming { summary: Summary(db, schedule.now, id, saved), needs })
