@@ -2,6 +2,7 @@ import test_tabs { css }
 import server/scenarios
 import server/scenarios { becomes_true, wait }
 import ./account { joined, signed_in }
+import ./changes
 import ./main { play }
 import ./team { march }
 
@@ -39,6 +40,20 @@ test "a writer adds a page, and sees which of its links would break" with test_t
     tab.click("Save page")
     expect tab.address() == "/studio/bundles/{id}"
     expect ann.send(Server.editor.open(id, "/sale")).content.body == "Café [club](/club)"
+  })
+}
+
+test "a writer isn't told that another bundle could bring a page that theirs removes"
+    with test_tabs {
+  play(() => {
+    pat = signed_in("admin")
+    team.release(pat, team.draft(pat, "Shop", "/shop", "Helo"))
+    team.reword(pat, team.start_bundle(pat, "Typo"), "/shop", "Helo", "Hello")
+    closing = team.draft(pat, "Closing", "/goodbye")
+    pat.send(Server.changes.remove_page(closing, "/shop"))
+    tab = pat.open_tab("/studio/bundles/{closing}/edit?page=/goodbye")
+    tab.type("Text", "[Shop](/shop)")
+    expect tab.texts(css(".alert")) == ["There will be no page at /shop."]
   })
 }
 
