@@ -45,6 +45,13 @@ export query open(user: User, db: State, now: Now, id: Text, address: Address) -
 pub data Target { key address: Text, title: Text, needs: Text? = none }
 
 export query targets(user: User, db: State, now: Now, id: Text) -> List<Target> {
+  // No other bundle can make up for a page that this one removes.
+  claim if succeeds {
+    every target in result {
+      if db.bundle(id)?.changes.get(target.address) is some(change) { change.page is not none }
+    }
+  }
+
   at = access.bundle(db, user, now, id, :read).expected_at(now)
   schedule = access.schedule(db, user, now)
   var found = Map<Text, Target>()
