@@ -52,8 +52,8 @@ export query targets(user: User, db: State, now: Now, id: Text) -> List<Target> 
     }
   }
 
-  at = access.bundle(db, user, now, id, :read).expected_at(now)
-  schedule = access.schedule(db, user, now)
+  saved = access.bundle(db, user, now, id, :read)
+  (schedule, at) = (access.schedule(db, user, now), saved.expected_at(now))
   var found = Map<Text, Target>()
   for address, version in timeline.site_at(schedule.versions_if([id], at), at) {
     if version.page is some(page) {
@@ -70,5 +70,6 @@ export query targets(user: User, db: State, now: Now, id: Text) -> List<Target> 
     }
   }
 
-  found.values().sorted_by(target => target.address[..])
+  kept = found.values().filter(it => saved.changes.get(it.address)?.kind() != some(:removal))
+  kept.sorted_by(target => target.address[..])
 }
