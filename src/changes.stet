@@ -53,6 +53,11 @@ export mutation save_page(
   content: Edit<Content>,
   copied: List<Source> = [],
 ) -> Content {
+  // A save is only skipped if those words were there already.
+  claim if succeeds and identical(db.bundle(id), (old db).bundle(id)) {
+    any had: List<Source> { is_traced(old db, id, address, tx.now, result, had) }
+  }
+
   // Unless nothing is saved, the page builds on the source of the words that the writer was
   // editing, and on all that the editor says it copied, and on nothing else that's new.
   claim if succeeds and not identical(db.bundle(id), (old db).bundle(id)) {
