@@ -7,6 +7,7 @@ import ./page { Content }
 import ./people { invited }
 import ./team
 import ./releases
+import ./sample
 import ./website
 import ./changes
 
@@ -44,6 +45,7 @@ test "only a publisher can tell what a member's email address is" with scenarios
 
     // The test can't find arguments for a writer's calls by itself.
     prepare_launch(bo, admin, "bo")
+    expect bo.send(Server.sample.load()) fails e and e.kind is :forbidden
   })
 }
 
@@ -58,6 +60,7 @@ test "a visitor can't tell that a bundle is about to go live" with scenarios {
     scheduling = Server.releases.schedule(team.seen(pat, id), [], team.march(2))
     _ = worlds.secretly(owner: pat, outsiders: [anonymous()], () => pat.post_call(scheduling))
     for address in ["/", "/merger"] { _ = anonymous().send(Server.website.read(address)) }
+    _ = invited("bo")  // so that a visitor sets a password
   })
 }
 

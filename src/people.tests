@@ -1,10 +1,12 @@
 import test_tabs { open_tab }
-import server/scenarios { TestClient, anonymous, checkpoint }
+import server/scenarios { TestClient, anonymous, checkpoint, wait }
 import ./account { mailed_code, signed_in }
 import ./main { play }
 import ./people
 import ./reset
+import ./review
 import ./roles { Role }
+import ./team
 
 // Returns someone whom the admin has invited, and their account's id.
 pub fn invited(name: Str, role: Role = :writer) -> (TestClient, Text) {
@@ -56,5 +58,19 @@ test "an admin can disable another, even the first, but not themselves" with sce
     ann.send(Server.people.set_disabled(id_of(ann, "admin"), true))
     expect first.send(Server.people.list()) fails e and e.kind is :signed_out
     expect ann.send(Server.people.set_disabled(ann_id, true)) fails e and e.kind is :forbidden
+  })
+}
+
+test "someone who is disabled learns no more of a bundle, even on a screen that's still open"
+    with scenarios, test_tabs {
+  play(() => {
+    ((ann, ann_id), admin) = (invited("ann", :publisher), signed_in("admin"))
+    id = team.draft(ann, "Merger", "/merger", "We are joining someone")
+    tab = ann.open_tab("/studio/bundles/{id}/edit?page=/merger")
+    admin.send(Server.people.set_disabled(ann_id, true))
+    team.reword(admin, id, "/merger", "someone", "Acme")
+    wait(1m)
+    expect tab.is_visible("Your session has ended.") and not tab.screen().contains("Acme")
+    expect ann.send(Server.review.of(id)) fails e and e.kind is :signed_out
   })
 }
