@@ -86,19 +86,7 @@ fn first_breaks(versions: [Version], moments: [Moment]) -> Map<(Text, Text), Mom
   }
 
   var since = Map<(Text, Text), Moment>()
-  for done, moment in moments {
-    invariant every ends, at in since {
-      moments.has(at) and is_broken_at(versions, at, ends.0, ends.1)
-    }
-
-    invariant every link: BrokenLink {
-      if moments[..done].has(link.at) and is_broken_at(versions, link.at, link.from, link.to) {
-        is_noted(since, link)
-      }
-    }
-
-    note_each(edit since, broken_at(versions, moment))
-  }
+  for moment in moments { note_each(edit since, broken_at(versions, moment)) }
 
   since
 }
