@@ -1,6 +1,16 @@
 # Notes
 
 ## Open questions
+The first two can put a broken link before visitors, so settle them before the site is renamed or given a wildcard.
+
+- **Should links be read again when the site gets a new name?** Today a link's host is judged when its page is saved. So a link to https://acme.example/shop that was saved while the site was staging.example is never checked, and /shop can be removed. The same goes for a spelling that an earlier build misread. Reading them again could find the site already broken, and then refuse every move that doesn't mend all of it.
+- **Is every name under a wildcard in HOSTS this site?** Today *.acme.example makes no link internal, though the server answers to those names. Counting them would turn a link to a separate shop.acme.example into a link to this site.
+- **Should a member have a quota?** Today there's none. On a large site each draft adds about 5 ms to everyone's Schedule screen, so a writer who starts thousands makes it unusable. A limit on unscheduled bundles would stop that, and would refuse a team that really has so many.
+- **Should disabling a publisher end the invitations that they sent?** Today those still work, so look over People for them.
+- **Should a removal warn that it undoes another bundle's newer edit?** Today only an edit brings that warning.
+- **Should a link to just #faq or ?a=b be refused?** Today it leads to the home page, since pages have no anchors.
+- **Should an unclosed round bracket hold up a release?** Today that link, and any after it on its line, goes live as plain text.
+- **Which draft should a preview show, if two change one page and both aim for later?** Today it's the one that was started last. It could be the one that aims later.
 - **Should a change that was saved before the app recorded what pages build on be tied to anything?** Today it builds on nothing, since only guessing from its words could say what it was started from. So look over the bundles that were waiting at that upgrade. To tie a page, discard its change and edit it again.
 
 ## Rules that must always hold
@@ -43,7 +53,6 @@
 - An address has lowercase letters, digits, hyphens and slashes, up to 200 in all. /studio, /assets and /healthz are taken, with all that's below them.
 - A link is internal unless it starts with https://, http://, mailto: or tel:. An http or https link that names this site's own host is internal too, which is decided when the page is saved. That's SITE_URL's host, or a name in HOSTS with a usual port or SITE_URL's. Another port is another site.
 - An internal link starts from the top of the site. Its case, a last slash, and anything after ? or # are dropped.
-- A link whose round bracket is never closed is shown as it was typed, and so is any link after it on that line.
 - A page has a title and up to 20,000 characters of headings, bullets, quotes, bold and links. Each line is a block, and there are no pictures.
 - The menu has the pages with a menu label, in alphabetical order, whatever their case or accents. Letters such as Ø come after Z. The home page's label is the site's name. With no home page, / says "Coming soon".
 - In a preview, a draft that's switched on goes in at the time that it aims for, or at the previewed moment if that's sooner.
