@@ -1,5 +1,5 @@
 // The addresses of the site's pages, such as /pricing or /news/spring.
-import charset
+import ./host_names
 
 pub const home = "/"
 
@@ -62,16 +62,10 @@ const slashes = ascii_set(`/\`)
 // Drops a login, "www." and a last dot, and the port if it's a usual one.
 fn tidy_host(written: Str) -> Text {
   (spelled, port) = split_port(written.cut_last('@').1 else written)
-  with_dot = in_ascii(spelled)
+  with_dot = host_names.in_ascii(spelled)
   with_www = with_dot.strip_suffix(".") else with_dot
   name = with_www.strip_prefix("www.") else with_www
   if port is 80 | 443 { name } else { "{name}:{port}" }
-}
-
-// The settings name café.example as xn--caf-dma.example. An address such as [::1] stays as it is.
-fn in_ascii(name: Str) -> Text {
-  unescaped = name.percent_decode_lenient().utf8_lossy()
-  if charset.url_host_to_ascii(unescaped) is :ascii(converted) { converted } else { name }
 }
 
 fn split_port(host: Str) -> (Str, Int) {
