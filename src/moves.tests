@@ -4,6 +4,7 @@ import calls { CallError }
 import random
 import sim
 import server/scenarios { TestClient, anonymous, wait }
+import ../share/page_text { Block }
 import ./account { signed_in }
 import ./bundles
 import ./changes
@@ -12,6 +13,7 @@ import ./main { play }
 import ./page { Content }
 import ./preview
 import ./releases
+import ./renames { starts_as }
 import ./team { seen }
 import ./website
 import ./website { Screen }
@@ -26,10 +28,18 @@ table Place | address: Str {
   terms     | "/sale/terms"
 }
 
+// A site starts out with the first.
+table Name | host: Str {
+  app      | "app.example"
+  acme     | "acme.example"
+  beans    | "beans.example"
+}
+
 // A second pick is a bundle that goes together with the first.
 type Move =
   | write(Pick, Place)
   | link(Pick, Place, Place)
+  | link_by_name(Pick, Place, Name, Place)
   | retype(Pick, Place)
   | remove(Pick, Place)
   | discard(Pick, Place)
@@ -39,17 +49,19 @@ type Move =
   | cancel(Pick, Pick?)
   | delete(Pick)
   | replace_if_live(Pick)
+  | rename(Name)
   | pass_an_hour
 
-// `link` is the address that the line links to.
-data Line { text: Text, link: Text? = none }
+// `link` is the address that the line links to, at `host` if it's written in full. `saved_under` is
+// the name that the site had when its page was last saved.
+data Line { text: Text, link: Text? = none, host: Name? = none, saved_under: Name? = none }
 
 // `first_save` tells a change from any other, and `needs` is that of the one that it builds on.
 data ModelChange { first_save: Int, needs: Int? = none, lines: List<Line>? }
 data ModelBundle { aim: Moment, time: Moment? = none, pages: Map<Place, ModelChange> = Map() }
 
 // The rules in the ticket's words. Each method that makes a move says whether it's accepted.
-data Model { all: Map<Text, ModelBundle> = Map(), now: Moment }
+data Model { all: Map<Text, ModelBundle> = Map(), now: Moment, name: Name = :app }
 
 fn Model.is_live(self, id: Text) -> Bool { @all.get(id)?.time is some(time) and time <= @now }
 
@@ -59,8 +71,12 @@ fn Model.version(self, place: Place, moment: Moment) -> (Moment, ModelChange)? {
   versions.filter(it => it.0 <= moment).max_by(it => it.0)
 }
 
+// A page's lines, with just the links that are internal.
 fn Model.lines(self, place: Place, moment: Moment) -> List<Line>? {
-  (try @version(place, moment)).1.lines
+  (try (try @version(place, moment)).1.lines).map(line => {
+    is_internal = line.host is none or line.host == @name or line.host == line.saved_under
+    Line { text: line.text, link: if is_internal { line.link } else { none } }
+  })
 }
 
 fn Model.version_for(self, id: Text, place: Place) -> (Moment, ModelChange)? {
@@ -122,10 +138,12 @@ fn Model.write(edit self, id: Text, place: Place, save: Int, line: Line, keeps_r
     _ = @attempt([id], one => one.pages.get_or_insert(place, fresh).lines is not none)
   }
 
+  name = copy @name
   @attempt([id], one => {
     edit lines = one.pages.get_or_insert(place, fresh).lines else return false
     if not keeps_rest { lines.clear() }
     lines.push(line)
+    for edit saved in lines { saved.saved_under = name }
     true
   })
 }
@@ -144,6 +162,12 @@ fn Model.set_time(edit self, ids: [Text], time: Moment?) -> Bool {
     was = replace(edit one.time, time)
     if time is none { was is not none } else { not one.pages.is_empty() }
   })
+}
+
+fn Model.rename(edit self, name: Name) -> Bool {
+  if not Model { ..self, name }.broken_links().is_empty() { return false }
+  @name = name
+  true
 }
 
 // `typed_in` has the id of each save's bundle.
@@ -173,7 +197,8 @@ fn refuses(call: fn() fails CallError) -> Bool {
 }
 
 fn add_line(pat: TestClient, id: Str, address: Str, line: Line, keeps_rest: Bool) {
-  typed = if line.link is some(to) { "[{line.text}]({to})" } else { line.text }
+  origin = if line.host is some(name) { "https://{name.host}" } else { "" }
+  typed = if line.link is some(to) { "[{line.text}]({origin}{to})" } else { line.text }
   if pat.send(Server.editor.open(id, address)) fails _ {
     return team.add_page(pat, id, address, "A page", typed)
   }
@@ -183,10 +208,17 @@ fn add_line(pat: TestClient, id: Str, address: Str, line: Line, keeps_rest: Bool
   team.edit_page(pat, id, address, Content { ..was, body })
 }
 
-fn Run.write(edit self, i: Pick, place: Place, to: Place?, keeps_rest: Bool) -> (Bool, Bool) {
+fn Run.write(
+  edit self,
+  i: Pick,
+  place: Place,
+  to: Place?,
+  keeps_rest: Bool,
+  host: Name? = none,
+) -> (Bool, Bool) {
   save = @typed_in.size
   @typed_in.push(@ids[i])
-  line = Line { text: "{save}", link: to.map(it => Text(it.address)) }
+  line = Line { text: "{save}", link: to.map(it => Text(it.address)), host }
   is_refused = refuses(() => add_line(@pat, @ids[i], place.address, line, keeps_rest))
   (not is_refused, @model.write(@ids[i], place, save, line, keeps_rest))
 }
@@ -198,6 +230,7 @@ fn Run.make(edit self, move: Move) -> (Bool, Bool) {
   match move {
     :write(i, place) => @write(i, place, none, keeps_rest: true)
     :link(i, place, to) => @write(i, place, to, keeps_rest: true)
+    :link_by_name(i, place, name, to) => @write(i, place, to, keeps_rest: true, host: name)
     :retype(i, place) => @write(i, place, none, keeps_rest: false)
     :remove(i, place) => {
       is_refused = refuses(() => pat.send(Server.changes.remove_page(@ids[i], place.address)))
@@ -224,6 +257,11 @@ fn Run.make(edit self, move: Move) -> (Bool, Bool) {
     :replace_if_live(i) => {
       if @model.is_live(@ids[i]) { @ids[i] = @start_bundle(5) }
       (true, true)
+    }
+    :rename(name) => {
+      has_started = starts_as(name.host)
+      if not has_started { expect starts_as(@model.name.host) }
+      (has_started, @model.rename(name))
     }
     :pass_an_hour => {
       wait(1h)
@@ -290,6 +328,7 @@ fn chain(drafts: Drafts) -> List<Move> {
 fn Move.is_plain(self) -> Bool {
   match self {
     :link(_, _, _) | :retype(_, _) | :replace_if_live(_) => false
+    :link_by_name(_, _, _, _) | :rename(_) => false
     :write(_, at) | :remove(_, at) | :discard(_, at) | :vouch(_, at) => at is :home | :sale
     else => true
   }
@@ -383,23 +422,61 @@ fn Run.expect_preview(self, place: Place, hour: Hour, draft: Pick?) {
   expect Set.of(shown.problems.map(it => (it.from, it.to))) == then.broken_links()
 }
 
+fn Run.expect_site_and_preview(self) {
+  visitor = anonymous()
+  for place in Place.all {
+    live = visitor.send(Server.website.read(place.address))
+    expect lines_on(live) == @model.lines(place, Clock.now())
+
+    // Whatever the model says, a visitor who follows a link has to find a page.
+    for address in (live.article?.blocks else []).flat_map(
+      block => addresses_in(block, @model.name)
+    ) {
+      expect visitor.send(Server.website.read(address)).article is not none
+    }
+
+    @expect_preview(place, hour: 1 + Sim.below(6), draft: Pick.of(Sim.below(4)))
+  }
+}
+
+// Where a browser that follows these links would arrive on a site with this name.
+fn addresses_in(block: Block, name: Name) -> List<Text> {
+  block.spans.filter_map(span => match try span.link {
+    :page(address) => some(Text(address))
+    :outside(url) => some(Text(try url.strip_prefix("https://{name.host}")))
+  })
+}
+
 test "with links, the refusals, the dialog, the preview and the site all agree with the model" (
   seed: u32,
 ) with scenarios {
   set_time_limit(5m)
   run(linked_launches, busy_day(seed), (state, (by_server, by_model)) => {
     expect by_server == by_model
-    visitor = anonymous()
-    for place in Place.all {
-      live = visitor.send(Server.website.read(place.address))
-      expect lines_on(live) == state.model.lines(place, Clock.now())
+    state.expect_site_and_preview()
+  })
+}
 
-      // Whatever the model says, a visitor who follows a link has to find a page.
-      for address in (lines_on(live) else []).filter_map(line => line.link) {
-        expect visitor.send(Server.website.read(address)).article is not none
-      }
+// A busy morning on which each link is written in full, and the site keeps changing its name.
+fn moving_day(seed: u32) -> List<Move> {
+  var dice = random.new(seed), moves = List<Move>()
+  for move in busy_day(seed)[..24] {
+    name = Name.all[dice.below(3)]
+    moves.push(if move is :link(i, place, to) { :link_by_name(i, place, name, to) } else { move })
+    if dice.below(4) == 0 { moves.push(:rename(Name.all[dice.below(3)])) }
+  }
 
-      state.expect_preview(place, hour: 1 + Sim.below(6), draft: Pick.of(Sim.below(4)))
-    }
+  moves
+}
+
+test "whatever the site was called when a link was saved, it agrees with the model" (
+  seed: u32,
+  to: Place,
+) with scenarios {
+  set_time_limit(5m)
+  opening = linked_launches + [:link_by_name(2, :home, :acme, to)]
+  run(opening, moving_day(seed), (state, (by_server, by_model)) => {
+    expect by_server == by_model
+    state.expect_site_and_preview()
   })
 }
