@@ -1,9 +1,6 @@
 # Notes
 
 ## Open questions
-The first two can put a broken link before visitors, so settle them before the site is renamed or given a wildcard.
-
-- **Should links be read again when the site gets a new name?** Today a link's host is judged when its page is saved. So a link to https://acme.example/shop that was saved while the site was staging.example is never checked, and /shop can be removed. The same goes for a spelling that an earlier build misread. Reading them again could find the site already broken, and then refuse every move that doesn't mend all of it.
 - **Is every name under a wildcard in HOSTS this site?** Today *.acme.example makes no link internal, though the server answers to those names. Counting them would turn a link to a separate shop.acme.example into a link to this site.
 - **Should a member have a quota?** Today there's none. On a large site each draft adds about 5 ms to everyone's Schedule screen, so a writer who starts thousands makes it unusable. A limit on unscheduled bundles would stop that, and would refuse a team that really has so many.
 - **Should disabling a publisher end the invitations that they sent?** Today those still work, so look over People for them.
@@ -23,13 +20,14 @@ The first two can put a broken link before visitors, so settle them before the s
 
 ### The site
 1. Visitors see all of a bundle once its time comes, and none of it before.
-2. No page links to a page that isn't there, now or at any later moment. Scheduling, moving, canceling or editing a bundle is refused if one would.
+2. No page links to a page that isn't there, now or at any later moment. Scheduling, moving, canceling or editing a bundle is refused if one would, and so is a start under a new name. That covers a link to any of the site's names, whatever it was called when the page was saved.
 3. Two bundles never change the same page at the same moment.
 4. A bundle that has gone live is never edited, moved, canceled or deleted.
 5. Nothing is scheduled for a time that has passed.
 6. Only a publisher changes what's on the schedule.
 7. Words that the app copied from a bundle never reach visitors before that bundle has gone live. A page that was started from a waiting bundle's version *builds on* that bundle, whatever is typed afterward. Its own bundle can only be on the schedule if the other, still with that change, goes live earlier or already has.
 8. A move that keeps these rules is accepted. Bundles that are scheduled, moved or canceled together are judged by the outcome.
+9. A site whose links all work, and whose names are listed in full, starts and serves its visitors.
 
 ## Other rules
 - Two bundles with the same time go live together, and links are checked once both are in. A publisher can schedule, move or cancel several in one step, as bundles that link to each other need.
@@ -51,7 +49,8 @@ The first two can put a broken link before visitors, so settle them before the s
 - Removing a page that's already gone by then does nothing.
 - Times are shown and typed in the reader's own zone.
 - An address has lowercase letters, digits, hyphens and slashes, up to 200 in all. /studio, /assets and /healthz are taken, with all that's below them.
-- A link is internal unless it starts with https://, http://, mailto: or tel:. An http or https link that names this site's own host is internal too, which is decided when the page is saved. That's SITE_URL's host, or a name in HOSTS with a usual port or SITE_URL's. Another port is another site.
+- A link is internal unless it starts with https://, http://, mailto: or tel:. An http or https link is internal too if it names one of the site's present names, or one that the site had when its page was last saved. A name is SITE_URL's host, or a name in HOSTS with a usual port or SITE_URL's. Another port is another site.
+- A start that's refused for a new name changes nothing, and names each link with its page and every bundle that has it. Drafts and the past hold nothing up, and nor does a start that brings no new name.
 - An internal link starts from the top of the site. Its case, a last slash, and anything after ? or # are dropped.
 - A page has a title and up to 20,000 characters of headings, bullets, quotes, bold and links. Each line is a block, and there are no pictures.
 - The menu has the pages with a menu label, in alphabetical order, whatever their case or accents. Letters such as Ø come after Z. The home page's label is the site's name. With no home page, / says "Coming soon".

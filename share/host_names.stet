@@ -2,6 +2,9 @@
 import unicode
 
 pub fn in_ascii(name: Str) -> Text {
+  // The link check asks this of every outside link, and nearly all of those are plain already.
+  if name.bytes.all(byte => byte is 'a'..='z' | '0'..='9' | '-' | '.') { return name }
+
   var visible = ""
   for char in name.percent_decode_lenient().utf8_lossy().chars {
     if not unicode.is_default_ignorable(char) { visible.push_char(char) }

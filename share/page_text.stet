@@ -1,7 +1,8 @@
 // Reads the text that writers type, which is a small part of Markdown. Each line is a block.
 //
 // A page is saved as blocks. Those are both what visitors are shown and what the link check reads,
-// so the two can't disagree about what's a link.
+// so the two can't disagree about what's a link. The site may have been given a new name since, so
+// both read a saved link `under` its present names.
 import ./addresses
 
 pub type Link = page(address: Text) | outside(url: Text)
@@ -15,6 +16,33 @@ pub fn parse(text: Str, own_hosts: [Text] = []) -> List<Block> {
   claim every block in result { lets_no_link_by(block.spans, own_hosts) }
 
   text.lines().filter(line => not line.is_blank()).map(line => parse_line(line.trim(), own_hosts))
+}
+
+// Saved blocks, as they read on a site that now goes by `own_hosts`.
+pub fn under(blocks: [Block], own_hosts: [Text]) -> List<Block> {
+  claim result.size == blocks.size and every i in 0..blocks.size {
+    result[i].kind == blocks[i].kind
+      and result[i].spans.size == blocks[i].spans.size
+      and every j in 0..blocks[i].spans.size {
+        (shown, saved) = (result[i].spans[j], blocks[i].spans[j])
+        shown == Span { ..saved, link: saved.link.map(it => it.under(own_hosts)) }
+      }
+  }
+
+  claim every block in result { lets_no_link_by(block.spans, own_hosts) }
+
+  blocks.map(block => Block {
+    kind: block.kind,
+    spans: block.spans.map(span => Span { ..span, link: span.link.map(it => it.under(own_hosts)) }),
+  })
+}
+
+fn Link.under(self, own_hosts: [Text]) -> Link {
+  // A link that was internal when it was saved stays so, and any other is as if it were typed now.
+  claim if self is :outside(url) { result == read_link(url, own_hosts) } else { result == self }
+  claim if result is :outside(url) { leaves_site(url, own_hosts) }
+
+  if self is :outside(url) { read_link(url, own_hosts) } else { self }
 }
 
 // The check skips outside links, so each of those has to be one that leaves the site.
@@ -37,23 +65,37 @@ spec fn is_whole(target: Str) -> Bool {
 spec fn has_scheme(target: Str, scheme: Str) -> Bool { target.lower_ascii().starts_with(scheme) }
 
 // The pages of this site that the blocks link to, each once, in the order that they first appear.
-pub fn linked_pages(blocks: [Block]) -> Set<Text> {
-  claim every address: Text { result.has(address) == links_to(blocks, address) }
+pub fn linked_pages(blocks: [Block], own_hosts: [Text]) -> Set<Text> {
+  claim every address: Text { result.has(address) == links_to(blocks, own_hosts, address) }
 
   var found = Set<Text>()
-  for block in blocks {
-    for span in block.spans {
-      if span.link is some(:page(address)) { found.add(address) }
+  for i, block in blocks {
+    invariant every address: Text {
+      found.has(address) == links_to(blocks[..i], own_hosts, address)
+    }
+
+    for j, span in block.spans {
+      invariant every address: Text {
+        found.has(address)
+          == (links_to(blocks[..i], own_hosts, address)
+            or any done in block.spans[..j] { done.leads_to(own_hosts, address) })
+      }
+
+      if span.link is some(link) and link.under(own_hosts) is :page(address) { found.add(address) }
     }
   }
 
   found
 }
 
-pub spec fn links_to(blocks: [Block], address: Text) -> Bool {
+pub spec fn links_to(blocks: [Block], own_hosts: [Text], address: Text) -> Bool {
   any block in blocks {
-    any span in block.spans { span.link == some(Link.page(address)) }
+    any span in block.spans { span.leads_to(own_hosts, address) }
   }
+}
+
+spec fn Span.leads_to(self, own_hosts: [Text], address: Text) -> Bool {
+  @link is some(link) and link.under(own_hosts) == Link.page(address)
 }
 
 fn parse_line(line: Str, own_hosts: [Text]) -> Block {

@@ -62,7 +62,9 @@ pub fn open(_user: User, stored: Private<Bundle>) -> read Bundle {
 }
 
 pub fn schedule(db: State, user: User, now: Moment) -> Schedule {
-  claim result.now == now and db.has_just(result.bundles)
+  claim result.now == now
+    and identical(result.own_hosts, db.own_hosts)
+    and db.has_just(result.bundles)
 
   var bundles = Map<Text, Bundle>()
   rows = db.bundles.all().to_list()
@@ -76,7 +78,7 @@ pub fn schedule(db: State, user: User, now: Moment) -> Schedule {
     bundles[id] = open(user, stored)
   }
 
-  Schedule { bundles, now }
+  Schedule { bundles, own_hosts: db.own_hosts, now }
 }
 
 // Returns the bundle if `user` may do `action` to it. Otherwise the page shows why they may not.

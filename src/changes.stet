@@ -5,7 +5,6 @@ import ../share/addresses { Address }
 import ../share/sources { Source }
 import ./access
 import ./bundle { Bundle, BundleName, Happening, Revision, Stage }
-import ./own_hosts
 import ./page { Content, Page, Title }
 import ./releases
 import ./schedule { Schedule }
@@ -82,7 +81,7 @@ export mutation save_page(
     fail calls.invalid("This page can't build on all that. Discard its change, and edit it again.")
   }
 
-  saved.set_page(address, Page(typed, own_hosts.names()), on_site?.page, builds_on)
+  saved.set_page(address, Page(typed, db.own_hosts), on_site?.page, builds_on)
   save_changes(edit db, user, tx, id, saved, :wrote(address))
   typed
 }

@@ -4,7 +4,6 @@ import ../share/addresses { Address }
 import ../share/sources { Source }
 import ./access
 import ./changes
-import ./own_hosts
 import ./page { Content }
 import ./state { State }
 import ./ties
@@ -35,7 +34,7 @@ export query open(user: User, db: State, now: Now, id: Text, address: Address) -
     content: original.page.content,
     builds_on: original.builds_on,
     ties: ties.of_page(schedule, id, address, original.builds_on),
-    own_hosts: own_hosts.names(),
+    own_hosts: db.own_hosts,
     refusal: access.refusal(user, now, saved, :write).map(reason => Text(reason)),
   }
 }

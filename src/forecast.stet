@@ -30,7 +30,7 @@ pub data Forecast {
 
 // Whether that move would break no link and no tie, and bring no clash.
 pub spec fn is_harmless(schedule: Schedule, ids: [Text], at: Moment?) -> Bool {
-  link_check.all_work(schedule.planned(ids, at), schedule.now)
+  link_check.all_work(schedule.planned(ids, at), schedule.own_hosts, schedule.now)
     and link_check.none_clash(schedule.planned(ids, at), schedule.now)
     and ties.all_hold(schedule, ids, at)
 }
@@ -43,7 +43,7 @@ pub fn Forecast.new(schedule: Schedule, ids: [Text], at: Moment?) -> Forecast {
   claim result.is_clear() == is_harmless(schedule, ids, at)
 
   versions = schedule.versions_if(ids, at)
-  problems = explain(schedule, versions, link_check.broken_from(versions, schedule.now))
+  broken = link_check.broken_from(versions, schedule.own_hosts, schedule.now)
   clashes = link_check.clashes_from(versions, schedule.now).map(clash => Clash {
     address: clash.address,
     first: schedule.named(clash.bundle_id),
@@ -51,11 +51,24 @@ pub fn Forecast.new(schedule: Schedule, ids: [Text], at: Moment?) -> Forecast {
   })
 
   Forecast {
-    problems,
+    problems: explain(schedule, versions, broken),
     clashes,
     broken_ties: ties.broken_if(schedule, ids, at),
     overwrites: overwrites.involving(schedule, versions, ids),
   }
+}
+
+// Each link that's broken now or later, once for each bundle that has it.
+pub fn all_problems(schedule: Schedule) -> List<Problem> {
+  versions = schedule.versions()
+  var found = Map<(Text, Text, Text), Problem>()
+  for at in timeline.moments_from(versions, schedule.now) {
+    for it in explain(schedule, versions, link_check.broken_at(versions, schedule.own_hosts, at)) {
+      _ = found.get_or_insert((it.source.id, it.from, it.to), it)
+    }
+  }
+
+  found.values()
 }
 
 // One draft can have thousands of broken links, so nothing is searched afresh for each of them.

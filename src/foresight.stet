@@ -81,7 +81,7 @@ proof fn same_verdict(
   at: Moment?,
 ) {
   require before.has_just(was.bundles), after.has_just(is_now.bundles), was.now == is_now.now
-  require is_now.is_moved(was, ids, at)
+  require is_now.is_moved(was, ids, at), identical(was.own_hosts, is_now.own_hosts)
   claim forecast.is_harmless(was, ids, at) == forecast.is_harmless(is_now, [], none)
 
   ties.same_once_moved(was, is_now, ids, at)

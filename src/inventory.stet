@@ -48,7 +48,7 @@ fn live_entries(schedule: Schedule) -> Map<Text, Entry> {
   }
 
   for from, version in site {
-    for to in page_text.linked_pages((version.page else continue).blocks) {
+    for to in page_text.linked_pages((version.page else continue).blocks, schedule.own_hosts) {
       if to != from and edit entries.get(to) is some(entry) { entry.linked_from.push(from) }
     }
   }

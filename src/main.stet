@@ -26,7 +26,11 @@ claim never uses private_rows.read_as except [
   access.released_versions,
   state.State.rules,
   state.State.invariants,
+  state.State.problems_under,
 ]
+
+// That last one is only for a start, which tells nobody but whoever runs the server.
+claim never uses state.State.problems_under except [own_hosts.adopt]
 
 fn main() {
   system.private_file_modes()  // so that this machine's other users can't read what it saves
@@ -35,9 +39,9 @@ fn main() {
   routes.config().validate(host)  // so that a bad setting stops it before it upgrades the data
   hosts = own_hosts.from_settings()
   var page = built_page.load()
-  with saved_state.Store = database.open(state.store_options),
-      Given = settings.give(hosts),
-      Settled = Progress() {
+  with saved_state.Store = database.open(state.store_options), Settled = Progress() {
+    own_hosts.adopt(hosts)  // first, so that a start that's refused changes nothing
+
     // After a deploy, a returning visitor then downloads only what has changed in the scripts.
     earlier_pages.remember(edit page, database.upload_folder().path)
     people.add_first_admin()

@@ -29,17 +29,21 @@ pub spec fn State.has_just(self, bundles: Map<Text, Bundle>) -> Bool {
 pub spec fn State.is_sound(self, now: Moment) -> Bool {
   opaque
   every seen: Schedule {
-    if @has_just(seen.bundles) and seen.now == now { forecast.is_harmless(seen, [], none) }
+    if @has_just(seen.bundles) and identical(seen.own_hosts, @own_hosts) and seen.now == now {
+      forecast.is_harmless(seen, [], none)
+    }
   }
 }
 
 // The store's rule and the mutations gather the bundles by different code, to the same effect.
 pub proof fn any_reading_will_do(state: State, seen: Schedule) {
-  require state.has_just(seen.bundles)
+  require state.has_just(seen.bundles), identical(seen.own_hosts, state.own_hosts)
   claim state.is_sound(seen.now) == forecast.is_harmless(seen, [], none)
 
   prove every other: Schedule {
-    if state.has_just(other.bundles) and other.now == seen.now {
+    if state.has_just(other.bundles)
+        and identical(other.own_hosts, seen.own_hosts)
+        and other.now == seen.now {
       forecast.is_harmless(other, [], none) == forecast.is_harmless(seen, [], none)
     }
   } by {

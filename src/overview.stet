@@ -47,7 +47,7 @@ fn release(
 
   var bundles = List<Coming>()
   for id, saved in schedule.going_live(at) {
-    awaited = links_from(saved).filter(address => {
+    awaited = links_from(saved, schedule.own_hosts).filter(address => {
       removed_meanwhile.has(address) or not timeline.has_page(live_site, address)
     })
 
@@ -59,9 +59,9 @@ fn release(
   Release { at, bundles, page_count: page_count(site) }
 }
 
-fn links_from(saved: Bundle) -> List<Text> {
+fn links_from(saved: Bundle, own_hosts: [Text]) -> List<Text> {
   pages = saved.changes.values().filter_map(change => change.page)
-  pages.flat_map(page => page_text.linked_pages(page.blocks).keys())
+  pages.flat_map(page => page_text.linked_pages(page.blocks, own_hosts).keys())
 }
 
 fn unscheduled(db: State, schedule: Schedule) -> List<Unscheduled> {

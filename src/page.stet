@@ -12,8 +12,13 @@ pub type Body = Text where it.char_count() <= 20_000, "Keep the text to 20,000 c
 // What a writer types. A page whose `menu_label` is blank isn't in the site's menu.
 pub data Content { title: Title, menu_label: MenuLabel = "", body: Body = "" }
 
+// `blocks` has its links as they were read when it was saved, so show a page `under` today's names.
 pub data Page { content: Content, blocks: List<Block> }
 
 pub fn Page.new(content: Content, own_hosts: [Text] = []) -> Page {
   Page { content, blocks: page_text.parse(content.body, own_hosts) }
+}
+
+pub fn Page.under(self, own_hosts: [Text]) -> Page {
+  Page { content: @content, blocks: page_text.under(@blocks, own_hosts) }
 }

@@ -37,17 +37,18 @@ export query get(
   // It's what visitors will be sent then, if the schedule stays as it is.
   claim succeeds
     and if drafts.is_empty() {
-      result.screen.shows(address, it => db.page_at(it, at else now))
+      result.screen.shows(address, db.own_hosts, it => db.page_at(it, at else now))
     }
 
   (schedule, moment) = (access.schedule(db, user, now), at else now)
   versions = with_drafts(schedule, drafts, moment)
   proof state.same_versions(db, schedule)
   site = timeline.site_at(versions, moment)
-  problems = forecast.explain(schedule, versions, link_check.broken_at(versions, moment))
+  problems =
+    forecast.explain(schedule, versions, link_check.broken_at(versions, db.own_hosts, moment))
   unscheduled = schedule.bundles.filter((_, saved) => saved.release_time() is none)
   Preview {
-    screen: website.screen(site, address),
+    screen: website.screen(site, db.own_hosts, address),
     pages: listed_pages(schedule, site),
     // Only this one moment has been checked, so a link may have broken earlier.
     problems: problems.map(problem => Problem { ..problem, since: none }),

@@ -1,10 +1,14 @@
 // The site is given another name after its pages were saved.
 import test_tabs { css, open_tab }
-import server/scenarios
+import server/scenarios { move_clock, send_sigterm }
 import server/scenarios { TestClient, checkpoint, program_is_running, start, stored_rows, wait }
+import ../share/page_text { Link }
 import ./account { signed_in }
 import ./changes
+import ./editor
+import ./inventory
 import ./main { play }
+import ./overview
 import ./page { Content }
 import ./review
 import ./team { march }
@@ -13,7 +17,9 @@ with scenarios
 
 // Restarts the server with just this name, and returns whether it started.
 pub fn starts_as(name: Str) -> Bool {
+  since = checkpoint()
   start(["SITE_URL=https://{name}"])
+  expect since.exit_codes().has(2) != program_is_running()
   program_is_running()
 }
 
@@ -67,7 +73,7 @@ test "a name that would break links is refused until they're mended, whatever th
       "/spring in Spring links to /menu.pdf, which would be missing at 2027-03-05T12:00:00"
     )
 
-    expect since.was_logged("mend them under the earlier settings")
+    expect since.was_logged("Mend them under the earlier settings")
 
     expect starts_as("staging.example")
     team.release(pat, team.draft(pat, "Jobs", "/jobs"))
@@ -100,5 +106,57 @@ test "a name is refused if a link would only break later" {
     expect since.was_logged(
       "/ in Opening links to /shop, which would be missing at 2027-03-08T12:00:00"
     )
+  })
+}
+
+test "a refused start names each bundle that has the link, but no draft, and saves nothing" {
+  play(() => {
+    pat = signed_in("admin")
+    _ = open_site(pat, "Helo [Jobs](https://acme.example/jobs)")
+    (typo, idea) = (team.start_bundle(pat, "Typo"), team.start_bundle(pat, "Idea"))
+    for id in [typo, idea] { team.reword(pat, id, "/", "Helo", "Hello") }
+    team.schedule(pat, typo, march(5))
+    send_sigterm()
+    (saved, since) = (stored_rows(), checkpoint())
+    start(["SITE_URL=https://acme.example", "ADMIN_EMAIL=another@example.com"])
+    expect since.exit_codes() == [2] and stored_rows() == saved
+    expect since.log_lines().count(line => line.contains("links to /jobs")) == 2
+    expect since.was_logged("/ in Opening links") and since.was_logged("/ in Typo links")
+  })
+}
+
+test "the team's screens go by the site's present name, and going back undoes a rename" {
+  play(() => {
+    pat = signed_in("admin")
+    opening = open_site(pat, "[Buy](https://acme.example/shop)")
+    team.schedule(pat, team.draft(pat, "Club", "/club"), march(4))
+    team.schedule(pat, team.draft(pat, "Sale", "/sale", "[x](https://acme.example/club)"), march(5))
+    typo = team.start_bundle(pat, "Typo")
+    team.reword(pat, typo, "/", "Buy", "Shop")
+
+    for (name, is_own) in [("acme.example", true), ("staging.example", false)] {
+      expect starts_as(name)
+      shop = pat.send(Server.inventory.list()).first_where(it => it.address == "/shop") else never
+      expect shop.linked_from == (if is_own { ["/"] } else { [] })
+      sale = pat.send(Server.overview.get()).releases[1].bundles[0]
+      expect sale.needs.map(it => it.name) == (if is_own { ["Club"] } else { [] })
+      expect pat.send(Server.editor.open(opening, "/")).own_hosts == [name]
+
+      change = pat.send(Server.review.of(typo)).differences[0]
+      link: Link = if is_own { :page("/shop") } else { :outside("https://acme.example/shop") }
+      for page in [change.before, change.after] { expect page?.blocks[0].spans[0].link == link }
+    }
+  })
+}
+
+test "a start under the same name isn't judged, even if the clock has gone back" {
+  play(() => {
+    pat = signed_in("admin")
+    _ = open_site(pat, "[Jobs](https://acme.example/jobs)")
+    wait(2h)
+    team.release(pat, team.draft(pat, "Jobs", "/jobs"))
+    expect starts_as("acme.example")
+    move_clock(-1h)
+    expect starts_as("acme.example") and team.visitors_read("/") == ["Jobs"]
   })
 }

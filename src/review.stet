@@ -41,8 +41,8 @@ export query of(user: User, db: State, now: Now, id: Text) -> Review {
   differences = saved.changes.map((address, change) => Difference {
     address,
     kind: change.kind(),
-    before: site.get(address)?.page?.value,
-    after: change.page?.value,
+    before: site.get(address)?.page.map(page => page.under(db.own_hosts)),
+    after: change.page.map(page => page.under(db.own_hosts)),
     ties: ties.of_page(schedule, id, address, change.builds_on),
   })
 

@@ -3,7 +3,11 @@ import ./bundle { Bundle }
 import ./timeline
 import ./timeline { Site, Version }
 
-pub data Schedule { bundles: Map<Text, Bundle>, now: Moment }  // by id, oldest first
+pub data Schedule {
+  bundles: Map<Text, Bundle>,  // by id, oldest first
+  own_hosts: List<Text>,
+  now: Moment,
+}
 
 // Enough for a screen to link to a bundle.
 pub data Named { key id: Text, name: Text }

@@ -5,6 +5,8 @@ import server/private_rows { Private }
 import server/saved_state
 import server/store
 import ./bundle { Bundle }
+import ./forecast
+import ./forecast { Problem }
 import ./link_check
 import ./roles { Role }
 import ./schedule { Schedule }
@@ -23,6 +25,9 @@ pub type State {
 
   // By id. A launch is a secret until its time, so only access.stet can look inside one.
   pub bundles: store.Table<Text, Private<Bundle>> = store.Table(),
+
+  // The names that the site goes by. They're settings, which a start saves for the rules to read.
+  pub own_hosts: List<Text> = [],
 }
 
 pub State is store.Tables
@@ -35,6 +40,16 @@ pub fn State.add(edit self, id: Str, take added: Bundle) {
 
 pub fn State.save(edit self, id: Str, take saved: Bundle) {
   @bundles.put(id, Private(owner, saved))
+}
+
+// Only a new name can break a link, since dropping one leaves fewer to check.
+fn State.lacks_any(self, hosts: [Text]) -> Bool { hosts.any(host => not @own_hosts.has(host)) }
+
+// The links that stop the site from going by these names. They tell of waiting bundles, so only a
+// start may ask, as main.stet claims.
+pub fn State.problems_under(self, own_hosts: [Text], now: Moment) -> List<Problem> {
+  if not @lacks_any(own_hosts) { return [] }
+  forecast.all_problems(Schedule { bundles: all_bundles(self), own_hosts, now })
 }
 
 pub const database = saved_state.Database<State>.new()
@@ -58,7 +73,7 @@ pub State is saved_state.Stored {
   // This runs after every change, whichever mutation, job or sign-up made it. If a rule is broken,
   // nothing is saved.
   fn rules(before: State, after: State, edit tx: saved_state.Tx) {
-    State { names, bundles } = after
+    State { names, bundles, own_hosts } = after
     is_publisher = tx.role >= Role.publisher.rank()
 
     only_own_name = names.all_changes(before.names, (member_id, _, _) => member_id == tx.user_id)
@@ -108,7 +123,7 @@ pub State is saved_state.Stored {
     kept_count = tx.keeps_rule("each edit adds an event, and no number is used again", counts_on)
     proved require kept_count
 
-    if same_schedule { return }
+    if same_schedule and not before.lacks_any(own_hosts) { return }
     verdict = judge(after, tx.now)
     tx.guard_rule("no link is broken, now or later", verdict.links_work)
     tx.guard_rule("two bundles never change the same page at the same moment", verdict.has_no_clash)
@@ -132,17 +147,18 @@ data Verdict { links_work: Bool, has_no_clash: Bool, ties_hold: Bool }
 fn judge(state: State, now: Moment) -> Verdict {
   claim state.is_sound(now) == (result.links_work and result.has_no_clash and result.ties_hold)
 
-  (versions, whole) = (scheduled_versions(state), Schedule { bundles: all_bundles(state), now })
+  versions = scheduled_versions(state)
+  whole = Schedule { bundles: all_bundles(state), own_hosts: state.own_hosts, now }
   proof same_versions(state, whole)
   proof any_reading_will_do(state, whole)
   Verdict {
-    links_work: link_check.broken_from(versions, now).is_empty(),
+    links_work: link_check.broken_from(versions, state.own_hosts, now).is_empty(),
     has_no_clash: link_check.clashes_from(versions, now).is_empty(),
     ties_hold: ties.broken_if(whole, [], none).is_empty(),
   }
 }
 
-// Only the rules may use this, as main.stet claims.
+// Only the rules and a start may use this, as main.stet claims.
 fn inside(row: Private<Bundle>) -> read Bundle {
   row.read(private_rows.read_as(row.owner)) else never
 }

@@ -79,6 +79,17 @@ test "no link is broken, now or later, though a draft's may be" {
   expect saving(:publisher, "new", changing("/jobs", "[x](/shop)", at(10))) == rule
 }
 
+test "a new name is judged like a move" {
+  var before = State {}
+  before.save("live", changing("/", "[x](https://acme.example/gone)", at(5)))
+  (name, rule) =
+    each(("acme.example", some("no link is broken, now or later")), ("b.example", none))
+  var after = copy before, tx = saved_state.fake_tx("", hour(10))
+  after.own_hosts = [name]
+  saved_state.run_rules(before, after, edit tx)
+  expect tx.broken_rule.map(it => "{it.text()}") == rule
+}
+
 test "two bundles never change the same page at the same moment" {
   expect saving(:publisher, "new", changing("/shop", "Rival", at(21))) is none
   expect saving(:publisher, "new", changing("/shop", "Rival", at(20)))

@@ -2,6 +2,7 @@
 import unicode
 import server/backend { Now }
 import ../share/addresses
+import ../share/page_text
 import ../share/page_text { Block }
 import ./access
 import ./page { Page }
@@ -18,9 +19,16 @@ pub data Article { title: Text, blocks: List<Block> }
 pub data Screen { name: Text?, menu: List<MenuItem>, article: Article? }
 
 // Whether this is the screen for `address`, on a site whose pages are those that `page_at` gives.
-pub spec fn Screen.shows(self, address: Str, page_at: fn(Text) -> Frozen<Page>?) -> Bool {
-  @article == page_at(addresses.tidy(address))
-      .map(page => Article { title: page.content.title, blocks: page.blocks })
+pub spec fn Screen.shows(
+  self,
+  address: Str,
+  own_hosts: [Text],
+  page_at: fn(Text) -> Frozen<Page>?,
+) -> Bool {
+  @article == page_at(addresses.tidy(address)).map(page => Article {
+    title: page.content.title,
+    blocks: page_text.under(page.blocks, own_hosts),
+  })
     and is_site_name(@name, page_at(addresses.home))
     and every item: MenuItem { @menu.has(item) == is_menu_item(item, page_at(item.address)) }
 }
@@ -41,27 +49,30 @@ spec fn is_menu_item(item: MenuItem, page: Frozen<Page>?) -> Bool {
 export query read(now: Now, address: Text) -> Screen by anyone {
   claim succeeds == (settled.state_at(now) returned _)
   claim every settled.state_at(_) returned db {
-    succeeds and result.shows(address, it => db.page_at(it, now))
+    succeeds and result.shows(address, db.own_hosts, it => db.page_at(it, now))
   }
 
   screen_at(settled.state_at(now), now, address)
 }
 
 fn screen_at(db: State, now: Moment, address: Text) -> Screen {
-  claim result.shows(address, it => db.page_at(it, now))
+  claim result.shows(address, db.own_hosts, it => db.page_at(it, now))
 
   proof timeline.same_without_later(db.versions(), now)
-  screen(timeline.site_at(access.released_versions(db, now), now), address)
+  screen(timeline.site_at(access.released_versions(db, now), now), db.own_hosts, address)
 }
 
-pub fn screen(site: Site, address: Str) -> Screen {
-  claim result.shows(address, it => site.get(it)?.page)
+pub fn screen(site: Site, own_hosts: [Text], address: Str) -> Screen {
+  claim result.shows(address, own_hosts, it => site.get(it)?.page)
 
   found = site.get(addresses.tidy(address))?.page
   Screen {
     name: site_name(site),
     menu: menu(site),
-    article: found.map(page => Article { title: page.content.title, blocks: page.blocks }),
+    article: found.map(page => Article {
+      title: page.content.title,
+      blocks: page.under(own_hosts).blocks,
+    }),
   }
 }
 
