@@ -1,5 +1,11 @@
 import system { FakeEnv }
+import server/scenarios
+import server/scenarios { checkpoint }
 import ../share/page_text
+import ./account { signed_in }
+import ./main { play }
+import ./renames { restarts }
+import ./team
 
 test "each name in HOSTS is this site's at SITE_URL's port too, but not at any other" {
   var vars = Map<Text, Text>()
@@ -10,4 +16,21 @@ test "each name in HOSTS is this site's at SITE_URL's port too, but not at any o
     blocks = page_text.parse(text, from_settings())
     expect page_text.linked_pages(blocks, []).keys() == ["/a", "/b"]
   }
+}
+
+// Restarts the server with this HOSTS, and returns whether it started.
+fn starts_with_hosts(listed: Str) -> Bool { restarts(["HOSTS={listed}", "STET_BEHIND_PROXY=none"]) }
+
+test "a wildcard is refused at the start, and names that are listed in full are checked"
+    with scenarios {
+  play(() => {
+    (pat, since) = (signed_in("admin"), checkpoint())
+    expect not starts_with_hosts("acme.example,*.acme.example")
+    expect since.was_logged("*.acme.example") and since.was_logged("List each name in full")
+
+    expect starts_with_hosts("acme.example,news.acme.example")
+    news = team.draft(pat, "News", "/news", "[a](https://news.acme.example/none)")
+    expect team.release(pat, news) fails e and e.message.contains("/news links to /none")
+    team.release(pat, team.draft(pat, "Shop", "/shop", "[a](https://shop.acme.example/none)"))
+  })
 }

@@ -15,13 +15,15 @@ import ./team { march }
 
 with scenarios
 
-// Restarts the server with just this name, and returns whether it started.
-pub fn starts_as(name: Str) -> Bool {
+// Returns whether the server started with these settings.
+pub fn restarts(settings: [Text]) -> Bool {
   since = checkpoint()
-  start(["SITE_URL=https://{name}"])
+  start(settings)
   expect since.exit_codes().has(2) != program_is_running()
   program_is_running()
 }
+
+pub fn starts_as(name: Str) -> Bool { restarts(["SITE_URL=https://{name}"]) }
 
 // / and /shop go live under staging.example. Returns their bundle's id.
 fn open_site(pat: TestClient, home: Str) -> Text {
