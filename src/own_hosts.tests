@@ -1,5 +1,5 @@
 import system { FakeEnv }
-import server/scenarios
+import server/scenarios { anonymous }
 import server/scenarios { checkpoint }
 import ../share/page_text
 import ./account { signed_in }
@@ -32,5 +32,33 @@ test "a wildcard is refused at the start, and names that are listed in full are 
     news = team.draft(pat, "News", "/news", "[a](https://news.acme.example/none)")
     expect team.release(pat, news) fails e and e.message.contains("/news links to /none")
     team.release(pat, team.draft(pat, "Shop", "/shop", "[a](https://shop.acme.example/none)"))
+  })
+}
+
+table Entry | typed: Str {
+  full      | "acme.example"
+  below     | "News.acme.example"
+  wildcard  | " *.acme.example"
+  deeper    | "*.news.acme.example"
+  anything  | "*"
+}
+
+type Entries = List<Entry> where 1 <= it.size <= 3
+
+test "a broken link can't go live at any name that the server answers to" (entries: Entries)
+    with scenarios {
+  set_time_limit(2m)
+  play(() => {
+    pat = signed_in("admin")
+    if not starts_with_hosts(entries.map(it => it.typed).join(",")) {
+      expect entries.any(it => it is not :full | :below)
+      return
+    }
+
+    for name in ["acme.example", "news.acme.example", "a.news.acme.example", "shop.example"] {
+      if anonymous().with_header("host", name).get("/").status() == 421 { continue }
+      id = team.draft(pat, "Lost", "/lost", "[a](https://{name}/none)")
+      expect team.release(pat, id) fails e and e.message.contains("links to /none")
+    }
   })
 }
