@@ -1,7 +1,6 @@
 # Notes
 
 ## Open questions
-- **Is every name under a wildcard in HOSTS this site?** Today *.acme.example makes no link internal, though the server answers to those names. Counting them would turn a link to a separate shop.acme.example into a link to this site.
 - **Should a member have a quota?** Today there's none. On a large site each draft adds about 5 ms to everyone's Schedule screen, so a writer who starts thousands makes it unusable. A limit on unscheduled bundles would stop that, and would refuse a team that really has so many.
 - **Should disabling a publisher end the invitations that they sent?** Today those still work, so look over People for them.
 - **Should a removal warn that it undoes another bundle's newer edit?** Today only an edit brings that warning.
@@ -51,6 +50,7 @@
 - An address has lowercase letters, digits, hyphens and slashes, up to 200 in all. /studio, /assets and /healthz are taken, with all that's below them.
 - A link is internal unless it starts with https://, http://, mailto: or tel:. An http or https link is internal too if it names one of the site's present names, or one that the site had when its page was last saved. A name is SITE_URL's host, or a name in HOSTS with a usual port or SITE_URL's. Another port is another site.
 - A start that's refused for a new name changes nothing, and names each link with its page and every bundle that has it. Drafts and the past hold nothing up, and nor does a start that brings no new name.
+- The server won't start with a wildcard in HOSTS, even a lone *.
 - An internal link starts from the top of the site. Its case, a last slash, and anything after ? or # are dropped.
 - A page has a title and up to 20,000 characters of headings, bullets, quotes, bold and links. Each line is a block, and there are no pictures.
 - The menu has the pages with a menu label, in alphabetical order, whatever their case or accents. Letters such as Ø come after Z. The home page's label is the site's name. With no home page, / says "Coming soon".

@@ -13,6 +13,13 @@ pub fn from_settings() -> List<Text> {
   // The server runs without a SITE_URL, and account_mail.stet logs what's wrong with it.
   site_url: Text = ("{mail_settings.site_url()}") catch _ { "" }
   listed = settings.list("HOSTS") else []
+  wildcards = listed.filter(name => name.has('*'))
+  if not wildcards.is_empty() {
+    fail settings.invalid(
+      "HOSTS",
+      "with the wildcard {wildcards.join(",")}, nobody can tell which links are this site's. List each name in full",
+    )
+  }
 
   // HOSTS has no ports, but each of its names reaches this server at SITE_URL's.
   port = url.parse(site_url)?.port else 80
