@@ -4,7 +4,7 @@ import server/scenarios { TestClient, anonymous, checkpoint, consistently, kill,
 import ./account { mailed_code, signed_in }
 import ./main { play }
 import ./people
-import ./people { invited }
+import ./people { id_of, invited }
 import ./reset
 import ./roles { Role }
 
@@ -59,5 +59,98 @@ test "a demotion ends the invitations that the new role couldn't send, for good"
     expect not joins("eve", to_eve) and joins("fay", to_fay)
     admin.send(Server.people.set_role(dee_id, :admin))
     expect not joins("eve", to_eve)
+  })
+}
+
+type Sender = pat | dee
+type Guest = ann | bo | cy
+
+// The first admin makes each change to an account.
+type Step =
+  | invite(Sender, Guest, Role)
+  | invite_as_admin(Guest)
+  | join(Guest)
+  | give_role(Sender, Role)
+  | give_guest_role(Guest, Role)
+  | disable(Sender)
+  | enable(Sender)
+
+// `sender` is none for the first admin.
+data Sent { sender: Sender?, role: Role, code: Text, has_ended: Bool = false }
+
+// The rules in the ticket's words, beside the real server.
+data Office {
+  admin: TestClient,
+  staff: Map<Sender, (TestClient, Role)>,
+  unaccepted: Map<Guest, Sent> = Map(),
+  joined: Set<Guest> = Set(),
+}
+
+fn Office.send(edit self, sender: Sender?, guest: Guest, role: Role) {
+  client = if sender is some(it) { @staff[it].0 } else { @admin }
+  code = invite(client, guest.name, role) catch refusal {
+    expect refusal.kind is :forbidden | :signed_out or @joined.has(guest)
+    return
+  }
+
+  @unaccepted[guest] = Sent { sender, role, code }
+}
+
+fn Office.end(edit self, sender: Sender, roles: [Role]) {
+  for _, edit sent in @unaccepted {
+    if sent.sender == sender and roles.has(sent.role) { sent.has_ended = true }
+  }
+}
+
+fn Office.carry_out(edit self, step: Step) {
+  admin = copy @admin
+  match step {
+    :invite(sender, guest, role) => @send(sender, guest, role)
+    :invite_as_admin(guest) => @send(none, guest, :writer)
+    :join(guest) => {
+      sent = @unaccepted.swap_remove(guest) else return
+      expect joins(guest.name, sent.code) == not sent.has_ended
+      if not sent.has_ended { @joined.add(guest) }
+    }
+    :give_role(sender, role) => {
+      admin.send(Server.people.set_role(id_of(admin, sender.name), role))
+      was = replace(edit @staff[sender].1, role)
+      if role is :writer { @end(sender, Role.all) }
+      if role is :publisher and was is :admin { @end(sender, [:publisher, :admin]) }
+    }
+    :give_guest_role(guest, role) => {
+      edit sent = @unaccepted.get(guest) else return
+      if sent.has_ended { return }
+      admin.send(Server.people.set_role(id_of(admin, guest.name), role))
+      sent.role = role
+    }
+    :disable(sender) => {
+      admin.send(Server.people.set_disabled(id_of(admin, sender.name), true))
+      @end(sender, Role.all)
+    }
+    :enable(sender) => {
+      admin.send(Server.people.set_disabled(id_of(admin, sender.name), false))
+      @staff[sender].0 = signed_in(sender.name)
+    }
+  }
+}
+
+type Steps = List<Step> where it.size <= 12
+
+test "just those whose invitation hasn't been ended can join" (first_role: Role, steps: Steps) {
+  set_time_limit(5m)
+  play(() => {
+    var office = Office { admin: signed_in("admin"), staff: Map() }
+    office.staff[:pat] = (invited("pat", :publisher).0, :publisher)
+    office.staff[:dee] = (invited("dee", :admin).0, :admin)
+    opening: List<Step> = [:invite(:pat, :ann, :writer), :invite(:dee, :bo, first_role)]
+    for step in opening + steps + Guest.all.map(guest => Step.join(guest)) {
+      office.carry_out(step)
+    }
+
+    // People who have joined stay.
+    for guest in office.joined {
+      expect signed_in(guest.name).send(Server.account.my_name()) == guest.name
+    }
   })
 }
