@@ -2,7 +2,6 @@
 
 ## Open questions
 - **Should a member have a quota?** Today there's none. On a large site each draft adds about 5 ms to everyone's Schedule screen, so a writer who starts thousands makes it unusable. A limit on unscheduled bundles would stop that, and would refuse a team that really has so many.
-- **Should disabling a publisher end the invitations that they sent?** Today those still work, so look over People for them.
 - **Should a removal warn that it undoes another bundle's newer edit?** Today only an edit brings that warning.
 - **Should a link to just #faq or ?a=b be refused?** Today it leads to the home page, since pages have no anchors.
 - **Should an unclosed round bracket hold up a release?** Today that link, and any after it on its line, goes live as plain text.
@@ -15,7 +14,7 @@
 - A **writer** sees every bundle and previews any moment. They start bundles, edit any that isn't scheduled, and delete their own.
 - A **publisher** can also schedule, move and cancel bundles, edit a scheduled one, delete anyone's unscheduled one, and invite or disable writers.
 - An **admin** can also give out roles.
-- Nobody joins without an invitation.
+- Nobody joins without an invitation, or by one that has been ended.
 
 ### The site
 1. Visitors see all of a bundle once its time comes, and none of it before.
@@ -57,4 +56,5 @@
 - In a preview, a draft that's switched on goes in at the time that it aims for, or at the previewed moment if that's sooner.
 - If a save is under way when a release's time comes, visitors wait for it, since it may cancel or edit that release. A disk that hangs just then holds the site up, though one that's full or has failed doesn't.
 - A visitor's open page catches up with a release within about 30 seconds.
+- An invitation that's ended takes its holder off People. A demotion judges it by the role that it gives by then, even if that was changed after it was sent.
 - Only an admin can load the sample site, and only while there are no bundles.

@@ -1,6 +1,8 @@
 // An invitation lasts only while whoever last sent it could still send it.
-import server/scenarios { wait }
-import server/scenarios { TestClient, anonymous, checkpoint, consistently, kill, start }
+import tasks
+import server/scenarios {
+  TestClient, anonymous, checkpoint, consistently, kill, set_peer, start, wait,
+}
 import ./account { mailed_code, signed_in }
 import ./main { play }
 import ./people
@@ -59,6 +61,46 @@ test "a demotion ends the invitations that the new role couldn't send, for good"
     expect not joins("eve", to_eve) and joins("fay", to_fay)
     admin.send(Server.people.set_role(dee_id, :admin))
     expect not joins("eve", to_eve)
+  })
+}
+
+test "an invitation ends even if its mail is held up, or whoever it's for is disabled" {
+  play(() => {
+    (admin, (pat, pat_id)) = (signed_in("admin"), invited("pat", :publisher))
+    _ = invite(pat, "ann")
+    admin.send(Server.people.set_disabled(id_of(admin, "ann"), true))
+    set_peer("smtp", :down)
+    pat.send(Server.people.invite("bo", "bo@example.com", :writer))
+    wait(5s)
+    admin.send(Server.people.set_disabled(pat_id, true))
+    since = checkpoint()
+    set_peer("smtp", :ok)
+    wait(10m)
+    expect since.outgoing_calls("MAIL").is_empty()
+    expect admin.send(Server.people.list()).map(it => it.name) == ["Admin", "pat"]
+  })
+}
+
+test "no invitation is left if its sender goes just as it's sent or accepted" {
+  set_time_limit(2m)
+  play(() => {
+    (admin, (pat, pat_id)) = (signed_in("admin"), invited("pat", :publisher))
+    (to_ann, is_demotion) = (invite(pat, "ann"), each(true, false))
+    (_, _, has_joined) = simulate(
+      only: [],
+      () => tasks.all(
+        () => if is_demotion {
+          admin.send(Server.people.set_role(pat_id, :writer))
+        } else {
+          admin.send(Server.people.set_disabled(pat_id, true))
+        },
+        () => pat.post_call(Server.people.invite("bo", "bo@example.com", :writer)),
+        () => joins("ann", to_ann),
+      ),
+    )
+
+    left = admin.send(Server.people.list()).map(it => it.name)
+    expect left == (if has_joined { ["Admin", "pat", "ann"] } else { ["Admin", "pat"] })
   })
 }
 

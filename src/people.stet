@@ -4,6 +4,7 @@
 //
 // Nothing here sets a password or an address, since whoever can do that can sign in as anyone, and
 // read what's private to them. People choose their own passwords, by a link that's mailed to them.
+import calls
 import server/backend { After, Staff, Tx }
 import server/members
 import server/password_reset
@@ -61,34 +62,66 @@ data Invitation { name: UserName, email: Text, role: Role }
 
 Invitation is backend.Change {
   fn save(self, staff: Staff, edit db: State, edit tx: Tx) {
-    if @role is not :writer { roles.check_at_least(staff.role, :admin) }
+    if not roles.with_rank(staff.role).may_invite(@role) {
+      fail calls.forbidden("You aren't allowed to do that.")
+    }
+
     member = password_reset.invite(edit tx, @email, members.as_staff(staff), database)
     members.set_role(edit tx, member.id, @role.rank(), members.as_staff(staff), database)
     db.names.put(member.id, @name)
+    db.inviters.put(member.id, staff.id)
   }
 }
 
 // Removes someone who hasn't accepted, which ends their link and frees their address.
 export mutation withdraw(staff: Staff, edit db: State, edit tx: Tx, id: Text) {
+  remove_invitee(staff, edit db, edit tx, id)
+}
+
+fn remove_invitee(staff: Staff, edit db: State, edit tx: Tx, id: Text) {
   members.withdraw_invitation(edit tx, id, members.as_staff(staff), database)
   db.names.remove(id)
+  db.inviters.remove(id)
 }
 
-export mutation set_role(staff: Staff, edit _db: State, edit tx: Tx, id: Text, role: Role) {
+// Withdraws each unaccepted invitation that they were the last to send, unless `may_stay` is true
+// of the role that it now gives.
+fn end_invitations(
+  staff: Staff,
+  edit db: State,
+  edit tx: Tx,
+  sender_id: Text,
+  may_stay: fn(Role) -> Bool,
+) {
+  for (id, inviter_id) in db.inviters.all().to_list() {
+    member = tx.members.get(id) else continue
+    if inviter_id == sender_id and member.invited and not may_stay(roles.with_rank(member.role)) {
+      remove_invitee(staff, edit db, edit tx, id)
+    }
+  }
+}
+
+export mutation set_role(staff: Staff, edit db: State, edit tx: Tx, id: Text, role: Role) {
   roles.check_at_least(staff.role, :admin)
+  is_demotion = tx.members.get(id) is some(member) and role.rank() < member.role
   members.set_role(edit tx, id, role.rank(), members.as_staff(staff), database)
+  if is_demotion {
+    end_invitations(staff, edit db, edit tx, id, may_stay: it => role.may_invite(it))
+  }
 }
 
-// For someone who has left. They're signed out and can't sign in, and their rows stay.
+// For someone who has left. They're signed out and can't sign in, and their invitations end, but
+// their rows stay.
 export mutation set_disabled(
   staff: Staff,
-  edit _db: State,
+  edit db: State,
   edit tx: Tx,
   id: Text,
   is_disabled: Bool,
 ) {
   if is_disabled {
     members.disable(edit tx, id, members.as_staff(staff), database)
+    end_invitations(staff, edit db, edit tx, id, may_stay: _ => false)
   } else {
     members.enable(edit tx, id, members.as_staff(staff), database)
   }

@@ -18,6 +18,12 @@ pub fn with_rank(rank: Int) -> Role {
   Role.all.filter(role => role.rank() <= rank).max_by(role => role.rank()) else :writer
 }
 
+pub table Role.may_invite(self, invited: Role) -> Bool {
+  :admin     | _       => true
+  :publisher | :writer => true
+  _          | _       => false
+}
+
 pub fn check_at_least(rank: Int, least: Role) {
   if rank < least.rank() { fail calls.forbidden("You aren't allowed to do that.") }
 }

@@ -23,6 +23,9 @@ pub type State {
   // By user id. Show these to others, and not email addresses.
   pub names: store.Table<Text, UserName> = store.Table(),
 
+  // By user id, the id of whoever last invited them. Earlier releases didn't record that.
+  pub inviters: store.Table<Text, Text> = store.Table(),
+
   // By id. A launch is a secret until its time, so only access.stet can look inside one.
   pub bundles: store.Table<Text, Private<Bundle>> = store.Table(),
 
@@ -73,11 +76,20 @@ pub State is saved_state.Stored {
   // This runs after every change, whichever mutation, job or sign-up made it. If a rule is broken,
   // nothing is saved.
   fn rules(before: State, after: State, edit tx: saved_state.Tx) {
-    State { names, bundles, own_hosts } = after
+    State { names, inviters, bundles, own_hosts } = after
     is_publisher = tx.role >= Role.publisher.rank()
 
     only_own_name = names.all_changes(before.names, (member_id, _, _) => member_id == tx.user_id)
     tx.guard_rule("only a publisher can set someone else's name", only_own_name or is_publisher)
+
+    are_vouched_for = inviters.all().to_list().all(((id, sender_id)) => {
+      tx.members.get(id)?.invited != true
+        or (tx.members.get(sender_id) is some(sender)
+          and not sender.disabled
+          and sender.role >= Role.publisher.rank())
+    })
+
+    tx.guard_rule("no invitation outlasts its sender's right to invite", are_vouched_for)
 
     past_is_fixed = bundles.all_old_rows(before.bundles, row => not inside(row).is_released(tx.now))
     kept_past = tx.keeps_rule("a bundle that has gone live never changes", past_is_fixed)

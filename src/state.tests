@@ -45,6 +45,21 @@ test "only a publisher can set someone else's name" {
   expect broken_rule("bo", :publisher, current => current.names.put("ann", "Ann")) is none
 }
 
+test "no invitation outlasts its sender's right to invite" {
+  (role, is_disabled) = (each(Role.writer, :publisher, :admin), each(true, false))
+  var after = State {}, tx = saved_state.fake_tx("ann", hour(10), Role.admin.rank())
+  sender = members.add_account(edit tx, "pat@example.com", members.no_password(), database)
+  guest = members.add_account(edit tx, "bo@example.com", members.no_password(), database)
+  members.set_role(edit tx, sender.id, role.rank(), members.allowed_by_app(), database)
+  if is_disabled {
+    members.disable(edit tx, sender.id, members.allowed_by_app(), database)
+  }
+
+  after.inviters.put(guest.id, sender.id)
+  saved_state.run_rules(State {}, after, edit tx)
+  expect (tx.broken_rule is none) == (role is not :writer and not is_disabled)
+}
+
 test "a bundle that has gone live never changes" {
   rule = "a bundle that has gone live never changes"
   expect saving(:admin, "live", changing("/", "New", each(at(10), at(11), :draft))) == rule
