@@ -2,7 +2,6 @@
 
 ## Open questions
 - **Should a member have a quota?** Today there's none. On a large site each draft adds about 5 ms to everyone's Schedule screen, so a writer who starts thousands makes it unusable. A limit on unscheduled bundles would stop that, and would refuse a team that really has so many.
-- **Should a removal warn that it undoes another bundle's newer edit?** Today only an edit brings that warning.
 - **Should a link to just #faq or ?a=b be refused?** Today it leads to the home page, since pages have no anchors.
 - **Should an unclosed round bracket hold up a release?** Today that link, and any after it on its line, goes live as plain text.
 - **Which draft should a preview show, if two change one page and both aim for later?** Today it's the one that was started last. It could be the one that aims later.
@@ -29,7 +28,7 @@
 
 ## Other rules
 - Two bundles with the same time go live together, and links are checked once both are in. A publisher can schedule, move or cancel several in one step, as bundles that link to each other need.
-- If two bundles edit the same page, the later one replaces all of it, and nothing is merged. If it wasn't written from the earlier one as that now stands, its screen and the publisher's dialog warn of that until someone presses "I've checked", but it isn't refused.
+- If two bundles edit the same page, the later one replaces all of it, and nothing is merged. If it wasn't written from the earlier one as that now stands, its screen and the publisher's dialog warn of that until someone presses "I've checked", but it isn't refused. A removal brings the same warning if the page has changed since the removal was added or last checked.
 - The server's clock is the one that counts. If it's set back, the site goes back to how it was at that time, and later bundles count as scheduled until their time comes again.
 - A release can't be undone. A mistake is put right by another bundle, which can be released at once.
 - A refusal under rule 7 names both bundles and the address, as the publisher's dialog does beforehand. The editor and the bundle's screen say what a page builds on, until that has gone live.
@@ -44,7 +43,7 @@
 - Marking a bundle ready only tells the publishers. They can schedule a draft too, but not an empty bundle.
 - A ready bundle becomes a draft again when its pages change, and so does a scheduled one that's canceled.
 - Scheduling, canceling, marking ready, discarding and deleting are refused if the bundle has changed since that person saw it.
-- Removing a page that's already gone by then does nothing.
+- Removing a page that's already gone by then does nothing, and brings no warning.
 - Times are shown and typed in the reader's own zone.
 - An address has lowercase letters, digits, hyphens and slashes, up to 200 in all. /studio, /assets and /healthz are taken, with all that's below them.
 - A link is internal unless it starts with https://, http://, mailto: or tel:. An http or https link is internal too if it names one of the site's present names, or one that the site had when its page was last saved. A name is SITE_URL's host, or a name in HOSTS with a usual port or SITE_URL's. Another port is another site.

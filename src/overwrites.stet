@@ -1,10 +1,12 @@
-// A change replaces its whole page. So if another bundle gets to that page first, its work is
-// undone, unless the later writer started from it. That may be meant, so it's only a warning.
+// A change replaces or removes its whole page. So if another bundle gets to that page first, its
+// work is undone, unless the later writer started from it. That may be meant, so it's only a
+// warning.
 import ./schedule { Named, Schedule }
 import ./timeline { Version }
 
-// `later` replaces the version of `address` that `earlier` left, and wasn't written from it.
-pub data Overwrite { address: Text, earlier: Named, later: Named }
+// `later` replaces or removes the version of `address` that `earlier` left, and wasn't written from
+// it.
+pub data Overwrite { address: Text, earlier: Named, later: Named, is_removal: Bool }
 
 // Whether `later` takes away the page that `earlier` left, and its writer hadn't seen those words.
 spec fn loses_work(
@@ -42,7 +44,7 @@ pub fn involving(schedule: Schedule, versions: [Version], ids: [Text]) -> List<O
     }
   }
 
-  coming = versions.filter(version => version.at >= schedule.now and version.page is not none)
+  coming = versions.filter(version => version.at >= schedule.now)
   found = coming.filter_map(version => overwrite_by(schedule, versions, version))
   found.filter(it => ids.has(it.earlier.id) or ids.has(it.later.id))
 }
@@ -50,6 +52,7 @@ pub fn involving(schedule: Schedule, versions: [Version], ids: [Text]) -> List<O
 fn overwrite_by(schedule: Schedule, versions: [Version], later: Version) -> Overwrite? {
   before = versions.filter(version => version.address == later.address and version.at < later.at)
   earlier = try before.max_by(version => version.at)
+  if earlier.page is none and later.page is none { return none }
   change = try (try schedule.bundles.get(later.bundle_id)).changes.get(later.address)
   if earlier.page?.content == change.base?.value { return none }
 
@@ -57,5 +60,6 @@ fn overwrite_by(schedule: Schedule, versions: [Version], later: Version) -> Over
     address: later.address,
     earlier: schedule.named(earlier.bundle_id),
     later: schedule.named(later.bundle_id),
+    is_removal: later.page is none,
   }
 }

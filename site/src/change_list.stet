@@ -27,6 +27,7 @@ pub view ChangeList(bundle: Review) {
 
 view ChangeCard(bundle: Review, change: Difference) {
   live title = change.after?.content.title else change.before?.content.title else "No such page"
+  live overwrite = bundle.overwrites.first_where(it => it.address == change.address)
   live decision = calls.deciding_on(bundle.summary.revision)
 
   fn discard() {
@@ -64,11 +65,16 @@ view ChangeCard(bundle: Review, change: Difference) {
       }
     </div>
     <TieNotes ties={change.ties}/>
-    if bundle.overwrites.first_where(it => it.address == change.address) is some(overwrite) {
+    if @overwrite is some(overwrite) {
       <div class="alert warning overwrite">
         <p>
-          "This replaces the version from "<BundleLink bundle={overwrite.earlier}/>
-          ", and wasn't written from it. Check below that nothing is lost, or let out early."
+          if overwrite.is_removal {
+            "This removes the version from "<BundleLink bundle={overwrite.earlier}/>
+            ", and wasn't checked against it. Check below that nothing is lost."
+          } else {
+            "This replaces the version from "<BundleLink bundle={overwrite.earlier}/>
+            ", and wasn't written from it. Check below that nothing is lost, or let out early."
+          }
         </p>
         if bundle.allowed.has(:write) {
           <button
@@ -86,7 +92,7 @@ view ChangeCard(bundle: Review, change: Difference) {
         }
       </div>
     }
-    <details open={change.kind is :rewrite}>
+    <details open={change.kind is :rewrite or @overwrite?.is_removal == true}>
       <summary>"What changes"</summary>
       <PageDiff before={change.before} after={change.after}/>
     </details>

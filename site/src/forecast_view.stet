@@ -32,11 +32,12 @@ pub view ForecastView(forecast: Forecast) {
 
 pub view OverwriteWarnings(forecast: Forecast) {
   for i, overwrite in forecast.overwrites key i {
+    (verb, lacking) = if overwrite.is_removal { ("remove", "checked against") } else { ("replace", "written from") }
     <div class="alert warning overwrite">
       <p>
         <BundleLink bundle={overwrite.later}/>
-        " would replace the version of {overwrite.address} from "
-        <BundleLink bundle={overwrite.earlier}/>", and wasn't written from it."
+        " would {verb} the version of {overwrite.address} from "
+        <BundleLink bundle={overwrite.earlier}/>", and wasn't {lacking} it."
       </p>
     </div>
   }
