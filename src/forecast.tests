@@ -107,3 +107,29 @@ test "a writer sees a draft's broken links, but no way to schedule it" with test
     expect not tab.is_visible("Schedule…") and not tab.is_visible("Release now…")
   })
 }
+
+test "a link with no address is broken, and the writer is told to give one" with test_tabs {
+  play(() => {
+    pat = signed_in("admin")
+    team.release(pat, team.draft(pat, "Home", "/"))
+    (target, told) = each(
+      ("#faq", "/sale links to #faq"),
+      ("?x=1", "/sale links to ?x=1"),
+      ("", "/sale links to nothing"),
+    )
+
+    id = team.draft(pat, "Sale", "/sale", "[a]({target})")
+    expect team.schedule(pat, id, march(5)) fails e
+      and e.message
+        == "That would break 1 link. {told}, which has no address. Give the page's address."
+    tab = pat.open_tab("/studio/bundles/{id}")
+    expect tab.texts(css(".problems p")) == [told]
+    expect tab.has_text(css(".problems small"), "Give the page's address")
+
+    tab.click("Preview it")
+    expect tab.texts(css("a.broken")) == ["a"] and tab.count(css("a.broken[href]")) == 0
+    tab.visit("/studio/bundles/{id}/edit?page=/sale")
+    expect tab.texts(css(".broken")) == ["a"]
+      and tab.has_text(css(".alert"), "Give the page's address")
+  })
+}
