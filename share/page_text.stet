@@ -175,6 +175,11 @@ fn read_link(target: Str, own_hosts: [Text]) -> Link {
   // A writer who types a page's address gets a link to that very page.
   claim if addresses.is_valid(target) { result == Link.page(target) }
 
+  // Nobody is sent to a page that the link doesn't name, as one to just #faq might be.
+  claim if result is :page(address) and addresses.is_valid(address) {
+    not target.is_empty() and target[0] is not '#' | '?'
+  }
+
   lowered = target.lower_ascii()
   if lowered.starts_with("mailto:") or lowered.starts_with("tel:") { return :outside(target) }
   if not lowered.starts_with("https://") and not lowered.starts_with("http://") {

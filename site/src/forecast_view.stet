@@ -32,7 +32,11 @@ pub view ForecastView(forecast: Forecast) {
 
 pub view OverwriteWarnings(forecast: Forecast) {
   for i, overwrite in forecast.overwrites key i {
-    (verb, lacking) = if overwrite.is_removal { ("remove", "checked against") } else { ("replace", "written from") }
+    (verb, lacking) = if overwrite.is_removal {
+      ("remove", "checked against")
+    } else {
+      ("replace", "written from")
+    }
     <div class="alert warning overwrite">
       <p>
         <BundleLink bundle={overwrite.later}/>
