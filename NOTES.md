@@ -2,7 +2,6 @@
 
 ## Open questions
 - **Should a member have a quota?** Today there's none. On a large site each draft adds about 5 ms to everyone's Schedule screen, so a writer who starts thousands makes it unusable. A limit on unscheduled bundles would stop that, and would refuse a team that really has so many.
-- **Should a link to just #faq or ?a=b be refused?** Today it leads to the home page, since pages have no anchors.
 - **Should an unclosed round bracket hold up a release?** Today that link, and any after it on its line, goes live as plain text.
 - **Which draft should a preview show, if two change one page and both aim for later?** Today it's the one that was started last. It could be the one that aims later.
 - **Should a change that was saved before the app recorded what pages build on be tied to anything?** Today it builds on nothing, since only guessing from its words could say what it was started from. So look over the bundles that were waiting at that upgrade. To tie a page, discard its change and edit it again.
@@ -50,6 +49,7 @@
 - A start that's refused for a new name changes nothing, and names each link with its page and every bundle that has it. Drafts and the past hold nothing up, and nor does a start that brings no new name.
 - The server won't start with a wildcard in HOSTS, even a lone *.
 - An internal link starts from the top of the site. Its case, a last slash, and anything after ? or # are dropped.
+- A link whose target is empty, or starts with # or ?, is broken, and the writer is told to give the page's address.
 - A page has a title and up to 20,000 characters of headings, bullets, quotes, bold and links. Each line is a block, and there are no pictures.
 - The menu has the pages with a menu label, in alphabetical order, whatever their case or accents. Letters such as Ø come after Z. The home page's label is the site's name. With no home page, / says "Coming soon".
 - In a preview, a draft that's switched on goes in at the time that it aims for, or at the previewed moment if that's sooner.

@@ -168,6 +168,8 @@ fn read_link(target: Str, own_hosts: [Text]) -> Link {
       Link.outside(target)
     } else if is_whole(target) {
       Link.page(addresses.tidy(addresses.split_url(target).1))
+    } else if lacks_address(target) {
+      Link.page(target)
     } else {
       Link.page(addresses.tidy(target))
     }
@@ -180,6 +182,7 @@ fn read_link(target: Str, own_hosts: [Text]) -> Link {
     not target.is_empty() and target[0] is not '#' | '?'
   }
 
+  if lacks_address(target) { return :page(target) }
   lowered = target.lower_ascii()
   if lowered.starts_with("mailto:") or lowered.starts_with("tel:") { return :outside(target) }
   if not lowered.starts_with("https://") and not lowered.starts_with("http://") {
@@ -188,6 +191,16 @@ fn read_link(target: Str, own_hosts: [Text]) -> Link {
 
   (host, path) = addresses.split_url(target)
   if own_hosts.has(host) { :page(addresses.tidy(path)) } else { :outside(target) }
+}
+
+// Such a link is kept as it was typed, which no page's address can be, so it's always broken.
+pub fn lacks_address(target: Str) -> Bool {
+  target.is_empty() or target.starts_with("#") or target.starts_with("?")
+}
+
+// What a message calls the place that a link leads to.
+pub fn shown(address: Str) -> Text {
+  if address.is_empty() { "nothing" } else { address }
 }
 
 // Bold text can run across a link, so this remembers whether a ** is still open.

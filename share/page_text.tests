@@ -25,6 +25,11 @@ test "stray brackets don't hide a link" {
   expect links_in(each("[a] (/a)", "[a](/a", "a](/a)")).is_empty()
 }
 
+test "a link needs an address before any # or ?" {
+  expect links_in("[a](#faq) [a](?x=1) [a]() [a]( ) [](#top)") == ["#faq", "?x=1", "", "#top"]
+  expect links_in("[a](/#faq) [a](/?x=1) [a](/shop#faq)") == ["/", "/shop"]
+}
+
 test "a link that leaves the site is kept as it was written" {
   url = each("https://example.org/Tea_(meal)", "HTTP://example.org", "mailto:hi@example.org")
   expect parse("[a]({url})")[0].spans == [Span { text: "a", link: :outside(url) }]
@@ -129,7 +134,14 @@ fn Target.typed(self) -> Text {
 
 fn Target.meant(self) -> Link {
   leaves = @start is :mail | :phone or (@start is :whole(_, host) and not host.is_own)
-  if leaves { :outside(@typed()) } else { :page(@place.address) }
+  if leaves { return :outside(@typed()) }
+  has_no_address = @place is :top and match @start {
+    :slash => @ending is :bare | :query
+    :no_slash => true
+    else => false
+  }
+
+  :page(if has_no_address { @typed() } else { Text(@place.address) })
 }
 
 test "every spelling of a whole address leads where it's meant to" {

@@ -1,4 +1,5 @@
 // Says what would go wrong if some bundles went live at a given time, or were canceled, and why.
+import ../share/page_text
 import ./link_check
 import ./link_check { BrokenLink }
 import ./overwrites
@@ -15,6 +16,7 @@ pub type Cause =
   | comes_later(bundle: Named, at: Moment)
   | not_scheduled(Named)
   | unwritten
+  | no_address
 
 // `since` is when the link first breaks, unless that's now. `source` is the bundle that wrote it.
 pub data Problem { since: Moment?, from: Text, to: Text, source: Named, cause: Cause }
@@ -92,6 +94,7 @@ pub fn explain(schedule: Schedule, versions: [Version], links: [BrokenLink]) -> 
       source: schedule.named(source.bundle_id),
       cause: match site.get(link.to) {
         some(removal) => :removed_by(schedule.named(removal.bundle_id))
+        none if page_text.lacks_address(link.to) => :no_address
         none => awaited.get(link.to) else :unwritten
       },
     })
@@ -135,8 +138,9 @@ pub fn Forecast.objection(self) -> Text? {
     :comes_later(other, _) => "which comes later, in “{other.name}”"
     :not_scheduled(other) => "which needs “{other.name}” on the schedule"
     :unwritten => "which nobody has written"
+    :no_address => "which has no address. Give the page's address"
   }
 
   count = @problems.size.with_noun("link", "links")
-  "That would break {count}. {problem.from} links to {problem.to}, {reason}."
+  "That would break {count}. {problem.from} links to {page_text.shown(problem.to)}, {reason}."
 }

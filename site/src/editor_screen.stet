@@ -14,6 +14,7 @@ import ../../src/editor { Target }
 import ../../src/page { Content }
 import ../../src/website { Article }
 import ./body_field { BodyField }
+import ./forecast_view { address_advice }
 import ./layout { Field, Studio }
 import ./site_view { ArticleView }
 import ./tie_views { TieNotes }
@@ -133,7 +134,9 @@ view HeadingFields(edit content: Draft<Content>, is_home: Bool) {
 
 view MissingPage(address: Text, targets: [Target]) {
   <p class="alert warning">
-    if targets.first_where(target => target.address == address)?.needs is some(name) {
+    if page_text.lacks_address(address) {
+      "A link to {page_text.shown(address)} has no address. {address_advice}"
+    } else if targets.first_where(target => target.address == address)?.needs is some(name) {
       "{address} won't be there unless “{name}” goes live first, or at the same time."
     } else {
       "There will be no page at {address}."

@@ -1,4 +1,5 @@
 // Names the links and ties that would break, and says why.
+import ../../share/page_text
 import ../../src/forecast { Forecast, Problem }
 import ../../src/schedule { Named }
 import ./labels { when }
@@ -47,9 +48,11 @@ pub view OverwriteWarnings(forecast: Forecast) {
   }
 }
 
+pub const address_advice = "Give the page's address, as in /shop or /shop#faq."
+
 pub view ProblemItem(problem: Problem) {
   <li>
-    <p><strong>{problem.from}</strong>" links to "<strong>{problem.to}</strong></p>
+    <p><strong>{problem.from}</strong>" links to "<strong>{page_text.shown(problem.to)}</strong></p>
     <small>
       match problem.cause {
         :removed_by(other) => { <BundleLink bundle={other}/>" removes that page." }
@@ -60,6 +63,7 @@ pub view ProblemItem(problem: Problem) {
           "That page needs "<BundleLink bundle={other}/>" on the schedule."
         }
         :unwritten => "Nobody has written that page."
+        :no_address => "{address_advice}"
       }
       " The link is from "<BundleLink bundle={problem.source}/>
       if problem.since is some(at) { ", and breaks on {when(at)}." } else { "." }

@@ -3,6 +3,7 @@
 import icons { Icon }
 import locale
 import router
+import ../../share/page_text
 import ../../src/preview
 import ../../src/preview { ListedPage, Stop }
 import ../../src/schedule { Named }
@@ -76,6 +77,7 @@ pub fn preview_path(address: Str) -> Text {
 }
 
 fn preview_of(address: Str) -> Href? {
+  if page_text.lacks_address(address) { return none }
   router.with_current_query(try Href.on_this_site(preview_path(address)))
 }
 
