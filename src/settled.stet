@@ -15,6 +15,9 @@ pub fn state_at(now: Moment) -> Frozen<State> {
     any saved_state.Database<State>.state(_) returned saved { identical(saved, result) }
   }
 
+  // Nobody is turned away, unless their request is canceled or times out while they wait.
+  claim if fails { Settled.ask called and last is_request_over returned true }
+
   // In the other order, the state could be from before that release was settled.
   settled = Settled.latest()
   db = database.state()
@@ -23,12 +26,15 @@ pub fn state_at(now: Moment) -> Frozen<State> {
   if latest == settled { return db }
 
   Settled.ask(latest)
-  if not Settled.news().wait_until(() => not Settled.asked().has(latest)) {
-    fail error.new(503, "the site is being updated")
+  while not Settled.news().wait_until(() => not Settled.asked().has(latest)) {
+    if is_request_over() { fail error.new(503, "the site is being updated") }
   }
 
   database.state()
 }
+
+// A claim can't name a function in `tasks`, so it names this one, which must do nothing more.
+fn is_request_over() -> Bool { tasks.is_canceled() }
 
 // Settles the releases that visitors ask for, until the server stops. A query can't do that itself.
 pub fn keep_up() {

@@ -145,6 +145,29 @@ test "visitors only wait for a save just after a release" {
   })
 }
 
+test "visitors who wait for different releases during one slow save each get their page" {
+  play(() => {
+    pat = signed_in("admin")
+    team.schedule(pat, team.draft(pat, "First", "/", "One"), march(1))
+    second = team.start_bundle(pat, "Second", aiming_for: march(1) + 2s)
+    team.reword(pat, second, "/", "One", "One and two")
+    team.schedule(pat, second, march(1) + 2s)
+    draft = team.start_bundle(pat, "Summer")
+    team.wait_until(march(1) - 1s)
+    set_disk_fault(:slow(5s))
+    (_, visits) = tasks.all(
+      () => pat.send(Server.changes.add_page(draft, "/summer", "Summer")),
+      () => tasks.map([2s, 4s], delay => {
+        _ = tasks.sleep(delay)
+        (team.visitors_read("/"), Clock.now() >= march(1) + 4s)
+      }),
+    )
+
+    // Both were still waiting when the save ended.
+    expect visits == [(["One"], true), (["One and two"], true)]
+  })
+}
+
 test "a bundle goes live even if nothing can be saved" {
   play(() => {
     pat = signed_in("admin")
