@@ -30,7 +30,7 @@
 - If two bundles edit the same page, the later one replaces all of it, and nothing is merged. If it wasn't written from the earlier one as that now stands, its screen and the publisher's dialog warn of that until someone presses "I've checked", but it isn't refused. A removal brings the same warning if the page has changed since the removal was added or last checked.
 - The server's clock is the one that counts. If it's set back, the site goes back to how it was at that time, and later bundles count as scheduled until their time comes again.
 - A release can't be undone. A mistake is put right by another bundle, which can be released at once.
-- A refusal under rule 7 names both bundles and the address, as the publisher's dialog does beforehand. The editor and the bundle's screen say what a page builds on, until that has gone live.
+- A refusal under rule 7 names both bundles and the address, as the publisher's dialog does beforehand. For a cancel, the dialog also says that the later bundle can be added under "Together with". The editor and the bundle's screen say what a page builds on, until that has gone live.
 - Only discarding a page's change ends its tie to what it builds on. "I've checked" doesn't.
 - A draft or a ready bundle holds nothing up. If what it builds on is deleted or discarded, it can't be scheduled until its own change to that page is discarded, even if the other bundle changes that page anew.
 - If the schedule changes while a writer has unsaved typing, the page builds on each waiting version that the editor has had since they began. If they give up all of that typing, as with "Use theirs", they start afresh.

@@ -197,7 +197,7 @@ test "the publisher's dialog names a tie that a move would break" with test_tabs
     expect tab.texts(css("dialog .problems p")) == ["/ in Hours builds on Sale"]
     expect tab.texts(css("dialog .problems small"))
       == ["Sale has to go live first, and its time is Wed, Mar 10, 2027, 12:00 PM."]
-    expect tab.is_disabled("Set this time")
+    expect tab.is_disabled("Set this time") and not tab.screen().contains("You can add")
     tab.type("Release time", "2027-03-07T12:00")
     tab.click("Set this time")
 
@@ -205,8 +205,10 @@ test "the publisher's dialog names a tie that a move would break" with test_tabs
     expect tab.texts(css("dialog .problems small"))
       == ["Sale has to be on the schedule, and go live first."]
     expect tab.is_disabled("Take it off")
+    expect tab.is_visible("You can add Hours under “Together with”, and take them off together.")
     tab.type("Together with", "ho")
     tab.click(role(:option, "Hours"))
+    expect not tab.screen().contains("You can add")
     tab.click("Take it off")
     expect pat.send(Server.bundles.list()).map(it => it.status) == [:released, :draft, :draft]
   })

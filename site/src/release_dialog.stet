@@ -11,6 +11,7 @@ import ../../src/bundles
 import ../../src/releases
 import ../../src/releases { Timing }
 import ../../src/summary { Summary }
+import ../../src/ties { Tie }
 import ./forecast_view { ForecastView, OverwriteWarnings, is_clear }
 import ./layout { Field }
 
@@ -55,7 +56,9 @@ pub view ReleaseDialog(bundle: Summary, intent: Intent, on.decide: Decision, on.
       <CompanionPicker bundle={bundle} intent={intent} chosen={edit @others}/>
       <div class="stack" role="status">
         if @timing is not none and @shown.value is some(outlook) {
-          <ForecastView forecast={outlook}/><OverwriteWarnings forecast={outlook}/>
+          <ForecastView forecast={outlook}/>
+          if intent is :cancel { <CompanionAdvice ties={outlook.broken_ties}/> }
+          <OverwriteWarnings forecast={outlook}/>
         }
       </div>
       <footer>
@@ -71,6 +74,13 @@ pub view ReleaseDialog(bundle: Summary, intent: Intent, on.decide: Decision, on.
       </footer>
     </form>
   </dialog.Dialog>
+}
+
+view CompanionAdvice(ties: [Tie]) {
+  later = Map.of(ties, tie => (tie.later.id, tie.later.name)).values()
+  if not later.is_empty() {
+    <p class="alert">"You can add {locale.list(later)} under “Together with”, and take them off together."</p>
+  }
 }
 
 // Each bundle is kept as it was when it was picked, so the server notices if it's edited afterward.
