@@ -37,6 +37,16 @@ pub fn under(blocks: [Block], own_hosts: [Text]) -> List<Block> {
   })
 }
 
+// Nearly every page reads just as it was saved, and then needn't be copied.
+pub fn reads_as_saved(blocks: [Block], own_hosts: [Text]) -> Bool {
+  claim if result and under(blocks, own_hosts) returns read_now { read_now == blocks }
+
+  blocks.all(block => block.spans.all(span => {
+    some(:outside(url)) = span.link else return true
+    read_link(url, own_hosts) is :outside(_)
+  }))
+}
+
 fn Link.under(self, own_hosts: [Text]) -> Link {
   // A link that was internal when it was saved stays so, and any other is as if it were typed now.
   claim if self is :outside(url) { result == read_link(url, own_hosts) } else { result == self }
@@ -65,37 +75,23 @@ spec fn is_whole(target: Str) -> Bool {
 spec fn has_scheme(target: Str, scheme: Str) -> Bool { target.lower_ascii().starts_with(scheme) }
 
 // The pages of this site that the blocks link to, each once, in the order that they first appear.
-pub fn linked_pages(blocks: [Block], own_hosts: [Text]) -> Set<Text> {
-  claim every address: Text { result.has(address) == links_to(blocks, own_hosts, address) }
+pub fn linked_pages(blocks: [Block]) -> Set<Text> {
+  claim every address: Text { result.has(address) == links_to(blocks, address) }
 
   var found = Set<Text>()
-  for i, block in blocks {
-    invariant every address: Text {
-      found.has(address) == links_to(blocks[..i], own_hosts, address)
-    }
-
-    for j, span in block.spans {
-      invariant every address: Text {
-        found.has(address)
-          == (links_to(blocks[..i], own_hosts, address)
-            or any done in block.spans[..j] { done.leads_to(own_hosts, address) })
-      }
-
-      if span.link is some(link) and link.under(own_hosts) is :page(address) { found.add(address) }
+  for block in blocks {
+    for span in block.spans {
+      if span.link is some(:page(address)) { found.add(address) }
     }
   }
 
   found
 }
 
-pub spec fn links_to(blocks: [Block], own_hosts: [Text], address: Text) -> Bool {
+pub spec fn links_to(blocks: [Block], address: Text) -> Bool {
   any block in blocks {
-    any span in block.spans { span.leads_to(own_hosts, address) }
+    any span in block.spans { span.link == some(Link.page(address)) }
   }
-}
-
-spec fn Span.leads_to(self, own_hosts: [Text], address: Text) -> Bool {
-  @link is some(link) and link.under(own_hosts) == Link.page(address)
 }
 
 fn parse_line(line: Str, own_hosts: [Text]) -> Block {

@@ -1,4 +1,4 @@
-fn links_in(text: Str) -> List<Text> { linked_pages(parse(text), []).keys() }
+fn links_in(text: Str) -> List<Text> { linked_pages(parse(text)).keys() }
 
 test "each line is a block, whose kind comes from its first word" {
   blocks = parse("## Beans\r\n\n- one\n* two\n> Lovely\n-5 degrees\n  #1 seller")
@@ -58,12 +58,12 @@ test "a whole address on this site is a link to a page, however its host is spel
     "https://shop.acme.example/b",
     "https://x.example/acme.example",
   )
-  expect linked_pages(parse("[a]({own}) [b]({other})", ["acme.example"]), []).keys() == ["/a"]
+  expect linked_pages(parse("[a]({own}) [b]({other})", ["acme.example"])).keys() == ["/a"]
 }
 
 test "a backslash ends a host, as it does in a browser, so what follows is checked" {
   blocks = parse(`[a](https://acme.example\gone)`, ["acme.example"])
-  expect linked_pages(blocks, []).keys() == [`/\gone`]
+  expect linked_pages(blocks).keys() == [`/\gone`]
 }
 
 test "a mail link stays one, even if it mentions a page of this site" {
@@ -157,7 +157,7 @@ test "a link that was saved under other names reads as if it were typed now" (ta
   (saved, typed_now) =
     (parse("- **[a]({target.typed()})**"), parse("- **[a]({target.typed()})**", own_names))
   expect under(saved, own_names) == typed_now and under(typed_now, []) == typed_now
-  expect linked_pages(saved, own_names) == linked_pages(typed_now, [])
+  expect reads_as_saved(saved, own_names) == (saved == typed_now)
 }
 
 // What may come between links. None of these makes a link or hides one.

@@ -32,7 +32,7 @@ pub data Forecast {
 
 // Whether that move would break no link and no tie, and bring no clash.
 pub spec fn is_harmless(schedule: Schedule, ids: [Text], at: Moment?) -> Bool {
-  link_check.all_work(schedule.planned(ids, at), schedule.own_hosts, schedule.now)
+  link_check.all_work(timeline.under(schedule.planned(ids, at), schedule.own_hosts), schedule.now)
     and link_check.none_clash(schedule.planned(ids, at), schedule.now)
     and ties.all_hold(schedule, ids, at)
 }
@@ -45,7 +45,8 @@ pub fn Forecast.new(schedule: Schedule, ids: [Text], at: Moment?) -> Forecast {
   claim result.is_clear() == is_harmless(schedule, ids, at)
 
   versions = schedule.versions_if(ids, at)
-  broken = link_check.broken_from(versions, schedule.own_hosts, schedule.now)
+  as_read = timeline.read_from(versions, schedule.own_hosts, schedule.now)
+  problems = explain(schedule, versions, link_check.broken_from(as_read, schedule.now))
   clashes = link_check.clashes_from(versions, schedule.now).map(clash => Clash {
     address: clash.address,
     first: schedule.named(clash.bundle_id),
@@ -53,7 +54,7 @@ pub fn Forecast.new(schedule: Schedule, ids: [Text], at: Moment?) -> Forecast {
   })
 
   Forecast {
-    problems: explain(schedule, versions, broken),
+    problems,
     clashes,
     broken_ties: ties.broken_if(schedule, ids, at),
     overwrites: overwrites.involving(schedule, versions, ids),
@@ -62,10 +63,10 @@ pub fn Forecast.new(schedule: Schedule, ids: [Text], at: Moment?) -> Forecast {
 
 // Each link that's broken now or later, once for each bundle that has it.
 pub fn all_problems(schedule: Schedule) -> List<Problem> {
-  versions = schedule.versions()
+  versions = timeline.read_from(schedule.versions(), schedule.own_hosts, schedule.now)
   var found = Map<(Text, Text, Text), Problem>()
   for at in timeline.moments_from(versions, schedule.now) {
-    for it in explain(schedule, versions, link_check.broken_at(versions, schedule.own_hosts, at)) {
+    for it in explain(schedule, versions, link_check.broken_at(versions, at)) {
       _ = found.get_or_insert((it.source.id, it.from, it.to), it)
     }
   }

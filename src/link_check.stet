@@ -1,5 +1,4 @@
-// Plays a schedule forward, and finds the links that would lead nowhere. `hosts` is the site's
-// names.
+// Plays a schedule forward, and finds the links that would lead nowhere.
 import ../share/page_text
 import ./timeline
 import ./timeline { Site, Version }
@@ -8,35 +7,29 @@ import ./timeline { Site, Version }
 pub data BrokenLink { at: Moment, from: Text, to: Text }
 
 // What a visitor would call a broken link. It shares no code with the search below.
-pub spec fn is_broken(site: Site, hosts: [Text], from: Text, to: Text) -> Bool {
+pub spec fn is_broken(site: Site, from: Text, to: Text) -> Bool {
   site.get(from) is some(source)
     and source.page is some(page)
-    and page_text.links_to(page.blocks, hosts, to)
+    and page_text.links_to(page.blocks, to)
     and not (site.get(to) is some(target) and target.page is not none)
 }
 
 // The same, with no need to work out the whole site.
-pub spec fn is_broken_at(
-  versions: [Version],
-  hosts: [Text],
-  moment: Moment,
-  from: Text,
-  to: Text,
-) -> Bool {
+pub spec fn is_broken_at(versions: [Version], moment: Moment, from: Text, to: Text) -> Bool {
   timeline.showing(versions, from, moment)?.page is some(page)
-    and page_text.links_to(page.blocks, hosts, to)
+    and page_text.links_to(page.blocks, to)
     and timeline.showing(versions, to, moment)?.page is none
 }
 
-pub spec fn all_work(versions: [Version], hosts: [Text], now: Moment) -> Bool {
+pub spec fn all_work(versions: [Version], now: Moment) -> Bool {
   every link: BrokenLink {
-    link.at < now or not is_broken_at(versions, hosts, link.at, link.from, link.to)
+    link.at < now or not is_broken_at(versions, link.at, link.from, link.to)
   }
 }
 
 // Each link is listed with the moment at which it first breaks, earliest first.
-pub fn broken_from(versions: [Version], hosts: [Text], now: Moment) -> List<BrokenLink> {
-  claim result.is_empty() == all_work(versions, hosts, now)
+pub fn broken_from(versions: [Version], now: Moment) -> List<BrokenLink> {
+  claim result.is_empty() == all_work(versions, now)
 
   // The list doesn't grow with the number of releases that a link stays broken through.
   claim every i in 0..result.size {
@@ -47,12 +40,12 @@ pub fn broken_from(versions: [Version], hosts: [Text], now: Moment) -> List<Brok
 
   // There are no false alarms.
   claim every link in result {
-    link.at >= now and is_broken_at(versions, hosts, link.at, link.from, link.to)
+    link.at >= now and is_broken_at(versions, link.at, link.from, link.to)
   }
 
   // No broken link is missed, even at a moment between two releases or long after the last.
   claim every link: BrokenLink {
-    if link.at >= now and is_broken_at(versions, hosts, link.at, link.from, link.to) {
+    if link.at >= now and is_broken_at(versions, link.at, link.from, link.to) {
       any found in result {
         found.from == link.from and found.to == link.to and found.at <= link.at
       }
@@ -60,12 +53,12 @@ pub fn broken_from(versions: [Version], hosts: [Text], now: Moment) -> List<Brok
   }
 
   moments = timeline.moments_from(versions, now)
-  broken = first_breaks(versions, hosts, moments)
-    .map((ends, at) => BrokenLink { at, from: ends.0, to: ends.1 })
+  broken =
+    first_breaks(versions, moments).map((ends, at) => BrokenLink { at, from: ends.0, to: ends.1 })
 
   // The site at any moment is the one that was checked at the last change before it.
   prove every link: BrokenLink {
-    if link.at >= now and is_broken_at(versions, hosts, link.at, link.from, link.to) {
+    if link.at >= now and is_broken_at(versions, link.at, link.from, link.to) {
       any found in broken {
         found.from == link.from and found.to == link.to and found.at <= link.at
       }
@@ -74,30 +67,26 @@ pub fn broken_from(versions: [Version], hosts: [Text], now: Moment) -> List<Brok
     checked = moments.filter(moment => moment <= link.at).max() else now
     prove moments.has(checked) and checked <= link.at
     timeline.same_between_versions(versions, checked, link.at)
-    prove is_broken_at(versions, hosts, checked, link.from, link.to)
+    prove is_broken_at(versions, checked, link.from, link.to)
   }
 
   broken
 }
 
 // The earliest of `moments` at which each link is broken, by its two ends.
-fn first_breaks(
-  versions: [Version],
-  hosts: [Text],
-  moments: [Moment],
-) -> Map<(Text, Text), Moment> {
+fn first_breaks(versions: [Version], moments: [Moment]) -> Map<(Text, Text), Moment> {
   claim every ends, at in result {
-    moments.has(at) and is_broken_at(versions, hosts, at, ends.0, ends.1)
+    moments.has(at) and is_broken_at(versions, at, ends.0, ends.1)
   }
 
   claim every link: BrokenLink {
-    if moments.has(link.at) and is_broken_at(versions, hosts, link.at, link.from, link.to) {
+    if moments.has(link.at) and is_broken_at(versions, link.at, link.from, link.to) {
       is_noted(result, link)
     }
   }
 
   var since = Map<(Text, Text), Moment>()
-  for moment in moments { note_each(edit since, broken_at(versions, hosts, moment)) }
+  for moment in moments { note_each(edit since, broken_at(versions, moment)) }
 
   since
 }
@@ -121,9 +110,9 @@ fn note_each(edit since: Map<(Text, Text), Moment>, links: [BrokenLink]) {
   }
 }
 
-pub fn broken_at(versions: [Version], hosts: [Text], at: Moment) -> List<BrokenLink> {
+pub fn broken_at(versions: [Version], at: Moment) -> List<BrokenLink> {
   claim every link: BrokenLink {
-    result.has(link) == (link.at == at and is_broken_at(versions, hosts, at, link.from, link.to))
+    result.has(link) == (link.at == at and is_broken_at(versions, at, link.from, link.to))
   }
 
   site = timeline.site_at(versions, at)
@@ -131,23 +120,21 @@ pub fn broken_at(versions: [Version], hosts: [Text], at: Moment) -> List<BrokenL
   for from, _ in site {
     invariant every link: BrokenLink {
       broken.has(link)
-        == (link.at == at
-          and not _rest.has(link.from)
-          and is_broken(site, hosts, link.from, link.to))
+        == (link.at == at and not _rest.has(link.from) and is_broken(site, link.from, link.to))
     }
 
-    broken.append(missing_from(site, hosts, from).map(to => BrokenLink { at, from, to }))
+    broken.append(missing_from(site, from).map(to => BrokenLink { at, from, to }))
   }
 
   broken
 }
 
 // The addresses that the page at `from` links to, but which have no page.
-fn missing_from(site: Site, hosts: [Text], from: Text) -> List<Text> {
-  claim every to: Text { result.has(to) == is_broken(site, hosts, from, to) }
+fn missing_from(site: Site, from: Text) -> List<Text> {
+  claim every to: Text { result.has(to) == is_broken(site, from, to) }
 
   page = site.get(from)?.page else return []
-  page_text.linked_pages(page.blocks, hosts).keys().filter(to => not timeline.has_page(site, to))
+  page_text.linked_pages(page.blocks).keys().filter(to => not timeline.has_page(site, to))
 }
 
 // Two bundles change `address` at the same moment, so one of them wouldn't be seen whole.

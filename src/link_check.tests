@@ -2,13 +2,13 @@ import ./timeline { hour, removed, written }
 
 test "a link to a page that comes later is broken until then" {
   versions = [written(1, "/a", "[b](/b)"), written(2, "/b")]
-  expect broken_from(versions, [], hour(0)) == [BrokenLink { at: hour(1), from: "/a", to: "/b" }]
-  expect broken_from(versions, [], hour(2)).is_empty()
+  expect broken_from(versions, hour(0)) == [BrokenLink { at: hour(1), from: "/a", to: "/b" }]
+  expect broken_from(versions, hour(2)).is_empty()
 }
 
 test "a removal breaks a link from a page that it doesn't touch, however far off it is" {
   versions = [written(1, "/a", "[b](/b)"), written(1, "/b"), removed(9_000_000, "/b")]
-  expect broken_from(versions, [], hour(2))
+  expect broken_from(versions, hour(2))
     == [BrokenLink { at: hour(9_000_000), from: "/a", to: "/b" }]
 }
 
@@ -16,7 +16,7 @@ test "pages that link to each other can come and go together" {
   versions = [
     written(1, "/a", "[b](/b)"), written(1, "/b", "[a](/a)"), removed(2, "/a"), removed(2, "/b"),
   ]
-  expect broken_from(versions, [], hour(0)).is_empty()
+  expect broken_from(versions, hour(0)).is_empty()
 }
 
 test "two bundles clash only if they change the same page at the same moment" {
@@ -49,5 +49,5 @@ test "it agrees with applying the changes hour by hour" (steps: List<Step>, now:
     none => removed(step.at, "/{step.page}")
   })
 
-  expect Set.of(broken_from(versions, [], hour(now)).map(link => (link.from, link.to))) == expected
+  expect Set.of(broken_from(versions, hour(now)).map(link => (link.from, link.to))) == expected
 }

@@ -61,7 +61,7 @@ fn release(
 
 fn links_from(saved: Bundle, own_hosts: [Text]) -> List<Text> {
   pages = saved.changes.values().filter_map(change => change.page)
-  pages.flat_map(page => page_text.linked_pages(page.blocks, own_hosts).keys())
+  pages.flat_map(page => page_text.linked_pages(page.under(own_hosts).blocks).keys())
 }
 
 fn unscheduled(db: State, schedule: Schedule) -> List<Unscheduled> {

@@ -14,7 +14,7 @@ test "each name in HOSTS is this site's at SITE_URL's port too, but not at any o
   with Env = FakeEnv { vars } {
     text = "[a](http://nas.lan:8080/a) [b](http://nas.fritz.box:8080/b) [c](http://nas.lan:5000/c)"
     blocks = page_text.parse(text, from_settings())
-    expect page_text.linked_pages(blocks, []).keys() == ["/a", "/b"]
+    expect page_text.linked_pages(blocks).keys() == ["/a", "/b"]
   }
 }
 

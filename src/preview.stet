@@ -44,8 +44,11 @@ export query get(
   versions = with_drafts(schedule, drafts, moment)
   proof state.same_versions(db, schedule)
   site = timeline.site_at(versions, moment)
-  problems =
-    forecast.explain(schedule, versions, link_check.broken_at(versions, db.own_hosts, moment))
+  problems = forecast.explain(
+    schedule,
+    versions,
+    link_check.broken_at(timeline.read_from(versions, db.own_hosts, moment), moment),
+  )
   unscheduled = schedule.bundles.filter((_, saved) => saved.release_time() is none)
   Preview {
     screen: website.screen(site, db.own_hosts, address),

@@ -1,7 +1,8 @@
 // The site is given another name after its pages were saved.
 import test_tabs { css, open_tab }
-import server/scenarios { move_clock, send_sigterm }
-import server/scenarios { TestClient, checkpoint, program_is_running, start, stored_rows, wait }
+import server/scenarios {
+  TestClient, checkpoint, move_clock, program_is_running, send_sigterm, start, stored_rows, wait,
+}
 import ../share/page_text { Link }
 import ./account { signed_in }
 import ./changes

@@ -164,7 +164,8 @@ fn judge(state: State, now: Moment) -> Verdict {
   proof same_versions(state, whole)
   proof any_reading_will_do(state, whole)
   Verdict {
-    links_work: link_check.broken_from(versions, state.own_hosts, now).is_empty(),
+    links_work: link_check.broken_from(timeline.read_from(versions, state.own_hosts, now), now)
+      .is_empty(),
     has_no_clash: link_check.clashes_from(versions, now).is_empty(),
     ties_hold: ties.broken_if(whole, [], none).is_empty(),
   }

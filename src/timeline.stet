@@ -1,5 +1,6 @@
 // Works out the site at any moment. Nothing runs when a bundle's time comes: its versions just
 // start to count, all at once, since they share that time.
+import ../share/page_text
 import ./page { Page }
 
 // From `at` until a later version, `address` shows `page`, which is none if it has been removed.
@@ -80,6 +81,63 @@ pub proof fn same_without_later(versions: [Version], moment: Moment) {
   }
 
   if versions.size > 0 { same_without_later(versions[..versions.size - 1], moment) }
+}
+
+fn Version.page_under(self, own_hosts: [Text]) -> Frozen<Page>? {
+  claim (result is none) == (@page is none)
+  claim if @page is some(saved) and page_text.under(saved.blocks, own_hosts) returns blocks {
+    result?.blocks == blocks
+  }
+
+  page = try @page
+  if page_text.reads_as_saved(page.blocks, own_hosts) {
+    page
+  } else {
+    Frozen.of(page.under(own_hosts))
+  }
+}
+
+// The versions with their links as visitors get them, on a site that goes by these names.
+pub spec fn under(versions: [Version], own_hosts: [Text]) -> List<Version> {
+  versions.map(it => Version { ..it, page: it.page_under(own_hosts) })
+}
+
+// The same, to check from `now` on. Most of a site's history has been replaced by then, and reading
+// its links again would only take time.
+pub fn read_from(versions: [Version], own_hosts: [Text], now: Moment) -> List<Version> {
+  claim every address: Text {
+    every moment: Moment {
+      if moment >= now {
+        page = showing(versions, address, moment)?.page_under(own_hosts)
+        showing(result, address, moment)?.page == page
+          and showing(under(versions, own_hosts), address, moment)?.page == page
+      }
+    }
+  }
+
+  live = site_at(versions, now)
+  proof same_one_shows(versions, it => it.page_under(own_hosts))
+  proof same_one_shows(versions, it => page_to_check(it, live, own_hosts))
+  versions.map(it => Version { ..it, page: page_to_check(it, live, own_hosts) })
+}
+
+fn page_to_check(version: Version, live: Site, own_hosts: [Text]) -> Frozen<Page>? {
+  is_replaced = live.get(version.address) is some(shown) and shown.at > version.at
+  if is_replaced { version.page } else { version.page_under(own_hosts) }
+}
+
+// Which version shows doesn't depend on their pages.
+proof fn same_one_shows(versions: [Version], page_of: fn(Version) -> Frozen<Page>?) {
+  claim every address: Text {
+    every moment: Moment {
+      identical(
+        showing(versions.map(it => Version { ..it, page: page_of(it) }), address, moment),
+        showing(versions, address, moment).map(it => Version { ..it, page: page_of(it) }),
+      )
+    }
+  }
+
+  if versions.size > 0 { same_one_shows(versions[..versions.size - 1], page_of) }
 }
 
 // `now` and each later moment at which the site changes, in order.

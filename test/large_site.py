@@ -1,5 +1,6 @@
 #!/usr/bin/env python3
 """Gives the built server years of releases and its largest page, and prints how long calls take."""
+import contextlib
 import datetime
 import json
 import os
@@ -119,19 +120,49 @@ def check_broken_links():
     assert len(timed("review/of", id=draft)["forecast"]["problems"]) == 40 * 2_600
 
 
+def link_to_next_name():
+    """Releases pages that are full of links to a name which the site doesn't have yet."""
+    bundle = call("bundles/create", details={"name": "Far"})
+    for page in range(40):
+        call("changes/add_page", id=bundle, address=f"/far{page}", title="A page")
+        write(bundle, f"/far{page}", "".join(f"[](http://é.example/{n})" for n in range(800)))
+    decide("release_now", bundle)
+    timed("overview/get")
+
+
+def check_renames():
+    began = time.monotonic()
+    with serving(HOSTS="xn--9ca.example", STET_BEHIND_PROXY="none") as refused:
+        assert refused.wait(60) == 2
+    print(f"a refused start: {1000 * (time.monotonic() - began):.0f} ms")
+    with open("server.log") as log:
+        assert sum(" in Far links to " in line for line in log) == 40 * 800
+
+    with serving(HOSTS="acme.example", STET_BEHIND_PROXY="none"):
+        assert first_words("/far0") == "http://é.example/0"
+
+
+@contextlib.contextmanager
+def serving(**settings):
+    with open("server.log", "w") as log:
+        server = subprocess.Popen([os.environ["PROGRAM"]], env={**os.environ, **settings}, stderr=log)
+    try:
+        for _ in range(300):
+            if server.poll() is not None or visit("/healthz"):
+                break
+            time.sleep(0.1)
+        yield server
+    finally:
+        server.terminate()
+        server.wait()
+
+
 admin = {"ADMIN_EMAIL": "admin@example.com", "ADMIN_PASSWORD": str(uuid.uuid4())}
-with open("server.log", "w") as log:
-    server = subprocess.Popen([os.environ["PROGRAM"]], env={**os.environ, **admin}, stderr=log)
-try:
-    for _ in range(300):
-        if visit("/healthz"):
-            break
-        time.sleep(0.1)
+with serving(**admin):
     call("account/sign_in", email=admin["ADMIN_EMAIL"], password=admin["ADMIN_PASSWORD"])
     fill()
     check()
     check_ties()
     check_broken_links()
-finally:
-    server.terminate()
-    server.wait()
+    link_to_next_name()
+check_renames()

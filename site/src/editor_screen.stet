@@ -31,11 +31,9 @@ view EditorScreen(id: Text, page: Address = "/") at "/studio/bundles/{id}/edit" 
     blocks: page_text.parse(@draft.body.text(), @opened.own_hosts),
   }
 
-  live missing = page_text.linked_pages(@article.blocks, @opened.own_hosts)
-    .keys()
-    .filter(address => {
-      not @targets.any(target => target.address == address and target.needs is none)
-    })
+  live missing = page_text.linked_pages(@article.blocks).keys().filter(address => {
+    not @targets.any(target => target.address == address and target.needs is none)
+  })
 
   // The form follows the server's page, but a field that has been typed in keeps its words. So
   // unsaved work builds on all that the form has been given since it last matched that page.

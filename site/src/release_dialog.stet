@@ -78,8 +78,11 @@ pub view ReleaseDialog(bundle: Summary, intent: Intent, on.decide: Decision, on.
 
 view CompanionAdvice(ties: [Tie]) {
   later = Map.of(ties, tie => (tie.later.id, tie.later.name)).values()
+
   if not later.is_empty() {
-    <p class="alert">"You can add {locale.list(later)} under “Together with”, and take them off together."</p>
+    <p class="alert">
+      "You can add {locale.list(later)} under “Together with”, and take them off together."
+    </p>
   }
 }
 
