@@ -1,10 +1,7 @@
 # Notes
 
 ## Open questions
-- **Should a member have a quota?** Today there's none. On a large site each draft adds about 5 ms to everyone's Schedule screen, so a writer who starts thousands makes it unusable. A limit on unscheduled bundles would stop that, and would refuse a team that really has so many.
-- **Should an unclosed round bracket hold up a release?** Today that link, and any after it on its line, goes live as plain text.
-- **Which draft should a preview show, if two change one page and both aim for later?** Today it's the one that was started last. It could be the one that aims later.
-- **Should a change that was saved before the app recorded what pages build on be tied to anything?** Today it builds on nothing, since only guessing from its words could say what it was started from. So look over the bundles that were waiting at that upgrade. To tie a page, discard its change and edit it again.
+- **Should a link to a name that the site has dropped stay internal once its page is saved again?** Today each save reads the whole page under the present names. So mending a typo turns a link to https://staging.example/shop into an outside link, which isn't checked. Keeping every former name for good would stop that, but nobody could then link to a staging.example that has become a site of its own.
 
 ## Rules that must always hold
 ### Who may see and do what
@@ -37,6 +34,7 @@
 - If a waiting bundle's words come into an editor that's already open, what's typed after that doesn't survive a reload.
 - A page can build on up to 50 changes. Beyond that, a save may be refused.
 - A removal copies no words, so it builds on nothing.
+- Nor does a change that was saved before the app recorded what pages build on. To tie such a page, discard its change and edit it again.
 - A bundle's "aiming for" time releases nothing. Its pages are written from the site as it will be then, and its links are checked from then on. With no such time, or one that has passed, that's now.
 - The publisher's dialog checks a time that has passed as if it were now. Setting that time is then refused.
 - Marking a bundle ready only tells the publishers. They can schedule a draft too, but not an empty bundle.
@@ -51,9 +49,11 @@
 - An internal link starts from the top of the site. Its case, a last slash, and anything after ? or # are dropped.
 - A link whose target is empty, or starts with # or ?, is broken, and the writer is told to give the page's address.
 - A page has a title and up to 20,000 characters of headings, bullets, quotes, bold and links. Each line is a block, and there are no pictures.
+- A link whose round bracket is never closed goes live as plain text, along with any after it on its line.
 - The menu has the pages with a menu label, in alphabetical order, whatever their case or accents. Letters such as Ø come after Z. The home page's label is the site's name. With no home page, / says "Coming soon".
-- In a preview, a draft that's switched on goes in at the time that it aims for, or at the previewed moment if that's sooner.
+- In a preview, a draft that's switched on goes in at the time that it aims for, or at the previewed moment if that's sooner. If two then go in together and change one page, it shows the one that was started last.
 - If a save is under way when a release's time comes, visitors wait for it, since it may cancel or edit that release. A disk that hangs just then holds the site up, though one that's full or has failed doesn't.
 - A visitor's open page catches up with a release within about 30 seconds.
 - An invitation that's ended takes its holder off People. A demotion judges it by the role that it gives by then, even if that was changed after it was sent.
+- A member has no quota, though each draft slows everyone's Schedule screen.
 - Only an admin can load the sample site, and only while there are no bundles.
