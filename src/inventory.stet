@@ -48,9 +48,8 @@ fn live_entries(schedule: Schedule) -> Map<Text, Entry> {
   }
 
   for from, version in site {
-    for to in page_text.linked_pages(
-      (version.page else continue).under(schedule.own_hosts).blocks
-    ) {
+    page = (version.page else continue).under(schedule.own_hosts)
+    for to in page_text.linked_pages(page.blocks) {
       if to != from and edit entries.get(to) is some(entry) { entry.linked_from.push(from) }
     }
   }
