@@ -1,0 +1,150 @@
+// Combines two edits of one page: a bundle's own, and the incoming one that it would replace.
+import ./line_edits
+import ./line_edits { Place }
+import ./page { Body, Content, MenuLabel, Title }
+
+// `ending` is the line break after the last line, which a text may have or lack.
+pub type Part = title | menu_label | text | ending
+
+// What each version has at one place, which is a line or the gap between two.
+pub data Piece { part: Part, start: List<Text>, own: List<Text>, incoming: List<Text> }
+
+// How a person settles a conflict.
+pub type Answer = keep | take_incoming | typed(Body)
+
+pub fn Piece.is_conflict(self) -> Bool {
+  claim result == (@own != @start and @incoming != @start and @own != @incoming)
+
+  @outcome() is none
+}
+
+// Returns none for a conflict.
+fn Piece.outcome(self) -> List<Text>? {
+  // No change is lost, and none is invented.
+  claim if result is some(lines) {
+    (@own == @start or lines == @own)
+      and (@incoming == @start or lines == @incoming)
+      and (lines == @own or lines == @incoming)
+  }
+
+  if @own == @start { return @incoming }
+  if @incoming == @start or @incoming == @own { @own } else { none }
+}
+
+pub fn Piece.settled_by(self, answer: Answer) -> List<Text> {
+  match answer {
+    :keep => @own
+    :take_incoming => @incoming
+    :typed(words) => split(words)
+  }
+}
+
+// The three versions, side by side and in order.
+pub fn pieces(start: Content, own: Content, incoming: Content) -> List<Piece> {
+  (was, mine, theirs) = (split(start.body), split(own.body), split(incoming.body))
+  heading: List<Piece> = [
+    Piece { part: :title, start: [start.title], own: [own.title], incoming: [incoming.title] },
+    Piece {
+      part: :menu_label,
+      start: [start.menu_label],
+      own: [own.menu_label],
+      incoming: [incoming.menu_label],
+    },
+    Piece { part: :ending, start: ending(start), own: ending(own), incoming: ending(incoming) },
+  ]
+
+  heading + text_pieces(was, mine, theirs)
+}
+
+pub fn split(text: Str) -> List<Text> {
+  if text.is_empty() { return [] }
+  (text.strip_suffix("\n") else text).split('\n').list().map(line => Text(line))
+}
+
+fn ending(content: Content) -> List<Text> {
+  if content.body.ends_with("\n") { ["\n"] } else { [] }
+}
+
+fn text_pieces(start: [Text], own: [Text], incoming: [Text]) -> List<Piece> {
+  agreed = with_shared_lines(with_shared_lines(start, own, incoming), incoming, own)
+  (mine, theirs) = (line_edits.places(agreed, own), line_edits.places(agreed, incoming))
+  List.filled_by(mine.size, i => Piece {
+    part: :text,
+    start: mine[i].was,
+    own: mine[i].now,
+    incoming: theirs[i].now,
+  })
+}
+
+// If a side rewrote several lines at once, it's a guess which became which. So a line that both
+// sides wrote could land in two places, and go in twice. This returns the starting lines with such
+// a line already in, where `one` has it.
+fn with_shared_lines(start: [Text], one: [Text], other: [Text]) -> List<Text> {
+  (ones, others) = (line_edits.places(start, one), line_edits.places(start, other))
+
+  // By their stretch, how often each line is new in `other` at a place where it isn't in `one`.
+  var unmet = Map<(Int, Text), Int>()
+  for i, place in others {
+    for line in only_in(place, ones[i]) { unmet.get_or_insert((place.stretch, line), 0) += 1 }
+  }
+
+  var lines = List<Text>()
+  for i, place in ones {
+    var shared = List<Text>()
+    for line in only_in(place, others[i]) {
+      // If both sides changed this very line, their conflict has to stay.
+      if not place.was.is_empty() and not others[i].now.is_empty() { continue }
+      if edit unmet.get((others[i].stretch, line)) is some(count) and count > 0 {
+        count -= 1
+        shared.push(line)
+      }
+    }
+
+    lines.extend(if shared.is_empty() { place.was } else { shared })
+  }
+
+  lines
+}
+
+fn only_in(place: Place, other: Place) -> List<Text> {
+  if place.now == place.was or place.now == other.now { return [] }
+  theirs = Set.of(other.now)
+  place.now.filter(line => not line.is_blank() and not theirs.has(line))
+}
+
+// Why there's no page to save.
+pub type Obstacle = conflict | too_long | bad_title | bad_menu_label
+
+// `answers` settles the conflicts, in their order.
+pub fn combine(all: [Piece], answers: [Answer]) -> Content fails Obstacle {
+  outcomes = settle(all, answers) else fail Obstacle.conflict
+  title = Title.of(lines_of(:title, all, outcomes).join(" ")) else fail Obstacle.bad_title
+  menu_label =
+    MenuLabel.of(lines_of(:menu_label, all, outcomes).join(" ")) else fail Obstacle.bad_menu_label
+  text = lines_of(:text, all, outcomes).join("\n") + lines_of(:ending, all, outcomes).join("")
+  Content { title, menu_label, body: Body.of(text) else fail Obstacle.too_long }
+}
+
+// What goes at each place, if there's one answer for each conflict.
+fn settle(all: [Piece], answers: [Answer]) -> List<List<Text>>? {
+  var outcomes = List<List<Text>>(), used = 0
+  for piece in all {
+    if piece.outcome() is some(lines) {
+      outcomes.push(lines)
+    } else {
+      outcomes.push(piece.settled_by(try answers.get(used)))
+      used += 1
+    }
+  }
+
+  if used == answers.size { outcomes } else { none }
+}
+
+fn lines_of(part: Part, all: [Piece], outcomes: [List<Text>]) -> List<Text> {
+  var lines = List<Text>()
+  for i, piece in all {
+    if piece.part == part { lines.extend(outcomes[i]) }
+  }
+
+  lines
+}

@@ -1,0 +1,148 @@
+// A bar stands for a line break.
+fn page(lines: Str) -> Content {
+  Content { title: "Home", body: Body.of(lines.replace("|", "\n")) else panic("it's short") }
+}
+
+fn merged(start: Str, own: Str, incoming: Str, answers: [Answer] = []) -> Text {
+  combine(pieces(page(start), page(own), page(incoming)), answers).body.replace("\n", "|")
+}
+
+fn conflicts(start: Str, own: Str, incoming: Str) -> List<(Text, Text)> {
+  found = pieces(page(start), page(own), page(incoming)).filter(it => it.is_conflict())
+  found.map(it => (it.own.join("|"), it.incoming.join("|")))
+}
+
+table Example                   | start: Str      | one: Str      | other: Str      | both: Str {
+  neighbors                     | "A|B|C"         | "a|B|C"       | "A|b|C"         | "a|b|C"
+  removed_beside_changed        | "A|B|C"         | "A|C"         | "a|B|c"         | "a|c"
+  added_beside_changed          | "A|B"           | "A|X|B"       | "a|b"           | "a|X|b"
+  added_beside_removed          | "A|B|C"         | "A|B|X|C"     | "A|C"           | "A|X|C"
+  same_change                   | "A|B|C"         | "a|b|C"       | "A|b|C"         | "a|b|C"
+  same_removal                  | "A|B|C"         | "a 1|C"       | "A|C"           | "a 1|C"
+  same_addition_above_a_rewrite | "A|B"           | "X|Z|B"       | "X|A|B"         | "X|Z|B"
+  same_addition_below_a_rewrite | "A|B"           | "Z|X|B"       | "A|X|B"         | "Z|X|B"
+  same_addition_and_a_removal   | "A|B"           | "X|B"         | "A|X|B"         | "X|B"
+  same_change_and_a_removal     | "A|B|C"         | "X|C"         | "A|X|C"         | "X|C"
+  same_line_in_two_places       | "A|B"           | "X|A|B"       | "A|B|X"         | "X|A|B|X"
+  new_line_above_an_edit        | "Tea 1|B"       | "X|Tea 2|B"   | "Tea 2|b"       | "X|Tea 2|b"
+  paragraphs                    | "A 1||B 1||C 1" | "X||A 2||C 1" | "A 2||B 1||C 2" | "X||A 2||C 2"
+  same_paragraph                | "A||B"          | "a||X||B"     | "A||X||b"       | "a||X||b"
+  one_of_two_alike              | "A 1|X|X|B 1"   | "A 2|X|B 1"   | "A 1|X|B 2"     | "A 2|X|B 2"
+  moved                         | "A|B|C|D"       | "B|C|D|A"     | "A|B|c|D"       | "B|c|D|A"
+  last_line_break               | "A"             | "A|"          | "A|X"           | "A|X|"
+  emptied                       | "A|B"           | ""            | "A|B|X"         | "X"
+}
+
+test "changes to different lines combine, and the same change counts once" {
+  for it in Example.all {
+    expect (it.name, merged(it.start, it.one, it.other)) == (it.name, it.both)
+    expect (it.name, merged(it.start, it.other, it.one)) == (it.name, it.both)
+  }
+}
+
+expect conflicts("A|B|C", "a|X|C", "A|Y|c") == [("X", "Y")]
+expect conflicts("A|B|C", "A|C", "A|Y|C") == [("", "Y")]
+expect conflicts("A", "A|X", "A|Y|Z") == [("X", "Y|Z")]
+expect conflicts("A|", "A|X", "A|Y|") == [("X", "Y")]
+expect conflicts("Tea 1", "X", "Tea 2|X") == [("", "Tea 2")]
+expect conflicts("", "X", "Y") == [("X", "Y")]
+expect conflicts("A|B", "W|X", "Y|Z") == [("W", "Y"), ("X", "Z")]
+
+test "each conflict takes one answer" {
+  expect merged("A|B", "W|X", "Y|Z", [:keep, :take_incoming]) == "W|Z"
+  expect merged("A|B", "W|X", "Y|Z", [:typed(""), :typed("P\nQ")]) == "P|Q"
+  expect merged("A|B", "W|X", "Y|Z", List.filled(each(0, 1, 3), Answer.keep)) fails :conflict
+}
+
+test "the title and the menu label each combine by themselves" {
+  start = Content { title: "Home", menu_label: "Acme" }
+  (own, incoming) = (Content { ..start, title: "Hello" }, Content { ..start, menu_label: "" })
+  expect combine(pieces(start, own, incoming), []) == Content { title: "Hello" }
+
+  both = pieces(start, Content { title: "A", menu_label: "B" }, Content { title: "C" })
+  expect combine(both, [:typed("D"), :keep]) == Content { title: "D", menu_label: "B" }
+  expect combine(both, [:typed(" "), :keep]) fails :bad_title
+  expect combine(both, [:keep, :typed(Body.of("x".repeat(31)) else never)]) fails :bad_menu_label
+}
+
+test "the result may have 20,000 characters, and no more" {
+  long = "🌱".repeat(19_996)
+  expect merged(long, "a|{long}", "{long}|b").char_count() == 20_000
+  expect merged(long, "a|{long}", "{long}|bc") fails :too_long
+}
+
+type Version = Int where 0 <= it <= 2
+type Fate = kept | removed | changed(Version)
+
+// What the two sides do to one line.
+type Fates = List<(Fate, Fate)> where it.size <= 8
+
+fn line_after(i: Int, fate: Fate) -> List<Text> {
+  match fate {
+    :kept => ["item{i} part{i} old"]
+    :removed => []
+    :changed(version) => ["item{i} part{i} new{version}"]
+  }
+}
+
+// Each line keeps some of its words, so there's no doubt which is which.
+test "it agrees with the ticket's rule, line by line" (fates: Fates, adds: List<Bool?>) {
+  var start = List<Text>(), own = List<Text>(), incoming = List<Text>(), expected = List<Text>()
+  var conflict_count = 0
+  for i, (mine, theirs) in fates {
+    start += line_after(i, :kept)
+    own += line_after(i, mine)
+    incoming += line_after(i, theirs)
+    expected += line_after(i, if mine is :kept { theirs } else { mine })
+    if mine is not :kept and theirs is not :kept and mine != theirs { conflict_count += 1 }
+
+    // A line that's added beside a removed one would read as a change to it.
+    if adds.get(i) is some(some(is_own))
+        and not fates.any(it => it.0 is :removed or it.1 is :removed) {
+      if is_own { own.push("extra{i}") } else { incoming.push("extra{i}") }
+      expected.push("extra{i}")
+    }
+  }
+
+  sides = [start, own, incoming].map(lines => lines.join("|"))
+  expect conflicts(sides[0], sides[1], sides[2]).size == conflict_count
+  expect merged(sides[0], sides[1], sides[2], List.filled(conflict_count, Answer.keep))
+    == expected.join("|")
+}
+
+type Letter = Int where 0 <= it <= 5
+type Letters = List<Letter> where it.size <= 10
+
+fn text_of(letters: [Letter]) -> Text {
+  letters.map(i => ["", " ", "a", "b", "c", "d"][i]).join("|")
+}
+
+test "however lines repeat or move, each side is there in full, and a lone edit is taken as it is" (
+  first: Letters,
+  second: Letters,
+  third: Letters,
+) {
+  (start, own, incoming) = (text_of(first), text_of(second), text_of(third))
+  all = pieces(page(start), page(own), page(incoming)).filter(it => it.part is :text)
+  expect all.flat_map(it => it.own) == split(page(own).body)
+  expect all.flat_map(it => it.incoming) == split(page(incoming).body)
+  expect merged(start, own, start) == own and merged(start, start, own) == own
+  expect merged(start, own, own) == own
+}
+
+test "a line that's in no conflict is there as often as the two edits say" (
+  first: Letters,
+  second: Letters,
+  third: Letters,
+) {
+  (start, own, incoming) = (text_of(first), text_of(second), text_of(third))
+  if not conflicts(start, own, incoming).is_empty() { return }
+  result = merged(start, own, incoming)
+  for letter in ["a", "b", "c", "d"] {
+    [was, mine, theirs, now] = [start, own, incoming, result].map(
+      it => it.split('|').list().count(line => line == letter)
+    ) else never
+    expect now <= mine + theirs
+    if was == 0 { expect now >= max(mine, theirs) }
+  }
+}
