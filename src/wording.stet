@@ -1,0 +1,85 @@
+// Follows lines through a writer's edit, to say which of the page's lines came from them.
+import unicode
+import ./merge
+import ./merge { Piece }
+import ./page { Content }
+
+// How often each line is on a page. Its title and menu label count as lines, and blank ones don't.
+pub type Tally = Map<Text, Int>
+
+pub fn tally(found: Content?) -> Tally {
+  var counts = Map<Text, Int>()
+  content = found else return counts
+  heading: List<Text> = [content.title, content.menu_label]
+  for line in tidy(heading + merge.split(content.body)) { counts.get_or_insert(line, 0) += 1 }
+  counts
+}
+
+pub fn count(counts: Tally, line: Text) -> Int { counts.get(line) else 0 }
+
+// Visitors see neither blank lines nor the spaces around a line.
+pub fn tidy(lines: [Text]) -> List<Text> {
+  lines.filter(line => not line.is_blank()).map(line => Text(line.trim()))
+}
+
+// What a writer did to the version that they started from.
+pub type Rewrite { start: Tally, own: Tally, edits: List<Piece> }
+
+pub fn Rewrite.new(start: Content?, own: Content) -> Rewrite {
+  edits: List<Piece> = if start is some(was) {
+    merge.pieces(was, own, was).filter(it => it.own != it.start)
+  } else {
+    [Piece { part: :text, start: [], own: tally(own).keys(), incoming: [] }]
+  }
+
+  Rewrite { start: tally(start), own: tally(own), edits }
+}
+
+// Returns `lines`, and those that the writer may have made from them. That's what they changed one
+// into, and any line that has gained a word which one of them has lost.
+pub fn Rewrite.follow(self, lines: [Text]) -> List<Text> {
+  claim every line in lines { result.has(line) }
+
+  marked = Set.of(lines)
+  var found = copy marked, lost = Set<Text>()
+  for line in lines {
+    if @start.has(line) or @own.has(line) { continue }
+    for word in words([line]) { lost.add(word) }
+  }
+
+  for piece in @edits {
+    if not tidy(piece.start).any(line => marked.has(line)) { continue }
+    for line in tidy(piece.own) { found.add(line) }
+    for word in words_besides(piece.start, piece.own) { lost.add(word) }
+  }
+
+  if lost.is_empty() { return found.keys() }
+  for piece in @edits {
+    for line in tidy(piece.own) {
+      if words_besides([line], piece.start).any(word => lost.has(word)) { found.add(line) }
+    }
+  }
+
+  found.keys()
+}
+
+fn words_besides(lines: [Text], others: [Text]) -> List<Text> {
+  known = words(others)
+  words(lines).keys().filter(word => not known.has(word))
+}
+
+// Scripts such as Chinese have no spaces, so each wide character counts as a word.
+fn words(lines: [Text]) -> Set<Text> {
+  var spaced = ""
+  for letter in unicode.lower(lines.join(" ")).chars {
+    if unicode.char_width(letter) == 2 {
+      spaced.add(" {letter} ")
+    } else if unicode.is_word_char(letter) {
+      spaced.push_char(letter)
+    } else {
+      spaced.push(' ')
+    }
+  }
+
+  Set.of(spaced.words().list().map(word => Text(word)))
+}
