@@ -1,6 +1,8 @@
-// The change in a waiting bundle that a page was started from. `name` is what that bundle was
+// The change in a waiting bundle that a page took words from. `name` is what that bundle was
 // called then, to show if it's deleted.
 pub data Source { bundle_id: Text, change_number: Int, name: Text }
+
+pub fn Source.key(self) -> (Text, Int) { (@bundle_id, @change_number) }
 
 // Whether `sources` has this change, under any name.
 pub spec fn mention(sources: [Source], bundle_id: Text, change_number: Int) -> Bool {

@@ -16,11 +16,24 @@ pub data Details { name: BundleName, note: Note = "", aiming_for: Moment? = none
 // A bundle stays `scheduled` once it has gone live, so no job has to run on time.
 pub type Stage = draft | ready | scheduled(at: Moment)
 
+// Why combining can't end a tie.
+pub type Hold =
+  | unrecorded  // It's from before the app kept trails.
+  | typed_meanwhile
+  | line_stayed
+  | conflict_settled
+  | maybe_reworded
+
+// The lines that a page took from a change that it builds on, and those that were made from them.
+pub type Trail = lines(Frozen<List<Text>>) | lost(Hold)
+pub type Trails = Map<(Text, Int), Trail>  // by the source's key
+
 pub data Change {
   page: Frozen<Page>?,  // none if the bundle removes it
   base: Frozen<Content>? = none,  // what the writer started from, or has since checked it against
   number: Int = 0,  // tells it from any change to this address that the bundle has discarded
   builds_on: List<Source> = [],
+  trails: Trails = Map(),
 }
 
 pub type ChangeKind = addition | rewrite | removal
@@ -73,6 +86,7 @@ pub fn Bundle.set_page(
   page: Page?,
   on_site: Frozen<Page>?,
   builds_on: [Source],
+  trails: Trails = Map(),
 ) {
   claim identical(self, Bundle { ..old self, changes: @changes })
   claim every other: Text {
@@ -90,6 +104,7 @@ pub fn Bundle.set_page(
   edit change = @changes.get_or_insert(address, Change { page: none, base, number: @history.size })
   change.page = page.map(it => Frozen.of(it))
   change.builds_on += sources.besides(builds_on, change.builds_on)
+  change.trails = trails
 }
 
 pub spec fn Bundle.builds_on(self, address: Text) -> List<Source> {

@@ -2,13 +2,15 @@
 import calls { Edit, Seen }
 import server/backend { Tx, User }
 import ../share/addresses { Address }
+import ../share/sources
 import ../share/sources { Source }
 import ./access
-import ./bundle { Bundle, BundleName, Happening, Revision, Stage }
+import ./bundle { Bundle, BundleName, Happening, Revision, Stage, Trails }
 import ./page { Content, Page, Title }
 import ./releases
 import ./schedule { Schedule }
 import ./state { State }
+import ./trails
 
 export mutation add_page(
   user: User,
@@ -42,7 +44,8 @@ export mutation add_page(
 }
 
 // The first save of one of the site's pages is what puts that edit in the bundle. The schedule may
-// have changed while the writer typed, so `copied` is what the editor has given them in that time.
+// have changed while the writer typed, so `copied` is what the editor has given them in that time,
+// and `start_has_changed` says whether the page's starting version changed.
 export mutation save_page(
   user: User,
   edit db: State,
@@ -51,6 +54,7 @@ export mutation save_page(
   address: Address,
   content: Edit<Content>,
   copied: List<Source> = [],
+  start_has_changed: Bool = false,
 ) -> Content {
   // A save is only skipped if those words were there already.
   claim if succeeds and identical(db.bundle(id), (old db).bundle(id)) {
@@ -76,12 +80,23 @@ export mutation save_page(
   typed = content.over(current.page.content)
   if typed == current.page.content { return typed }
 
-  builds_on = current.builds_on + copied
-  if not could_be_real(builds_on) {
+  unchecked = copied.filter(source => not current.builds_on.has(source))
+  if not unchecked.is_empty() and not could_be_real(current.builds_on + unchecked) {
     fail calls.invalid("This page can't build on all that. Discard its change, and edit it again.")
   }
 
-  saved.set_page(address, Page(typed, db.own_hosts), on_site?.page, builds_on)
+  // Words from a version that the page doesn't start from look just like the writer's own.
+  var known = copy current.trails
+  for source in if start_has_changed {
+    copied
+  } else {
+    sources.besides(copied, current.builds_on)
+  } {
+    known[source.key()] = :lost(:typed_meanwhile)
+  }
+
+  builds_on = current.builds_on + copied
+  saved.set_page(address, Page(typed, db.own_hosts), on_site?.page, builds_on, trails: known)
   save_changes(edit db, user, tx, id, saved, :wrote(address))
   typed
 }
@@ -142,16 +157,17 @@ export mutation accept_base(
   var saved = access.bundle(db, user, tx.now, id, :write)
   edit change =
     saved.changes.get(address) else fail calls.invalid("This bundle doesn't change that page.")
+  change.trails = trails.brought_along(change)
   change.base = base.map(it => Frozen.of(it))
   saved.record(:checked(address), user.id, tx.now)
   db.save(id, saved)
 }
 
 // A page that a writer can start from, and what any copy of it builds on.
-pub data Original { page: Frozen<Page>, builds_on: List<Source> }
+pub data Original { page: Frozen<Page>, builds_on: List<Source> = [], trails: Trails = Map() }
 
 // Whether these are the words that the bundle `id` has scheduled for `address`, and `builds_on`
-// names that very change, or nothing if it has gone live.
+// names that very change, and then only what that builds on. It's empty if that has gone live.
 pub spec fn is_copied_from(
   id: Text,
   found: Bundle?,
@@ -165,7 +181,11 @@ pub spec fn is_copied_from(
   source = Source { bundle_id: id, change_number: change.number, name: saved.details.name }
   change.page?.content == content
     and saved.stage is :scheduled(at)
-    and if at <= now { builds_on.is_empty() } else { builds_on == [source] }
+    and if at <= now {
+      builds_on.is_empty()
+    } else {
+      builds_on.first() == source and every it in builds_on[1..] { change.builds_on.has(it) }
+    }
 }
 
 // Whether a writer in the bundle `id` may be given these words to edit, with just these ties.
@@ -190,7 +210,7 @@ pub spec fn is_traced(
 pub fn page_to_edit(saved: Bundle, address: Text, on_site: Original?) -> Original {
   if saved.changes.get(address) is some(change) {
     page = change.page else fail calls.not_found("This bundle removes {address}.")
-    return Original { page, builds_on: change.builds_on }
+    return Original { page, builds_on: change.builds_on, trails: change.trails }
   }
 
   on_site else fail calls.not_found("There's no page at {address} to edit.")
@@ -217,17 +237,13 @@ pub fn page_without(schedule: Schedule, id: Text, address: Text) -> Original? {
   prove schedule.bundles.get(version.bundle_id) is some(holder)
     and holder.stage == Stage.scheduled(version.at)
     and holder.changes.get(address)?.page == version.page
-  if version.at <= schedule.now { return Original { page, builds_on: [] } }
+  if version.at <= schedule.now { return Original { page } }
 
   waiting = schedule.bundle(version.bundle_id)
   change = waiting.changes.get(address) else panic("the version came from this bundle")
-  source = Source {
-    bundle_id: version.bundle_id,
-    change_number: change.number,
-    name: waiting.details.name,
-  }
-
-  Original { page, builds_on: [source] }
+  live = schedule.live_content(address)
+  loans = trails.loans(schedule, version.bundle_id, address, change, live)
+  Original { page, builds_on: loans.map(loan => loan.source), trails: trails.of_loans(loans) }
 }
 
 // What was handed to the publisher isn't what's there now, so a ready bundle becomes a draft again.

@@ -10,10 +10,11 @@ import ./ties
 import ./ties { Tie }
 import ./timeline
 
-// `refusal` says why this user can't save, if they can't.
+// `start` is the page's starting version. `refusal` says why this user can't save, if they can't.
 pub data OpenPage {
   bundle_name: Text,
   content: Content,
+  start: Content?,
   builds_on: List<Source>,
   ties: List<Tie>,
   refusal: Text?,
@@ -32,6 +33,11 @@ export query open(user: User, db: State, now: Now, id: Text, address: Address) -
   OpenPage {
     bundle_name: saved.details.name,
     content: original.page.content,
+    start: if saved.changes.get(address) is some(own) {
+      own.base?.value
+    } else {
+      original.page.content
+    },
     builds_on: original.builds_on,
     ties: ties.of_page(schedule, id, address, original.builds_on),
     own_hosts: db.own_hosts,

@@ -16,7 +16,12 @@ pub fn places(before: [Text], after: [Text]) -> List<Place> {
   for (i, j) in matches(before, after) {
     add_unmatched(edit found, before[from..i], after[to..j], stretch)
     is_kept = before[i] == after[j]
-    found.push(Place { was: [before[i]], now: [after[j]], stretch: if is_kept { -1 } else { stretch } })
+    found.push(Place {
+      was: [before[i]],
+      now: [after[j]],
+      stretch: if is_kept { -1 } else { stretch },
+    })
+
     if is_kept { stretch += 1 }
     found.push(Place { stretch })
     (from, to) = (i + 1, j + 1)

@@ -31,7 +31,8 @@ pub data Review {
   differences: List<Difference>,
   forecast: Forecast?,          // until it's scheduled, after which no link can be broken
   overwrites: List<Overwrite>,  // those that this bundle would make
-  activity: List<Activity>,     // newest first
+  built_on_by: List<Tie>,
+  activity: List<Activity>,  // newest first
 }
 
 export query of(user: User, db: State, now: Now, id: Text) -> Review {
@@ -54,6 +55,7 @@ export query of(user: User, db: State, now: Now, id: Text) -> Review {
     forecast: if saved.release_time() is none { Forecast(schedule, [id], at) } else { none },
     overwrites: overwrites.involving(schedule, schedule.versions_if([id], at), [id])
       .filter(it => it.later.id == id),
+    built_on_by: ties.built_on(schedule, id),
     activity: saved.history.reversed().map(event => Activity {
       who: account.name_of(db, event.user_id),
       happening: event.happening,

@@ -1,5 +1,7 @@
 // All the team's bundles, and what the site would be if some of them had other times.
-import ./bundle { Bundle }
+import ../share/sources { Source }
+import ./bundle { Bundle, Change }
+import ./page { Content }
 import ./timeline
 import ./timeline { Site, Version }
 
@@ -17,6 +19,16 @@ pub fn Schedule.bundle(self, id: Text) -> read Bundle {
 }
 
 pub fn Schedule.named(self, id: Text) -> Named { Named { id, name: @bundle(id).details.name } }
+
+// What a page builds on if it takes words from this change of the bundle `id`.
+pub fn Schedule.source(self, id: Text, change: Change) -> Source {
+  Source { bundle_id: id, change_number: change.number, name: @bundle(id).details.name }
+}
+
+pub fn Schedule.has_gone_live(self, source: Source, address: Text) -> Bool {
+  saved = @bundles.get(source.bundle_id) else return false
+  saved.is_released(@now) and saved.changes.get(address)?.number == source.change_number
+}
 
 // The moments after now that have a release, in order.
 pub fn Schedule.coming_times(self) -> List<Moment> {
@@ -71,6 +83,11 @@ pub spec fn is_moved(id: Text, after: Bundle?, before: Bundle?, ids: [Text], at:
   after is some(saved)
     and identical(saved.changes, was.changes)
     and saved.release_time() == time_if(id, was, ids, at)
+}
+
+// What visitors have at `address` now.
+pub fn Schedule.live_content(self, address: Text) -> Content? {
+  timeline.site_at(@versions(), @now).get(address)?.page?.content
 }
 
 // The site that a bundle's changes would land on, if it went live at `at`.

@@ -1,5 +1,5 @@
-// A page that was started from a waiting bundle's version has that bundle's words in it. So its own
-// bundle is tied to that one, and can only go live after it.
+// A page that was started from a waiting bundle's version, or combined with it, has that bundle's
+// words in it. So its own bundle is tied to that one, and can only go live after it.
 import ../share/sources
 import ../share/sources { Source }
 import ./bundle { Bundle }
@@ -11,7 +11,7 @@ pub type Standing = scheduled(at: Moment) | unscheduled | discarded | deleted
 // The page at `address` in `later` builds on `earlier`.
 pub data Tie { address: Text, earlier: Named, later: Named, standing: Standing }
 
-// The bundle that a page was started from, so long as it has that very change.
+// The bundle that a page took words from, so long as it has that very change.
 spec fn holder(schedule: Schedule, source: Source, address: Text) -> Bundle? {
   found = try schedule.bundles.get(source.bundle_id)
   if (try found.changes.get(address)).number == source.change_number { found } else { none }
@@ -98,6 +98,19 @@ pub fn of_page(schedule: Schedule, id: Text, address: Text, builds_on: [Source])
   ties = sources.once_each(builds_on)
     .map(source => tie_if(schedule, schedule.named(id), address, source, [], none))
   ties.filter(tie => not (tie.standing is :scheduled(at) and at <= schedule.now))
+}
+
+// The pages that build on the bundle `id`, until that has gone live.
+pub fn built_on(schedule: Schedule, id: Text) -> List<Tie> {
+  var found = List<Tie>()
+  for other, saved in schedule.bundles {
+    for address, change in saved.changes {
+      own = change.builds_on.filter(source => source.bundle_id == id)
+      found.append(of_page(schedule, other, address, own))
+    }
+  }
+
+  found
 }
 
 fn tie_if(

@@ -5,6 +5,7 @@ import server/scenarios { TestClient, anonymous, wait }
 import ./account { joined, signed_in }
 import ./bundles
 import ./changes
+import ./editor
 import ./main { play }
 import ./page { Content }
 import ./people { invited }
@@ -140,6 +141,39 @@ test "a chain of three is only canceled whole, or from its end" {
     expect cancel_together(pat, [sale, hours]) fails e
       and e.message == "/ in “Phone” builds on “Hours”, which has to be on the schedule before it."
     cancel_together(pat, [sale, hours, phone])
+  })
+}
+
+fn builds_on(pat: TestClient, id: Str) -> List<Text> {
+  pat.send(Server.editor.open(id, "/")).ties.map(tie => tie.earlier.name)
+}
+
+test "a page builds on the sale if it gets the sale's words through another bundle" {
+  play(() => {
+    pat = signed_in("admin")
+    (_, hours) = sale_then_hours(pat)
+    (price, expected): (Str, List<Text>) =
+      each(("$5", ["Hours", "Sale"]), ("$5 till 6", ["Hours", "Sale"]), ("$10", ["Hours"]))
+    team.reword(pat, hours, "/", "$5", price)
+    phone = team.start_bundle(pat, "Phone", aiming_for: march(12))
+    team.reword(pat, phone, "/", "8 to 6", "8 to 6\nCall 555-0100")
+    expect builds_on(pat, phone) == expected
+  })
+}
+
+test "a bundle's screen lists the pages that build on it, until it's live" with test_tabs {
+  play(() => {
+    pat = signed_in("admin")
+    (sale, hours) = sale_then_hours(pat)
+    phone = team.start_bundle(pat, "Phone", aiming_for: march(12))
+    for address in ["/", "/sale"] { team.reword(pat, phone, address, "a", "A") }
+    tab = joined("ann").open_tab("/studio/bundles/{sale}")
+    expect tab.texts(css(".dependents li")) == ["/ in Hours", "/ in Phone", "/sale in Phone"]
+    team.release(pat, sale)
+    wait(5s)
+    expect tab.count(css(".dependents")) == 0
+    tab.visit("/studio/bundles/{hours}")
+    expect tab.texts(css(".dependents li")) == ["/ in Phone"]
   })
 }
 

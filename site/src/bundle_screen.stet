@@ -14,6 +14,7 @@ import ./labels { StatusBadge, when }
 import ./layout { Studio }
 import ./preview_screen { preview_path }
 import ./release_card { ReleaseCard }
+import ./tie_views { DependentList }
 
 view BundleScreen(id: Text) at "/studio/bundles/{id}" in Studio {
   live bundle = await Server.review.of(id)
@@ -39,6 +40,7 @@ view BundleScreen(id: Text) at "/studio/bundles/{id}" in Studio {
       </div>
       <aside class="stack">
         <ReleaseCard bundle={@bundle}/>
+        <DependentList ties={@bundle.built_on_by}/>
         <ActivityList activity={@bundle.activity}/>
       </aside>
     </div>

@@ -47,6 +47,18 @@ view EditorScreen(id: Text, page: Address = "/") at "/studio/bundles/{id}/edit" 
     @copied += sources.besides(@opened.builds_on, @copied)
   }
 
+  // The server tells a waiting bundle's lines by the starting version, so it has to know if the
+  // form may still have some from an earlier one.
+  var start = @opened.start
+  var start_has_changed = false
+
+  task watch_start {
+    restart on @opened.start, @matches_server
+
+    @start_has_changed = not @matches_server and (@start_has_changed or @start != @opened.start)
+    @start = @opened.start
+  }
+
   // A reload forgets `copied`, but puts typing back if its field starts as it did before. So typing
   // isn't stored once a waiting bundle's words have come in since the start.
   var first_content = @opened.content
@@ -73,7 +85,13 @@ view EditorScreen(id: Text, page: Address = "/") at "/studio/bundles/{id}/edit" 
       key={page}
       data-never-store={if not @may_store { "" }}
       on.submit={
-        await Server.changes.save_page(id, page, form, copied: @copied)
+        await Server.changes.save_page(
+          id,
+          page,
+          form,
+          copied: @copied,
+          start_has_changed: @start_has_changed,
+        )
         router.push("/studio/bundles/{id}")
       }
     >

@@ -14,6 +14,19 @@ pub view TieNotes(ties: [Tie]) {
   }
 }
 
+pub view DependentList(ties: [Tie]) {
+  if not ties.is_empty() {
+    <section class="stack dependents" aria-label="Pages that build on it">
+      <h2>"Pages that build on it"</h2>
+      <ul class="list">
+        for i, tie in ties key i {
+          <li><span><strong>{tie.address}</strong>" in "<BundleLink bundle={tie.later}/></span></li>
+        }
+      </ul>
+    </section>
+  }
+}
+
 pub view BrokenTieItem(tie: Tie) {
   <li>
     <p>
