@@ -26,6 +26,7 @@ test "each route keeps users apart" with scenarios {
     :shared("/_calls/releases/*"),
     :shared("/_calls/review/*"),
     :shared("/_calls/sample/*"),
+    :shared("/_calls/updates/*"),
     :shared("/_calls/website/*"),
   ])
 }
@@ -73,6 +74,7 @@ const only_for_admins = """
 const only_for_the_team = """
   /_calls/bundles/* /_calls/changes/* /_calls/editor/* /_calls/inventory/* /_calls/overview/*
   /_calls/preview/* /_calls/releases/* /_calls/review/* /_calls/sample/* /_calls/account/my_name
+  /_calls/updates/*
   """
 
 const only_for_publishers = "/_calls/releases/* /_calls/sample/load except /_calls/releases/foresee"
@@ -85,6 +87,12 @@ fn prepare_launch(writer: TestClient, publisher: TestClient, name: Str) {
   team.schedule(publisher, launch, team.march(2))
   team.cancel(publisher, launch)
   team.schedule(publisher, launch, team.march(1))
+
+  (typo, news) = (team.start_bundle(writer, "Typo"), team.start_bundle(writer, "News"))
+  team.edit_page(writer, typo, shop, Content { title: "Our shop" })
+  team.edit_page(writer, news, shop, Content { title: "Shop", body: "News" })
+  team.release(publisher, typo)
+  team.bring_up_to_date(writer, news, shop)
 
   closing = team.draft(writer, "Closing", "/closed")
   writer.send(Server.changes.remove_page(closing, shop))

@@ -64,6 +64,8 @@ pub type Happening =
   | scheduled(at: Moment)
   | released
   | canceled
+  | brought_up_to_date(address: Text)
+  | carried_into(addresses: List<Text>)
 
 pub data Event { happening: Happening, user_id: Text, at: Moment }
 
@@ -112,11 +114,26 @@ pub spec fn Bundle.builds_on(self, address: Text) -> List<Source> {
 }
 
 // Whether each change that's still there builds on all that it did `before`.
-pub fn Bundle.keeps_ties_of(self, before: Bundle) -> Bool {
+pub spec fn Bundle.keeps_ties_of(self, before: Bundle) -> Bool {
+  every address, change in @changes {
+    every source in before.builds_on(address) { change.builds_on.has(source) }
+  }
+}
+
+// The same, apart from the pages that its last event has combined.
+pub fn Bundle.only_combining_ends_ties_of(self, before: Bundle) -> Bool {
   @changes.all((address, change) => {
     was = before.changes.get(address) else return true
-    was.builds_on.all(source => change.builds_on.has(source))
+    @has_just_combined(address) or was.builds_on.all(source => change.builds_on.has(source))
   })
+}
+
+fn Bundle.has_just_combined(self, address: Text) -> Bool {
+  match (@history.last() else return false).happening {
+    :brought_up_to_date(combined) => combined == address
+    :carried_into(addresses) => addresses.has(address)
+    else => false
+  }
 }
 
 // A change is numbered by the event that began it, so a later one always has a higher number.

@@ -239,15 +239,14 @@ pub fn page_without(schedule: Schedule, id: Text, address: Text) -> Original? {
     and holder.changes.get(address)?.page == version.page
   if version.at <= schedule.now { return Original { page } }
 
-  waiting = schedule.bundle(version.bundle_id)
-  change = waiting.changes.get(address) else panic("the version came from this bundle")
+  change = schedule.change(version.bundle_id, address)
   live = schedule.live_content(address)
   loans = trails.loans(schedule, version.bundle_id, address, change, live)
   Original { page, builds_on: loans.map(loan => loan.source), trails: trails.of_loans(loans) }
 }
 
 // What was handed to the publisher isn't what's there now, so a ready bundle becomes a draft again.
-fn save_changes(
+pub fn save_changes(
   edit db: State,
   user: User,
   tx: Tx,
@@ -261,6 +260,7 @@ fn save_changes(
     and identical(saved.changes, old changed.changes)
     and saved.release_time() == (old changed).release_time()
     and saved.history.size == old changed.history.size + 1
+    and saved.history.last()?.happening == happening
 
   if changed.stage is :ready { changed.stage = :draft }
   changed.record(happening, user.id, tx.now)

@@ -39,7 +39,7 @@ export query open(user: User, db: State, now: Now, id: Text, address: Address) -
       original.page.content
     },
     builds_on: original.builds_on,
-    ties: ties.of_page(schedule, id, address, original.builds_on),
+    ties: ties.of_page(schedule, id, address, original.builds_on, original.trails),
     own_hosts: db.own_hosts,
     refusal: access.refusal(user, now, saved, :write).map(reason => Text(reason)),
   }

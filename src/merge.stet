@@ -113,7 +113,12 @@ fn only_in(place: Place, other: Place) -> List<Text> {
 }
 
 // Why there's no page to save.
-pub type Obstacle = conflict | too_long | bad_title | bad_menu_label
+pub table Obstacle | advice: Str {
+  conflict         | "Settle each conflict first."
+  too_long         | "Together they'd be over 20,000 characters. Shorten one of them first."
+  bad_title        | "Give the page a title of up to 120 characters."
+  bad_menu_label   | "Keep the menu label to 30 characters."
+}
 
 // `answers` settles the conflicts, in their order.
 pub fn combine(all: [Piece], answers: [Answer]) -> Content fails Obstacle {

@@ -44,7 +44,7 @@ export query of(user: User, db: State, now: Now, id: Text) -> Review {
     kind: change.kind(),
     before: site.get(address)?.page.map(page => page.under(db.own_hosts)),
     after: change.page.map(page => page.under(db.own_hosts)),
-    ties: ties.of_page(schedule, id, address, change.builds_on),
+    ties: ties.of_page(schedule, id, address, change.builds_on, change.trails),
   })
 
   Review {

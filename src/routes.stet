@@ -16,6 +16,7 @@ import ./review
 import ./sample
 import ./settled
 import ./state { database }
+import ./updates
 import ./website
 
 // To keep one user from filling the server, add `calls_per_tenant` (`stet doc OVERLOAD`).
@@ -39,6 +40,7 @@ pub fn add(edit router: backend.Router) {
   reset.add_routes(edit router)
   review.add_routes(edit router)
   sample.add_routes(edit router)
+  updates.add_routes(edit router)
   website.add_routes(edit router)
   backend.add_sign_out(edit router, database)
   router.background(() => settled.keep_up())

@@ -18,6 +18,10 @@ pub fn Schedule.bundle(self, id: Text) -> read Bundle {
   @bundles.get(id) else panic("the id came from this schedule")
 }
 
+pub fn Schedule.change(self, id: Text, address: Text) -> read Change {
+  @bundle(id).changes.get(address) else panic("the version came from this bundle")
+}
+
 pub fn Schedule.named(self, id: Text) -> Named { Named { id, name: @bundle(id).details.name } }
 
 // What a page builds on if it takes words from this change of the bundle `id`.

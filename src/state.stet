@@ -122,10 +122,10 @@ pub State is saved_state.Stored {
     proved require kept_deletes_own
 
     ties_stay = bundles.all_changes(before.bundles, (_, old_row, new_row) => {
-      inside(new_row else return true).keeps_ties_of(inside(old_row else return true))
+      inside(new_row else return true).only_combining_ends_ties_of(inside(old_row else return true))
     })
 
-    kept_ties = tx.keeps_rule("only discarding a change ends its ties", ties_stay)
+    kept_ties = tx.keeps_rule("only discarding or combining a change ends its ties", ties_stay)
     proved require kept_ties
 
     counts_on = bundles.all_changes(before.bundles, (_, old_row, new_row) => {

@@ -127,11 +127,17 @@ test "a page only goes live after what it builds on, though a draft holds nothin
   expect saving(:publisher, "new", building_on(each("deleted", "live", "new"), 0, at(21))) == rule
 }
 
-test "only discarding a change ends its ties" {
+test "only discarding or combining a change ends its ties" {
   expect saving(:writer, "tied", numbered("/jobs", 1)) is none
   expect saving(:writer, "tied", building_on("shop", 0, :ready)) is none
   expect saving(:admin, "tied", changing("/shop", "Retyped", :draft))
-    == "only discarding a change ends its ties"
+    == "only discarding or combining a change ends its ties"
+
+  address = each("/shop", "/jobs")
+  var combined = changing("/shop", "Combined", :draft)
+  combined.record(each(:brought_up_to_date(address), :carried_into([address])), "ann", hour(10))
+  expect (broken_rule("ann", :writer, it => it.save("tied", combined)) is none)
+    == (address == "/shop")
 }
 
 fn numbered(address: Text, number: Int) -> Bundle {

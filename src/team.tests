@@ -6,8 +6,10 @@ import ./bundle { Details, Revision }
 import ./bundles
 import ./changes
 import ./editor
+import ./merge { Answer }
 import ./page { Content }
 import ./releases
+import ./updates
 import ./website
 
 pub fn start_bundle(writer: TestClient, name: Str, aiming_for: Moment? = none) -> Text {
@@ -32,6 +34,11 @@ pub fn reword(writer: TestClient, id: Str, address: Str, from: Str, to: Str) {
 
 pub fn discard(writer: TestClient, id: Str, address: Str) {
   writer.send(Server.changes.discard(seen(writer, id), address))
+}
+
+pub fn bring_up_to_date(writer: TestClient, id: Str, address: Str, answers: List<Answer> = []) {
+  shown = writer.send(Server.updates.compare(id, address, answers))
+  writer.send(Server.updates.save(id, address, Seen.of(shown.stamp), answers))
 }
 
 // The lines of a live page, of which there are none if there's no such page.

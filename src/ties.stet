@@ -2,14 +2,14 @@
 // words in it. So its own bundle is tied to that one, and can only go live after it.
 import ../share/sources
 import ../share/sources { Source }
-import ./bundle { Bundle }
+import ./bundle { Bundle, Hold, Trails }
 import ./schedule { Named, Schedule, time_if }
 
 // What has become of the change that a page builds on.
 pub type Standing = scheduled(at: Moment) | unscheduled | discarded | deleted
 
-// The page at `address` in `later` builds on `earlier`.
-pub data Tie { address: Text, earlier: Named, later: Named, standing: Standing }
+// The page at `address` in `later` builds on `earlier`. `hold` is why combining can't end that.
+pub data Tie { address: Text, earlier: Named, later: Named, standing: Standing, hold: Hold? }
 
 // The bundle that a page took words from, so long as it has that very change.
 spec fn holder(schedule: Schedule, source: Source, address: Text) -> Bundle? {
@@ -72,7 +72,7 @@ fn broken_in(schedule: Schedule, id: Text, saved: Bundle, ids: [Text], at: Momen
     }
 
     ties = sources.once_each(change.builds_on)
-      .map(source => tie_if(schedule, later, address, source, ids, at))
+      .map(source => tie_if(schedule, later, address, source, change.trails, ids, at))
     broken.append(ties.filter(tie => not (tie.standing is :scheduled(sooner) and sooner < time)))
   }
 
@@ -94,9 +94,15 @@ pub proof fn no_words_get_out(schedule: Schedule, moment: Moment) {
 }
 
 // The ties of one of a bundle's pages, apart from those whose words have gone live.
-pub fn of_page(schedule: Schedule, id: Text, address: Text, builds_on: [Source]) -> List<Tie> {
+pub fn of_page(
+  schedule: Schedule,
+  id: Text,
+  address: Text,
+  builds_on: [Source],
+  trails: Trails,
+) -> List<Tie> {
   ties = sources.once_each(builds_on)
-    .map(source => tie_if(schedule, schedule.named(id), address, source, [], none))
+    .map(source => tie_if(schedule, schedule.named(id), address, source, trails, [], none))
   ties.filter(tie => not (tie.standing is :scheduled(at) and at <= schedule.now))
 }
 
@@ -106,7 +112,7 @@ pub fn built_on(schedule: Schedule, id: Text) -> List<Tie> {
   for other, saved in schedule.bundles {
     for address, change in saved.changes {
       own = change.builds_on.filter(source => source.bundle_id == id)
-      found.append(of_page(schedule, other, address, own))
+      found.append(of_page(schedule, other, address, own, change.trails))
     }
   }
 
@@ -118,12 +124,19 @@ fn tie_if(
   later: Named,
   address: Text,
   source: Source,
+  trails: Trails,
   ids: [Text],
   at: Moment?,
 ) -> Tie {
+  hold: Hold? = if trails.get(source.key()) is some(:lost(reason)) { reason } else { none }
   id = source.bundle_id
-  saved = schedule.bundles.get(id)
-    else return Tie { address, earlier: Named { id, name: source.name }, later, standing: :deleted }
+  saved = schedule.bundles.get(id) else return Tie {
+    address,
+    earlier: Named { id, name: source.name },
+    later,
+    standing: :deleted,
+    hold,
+  }
 
   time = if ids.has(id) { at } else { saved.release_time() }
   standing: Standing = if saved.changes.get(address)?.number != source.change_number {
@@ -134,7 +147,7 @@ fn tie_if(
     :unscheduled
   }
 
-  Tie { address, earlier: Named { id, name: saved.details.name }, later, standing }
+  Tie { address, earlier: Named { id, name: saved.details.name }, later, standing, hold }
 }
 
 // Why a move that breaks this tie is refused.

@@ -2,7 +2,7 @@
 // they've gone.
 import ../share/sources
 import ../share/sources { Source }
-import ./bundle { Change, Trail, Trails }
+import ./bundle { Change, Happening, Trail, Trails }
 import ./page { Content }
 import ./schedule { Schedule }
 import ./wording
@@ -26,7 +26,7 @@ pub fn loans(
   }
 
   content = change.page?.content else return []
-  ties = waiting(schedule, address, change)
+  ties = waiting(schedule, id, address, change, live)
   on_page = wording.tally(content)
   public = wording.tally(live)
   var traced = List<Loan>()
@@ -66,11 +66,51 @@ pub fn of_loans(all: [Loan]) -> Trails {
 }
 
 // What a change builds on that hasn't gone live, and the trail of each.
-pub fn waiting(schedule: Schedule, address: Text, change: Change) -> List<(Source, Trail)> {
+pub fn waiting(
+  schedule: Schedule,
+  id: Text,
+  address: Text,
+  change: Change,
+  live: Content?,
+) -> List<(Source, Trail)> {
   claim every it in result { change.builds_on.has(it.0) }
 
-  ties = sources.once_each(change.builds_on).filter(it => not schedule.has_gone_live(it, address))
-  ties.map(source => (copy source, change.trails.get(source.key()) else Trail.lost(:unrecorded)))
+  still_waiting(schedule, address, change).map(source => {
+    trail =
+      change.trails.get(source.key()) else worked_out(schedule, id, address, change, source, live)
+    (copy source, copy trail)
+  })
+}
+
+fn still_waiting(schedule: Schedule, address: Text, change: Change) -> List<Source> {
+  sources.once_each(change.builds_on).filter(it => not schedule.has_gone_live(it, address))
+}
+
+// An earlier release kept no trails, and passed no ties on. So one can only be worked out if the
+// page still starts from the other's version as that stands, and the two aren't part of a longer
+// chain.
+fn worked_out(
+  schedule: Schedule,
+  id: Text,
+  address: Text,
+  change: Change,
+  source: Source,
+  live: Content?,
+) -> Trail {
+  lost = Trail.lost(:unrecorded)
+  lender = schedule.bundles.get(source.bundle_id)?.changes.get(address) else return lost
+  is_as_copied = lender.number == source.change_number
+    and lender.page?.content == change.base?.value
+    and not schedule.bundle(id).history.any(it => it.happening == Happening.checked(address))
+  is_in_chain = not still_waiting(schedule, address, lender).is_empty()
+    or schedule.bundles.any((_, other) => {
+      later = other.changes.get(address) else return false
+      key = schedule.source(id, change).key()
+      later.builds_on.any(it => it.key() == key) and (later.trails.get(key) else lost) == lost
+    })
+
+  if not is_as_copied or is_in_chain { return lost }
+  :lines(Frozen.of(own_lines(lender, wording.tally(live), Set())))
 }
 
 // A change's trails once its starting version is replaced, after which its edits can't be seen.

@@ -1,4 +1,5 @@
 // Who has done what to a bundle.
+import locale
 import widgets/relative_time { RelativeTime }
 import ../../src/bundle { Happening }
 import ../../src/review { Activity }
@@ -39,5 +40,7 @@ fn describe(happening: Happening) -> Text {
     :scheduled(at) => "scheduled it for {when(at)}"
     :released => "released it"
     :canceled => "canceled its release"
+    :brought_up_to_date(address) => "brought {address} up to date"
+    :carried_into(addresses) => "carried changes forward into {locale.list(addresses)}"
   }
 }
