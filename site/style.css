@@ -76,6 +76,16 @@
 .tie { display: flex; gap: 0.5rem; margin: 0; overflow-wrap: anywhere }
 .tie svg { flex: none; margin-top: 0.2em }
 
+/* Combining */
+.update-dialog { width: 44rem }
+.conflict { display: grid; gap: 0.75rem; min-width: 0; justify-items: stretch }
+.conflict dl { display: grid; grid-template-columns: repeat(auto-fit, minmax(10rem, 1fr)); gap: 0.5rem; margin: 0 }
+.conflict dl > div { padding: 0.5rem 0.75rem; border-radius: 0.4rem; background: var(--muted) }
+.conflict dt { font-size: 0.85em; color: var(--muted-foreground) }
+.conflict dd { margin: 0; white-space: pre-wrap; overflow-wrap: anywhere }
+.conflict .segmented { flex-wrap: wrap; justify-self: start }
+.outcome { --gap: 0.5rem }
+
 /* The editor */
 .editor { display: grid; grid-template: auto minmax(0, 1fr) / minmax(0, 1fr); gap: 0; height: calc(100dvh - var(--look-bars)); max-width: none }
 .editor > .form-error { margin: 0.75rem 1.25rem }

@@ -5,8 +5,8 @@ import ./schedule { Named, Schedule }
 import ./timeline { Version }
 
 // `later` replaces or removes the version of `address` that `earlier` left, and wasn't written from
-// it.
-pub data Overwrite { address: Text, earlier: Named, later: Named, is_removal: Bool }
+// it. They can be combined if neither is a removal, and `later` has a starting version.
+pub data Overwrite { address: Text, earlier: Named, later: Named, is_removal: Bool, can_combine: Bool }
 
 // Whether `later` takes away the page that `earlier` left, and its writer hadn't seen those words.
 spec fn loses_work(
@@ -61,5 +61,6 @@ fn overwrite_by(schedule: Schedule, versions: [Version], later: Version) -> Over
     earlier: schedule.named(earlier.bundle_id),
     later: schedule.named(later.bundle_id),
     is_removal: later.page is none,
+    can_combine: earlier.page is not none and later.page is not none and change.base is not none,
   }
 }

@@ -271,7 +271,7 @@ test "a bundle's screen says to discard a change whose source is gone" with test
     cancel_together(pat, [sale, hours])
     team.discard(pat, sale, "/")
     tab = joined("ann").open_tab("/studio/bundles/{hours}")
-    way_out = "To schedule Hours, first discard its change to /."
+    way_out = "To schedule Hours, first discard its change to /, unless bringing it up to date takes those words out."
     expect tab.texts(css(".problems small"))
       == ["That change has been discarded from Sale. {way_out}"]
 

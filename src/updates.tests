@@ -1,5 +1,6 @@
+import test_tabs { css }
 import server/scenarios
-import server/scenarios { TestClient }
+import server/scenarios { TestClient, wait }
 import ./account { joined }
 import ./bundle { Happening, Hold }
 import ./bundles
@@ -188,5 +189,109 @@ test "a sale's line counts even if the live page has one just like it" {
     team.cancel(pat, sale)
     bring_up_to_date(pat, hours, "/", [:keep])
     expect_held(pat, hours, :conflict_settled)
+  })
+}
+
+test "the dialog shows both sides and the result, and saves nothing until all is settled"
+    with test_tabs {
+  play(() => {
+    pat = story.open_site()
+    (launch, fix) = (story.launch(pat), story.fix(pat))
+    team.reword(pat, launch, "/", "10", "15")
+    team.reword(pat, fix, "/", "111", "222")
+    story.retitle(pat, launch, "Nova")
+    story.retitle(pat, fix, "Acme")
+    team.release(pat, fix)
+    expect not joined("ann").open_tab("/studio/bundles/{launch}").is_visible("Bring up to date")
+
+    tab = pat.open_tab("/studio/bundles/{launch}")
+    tab.click("Bring up to date")
+    expect tab.texts(css(".conflict legend"))
+      == ["Conflict 1 of 2, in the title", "Conflict 2 of 2, in the text"]
+    expect tab.texts(css(".conflict dd"))
+      == ["Home", "Nova", "Acme", "Price 10", "Price 15", "Price 12"]
+    tab.click(css(".conflict:nth-of-type(2) button", text: "Keep this bundle's"))
+    expect tab.is_disabled("Save it") and tab.is_visible("Settle each conflict first.")
+    tab.click(css(".conflict:nth-of-type(1) button", text: "Type my own"))
+    tab.type("Your own", " ")
+    expect tab.is_disabled("Save it") and tab.has_text(css(".outcome"), "Give the page a title")
+    tab.type("Your own", "Both")
+    expect tab.texts(css(".outcome ins")) == ["Both", "222"]
+    expect text(pat, launch) == "Meet Nova|Price 15|Open 9 to 5|Call 111"
+
+    tab.set_network(each(:ok, :lost_reply(1)))
+    tab.click("Save it")
+    wait(45s)
+    expect tab.count(css("dialog")) == 0 and tab.count(css(".overwrite")) == 0
+    expect tab.count(css(".activity p", text: "Admin brought / up to date")) == 1
+    expect pat.send(Server.editor.open(launch, "/")).content
+      == Content { title: "Both", body: "Meet Nova\nPrice 15\nOpen 9 to 5\nCall 222" }
+  })
+}
+
+test "the dialog stops once if a version changes, and asks again if a conflict does"
+    with test_tabs {
+  play(() => {
+    pat = story.open_site()
+    (launch, fix) = (story.launch(pat), story.fix(pat))
+    team.reword(pat, launch, "/", "10", "15")
+    team.schedule(pat, fix, march(3))
+    tab = pat.open_tab("/studio/bundles/{launch}")
+    tab.click("Bring up to date")
+    tab.click("Take the incoming one")
+    team.reword(pat, fix, "/", "12", "13")
+    wait(5s)
+    expect tab.is_disabled("Save it") and tab.texts(css(".conflict dd"))[2] == "Price 13"
+
+    tab.click("Take the incoming one")
+    team.reword(pat, fix, "/", "111", "222")
+    wait(each(0s, 5s))
+    tab.click("Save it")
+    expect tab.has_text(css("dialog"), "changed since") and is_warned(pat, launch)
+    tab.click("Save it")
+    expect text(pat, launch) == "Meet Nova|Price 13|Open 9 to 5|Call 222"
+  })
+}
+
+test "the dialog and the bundle's screen say why a tie stays" with test_tabs {
+  play(() => {
+    pat = story.open_site()
+    (_, hours) = hours_after_sale(pat, "Half price", "Half price till 6")
+    tab = joined("ann").open_tab("/studio/bundles/{hours}")
+    tab.click("Bring up to date")
+    tab.click("Take the incoming one")
+    expect tab.count(css("dialog .tie")) == 0
+    tab.click("Keep this bundle's")
+    why = "since a conflict over a line from Sale was settled by keeping or typing."
+    expect tab.has_text(css("dialog .tie"), why)
+    tab.click("Save it")
+    expect tab.has_text(css(".change .tie"), why) and not tab.is_visible("Bring up to date")
+  })
+}
+
+test "the tie stays if the sale's line was edited out while a writer had it open" with test_tabs {
+  play(() => {
+    pat = story.open_site()
+    (sale, hours) = (story.sale(pat), team.start_bundle(pat, "Hours", aiming_for: march(8)))
+    tab = joined("ann").open_tab("/studio/bundles/{hours}/edit?page=/")
+    had_begun = each(true, false)
+    if had_begun {
+      tab.type("Text", tab.value("Text").replace("9 to 5", "8 to 6"))
+    }
+
+    team.reword(pat, sale, "/", "Half price\nPrice 10", "Price 10")
+    team.reword(pat, sale, "/", "111", "222")
+    wait(5s)
+    if had_begun {
+      tab.click("Save page")
+      tab.click("Keep mine")
+    } else {
+      tab.type("Text", tab.value("Text").replace("9 to 5", "8 to 6"))
+    }
+
+    tab.click("Save page")
+    team.cancel(pat, sale)
+    bring_up_to_date(pat, hours, "/")
+    if had_begun { expect_held(pat, hours, :typed_meanwhile) } else { team.release(pat, hours) }
   })
 }

@@ -9,6 +9,7 @@ import ./forecast_view { BundleLink }
 import ./labels { KindIcon, kind_label }
 import ./page_diff { PageDiff }
 import ./tie_views { TieNotes }
+import ./update_dialog { UpdateDialog }
 
 pub view ChangeList(bundle: Review) {
   <section class="stack" aria-label="Changes">
@@ -29,6 +30,7 @@ view ChangeCard(bundle: Review, change: Difference) {
   live title = change.after?.content.title else change.before?.content.title else "No such page"
   live overwrite = bundle.overwrites.first_where(it => it.address == change.address)
   live decision = calls.deciding_on(bundle.summary.revision)
+  var is_updating = false
 
   fn discard() {
     address = Address.of(change.address) else return
@@ -77,6 +79,9 @@ view ChangeCard(bundle: Review, change: Difference) {
           }
         </p>
         if bundle.allowed.has(:write) {
+          if overwrite.can_combine {
+            <button class="small" on.click={@is_updating = true}>"Bring up to date"</button>
+          }
           <button
             class="small"
             on.click={
@@ -97,4 +102,7 @@ view ChangeCard(bundle: Review, change: Difference) {
       <PageDiff before={change.before} after={change.after}/>
     </details>
   </article>
+  if @is_updating {
+    <UpdateDialog id={bundle.summary.id} address={change.address} on.close={@is_updating = false}/>
+  }
 }

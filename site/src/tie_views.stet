@@ -1,5 +1,6 @@
 // Says which waiting bundle a page builds on, and what that asks of the schedule.
 import icons { Icon }
+import ../../src/bundle { Hold }
 import ../../src/ties { Tie }
 import ./forecast_view { BundleLink }
 import ./labels { when }
@@ -43,11 +44,24 @@ view EarlierBundle(tie: Tie) {
 
 fn advice(tie: Tie) -> Text {
   name = tie.earlier.name
-  way_out = "To schedule {tie.later.name}, first discard its change to {tie.address}."
-  match tie.standing {
+  unless = if tie.hold is none { ", unless bringing it up to date takes those words out" } else { "" }
+  way_out = "To schedule {tie.later.name}, first discard its change to {tie.address}{unless}."
+  needed: Text = match tie.standing {
     :scheduled(at) => "{name} has to go live first, and its time is {when(at)}."
     :unscheduled => "{name} has to be on the schedule, and go live first."
     :discarded => "That change has been discarded from {name}. {way_out}"
     :deleted => "{name} has been deleted. {way_out}"
+  }
+
+  "{needed} Combining can't end this tie, since {reason(tie.hold else return needed, name)}."
+}
+
+fn reason(hold: Hold, name: Str) -> Text {
+  match hold {
+    :unrecorded => "it's from before Slated kept track of which lines are whose"
+    :typed_meanwhile => "its starting version changed while someone typed, so there's no telling which words are from {name}"
+    :line_stayed => "a line that came from {name} stayed in when the rest was taken out"
+    :conflict_settled => "a conflict over a line from {name} was settled by keeping or typing"
+    :maybe_reworded => "there's no telling whether another line is a reworded one from {name}"
   }
 }
