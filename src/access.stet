@@ -92,7 +92,7 @@ pub fn bundle(db: State, user: User, now: Moment, id: Str, action: Action) -> Bu
   saved
 }
 
-pub type Action = read | write | hand_over | delete | schedule
+pub type Action = read | write | hand_over | delete | schedule | carry
 
 // The screens ask this too, so they offer only what the server would allow.
 pub fn refusal(user: User, now: Moment, saved: Bundle, action: Action) -> Str? {
@@ -102,12 +102,15 @@ pub fn refusal(user: User, now: Moment, saved: Bundle, action: Action) -> Str? {
 
 // The first row that matches wins.
 table who_may(action: Action, status: Status, is_publisher: Bool, is_author: Bool) -> Str? {
-  :read      | _          | _     | _     => none
-  _          | :released  | _     | _     => "This bundle has gone live, so it can't be changed."
-  :schedule  | _          | false | _     => "Only a publisher can change the schedule."
-  :write     | :scheduled | false | _     => "Only a publisher can edit a scheduled bundle."
-  :hand_over | :scheduled | _     | _     => "This bundle is already scheduled."
-  :delete    | :scheduled | _     | _     => "Cancel this bundle's release before deleting it."
-  :delete    | _          | false | false => "Only its author or a publisher can delete a bundle."
-  _          | _          | _     | _     => none
+  :read      | _                | _     | _     => none
+  :carry     | _                | false | _     => "Only a publisher can carry changes forward."
+  :carry     | :draft or :ready | _     | _     => "This bundle isn't on the schedule."
+  :carry     | _                | _     | _     => none
+  _          | :released        | _     | _     => "This bundle has gone live, so it can't be changed."
+  :schedule  | _                | false | _     => "Only a publisher can change the schedule."
+  :write     | :scheduled       | false | _     => "Only a publisher can edit a scheduled bundle."
+  :hand_over | :scheduled       | _     | _     => "This bundle is already scheduled."
+  :delete    | :scheduled       | _     | _     => "Cancel this bundle's release before deleting it."
+  :delete    | _                | false | false => "Only its author or a publisher can delete a bundle."
+  _          | _                | _     | _     => none
 }

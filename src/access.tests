@@ -93,6 +93,7 @@ fn prepare_launch(writer: TestClient, publisher: TestClient, name: Str) {
   team.edit_page(writer, news, shop, Content { title: "Shop", body: "News" })
   team.release(publisher, typo)
   team.bring_up_to_date(writer, news, shop)
+  team.carry_forward(publisher, typo)
 
   closing = team.draft(writer, "Closing", "/closed")
   writer.send(Server.changes.remove_page(closing, shop))

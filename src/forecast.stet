@@ -1,5 +1,6 @@
 // Says what would go wrong if some bundles went live at a given time, or were canceled, and why.
 import ../share/page_text
+import ./carrying { Outline, Plan }
 import ./link_check
 import ./link_check { BrokenLink }
 import ./overwrites
@@ -28,6 +29,7 @@ pub data Forecast {
   clashes: List<Clash>,
   broken_ties: List<Tie>,
   overwrites: List<Overwrite>,
+  carry: Outline? = none,  // if changes are carried forward, which the rest then allows for
 }
 
 // Whether that move would break no link and no tie, and bring no clash.
@@ -58,6 +60,14 @@ pub fn Forecast.new(schedule: Schedule, ids: [Text], at: Moment?) -> Forecast {
     clashes,
     broken_ties: ties.broken_if(schedule, ids, at),
     overwrites: overwrites.involving(schedule, versions, ids),
+  }
+}
+
+// The same, once the pages in `plan` have been carried.
+pub fn with_carry(schedule: Schedule, plan: Plan, ids: [Text], at: Moment?) -> Forecast {
+  Forecast {
+    ..Forecast(plan.applied_to(schedule), ids, at),
+    carry: plan.outline(schedule, ids, at),
   }
 }
 

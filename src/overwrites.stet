@@ -6,7 +6,13 @@ import ./timeline { Version }
 
 // `later` replaces or removes the version of `address` that `earlier` left, and wasn't written from
 // it. They can be combined if neither is a removal, and `later` has a starting version.
-pub data Overwrite { address: Text, earlier: Named, later: Named, is_removal: Bool, can_combine: Bool }
+pub data Overwrite {
+  address: Text,
+  earlier: Named,
+  later: Named,
+  is_removal: Bool,
+  can_combine: Bool,
+}
 
 // Whether `later` takes away the page that `earlier` left, and its writer hadn't seen those words.
 spec fn loses_work(

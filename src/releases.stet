@@ -1,9 +1,12 @@
 // What a publisher does to the schedule. Each call takes a bundle and any `others` that go with it,
-// since bundles that link to each other can only come and go together.
+// since bundles that link to each other can only come and go together. To carry changes forward as
+// well, `carry` is the stamp of the pages that the dialog showed.
 import calls { Seen }
 import server/backend { Now, Tx, User }
 import ./access
 import ./bundle { Happening, Revision }
+import ./carrying { Plan }
+import ./forecast
 import ./forecast { Forecast }
 import ./roles { Role }
 import ./schedule { is_moved }
@@ -13,14 +16,23 @@ import ./state { State }
 pub type Timing = now | at(Moment) | canceled
 
 // Says what would go wrong if these bundles were given this timing, and changes nothing.
-export query foresee(user: User, db: State, now: Now, ids: List<Text>, timing: Timing) -> Forecast {
+export query foresee(
+  user: User,
+  db: State,
+  now: Now,
+  ids: List<Text>,
+  timing: Timing,
+  is_carrying: Bool = false,
+) -> Forecast {
   at: Moment? = match timing {
     :now => now
     :at(moment) => max(moment, now)
     :canceled => none
   }
 
-  Forecast(access.schedule(db, user, now), ids, at)
+  whole = access.schedule(db, user, now)
+  if not is_carrying { return Forecast(whole, ids, at) }
+  forecast.with_carry(whole, Plan(whole, ids, ids, at), ids, at)
 }
 
 // Schedules them, or moves those that already have a time.
@@ -31,8 +43,10 @@ export mutation schedule(
   seen: Seen<Revision>,
   others: List<Revision>,
   at: Moment,
+  // allow(unchecked-edit): With carrying off, there's no page to have seen.
+  carry: Seen<Text?> = Seen.of(none),
 ) {
-  set_times(edit db, user, tx, seen, others, at, :scheduled(at))
+  set_times(edit db, user, tx, seen, others, at, carry, :scheduled(at))
 }
 
 export mutation release_now(
@@ -41,8 +55,10 @@ export mutation release_now(
   edit tx: Tx,
   seen: Seen<Revision>,
   others: List<Revision>,
+  // allow(unchecked-edit): With carrying off, there's no page to have seen.
+  carry: Seen<Text?> = Seen.of(none),
 ) {
-  set_times(edit db, user, tx, seen, others, tx.now, :released)
+  set_times(edit db, user, tx, seen, others, tx.now, carry, :released)
 }
 
 // Makes them drafts again.
@@ -52,8 +68,31 @@ export mutation cancel(
   edit tx: Tx,
   seen: Seen<Revision>,
   others: List<Revision>,
+  // allow(unchecked-edit): With carrying off, there's no page to have seen.
+  carry: Seen<Text?> = Seen.of(none),
 ) {
-  set_times(edit db, user, tx, seen, others, none, :canceled)
+  set_times(edit db, user, tx, seen, others, none, carry, :canceled)
+}
+
+// Says what `carry_forward` would do.
+export query foresee_carry(user: User, db: State, now: Now, id: Text) -> Forecast {
+  _ = access.bundle(db, user, now, id, :carry)
+  whole = access.schedule(db, user, now)
+  forecast.with_carry(whole, Plan(whole, [id], [], none), [], none)
+}
+
+// Carries a scheduled or live bundle's changes forward, without moving it.
+export mutation carry_forward(
+  user: User,
+  edit db: State,
+  edit tx: Tx,
+  id: Text,
+  shown: Seen<Text?>,
+) {
+  _ = access.bundle(db, user, tx.now, id, :carry)
+  plan = Plan(access.schedule(db, user, tx.now), [id], [], none)
+  save_carried(edit db, user, tx, plan, shown)
+  check_schedule(db, user, tx.now)
 }
 
 // All that a move needs, apart from leaving the schedule sound.
@@ -88,6 +127,7 @@ fn set_times(
   seen: Seen<Revision>,
   others: [Revision],
   at: Moment?,
+  carry: Seen<Text?>,
   happening: Happening,
 ) {
   spec all = [seen.value] + others
@@ -96,8 +136,32 @@ fn set_times(
     has_moved(db, old db, all, at) and succeeds == db.is_sound(tx.now)
   }
 
+  ids = ([seen.value] + others).map(it => it.id)
+  plan = if carry.value is none {
+    Plan {}
+  } else {
+    Plan(access.schedule(db, user, tx.now), ids, ids, at)
+  }
+
   move_each(edit db, user, tx, seen, others, at, happening)
+  if carry.value is not none { save_carried(edit db, user, tx, plan, carry) }
   check_schedule(db, user, tx.now)
+}
+
+fn save_carried(edit db: State, user: User, tx: Tx, plan: Plan, shown: Seen<Text?>) {
+  shown.check_unchanged(
+    plan.stamp(),
+    "The pages to carry forward have changed since you saw them. Look them over, and try again.",
+  )
+
+  for id in Set.of(plan.carried.map(it => it.id)) {
+    var saved =
+      copy access.open(user, db.bundles.get(id) else panic("the plan came from this state"))
+    pages = plan.carried.filter(it => it.id == id)
+    for page in pages { saved.changes[page.address] = page.change }
+    saved.record(:carried_into(pages.map(it => it.address)), user.id, tx.now)
+    db.save(id, saved)
+  }
 }
 
 fn move_each(

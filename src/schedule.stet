@@ -62,6 +62,17 @@ pub fn Schedule.versions_if(self, ids: [Text], at: Moment?) -> List<Version> {
   versions
 }
 
+// The schedule if that move were made.
+pub fn Schedule.moved(self, ids: [Text], at: Moment?) -> Schedule {
+  var after = copy self
+  for id in ids {
+    edit saved = after.bundles.get(id) else continue
+    saved.stage = if at is some(moment) { :scheduled(moment) } else { :draft }
+  }
+
+  after
+}
+
 // What claims say in place of `versions_if`.
 pub spec fn Schedule.planned(self, ids: [Text], at: Moment?) -> List<Version> {
   @bundles.entry_list().flat_map(it => versions_of(it.key, it.value, ids, at))

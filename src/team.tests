@@ -9,6 +9,7 @@ import ./editor
 import ./merge { Answer }
 import ./page { Content }
 import ./releases
+import ./releases { Timing }
 import ./updates
 import ./website
 
@@ -77,4 +78,23 @@ pub fn cancel(publisher: TestClient, id: Str) {
 pub fn release(publisher: TestClient, id: Str) {
   publisher.send(Server.releases.release_now(seen(publisher, id), []))
   wait(1s)
+}
+
+// Makes a move as the dialog does while its switch is on.
+pub fn carrying(publisher: TestClient, id: Text, timing: Timing) {
+  shown = publisher.send(Server.releases.foresee([id], timing, is_carrying: true))
+  carry = Seen.of(shown.carry.map(it => it.stamp))
+  decided = seen(publisher, id)
+  match timing {
+    :at(at) => publisher.send(Server.releases.schedule(decided, [], at, carry: carry))
+    :now => publisher.send(Server.releases.release_now(decided, [], carry: carry))
+    :canceled => publisher.send(Server.releases.cancel(decided, [], carry: carry))
+  }
+
+  wait(1s)
+}
+
+pub fn carry_forward(publisher: TestClient, id: Str) {
+  shown = publisher.send(Server.releases.foresee_carry(id)).carry
+  publisher.send(Server.releases.carry_forward(id, Seen.of(shown.map(it => it.stamp))))
 }

@@ -44,7 +44,12 @@ view EarlierBundle(tie: Tie) {
 
 fn advice(tie: Tie) -> Text {
   name = tie.earlier.name
-  unless = if tie.hold is none { ", unless bringing it up to date takes those words out" } else { "" }
+  unless = if tie.hold is none {
+    ", unless bringing it up to date takes those words out"
+  } else {
+    ""
+  }
+
   way_out = "To schedule {tie.later.name}, first discard its change to {tie.address}{unless}."
   needed: Text = match tie.standing {
     :scheduled(at) => "{name} has to go live first, and its time is {when(at)}."

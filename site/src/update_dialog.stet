@@ -13,7 +13,11 @@ import ./tie_views { TieNotes }
 pub view UpdateDialog(id: Text, address: Text, on.close) {
   live latest = Server.updates.compare(id, address, [])
 
-  <dialog.Dialog class="update-dialog" aria-label="Bring {address} up to date" on.close={on.close()}>
+  <dialog.Dialog
+    class="update-dialog"
+    aria-label="Bring {address} up to date"
+    on.close={on.close()}
+  >
     <h2>"Bring {address} up to date"</h2>
     if @latest is some(comparison) {
       <Comparing id={id} address={address} comparison={comparison} on.close={on.close()}/>
@@ -24,10 +28,10 @@ pub view UpdateDialog(id: Text, address: Text, on.close) {
   </dialog.Dialog>
 }
 
-table Choice  | label: Str {
-  keep | "Keep this bundle's"
+table Choice    | label: Str {
+  keep          | "Keep this bundle's"
   take_incoming | "Take the incoming one"
-  type_own | "Type my own"
+  type_own      | "Type my own"
 }
 
 data Reply { choice: Choice? = none, typed: Text }
@@ -55,7 +59,8 @@ view Comparing(id: Text, address: Text, comparison: Comparison, on.close) {
   }
 
   live answers = @replies.filter_map(reply => reply.answer())
-  live settled = Server.updates.compare(id, address, if @answers.size == @replies.size { @answers } else { [] })
+  live settled =
+    Server.updates.compare(id, address, if @answers.size == @replies.size { @answers } else { [] })
   live shown = calls.keep_previous(@settled)
   live is_ready = @settled is some(it) and it.stamp == comparison.stamp and it.after is :ready(_, _)
 
@@ -78,7 +83,7 @@ view Comparing(id: Text, address: Text, comparison: Comparison, on.close) {
       match @shown.value?.after else comparison.after {
         :ready(page, ties) => {
           <h3>"How the page would change"</h3>
-          <PageDiff before={comparison.before} after={page}/>
+          <PageDiff before={copy comparison.before} after={copy page}/>
           <TieNotes ties={ties}/>
         }
         :blocked(obstacle) => <p class="alert warning">{obstacle.advice}</p>
@@ -96,8 +101,8 @@ fn unanswered(conflicts: [Piece]) -> List<Reply> {
 }
 
 table part_name(part: Part) -> Str {
-  :title => "the title"
-  :menu_label => "the menu label"
+  :title           => "the title"
+  :menu_label      => "the menu label"
   :text or :ending => "the text"
 }
 
@@ -130,7 +135,9 @@ view Side(label: Str, lines: [Text]) {
   <div>
     <dt>{label}</dt>
     if lines.all(line => line.is_blank()) {
-      <dd class="muted">if lines.is_empty() { "Nothing" } else { "Blank" }</dd>
+      <dd class="muted">
+        if lines.is_empty() { "Nothing" } else { "Blank" }
+      </dd>
     } else {
       <dd>{lines.join("\n")}</dd>
     }

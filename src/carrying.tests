@@ -1,0 +1,273 @@
+import calls { Seen }
+import tasks
+import server/scenarios
+import server/scenarios { TestClient }
+import ./account { joined }
+import ./bundle { Happening }
+import ./bundles
+import ./changes
+import ./editor
+import ./main { play }
+import ./page { Body }
+import ./people { invited }
+import ./releases
+import ./releases { Timing }
+import ./review
+import ./story { builds_on, is_warned, live_text, text }
+import ./team { carrying, march, seen, wait_until }
+
+with scenarios
+
+fn outline(pat: TestClient, id: Text, timing: Timing) -> Outline {
+  pat.send(Server.releases.foresee([id], timing, is_carrying: true)).carry else panic("it's on")
+}
+
+fn left(pat: TestClient, id: Text, timing: Timing) -> List<Text> {
+  outline(pat, id, timing).left.map(it => "{it.address} in {it.bundle.name}: {it.obstacle.name}")
+}
+
+test "case 1: a fix that's released now is carried into a waiting launch, and into no draft" {
+  play(() => {
+    (pat, ann) = (story.open_site(), joined("ann"))
+    (launch, ready) = (story.launch(pat), team.start_bundle(ann, "Title"))
+    story.retitle(ann, ready, "Hello")
+    ann.send(Server.bundles.set_ready(seen(ann, ready), true))
+    untouched = seen(ann, ready).value
+    carrying(pat, story.fix(pat), :now)
+
+    expect live_text() == "Welcome|Price 12|Open 9 to 5|Call 111"
+    expect not is_warned(pat, launch) and builds_on(pat, launch).is_empty()
+    expect pat.send(Server.review.of(launch)).activity[0].happening == Happening.carried_into(["/"])
+    expect seen(ann, ready).value == untouched
+    wait_until(march(10))
+    expect live_text() == "Meet Nova|Price 12|Open 9 to 5|Call 111"
+  })
+}
+
+test "case 2: a page with a conflict is named and left, and doesn't stop the release" {
+  play(() => {
+    pat = story.open_site()
+    (launch, fix) = (story.launch(pat), story.fix(pat))
+    team.reword(pat, launch, "/", "10", "15")
+    team.reword(pat, fix, "/", "111", "222")
+    untouched = seen(pat, launch).value
+    expect left(pat, fix, :now) == ["/ in Launch: conflict"]
+    carrying(pat, fix, :now)
+    expect seen(pat, launch).value == untouched and is_warned(pat, launch)
+  })
+}
+
+test "case 3: a waiting fix is carried in, carried again once it's edited, and taken out" {
+  play(() => {
+    pat = story.open_site()
+    (launch, fix) = (story.launch(pat), story.fix(pat))
+    carrying(pat, fix, :at(march(3)))
+    expect text(pat, launch) == "Meet Nova|Price 12|Open 9 to 5|Call 111"
+    expect builds_on(pat, launch) == ["Fix"]
+    expect pat.send(Server.review.of(fix)).built_on_by.map(it => it.later.name) == ["Launch"]
+
+    price = each("13", "10")
+    team.reword(pat, fix, "/", "12", price)
+    if each(true, false) {
+      team.carry_forward(pat, fix)
+      expect text(pat, launch) == "Meet Nova|Price {price}|Open 9 to 5|Call 111"
+    }
+
+    if not text(pat, launch).contains("Price 10") {
+      expect team.cancel(pat, fix) fails e and e.message.contains("“Launch” builds on “Fix”")
+    }
+
+    carrying(pat, fix, :canceled)
+    expect text(pat, launch) == "Meet Nova|Price 10|Open 9 to 5|Call 111"
+    expect builds_on(pat, launch).is_empty()
+  })
+}
+
+test "case 4: a canceled sale is taken out of each page that builds on it" {
+  play(() => {
+    pat = story.open_site()
+    (sale, hours, phone) = (story.sale(pat), story.hours(pat), story.phone(pat))
+    carrying(pat, sale, :canceled)
+    expect text(pat, hours) == "Welcome|Price 10|Open 8 to 6|Call 111"
+    expect text(pat, phone) == "Welcome|Price 10|Open 8 to 6|Call 222"
+    expect builds_on(pat, hours).is_empty() and builds_on(pat, phone) == ["Hours"]
+    expect text(pat, sale).contains("Half price")
+  })
+}
+
+test "case 4: the cancel is refused if a page has changed the sale's line" {
+  play(() => {
+    pat = story.open_site()
+    (sale, _, phone) = (story.sale(pat), story.hours(pat), story.phone(pat))
+    team.reword(pat, phone, "/", "Half price", "Half price, call us")
+    before = pat.send(Server.bundles.list())
+    expect carrying(pat, sale, :canceled) fails e
+      and e.message == "/ in “Phone” builds on “Sale”, which has to be on the schedule before it."
+    expect pat.send(Server.bundles.list()) == before
+  })
+}
+
+test "case 4: a draft holds nothing up, and loses the sale's line as it's scheduled" {
+  play(() => {
+    pat = story.open_site()
+    (sale, _) = (story.sale(pat), story.hours(pat))
+    phone = story.editing(pat, "Phone", march(12), "111", "222")
+    carrying(pat, sale, :canceled)
+    expect team.schedule(pat, phone, march(12)) fails e and e.message.contains("builds on “Sale”")
+    carrying(pat, phone, :at(march(12)))
+    expect text(pat, phone) == "Welcome|Price 10|Open 8 to 6|Call 222"
+  })
+}
+
+test "case 5: a page that goes ahead of the sale loses its line, and the sale gets the page's" {
+  play(() => {
+    pat = story.open_site()
+    (sale, hours) = (story.sale(pat), story.hours(pat))
+    expect team.release(pat, hours) fails e and e.message.contains("builds on “Sale”")
+    carrying(pat, hours, :now)
+    expect live_text() == "Welcome|Price 10|Open 8 to 6|Call 111"
+    expect builds_on(pat, sale).is_empty()
+    wait_until(march(5))
+    expect live_text() == "Welcome|Half price|Price 10|Open 8 to 6|Call 111"
+  })
+}
+
+test "a sale that's moved behind a page builds on it, in place of the other way round" {
+  play(() => {
+    pat = story.open_site()
+    (sale, hours, phone) = (story.sale(pat), story.hours(pat), story.phone(pat))
+    carrying(pat, sale, :at(march(9)))
+    expect text(pat, hours) == "Welcome|Price 10|Open 8 to 6|Call 111"
+    expect text(pat, sale) == "Welcome|Half price|Price 10|Open 8 to 6|Call 111"
+    expect [hours, sale, phone].map(id => builds_on(pat, id)) == [[], ["Hours"], ["Hours", "Sale"]]
+  })
+}
+
+test "a page builds on a fix that reaches it through another bundle" {
+  play(() => {
+    pat = story.open_site()
+    (_, hours, fix) = (story.sale(pat), story.hours(pat), story.fix(pat))
+    carrying(pat, fix, :at(march(3)))
+    expect builds_on(pat, hours) == ["Sale", "Fix"]
+    team.reword(pat, hours, "/", "Price 12", "Price 12 each")
+    expect carrying(pat, fix, :canceled) fails e and e.message.contains("“Hours” builds on “Fix”")
+  })
+}
+
+test "a line that a waiting bundle removes doesn't go early either" {
+  play(() => {
+    pat = story.open_site()
+    (launch, trim) = (story.launch(pat), story.editing(pat, "Trim", none, "\nCall 111", ""))
+    carrying(pat, trim, :at(march(3)))
+    carrying(pat, story.fix(pat), :now)
+    expect builds_on(pat, launch) == ["Trim"]
+    carrying(pat, launch, :now)
+    expect live_text() == "Meet Nova|Price 12|Open 9 to 5|Call 111"
+  })
+}
+
+test "case 7: a link that carrying would break stops the release" {
+  play(() => {
+    pat = story.open_site()
+    (launch, fix) = (story.launch(pat), story.fix(pat))
+    pat.send(Server.changes.remove_page(launch, "/shop"))
+    team.reword(pat, fix, "/", "111", "111\n[Shop](/shop)")
+    problems = pat.send(Server.releases.foresee([fix], :now, is_carrying: true)).problems
+    expect problems.map(it => (it.since, it.from, it.to)) == [(some(march(10)), "/", "/shop")]
+
+    refusal = "That would break 1 link. / links to /shop, which “Launch” removes."
+    before = pat.send(Server.bundles.list())
+    expect carrying(pat, fix, :now) fails e and e.message == refusal
+    expect pat.send(Server.bundles.list()) == before
+    team.release(pat, fix)
+    expect team.bring_up_to_date(pat, launch, "/") fails e and e.message == refusal
+    expect team.carry_forward(pat, fix) fails e and e.message == refusal
+  })
+}
+
+test "case 8: it's refused if what was shown is no longer what would be saved" {
+  play(() => {
+    pat = story.open_site()
+    (launch, fix) = (story.launch(pat), story.fix(pat))
+    shown = Seen.of(some(outline(pat, fix, :now).stamp))
+    match each(0..3) {
+      0 => team.reword(pat, launch, "/", "111", "222")
+      1 => team.reword(pat, launch, "/", "10", "15")
+      else => _ = story.phone(pat)
+    }
+
+    before = pat.send(Server.bundles.list())
+    expect pat.send(Server.releases.release_now(seen(pat, fix), [], carry: shown)) fails e
+      and e.code == "changed_elsewhere"
+    expect pat.send(Server.bundles.list()) == before
+  })
+}
+
+fn shop(body: Str) -> Content { Content { title: "Shop", body: Body.of(body) else never } }
+
+test "case 8: a page that would be too long is named and left, and the rest is carried" {
+  play(() => {
+    pat = story.open_site()
+    (long, stock) = ("x".repeat(19_000), team.start_bundle(pat, "Stock"))
+    team.edit_page(pat, stock, "/shop", shop(long))
+    team.release(pat, stock)
+    (launch, fix) = (story.launch(pat), story.fix(pat))
+    team.edit_page(pat, launch, "/shop", shop("{"a".repeat(799)}\n{long}"))
+    team.edit_page(pat, fix, "/shop", shop("{long}\n{"b".repeat(799)}"))
+    expect left(pat, fix, :now) == ["/shop in Launch: too_long"]
+    carrying(pat, fix, :now)
+    expect text(pat, launch).contains("Price 12")
+    expect pat.send(Server.editor.open(launch, "/shop")).content
+      == shop("{"a".repeat(799)}\n{long}")
+  })
+}
+
+test "only a publisher carries from a bundle's screen, and only into what's still to come" {
+  play(() => {
+    (pat, ann) = (story.open_site(), joined("ann"))
+    (sale, launch, fix) = (story.sale(pat), story.launch(pat), story.fix(pat))
+    expect team.carry_forward(pat, fix) fails e
+      and e.message == "This bundle isn't on the schedule."
+    team.release(pat, fix)
+    shown = Seen.of(pat.send(Server.releases.foresee_carry(fix)).carry.map(it => it.stamp))
+    expect ann.send(Server.releases.carry_forward(fix, shown)) fails e and e.kind is :forbidden
+
+    wait_until(march(5))
+    expect pat.send(Server.releases.carry_forward(fix, shown)) fails e
+      and e.code == "changed_elsewhere"
+    team.carry_forward(pat, fix)
+    expect text(pat, sale).contains("Price 10") and text(pat, launch).contains("Price 10")
+  })
+}
+
+test "if two publishers each release a fix at once, the launch loses neither that's accepted" {
+  play(() => {
+    (pat, quin) = (story.open_site(), invited("quin", :publisher).0)
+    (launch, fix) = (story.launch(pat), story.fix(pat))
+    other = story.editing(pat, "Number", none, "111", "222")
+    racing = [(copy pat, fix, 3), (copy quin, other, 4)].map(((who, id, day)) => {
+      shown = Seen.of(some(outline(who, id, :at(march(day))).stamp))
+      (copy who, Server.releases.schedule(seen(who, id), [], march(day), carry: shown))
+    })
+
+    simulate(only: [], () => {
+      replies = tasks.map_index(2, i => racing[i].0.post_call(racing[i].1))
+      expect replies.count(reply => reply.status() == 200) == 1
+      expect replies.count(reply => reply.contains("changed since")) == 1
+      expect text(pat, launch).contains("Price 12") == (replies[0].status() == 200)
+      expect text(pat, launch).contains("Call 222") == (replies[1].status() == 200)
+    })
+  })
+}
+
+test "a move and its carried pages are saved together, even if the server is killed" {
+  play(() => {
+    pat = story.open_site()
+    (sale, hours, phone) = (story.sale(pat), story.hours(pat), story.phone(pat))
+    shown = Seen.of(some(outline(pat, sale, :canceled).stamp))
+    canceling = Server.releases.cancel(seen(pat, sale), [], carry: shown)
+    simulate(only: [:crash, :power_loss], () => { _ = pat.post_call(canceling) })
+    is_on = pat.send(Server.review.of(sale)).summary.status is :scheduled
+    for id in [hours, phone] { expect text(pat, id).contains("Half price") == is_on }
+  })
+}
