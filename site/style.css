@@ -84,7 +84,8 @@
 .conflict dt { font-size: 0.85em; color: var(--muted-foreground) }
 .conflict dd { margin: 0; white-space: pre-wrap; overflow-wrap: anywhere }
 .conflict .segmented { flex-wrap: wrap; justify-self: start }
-.outcome { --gap: 0.5rem }
+.outcome, .carried-page { --gap: 0.5rem }
+.carried-page h3, .left-page p { margin: 0; overflow-wrap: anywhere }
 
 /* The editor */
 .editor { display: grid; grid-template: auto minmax(0, 1fr) / minmax(0, 1fr); gap: 0; height: calc(100dvh - var(--look-bars)); max-width: none }

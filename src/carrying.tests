@@ -1,7 +1,8 @@
 import calls { Seen }
 import tasks
+import test_tabs { css, role }
 import server/scenarios
-import server/scenarios { TestClient }
+import server/scenarios { TestClient, wait }
 import ./account { joined }
 import ./bundle { Happening }
 import ./bundles
@@ -269,5 +270,107 @@ test "a move and its carried pages are saved together, even if the server is kil
     simulate(only: [:crash, :power_loss], () => { _ = pat.post_call(canceling) })
     is_on = pat.send(Server.review.of(sale)).summary.status is :scheduled
     for id in [hours, phone] { expect text(pat, id).contains("Half price") == is_on }
+  })
+}
+
+const switch = "Carry changes forward"
+
+test "the dialog shows each page as it would become, and changes none with the switch off"
+    with test_tabs {
+  play(() => {
+    pat = story.open_site()
+    (launch, _, fix) = (story.launch(pat), story.phone(pat), story.fix(pat))
+    tab = pat.open_tab("/studio/bundles/{fix}")
+    tab.click("Release now…")
+    expect tab.is_checked(switch) and tab.count(css(".overwrite")) == 0
+    expect tab.texts(css(".carried-page h3")) == ["/ in Launch", "/ in Phone"]
+    expect tab.texts(css(".carried-page del")) == ["10", "10"]
+    expect tab.texts(css(".carried-page ins")) == ["12", "12"]
+
+    tab.click(switch)
+    expect tab.count(css(".carried-page")) == 0 and tab.count(css("dialog .overwrite")) == 1
+    is_on = each(true, false)
+    if is_on { tab.click(switch) }
+    tab.click("Go live")
+    expect tab.is_visible("Went live") and text(pat, launch).contains("Price 12") == is_on
+    tab.visit("/studio/bundles/{launch}")
+    expect tab.count(css(".activity p", text: "Admin carried changes forward into /"))
+      == if is_on { 1 } else { 0 }
+  })
+}
+
+test "the switch is only there if it has something to do at the chosen time" with test_tabs {
+  play(() => {
+    pat = story.open_site()
+    (launch, fix) = (story.launch(pat), story.fix(pat))
+    tab = pat.open_tab("/studio/bundles/{launch}")
+    tab.click("Move…")
+    expect tab.count(role(:switch)) == 0 and tab.is_enabled("Set this time")
+
+    tab.visit("/studio/bundles/{fix}")
+    tab.click("Schedule…")
+    expect tab.count(role(:switch)) == 0
+    tab.type("Release time", "2027-03-11T12:00")
+    expect tab.texts(css(".carried-page h3")) == ["/ in Fix"]
+    tab.type("Release time", "2027-03-03T12:00")
+    expect tab.texts(css(".carried-page h3")) == ["/ in Launch"]
+    expect tab.has_text(css(".carried-page .tie"), "builds on Fix")
+    tab.press_in("Release time", "enter")
+    expect tab.is_visible("Goes live") and tab.texts(css(".dependents li")) == ["/ in Launch"]
+  })
+}
+
+test "the dialog names a page that's left, and the tie that then stops a cancel" with test_tabs {
+  play(() => {
+    pat = story.open_site()
+    (sale, _, phone) = (story.sale(pat), story.hours(pat), story.phone(pat))
+    team.reword(pat, phone, "/", "Half price", "Half price, call us")
+    tab = pat.open_tab("/studio/bundles/{sale}")
+    tab.click("Cancel release…")
+    expect tab.texts(css(".left-page")) == [
+      "/ in Phone is left as it is, with its warning. It has a conflict: “Half price, call us” against nothing.",
+    ]
+    expect tab.texts(css("dialog .problems p")) == ["/ in Phone builds on Sale"]
+    expect tab.is_disabled("Take it off")
+  })
+}
+
+test "case 8: the dialog stops once if a page that it showed is edited" with test_tabs {
+  play(() => {
+    pat = story.open_site()
+    (launch, fix) = (story.launch(pat), story.fix(pat))
+    tab = pat.open_tab("/studio/bundles/{fix}")
+    tab.click("Release now…")
+    team.reword(invited("quin", :publisher).0, each(launch, fix), "/", "111", "222")
+    before = pat.send(Server.bundles.list())
+    wait(each(0s, 5s))
+    tab.click("Go live")
+    expect tab.has_text(css("dialog"), "changed since")
+      and pat.send(Server.bundles.list()) == before
+    tab.click("Go live")
+    expect text(pat, launch) == "Meet Nova|Price 12|Open 9 to 5|Call 222"
+  })
+}
+
+test "a publisher carries forward from a scheduled or a live bundle's screen" with test_tabs {
+  play(() => {
+    pat = story.open_site()
+    (launch, fix) = (story.launch(pat), story.fix(pat))
+    tab = pat.open_tab("/studio/bundles/{fix}")
+    expect not tab.is_visible("{switch}…")
+    if each(true, false) { team.release(pat, fix) } else { team.schedule(pat, fix, march(3)) }
+    expect not joined("ann").open_tab("/studio/bundles/{fix}").is_visible("{switch}…")
+
+    wait(5s)
+    tab.click("{switch}…")
+    expect tab.texts(css(".carried-page ins")) == ["12"]
+    team.reword(pat, launch, "/", "111", "222")
+    wait(5s)
+    tab.click("Carry them")
+    expect tab.has_text(css("dialog"), "changed since") and is_warned(pat, launch)
+    tab.click("Carry them")
+    expect text(pat, launch) == "Meet Nova|Price 12|Open 9 to 5|Call 222"
+    tab.click("{switch}…")
+    expect tab.is_disabled("Carry them") and tab.has_text(css("dialog"), "no scheduled page")
   })
 }

@@ -228,6 +228,7 @@ test "the publisher's dialog names a tie that a move would break" with test_tabs
     tab = pat.open_tab("/studio/bundles/{sale_then_hours(pat).0}")
     tab.click("Move…")
     tab.type("Release time", "2027-03-10T12:00")
+    tab.click("Carry changes forward")
     expect tab.texts(css("dialog .problems p")) == ["/ in Hours builds on Sale"]
     expect tab.texts(css("dialog .problems small"))
       == ["Sale has to go live first, and its time is Wed, Mar 10, 2027, 12:00 PM."]
@@ -236,6 +237,7 @@ test "the publisher's dialog names a tie that a move would break" with test_tabs
     tab.click("Set this time")
 
     tab.click("Cancel release…")
+    tab.click("Carry changes forward")
     expect tab.texts(css("dialog .problems small"))
       == ["Sale has to be on the schedule, and go live first."]
     expect tab.is_disabled("Take it off")
@@ -294,6 +296,7 @@ test "a fix that's started from the live page builds on nothing" with test_tabs 
     tab = pat.open_tab("/studio/bundles/{typo}")
     expect tab.count(css(".tie")) == 0
     tab.click("Release now…")
+    tab.click("Carry changes forward")
     expect tab.texts(css(".overwrite"))
       == ["Sale would replace the version of / from Typo, and wasn't written from it."]
     tab.click("Go live")

@@ -5,6 +5,7 @@ import widgets/toasts
 import ../../src/bundles
 import ../../src/releases
 import ../../src/review { Review }
+import ./carry_views { CarryDialog }
 import ./labels { when }
 import ./release_dialog { Decision, Intent, ReleaseDialog }
 
@@ -12,12 +13,14 @@ pub view ReleaseCard(bundle: Review) {
   live summary = bundle.summary
   live decision = calls.deciding_on(@summary.revision)
   var intent: Intent? = none
+  var is_carrying = false
 
   fn carry_out(chosen: Decision) {
     match chosen.timing {
-      :at(moment) => await Server.releases.schedule(@decision.seen, chosen.others, moment)
-      :now => await Server.releases.release_now(@decision.seen, chosen.others)
-      :canceled => await Server.releases.cancel(@decision.seen, chosen.others)
+      :at(moment) =>
+        await Server.releases.schedule(@decision.seen, chosen.others, moment, carry: chosen.carry)
+      :now => await Server.releases.release_now(@decision.seen, chosen.others, carry: chosen.carry)
+      :canceled => await Server.releases.cancel(@decision.seen, chosen.others, carry: chosen.carry)
     }
 
     @intent = none
@@ -56,6 +59,9 @@ pub view ReleaseCard(bundle: Review) {
     } else if @summary.status is :scheduled {
       <p class="muted">"Only a publisher can change it while it's scheduled."</p>
     }
+    if bundle.allowed.has(:carry) {
+      <button on.click={@is_carrying = true}>"Carry changes forward…"</button>
+    }
     if bundle.allowed.has(:hand_over) {
       is_draft = @summary.status is :draft
       <button
@@ -66,6 +72,9 @@ pub view ReleaseCard(bundle: Review) {
       </button>
     }
   </section>
+  if @is_carrying {
+    <CarryDialog bundle={@summary} on.close={@is_carrying = false}/>
+  }
   if @intent is some(intent) {
     <ReleaseDialog
       key={@summary.id}

@@ -1,6 +1,7 @@
 // Where a publisher changes a bundle's time. It plays the schedule forward as they choose, so they
 // know the answer before they press the button.
 import calls
+import calls { Seen }
 import locale
 import text_search
 import widgets/combobox
@@ -8,10 +9,12 @@ import widgets/combobox { Option }
 import widgets/dialog
 import ../../src/bundle { Revision }
 import ../../src/bundles
+import ../../src/forecast { Forecast }
 import ../../src/releases
 import ../../src/releases { Timing }
 import ../../src/summary { Summary }
 import ../../src/ties { Tie }
+import ./carry_views { CarryOutline, has_work }
 import ./forecast_view { ForecastView, OverwriteWarnings, is_clear }
 import ./layout { Field }
 
@@ -21,11 +24,13 @@ pub table Intent | title: Str                              | button: Str {
   cancel         | "Take it off the schedule?"             | "Take it off"
 }
 
-pub data Decision { timing: Timing, others: List<Revision> }
+pub data Decision { timing: Timing, others: List<Revision>, carry: Seen<Text?> }
 
 pub view ReleaseDialog(bundle: Summary, intent: Intent, on.decide: Decision, on.close) {
   var at = if bundle.release_time is none { bundle.details.aiming_for } else { bundle.release_time }
   var others = List<Summary>()
+  var is_carrying = true
+  var carry: Seen<Text?>? = none
   live timing: Timing? = match intent {
     :schedule => @at.map(moment => Timing.at(moment))
     :release => Timing.now
@@ -33,8 +38,12 @@ pub view ReleaseDialog(bundle: Summary, intent: Intent, on.decide: Decision, on.
   }
 
   live ids = [bundle.id] + @others.map(other => other.id)
-  live forecast = Server.releases.foresee(@ids, @timing else :now)
+  live forecast = Server.releases.foresee(@ids, @timing else :now, is_carrying: @is_carrying)
   live shown = calls.keep_previous(@forecast)
+
+  // A forecast with carrying off doesn't say what there'd be to carry, so the switch then stays.
+  live offers_switch =
+    @shown.value is some(it) and (it.carry.map(outline => has_work(outline)) else true)
 
   <dialog.Dialog class="release-dialog" aria-label={intent.title} on.close={on.close()}>
     <hgroup><h2>{intent.title}</h2><p>{bundle.details.name}</p></hgroup>
@@ -42,6 +51,7 @@ pub view ReleaseDialog(bundle: Summary, intent: Intent, on.decide: Decision, on.
       on.submit={await on.decide(Decision {
         timing: @timing else return,
         others: @others.map(it => it.revision),
+        carry: @carry else return,
       })}
     >
       if intent is :schedule {
@@ -54,26 +64,50 @@ pub view ReleaseDialog(bundle: Summary, intent: Intent, on.decide: Decision, on.
         />
       }
       <CompanionPicker bundle={bundle} intent={intent} chosen={edit @others}/>
+      if @timing is not none and @offers_switch {
+        <div>
+          <label>
+            <input type="checkbox" role="switch" checked={edit @is_carrying}/>
+            "Carry changes forward"
+          </label>
+          <small class="hint">"Brings the scheduled pages at these addresses up to date."</small>
+        </div>
+      }
       <div class="stack" role="status">
         if @timing is not none and @shown.value is some(outlook) {
           <ForecastView forecast={outlook}/>
           if intent is :cancel { <CompanionAdvice ties={outlook.broken_ties}/> }
           <OverwriteWarnings forecast={outlook}/>
+          if outlook.carry is some(outline) { <CarryOutline outline={outline}/> }
         }
       </div>
       <footer>
         <button type="button" autofocus={intent is not :schedule} on.click={on.close()}>
           "Close"
         </button>
-        <button
-          class="primary"
-          disabled={@timing is none or (@forecast is some(outlook) and not is_clear(outlook))}
-        >
-          {intent.button}
-        </button>
+        if @timing is not none and @forecast is some(outlook) {
+          <DecideButton
+            key="{@ids.join(" ")} {@at.map(it => it.ms()) else 0} {@is_carrying}"
+            label={intent.button}
+            forecast={outlook}
+            on.press={@carry = value}
+          />
+        } else {
+          <button class="primary" disabled>{intent.button}</button>
+        }
       </footer>
     </form>
   </dialog.Dialog>
+}
+
+// This starts over with each choice that the publisher makes, so only someone else's change to the
+// carried pages stops their press.
+view DecideButton(label: Str, forecast: Forecast, on.press: Seen<Text?>) {
+  live decision = calls.deciding_on(forecast.carry.map(it => it.stamp))
+
+  <button class="primary" disabled={not is_clear(forecast)} on.click={on.press(@decision.seen)}>
+    {label}
+  </button>
 }
 
 view CompanionAdvice(ties: [Tie]) {
