@@ -374,3 +374,14 @@ test "a publisher carries forward from a scheduled or a live bundle's screen" wi
     expect tab.is_disabled("Carry them") and tab.has_text(css("dialog"), "no scheduled page")
   })
 }
+
+test "unfolding a carried page's text doesn't release the bundle" with test_tabs {
+  play(() => {
+    pat = story.open_site()
+    _ = story.launch(pat)
+    tab = pat.open_tab("/studio/bundles/{story.editing(pat, "Number", none, "111", "222")}")
+    tab.click("Release now…")
+    tab.click(css(".carried-page button"))
+    expect tab.has_text(css(".carried-page"), "Meet Nova") and tab.is_visible("Not scheduled")
+  })
+}
