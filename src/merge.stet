@@ -66,8 +66,13 @@ fn ending(content: Content) -> List<Text> {
 }
 
 fn text_pieces(start: [Text], own: [Text], incoming: [Text]) -> List<Piece> {
-  agreed = with_shared_lines(with_shared_lines(start, own, incoming), incoming, own)
-  (mine, theirs) = (line_edits.places(agreed, own), line_edits.places(agreed, incoming))
+  var mine = line_edits.places(start, own), theirs = line_edits.places(start, incoming)
+  for is_own in [true, false] {
+    shared = if is_own { with_shared_lines(mine, theirs) } else { with_shared_lines(theirs, mine) }
+    agreed = shared else continue
+    (mine, theirs) = (line_edits.places(agreed, own), line_edits.places(agreed, incoming))
+  }
+
   List.filled_by(mine.size, i => Piece {
     part: :text,
     start: mine[i].was,
@@ -78,17 +83,15 @@ fn text_pieces(start: [Text], own: [Text], incoming: [Text]) -> List<Piece> {
 
 // If a side rewrote several lines at once, it's a guess which became which. So a line that both
 // sides wrote could land in two places, and go in twice. This returns the starting lines with such
-// a line already in, where `one` has it.
-fn with_shared_lines(start: [Text], one: [Text], other: [Text]) -> List<Text> {
-  (ones, others) = (line_edits.places(start, one), line_edits.places(start, other))
-
-  // By their stretch, how often each line is new in `other` at a place where it isn't in `one`.
+// a line already in, where `ones` has it, or none if there's no such line.
+fn with_shared_lines(ones: [Place], others: [Place]) -> List<Text>? {
+  // By their stretch, how often each line is new in `others` at a place where it isn't in `ones`.
   var unmet = Map<(Int, Text), Int>()
   for i, place in others {
     for line in only_in(place, ones[i]) { unmet.get_or_insert((place.stretch, line), 0) += 1 }
   }
 
-  var lines = List<Text>()
+  var lines = List<Text>(), is_any_shared = false
   for i, place in ones {
     var shared = List<Text>()
     for line in only_in(place, others[i]) {
@@ -97,13 +100,14 @@ fn with_shared_lines(start: [Text], one: [Text], other: [Text]) -> List<Text> {
       if edit unmet.get((others[i].stretch, line)) is some(count) and count > 0 {
         count -= 1
         shared.push(line)
+        is_any_shared = true
       }
     }
 
     lines.extend(if shared.is_empty() { place.was } else { shared })
   }
 
-  lines
+  if is_any_shared { lines } else { none }
 }
 
 fn only_in(place: Place, other: Place) -> List<Text> {

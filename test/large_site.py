@@ -91,7 +91,7 @@ def check_ties():
     """Rewrites every page twice more, each time from the versions that are waiting."""
     ids = []
     for name, days, longest in [("Sale", 50, "🍵" * 20_000), ("Hours", 60, "🌿" * 20_000)]:
-        at = (datetime.datetime.now(datetime.timezone.utc) + datetime.timedelta(days=days)).isoformat()
+        at = in_days(days)
         ids.append(call("bundles/create", details={"name": name, "aiming_for": at}))
         write(ids[-1], "/long", longest)
         for page in range(PAGES):
@@ -100,13 +100,63 @@ def check_ties():
 
     assert len(timed("releases/foresee", ids=ids[:1], timing="canceled")["broken_ties"]) == PAGES + 1
     assert timed("releases/foresee", ids=ids, timing="canceled")["broken_ties"] == []
-    assert all(len(page["ties"]) == 1 for page in timed("review/of", id=ids[1])["differences"])
+
+    # Sale rewrote the scheduled bundles' lines, so Hours builds on those too.
+    ties = [[tie["earlier"]["name"] for tie in page["ties"]] for page in timed("review/of", id=ids[1])["differences"]]
+    assert all(names[0] == "Sale" for names in ties)
+    assert sorted(map(len, ties)) == [1] * (PAGES + 1 - 3 * SCHEDULED) + [2] * 3 * SCHEDULED
     assert timed("editor/open", id=ids[1], address="/long")["ties"][0]["earlier"]["name"] == "Sale"
     try:
         decide("cancel", ids[0])
         raise AssertionError("Sale was canceled")
     except urllib.error.HTTPError as refusal:
         assert "/long in “Hours” builds on “Sale”" in refusal.read().decode()
+
+
+def in_days(days):
+    return (datetime.datetime.now(datetime.timezone.utc) + datetime.timedelta(days=days)).isoformat()
+
+
+def carrying(export, bundle, timing):
+    outline = timed("releases/foresee", ids=[bundle], timing=timing, is_carrying=True)["carry"]
+    seen = call("review/of", id=bundle)["summary"]["revision"]
+    timed(f"releases/{export}", seen=seen, others=[], carry=outline["stamp"])
+    return len(outline["carried"]), len(outline["left"])
+
+
+def check_combining():
+    """Carries a fix through a long chain of full pages, and settles thousands of conflicts."""
+    lines = [f"{n:04}" for n in range(3_900)]
+    starts = {"/chain": "\n".join(lines), "/alike": "a\n" * 9_000, "/clash": "\n".join(lines)}
+    first = call("bundles/create", details={"name": "Lines"})
+    for address, body in starts.items():
+        call("changes/add_page", id=first, address=address, title="A page")
+        write(first, address, body)
+    decide("release_now", first)
+
+    chain = []
+    for week in range(60):
+        chain.append(call("bundles/create", details={"name": f"Week {week}", "aiming_for": in_days(100 + week)}))
+        lines[week] += "!"
+        write(chain[-1], "/chain", "\n".join(lines))
+        if week == 0:
+            write(chain[0], "/alike", "b\n" + "a\n\n" * 5_999 + "a")
+            write(chain[0], "/clash", "\n".join(f"{n:04x}"[::-1].upper() + "x" for n in range(3_300)))
+        decide("schedule", chain[-1], at=in_days(100 + week))
+
+    fix = call("bundles/create", details={"name": "Fix"})
+    write(fix, "/chain", starts["/chain"] + "\nFixed")
+    write(fix, "/alike", starts["/alike"] + "c")
+    write(fix, "/clash", "\n".join(f"y{n:03x}" for n in range(3_900)))
+    assert carrying("release_now", fix, "now") == (61, 1)
+    assert carrying("cancel", chain[0], "canceled") == (59, 0)
+    last = timed("editor/open", id=chain[-1], address="/chain")
+    assert last["content"]["body"] == "\n".join(["0000"] + lines[1:] + ["Fixed"]) and len(last["ties"]) == 58
+
+    page = {"id": chain[0], "address": "/clash"}
+    shown = timed("updates/compare", **page, answers=[])
+    timed("updates/save", **page, shown=shown["stamp"], answers=["take_incoming"] * len(shown["conflicts"]))
+    assert call("editor/open", **page)["content"]["body"].startswith("y000\ny001")
 
 
 def check_broken_links():
@@ -166,3 +216,6 @@ with serving(**admin):
     check_broken_links()
     link_to_next_name()
 check_renames()
+with serving(**admin, DATA=os.path.abspath("combining")):
+    call("account/sign_in", email=admin["ADMIN_EMAIL"], password=admin["ADMIN_PASSWORD"])
+    check_combining()
