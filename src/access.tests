@@ -8,6 +8,7 @@ import ./people { invited }
 import ./team
 import ./releases
 import ./sample
+import ./updates
 import ./website
 import ./changes
 
@@ -61,6 +62,7 @@ test "a visitor can't tell that a bundle is about to go live" with scenarios {
     scheduling = Server.releases.schedule(team.seen(pat, id), [], team.march(2))
     _ = worlds.secretly(owner: pat, outsiders: [anonymous()], () => pat.post_call(scheduling))
     for address in ["/", "/merger"] { _ = anonymous().send(Server.website.read(address)) }
+    expect anonymous().send(Server.updates.compare(id, "/", [])) fails e and e.kind is :signed_out
     _ = invited("bo")  // so that a visitor sets a password
   })
 }

@@ -1,16 +1,17 @@
 // Works out how the scheduled pages at some addresses would be brought up to date, earliest first.
-import ./bundle { Change }
+import ./bundle { Bundle, Change }
 import ./combining
 import ./combining { Incoming }
 import ./merge { Obstacle, Piece }
 import ./page { Content, Page }
-import ./schedule { Named, Schedule }
+import ./schedule { Named, Schedule, time_if }
 import ./stamps { Stamper }
 import ./ties
 import ./ties { Tie }
 import ./timeline { Version }
 
-pub data Carried { id: Text, address: Text, change: Change }
+// All of a bundle's changes, once those at `addresses` have been brought up to date.
+pub data Carried { changes: Map<Text, Change>, addresses: List<Text> = [] }
 
 // A page that's behind, but stays as it is. `conflict` is the first of `conflict_count`.
 pub data LeftPage {
@@ -21,36 +22,49 @@ pub data LeftPage {
   conflict_count: Int,
 }
 
-pub data Plan { carried: List<Carried> = [], left: List<LeftPage> = [] }
+fn LeftPage.new(bundle: Named, address: Text, obstacle: Obstacle, conflicts: [Piece]) -> LeftPage {
+  LeftPage {
+    bundle,
+    address,
+    obstacle,
+    conflict: conflicts.first(),
+    conflict_count: conflicts.size,
+  }
+}
+
+// `carried` goes by the bundle's id.
+pub data Plan { carried: Map<Text, Carried> = Map(), left: List<LeftPage> = [] }
 
 // Plans for the addresses that the `chosen` bundles change, supposing that those in `ids` go live
 // at `at`, or are canceled if that's none.
 pub fn Plan.new(schedule: Schedule, chosen: [Text], ids: [Text], at: Moment?) -> Plan {
+  // A bundle that's off the schedule or already live is never touched.
+  claim result.fits(schedule, ids, at)
+
   addresses = Set.of(chosen.flat_map(id => schedule.bundles.get(id)?.changes.keys() else []))
   moved = schedule.moved(ids, at)
-  versions = moved.versions().filter(it => addresses.has(it.address)).sorted_by(it => it.at)
+  versions = schedule.versions_if(ids, at).filter(it => addresses.has(it.address))
   var plan = Plan {}, last = Map<Text, (Moment, Incoming)>(), live = Map<Text, Content?>()
-  for Version { address, at: time, bundle_id: id, page: _ } in versions {
+  for Version { address, at: time, bundle_id: id, page: _ } in versions.sorted_by(it => it.at) {
+    invariant plan.fits(schedule, ids, at)
+
+    saved = schedule.bundle(id)
     var change = copy schedule.change(id, address)
+    prove time_if(id, saved, ids, at) is not none
 
     // A bundle that this very move releases isn't live yet.
-    if not schedule.bundle(id).is_released(schedule.now)
+    if not saved.is_released(schedule.now)
         and last.get(address) is some((sooner, earlier))
         and sooner < time
         and combining.behind(moved, id, address, change, earlier, live.get(address) else none)
           is some(page) {
       {
         change = page.combined([])
-        plan.carried.push(Carried { id, address, change })
+        edit carried = plan.carried.get_or_insert(id, Carried { changes: saved.changes })
+        carried.changes[address] = change
+        carried.addresses.push(address)
       } catch obstacle {
-        conflicts = page.conflicts()
-        plan.left.push(LeftPage {
-          bundle: schedule.named(id),
-          address,
-          obstacle,
-          conflict: conflicts.first(),
-          conflict_count: conflicts.size,
-        })
+        plan.left.push(LeftPage(schedule.named(id), address, obstacle, page.conflicts()))
       }
     }
 
@@ -61,22 +75,67 @@ pub fn Plan.new(schedule: Schedule, chosen: [Text], ids: [Text], at: Moment?) ->
   plan
 }
 
+pub spec fn Plan.fits(self, schedule: Schedule, ids: [Text], at: Moment?) -> Bool {
+  every id: Text {
+    if @carried.get(id) is some(carried) {
+      schedule.bundles.get(id) is some(saved)
+        and not saved.is_released(schedule.now)
+        and time_if(id, saved, ids, at) is not none
+        and carried.fits(saved)
+    }
+  }
+}
+
+// Whether it has that bundle's changes, of which only those at its `addresses` may differ.
+pub spec fn Carried.fits(self, saved: Bundle) -> Bool {
+  every address: Text {
+    (after, before) = (@changes.get(address), saved.changes.get(address))
+    after?.number == before?.number and (@addresses.has(address) or identical(after, before))
+  }
+}
+
+// What a bundle is once its pages have been carried, apart from its history.
+pub spec fn Plan.applied_to_bundle(self, id: Text, found: Bundle?) -> Bundle? {
+  saved = try found
+  if @carried.get(id) is some(carried) {
+    Bundle { ..saved, changes: carried.changes }
+  } else {
+    saved
+  }
+}
+
 // The schedule with the carried pages in it, and its times as they were.
 pub fn Plan.applied_to(self, take schedule: Schedule) -> Schedule {
-  for page in @carried {
-    schedule.bundles[page.id].changes[page.address] = page.change
+  claim result.now == old schedule.now and identical(result.own_hosts, old schedule.own_hosts)
+  claim result.bundles.keys() == (old schedule).bundles.keys()
+  claim every id: Text {
+    identical(result.bundles.get(id), @applied_to_bundle(id, (old schedule).bundles.get(id)))
+  }
+
+  for id, edit saved in schedule.bundles {
+    if @carried.get(id) is some(carried) { saved.changes = carried.changes }
   }
 
   schedule
 }
 
+// Each carried page, as its bundle's id, its address and its new change.
+fn Plan.pages(self) -> List<(Text, Text, Change)> {
+  var pages = List<(Text, Text, Change)>()
+  for id, carried in @carried {
+    for address in carried.addresses { pages.push((id, address, carried.changes[address])) }
+  }
+
+  pages
+}
+
 // Stands for all that would be saved.
 pub fn Plan.stamp(self) -> Text {
   var stamper = Stamper()
-  for page in @carried {
-    stamper.add(page.id)
-    stamper.add(page.address)
-    stamper.add_change(page.change)
+  for (id, address, change) in @pages() {
+    stamper.add(id)
+    stamper.add(address)
+    stamper.add_change(change)
   }
 
   stamper.stamp()
@@ -88,13 +147,15 @@ pub data CarriedPage { bundle: Named, address: Text, before: Page?, after: Page?
 pub data Outline { stamp: Text, carried: List<CarriedPage>, left: List<LeftPage> }
 
 pub fn Plan.outline(self, schedule: Schedule, ids: [Text], at: Moment?) -> Outline {
+  claim result.stamp == @stamp()
+
   moved = schedule.moved(ids, at)
-  carried = @carried.map(it => CarriedPage {
-    bundle: schedule.named(it.id),
-    address: it.address,
-    before: schedule.change(it.id, it.address).page.map(page => page.under(schedule.own_hosts)),
-    after: it.change.page.map(page => page.under(schedule.own_hosts)),
-    ties: ties.of_page(moved, it.id, it.address, it.change.builds_on, it.change.trails),
+  carried = @pages().map(((id, address, change)) => CarriedPage {
+    bundle: schedule.named(id),
+    address,
+    before: schedule.change(id, address).page.map(page => page.under(schedule.own_hosts)),
+    after: change.page.map(page => page.under(schedule.own_hosts)),
+    ties: ties.of_page(moved, id, address, change.builds_on, change.trails),
   })
 
   Outline { stamp: @stamp(), carried, left: @left }

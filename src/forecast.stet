@@ -44,7 +44,7 @@ pub spec fn Forecast.is_clear(self) -> Bool {
 }
 
 pub fn Forecast.new(schedule: Schedule, ids: [Text], at: Moment?) -> Forecast {
-  claim result.is_clear() == is_harmless(schedule, ids, at)
+  claim result.is_clear() == is_harmless(schedule, ids, at) and result.carry is none
 
   versions = schedule.versions_if(ids, at)
   as_read = timeline.read_from(versions, schedule.own_hosts, schedule.now)
@@ -65,6 +65,9 @@ pub fn Forecast.new(schedule: Schedule, ids: [Text], at: Moment?) -> Forecast {
 
 // The same, once the pages in `plan` have been carried.
 pub fn with_carry(schedule: Schedule, plan: Plan, ids: [Text], at: Moment?) -> Forecast {
+  claim result.is_clear() == is_harmless(plan.applied_to(schedule), ids, at)
+  claim result.carry?.stamp == plan.stamp()
+
   Forecast {
     ..Forecast(plan.applied_to(schedule), ids, at),
     carry: plan.outline(schedule, ids, at),

@@ -21,13 +21,18 @@ pub fn is_accepted_as_foreseen(
   seen: Seen<Revision>,
   others: List<Revision>,
   timing: Timing,
+  is_carrying: Bool,
 ) -> ProofOnly<Bool> fails nothing {
   claim result
 
   (before, now, all) = (copy db, tx.now, [seen.value] + others)
   ids = all.map(it => it.id)
-  dialog = releases.foresee(user, db, now, ids, timing) catch _ { return proof_only(false) }
-  is_accepted = carry_out(user, edit db, edit tx, seen, others, timing)
+  dialog = releases.foresee(user, db, now, ids, timing, is_carrying) catch _ {
+    return proof_only(false)
+  }
+
+  carry = Seen.of(dialog.carry.map(it => it.stamp))
+  is_accepted = carry_out(user, edit db, edit tx, seen, others, timing, carry)
 
   at: Moment? = match timing {
     :at(moment) => moment
@@ -36,14 +41,17 @@ pub fn is_accepted_as_foreseen(
   }
 
   spec may_move = releases.may_move_all(before, user, now, all, at)
-  (was, is_now) = (access.schedule(before, user, now), access.schedule(db, user, now))
+  plan = releases.plan_for(before, user, now, ids, at, is_carrying)
+  (saved, is_now) = (access.schedule(before, user, now), access.schedule(db, user, now))
+  was = if is_carrying { plan.applied_to(copy saved) } else { copy saved }
 
   // A refused call has made its edits to `db`, and it's the store that then drops them.
   prove if may_move or is_accepted { dialog.is_clear() == is_accepted } by {
     state.any_reading_will_do(db, is_now)
     prove if at is some(moment) { moment >= now }
     prove dialog.is_clear() == forecast.is_harmless(was, ids, at)
-    same_verdict(before, db, was, is_now, ids, at)
+    same_ids(before, db, saved, is_now)
+    same_verdict(was, is_now, ids, at)
   }
 
   proof_only(if is_accepted { dialog.is_clear() } else { not (may_move and dialog.is_clear()) })
@@ -57,12 +65,13 @@ fn carry_out(
   seen: Seen<Revision>,
   others: List<Revision>,
   timing: Timing,
+  carry: Seen<Text?>,
 ) -> Bool {
   {
     match timing {
-      :at(moment) => releases.schedule(user, edit db, edit tx, seen, others, moment)
-      :now => releases.release_now(user, edit db, edit tx, seen, others)
-      :canceled => releases.cancel(user, edit db, edit tx, seen, others)
+      :at(moment) => releases.schedule(user, edit db, edit tx, seen, others, moment, carry)
+      :now => releases.release_now(user, edit db, edit tx, seen, others, carry)
+      :canceled => releases.cancel(user, edit db, edit tx, seen, others, carry)
     }
   } catch _ {
     return false
@@ -72,20 +81,12 @@ fn carry_out(
 }
 
 // The dialog supposes a move, and a mutation makes it and then looks. They see the same versions.
-proof fn same_verdict(
-  before: State,
-  after: State,
-  was: Schedule,
-  is_now: Schedule,
-  ids: [Text],
-  at: Moment?,
-) {
-  require before.has_just(was.bundles), after.has_just(is_now.bundles), was.now == is_now.now
+proof fn same_verdict(was: Schedule, is_now: Schedule, ids: [Text], at: Moment?) {
+  require was.bundles.keys() == is_now.bundles.keys(), was.now == is_now.now
   require is_now.is_moved(was, ids, at), identical(was.own_hosts, is_now.own_hosts)
   claim forecast.is_harmless(was, ids, at) == forecast.is_harmless(is_now, [], none)
 
   ties.same_once_moved(was, is_now, ids, at)
-  same_ids(before, after)
   (old_list, new_list) = (was.bundles.entry_list(), is_now.bundles.entry_list())
   prove every i in 0..old_list.size {
     old_list[i].key == new_list[i].key
@@ -101,9 +102,10 @@ proof fn same_verdict(
 }
 
 // A move leaves the bundles in the same order.
-proof fn same_ids(before: State, after: State) {
+proof fn same_ids(before: State, after: State, was: Schedule, is_now: Schedule) {
+  require before.has_just(was.bundles), after.has_just(is_now.bundles)
   require every id: Text { (before.bundle(id) is none) == (after.bundle(id) is none) }
-  claim before.bundles.entries().map(it => it.0) == after.bundles.entries().map(it => it.0)
+  claim was.bundles.keys() == is_now.bundles.keys()
 
   same_members_sorted(
     before.bundles.entries().map(it => it.0),

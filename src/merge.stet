@@ -20,13 +20,6 @@ pub fn Piece.is_conflict(self) -> Bool {
 
 // Returns none for a conflict.
 fn Piece.outcome(self) -> List<Text>? {
-  // No change is lost, and none is invented.
-  claim if result is some(lines) {
-    (@own == @start or lines == @own)
-      and (@incoming == @start or lines == @incoming)
-      and (lines == @own or lines == @incoming)
-  }
-
   if @own == @start { return @incoming }
   if @incoming == @start or @incoming == @own { @own } else { none }
 }
@@ -136,8 +129,33 @@ pub fn combine(all: [Piece], answers: [Answer]) -> Content fails Obstacle {
 
 // What goes at each place, if there's one answer for each conflict.
 fn settle(all: [Piece], answers: [Answer]) -> List<List<Text>>? {
+  // Wherever there's no conflict, the result has what either side changed, and nothing else.
+  claim if result is some(settled) {
+    settled.size == all.size and every i in 0..all.size {
+      (piece, lines) = (all[i], settled[i])
+      if piece.is_conflict() {
+        any answer in answers { lines == piece.settled_by(answer) }
+      } else {
+        (piece.own == piece.start or lines == piece.own)
+          and (piece.incoming == piece.start or lines == piece.incoming)
+          and (lines == piece.own or lines == piece.incoming)
+      }
+    }
+  }
+
+  claim (result is none) == (answers.size != all.count(piece => piece.is_conflict()))
+
   var outcomes = List<List<Text>>(), used = 0
-  for piece in all {
+  for done, piece in all {
+    invariant outcomes.size == done and used == all[..done].count(it => it.is_conflict())
+    invariant used <= answers.size and every i in 0..done {
+      if all[i].outcome() is some(lines) {
+        outcomes[i] == lines
+      } else {
+        any answer in answers { outcomes[i] == all[i].settled_by(answer) }
+      }
+    }
+
     if piece.outcome() is some(lines) {
       outcomes.push(lines)
     } else {

@@ -32,7 +32,7 @@ export query foresee(
 
   whole = access.schedule(db, user, now)
   if not is_carrying { return Forecast(whole, ids, at) }
-  forecast.with_carry(whole, Plan(whole, ids, ids, at), ids, at)
+  forecast.with_carry(whole, plan_for(db, user, now, ids, at, is_carrying), ids, at)
 }
 
 // Schedules them, or moves those that already have a time.
@@ -113,11 +113,36 @@ spec fn may_move(db: State, user: User, now: Moment, seen: Revision, at: Moment?
     }
 }
 
-// Just these bundles have the new time, and no page has changed.
-spec fn has_moved(db: State, before: State, all: [Revision], at: Moment?) -> Bool {
+// Just these bundles have the new time, and no page has changed but those in `plan`.
+spec fn has_moved(db: State, before: State, all: [Revision], at: Moment?, plan: Plan) -> Bool {
   every id: Text {
-    is_moved(id, db.bundle(id), before.bundle(id), all.map(it => it.id), at)
+    is_moved(
+      id,
+      db.bundle(id),
+      plan.applied_to_bundle(id, before.bundle(id)),
+      all.map(it => it.id),
+      at,
+    )
   }
+}
+
+// What a move would carry, which is nothing with the switch off.
+pub fn plan_for(
+  db: State,
+  user: User,
+  now: Moment,
+  ids: [Text],
+  at: Moment?,
+  is_carrying: Bool,
+) -> Plan {
+  claim if not is_carrying { result.carried.is_empty() }
+  claim every id: Text {
+    if result.carried.get(id) is some(carried) {
+      db.bundle(id) is some(saved) and not saved.is_released(now) and carried.fits(saved)
+    }
+  }
+
+  if is_carrying { Plan(access.schedule(db, user, now), ids, ids, at) } else { Plan {} }
 }
 
 fn set_times(
@@ -131,37 +156,57 @@ fn set_times(
   happening: Happening,
 ) {
   spec all = [seen.value] + others
-  claim if succeeds { (at else tx.now) >= tx.now }
-  claim if succeeds or may_move_all(old db, user, tx.now, all, at) {
-    has_moved(db, old db, all, at) and succeeds == db.is_sound(tx.now)
+  spec planned = plan_for(old db, user, tx.now, all.map(it => it.id), at, carry.value is not none)
+  spec is_as_shown = carry.value is none or carry.value == planned.stamp()
+  claim if succeeds { (at else tx.now) >= tx.now and is_as_shown }
+  claim if succeeds or (may_move_all(old db, user, tx.now, all, at) and is_as_shown) {
+    has_moved(db, old db, all, at, planned) and succeeds == db.is_sound(tx.now)
   }
 
   ids = ([seen.value] + others).map(it => it.id)
-  plan = if carry.value is none {
-    Plan {}
-  } else {
-    Plan(access.schedule(db, user, tx.now), ids, ids, at)
-  }
-
+  plan = plan_for(db, user, tx.now, ids, at, carry.value is not none)
   move_each(edit db, user, tx, seen, others, at, happening)
   if carry.value is not none { save_carried(edit db, user, tx, plan, carry) }
   check_schedule(db, user, tx.now)
 }
 
 fn save_carried(edit db: State, user: User, tx: Tx, plan: Plan, shown: Seen<Text?>) {
+  claim succeeds == (shown.value == plan.stamp())
+  claim if succeeds {
+    every id: Text { is_carried(db, old db, plan, id) }
+  }
+
   shown.check_unchanged(
     plan.stamp(),
     "The pages to carry forward have changed since you saw them. Look them over, and try again.",
   )
 
-  for id in Set.of(plan.carried.map(it => it.id)) {
+  for id, carried in plan.carried {
+    invariant every other: Text {
+      if _rest.has(other) or not plan.carried.has(other) {
+        identical(db.bundles.row(other), (old db).bundles.row(other))
+      } else {
+        is_carried(db, old db, plan, other)
+      }
+    }
+
     var saved =
       copy access.open(user, db.bundles.get(id) else panic("the plan came from this state"))
-    pages = plan.carried.filter(it => it.id == id)
-    for page in pages { saved.changes[page.address] = page.change }
-    saved.record(:carried_into(pages.map(it => it.address)), user.id, tx.now)
+    saved.changes = carried.changes
+    saved.record(:carried_into(carried.addresses), user.id, tx.now)
     db.save(id, saved)
   }
+}
+
+// Whether this bundle has the plan's pages and an event for them, or is untouched if it has none.
+spec fn is_carried(db: State, before: State, plan: Plan, id: Text) -> Bool {
+  carried = plan.carried.get(id) else return identical(db.bundles.row(id), before.bundles.row(id))
+  db.bundle(id) is some(saved)
+    and before.bundle(id) is some(was)
+    and identical(saved.changes, carried.changes)
+    and saved.stage == was.stage
+    and saved.history.size == was.history.size + 1
+    and saved.history.last()?.happening == Happening.carried_into(carried.addresses)
 }
 
 fn move_each(
@@ -175,7 +220,7 @@ fn move_each(
 ) {
   spec all = [seen.value] + others
   claim if succeeds {
-    has_moved(db, old db, all, at) and (at else tx.now) >= tx.now
+    has_moved(db, old db, all, at, Plan {}) and (at else tx.now) >= tx.now
   }
 
   claim if may_move_all(old db, user, tx.now, all, at) { succeeds }

@@ -33,6 +33,8 @@ pub fn loans(
   if ties.any(it => it.1 is :lines(_)) {
     rewrite = Rewrite(change.base?.value, content)
     for (source, trail) in ties {
+      invariant every loan in traced { change.builds_on.has(loan.source) }
+
       :lines(lines) = trail else continue
       traced.push(Loan { source, lines: beyond(rewrite.follow(lines), on_page, public) })
     }

@@ -63,6 +63,14 @@ export mutation save(
   shown: Seen<Text>,
   answers: List<Answer>,
 ) {
+  // What's saved is what `compare` makes of the very versions that it stamped.
+  claim if succeeds {
+    find(access.schedule(old db, user, tx.now), id, address) returns compared
+      and compared.stamp == shown.value
+      and compared.page.combined(answers) returns change
+      and identical(db.bundle(id)?.changes.get(address), some(change))
+  }
+
   var saved = access.bundle(db, user, tx.now, id, :write)
   found = find(access.schedule(db, user, tx.now), id, address)
   shown.check_unchanged(

@@ -41,8 +41,12 @@ pub fn Rewrite.follow(self, lines: [Text]) -> List<Text> {
   claim every line in lines { result.has(line) }
 
   marked = Set.of(lines)
-  var found = copy marked, lost = Set<Text>()
-  for line in lines {
+  lines + @made_from(marked).filter(line => not marked.has(line))
+}
+
+fn Rewrite.made_from(self, marked: Set<Text>) -> List<Text> {
+  var found = Set<Text>(), lost = Set<Text>()
+  for line in marked {
     if @start.has(line) or @own.has(line) { continue }
     for word in words([line]) { lost.add(word) }
   }
