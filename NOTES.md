@@ -42,7 +42,7 @@
 - A draft or a ready bundle holds nothing up. If what it builds on is deleted or discarded, it can't be scheduled until combining takes those words out or its own change to that page is discarded, even if the other bundle changes that page anew.
 - If the schedule changes while a writer has unsaved typing, the page builds on each waiting version that the editor has had since they began. If they give up all of that typing, as with "Use theirs", they start afresh.
 - If a waiting bundle's words come into an editor that's already open, what's typed after that doesn't survive a reload.
-- A save may be refused if the editor has had words from a bundle that the page no longer starts from, and the page would then build on over 50 changes.
+- A save may be refused if the editor has had words from a bundle that the page no longer starts from, and the page would then build on over 100 changes.
 - A removal copies no words, so it builds on nothing.
 - Nor does a change that was saved before the app recorded what pages build on. To tie such a page, discard its change and edit it again.
 - A bundle's "aiming for" time releases nothing. Its pages are written from the site as it will be then, and its links are checked from then on. With no such time, or one that has passed, that's now.

@@ -6,6 +6,7 @@ import ./main { play }
 import ./page { Content }
 import ./people { invited }
 import ./team
+import ./preview
 import ./releases
 import ./sample
 import ./updates
@@ -93,6 +94,8 @@ fn prepare_launch(writer: TestClient, publisher: TestClient, name: Str) {
   (typo, news) = (team.start_bundle(writer, "Typo"), team.start_bundle(writer, "News"))
   team.edit_page(writer, typo, shop, Content { title: "Our shop" })
   team.edit_page(writer, news, shop, Content { title: "Shop", body: "News" })
+  _ = writer.send(Server.releases.foresee([news], :now, is_carrying: true))
+  _ = writer.send(Server.preview.get(shop, team.march(2), [news]))
   team.release(publisher, typo)
   team.bring_up_to_date(writer, news, shop)
   team.carry_forward(publisher, typo)
