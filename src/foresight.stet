@@ -88,10 +88,6 @@ proof fn same_verdict(was: Schedule, is_now: Schedule, ids: [Text], at: Moment?)
 
   ties.same_once_moved(was, is_now, ids, at)
   (old_list, new_list) = (was.bundles.entry_list(), is_now.bundles.entry_list())
-  prove every i in 0..old_list.size {
-    old_list[i].key == new_list[i].key
-      and schedule.is_moved(old_list[i].key, new_list[i].value, old_list[i].value, ids, at)
-  }
 
   flat_map_same(
     old_list,

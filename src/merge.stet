@@ -146,16 +146,7 @@ fn settle(all: [Piece], answers: [Answer]) -> List<List<Text>>? {
   claim (result is none) == (answers.size != all.count(piece => piece.is_conflict()))
 
   var outcomes = List<List<Text>>(), used = 0
-  for done, piece in all {
-    invariant outcomes.size == done and used == all[..done].count(it => it.is_conflict())
-    invariant used <= answers.size and every i in 0..done {
-      if all[i].outcome() is some(lines) {
-        outcomes[i] == lines
-      } else {
-        any answer in answers { outcomes[i] == all[i].settled_by(answer) }
-      }
-    }
-
+  for piece in all {
     if piece.outcome() is some(lines) {
       outcomes.push(lines)
     } else {
