@@ -1,7 +1,7 @@
 # Notes
 
 ## Open questions
-- **Should a change that two bundles both made survive when one of them is canceled?** Say Launch and a waiting Fix both put "Price 12", and Fix is carried into Launch. Fix's version is then Launch's starting one, as the ticket asks, so canceling Fix with carrying on takes "Price 12" out of Launch too. The dialog shows that. Launch doesn't build on Fix, so canceling with carrying off keeps it.
+- **May a copy go live at the same moment as the bundle that it was copied from?** The ticket offers every page that the site has at the bundle's time, but rule 7 has the other bundle go live *earlier*, and that's kept. So a scheduled bundle is refused a copy of a page that another changes at the very same time, and a draft with such a copy needs a later time.
 
 ## Rules that must always hold
 ### Who may see and do what
@@ -18,11 +18,13 @@
 4. A bundle that has gone live is never edited, carried into, moved, canceled or deleted.
 5. Nothing is scheduled for a time that has passed.
 6. Only a publisher changes what's on the schedule.
-7. Words that the app copied from a bundle never reach visitors before that bundle has gone live. A page that takes in a waiting bundle's words *builds on* that bundle, whatever is typed afterward. That's so whether it was started from them or combined with them, and also if they came through another bundle. Its own bundle can only be on the schedule if the other, still with that change, goes live earlier or already has.
+7. Words that the app copied from a bundle never reach visitors before that bundle has gone live. A page that takes in a waiting bundle's words *builds on* that bundle, whatever is typed afterward. That's so whether it was started from them, copied from them or combined with them, and also if they came through another bundle. Its own bundle can only be on the schedule if the other, still with that change, goes live earlier or already has.
 8. A move that keeps these rules is accepted. Bundles that are scheduled, moved or canceled together are judged by the outcome, with the pages that are carried. All of that is saved, or none.
 9. A site whose links all work, and whose names are listed in full, starts and serves its visitors.
 10. Combining loses no change and invents none. What either side added, changed or removed is so in the result, unless a person settled that conflict otherwise.
 11. Combining is refused if what was shown is no longer what would be saved.
+12. A copy starts with exactly the chosen page's text, and copying never changes the original.
+13. A refused copy changes nothing.
 
 ## Other rules
 - Two bundles with the same time go live together, and links are checked once both are in. A publisher can schedule, move or cancel several in one step, as bundles that link to each other need.
@@ -31,6 +33,7 @@
 - A draft is brought up to date with the version that's there just before the time that it aims for.
 - A conflict that's settled by typing nothing leaves no line there.
 - Carrying from a bundle's screen covers the addresses that it changes, as a move does. So it may also bring an earlier waiting bundle up to date.
+- A change that two bundles both made is part of the later one's starting version once the earlier is carried into it. So canceling the earlier with carrying on takes it out of both, as the dialog shows, and canceling with carrying off keeps it.
 - A page that's left as it is still counts as the incoming version for the next one.
 - The server's clock is the one that counts. If it's set back, the site goes back to how it was at that time, and later bundles count as scheduled until their time comes again.
 - A release can't be undone. A mistake is put right by another bundle, which can be released at once.
@@ -43,6 +46,9 @@
 - If the schedule changes while a writer has unsaved typing, the page builds on each waiting version that the editor has had since they began. If they give up all of that typing, as with "Use theirs", they start afresh.
 - If a waiting bundle's words come into an editor that's already open, what's typed after that doesn't survive a reload.
 - A save may be refused if the editor has had words from a bundle that the page no longer starts from, and the page would then build on over 100 changes.
+- A copy builds on the waiting bundle whose version it was copied from, and on those whose words that version has. A copy of the bundle's own page builds on all that that page does. Only discarding the copy ends those ties.
+- A copy builds on nothing if its text is just what visitors read at the original's address at that moment, as when a waiting bundle only changes the title.
+- A copy's links are read afresh, as at any save. So one to a name that the site has dropped is an outside link there.
 - A removal copies no words, so it builds on nothing.
 - Nor does a change that was saved before the app recorded what pages build on. To tie such a page, discard its change and edit it again.
 - A bundle's "aiming for" time releases nothing. Its pages are written from the site as it will be then, and its links are checked from then on. With no such time, or one that has passed, that's now.
