@@ -65,7 +65,10 @@
 /* Releasing, and the links that it would break */
 .release > .row > * { flex: 1 }
 .release > :is(button, .button) { width: 100% }
-.release-dialog { width: 34rem }
+.release-dialog { width: 34rem; padding-bottom: 0; scroll-padding-bottom: 5rem }
+.release-dialog footer { position: sticky; bottom: 0; z-index: 1; padding-block: 1rem; border-top: 1px solid var(--border) }
+.release-dialog :is(form, footer) { background: inherit }
+.release-dialog > form > .form-error { margin-block: -1rem 1.5rem }
 .release-dialog .multi-select { margin-top: 0.35rem }
 .problems { display: grid; gap: 0.5rem; margin: 0; padding: 0; list-style: none; overflow-wrap: anywhere }
 .problems li { padding: 0.6rem 0.85rem; border-inline-start: 3px solid var(--destructive); border-radius: 0.25rem; background: color-mix(in srgb, var(--destructive) 8%, transparent) }

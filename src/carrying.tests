@@ -1,6 +1,6 @@
 import calls { Seen }
 import tasks
-import test_tabs { css, role }
+import test_tabs { BoundingBox, css, role }
 import server/scenarios
 import server/scenarios { TestClient, wait }
 import ./account { joined }
@@ -383,5 +383,59 @@ test "unfolding a carried page's text doesn't release the bundle" with test_tabs
     tab.click("Release now…")
     tab.click(css(".carried-page button"))
     expect tab.has_text(css(".carried-page"), "Meet Nova") and tab.is_visible("Not scheduled")
+  })
+}
+
+fn is_within(inner: BoundingBox, top: F64, bottom: F64) -> Bool {
+  top <= inner.y and inner.y + inner.height <= bottom
+}
+
+test "with two carried pages, the dialog's buttons stay in view and cover neither" with test_tabs {
+  set_time_limit(2m)
+  play(() => {
+    pat = story.open_site()
+    (_, _, fix) = (story.launch(pat), story.phone(pat), story.fix(pat))
+    tab = pat.open_tab("/studio/bundles/{fix}")
+    tab.resize(each(1280, 390), 800)
+    tab.click("Release now…")
+    wait(1s)
+    expect tab.texts(css(".carried-page h3")) == ["/ in Launch", "/ in Phone"]
+    frame = tab.bounding_box(css("dialog"))
+    expect is_within(frame, 0.0, 800.0) and not tab.overflows_horizontally(css("dialog"))
+    for button in ["Close", "Go live"] {
+      expect is_within(tab.bounding_box(button), frame.y, frame.y + frame.height)
+    }
+
+    // Each page can be scrolled to where all of it shows, above the buttons.
+    for i in 0..2 {
+      tab.scroll_by(
+        css("dialog"),
+        0.0,
+        tab.bounding_boxes(css(".carried-page"))[i].y - frame.y - 50.0,
+      )
+      wait(1s)
+      buttons = tab.bounding_box(css("dialog footer"))
+      expect is_within(tab.bounding_boxes(css(".carried-page"))[i], frame.y, buttons.y)
+      expect is_within(tab.bounding_box("Go live"), frame.y, frame.y + frame.height)
+    }
+  })
+}
+
+test "a refusal is in view too, though the dialog wasn't scrolled to press its button"
+    with test_tabs {
+  set_time_limit(2m)
+  play(() => {
+    pat = story.open_site()
+    (launch, _, fix) = (story.launch(pat), story.phone(pat), story.fix(pat))
+    tab = pat.open_tab("/studio/bundles/{fix}")
+    tab.resize(each(1280, 390), 800)
+    tab.click("Release now…")
+    team.reword(pat, launch, "/", "Nova", "Vega")
+    tab.click("Go live")
+    wait(1s)
+    (refusal, buttons) =
+      (tab.bounding_box(css("dialog .form-error")), tab.bounding_box(css("dialog footer")))
+    frame = tab.bounding_box(css("dialog"))
+    expect is_within(refusal, frame.y, frame.y + frame.height) and not refusal.overlaps(buttons)
   })
 }
