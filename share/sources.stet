@@ -1,23 +1,36 @@
 // The change in a waiting bundle that a page took words from. `name` is what that bundle was
-// called then, to show if it's deleted.
-pub data Source { bundle_id: Text, change_number: Int, name: Text }
+// called then, to show if it's deleted. `address` is none if that change is to the same page.
+pub data Source { bundle_id: Text, change_number: Int, name: Text, address: Text? = none }
 
-pub fn Source.key(self) -> (Text, Int) { (@bundle_id, @change_number) }
+// Two of a bundle's changes may share a number, as the sample's do. Keys are saved, so the address
+// goes after the id, which has no slash.
+pub fn Source.key(self) -> (Text, Int) { (@bundle_id + (@address else ""), @change_number) }
+
+// Where that change is, if this is a source of the page at `page`.
+pub fn Source.address_for(self, page: Text) -> Text { @address else page }
+
+// The same change, as a source of the page at `to` and not of the one at `from`.
+pub fn Source.for_copy(self, from: Text, to: Text) -> Source {
+  claim identical(result, Source { ..self, address: result.address })
+  claim result.address_for(to) == @address_for(from)
+
+  address = @address_for(from)
+  Source { ..self, address: if address == to { none } else { address } }
+}
 
 // Whether `sources` has this change, under any name.
-pub spec fn mention(sources: [Source], bundle_id: Text, change_number: Int) -> Bool {
+pub spec fn mention(sources: [Source], source: Source) -> Bool {
   any it in sources {
-    it.bundle_id == bundle_id and it.change_number == change_number
+    it.bundle_id == source.bundle_id
+      and it.change_number == source.change_number
+      and it.address == source.address
   }
 }
 
 // The changes in `sources` that `known` doesn't have, each once.
 pub fn besides(sources: [Source], known: [Source]) -> List<Source> {
   claim result.size <= sources.size and every it in result { sources.has(it) }
-  claim every it in sources {
-    mention(known, it.bundle_id, it.change_number)
-      or mention(result, it.bundle_id, it.change_number)
-  }
+  claim every it in sources { mention(known, it) or mention(result, it) }
 
   var found = List<Source>()
   for source in sources {
@@ -31,5 +44,9 @@ pub fn besides(sources: [Source], known: [Source]) -> List<Source> {
 pub fn once_each(sources: [Source]) -> List<Source> { besides(sources, []) }
 
 fn Source.is_among(self, others: [Source]) -> Bool {
-  others.any(it => it.bundle_id == @bundle_id and it.change_number == @change_number)
+  others.any(
+    it => it.bundle_id == @bundle_id
+      and it.change_number == @change_number
+      and it.address == @address
+  )
 }

@@ -45,7 +45,7 @@ pub fn Change.kind(self) -> ChangeKind {
 // Whether it builds on all that it `had` and all that's `added`, and on nothing else.
 pub spec fn Change.adds_ties(self, had: [Source], added: [Source]) -> Bool {
   (every it in had { @builds_on.has(it) })
-    and (every it in added { sources.mention(@builds_on, it.bundle_id, it.change_number) })
+    and (every it in added { sources.mention(@builds_on, it) })
     and every it in @builds_on { had.has(it) or added.has(it) }
 }
 

@@ -1,6 +1,7 @@
 // Putting new pages, edits and removals in a bundle.
 import calls { Edit, Seen }
 import server/backend { Tx, User }
+import ../share/addresses
 import ../share/addresses { Address }
 import ../share/sources
 import ../share/sources { Source }
@@ -106,6 +107,7 @@ export mutation save_page(
 fn could_be_real(builds_on: [Source]) -> Bool {
   builds_on.size <= 100
     and builds_on.all(it => it.bundle_id.size <= 64 and BundleName.of(it.name) is not none)
+    and builds_on.all(it => addresses.is_valid(it.address else return true))
 }
 
 export mutation remove_page(user: User, edit db: State, edit tx: Tx, id: Text, address: Address) {

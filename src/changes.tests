@@ -62,6 +62,17 @@ test "a writer can't give a page thousands of ties" {
   })
 }
 
+test "a writer can't tie a page to an address that no page could have" {
+  play(() => {
+    ann = joined("ann")
+    id = team.draft(ann, "Sale", "/sale")
+    source = Source { bundle_id: id, change_number: 0, name: "Sale", address: "/x".repeat(101) }
+    typed = Edit.of(Content { title: "Sale" }, Content { title: "Deals" })
+    expect ann.send(Server.changes.save_page(id, "/sale", typed, copied: [source])) fails e
+      and e.kind is :invalid
+  })
+}
+
 test "a page that builds on fifty bundles with the longest names can still be edited" {
   play(() => {
     ann = joined("ann")

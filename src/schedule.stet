@@ -31,7 +31,8 @@ pub fn Schedule.source(self, id: Text, change: Change) -> Source {
 
 pub fn Schedule.has_gone_live(self, source: Source, address: Text) -> Bool {
   saved = @bundles.get(source.bundle_id) else return false
-  saved.is_released(@now) and saved.changes.get(address)?.number == source.change_number
+  saved.is_released(@now)
+    and saved.changes.get(source.address_for(address))?.number == source.change_number
 }
 
 // The moments after now that have a release, in order.

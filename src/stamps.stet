@@ -18,7 +18,9 @@ pub fn Stamper.add_change(edit self, change: Change) {
   @add_content(change.page?.content)
   @add_content(change.base?.value)
   @add("{change.number} {change.builds_on.size}")
-  for source in change.builds_on { @add("{source.bundle_id} {source.change_number}") }
+  for source in change.builds_on {
+    @add("{source.bundle_id} {source.change_number} {source.address else ""}")
+  }
 }
 
 pub fn Stamper.add_content(edit self, found: Content?) {

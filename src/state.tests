@@ -127,6 +127,19 @@ test "a page only goes live after what it builds on, though a draft holds nothin
   expect saving(:publisher, "new", building_on(each("deleted", "live", "new"), 0, at(21))) == rule
 }
 
+test "a page may build on a change to another address, which then has to be there and go first" {
+  (day, original): (Int, Text) = (each(19, 20, 21), each("/shop", "/jobs"))
+  var made = changing("/copy", "", at(day))
+  source = Source { bundle_id: "shop", change_number: 0, name: "Shop", address: original }
+  made.set_page("/copy", Page(Content { title: "Copy" }), on_site: none, builds_on: [source])
+  expect saving(:publisher, "new", made)
+    == if day == 21 and original == "/shop" {
+      none
+    } else {
+      "a page only goes live after what it builds on"
+    }
+}
+
 test "only discarding or combining a change ends its ties" {
   expect saving(:writer, "tied", numbered("/jobs", 1)) is none
   expect saving(:writer, "tied", building_on("shop", 0, :ready)) is none

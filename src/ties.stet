@@ -14,7 +14,11 @@ pub data Tie { address: Text, earlier: Named, later: Named, standing: Standing, 
 // The bundle that a page took words from, so long as it has that very change.
 spec fn holder(schedule: Schedule, source: Source, address: Text) -> Bundle? {
   found = try schedule.bundles.get(source.bundle_id)
-  if (try found.changes.get(address)).number == source.change_number { found } else { none }
+  if (try found.changes.get(source.address else address)).number == source.change_number {
+    found
+  } else {
+    none
+  }
 }
 
 spec fn comes_before(
@@ -139,7 +143,8 @@ fn tie_if(
   }
 
   time = if ids.has(id) { at } else { saved.release_time() }
-  standing: Standing = if saved.changes.get(address)?.number != source.change_number {
+  number = saved.changes.get(source.address_for(address))?.number
+  standing: Standing = if number != source.change_number {
     :discarded
   } else if time is some(moment) {
     :scheduled(moment)
