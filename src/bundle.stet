@@ -23,6 +23,7 @@ pub type Hold =
   | line_stayed
   | conflict_settled
   | maybe_reworded
+  | copied  // The page began as a copy, so it has no starting version to tell its lines by.
 
 // The lines that a page took from a change that it builds on, and those that were made from them.
 pub type Trail = lines(Frozen<List<Text>>) | lost(Hold)
@@ -66,6 +67,7 @@ pub type Happening =
   | canceled
   | brought_up_to_date(address: Text)
   | carried_into(addresses: List<Text>)
+  | copied(from: Text, to: Text)
 
 pub data Event { happening: Happening, user_id: Text, at: Moment }
 

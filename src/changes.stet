@@ -13,6 +13,7 @@ import ./schedule { Schedule }
 import ./state { State }
 import ./trails
 
+// The page starts blank, or with the text that the editor would show for `copy_from`.
 export mutation add_page(
   user: User,
   edit db: State,
@@ -20,9 +21,10 @@ export mutation add_page(
   id: Text,
   address: Address,
   title: Title,
+  copy_from: Address? = none,
 ) {
-  // A new page copies no words, so it builds on nothing.
-  claim if succeeds {
+  // A blank page copies no words, so it builds on nothing.
+  claim if succeeds and copy_from is none {
     db.bundle(id)?.changes.get(address) is some(change)
       and change.page?.content == Content { title }
       and change.builds_on.is_empty()
@@ -33,15 +35,40 @@ export mutation add_page(
     fail calls.invalid("This bundle already has a change to {address}.", field: "address")
   }
 
-  if page_without(access.schedule(db, user, tx.now), id, address) is not none {
+  schedule = access.schedule(db, user, tx.now)
+  if page_without(schedule, id, address) is not none {
     fail calls.invalid(
       "There's already a page at {address}. Edit that one instead.",
       field: "address",
     )
   }
 
-  saved.set_page(address, Page(Content { title }), on_site: none, builds_on: [])
-  save_changes(edit db, user, tx, id, saved, :wrote(address))
+  from = copy_from else {
+    saved.set_page(address, Page(Content { title }), on_site: none, builds_on: [])
+    return save_changes(edit db, user, tx, id, saved, :wrote(address))
+  }
+
+  original = page_to_edit(saved, from, page_without(schedule, id, from)) catch _ {
+    fail calls.invalid("There's no longer a page at {from} to copy.", field: "copy_from")
+  }
+
+  // A waiting bundle may have changed just the title or the menu label, which aren't copied.
+  body = original.page.content.body
+  lenders: List<Source> = if schedule.live_content(from)?.body == body {
+    []
+  } else {
+    original.builds_on
+  }
+
+  saved.set_page(
+    address,
+    Page(Content { title, body }, db.own_hosts),
+    on_site: none,
+    builds_on: lenders.map(it => it.for_copy(from, address)),
+    trails: trails.of_copy(lenders, original.trails, from, address),
+  )
+
+  save_changes(edit db, user, tx, id, saved, :copied(from, address))
 }
 
 // The first save of one of the site's pages is what puts that edit in the bundle. The schedule may

@@ -2,6 +2,7 @@
 import calls { Edit, Seen }
 import time
 import server/scenarios { TestClient, anonymous, wait }
+import ../share/addresses { Address }
 import ./bundle { Details, Revision }
 import ./bundles
 import ./changes
@@ -20,6 +21,10 @@ pub fn start_bundle(writer: TestClient, name: Str, aiming_for: Moment? = none) -
 pub fn add_page(writer: TestClient, id: Str, address: Str, title: Str, body: Str = "") {
   writer.send(Server.changes.add_page(id, address, title))
   edit_page(writer, id, address, Content { title, body })
+}
+
+pub fn copy_page(writer: TestClient, id: Str, from: Str, to: Str, title: Str = "A copy") {
+  writer.send(Server.changes.add_page(id, to, title, copy_from: Address.of(from) else never))
 }
 
 pub fn edit_page(writer: TestClient, id: Str, address: Str, content: Content) {

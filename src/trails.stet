@@ -67,6 +67,15 @@ pub fn of_loans(all: [Loan]) -> Trails {
   Map.of(all, loan => (loan.source.key(), Trail.lines(Frozen.of(loan.lines))))
 }
 
+// The trails of a copy at `to`, if the page at `from` builds on `lenders` and has these trails. An
+// old tie is still marked as one, for `worked_out` to find.
+pub fn of_copy(lenders: [Source], known: Trails, from: Text, to: Text) -> Trails {
+  Map.of(lenders, source => {
+    is_old = known.get(source.key()) is none | some(:lost(:unrecorded))
+    (source.for_copy(from, to).key(), Trail.lost(if is_old { :unrecorded } else { :copied }))
+  })
+}
+
 // What a change builds on that hasn't gone live, and the trail of each.
 pub fn waiting(
   schedule: Schedule,
@@ -105,11 +114,11 @@ fn worked_out(
     and lender.page?.content == change.base?.value
     and not schedule.bundle(id).history.any(it => it.happening == Happening.checked(address))
   is_in_chain = not still_waiting(schedule, address, lender).is_empty()
-    or schedule.bundles.any((_, other) => {
-      later = other.changes.get(address) else return false
-      key = schedule.source(id, change).key()
+    or schedule.bundles.any((_, other) => other.changes.any((at, later) => {
+      if later.builds_on.is_empty() { return false }
+      key = schedule.source(id, change).for_copy(address, at).key()
       later.builds_on.any(it => it.key() == key) and (later.trails.get(key) else lost) == lost
-    })
+    }))
 
   if not is_as_copied or is_in_chain { return lost }
   :lines(Frozen.of(own_lines(lender, wording.tally(live), Set())))

@@ -49,3 +49,21 @@ test "an old tie stays if the sale has been edited, or the page checked, or a th
 
   expect trails_without_sale(schedule) == [Trail.lost(Hold.unrecorded)]
 }
+
+test "an old tie also stays if a copy has the sale's line, and no record of whose that is" {
+  var schedule = sale_then_hours()
+  schedule.add_old("Phone", :draft, "Hours", "Welcome\nHalf price\nOpen 8\nCall us")
+
+  // Phone copies its own page, which only names Hours, and then discards that.
+  edit phone = schedule.bundles["Phone"]
+  original = phone.changes.swap_remove("/") else panic("it was just added")
+  phone.set_page(
+    "/copy",
+    original.page?.value,
+    on_site: none,
+    builds_on: original.builds_on.map(it => it.for_copy("/", "/copy")),
+    trails: of_copy(original.builds_on, original.trails, "/", "/copy"),
+  )
+
+  expect trails_without_sale(schedule) == [Trail.lost(Hold.unrecorded)]
+}

@@ -32,6 +32,7 @@ fn describe(happening: Happening) -> Text {
     :started => "started the bundle"
     :described => "changed its details"
     :wrote(address) => "worked on {address}"
+    :copied(from, to) => "copied {from} to {to}"
     :removed(address) => "marked {address} for removal"
     :discarded(address) => "discarded the change to {address}"
     :checked(address) => "checked what the change to {address} replaces"

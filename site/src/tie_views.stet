@@ -68,5 +68,6 @@ fn reason(hold: Hold, name: Str) -> Text {
     :line_stayed => "a line that came from {name} stayed in when the rest was taken out"
     :conflict_settled => "a conflict over a line from {name} was settled by keeping or typing"
     :maybe_reworded => "there's no telling whether another line is a reworded one from {name}"
+    :copied => "the page began as a copy, and is never combined with its original"
   }
 }
