@@ -55,6 +55,7 @@
 .change hgroup { flex: 1 1 6rem; gap: 0; overflow-wrap: anywhere }
 .change summary { padding: 0; min-height: 0; color: var(--muted-foreground) }
 .page-search { width: 100% }
+.original-search { margin-top: 0.35rem }
 .page-diff { margin-top: 0.5rem }
 .release .release-time { font-size: 1.15rem; font-weight: 600; color: var(--primary-text) }
 .activity ol { display: grid; gap: 0.75rem; margin: 0; padding-inline-start: 0.9rem; border-inline-start: 2px solid var(--border); list-style: none }

@@ -1,7 +1,8 @@
 // Starting a new page as a copy of another.
 import tasks
+import test_tabs { BrowserTab, css, role }
 import server/scenarios
-import server/scenarios { TestClient, anonymous }
+import server/scenarios { TestClient, anonymous, wait }
 import ./account { joined, signed_in }
 import ./bundle { ChangeKind, Happening }
 import ./bundles
@@ -304,5 +305,130 @@ test "a copy builds on nothing if visitors can read its text already" {
     copy_page(pat, autumn, "/spring", "/autumn")
     team.release(pat, autumn)
     expect visitors_read("/autumn") == ["Big savings", "Ends May 1", "Shop"]
+  })
+}
+
+const copy_field = "Copy the text from"
+
+fn fill_in_dialog(ann: TestClient, id: Str) -> BrowserTab {
+  tab = ann.open_tab("/studio/bundles/{id}")
+  tab.click("Add a page")
+  tab.type("Title", "Autumn sale")
+  tab.type("Address", "/autumn")
+  tab
+}
+
+fn offered(tab: BrowserTab, search: Str) -> List<Text> {
+  tab.type(copy_field, search)
+  tab.texts(role(:option))
+}
+
+fn choose_spring(tab: BrowserTab) {
+  expect offered(tab, "SALE") == ["/spring · Spring sale"]
+  tab.click(role(:option))
+}
+
+test "case 1: a writer finds a page by its title, and the editor opens with its text"
+    with test_tabs {
+  play(() => {
+    (_, ann, autumn) = open_site()
+    tab = fill_in_dialog(ann, autumn)
+    choose_spring(tab)
+    tab.set_network(each(:ok, :lost_reply(1)))
+    tab.click("Start writing")
+    wait(45s)
+    expect tab.value("Title") == "Autumn sale" and tab.value("Menu label") == ""
+    expect tab.value("Text") == spring.body
+    tab.click("Autumn")
+    expect tab.texts(css(".change hgroup p")) == ["New page · /autumn"]
+    expect tab.texts(css(".activity p"))
+      == ["ann copied /spring to /autumn", "ann started the bundle"]
+  })
+}
+
+test "case 3: it offers the site's pages at the bundle's time and its own, but none that it removes"
+    with test_tabs {
+  play(() => {
+    (pat, ann, _) = open_site()
+    autumn = team.start_bundle(ann, "Autumn", aiming_for: march(10))
+    team.schedule(pat, team.draft(pat, "Sooner", "/sooner"), march(5))
+    team.schedule(pat, team.draft(pat, "Later", "/later"), march(11))
+    _ = team.draft(pat, "Jobs", "/jobs")
+    team.add_page(ann, autumn, "/news", "News")
+    team.edit_page(ann, autumn, "/shop", Content { title: "Store" })
+    ann.send(Server.changes.remove_page(autumn, "/spring"))
+    expect offered(fill_in_dialog(ann, autumn), "/")
+      == ["/ · Home", "/news · News", "/shop · Store", "/sooner · Sooner"]
+  })
+}
+
+test "case 4: a taken address is refused as for any page, and with no choice the page is blank"
+    with test_tabs {
+  play(() => {
+    (_, ann, autumn) = open_site()
+    tab = fill_in_dialog(ann, autumn)
+    choose_spring(tab)
+    for (address, why) in [
+      ("/studio/x", "/studio is taken"),
+      ("/shop", "already a page at /shop"),
+    ] {
+      tab.type("Address", address)
+      tab.click("Start writing")
+      expect tab.has_text(css("dialog"), why) and tab.value(copy_field) == "/spring · Spring sale"
+    }
+
+    // A search that was never finished doesn't pass for an empty field.
+    tab.type("Address", "/autumn")
+    tab.type(copy_field, "spr")
+    tab.click("Start writing")
+    expect tab.has_text(css("dialog"), "Choose one of the pages on offer")
+    tab.type(copy_field, "")
+    tab.press_in(copy_field, "enter")
+    expect tab.value("Title") == "Autumn sale" and tab.value("Text") == ""
+  })
+}
+
+test "case 5: if the chosen page has gone, the copy is refused and the typing stays"
+    with test_tabs {
+  play(() => {
+    (pat, ann, autumn) = open_site()
+    tab = fill_in_dialog(ann, autumn)
+    choose_spring(tab)
+    closing = team.start_bundle(pat, "Closing")
+    pat.send(Server.changes.remove_page(closing, "/spring"))
+    team.release(pat, closing)
+    wait(each(0s, 1m))
+    for _ in 0..2 {
+      tab.click("Start writing")
+      expect tab.has_text(css("dialog"), "There's no longer a page at /spring to copy.")
+    }
+
+    expect tab.value("Title") == "Autumn sale" and tab.value("Address") == "/autumn"
+    expect ann.send(Server.review.of(autumn)).differences.is_empty()
+  })
+}
+
+test "the text is copied as it is at the moment of adding, and the editor says whose it is"
+    with test_tabs {
+  play(() => {
+    (pat, _, autumn) = sale_then_autumn()
+    tab = fill_in_dialog(pat, autumn)
+    choose_spring(tab)
+    sale = waiting(pat, "Dates", 8, "May 1", "May 8")
+    team.edit_page(pat, sale, "/spring", Content {
+      ..opened(pat, sale, "/spring"),
+      title: "Renamed",
+    })
+
+    wait(5s)
+    tab.click("Start writing")
+    expect tab.value("Text") == "## Half price\nEnds May 8\n[Shop](/shop)"
+    expect tab.texts(css(".tie a")) == ["Dates", "Sale"]
+    expect tab.texts(css(".tie")).all(note => note.contains("since the page began as a copy"))
+
+    tab.type("Text", "Half price in October")
+    tab.click("Save page")
+    expect tab.texts(css(".change .tie a")) == ["Dates", "Sale"]
+    team.schedule(pat, autumn, march(10))
   })
 }

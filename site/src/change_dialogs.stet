@@ -3,6 +3,7 @@ import icons { Icon }
 import router
 import text_search
 import widgets/combobox
+import widgets/combobox { Option }
 import widgets/dialog
 import ../../share/addresses { Address }
 import ../../src/bundle { ChangeKind }
@@ -22,7 +23,7 @@ pub view ChangeButtons(bundle: Summary) {
     <button on.click={@adding = :removal}><Icon name={icons.minus}/>"Remove a page"</button>
   </div>
   match @adding {
-    some(:addition) => <NewPageDialog id={bundle.id} on.close={@adding = none}/>
+    some(:addition) => <NewPageDialog bundle={bundle} on.close={@adding = none}/>
     some(:rewrite) => <PagePicker
       title="Which page should this bundle edit?"
       bundle={bundle}
@@ -44,10 +45,10 @@ pub view ChangeButtons(bundle: Summary) {
 
 fn open_editor(id: Str, address: Str) { router.push("/studio/bundles/{id}/edit?page={address}") }
 
-view NewPageDialog(id: Text, on.close) {
-  fn add(title: Title, address: Address) {
-    await Server.changes.add_page(id, address, title)
-    open_editor(id, address)
+view NewPageDialog(bundle: Summary, on.close) {
+  fn add(title: Title, address: Address, copy_from: Address?) {
+    await Server.changes.add_page(bundle.id, address, title, copy_from: copy_from)
+    open_editor(bundle.id, address)
   }
 
   <dialog.Dialog aria-label="A new page" on.close={on.close()}>
@@ -61,6 +62,7 @@ view NewPageDialog(id: Text, on.close) {
         hint="The home page's address is just /."
         required
       />
+      <OriginalField bundle={bundle}/>
       <footer>
         <button type="button" on.click={on.close()}>"Close"</button>
         <button class="primary">"Start writing"</button>
@@ -69,15 +71,48 @@ view NewPageDialog(id: Text, on.close) {
   </dialog.Dialog>
 }
 
+// Offers the pages that the site has at the bundle's time, and the bundle's own.
+view OriginalField(bundle: Summary) {
+  var search = ""
+  live targets = Server.editor.targets(bundle.id)
+  live offered = @targets.map(all => {
+    pages = all.filter(target => target.needs is none or is_changed(target, bundle))
+    pages.map(as_option).filter(option => text_search.contains(option.label, @search))
+  })
+
+  <div>
+    <label for="copy-from">"Copy the text from"</label>
+    <combobox.SearchableSelect
+      id="copy-from"
+      name="copy_from"
+      class="page-search original-search"
+      placeholder="Find a page"
+      options={@offered}
+      no_options={no_such_page}
+      not_an_option="Choose one of the pages on offer, or leave this empty."
+      on.search={@search = value}
+    />
+    <small class="hint">"Optional. Leave it empty to start with a blank page."</small>
+  </div>
+}
+
+fn as_option(target: Target) -> Option {
+  Option { value: target.address, label: "{target.address} · {target.title}" }
+}
+
+const no_such_page = "The site has no such page at this bundle's time."
+
+fn is_changed(target: Target, bundle: Summary) -> Bool {
+  bundle.changes.any(change => change.address == target.address)
+}
+
 // Offers the pages that the site has at the bundle's time, apart from those that it changes
 // already.
 view PagePicker(title: Str, bundle: Summary, on.pick: Address, on.close) {
   var search = ""
   live targets = Server.editor.targets(bundle.id)
   live offered = (@targets else []).filter(target => {
-    target.needs is none
-      and not bundle.changes.any(change => change.address == target.address)
-      and text_search.contains("{target.address} {target.title}", @search)
+    target.needs is none and not is_changed(target, bundle) and text_search.contains("{target.address} {target.title}", @search)
   })
 
   <dialog.Dialog aria-label={title} on.close={on.close()}>
@@ -89,7 +124,7 @@ view PagePicker(title: Str, bundle: Summary, on.pick: Address, on.close) {
       mode={:always_open}
       text={@search}
       options={@offered}
-      no_options="The site has no such page at this bundle's time."
+      no_options={no_such_page}
       on.input={@search = value}
       on.pick={if Address.of(value.address) is some(address) { on.pick(address) }}
     >
