@@ -12,6 +12,7 @@ import ./releases
 import ./releases { Timing }
 import ./review
 import ./story
+import ./summary { Summary }
 import ./team { seen }
 import ./updates
 
@@ -103,7 +104,8 @@ fn Day.pages(self) -> Map<Text, Content?> {
 
 // The dialog foretells the verdict, and every page that then changes.
 fn Day.carry(self, id: Text, timing: Timing) {
-  status = @pat.send(Server.review.of(id)).summary.status
+  Summary { status, changes: moved, .. } = @pat.send(Server.review.of(id)).summary
+  warned = @pat.send(Server.bundles.list()).filter(it => story.is_warned(@pat, it.id))
   var expected = @pages()
   if not expected.has(id) or (timing is :canceled and status is not :scheduled) { return }
   dialog = @pat.send(Server.releases.foresee([id], timing, is_carrying: true))
@@ -114,7 +116,13 @@ fn Day.carry(self, id: Text, timing: Timing) {
   if is_accepted {
     for page in outline.carried { expected[page.bundle.id] = page.after?.content }
     for it in @pat.send(Server.bundles.list()).filter(one => one.status is :scheduled) {
-      expect story.is_warned(@pat, it.id) == outline.left.any(page => page.bundle.id == it.id)
+      // Each bundle has one page, and a move leaves the warnings at other addresses alone.
+      expect story.is_warned(@pat, it.id)
+        == if it.changes[0].address == moved[0].address {
+          outline.left.any(page => page.bundle.id == it.id)
+        } else {
+          warned.any(one => one.id == it.id)
+        }
     }
   }
 
@@ -149,26 +157,32 @@ fn Day.step(edit self) {
   wait(1s)
 }
 
-fn Day.expect_no_early_word(self) {
+fn Day.expect_no_early_word(self, address: Str = "/") {
   live = @pat.send(Server.bundles.list()).filter(it => it.status is :released)
-  for word in team.visitors_read("/").join(" ").words() {
+  for word in team.visitors_read(address).join(" ").words() {
     number = word.strip_prefix("w")?.to_int() else continue
     expect live.any(it => it.id == @typed_in[number])
   }
 }
 
+// Four bundles are scheduled, and each was written from the one before.
+fn busy_morning(seed: u32) -> Day {
+  var day = Day { pat: story.open_site(), dice: random.new(seed) }
+  for hour in [2, 4, 6, 8] {
+    at = Clock.now() + 1h * hour
+    day.ids.push(team.start_bundle(day.pat, "A bundle", aiming_for: at))
+    id = copy day.ids[day.ids.size - 1]
+    for _ in 0..2 { day.write(id) }
+    day.carry(id, :at(at))
+  }
+
+  day
+}
+
 test "however pages are combined, no word reaches visitors before its bundle has" (seed: u32) {
   set_time_limit(5m)
   play(() => {
-    var day = Day { pat: story.open_site(), dice: random.new(seed) }
-    for hour in [2, 4, 6, 8] {
-      at = Clock.now() + 1h * hour
-      day.ids.push(team.start_bundle(day.pat, "A bundle", aiming_for: at))
-      id = copy day.ids[day.ids.size - 1]
-      for _ in 0..2 { day.write(id) }
-      day.carry(id, :at(at))
-    }
-
+    var day = busy_morning(seed)
     for _ in 0..30 {
       day.step()
       day.expect_no_early_word()
@@ -180,6 +194,41 @@ test "however pages are combined, no word reaches visitors before its bundle has
       day.bring_up_to_date(id)
       day.carry(id, :now)
       day.expect_no_early_word()
+    }
+  })
+}
+
+// Starts a bundle that copies `from` to `to`, perhaps by way of an edit that it then discards.
+fn Day.copy_page(edit self, from: Text, to: Text) -> Text {
+  id = @start_bundle()
+  if @pat.send(Server.editor.open(id, from)) fails _ { return id }
+  has_edited = @dice.below(2) == 0
+  if has_edited {
+    was = @pat.send(Server.editor.open(id, from)).content
+    team.edit_page(@pat, id, from, Content { ..was, title: "Edited" })
+  }
+
+  team.copy_page(@pat, id, from, to)
+  if has_edited { team.discard(@pat, id, from) }
+  if @dice.below(2) == 0 { @carry(id, :at(Clock.now() + 1h * (1 + @dice.below(8)))) }
+  id
+}
+
+test "nor does a word get out early in a copy, or in a copy of that" (seed: u32) {
+  set_time_limit(5m)
+  play(() => {
+    var day = busy_morning(seed)
+    var copies = List<Text>(), addresses: List<Text> = ["/"]
+    for n in 0..6 {
+      from = copy addresses[if day.dice.below(2) == 0 { 0 } else { n }]
+      addresses.push("/copy-{n}")
+      copies.push(day.copy_page(from, "/copy-{n}"))
+      for _ in 0..3 { day.step() }
+
+      // A publisher tries to get one of the copies out.
+      id = copy copies[day.dice.below(copies.size)]
+      if not day.is_live(id) { day.carry(id, :now) }
+      for address in addresses { day.expect_no_early_word(address) }
     }
   })
 }

@@ -41,6 +41,7 @@ type Move =
   | link(Pick, Place, Place)
   | link_by_name(Pick, Place, Name, Place)
   | retype(Pick, Place)
+  | copy_page(Pick, Place, Place)
   | remove(Pick, Place)
   | discard(Pick, Place)
   | vouch(Pick, Place)
@@ -92,7 +93,7 @@ fn Model.is_in_order(self) -> Bool {
       rivals = @all.filter((key, it) => key != id and it.pages.has(place)).values()
       if rivals.any(it => it.time == time) { return false }
       needed = change.needs else continue
-      source = rivals.first_where(it => it.pages.get(place)?.first_save == needed)
+      source = @all.values().first_where(it => it.pages.any((_, page) => page.first_save == needed))
       if not (source?.time is some(sooner) and sooner < time) { return false }
     }
   }
@@ -144,6 +145,29 @@ fn Model.write(edit self, id: Text, place: Place, save: Int, line: Line, keeps_r
     if not keeps_rest { lines.clear() }
     lines.push(line)
     for edit saved in lines { saved.saved_under = name }
+    true
+  })
+}
+
+fn Model.copy_page(edit self, id: Text, from: Place, to: Place, save: Int) -> Bool {
+  original = if @all[id].pages.get(from) is some(own) {
+    copy own
+  } else {
+    (time, found) = @version_for(id, from) else return false
+    ModelChange { ..found, needs: if time > @now { found.first_save } else { none } }
+  }
+
+  lines = (original.lines else return false).map(line => Line { ..line, saved_under: @name })
+  is_public = @lines(from, @now).map(all => all.map(it => it.text)) == lines.map(it => it.text)
+  made = ModelChange {
+    first_save: save,
+    needs: if is_public { none } else { original.needs },
+    lines,
+  }
+
+  @version_for(id, to) is none and @attempt([id], one => {
+    if one.pages.has(to) { return false }
+    one.pages[to] = made
     true
   })
 }
@@ -232,6 +256,11 @@ fn Run.make(edit self, move: Move) -> (Bool, Bool) {
     :link(i, place, to) => @write(i, place, to, keeps_rest: true)
     :link_by_name(i, place, name, to) => @write(i, place, to, keeps_rest: true, host: name)
     :retype(i, place) => @write(i, place, none, keeps_rest: false)
+    :copy_page(i, from, to) => {
+      @typed_in.push(@ids[i])
+      is_refused = refuses(() => team.copy_page(pat, @ids[i], from.address, to.address))
+      (not is_refused, @model.copy_page(@ids[i], from, to, @typed_in.size - 1))
+    }
     :remove(i, place) => {
       is_refused = refuses(() => pat.send(Server.changes.remove_page(@ids[i], place.address)))
       (not is_refused, @model.remove(@ids[i], place))
@@ -452,6 +481,29 @@ test "with links, the refusals, the dialog, the preview and the site all agree w
 ) with scenarios {
   set_time_limit(5m)
   run(linked_launches, busy_day(seed), (state, (by_server, by_model)) => {
+    expect by_server == by_model
+    state.expect_site_and_preview()
+  })
+}
+
+// A busy day on which pages are copied too. Some are discarded, to leave an address free.
+fn copying_day(seed: u32) -> List<Move> {
+  var dice = random.new(seed), moves = List<Move>()
+  for move in busy_day(seed)[..24] {
+    (i, from, to) = (dice.below(3), Place.all[dice.below(3)], Place.all[1 + dice.below(3)])
+    if dice.below(2) == 0 { moves += [:discard(i, to), :copy_page(i, from, to)] }
+    moves.push(move)
+  }
+
+  moves
+}
+
+test "with copies, the refusals, the dialog, the preview and the site all agree with the model" (
+  seed: u32,
+  drafts: Drafts,
+) with scenarios {
+  set_time_limit(5m)
+  run(chain(drafts), copying_day(seed), (state, (by_server, by_model)) => {
     expect by_server == by_model
     state.expect_site_and_preview()
   })
