@@ -18,6 +18,12 @@ pub fn Source.for_copy(self, from: Text, to: Text) -> Source {
   Source { ..self, address: if address == to { none } else { address } }
 }
 
+pub fn for_copy(sources: [Source], from: Text, to: Text) -> List<Source> {
+  claim result.size == sources.size and every it in sources { result.has(it.for_copy(from, to)) }
+
+  sources.map(it => it.for_copy(from, to))
+}
+
 // Whether `sources` has this change, under any name.
 pub spec fn mention(sources: [Source], source: Source) -> Bool {
   any it in sources {

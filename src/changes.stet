@@ -7,9 +7,11 @@ import ../share/sources
 import ../share/sources { Source }
 import ./access
 import ./bundle { Bundle, BundleName, Happening, Revision, Stage, Trails }
+import ./editor
 import ./page { Content, Page, Title }
 import ./releases
 import ./schedule { Schedule }
+import ./state
 import ./state { State }
 import ./trails
 
@@ -28,6 +30,35 @@ export mutation add_page(
     db.bundle(id)?.changes.get(address) is some(change)
       and change.page?.content == Content { title }
       and change.builds_on.is_empty()
+  }
+
+  // A copy has the text that the editor would have shown, and no menu label. Unless visitors can
+  // read that text already, it builds on all that an edit of the original would, and nothing else.
+  claim if succeeds
+      and copy_from is some(from)
+      and editor.open(user, old db, tx.now, id, from) returns shown {
+    db.bundle(id)?.changes.get(address) is some(change)
+      and change.page?.content == Content { title, body: shown.content.body }
+      and if (old db).page_at(from, tx.now)?.content.body == shown.content.body {
+        change.builds_on.is_empty()
+      } else {
+        change.adds_ties([], sources.for_copy(shown.builds_on, from, address))
+      }
+  }
+
+  // A page that the editor wouldn't open can't be copied.
+  claim if copy_from is some(from) and editor.open(user, old db, tx.now, id, from) fails _ { fails }
+
+  // No other page changes in any bundle, so nor does the original.
+  claim if succeeds {
+    copy_from != address
+      and db.bundles.differs_only_at(old db.bundles, id)
+      and db.bundle(id) is some(after)
+      and (old db).bundle(id) is some(before)
+      and not before.changes.has(address)
+      and every other: Text {
+        other == address or identical(after.changes.get(other), before.changes.get(other))
+      }
   }
 
   var saved = access.bundle(db, user, tx.now, id, :write)
@@ -54,6 +85,7 @@ export mutation add_page(
 
   // A waiting bundle may have changed just the title or the menu label, which aren't copied.
   body = original.page.content.body
+  proof state.same_versions(db, schedule)
   lenders: List<Source> = if schedule.live_content(from)?.body == body {
     []
   } else {
@@ -64,7 +96,7 @@ export mutation add_page(
     address,
     Page(Content { title, body }, db.own_hosts),
     on_site: none,
-    builds_on: lenders.map(it => it.for_copy(from, address)),
+    builds_on: sources.for_copy(lenders, from, address),
     trails: trails.of_copy(lenders, original.trails, from, address),
   )
 

@@ -61,7 +61,7 @@ test "an old tie also stays if a copy has the sale's line, and no record of whos
     "/copy",
     original.page?.value,
     on_site: none,
-    builds_on: original.builds_on.map(it => it.for_copy("/", "/copy")),
+    builds_on: sources.for_copy(original.builds_on, "/", "/copy"),
     trails: of_copy(original.builds_on, original.trails, "/", "/copy"),
   )
 

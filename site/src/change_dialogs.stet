@@ -53,6 +53,7 @@ view NewPageDialog(bundle: Summary, on.close) {
 
   <dialog.Dialog aria-label="A new page" on.close={on.close()}>
     <h2>"A new page"</h2>
+    // allow(unchecked-edit): Every field starts empty, and a new page replaces nothing.
     <form on.submit={await add(form)}>
       <Field label="Title" name="title" required autofocus/>
       <Field
@@ -112,7 +113,9 @@ view PagePicker(title: Str, bundle: Summary, on.pick: Address, on.close) {
   var search = ""
   live targets = Server.editor.targets(bundle.id)
   live offered = (@targets else []).filter(target => {
-    target.needs is none and not is_changed(target, bundle) and text_search.contains("{target.address} {target.title}", @search)
+    target.needs is none
+      and not is_changed(target, bundle)
+      and text_search.contains("{target.address} {target.title}", @search)
   })
 
   <dialog.Dialog aria-label={title} on.close={on.close()}>
