@@ -113,6 +113,17 @@ def check_ties():
         assert "/long in “Hours” builds on “Sale”" in refusal.read().decode()
 
 
+def check_copying(original, days):
+    """Copies a waiting page, and then the copy, and returns the last one as the editor gets it."""
+    bundle = call("bundles/create", details={"name": "Copies", "aiming_for": in_days(days)})
+    timed("changes/add_page", id=bundle, address="/copy", title="A copy", copy_from=original)
+    decide("schedule", bundle, at=in_days(days))
+    timed("changes/add_page", id=bundle, address="/" + "c" * 199, title="🍵" * 120, copy_from="/copy")
+    last = call("editor/open", id=bundle, address="/" + "c" * 199)
+    assert last["content"]["body"] == call("editor/open", id=bundle, address=original)["content"]["body"]
+    return last
+
+
 def in_days(days):
     return (datetime.datetime.now(datetime.timezone.utc) + datetime.timedelta(days=days)).isoformat()
 
@@ -213,9 +224,11 @@ with serving(**admin):
     fill()
     check()
     check_ties()
+    assert check_copying("/long", 70)["content"]["body"] == "🌿" * 20_000
     check_broken_links()
     link_to_next_name()
 check_renames()
 with serving(**admin, DATA=os.path.abspath("combining")):
     call("account/sign_in", email=admin["ADMIN_EMAIL"], password=admin["ADMIN_PASSWORD"])
     check_combining()
+    assert len(check_copying("/chain", 200)["ties"]) == 59
