@@ -101,6 +101,7 @@ fn prepare_launch(writer: TestClient, publisher: TestClient, name: Str) {
   team.carry_forward(publisher, typo)
 
   closing = team.draft(writer, "Closing", "/closed")
+  team.copy_page(writer, closing, shop, "/old-shop")
   writer.send(Server.changes.remove_page(closing, shop))
   writer.send(Server.changes.discard(team.seen(writer, closing), shop))
 }
