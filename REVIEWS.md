@@ -3,7 +3,7 @@
 ## 2027-01-08, at de25d44
 I ran the built server, and drove the screens in scenes.
 - **Copying:** odd text, the largest page, a stranger, a repeat, eight writers at once, a kill and restart, a rename, and a reload, Close or Back in the dialog. I found no bug in it.
-- **The schedule:** about 170,000 random edits, copies, moves, checks and combinings let no word out early and brought no server error. Nor did 30 races between a link and its page's removal break one.
+- **The schedule:** about 200,000 random edits, copies, moves, checks and combinings let no word out early and brought no server error. Nor did 30 races between a link and its page's removal break one.
 - **Combining:** about 1,400 generated pairs of edits with known answers, which showed bug 1 again.
 
 In each case below it's March 1, and carrying is on.
