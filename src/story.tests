@@ -2,7 +2,7 @@
 import server/scenarios { TestClient }
 import ./account { signed_in }
 import ./editor
-import ./page { Content }
+import ./page { Body, Content }
 import ./review
 import ./team { march }
 
@@ -51,4 +51,25 @@ pub fn is_warned(pat: TestClient, id: Str) -> Bool {
 
 pub fn retitle(pat: TestClient, id: Str, title: Str) {
   team.edit_page(pat, id, "/", Content { ..pat.send(Server.editor.open(id, "/")).content, title })
+}
+
+fn body(lines: Str) -> Body { Body.of(lines.replace("|", "\n")) else panic("it's short") }
+
+// /drinks is live too, with these lines. A bar stands for a line break.
+pub fn open_cafe(lines: Str) -> TestClient {
+  pat = open_site()
+  team.release(pat, team.draft(pat, "Drinks", "/drinks", body(lines)))
+  pat
+}
+
+// Starts a bundle that gives /drinks these lines. It's scheduled if it has a day.
+pub fn serving(pat: TestClient, name: Str, day: Int?, lines: Str) -> Text {
+  id = team.start_bundle(pat, name, aiming_for: day.map(it => march(it)))
+  team.edit_page(pat, id, "/drinks", Content { title: "Drinks", body: body(lines) })
+  if day is some(it) { team.schedule(pat, id, march(it)) }
+  id
+}
+
+pub fn drinks(pat: TestClient, id: Str) -> Text {
+  pat.send(Server.editor.open(id, "/drinks")).content.body.replace("\n", "|")
 }
