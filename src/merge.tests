@@ -146,3 +146,73 @@ test "a line that's in no conflict is there as often as the two edits say" (
     if was == 0 { expect now >= max(mine, theirs) }
   }
 }
+
+// On a price list the same few prices come up under every item, and each side changes some. A side
+// may also put a note below any of an item's lines.
+type Price = Int where 0 <= it <= 2
+type Sizes = Int where 1 <= it <= 3
+data Edit { prices: [Price?; 3], note_below: Price? }
+data Item { prices: [Price; 3], own: Edit, incoming: Edit }
+type Items = List<Item> where it.size <= 6
+
+table Style   | label: Str    | price: Str     | is_spaced: Bool {
+  headings    | "## NAME"     | "SIZE PRICE"   | false
+  paragraphs  | "## NAME"     | "PRICE SIZE"   | true
+  subheadings | "# NAME|## €" | "SIZE: $PRICE" | false
+  bold        | "**NAME**"    | "- SIZE PRICE" | true
+  plain       | "NAME"        | "SIZE PRICE"   | false
+  numbered    | "Room NUMBER" | "SIZE PRICE"   | false
+}
+
+const names: List<Text> = ["Tea", "Coffee", "Cocoa", "Juice", "Milk", "Soda", "Chai"]
+
+// Item `i` once these edits are made. Where both change a price or add a note, the first wins.
+fn Style.item(self, i: Int, prices: [Price], edits: [(Text, Edit)]) -> Text {
+  var lines: List<Text> = [@label.replace("NAME", names[i]).replace("NUMBER", "{i}")]
+  for size, was in prices {
+    noted = edits.first_where(it => it.1.note_below == size)
+    if noted is some((note, _)) { lines.push("{note} {names[i].lower_ascii()}") }
+    price = edits.filter_map(it => it.1.prices[size]).first_where(it => it != was) else was
+    lines.push(@price.replace("SIZE", ["Small", "Large", "Jug"][size]).replace("PRICE", "{price}"))
+  }
+
+  lines.join("|")
+}
+
+fn Style.join(self, items: [Text]) -> Text {
+  items.join(if @is_spaced { "||" } else { "|" })
+}
+
+fn Item.edits(self, has_own: Bool, has_incoming: Bool) -> List<(Text, Edit)> {
+  var edits = List<(Text, Edit)>()
+  if has_own { edits.push(("Try our", @own)) }
+  if has_incoming { edits.push(("No nuts in", @incoming)) }
+  edits
+}
+
+fn Item.conflict_count(self, sizes: Sizes) -> Int {
+  List
+    .filled_by(sizes, size => {
+      (was, mine, theirs) = (@prices[size], @own.prices[size], @incoming.prices[size])
+      over_price = Set.of([was, mine else was, theirs else was]).size == 3
+      over_note = @own.note_below == size and @incoming.note_below == size
+      [over_price, over_note].count(it => it)
+    })
+    .sum()
+}
+
+test "on a price list, each change stays with its item, whatever the others cost" (
+  items: Items,
+  sizes: Sizes,
+  style: Style,
+) {
+  [start, own, incoming, both] = [(false, false), (true, false), (false, true), (true, true)].map(
+    ((has_own, has_incoming)) => style.join(List.filled_by(items.size, i => {
+      style.item(i, items[i].prices[..sizes], items[i].edits(has_own, has_incoming))
+    }))
+  ) else never
+
+  count = items.sum(item => item.conflict_count(sizes))
+  expect conflicts(start, own, incoming).size == count
+  expect merged(start, own, incoming, List.filled(count, Answer.keep)) == both
+}
