@@ -104,6 +104,12 @@ fn parse_line(line: Str, own_hosts: [Text]) -> Block {
   Block { kind: :paragraph, spans: parse_spans(line, own_hosts) }
 }
 
+// How many # marks a heading has. It's 0 for any other line.
+pub fn heading_level(line: Str) -> Int {
+  (mark, some(_)) = line.trim().cut(' ') else return 0
+  if kind_marked(mark) is some(:heading) { mark.size } else { 0 }
+}
+
 table kind_marked(mark: Str) -> BlockKind? {
   "#" or "##" or "###" => :heading
   "-" or "*"           => :bullet

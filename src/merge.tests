@@ -48,6 +48,26 @@ expect conflicts("Tea 1", "X", "Tea 2|X") == [("", "Tea 2")]
 expect conflicts("", "X", "Y") == [("X", "Y")]
 expect conflicts("A|B", "W|X", "Y|Z") == [("W", "Y"), ("X", "Z")]
 
+table Lookalike     | start: Str              | one: Str                 | other: Str                | both: Str {
+  swapped_words     | "# A|Open|# B|Shut"     | "# A|Shut|# B|Open"      | "# A|Open|# B|X|Shut"     | "# A|Shut|# B|X|Open"
+  without_headings  | "A|Open|B|Shut"         | "A|Shut|B|Open"          | "A|Open|B|X|Shut"         | "A|Shut|B|X|Open"
+  reworded_headings | "# A|£5|# B|£6"         | "# Hot A|£6|# Hot B|£7"  | "# A|£5|# B|X|£6"         | "# Hot A|£6|# Hot B|X|£7"
+  renamed_heading   | "# A|£5|# B|£6"         | "# A|£6|# C|£7"          | "# A|£5|# B|X|£6"         | "# A|£6|# C|X|£7"
+  new_item_above    | "A|£5|B|£6"             | "C|£5|A|£6|B|£7"         | "A|£5|B|X|£6"             | "C|£5|A|£6|B|X|£7"
+  new_item_below    | "# A|£5"                | "# A|£6|# B|£5"          | "# A|X|£5"                | "# A|X|£6|# B|£5"
+  removed_item      | "# A|Open|# B|Shut"     | "# A|Shut"               | "# A|Open|# C|X|# B|Shut" | "# A|Shut|# C|X"
+  new_subheading    | "# A|B|C"               | "# A|D|E|## F|B|C"       | "# A|B|X|C"               | "# A|D|E|## F|B|X|C"
+  rolling_dates     | "May 1|Free|May 8|Free" | "May 8|Free|May 15|Free" | "May 1|Free|May 8|Full"   | "May 8|Full|May 15|Free"
+  swapped_sections  | "# A|B|C|# D|E"         | "# D|E|# A|B|C"          | "# A|B|c|# D|E"           | "# D|E|# A|B|c"
+}
+
+test "a line isn't taken for another that happens to have its words" {
+  for it in Lookalike.all {
+    expect (it.name, merged(it.start, it.one, it.other)) == (it.name, it.both)
+    expect (it.name, merged(it.start, it.other, it.one)) == (it.name, it.both)
+  }
+}
+
 test "each conflict takes one answer" {
   expect merged("A|B", "W|X", "Y|Z", [:keep, :take_incoming]) == "W|Z"
   expect merged("A|B", "W|X", "Y|Z", [:typed(""), :typed("P\nQ")]) == "P|Q"
