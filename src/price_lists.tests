@@ -73,3 +73,21 @@ test "if four prices each go up by one, only the one that a fix changed is a con
     expect drinks(pat, launch) == four_drinks([6, 7, 8, 9])
   })
 }
+
+test "the same note under the tea and under the coffee makes two lines" {
+  play(() => {
+    pat = open_cafe("Tea costs 5|Coffee costs 6")
+    (dearer, below_tea) =
+      ("Tea costs 5|Coffee costs 7|Sold out", "Tea costs 5|Sold out|Coffee costs 6")
+    both = "Tea costs 5|Sold out|Coffee costs 7|Sold out"
+    (own, incoming, expected) = each(
+      (dearer, below_tea, both),
+      (below_tea, dearer, both),
+      (dearer, "Tea costs 5|Coffee costs 6|Sold out", dearer),
+    )
+
+    launch = serving(pat, "Launch", 10, own)
+    carrying(pat, serving(pat, "Fix", none, incoming), :now)
+    expect drinks(pat, launch) == expected and not is_warned(pat, launch)
+  })
+}
