@@ -236,3 +236,32 @@ test "on a price list, each change stays with its item, whatever the others cost
   expect conflicts(start, own, incoming).size == count
   expect merged(start, own, incoming, List.filled(count, Answer.keep)) == both
 }
+
+// What one side does to a line: it may change the price, and put the same note as others below it.
+data Touch { price: Price, is_sold_out: Bool }
+type Touches = List<(Touch, Touch)> where it.size <= 7
+
+fn price_lines(touches: [Touch], form: Str, line_break: Str) -> Text {
+  List
+    .filled_by(touches.size, i => {
+      line = form.replace("NAME", names[i]).replace("PRICE", "{10 * i + touches[i].price}")
+      if touches[i].is_sold_out { "{line}{line_break}Sold out" } else { line }
+    })
+    .join(line_break)
+}
+
+test "a line that both sides add is in each place where either put it, once" (touches: Touches) {
+  (form, line_break) = (each("NAME costs PRICE", "- Price PRICE"), each("|", "||"))
+  [start, own, incoming, both] = [
+    touches.map(_ => Touch { price: 0, is_sold_out: false }),
+    touches.map(it => it.0),
+    touches.map(it => it.1),
+    touches.map(((mine, theirs)) => Touch {
+      price: if mine.price == 0 { theirs.price } else { mine.price },
+      is_sold_out: mine.is_sold_out or theirs.is_sold_out,
+    }),
+  ].map(all => price_lines(all, form, line_break)) else never
+
+  count = touches.count(((mine, theirs)) => Set.of([0, Int(mine.price), theirs.price]).size == 3)
+  expect merged(start, own, incoming, List.filled(count, Answer.keep)) == both
+}
