@@ -1,4 +1,5 @@
 // Works out what became of each line of a text when it was edited.
+import ../share/page_text
 import ./line_pairs
 
 // A text of n lines has 2n + 1 places, which are its lines and the gaps around them. The odd ones
@@ -29,6 +30,13 @@ pub fn places(before: [Text], after: [Text]) -> List<Place> {
 
   add_unmatched(edit found, before[from..], after[to..], stretch)
   found
+}
+
+// The places where the text had a heading.
+pub fn headings(all: [Place]) -> List<Int> {
+  List.filled_by(all.size, i => Int(i)).filter(i => {
+    all[i].was.any(line => page_text.heading_level(line) > 0)
+  })
 }
 
 // The positions of each line of words that was kept or changed, before and after.

@@ -47,7 +47,7 @@ fn pairs_by(clues: [Clue], before: [Str], after: [Str]) -> List<Pair> {
 }
 
 // The most items that two lists have in the same order.
-fn common<T: Key>(before: [T], after: [T]) -> List<Pair> {
+pub fn common<T: Key>(before: [T], after: [T]) -> List<Pair> {
   diff.items(before, after).filter_map(step => {
     :same(i, j) = step else return none
     some((Int(i), Int(j)))

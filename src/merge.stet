@@ -1,7 +1,7 @@
 // Combines two edits of one page: a bundle's own, and the incoming one that it would replace.
 import ./line_edits
-import ./line_edits { Place }
 import ./page { Body, Content, MenuLabel, Title }
+import ./shared_lines
 
 // `ending` is the line break after the last line, which a text may have or lack.
 pub type Part = title | menu_label | text | ending
@@ -61,7 +61,12 @@ fn ending(content: Content) -> List<Text> {
 fn text_pieces(start: [Text], own: [Text], incoming: [Text]) -> List<Piece> {
   var mine = line_edits.places(start, own), theirs = line_edits.places(start, incoming)
   for is_own in [true, false] {
-    shared = if is_own { with_shared_lines(mine, theirs) } else { with_shared_lines(theirs, mine) }
+    shared = if is_own {
+      shared_lines.put_in_start(mine, theirs)
+    } else {
+      shared_lines.put_in_start(theirs, mine)
+    }
+
     agreed = shared else continue
     (mine, theirs) = (line_edits.places(agreed, own), line_edits.places(agreed, incoming))
   }
@@ -72,41 +77,6 @@ fn text_pieces(start: [Text], own: [Text], incoming: [Text]) -> List<Piece> {
     own: mine[i].now,
     incoming: theirs[i].now,
   })
-}
-
-// If a side rewrote several lines at once, it's a guess which became which. So a line that both
-// sides wrote could land in two places, and go in twice. This returns the starting lines with such
-// a line already in, where `ones` has it, or none if there's no such line.
-fn with_shared_lines(ones: [Place], others: [Place]) -> List<Text>? {
-  // By their stretch, how often each line is new in `others` at a place where it isn't in `ones`.
-  var unmet = Map<(Int, Text), Int>()
-  for i, place in others {
-    for line in only_in(place, ones[i]) { unmet.get_or_insert((place.stretch, line), 0) += 1 }
-  }
-
-  var lines = List<Text>(), is_any_shared = false
-  for i, place in ones {
-    var shared = List<Text>()
-    for line in only_in(place, others[i]) {
-      // If both sides changed this very line, their conflict has to stay.
-      if not place.was.is_empty() and not others[i].now.is_empty() { continue }
-      if edit unmet.get((others[i].stretch, line)) is some(count) and count > 0 {
-        count -= 1
-        shared.push(line)
-        is_any_shared = true
-      }
-    }
-
-    lines.extend(if shared.is_empty() { place.was } else { shared })
-  }
-
-  if is_any_shared { lines } else { none }
-}
-
-fn only_in(place: Place, other: Place) -> List<Text> {
-  if place.now == place.was or place.now == other.now { return [] }
-  theirs = Set.of(other.now)
-  place.now.filter(line => not line.is_blank() and not theirs.has(line))
 }
 
 // Why there's no page to save.

@@ -24,6 +24,9 @@ table Example                   | start: Str      | one: Str      | other: Str  
   same_addition_and_a_removal   | "A|B"           | "X|B"         | "A|X|B"         | "X|B"
   same_change_and_a_removal     | "A|B|C"         | "X|C"         | "A|X|C"         | "X|C"
   same_line_in_two_places       | "A|B"           | "X|A|B"       | "A|B|X"         | "X|A|B|X"
+  same_line_around_a_rewrite    | "A|B"           | "Z|X|B"       | "X|A|B"         | "X|Z|X|B"
+  same_two_lines_and_a_removal  | "A|B"           | "X|Y|B"       | "A|X|Y|B"       | "X|Y|B"
+  same_line_under_a_new_heading | "# A|£5"        | "# A|£6"      | "# A|£5|# B|£6" | "# A|£6|# B|£6"
   new_line_above_an_edit        | "Tea 1|B"       | "X|Tea 2|B"   | "Tea 2|b"       | "X|Tea 2|b"
   paragraphs                    | "A 1||B 1||C 1" | "X||A 2||C 1" | "A 2||B 1||C 2" | "X||A 2||C 2"
   same_paragraph                | "A||B"          | "a||X||B"     | "A||X||b"       | "a||X||b"
@@ -45,6 +48,7 @@ expect conflicts("A|B|C", "A|C", "A|Y|C") == [("", "Y")]
 expect conflicts("A", "A|X", "A|Y|Z") == [("X", "Y|Z")]
 expect conflicts("A|", "A|X", "A|Y|") == [("X", "Y")]
 expect conflicts("Tea 1", "X", "Tea 2|X") == [("", "Tea 2")]
+expect conflicts("# A|£5|# B|£5", "# A|£6", "# A|£5|# B|£6").size == 1
 expect conflicts("", "X", "Y") == [("X", "Y")]
 expect conflicts("A|B", "W|X", "Y|Z") == [("W", "Y"), ("X", "Z")]
 
