@@ -2,6 +2,7 @@
 import test_tabs { css }
 import server/scenarios
 import ./main { play }
+import ./merge { Answer }
 import ./story { drinks, is_warned, open_cafe, serving }
 import ./team { bring_up_to_date, carrying }
 
@@ -89,5 +90,21 @@ test "the same note under the tea and under the coffee makes two lines" {
     launch = serving(pat, "Launch", 10, own)
     carrying(pat, serving(pat, "Fix", none, incoming), :now)
     expect drinks(pat, launch) == expected and not is_warned(pat, launch)
+  })
+}
+
+test "a note for a drink that the launch drops is a conflict, and doesn't go under the tea"
+    with test_tabs {
+  play(() => {
+    pat = open_cafe(tea_and_coffee)
+    launch = serving(pat, "Launch", 10, "## Tea|Price 5")
+    with_note = "## Tea|Price 5|## Coffee|Contains nuts|Price 6"
+    tab = pat.open_tab("/studio/bundles/{serving(pat, "Fix", none, with_note)}")
+    tab.click("Release now…")
+    expect tab.has_text(css("dialog"), "nothing against “## Coffee Contains nuts Price 6”")
+    tab.click("Go live")
+    (answer, expected) = each((Answer.keep, "## Tea|Price 5"), (Answer.take_incoming, with_note))
+    bring_up_to_date(pat, launch, "/drinks", [answer])
+    expect drinks(pat, launch) == expected
   })
 }
