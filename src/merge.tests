@@ -269,3 +269,64 @@ test "a line that both sides add is in each place where either put it, once" (to
   count = touches.count(((mine, theirs)) => Set.of([0, Int(mine.price), theirs.price]).size == 3)
   expect merged(start, own, incoming, List.filled(count, Answer.keep)) == both
 }
+
+// A new item in the place of a removed one would read as a new name for it, so a side only does one
+// of these.
+type Spot = Int where 0 <= it <= 5
+type Rearranging = nothing | remove(Spot) | add(Spot, Price) | move(Spot, Spot)
+
+fn Rearranging.applied_to(self, take items: List<Text>, style: Style, sizes: Sizes) -> Text {
+  if items.is_empty() { return "" }
+  match self {
+    :nothing => {}
+    :remove(at) => _ = items.remove(at % items.size)
+    :add(at, price) =>
+      items.insert(at % (items.size + 1), style.item(6, List.filled(sizes, price), []))
+    :move(from, to) => {
+      moved = items.remove(from % items.size)
+      items.insert(to % (items.size + 1), moved)
+    }
+  }
+
+  style.join(items)
+}
+
+// Each line of words, with the item that visitors would read it under.
+fn by_item(lines: Str) -> Set<(Text, Text)> {
+  var found = Set<(Text, Text)>(), item = ""
+  for line in lines.split('|') {
+    if line.starts_with("#") and line != "## €" { item = Text(line) }
+    if not line.is_blank() { found.add((item, Text(line))) }
+  }
+
+  found
+}
+
+test "however items come, go or move, a line is only ever under a heading that someone gave it" (
+  items: Items,
+  sizes: Sizes,
+  ours: Rearranging,
+  theirs: Rearranging,
+) {
+  style = each(Style.headings, :paragraphs, :subheadings)
+  [start, own, incoming] = [(false, false), (true, false), (false, true)].map(
+    ((is_own, is_theirs)) => {
+      all = List.filled_by(items.size, i => {
+        style.item(i, items[i].prices[..sizes], items[i].edits(is_own, is_theirs))
+      })
+
+      (if is_own { ours } else if is_theirs { theirs } else { Rearranging.nothing }).applied_to(
+        all, style, sizes,
+      )
+    }
+  ) else never
+
+  count = conflicts(start, own, incoming).size
+  answer = each(Answer.keep, :take_incoming)
+  result = by_item(merged(start, own, incoming, List.filled(count, answer)))
+  (was, written) = (by_item(start), by_item("{own}|{incoming}"))
+  expect result.keys().filter(it => not written.has(it)) == []
+  if count == 0 {
+    expect written.keys().filter(it => not was.has(it) and not result.has(it)) == []
+  }
+}
