@@ -1,12 +1,13 @@
 // Combines two edits of one page: a bundle's own, and the incoming one that it would replace.
 import ./line_edits
 import ./page { Body, Content, MenuLabel, Title }
+import ./sections
 import ./shared_lines
 
 // `ending` is the line break after the last line, which a text may have or lack.
 pub type Part = title | menu_label | text | ending
 
-// What each version has at one place, which is a line or the gap between two.
+// What each version has at one place, which is a line, the gap between two, or a whole section.
 pub data Piece { part: Part, start: List<Text>, own: List<Text>, incoming: List<Text> }
 
 // How a person settles a conflict.
@@ -71,12 +72,26 @@ fn text_pieces(start: [Text], own: [Text], incoming: [Text]) -> List<Piece> {
     (mine, theirs) = (line_edits.places(agreed, own), line_edits.places(agreed, incoming))
   }
 
-  List.filled_by(mine.size, i => Piece {
-    part: :text,
-    start: mine[i].was,
-    own: mine[i].now,
-    incoming: theirs[i].now,
-  })
+  // Each place is a piece by itself, unless it's in a section that has to be settled whole.
+  var ends = List.filled_by(mine.size, i => Int(i) + 1)
+  for section in sections.disputed(mine, theirs) + sections.disputed(theirs, mine) {
+    ends[section.from] = max(ends[section.from], section.to)
+  }
+
+  var found = List<Piece>(), from = 0
+  while from < mine.size {
+    to = ends[from]
+    found.push(Piece {
+      part: :text,
+      start: mine[from..to].flat_map(it => it.was),
+      own: mine[from..to].flat_map(it => it.now),
+      incoming: theirs[from..to].flat_map(it => it.now),
+    })
+
+    from = to
+  }
+
+  found
 }
 
 // Why there's no page to save.

@@ -61,6 +61,8 @@ table Lookalike     | start: Str              | one: Str                 | other
   new_item_below    | "# A|£5"                | "# A|£6|# B|£5"          | "# A|X|£5"                | "# A|X|£6|# B|£5"
   removed_item      | "# A|Open|# B|Shut"     | "# A|Shut"               | "# A|Open|# C|X|# B|Shut" | "# A|Shut|# C|X"
   new_subheading    | "# A|B|C"               | "# A|D|E|## F|B|C"       | "# A|B|X|C"               | "# A|D|E|## F|B|X|C"
+  removed_heading   | "# A|B|# C|D"           | "# A|B|D"                | "# A|B|# C|d"             | "# A|B|d"
+  both_cut_heading  | "A|# B|C|Tea 1"         | "A|Tea 1"                | "A|Tea 2"                 | "A|Tea 2"
   rolling_dates     | "May 1|Free|May 8|Free" | "May 8|Free|May 15|Free" | "May 1|Free|May 8|Full"   | "May 8|Full|May 15|Free"
   swapped_sections  | "# A|B|C|# D|E"         | "# D|E|# A|B|C"          | "# A|B|c|# D|E"           | "# D|E|# A|B|c"
 }
