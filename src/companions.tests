@@ -1,0 +1,66 @@
+// Choosing bundles under "Together with", in the publisher's dialogs.
+import test_tabs { BrowserTab, css }
+import server/scenarios
+import server/scenarios { TestClient, wait }
+import ./account { signed_in }
+import ./bundles
+import ./main { play }
+import ./team { march }
+
+with scenarios
+
+const search = "Together with"
+
+table Opener | button: Str       | is_scheduled: Bool {
+  release    | "Release now…"    | false
+  schedule   | "Schedule…"       | false
+  move       | "Move…"           | true
+  cancel     | "Cancel release…" | true
+}
+
+// Opens a dialog for Launch that's ready to be confirmed. Hours could go together with it.
+fn open_dialog(pat: TestClient, opener: Opener) -> BrowserTab {
+  ids = [team.draft(pat, "Launch", "/launch"), team.draft(pat, "Hours", "/hours")]
+  if opener.is_scheduled {
+    for id in ids { team.schedule(pat, id, march(10)) }
+  }
+
+  tab = pat.open_tab("/studio/bundles/{ids[0]}")
+  tab.click(opener.button)
+  if opener is :schedule | :move { tab.type("Release time", "2027-03-05T12:00") }
+  expect tab.is_enabled(css("dialog .primary"))
+  tab
+}
+
+test "Enter in a search that has found nothing doesn't confirm the dialog" with test_tabs {
+  play(() => {
+    pat = signed_in("admin")
+    tab = open_dialog(pat, each(Opener.release, :schedule, :move, :cancel))
+    before = pat.send(Server.bundles.list())
+    for typed in ["", "Huors"] {
+      tab.type(search, typed)
+      tab.press_in(search, "enter")
+      expect pat.send(Server.bundles.list()) == before and tab.count(css("dialog")) == 1
+    }
+  })
+}
+
+test "Enter picks the bundle that was found, and the button then releases both" with test_tabs {
+  play(() => {
+    pat = signed_in("admin")
+    tab = open_dialog(pat, :release)
+    tab.type(search, "Hours")
+    tab.press_in(search, "enter")
+    expect pat.send(Server.bundles.list()).map(it => it.status) == [:draft, :draft]
+    tab.click("Go live")
+    expect pat.send(Server.bundles.list()).map(it => it.status) == [:released, :released]
+  })
+}
+
+test "Enter in the release time sets it" with test_tabs {
+  play(() => {
+    pat = signed_in("admin")
+    open_dialog(pat, each(Opener.schedule, :move)).press_in("Release time", "enter")
+    expect pat.send(Server.bundles.list())[0].release_time == march(5)
+  })
+}
