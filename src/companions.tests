@@ -64,3 +64,45 @@ test "Enter in the release time sets it" with test_tabs {
     expect pat.send(Server.bundles.list())[0].release_time == march(5)
   })
 }
+
+table Keystroke | keys: Str {
+  enter         | "enter"
+  shift_enter   | "shift+enter"
+  ctrl_enter    | "ctrl+enter"
+  down          | "down"
+  up            | "up"
+  left          | "left"
+  backspace     | "backspace"
+}
+
+table Query | words: Str {
+  empty     | ""
+  found     | "Ho"
+  mistyped  | "Huors"
+  itself    | "Launch"
+}
+
+// A key may also go to a chosen bundle's chip, if an earlier one has moved the focus there.
+type SearchStep = type_in(Query) | press_in_search(Keystroke) | press(Keystroke)
+type SearchSteps = List<SearchStep> where it.size <= 8
+
+test "searching for a bundle never changes the schedule" (opener: Opener, steps: SearchSteps)
+    with test_tabs {
+  set_time_limit(5m)
+  play(() => {
+    pat = signed_in("admin")
+    tab = open_dialog(pat, opener)
+    before = pat.send(Server.bundles.list())
+    tab.click(search)
+    for step in steps {
+      match step {
+        :type_in(query) => tab.type(search, query.words)
+        :press_in_search(stroke) => tab.press_in(search, stroke.keys)
+        :press(stroke) => tab.press(stroke.keys)
+      }
+
+      wait(1s)
+      expect pat.send(Server.bundles.list()) == before and tab.count(css("dialog")) == 1
+    }
+  })
+}
