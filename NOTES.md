@@ -25,6 +25,7 @@
 11. Combining is refused if what was shown is no longer what would be saved.
 12. A copy starts with exactly the chosen page's text, and copying never changes the original.
 13. A refused copy changes nothing.
+14. Searching for a bundle never changes the schedule. Enter under "Together with" may pick a bundle, and never confirms the dialog.
 
 ## Other rules
 - Two bundles with the same time go live together, and links are checked once both are in. A publisher can schedule, move or cancel several in one step, as bundles that link to each other need.

@@ -140,7 +140,8 @@ view CompanionPicker(bundle: Summary, intent: Intent, edit chosen: List<Summary>
     @chosen = (@chosen + added).filter(other => ids.has(other.id))
   }
 
-  <div>
+  // An Enter that picks nothing would go on to send the form, and a release can't be undone.
+  <div on.keydown={if event.key == "Enter" and event.in_text_field { event.prevent_default() }}>
     <label for="companions">"Together with"</label>
     <combobox.MultiSelect
       id="companions"
