@@ -5,10 +5,12 @@ import server/scenarios { TestClient, wait }
 import ./account { joined }
 import ./editor
 import ./main { play }
-import ./page { Content }
+import ./merge { Answer }
+import ./page { Body, Content, MenuLabel, Title }
 import ./releases { Timing }
 import ./story { builds_on, is_warned, text }
 import ./team { carrying, march }
+import ./updates
 
 with scenarios
 
@@ -76,4 +78,125 @@ test "a later save is behind too, if the fix was carried into the page meanwhile
     team.bring_up_to_date(pat, hours, "/")
     expect text(pat, hours) == "Meet Nova|Price 12|Open 8 to 6|Call 111"
   })
+}
+
+table Field | label: Str {
+  text      | "Text"
+  title     | "Title"
+  site_name | "Site name"
+}
+
+// A colleague can save the launch's page too, bring it up to date or discard it.
+type Step =
+  | type_in(Field)
+  | fix(Field)
+  | save
+  | keep_mine
+  | use_theirs
+  | colleague_saves
+  | colleague_updates
+  | colleague_discards
+  | reload
+  | reopen
+  | go_offline
+  | go_online
+
+type Steps = List<Step> where it.size <= 6
+
+// The nth fix puts "#" and n at the end of a field.
+fn land_fix(pat: TestClient, n: Int, field: Field, is_waiting: Bool) {
+  fix = team.start_bundle(pat, "Fix", aiming_for: if is_waiting { march(2 + n) } else { none })
+  var content = pat.send(Server.editor.open(fix, "/")).content
+  match field {
+    :text => content.body = Body.of("{content.body} #{n}") else never
+    :title => content.title = Title.of("{content.title}#{n}") else never
+    :site_name => content.menu_label = MenuLabel.of("{content.menu_label}#{n}") else never
+  }
+
+  team.edit_page(pat, fix, "/", content)
+  if is_waiting { team.schedule(pat, fix, march(2 + n)) } else { team.release(pat, fix) }
+}
+
+// Each field that both have changed asks whose words to keep.
+fn answer_all(tab: BrowserTab, label: Str) {
+  for place in [".columns > :first-child", ".columns", "form"] {
+    button = css("{place} button", text: label)
+    if tab.count(button) > 0 { tab.click(button) }
+  }
+}
+
+fn take_in_fixes(pat: TestClient, id: Str) {
+  count = pat.send(Server.updates.compare(id, "/", [])).conflicts.size
+  team.bring_up_to_date(pat, id, "/", List.filled(count, Answer.take_incoming))
+}
+
+fn fixes_in(pat: TestClient, id: Str) -> Int {
+  Content { title, menu_label, body } = pat.send(Server.editor.open(id, "/")).content
+  "{title}{menu_label}{body}".bytes.count(byte => byte == '#')
+}
+
+// The writer only ever adds a "!" at the start of a field, so any fix that's missing was undone by
+// the app.
+fn expect_warning_just_if_undone(steps: [Step], are_fixes_waiting: Bool) {
+  play(() => {
+    (pat, ann) = (story.open_site(), joined("ann"))
+    launch = team.start_bundle(pat, "Launch", aiming_for: march(28))
+    address: Text = "/studio/bundles/{launch}/edit?page=/"
+    var tab = ann.open_tab(address), fix_count = 0
+    finish: List<Step> = [:go_online, :save, :keep_mine, :save]
+    for step in steps + finish {
+      tab.set_allowed(:dialogs, true)
+      if step is :go_online | :reload | :reopen { tab.set_network(:ok) }
+      match step {
+        :type_in(field) => tab.type(field.label, "!{tab.value(field.label)}")
+        :fix(field) => {
+          land_fix(pat, fix_count, field, are_fixes_waiting)
+          fix_count += 1
+        }
+        :save => tab.click("Save page")
+        :keep_mine => answer_all(tab, "Keep mine")
+        :use_theirs => answer_all(tab, "Use theirs")
+        :colleague_saves => team.reword(pat, launch, "/", "Open", "Open?")
+        :colleague_updates => if is_warned(pat, launch) { take_in_fixes(pat, launch) }
+        :colleague_discards => _ = team.discard(pat, launch, "/") fails _
+        :reload => tab.reload()
+        :reopen => {
+          tab.close()
+          tab = ann.open_tab(address)
+        }
+        :go_offline => tab.set_network(:offline)
+        :go_online => {}
+      }
+
+      wait(3s)
+      if tab.address() != address { tab.visit(address) }
+    }
+
+    expect is_warned(pat, launch) == (fixes_in(pat, launch) < fix_count)
+    marks = text(pat, launch).bytes.count(byte => byte == '!')
+    if is_warned(pat, launch) { take_in_fixes(pat, launch) }
+    expect fixes_in(pat, launch) == fix_count
+    expect text(pat, launch).bytes.count(byte => byte == '!') == marks
+  })
+}
+
+test "whatever happens while the editor is open, there's a warning just if a fix would be undone" (
+  first: Steps,
+  field: Field,
+  then: Steps,
+  are_fixes_waiting: Bool,
+) with test_tabs {
+  set_time_limit(5m)
+  expect_warning_just_if_undone(first + [:type_in(field), :fix(field)] + then, are_fixes_waiting)
+}
+
+test "typing that the browser has kept doesn't come back as if it came after the fix"
+    with test_tabs {
+  set_time_limit(5m)
+  field = each(Field.text, :title)
+  var steps: List<Step> = [:type_in(field), :fix(field)]
+  if each(false, true) { steps += [:save, :keep_mine] }
+  if each(false, true) { steps.push(:type_in(field)) }
+  steps.push(each(:reload, :reopen))
+  expect_warning_just_if_undone(steps, are_fixes_waiting: false)
 }
