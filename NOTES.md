@@ -26,6 +26,7 @@
 12. A copy starts with exactly the chosen page's text, and copying never changes the original.
 13. A refused copy changes nothing.
 14. Searching for a bundle never changes the schedule. Enter under "Together with" may pick a bundle, and never confirms the dialog.
+15. Typing that began before a fix landed never undoes it without a warning.
 
 ## Other rules
 - Two bundles with the same time go live together, and links are checked once both are in. A publisher can schedule, move or cancel several in one step, as bundles that link to each other need.
@@ -45,6 +46,7 @@
 - A bundle's screen lists the pages that build on it, drafts included, until it has gone live.
 - A draft or a ready bundle holds nothing up. If what it builds on is deleted or discarded, it can't be scheduled until combining takes those words out or its own change to that page is discarded, even if the other bundle changes that page anew.
 - If the schedule changes while a writer has unsaved typing, the page builds on each waiting version that the editor has had since they began. If they give up all of that typing, as with "Use theirs", they start afresh.
+- A writer who keeps their typing over a version that came in meanwhile saves a page that's behind it, as if they had saved a moment before. That's so for any save, and whether that version was released, scheduled earlier or carried in. A field that they hadn't typed in, or where they chose "Use theirs", starts from the new version.
 - If a waiting bundle's words come into an editor that's already open, what's typed after that doesn't survive a reload.
 - A save may be refused if the editor has had words from a bundle that the page no longer starts from, and the page would then build on over 100 changes.
 - A copy builds on the waiting bundle whose version it was copied from, and on those whose words that version has. A copy of the bundle's own page builds on all that that page does. Only discarding the copy ends those ties.

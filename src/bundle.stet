@@ -83,7 +83,8 @@ pub data Bundle {
 }
 
 // `on_site` is what the site has there without this bundle. A change keeps the base that it began
-// with, and all that it builds on, however often it's edited.
+// with, and all that it builds on, however often it's edited. But if `page` was made from an earlier
+// base than the one that it has, `began_from` takes that one's place.
 pub fn Bundle.set_page(
   edit self,
   address: Text,
@@ -91,6 +92,7 @@ pub fn Bundle.set_page(
   on_site: Frozen<Page>?,
   builds_on: [Source],
   trails: Trails = Map(),
+  began_from: Content? = none,
 ) {
   claim identical(self, Bundle { ..old self, changes: @changes })
   claim every other: Text {
@@ -101,6 +103,7 @@ pub fn Bundle.set_page(
   claim @changes.get(address) is some(made)
     and made.page?.value == page
     and made.number == ((old @changes).get(address)?.number else @history.size)
+    and (began_from is none or made.base is none or made.base?.value == began_from)
     and made.adds_ties((old self).builds_on(address), builds_on)
     and made.builds_on.size <= (old self).builds_on(address).size + builds_on.size
 
@@ -109,6 +112,7 @@ pub fn Bundle.set_page(
   change.page = page.map(it => Frozen.of(it))
   change.builds_on += sources.besides(builds_on, change.builds_on)
   change.trails = trails
+  if began_from is some(start) and change.base is not none { change.base = Frozen.of(start) }
 }
 
 pub spec fn Bundle.builds_on(self, address: Text) -> List<Source> {

@@ -105,7 +105,8 @@ export mutation add_page(
 
 // The first save of one of the site's pages is what puts that edit in the bundle. The schedule may
 // have changed while the writer typed, so `copied` is what the editor has given them in that time,
-// and `start_has_changed` says whether the page's starting version changed.
+// and `start_has_changed` says whether the page's starting version changed. If they kept
+// typing that was made from an earlier one, `began_from` is that, and the page starts from it.
 export mutation save_page(
   user: User,
   edit db: State,
@@ -115,6 +116,7 @@ export mutation save_page(
   content: Edit<Content>,
   copied: List<Source> = [],
   start_has_changed: Bool = false,
+  began_from: Content? = none,
 ) -> Content {
   // A save is only skipped if those words were there already.
   claim if succeeds and identical(db.bundle(id), (old db).bundle(id)) {
@@ -132,6 +134,14 @@ export mutation save_page(
           and is_traced(old db, id, address, tx.now, start.page.content, start.builds_on)
           and change.adds_ties(was.builds_on(address), start.builds_on + copied)
       }
+  }
+
+  // Typing is never taken to start from a later version than the editor says it does.
+  claim if succeeds
+      and not identical(db.bundle(id), (old db).bundle(id))
+      and began_from is some(start) {
+    db.bundle(id)?.changes.get(address) is some(change)
+      and (change.base is none or change.base?.value == start)
   }
 
   var saved = access.bundle(db, user, tx.now, id, :write)
@@ -156,7 +166,7 @@ export mutation save_page(
   }
 
   builds_on = current.builds_on + copied
-  saved.set_page(address, Page(typed, db.own_hosts), on_site?.page, builds_on, trails: known)
+  saved.set_page(address, Page(typed, db.own_hosts), on_site?.page, builds_on, trails: known, began_from: began_from)
   save_changes(edit db, user, tx, id, saved, :wrote(address))
   typed
 }

@@ -16,6 +16,7 @@ import ../../src/website { Article }
 import ./body_field { BodyField }
 import ./forecast_view { address_advice }
 import ./layout { Field, Studio }
+import ./origin { Origin }
 import ./site_view { ArticleView }
 import ./tie_views { TieNotes }
 
@@ -59,6 +60,18 @@ view EditorScreen(id: Text, page: Address = "/") at "/studio/bundles/{id}/edit" 
     @start = @opened.start
   }
 
+  // Typing that began before a fix landed doesn't have that fix, so it's saved with the starting
+  // version that it was made from.
+  var origin = Origin(@opened)
+  live latest = Origin(@opened)
+  live began_from: Content? = if @origin.start == @latest.start { none } else { @origin.start }
+
+  task follow_origin {
+    restart on @latest, @draft
+
+    @origin = @origin.followed(@latest, @draft)
+  }
+
   // A reload forgets `copied`, but puts typing back if its field starts as it did before. So typing
   // isn't stored once a waiting bundle's words have come in since the start.
   var first_content = @opened.content
@@ -91,6 +104,7 @@ view EditorScreen(id: Text, page: Address = "/") at "/studio/bundles/{id}/edit" 
           form,
           copied: @copied,
           start_has_changed: @start_has_changed,
+          began_from: @began_from,
         )
         router.push("/studio/bundles/{id}")
       }
