@@ -59,7 +59,7 @@
 - Marking a bundle ready only tells the publishers. They can schedule a draft too, but not an empty bundle.
 - A ready bundle becomes a draft again when its pages change, and so does a scheduled one that's canceled.
 - Scheduling, canceling, marking ready, discarding and deleting are refused if the bundle has changed since that person saw it.
-- Removing a page that's already gone by then does nothing, and brings no warning.
+- A change on the schedule *does nothing* if its title, menu label and text are just those that it would replace, or if it removes a page that won't be there. Its bundle's screen warns of that for as long as it's true and the bundle waits. So do the dialogs for scheduling, moving, releasing, canceling and carrying, for every such change that they'd leave waiting at their bundles' addresses. They judge by the outcome, with the carried pages. It never stops a move, and a draft or a bundle that's being released gets no such warning.
 - Times are shown and typed in the reader's own zone.
 - An address has lowercase letters, digits, hyphens and slashes, up to 200 in all. /studio, /assets and /healthz are taken, with all that's below them.
 - A link is internal unless it starts with https://, http://, mailto: or tel:. An http or https link is internal too if it names one of the site's present names, or one that the site had when its page was last saved. A name is SITE_URL's host, or a name in HOSTS with a usual port or SITE_URL's. Another port is another site.

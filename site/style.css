@@ -77,6 +77,7 @@
 .problems small { display: block; margin-top: 0.15rem; line-height: 1.45 }
 .overwrite { display: flex; flex-flow: row wrap; gap: 0.5rem 1rem; align-items: center }
 .overwrite p { flex: 1 1 16rem; margin: 0 }
+.idle p { margin: 0; overflow-wrap: anywhere }
 .tie { display: flex; gap: 0.5rem; margin: 0; overflow-wrap: anywhere }
 .tie svg { flex: none; margin-top: 0.2em }
 

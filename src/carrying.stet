@@ -41,7 +41,7 @@ pub fn Plan.new(schedule: Schedule, chosen: [Text], ids: [Text], at: Moment?) ->
   // A bundle that's off the schedule or already live is never touched.
   claim result.fits(schedule, ids, at)
 
-  addresses = Set.of(chosen.flat_map(id => schedule.bundles.get(id)?.changes.keys() else []))
+  addresses = schedule.addresses(chosen)
   moved = schedule.moved(ids, at)
   versions = schedule.versions_if(ids, at).filter(it => addresses.has(it.address))
   var plan = Plan {}, last = Map<Text, (Moment, Incoming)>(), live = Map<Text, Content?>()

@@ -1,6 +1,8 @@
 // Says what would go wrong if some bundles went live at a given time, or were canceled, and why.
 import ../share/page_text
 import ./carrying { Outline, Plan }
+import ./idle
+import ./idle { IdleChange }
 import ./link_check
 import ./link_check { BrokenLink }
 import ./overwrites
@@ -29,6 +31,7 @@ pub data Forecast {
   clashes: List<Clash>,
   broken_ties: List<Tie>,
   overwrites: List<Overwrite>,
+  idle: List<IdleChange>,
   carry: Outline? = none,  // if changes are carried forward, which the rest then allows for
 }
 
@@ -60,16 +63,19 @@ pub fn Forecast.new(schedule: Schedule, ids: [Text], at: Moment?) -> Forecast {
     clashes,
     broken_ties: ties.broken_if(schedule, ids, at),
     overwrites: overwrites.involving(schedule, versions, ids),
+    idle: idle.among(schedule, versions, schedule.addresses(ids)),
   }
 }
 
-// The same, once the pages in `plan` have been carried.
-pub fn with_carry(schedule: Schedule, plan: Plan, ids: [Text], at: Moment?) -> Forecast {
+// The same, once `plan` has carried the pages at the `chosen` bundles' addresses.
+pub fn with_carry(schedule: Schedule, plan: Plan, chosen: [Text], ids: [Text], at: Moment?) -> Forecast {
   claim result.is_clear() == is_harmless(plan.applied_to(schedule), ids, at)
   claim result.carry?.stamp == plan.stamp()
 
+  carried = plan.applied_to(schedule)
   Forecast {
-    ..Forecast(plan.applied_to(schedule), ids, at),
+    ..Forecast(carried, ids, at),
+    idle: idle.among(carried, carried.versions_if(ids, at), carried.addresses(chosen)),
     carry: plan.outline(schedule, ids, at),
   }
 }

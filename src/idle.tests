@@ -143,6 +143,9 @@ fn Change.make(self, pat: TestClient, id: Str) {
   address = @place.address
   wording = @wording else return pat.send(Server.changes.remove_page(id, address))
   content = Content { title: wording.title, menu_label: wording.menu_label, body: wording.body }
+
+  // A first save is skipped if it has just the words that are there.
+  team.edit_page(pat, id, address, Content { title: "Begun" })
   team.edit_page(pat, id, address, content)
 }
 

@@ -32,7 +32,7 @@ export query foresee(
 
   whole = access.schedule(db, user, now)
   if not is_carrying { return Forecast(whole, ids, at) }
-  forecast.with_carry(whole, plan_for(db, user, now, ids, at, is_carrying), ids, at)
+  forecast.with_carry(whole, plan_for(db, user, now, ids, at, is_carrying), ids, ids, at)
 }
 
 // Schedules them, or moves those that already have a time.
@@ -78,7 +78,7 @@ export mutation cancel(
 export query foresee_carry(user: User, db: State, now: Now, id: Text) -> Forecast {
   _ = access.bundle(db, user, now, id, :carry)
   whole = access.schedule(db, user, now)
-  forecast.with_carry(whole, Plan(whole, [id], [], none), [], none)
+  forecast.with_carry(whole, Plan(whole, [id], [], none), [id], [], none)
 }
 
 // Carries a scheduled or live bundle's changes forward, without moving it.

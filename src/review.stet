@@ -5,6 +5,8 @@ import ./access { Action }
 import ./account
 import ./bundle { ChangeKind, Happening }
 import ./forecast { Forecast }
+import ./idle
+import ./idle { IdleChange }
 import ./overwrites
 import ./overwrites { Overwrite }
 import ./page { Page }
@@ -31,6 +33,7 @@ pub data Review {
   differences: List<Difference>,
   forecast: Forecast?,          // until it's scheduled, after which no link can be broken
   overwrites: List<Overwrite>,  // those that this bundle would make
+  idle: List<IdleChange>,       // its own, while it's on the schedule and waiting
   built_on_by: List<Tie>,
   activity: List<Activity>,  // newest first
 }
@@ -55,6 +58,8 @@ export query of(user: User, db: State, now: Now, id: Text) -> Review {
     forecast: if saved.release_time() is none { Forecast(schedule, [id], at) } else { none },
     overwrites: overwrites.involving(schedule, schedule.versions_if([id], at), [id])
       .filter(it => it.later.id == id),
+    idle: idle.among(schedule, schedule.versions(), schedule.addresses([id]))
+      .filter(it => it.bundle.id == id),
     built_on_by: ties.built_on(schedule, id),
     activity: saved.history.reversed().map(event => Activity {
       who: account.name_of(db, event.user_id),

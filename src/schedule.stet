@@ -35,6 +35,11 @@ pub fn Schedule.has_gone_live(self, source: Source, address: Text) -> Bool {
     and saved.changes.get(source.address_for(address))?.number == source.change_number
 }
 
+// The addresses that these bundles change.
+pub fn Schedule.addresses(self, ids: [Text]) -> Set<Text> {
+  Set.of(ids.flat_map(id => @bundles.get(id)?.changes.keys() else []))
+}
+
 // The moments after now that have a release, in order.
 pub fn Schedule.coming_times(self) -> List<Moment> {
   times = @bundles.map((_, saved) => saved.release_time()).filter_map(time => time)

@@ -6,7 +6,7 @@ import ../../src/carrying { LeftPage, Outline }
 import ../../src/forecast { Forecast }
 import ../../src/releases
 import ../../src/summary { Summary }
-import ./forecast_view { BundleLink, ForecastView, is_clear }
+import ./forecast_view { BundleLink, ForecastView, IdleWarnings, is_clear }
 import ./page_diff { PageDiff }
 import ./tie_views { TieNotes }
 
@@ -77,6 +77,7 @@ view CarryForm(id: Text, forecast: Forecast, on.close) {
   <form on.submit={await carry()}>
     <div class="stack" role="status">
       if @has_pages { <ForecastView forecast={forecast}/> }
+      <IdleWarnings changes={forecast.idle}/>
       if forecast.carry is some(outline) and has_work(outline) {
         <CarryOutline outline={outline}/>
       } else {

@@ -5,7 +5,7 @@ import ../../share/addresses { Address }
 import ../../src/changes
 import ../../src/review { Difference, Review }
 import ./change_dialogs { ChangeButtons }
-import ./forecast_view { BundleLink }
+import ./forecast_view { BundleLink, IdleWarnings }
 import ./labels { KindIcon, kind_label }
 import ./page_diff { PageDiff }
 import ./tie_views { TieNotes }
@@ -67,6 +67,7 @@ view ChangeCard(bundle: Review, change: Difference) {
       }
     </div>
     <TieNotes ties={change.ties}/>
+    <IdleWarnings changes={bundle.idle.filter(it => it.address == change.address)}/>
     if @overwrite is some(overwrite) {
       <div class="alert warning overwrite">
         <p>

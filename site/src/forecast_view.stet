@@ -1,6 +1,7 @@
 // Names the links and ties that would break, and says why.
 import ../../share/page_text
 import ../../src/forecast { Forecast, Problem }
+import ../../src/idle { IdleChange }
 import ../../src/schedule { Named }
 import ./labels { when }
 import ./tie_views { BrokenTieItem }
@@ -44,6 +45,19 @@ pub view OverwriteWarnings(forecast: Forecast) {
         " would {verb} the version of {overwrite.address} from "
         <BundleLink bundle={overwrite.earlier}/>", and wasn't {lacking} it."
       </p>
+    </div>
+  }
+}
+
+pub view IdleWarnings(changes: [IdleChange]) {
+  for change in changes key "{change.bundle.id} {change.address}" {
+    reason = if change.is_removal {
+      "there would be no page to remove"
+    } else {
+      "the page would already be just like that"
+    }
+    <div class="alert warning idle">
+      <p><BundleLink bundle={change.bundle}/>" would do nothing at {change.address}, since {reason}."</p>
     </div>
   }
 }

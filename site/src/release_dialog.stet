@@ -15,7 +15,7 @@ import ../../src/releases { Timing }
 import ../../src/summary { Summary }
 import ../../src/ties { Tie }
 import ./carry_views { CarryOutline, has_work }
-import ./forecast_view { ForecastView, OverwriteWarnings, is_clear }
+import ./forecast_view { ForecastView, IdleWarnings, OverwriteWarnings, is_clear }
 import ./layout { Field }
 
 pub table Intent | title: Str                              | button: Str {
@@ -78,6 +78,7 @@ pub view ReleaseDialog(bundle: Summary, intent: Intent, on.decide: Decision, on.
           <ForecastView forecast={outlook}/>
           if intent is :cancel { <CompanionAdvice ties={outlook.broken_ties}/> }
           <OverwriteWarnings forecast={outlook}/>
+          <IdleWarnings changes={outlook.idle}/>
           if outlook.carry is some(outline) { <CarryOutline outline={outline}/> }
         }
       </div>
