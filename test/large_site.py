@@ -170,6 +170,33 @@ def check_combining():
     assert call("editor/open", **page)["content"]["body"].startswith("y000\ny001")
 
 
+def check_price_list():
+    """Raises each price on a full list to its neighbor's, and then ends that with a like page."""
+    def prices(rise, note_at=None):
+        return "\n".join(f"# {n}\n" + "Nuts\n" * (n == note_at) + f"${n + rise}" for n in range(1_600))
+
+    first = call("bundles/create", details={"name": "List"})
+    call("changes/add_page", id=first, address="/prices", title="A page")
+    write(first, "/prices", prices(0))
+    decide("release_now", first)
+
+    launch, fix, again = (call("bundles/create", details={"name": name}) for name in ["Launch", "Fix", "Again"])
+    write(launch, "/prices", prices(1))
+    write(fix, "/prices", prices(0, note_at=800))
+    write(again, "/prices", prices(1))
+    decide("schedule", launch, at=in_days(300))
+    decide("schedule", again, at=in_days(301))
+    assert carrying("release_now", fix, "now") == (2, 0)
+    assert call("editor/open", id=launch, address="/prices")["content"]["body"] == prices(1, note_at=800)
+    assert [it["address"] for it in timed("review/of", id=again)["idle"]] == ["/prices"]
+
+    # Typing that was made from the first list is behind, however late it's saved.
+    was = call("editor/open", id=launch, address="/prices")["content"]
+    edit = {"was": was, "now": {**was, "body": prices(2)}}
+    timed("changes/save_page", id=launch, address="/prices", content=edit, began_from={**was, "body": prices(0)})
+    assert len(call("review/of", id=launch)["overwrites"]) == 1
+
+
 def check_broken_links():
     """Fills a draft's pages with links that lead nowhere, which mustn't take the schedule down."""
     draft = call("bundles/create", details={"name": "Lost"})
@@ -231,4 +258,5 @@ check_renames()
 with serving(**admin, DATA=os.path.abspath("combining")):
     call("account/sign_in", email=admin["ADMIN_EMAIL"], password=admin["ADMIN_PASSWORD"])
     check_combining()
+    check_price_list()
     assert len(check_copying("/chain", 200)["ties"]) == 59
