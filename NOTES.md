@@ -1,7 +1,7 @@
 # Notes
 
 ## Open questions
-- **May a copy go live at the same moment as the bundle that it was copied from?** The ticket offers every page that the site has at the bundle's time, but rule 7 has the other bundle go live *earlier*, and that's kept. So a scheduled bundle is refused a copy of a page that another changes at the very same time, and a draft with such a copy needs a later time.
+None.
 
 ## Rules that must always hold
 ### Who may see and do what
@@ -50,6 +50,7 @@
 - If a waiting bundle's words come into an editor that's already open, what's typed after that doesn't survive a reload.
 - A save may be refused if the editor has had words from a bundle that the page no longer starts from, and the page would then build on over 100 changes.
 - A copy builds on the waiting bundle whose version it was copied from, and on those whose words that version has. A copy of the bundle's own page builds on all that that page does. Only discarding the copy ends those ties.
+- A copy goes live after a waiting bundle that it builds on, and not at the same moment. So a scheduled bundle is refused a copy of a page that another changes at the very same time, and a draft with such a copy needs a later time.
 - A copy builds on nothing if its text is just what visitors read at the original's address at that moment, as when a waiting bundle only changes the title.
 - A copy's links are read afresh, as at any save. So one to a name that the site has dropped is an outside link there.
 - A removal copies no words, so it builds on nothing.

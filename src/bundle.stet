@@ -83,8 +83,8 @@ pub data Bundle {
 }
 
 // `on_site` is what the site has there without this bundle. A change keeps the base that it began
-// with, and all that it builds on, however often it's edited. But if `page` was made from an earlier
-// base than the one that it has, `began_from` takes that one's place.
+// with, and all that it builds on, however often it's edited. But if `page` was made from an
+// earlier base than the one that it has, `began_from` takes that one's place.
 pub fn Bundle.set_page(
   edit self,
   address: Text,

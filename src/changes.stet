@@ -166,7 +166,14 @@ export mutation save_page(
   }
 
   builds_on = current.builds_on + copied
-  saved.set_page(address, Page(typed, db.own_hosts), on_site?.page, builds_on, trails: known, began_from: began_from)
+  saved.set_page(
+    address,
+    Page(typed, db.own_hosts),
+    on_site?.page,
+    builds_on,
+    trails: known,
+    began_from: began_from,
+  )
   save_changes(edit db, user, tx, id, saved, :wrote(address))
   typed
 }

@@ -68,7 +68,13 @@ pub fn Forecast.new(schedule: Schedule, ids: [Text], at: Moment?) -> Forecast {
 }
 
 // The same, once `plan` has carried the pages at the `chosen` bundles' addresses.
-pub fn with_carry(schedule: Schedule, plan: Plan, chosen: [Text], ids: [Text], at: Moment?) -> Forecast {
+pub fn with_carry(
+  schedule: Schedule,
+  plan: Plan,
+  chosen: [Text],
+  ids: [Text],
+  at: Moment?,
+) -> Forecast {
   claim result.is_clear() == is_harmless(plan.applied_to(schedule), ids, at)
   claim result.carry?.stamp == plan.stamp()
 

@@ -34,9 +34,9 @@ pub fn places(before: [Text], after: [Text]) -> List<Place> {
 
 // The places where the text had a heading.
 pub fn headings(all: [Place]) -> List<Int> {
-  List.filled_by(all.size, i => Int(i)).filter(i => {
-    all[i].was.any(line => page_text.heading_level(line) > 0)
-  })
+  List
+    .filled_by(all.size, i => Int(i))
+    .filter(i => { all[i].was.any(line => page_text.heading_level(line) > 0) })
 }
 
 // The positions of each line of words that was kept or changed, before and after.

@@ -17,7 +17,9 @@ pub fn disputed(mover: [Place], writer: [Place]) -> List<Section> {
 
   var found = List<Section>()
   for n, from in headings {
-    if writer[from].now == mover[from].now or not is_taken_away(mover, from, copies, added) { continue }
+    if writer[from].now == mover[from].now or not is_taken_away(mover, from, copies, added) {
+      continue
+    }
 
     // A subheading goes with it, unless that has stayed and can be told from all the others.
     next = headings[n + 1..].first_where(i => {

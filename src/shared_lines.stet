@@ -1,5 +1,5 @@
-// Finds the lines that both sides of a combining wrote. If a side rewrote several lines at once, it's
-// a guess which became which. So such a line could land in two places, and go in twice.
+// Finds the lines that both sides of a combining wrote. If a side rewrote several lines at once,
+// it's a guess which became which. So such a line could land in two places, and go in twice.
 import ./line_edits
 import ./line_edits { Place }
 import ./line_pairs
@@ -19,9 +19,9 @@ fn written(places: [Place]) -> List<Written> {
   found
 }
 
-// Returns the starting lines with each such line already in, where `ones` has it, or none if there's
-// no such line. If a heading, a line that's kept or one that only one side wrote comes between the
-// two places, they're two lines that happen to be alike.
+// Returns the starting lines with each such line already in, where `ones` has it, or none if
+// there's no such line. If a heading, a line that's kept or one that only one side wrote comes
+// between the two places, they're two lines that happen to be alike.
 pub fn put_in_start(ones: [Place], others: [Place]) -> List<Text>? {
   (ours, theirs) = (written(ones), written(others))
   pairs = line_pairs.common(

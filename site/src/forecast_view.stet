@@ -57,7 +57,9 @@ pub view IdleWarnings(changes: [IdleChange]) {
       "the page would already be just like that"
     }
     <div class="alert warning idle">
-      <p><BundleLink bundle={change.bundle}/>" would do nothing at {change.address}, since {reason}."</p>
+      <p>
+        <BundleLink bundle={change.bundle}/>" would do nothing at {change.address}, since {reason}."
+      </p>
     </div>
   }
 }
