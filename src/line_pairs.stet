@@ -26,6 +26,7 @@ fn pairs_by(clues: [Clue], before: [Str], after: [Str]) -> List<Pair> {
   anchors = match clues[0] {
     :same_heading => same_headings(before, after)
     :reworded_heading => reworded_headings(before, after)
+    // allow(may-not-terminate): Each call has one clue fewer, and there are only seven.
     :under_one_heading => under_one_heading(clues[1..], before, after)
     :landmark => landmarks(before, after)
     :same_line => common(before, after)
