@@ -27,7 +27,7 @@ fn left(pat: TestClient, id: Text, timing: Timing) -> List<Text> {
   outline(pat, id, timing).left.map(it => "{it.address} in {it.bundle.name}: {it.obstacle.name}")
 }
 
-test "case 1: a fix that's released now is carried into a waiting launch, and into no draft" {
+test "a fix that's released now is carried into a waiting launch, and into no draft" {
   play(() => {
     (pat, ann) = (story.open_site(), joined("ann"))
     (launch, ready) = (story.launch(pat), team.start_bundle(ann, "Title"))
@@ -45,7 +45,7 @@ test "case 1: a fix that's released now is carried into a waiting launch, and in
   })
 }
 
-test "case 2: a page with a conflict is named and left, and doesn't stop the release" {
+test "a page with a conflict is named and left, and doesn't stop the release" {
   play(() => {
     pat = story.open_site()
     (launch, fix) = (story.launch(pat), story.fix(pat))
@@ -58,7 +58,7 @@ test "case 2: a page with a conflict is named and left, and doesn't stop the rel
   })
 }
 
-test "case 3: a waiting fix is carried in, carried again once it's edited, and taken out" {
+test "a waiting fix is carried in, carried again once it's edited, and taken out" {
   play(() => {
     pat = story.open_site()
     (launch, fix) = (story.launch(pat), story.fix(pat))
@@ -84,7 +84,7 @@ test "case 3: a waiting fix is carried in, carried again once it's edited, and t
   })
 }
 
-test "case 4: a canceled sale is taken out of each page that builds on it" {
+test "a canceled sale is taken out of each page that builds on it" {
   play(() => {
     pat = story.open_site()
     (sale, hours, phone) = (story.sale(pat), story.hours(pat), story.phone(pat))
@@ -96,7 +96,7 @@ test "case 4: a canceled sale is taken out of each page that builds on it" {
   })
 }
 
-test "case 4: the cancel is refused if a page has changed the sale's line" {
+test "canceling a sale is refused if a page has changed the sale's line" {
   play(() => {
     pat = story.open_site()
     (sale, _, phone) = (story.sale(pat), story.hours(pat), story.phone(pat))
@@ -108,7 +108,7 @@ test "case 4: the cancel is refused if a page has changed the sale's line" {
   })
 }
 
-test "case 4: a draft holds nothing up, and loses the sale's line as it's scheduled" {
+test "a draft holds nothing up, and loses the sale's line as it's scheduled" {
   play(() => {
     pat = story.open_site()
     (sale, _) = (story.sale(pat), story.hours(pat))
@@ -120,7 +120,7 @@ test "case 4: a draft holds nothing up, and loses the sale's line as it's schedu
   })
 }
 
-test "case 5: a page that goes ahead of the sale loses its line, and the sale gets the page's" {
+test "a page that goes ahead of the sale loses its line, and the sale gets the page's" {
   play(() => {
     pat = story.open_site()
     (sale, hours) = (story.sale(pat), story.hours(pat))
@@ -167,7 +167,7 @@ test "a line that a waiting bundle removes doesn't go early either" {
   })
 }
 
-test "case 7: a link that carrying would break stops the release" {
+test "a link that carrying would break stops the release" {
   play(() => {
     pat = story.open_site()
     (launch, fix) = (story.launch(pat), story.fix(pat))
@@ -186,7 +186,7 @@ test "case 7: a link that carrying would break stops the release" {
   })
 }
 
-test "case 8: it's refused if what was shown is no longer what would be saved" {
+test "carrying is refused if what was shown is no longer what would be saved" {
   play(() => {
     pat = story.open_site()
     (launch, fix) = (story.launch(pat), story.fix(pat))
@@ -206,7 +206,7 @@ test "case 8: it's refused if what was shown is no longer what would be saved" {
 
 fn shop(body: Str) -> Content { Content { title: "Shop", body: Body.of(body) else never } }
 
-test "case 8: a page that would be too long is named and left, and the rest is carried" {
+test "a page that would be too long is named and left, and the rest is carried" {
   play(() => {
     pat = story.open_site()
     (long, stock) = ("x".repeat(19_000), team.start_bundle(pat, "Stock"))
@@ -335,7 +335,7 @@ test "the dialog names a page that's left, and the tie that then stops a cancel"
   })
 }
 
-test "case 8: the dialog stops once if a page that it showed is edited" with test_tabs {
+test "the dialog stops once if a page that it showed is edited" with test_tabs {
   play(() => {
     pat = story.open_site()
     (launch, fix) = (story.launch(pat), story.fix(pat))

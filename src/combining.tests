@@ -233,7 +233,7 @@ test "nor does a word get out early in a copy, or in a copy of that" (seed: u32)
   })
 }
 
-// Each bundle has a line to itself, so there's no conflict, and the ticket says what visitors get.
+// Each bundle has a line to itself, so there's no conflict, and it's plain what visitors get.
 test "with carrying on, any move is accepted and the site has just the changes that are due" (
   seed: u32,
 ) {

@@ -49,7 +49,7 @@ fn refusal(member: TestClient, id: Str, from: Str, to: Str) -> Text {
   "It was accepted."
 }
 
-test "case 1: a copy has the text but no menu label, and is the bundle's only change" {
+test "a copy has the text but no menu label, and is the bundle's only change" {
   play(() => {
     (pat, ann, autumn) = open_site()
     copy_page(ann, autumn, "/spring", "/autumn", title: "Autumn sale")
@@ -64,7 +64,7 @@ test "case 1: a copy has the text but no menu label, and is the bundle's only ch
   })
 }
 
-test "case 2: editing either page never changes the other, even with carrying on" {
+test "editing a copy or its original never changes the other, even with carrying on" {
   play(() => {
     (pat, ann, autumn) = open_site()
     copy_page(ann, autumn, "/spring", "/autumn")
@@ -83,7 +83,7 @@ test "case 2: editing either page never changes the other, even with carrying on
   })
 }
 
-test "case 3: the bundle's own version is what's copied, and never a page that it removes" {
+test "the bundle's own version is what's copied, and never a page that it removes" {
   play(() => {
     (pat, ann, autumn) = open_site()
     team.reword(ann, autumn, "/spring", "May 1", "May 3")
@@ -101,7 +101,7 @@ test "case 3: the bundle's own version is what's copied, and never a page that i
   })
 }
 
-test "case 4: a copy can't take the place of a page, or of one of the bundle's changes" {
+test "a copy can't take the place of a page, or of one of the bundle's changes" {
   play(() => {
     (_, ann, autumn) = open_site()
     for taken in ["/shop", "/spring"] {
@@ -130,7 +130,7 @@ test "a page can't be copied if it's gone by the bundle's time, comes later, or 
   })
 }
 
-test "case 6: whoever may add a page may copy one" {
+test "whoever may add a page may copy one" {
   play(() => {
     (pat, ann, autumn) = open_site()
     copy_page(ann, autumn, "/spring", "/autumn")
@@ -328,8 +328,7 @@ fn choose_spring(tab: BrowserTab) {
   tab.click(role(:option))
 }
 
-test "case 1: a writer finds a page by its title, and the editor opens with its text"
-    with test_tabs {
+test "a writer finds a page by its title, and the editor opens with its text" with test_tabs {
   play(() => {
     (_, ann, autumn) = open_site()
     tab = fill_in_dialog(ann, autumn)
@@ -346,7 +345,7 @@ test "case 1: a writer finds a page by its title, and the editor opens with its 
   })
 }
 
-test "case 3: it offers the site's pages at the bundle's time and its own, but none that it removes"
+test "a writer is offered the pages at the bundle's time and its own, but none that it removes"
     with test_tabs {
   play(() => {
     (pat, ann, _) = open_site()
@@ -362,7 +361,7 @@ test "case 3: it offers the site's pages at the bundle's time and its own, but n
   })
 }
 
-test "case 4: a taken address is refused as for any page, and with no choice the page is blank"
+test "a taken address is refused as for any page, and with no choice the page is blank"
     with test_tabs {
   play(() => {
     (_, ann, autumn) = open_site()
@@ -388,8 +387,7 @@ test "case 4: a taken address is refused as for any page, and with no choice the
   })
 }
 
-test "case 5: if the chosen page has gone, the copy is refused and the typing stays"
-    with test_tabs {
+test "if the chosen page has gone, the copy is refused and the typing stays" with test_tabs {
   play(() => {
     (pat, ann, autumn) = open_site()
     tab = fill_in_dialog(ann, autumn)

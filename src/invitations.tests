@@ -120,7 +120,7 @@ type Step =
 // `sender` is none for the first admin.
 data Sent { sender: Sender?, role: Role, code: Text, has_ended: Bool = false }
 
-// The rules in the ticket's words, beside the real server.
+// A plain model of who may still join, beside the real server.
 data Office {
   admin: TestClient,
   staff: Map<Sender, (TestClient, Role)>,

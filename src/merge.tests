@@ -112,7 +112,10 @@ fn line_after(i: Int, fate: Fate) -> List<Text> {
 }
 
 // Each line keeps some of its words, so there's no doubt which is which.
-test "it agrees with the ticket's rule, line by line" (fates: Fates, adds: List<Bool?>) {
+test "a line gets either side's change, and two different changes to it are a conflict" (
+  fates: Fates,
+  adds: List<Bool?>,
+) {
   var start = List<Text>(), own = List<Text>(), incoming = List<Text>(), expected = List<Text>()
   var conflict_count = 0
   for i, (mine, theirs) in fates {

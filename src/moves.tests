@@ -61,7 +61,7 @@ data Line { text: Text, link: Text? = none, host: Name? = none, saved_under: Nam
 data ModelChange { first_save: Int, needs: Int? = none, lines: List<Line>? }
 data ModelBundle { aim: Moment, time: Moment? = none, pages: Map<Place, ModelChange> = Map() }
 
-// The rules in the ticket's words. Each method that makes a move says whether it's accepted.
+// A plain model of the rules in NOTES.md. Each method that makes a move says whether it's accepted.
 data Model { all: Map<Text, ModelBundle> = Map(), now: Moment, name: Name = :app }
 
 fn Model.is_live(self, id: Text) -> Bool { @all.get(id)?.time is some(time) and time <= @now }

@@ -1,4 +1,4 @@
-// The site and the bundles that the cases about combining start from.
+// The site and the bundles that the tests of combining start from.
 import server/scenarios { TestClient }
 import ./account { signed_in }
 import ./editor

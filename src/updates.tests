@@ -18,7 +18,7 @@ fn conflicts(pat: TestClient, id: Str) -> List<(Text, Text)> {
   found.map(it => (it.own.join("|"), it.incoming.join("|")))
 }
 
-test "case 1: a writer brings a ready bundle up to date, but only a publisher a scheduled one" {
+test "a writer brings a ready bundle up to date, but only a publisher a scheduled one" {
   play(() => {
     (pat, ann) = (story.open_site(), joined("ann"))
     (launch, ready) = (story.launch(pat), team.start_bundle(ann, "Title"))
@@ -42,7 +42,7 @@ test "case 1: a writer brings a ready bundle up to date, but only a publisher a 
   })
 }
 
-test "case 2: different changes to a line, or different last lines, are a conflict" {
+test "different changes to a line, or different last lines, are a conflict" {
   play(() => {
     pat = story.open_site()
     (launch, fix) = (story.launch(pat), story.fix(pat))
@@ -120,7 +120,7 @@ fn expect_held(pat: TestClient, hours: Str, reason: Hold) {
   expect team.schedule(pat, hours, march(8)) fails e and e.message.contains("builds on “Sale”")
 }
 
-test "case 6: a conflict over the sale's line only ends the tie if the incoming side is taken" {
+test "a conflict over the sale's line only ends the tie if the incoming side is taken" {
   play(() => {
     pat = story.open_site()
     (_, hours) = hours_after_sale(pat, "Half price", "Half price till 6")
@@ -139,7 +139,7 @@ test "case 6: a conflict over the sale's line only ends the tie if the incoming 
   })
 }
 
-test "case 6: the tie stays if the sale's line was moved, even with other words" {
+test "the tie stays if the sale's line was moved, even with other words" {
   play(() => {
     pat = story.open_site()
     (_, hours) = hours_after_sale(pat, "Half price\n", "")
@@ -150,7 +150,7 @@ test "case 6: the tie stays if the sale's line was moved, even with other words"
   })
 }
 
-test "case 6: the tie stays if the page was checked after the cancel" {
+test "the tie stays if the page was checked after the cancel" {
   play(() => {
     pat = story.open_site()
     (_, hours) = hours_after_sale(pat, "Half price", each("Half price", "50% off"))
