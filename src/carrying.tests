@@ -14,8 +14,8 @@ import ./people { invited }
 import ./releases
 import ./releases { Timing }
 import ./review
-import ./story { builds_on, is_warned, live_text, text }
-import ./team { carrying, march, seen, wait_until }
+import ./story { is_warned, live_text, text }
+import ./team { builds_on, carrying, march, seen, wait_until }
 
 with scenarios
 

@@ -57,16 +57,6 @@ fn rewrite(pat: TestClient, id: Str, change: fn(edit List<Text>)) {
   team.edit_page(pat, id, "/", Content { ..was, body: Body.of(lines.join("\n")) else never })
 }
 
-// A refusal has to give its reason. If it's left to `State.rules`, it's a server error.
-fn accepts(call: fn() fails CallError) -> Bool {
-  call() catch refusal {
-    expect refusal.kind is :invalid
-    return false
-  }
-
-  true
-}
-
 // Adds, extends, moves, joins or removes a line. A writer never types another bundle's word.
 fn Day.write(edit self, id: Text) {
   (word, kind, one, other) = (@new_word(id), @dice.below(8), @dice.below(99), @dice.below(99))
@@ -94,7 +84,7 @@ fn Day.bring_up_to_date(edit self, id: Text) {
     })
   }
 
-  _ = accepts(() => team.bring_up_to_date(@pat, id, "/", answers))
+  _ = team.accepts([:invalid], () => team.bring_up_to_date(@pat, id, "/", answers))
 }
 
 fn Day.pages(self) -> Map<Text, Content?> {
@@ -109,7 +99,7 @@ fn Day.carry(self, id: Text, timing: Timing) {
   var expected = @pages()
   if not expected.has(id) or (timing is :canceled and status is not :scheduled) { return }
   dialog = @pat.send(Server.releases.foresee([id], timing, is_carrying: true))
-  is_accepted = accepts(() => team.carrying(@pat, id, timing))
+  is_accepted = team.accepts([:invalid], () => team.carrying(@pat, id, timing))
   expect is_accepted == (dialog.broken_ties.is_empty() and dialog.clashes.is_empty())
 
   outline = dialog.carry else panic("carrying is on")
@@ -141,7 +131,7 @@ fn Day.step(edit self) {
       pat.send(Server.changes.accept_base(id, "/", changed.before?.content))
     }
     19..=20 => {
-      _ = accepts(() => match timing {
+      _ = team.accepts([:invalid], () => match timing {
         :at(at) => team.schedule(pat, id, at)
         :now => team.release(pat, id)
         :canceled => team.cancel(pat, id)

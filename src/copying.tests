@@ -12,7 +12,7 @@ import ./main { play }
 import ./page { Body, Content }
 import ./releases { Timing }
 import ./review
-import ./team { copy_page, march, seen, visitors_read }
+import ./team { builds_on, copy_page, march, seen, visitors_read }
 import ./website
 
 with scenarios
@@ -24,7 +24,7 @@ const spring = Content {
 }
 
 // /, /shop and /spring are live. Returns a publisher, a writer and the empty draft Autumn.
-fn open_site() -> (TestClient, TestClient, Text) {
+fn spring_then_autumn() -> (TestClient, TestClient, Text) {
   (pat, ann) = (signed_in("admin"), joined("ann"))
   first = team.draft(pat, "Home", "/")
   team.add_page(pat, first, "/shop", "Shop", "Open daily")
@@ -51,7 +51,7 @@ fn refusal(member: TestClient, id: Str, from: Str, to: Str) -> Text {
 
 test "a copy has the text but no menu label, and is the bundle's only change" {
   play(() => {
-    (pat, ann, autumn) = open_site()
+    (pat, ann, autumn) = spring_then_autumn()
     copy_page(ann, autumn, "/spring", "/autumn", title: "Autumn sale")
     expect opened(ann, autumn, "/autumn") == Content { title: "Autumn sale", body: spring.body }
     shown = ann.send(Server.review.of(autumn))
@@ -66,7 +66,7 @@ test "a copy has the text but no menu label, and is the bundle's only change" {
 
 test "editing a copy or its original never changes the other, even with carrying on" {
   play(() => {
-    (pat, ann, autumn) = open_site()
+    (pat, ann, autumn) = spring_then_autumn()
     copy_page(ann, autumn, "/spring", "/autumn")
     if each(false, true) { team.schedule(pat, autumn, march(10)) }
     later = team.start_bundle(ann, "Later")
@@ -85,7 +85,7 @@ test "editing a copy or its original never changes the other, even with carrying
 
 test "the bundle's own version is what's copied, and never a page that it removes" {
   play(() => {
-    (pat, ann, autumn) = open_site()
+    (pat, ann, autumn) = spring_then_autumn()
     team.reword(ann, autumn, "/spring", "May 1", "May 3")
     edited = opened(ann, autumn, "/spring")
     copy_page(ann, autumn, "/spring", "/autumn")
@@ -103,7 +103,7 @@ test "the bundle's own version is what's copied, and never a page that it remove
 
 test "a copy can't take the place of a page, or of one of the bundle's changes" {
   play(() => {
-    (_, ann, autumn) = open_site()
+    (_, ann, autumn) = spring_then_autumn()
     for taken in ["/shop", "/spring"] {
       expect refusal(ann, autumn, "/spring", taken)
         == "There's already a page at {taken}. Edit that one instead."
@@ -117,7 +117,7 @@ test "a copy can't take the place of a page, or of one of the bundle's changes" 
 
 test "a page can't be copied if it's gone by the bundle's time, comes later, or is in another draft" {
   play(() => {
-    (pat, ann, _) = open_site()
+    (pat, ann, _) = spring_then_autumn()
     autumn = team.start_bundle(ann, "Autumn", aiming_for: march(10))
     closing = team.start_bundle(pat, "Closing")
     pat.send(Server.changes.remove_page(closing, "/spring"))
@@ -132,7 +132,7 @@ test "a page can't be copied if it's gone by the bundle's time, comes later, or 
 
 test "whoever may add a page may copy one" {
   play(() => {
-    (pat, ann, autumn) = open_site()
+    (pat, ann, autumn) = spring_then_autumn()
     copy_page(ann, autumn, "/spring", "/autumn")
     ann.send(Server.bundles.set_ready(seen(ann, autumn), true))
     expect ann.send(Server.review.of(autumn)).summary.status is :ready
@@ -154,7 +154,7 @@ test "whoever may add a page may copy one" {
 
 test "a scheduled bundle is refused a copy whose link would break later" {
   play(() => {
-    (pat, _, autumn) = open_site()
+    (pat, _, autumn) = spring_then_autumn()
     team.add_page(pat, autumn, "/news", "News")
     team.schedule(pat, autumn, march(5))
     closing = team.start_bundle(pat, "Closing")
@@ -167,7 +167,7 @@ test "a scheduled bundle is refused a copy whose link would break later" {
 
 test "a link that names the site in full is copied as written, and is still checked" {
   play(() => {
-    (_, ann, autumn) = open_site()
+    (_, ann, autumn) = spring_then_autumn()
     team.add_page(ann, autumn, "/far", "Far", "[Lost](https://app.example/Lost/#top)")
     copy_page(ann, autumn, "/far", "/near")
     team.discard(ann, autumn, "/far")
@@ -179,7 +179,7 @@ test "a link that names the site in full is copied as written, and is still chec
 
 test "if two writers copy to one address at once, just one page is made" {
   play(() => {
-    (pat, ann, autumn) = open_site()
+    (pat, ann, autumn) = spring_then_autumn()
     racing = [
       (copy ann, Server.changes.add_page(autumn, "/autumn", "Ann's", copy_from: "/spring")),
       (copy pat, Server.changes.add_page(autumn, "/autumn", "Pat's", copy_from: "/shop")),
@@ -198,23 +198,11 @@ test "if two writers copy to one address at once, just one page is made" {
   })
 }
 
-// Starts a bundle for a day in March, with one change to the words of /spring, and schedules it.
-fn waiting(pat: TestClient, name: Str, day: Int, from: Str, to: Str) -> Text {
-  id = team.start_bundle(pat, name, aiming_for: march(day))
-  team.reword(pat, id, "/spring", from, to)
-  team.schedule(pat, id, march(day))
-  id
-}
-
 // Sale is scheduled for the 5th, and Autumn is an empty draft that aims for the 10th.
 fn sale_then_autumn() -> (TestClient, Text, Text) {
-  (pat, _, _) = open_site()
-  sale = waiting(pat, "Sale", 5, "Big savings", "Half price")
+  (pat, _, _) = spring_then_autumn()
+  sale = team.waiting(pat, "Sale", 5, "/spring", "Big savings", "Half price")
   (pat, sale, team.start_bundle(pat, "Autumn", aiming_for: march(10)))
-}
-
-fn builds_on(pat: TestClient, id: Str, address: Str) -> List<Text> {
-  pat.send(Server.editor.open(id, address)).ties.map(tie => tie.earlier.name)
 }
 
 const tied = "/autumn in “Autumn” builds on “Sale”"
@@ -237,7 +225,7 @@ test "a copy of a waiting bundle's text only goes live after that bundle" {
 
     expect team.discard(pat, sale, "/spring") fails e and e.message.starts_with(tied)
     team.release(pat, sale)
-    expect builds_on(pat, autumn, "/autumn").is_empty()
+    expect builds_on(pat, autumn, address: "/autumn").is_empty()
     team.release(pat, autumn)
     expect visitors_read("/autumn") == ["Half price", "Ends October 1", "Shop"]
   })
@@ -258,17 +246,17 @@ test "the tie follows the words through the bundle's own pages, though those are
 test "the tie follows the words through other bundles, before the copy and after it" {
   play(() => {
     (pat, sale, autumn) = sale_then_autumn()
-    _ = waiting(pat, "Dates", 8, "May 1", "May 8")
+    _ = team.waiting(pat, "Dates", 8, "/spring", "May 1", "May 8")
     copy_page(pat, autumn, "/spring", "/autumn")
     team.schedule(pat, autumn, march(10))
-    expect builds_on(pat, autumn, "/autumn") == ["Dates", "Sale"]
+    expect builds_on(pat, autumn, address: "/autumn") == ["Dates", "Sale"]
 
     // Carrying could take the sale out of Dates, but not out of the copy.
     expect team.carrying(pat, sale, :canceled) fails e and e.message.starts_with(tied)
     winter = team.start_bundle(pat, "Winter", aiming_for: march(12))
     team.reword(pat, winter, "/autumn", "May 8", "December 1")
     team.schedule(pat, winter, march(12))
-    expect builds_on(pat, winter, "/autumn") == ["Autumn", "Dates", "Sale"]
+    expect builds_on(pat, winter, address: "/autumn") == ["Autumn", "Dates", "Sale"]
   })
 }
 
@@ -330,7 +318,7 @@ fn choose_spring(tab: BrowserTab) {
 
 test "a writer finds a page by its title, and the editor opens with its text" with test_tabs {
   play(() => {
-    (_, ann, autumn) = open_site()
+    (_, ann, autumn) = spring_then_autumn()
     tab = fill_in_dialog(ann, autumn)
     choose_spring(tab)
     tab.set_network(each(:ok, :lost_reply(1)))
@@ -348,7 +336,7 @@ test "a writer finds a page by its title, and the editor opens with its text" wi
 test "a writer is offered the pages at the bundle's time and its own, but none that it removes"
     with test_tabs {
   play(() => {
-    (pat, ann, _) = open_site()
+    (pat, ann, _) = spring_then_autumn()
     autumn = team.start_bundle(ann, "Autumn", aiming_for: march(10))
     team.schedule(pat, team.draft(pat, "Sooner", "/sooner"), march(5))
     team.schedule(pat, team.draft(pat, "Later", "/later"), march(11))
@@ -364,7 +352,7 @@ test "a writer is offered the pages at the bundle's time and its own, but none t
 test "a taken address is refused as for any page, and with no choice the page is blank"
     with test_tabs {
   play(() => {
-    (_, ann, autumn) = open_site()
+    (_, ann, autumn) = spring_then_autumn()
     tab = fill_in_dialog(ann, autumn)
     choose_spring(tab)
     for (address, why) in [
@@ -389,7 +377,7 @@ test "a taken address is refused as for any page, and with no choice the page is
 
 test "if the chosen page has gone, the copy is refused and the typing stays" with test_tabs {
   play(() => {
-    (pat, ann, autumn) = open_site()
+    (pat, ann, autumn) = spring_then_autumn()
     tab = fill_in_dialog(ann, autumn)
     choose_spring(tab)
     closing = team.start_bundle(pat, "Closing")
@@ -412,7 +400,7 @@ test "the text is copied as it is at the moment of adding, and the editor says w
     (pat, _, autumn) = sale_then_autumn()
     tab = fill_in_dialog(pat, autumn)
     choose_spring(tab)
-    sale = waiting(pat, "Dates", 8, "May 1", "May 8")
+    sale = team.waiting(pat, "Dates", 8, "/spring", "May 1", "May 8")
     team.edit_page(pat, sale, "/spring", Content {
       ..opened(pat, sale, "/spring"),
       title: "Renamed",

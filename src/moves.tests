@@ -1,6 +1,6 @@
 // The team writes pages and moves bundles at random on the real server. Each save adds a line that
 // no other has, so that whatever visitors read can be traced to the bundle that it was typed in.
-import calls { CallError }
+import calls { CallErrorKind }
 import random
 import sim
 import server/scenarios { TestClient, anonymous, wait }
@@ -14,7 +14,7 @@ import ./page { Content }
 import ./preview
 import ./releases
 import ./renames { starts_as }
-import ./team { seen }
+import ./team { accepts, seen }
 import ./website
 import ./website { Screen }
 
@@ -210,15 +210,8 @@ fn Run.start_bundle(edit self, hour: Int) -> Text {
   id
 }
 
-// A refusal has to give its reason. If it's left to `State.rules`, it's a server error.
-fn refuses(call: fn() fails CallError) -> Bool {
-  call() catch refusal {
-    expect refusal.kind is :invalid | :forbidden | :not_found
-    return true
-  }
-
-  false
-}
+// A random move may also be one that's forbidden, or be about something that isn't there.
+const refusals: List<CallErrorKind> = [:invalid, :forbidden, :not_found]
 
 fn add_line(pat: TestClient, id: Str, address: Str, line: Line, keeps_rest: Bool) {
   origin = if line.host is some(name) { "https://{name.host}" } else { "" }
@@ -243,8 +236,8 @@ fn Run.write(
   save = @typed_in.size
   @typed_in.push(@ids[i])
   line = Line { text: "{save}", link: to.map(it => Text(it.address)), host }
-  is_refused = refuses(() => add_line(@pat, @ids[i], place.address, line, keeps_rest))
-  (not is_refused, @model.write(@ids[i], place, save, line, keeps_rest))
+  is_accepted = accepts(refusals, () => add_line(@pat, @ids[i], place.address, line, keeps_rest))
+  (is_accepted, @model.write(@ids[i], place, save, line, keeps_rest))
 }
 
 // Returns whether the server accepted the move, and whether the model did.
@@ -258,30 +251,32 @@ fn Run.make(edit self, move: Move) -> (Bool, Bool) {
     :retype(i, place) => @write(i, place, none, keeps_rest: false)
     :copy_page(i, from, to) => {
       @typed_in.push(@ids[i])
-      is_refused = refuses(() => team.copy_page(pat, @ids[i], from.address, to.address))
-      (not is_refused, @model.copy_page(@ids[i], from, to, @typed_in.size - 1))
+      is_accepted = accepts(refusals, () => team.copy_page(pat, @ids[i], from.address, to.address))
+      (is_accepted, @model.copy_page(@ids[i], from, to, @typed_in.size - 1))
     }
     :remove(i, place) => {
-      is_refused = refuses(() => pat.send(Server.changes.remove_page(@ids[i], place.address)))
-      (not is_refused, @model.remove(@ids[i], place))
+      is_accepted =
+        accepts(refusals, () => pat.send(Server.changes.remove_page(@ids[i], place.address)))
+      (is_accepted, @model.remove(@ids[i], place))
     }
     :discard(i, place) => {
-      is_refused = refuses(() => team.discard(pat, @ids[i], place.address))
-      (not is_refused, @model.attempt([@ids[i]], one => one.pages.swap_remove(place) is not none))
+      is_accepted = accepts(refusals, () => team.discard(pat, @ids[i], place.address))
+      (is_accepted, @model.attempt([@ids[i]], one => one.pages.swap_remove(place) is not none))
     }
     :vouch(i, place) => {
-      is_refused = refuses(() => pat.send(Server.changes.accept_base(@ids[i], place.address, none)))
-      (not is_refused, @model.attempt([@ids[i]], one => one.pages.has(place)))
+      is_accepted =
+        accepts(refusals, () => pat.send(Server.changes.accept_base(@ids[i], place.address, none)))
+      (is_accepted, @model.attempt([@ids[i]], one => one.pages.has(place)))
     }
     :schedule(i, j, hour) => @set_time(i, j, :at(@start + 1h * hour))
     :release(i, j) => @set_time(i, j, :now)
     :cancel(i, j) => @set_time(i, j, :canceled)
     :delete(i) => {
-      is_refused = refuses(() => pat.send(Server.bundles.delete(seen(pat, @ids[i]))))
-      if @model.all.get(@ids[i])?.time is not none { return (not is_refused, false) }
+      is_accepted = accepts(refusals, () => pat.send(Server.bundles.delete(seen(pat, @ids[i]))))
+      if @model.all.get(@ids[i])?.time is not none { return (is_accepted, false) }
       _ = @model.all.swap_remove(@ids[i])
       @ids[i] = @start_bundle(5)
-      (not is_refused, true)
+      (is_accepted, true)
     }
     :replace_if_live(i) => {
       if @model.is_live(@ids[i]) { @ids[i] = @start_bundle(5) }
@@ -303,10 +298,11 @@ fn Run.set_time(edit self, first: Pick, second: Pick?, timing: releases.Timing) 
   ids = Set.of([first, second else first]).keys().map(i => copy @ids[i])
   (one, others) = (seen(@pat, ids[0]), ids[1..].map(id => seen(@pat, id).value))
   dialog = @pat.send(Server.releases.foresee(ids, timing))
-  (is_refused, time): (Bool, Moment?) = match timing {
-    :at(at) => (refuses(() => @pat.send(Server.releases.schedule(one, others, at))), at)
-    :now => (refuses(() => @pat.send(Server.releases.release_now(one, others))), @model.now)
-    :canceled => (refuses(() => @pat.send(Server.releases.cancel(one, others))), none)
+  (is_accepted, time): (Bool, Moment?) = match timing {
+    :at(at) => (accepts(refusals, () => @pat.send(Server.releases.schedule(one, others, at))), at)
+    :now =>
+      (accepts(refusals, () => @pat.send(Server.releases.release_now(one, others))), @model.now)
+    :canceled => (accepts(refusals, () => @pat.send(Server.releases.cancel(one, others))), none)
   }
 
   // The publisher's dialog named just what would break. It takes a time that has passed for now.
@@ -321,7 +317,7 @@ fn Run.set_time(edit self, first: Pick, second: Pick?, timing: releases.Timing) 
   }
 
   wait(1s)
-  (not is_refused, @model.set_time(ids, time))
+  (is_accepted, @model.set_time(ids, time))
 }
 
 // The home page is live, and there are three empty drafts. All of `opening` has to be accepted.

@@ -27,7 +27,7 @@ pub fn restarts(settings: [Text]) -> Bool {
 pub fn starts_as(name: Str) -> Bool { restarts(["SITE_URL=https://{name}"]) }
 
 // / and /shop go live under staging.example. Returns their bundle's id.
-fn open_site(pat: TestClient, home: Str) -> Text {
+fn open_on_staging(pat: TestClient, home: Str) -> Text {
   expect starts_as("staging.example")
   id = team.draft(pat, "Opening", "/", home)
   team.add_page(pat, id, "/shop", "Shop")
@@ -46,7 +46,7 @@ const keeps_shop = "That would break 1 link. / links to /shop, which â€œRetireâ€
 test "a link to the site's new name is checked, previewed and shown like any other" with test_tabs {
   play(() => {
     pat = signed_in("admin")
-    _ = open_site(pat, "[Buy](https://acme.example/shop) [Gone](https://other.example/gone)")
+    _ = open_on_staging(pat, "[Buy](https://acme.example/shop) [Gone](https://other.example/gone)")
     saved = stored_rows("bundles")
     expect starts_as("acme.example")
     expect saved.size == 1 and stored_rows("bundles") == saved
@@ -66,7 +66,7 @@ test "a link to the site's new name is checked, previewed and shown like any oth
 test "a name that would break links is refused until they're mended, whatever the past had" {
   play(() => {
     pat = signed_in("admin")
-    _ = open_site(pat, "[Jobs](https://acme.example/jobs)")
+    _ = open_on_staging(pat, "[Jobs](https://acme.example/jobs)")
     spring = team.draft(pat, "Spring", "/spring", "[Menu](https://acme.example/menu.pdf)")
     team.schedule(pat, spring, march(5))
     since = checkpoint()
@@ -91,7 +91,7 @@ test "a name that would break links is refused until they're mended, whatever th
 test "a link that was internal when it was saved stays so" with test_tabs {
   play(() => {
     pat = signed_in("admin")
-    _ = open_site(pat, "[New](https://acme.example/shop) [Old](https://staging.example/shop)")
+    _ = open_on_staging(pat, "[New](https://acme.example/shop) [Old](https://staging.example/shop)")
     expect team.schedule(pat, removing_shop(pat), march(8)) fails e and e.message == keeps_shop
     expect starts_as("acme.example")
     tab = open_tab("/")
@@ -102,7 +102,7 @@ test "a link that was internal when it was saved stays so" with test_tabs {
 test "a name is refused if a link would only break later" {
   play(() => {
     pat = signed_in("admin")
-    _ = open_site(pat, "[Buy](https://acme.example/shop)")
+    _ = open_on_staging(pat, "[Buy](https://acme.example/shop)")
     team.schedule(pat, removing_shop(pat), march(8))
     since = checkpoint()
     expect not starts_as("acme.example")
@@ -115,7 +115,7 @@ test "a name is refused if a link would only break later" {
 test "a refused start names each bundle that has the link, but no draft, and saves nothing" {
   play(() => {
     pat = signed_in("admin")
-    _ = open_site(pat, "Helo [Jobs](https://acme.example/jobs)")
+    _ = open_on_staging(pat, "Helo [Jobs](https://acme.example/jobs)")
     (typo, idea) = (team.start_bundle(pat, "Typo"), team.start_bundle(pat, "Idea"))
     for id in [typo, idea] { team.reword(pat, id, "/", "Helo", "Hello") }
     team.schedule(pat, typo, march(5))
@@ -131,7 +131,7 @@ test "a refused start names each bundle that has the link, but no draft, and sav
 test "the team's screens go by the site's present name, and going back undoes a rename" {
   play(() => {
     pat = signed_in("admin")
-    opening = open_site(pat, "[Buy](https://acme.example/shop)")
+    opening = open_on_staging(pat, "[Buy](https://acme.example/shop)")
     team.schedule(pat, team.draft(pat, "Club", "/club"), march(4))
     team.schedule(pat, team.draft(pat, "Sale", "/sale", "[x](https://acme.example/club)"), march(5))
     typo = team.start_bundle(pat, "Typo")
@@ -155,7 +155,7 @@ test "the team's screens go by the site's present name, and going back undoes a 
 test "a start under the same name isn't judged, even if the clock has gone back" {
   play(() => {
     pat = signed_in("admin")
-    _ = open_site(pat, "[Jobs](https://acme.example/jobs)")
+    _ = open_on_staging(pat, "[Jobs](https://acme.example/jobs)")
     wait(2h)
     team.release(pat, team.draft(pat, "Jobs", "/jobs"))
     expect starts_as("acme.example")

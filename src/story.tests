@@ -4,7 +4,7 @@ import ./account { signed_in }
 import ./editor
 import ./page { Body, Content }
 import ./review
-import ./team { march }
+import ./team { march, waiting }
 
 // /shop and / are live. Returns a publisher.
 pub fn open_site() -> TestClient {
@@ -22,17 +22,15 @@ pub fn editing(pat: TestClient, name: Str, aim: Moment?, from: Str, to: Str) -> 
   id
 }
 
-fn waiting(pat: TestClient, name: Str, day: Int, from: Str, to: Str) -> Text {
-  id = editing(pat, name, march(day), from, to)
-  team.schedule(pat, id, march(day))
-  id
+pub fn launch(pat: TestClient) -> Text { waiting(pat, "Launch", 10, "/", "Welcome", "Meet Nova") }
+pub fn fix(pat: TestClient) -> Text { editing(pat, "Fix", none, "Price 10", "Price 12") }
+
+pub fn sale(pat: TestClient) -> Text {
+  waiting(pat, "Sale", 5, "/", "Welcome", "Welcome\nHalf price")
 }
 
-pub fn launch(pat: TestClient) -> Text { waiting(pat, "Launch", 10, "Welcome", "Meet Nova") }
-pub fn fix(pat: TestClient) -> Text { editing(pat, "Fix", none, "Price 10", "Price 12") }
-pub fn sale(pat: TestClient) -> Text { waiting(pat, "Sale", 5, "Welcome", "Welcome\nHalf price") }
-pub fn hours(pat: TestClient) -> Text { waiting(pat, "Hours", 8, "9 to 5", "8 to 6") }
-pub fn phone(pat: TestClient) -> Text { waiting(pat, "Phone", 12, "111", "222") }
+pub fn hours(pat: TestClient) -> Text { waiting(pat, "Hours", 8, "/", "9 to 5", "8 to 6") }
+pub fn phone(pat: TestClient) -> Text { waiting(pat, "Phone", 12, "/", "111", "222") }
 
 // A bundle's home page, with a bar for each line break.
 pub fn text(pat: TestClient, id: Str) -> Text {
@@ -40,10 +38,6 @@ pub fn text(pat: TestClient, id: Str) -> Text {
 }
 
 pub fn live_text() -> Text { team.visitors_read("/").join("|") }
-
-pub fn builds_on(pat: TestClient, id: Str) -> List<Text> {
-  pat.send(Server.editor.open(id, "/")).ties.map(tie => tie.earlier.name)
-}
 
 pub fn is_warned(pat: TestClient, id: Str) -> Bool {
   not pat.send(Server.review.of(id)).overwrites.is_empty()

@@ -1,5 +1,5 @@
 // Shorthand for what the team does, by the same calls that the page makes.
-import calls { Edit, Seen }
+import calls { CallError, CallErrorKind, Edit, Seen }
 import time
 import server/scenarios { TestClient, anonymous, wait }
 import ../share/addresses { Address }
@@ -53,6 +53,22 @@ pub fn visitors_read(address: Str) -> List<Text> {
   article.blocks.map(block => block.spans.map(span => span.text).join(""))
 }
 
+// The names of the waiting bundles that one of a bundle's pages builds on.
+pub fn builds_on(member: TestClient, id: Str, address: Str = "/") -> List<Text> {
+  member.send(Server.editor.open(id, address)).ties.map(tie => tie.earlier.name)
+}
+
+// A refusal has to give its reason, and be of one of these kinds. If it's left to `State.rules`,
+// it's a server error.
+pub fn accepts(refusals: [CallErrorKind], call: fn() fails CallError) -> Bool {
+  call() catch refusal {
+    expect refusals.has(refusal.kind)
+    return false
+  }
+
+  true
+}
+
 // The bundle as it is now, to decide on.
 pub fn seen(member: TestClient, id: Str) -> Seen<Revision> {
   listed = member.send(Server.bundles.list())
@@ -73,6 +89,21 @@ pub fn draft(writer: TestClient, name: Str, address: Str, body: Str = "") -> Tex
 
 pub fn schedule(publisher: TestClient, id: Str, at: Moment) {
   publisher.send(Server.releases.schedule(seen(publisher, id), [], at))
+}
+
+// Starts a bundle for a day in March, which changes some words on one page, and schedules it.
+pub fn waiting(
+  publisher: TestClient,
+  name: Str,
+  day: Int,
+  address: Str,
+  from: Str,
+  to: Str,
+) -> Text {
+  id = start_bundle(publisher, name, aiming_for: march(day))
+  reword(publisher, id, address, from, to)
+  schedule(publisher, id, march(day))
+  id
 }
 
 pub fn cancel(publisher: TestClient, id: Str) {

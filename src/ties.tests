@@ -5,12 +5,11 @@ import server/scenarios { TestClient, anonymous, wait }
 import ./account { joined, signed_in }
 import ./bundles
 import ./changes
-import ./editor
 import ./main { play }
 import ./page { Content }
 import ./people { invited }
 import ./releases
-import ./team { march, seen, wait_until }
+import ./team { builds_on, march, seen, wait_until }
 import ./website
 
 with scenarios
@@ -142,10 +141,6 @@ test "a chain of three is only canceled whole, or from its end" {
       and e.message == "/ in “Phone” builds on “Hours”, which has to be on the schedule before it."
     cancel_together(pat, [sale, hours, phone])
   })
-}
-
-fn builds_on(pat: TestClient, id: Str) -> List<Text> {
-  pat.send(Server.editor.open(id, "/")).ties.map(tie => tie.earlier.name)
 }
 
 test "a page builds on the sale if it gets the sale's words through another bundle" {

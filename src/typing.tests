@@ -8,8 +8,8 @@ import ./main { play }
 import ./merge { Answer }
 import ./page { Body, Content, MenuLabel, Title }
 import ./releases { Timing }
-import ./story { builds_on, is_warned, text }
-import ./team { carrying, march }
+import ./story { is_warned, text }
+import ./team { builds_on, carrying, march }
 import ./updates
 
 with scenarios

@@ -8,8 +8,8 @@ import ./editor
 import ./main { play }
 import ./page { Content }
 import ./review
-import ./story { builds_on, is_warned, text }
-import ./team { bring_up_to_date, march, seen }
+import ./story { is_warned, text }
+import ./team { bring_up_to_date, builds_on, march, seen }
 
 with scenarios
 
