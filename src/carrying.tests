@@ -15,6 +15,7 @@ import ./releases
 import ./releases { Timing }
 import ./review
 import ./story { is_warned, live_text, text }
+import ./studio { open_dialog }
 import ./team { builds_on, carrying, march, seen, wait_until }
 
 with scenarios
@@ -280,8 +281,7 @@ test "the dialog shows each page as it would become, and changes none with the s
   play(() => {
     pat = story.open_site()
     (launch, _, fix) = (story.launch(pat), story.phone(pat), story.fix(pat))
-    tab = pat.open_tab("/studio/bundles/{fix}")
-    tab.click("Release now…")
+    tab = open_dialog(pat, fix, "Release now…")
     expect tab.is_checked(switch) and tab.count(css(".overwrite")) == 0
     expect tab.texts(css(".carried-page h3")) == ["/ in Launch", "/ in Phone"]
     expect tab.texts(css(".carried-page del")) == ["10", "10"]
@@ -303,8 +303,7 @@ test "the switch is only there if it has something to do at the chosen time" wit
   play(() => {
     pat = story.open_site()
     (launch, fix) = (story.launch(pat), story.fix(pat))
-    tab = pat.open_tab("/studio/bundles/{launch}")
-    tab.click("Move…")
+    tab = open_dialog(pat, launch, "Move…")
     expect tab.count(role(:switch)) == 0 and tab.is_enabled("Set this time")
 
     tab.visit("/studio/bundles/{fix}")
@@ -325,8 +324,7 @@ test "the dialog names a page that's left, and the tie that then stops a cancel"
     pat = story.open_site()
     (sale, _, phone) = (story.sale(pat), story.hours(pat), story.phone(pat))
     team.reword(pat, phone, "/", "Half price", "Half price, call us")
-    tab = pat.open_tab("/studio/bundles/{sale}")
-    tab.click("Cancel release…")
+    tab = open_dialog(pat, sale, "Cancel release…")
     expect tab.texts(css(".left-page")) == [
       "/ in Phone is left as it is, with its warning. It has a conflict: “Half price, call us” against nothing.",
     ]
@@ -339,8 +337,7 @@ test "the dialog stops once if a page that it showed is edited" with test_tabs {
   play(() => {
     pat = story.open_site()
     (launch, fix) = (story.launch(pat), story.fix(pat))
-    tab = pat.open_tab("/studio/bundles/{fix}")
-    tab.click("Release now…")
+    tab = open_dialog(pat, fix, "Release now…")
     team.reword(invited("quin", :publisher).0, each(launch, fix), "/", "111", "222")
     before = pat.send(Server.bundles.list())
     wait(each(0s, 5s))

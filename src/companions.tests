@@ -5,29 +5,28 @@ import server/scenarios { TestClient, wait }
 import ./account { signed_in }
 import ./bundles
 import ./main { play }
+import ./studio { open_dialog }
 import ./team { march }
 
 with scenarios
 
 const search = "Together with"
 
-table Opener | button: Str       | is_scheduled: Bool {
-  release    | "Release now…"    | false
-  schedule   | "Schedule…"       | false
-  move       | "Move…"           | true
-  cancel     | "Cancel release…" | true
+table Opener | button: Str       | is_scheduled: Bool | day: Int? {
+  release    | "Release now…"    | false              | none
+  schedule   | "Schedule…"       | false              | 5
+  move       | "Move…"           | true               | 5
+  cancel     | "Cancel release…" | true               | none
 }
 
 // Opens a dialog for Launch that's ready to be confirmed. Hours could go together with it.
-fn open_dialog(pat: TestClient, opener: Opener) -> BrowserTab {
+fn ready_to_confirm(pat: TestClient, opener: Opener) -> BrowserTab {
   ids = [team.draft(pat, "Launch", "/launch"), team.draft(pat, "Hours", "/hours")]
   if opener.is_scheduled {
     for id in ids { team.schedule(pat, id, march(10)) }
   }
 
-  tab = pat.open_tab("/studio/bundles/{ids[0]}")
-  tab.click(opener.button)
-  if opener is :schedule | :move { tab.type("Release time", "2027-03-05T12:00") }
+  tab = open_dialog(pat, ids[0], opener.button, day: opener.day)
   expect tab.is_enabled(css("dialog .primary"))
   tab
 }
@@ -35,7 +34,7 @@ fn open_dialog(pat: TestClient, opener: Opener) -> BrowserTab {
 test "Enter in a search that has found nothing doesn't confirm the dialog" with test_tabs {
   play(() => {
     pat = signed_in("admin")
-    tab = open_dialog(pat, each(Opener.release, :schedule, :move, :cancel))
+    tab = ready_to_confirm(pat, each(Opener.release, :schedule, :move, :cancel))
     before = pat.send(Server.bundles.list())
     for typed in ["", "Huors"] {
       tab.type(search, typed)
@@ -48,7 +47,7 @@ test "Enter in a search that has found nothing doesn't confirm the dialog" with 
 test "Enter picks the bundle that was found, and the button then releases both" with test_tabs {
   play(() => {
     pat = signed_in("admin")
-    tab = open_dialog(pat, :release)
+    tab = ready_to_confirm(pat, :release)
     tab.type(search, "Hours")
     tab.press_in(search, "enter")
     expect pat.send(Server.bundles.list()).map(it => it.status) == [:draft, :draft]
@@ -60,7 +59,7 @@ test "Enter picks the bundle that was found, and the button then releases both" 
 test "Enter in the release time sets it" with test_tabs {
   play(() => {
     pat = signed_in("admin")
-    open_dialog(pat, each(Opener.schedule, :move)).press_in("Release time", "enter")
+    ready_to_confirm(pat, each(Opener.schedule, :move)).press_in("Release time", "enter")
     expect pat.send(Server.bundles.list())[0].release_time == march(5)
   })
 }
@@ -91,7 +90,7 @@ test "searching for a bundle never changes the schedule" (opener: Opener, steps:
   set_time_limit(5m)
   play(() => {
     pat = signed_in("admin")
-    tab = open_dialog(pat, opener)
+    tab = ready_to_confirm(pat, opener)
     before = pat.send(Server.bundles.list())
     tab.click(search)
     for step in steps {

@@ -5,6 +5,7 @@ import server/scenarios { wait }
 import ./account { joined, sign_in_by_form, signed_in }
 import ./main { play }
 import ./page { Content }
+import ./studio { open_dialog }
 import ./team { march }
 import ./bundles
 
@@ -44,8 +45,7 @@ test "a bundle that another relies on is only canceled together with it" with te
     shop = team.draft(pat, "Shop", "/shop")
     team.schedule(pat, shop, march(4))
     team.schedule(pat, team.draft(pat, "Sale", "/sale", "[x](/shop)"), march(5))
-    tab = pat.open_tab("/studio/bundles/{shop}")
-    tab.click("Cancel release…")
+    tab = open_dialog(pat, shop, "Cancel release…")
     expect tab.texts(css("dialog .problems p")) == ["/sale links to /shop"]
       and tab.is_disabled("Take it off")
     tab.type("Together with", "sa")
@@ -60,9 +60,7 @@ test "the dialog names a clash, and only offers a time that has none" with test_
     pat = signed_in("admin")
     (red, blue) = (team.draft(pat, "Red", "/sale"), team.draft(pat, "Blue", "/sale"))
     team.schedule(pat, red, march(5))
-    tab = pat.open_tab("/studio/bundles/{blue}")
-    tab.click("Schedule…")
-    tab.type("Release time", "2027-03-05T12:00")
+    tab = open_dialog(pat, blue, "Schedule…", day: 5)
     expect tab.texts(css("dialog .problems p")) == ["/sale would be changed twice at once"]
     expect tab.is_disabled("Set this time")
 
@@ -76,8 +74,7 @@ test "a publisher is stopped once if a writer changes the bundle as they decide"
   play(() => {
     (pat, ann) = (signed_in("admin"), joined("ann"))
     id = team.draft(ann, "Sale", "/sale", "10% off")
-    tab = pat.open_tab("/studio/bundles/{id}")
-    tab.click("Release now…")
+    tab = open_dialog(pat, id, "Release now…")
     team.edit_page(ann, id, "/sale", Content { title: "Sale", body: "90% off" })
     wait(3s)
     tab.click("Go live")

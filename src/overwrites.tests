@@ -6,6 +6,7 @@ import ./changes
 import ./main { play }
 import ./page { Content }
 import ./review
+import ./studio { open_dialog }
 import ./team { march }
 
 test "the team is warned that a scheduled edit would undo a quick fix" with scenarios, test_tabs {
@@ -45,20 +46,13 @@ fn retiring_shop(pat: TestClient) -> Text {
   retire
 }
 
-fn dialog_for_march_5(pat: TestClient, id: Str) -> BrowserTab {
-  tab = pat.open_tab("/studio/bundles/{id}")
-  tab.click("Schedule…")
-  tab.type("Release time", "2027-03-05T12:00")
-  tab
-}
-
 test "the team is warned that a scheduled removal would undo a rewrite" with scenarios, test_tabs {
   play(() => {
     pat = signed_in("admin")
     (retire, new_shop) = (retiring_shop(pat), team.start_bundle(pat, "New Shop"))
     expect pat.send(Server.review.of(retire)).overwrites.is_empty()
     team.reword(pat, new_shop, "/shop", "Beans", "Beans and cups")
-    tab = dialog_for_march_5(pat, new_shop)
+    tab = open_dialog(pat, new_shop, "Schedule…", day: 5)
     expect tab.texts(css(".overwrite"))
       == ["Retire would remove the version of /shop from New Shop, and wasn't checked against it."]
     tab.click("Set this time")
@@ -80,7 +74,7 @@ test "there's no warning about removing a page that's already gone" with scenari
     pat = signed_in("admin")
     (retire, new_shop) = (retiring_shop(pat), team.start_bundle(pat, "New Shop"))
     pat.send(Server.changes.remove_page(new_shop, "/shop"))
-    tab = dialog_for_march_5(pat, new_shop)
+    tab = open_dialog(pat, new_shop, "Schedule…", day: 5)
     expect tab.count(css(".overwrite")) == 0
     tab.click("Set this time")
     tab.visit("/studio/bundles/{retire}")

@@ -4,6 +4,7 @@ import server/scenarios
 import ./main { play }
 import ./merge { Answer }
 import ./story { drinks, is_warned, open_cafe, serving }
+import ./studio { open_dialog }
 import ./team { bring_up_to_date, carrying }
 
 with scenarios
@@ -23,8 +24,7 @@ test "the tea doesn't get the coffee's new price, though it has the coffee's old
     pat = open_cafe(tea_and_coffee)
     launch = serving(pat, "Launch", 10, one_more_each)
     fix = serving(pat, "Fix", none, "## Tea|Price 5|## Coffee|Price 9")
-    tab = pat.open_tab("/studio/bundles/{fix}")
-    tab.click("Release now…")
+    tab = open_dialog(pat, fix, "Release now…")
     expect tab.texts(css(".left-page")) == conflict_in("Launch", "Price 7", "Price 9")
     tab.click("Go live")
     expect drinks(pat, launch) == one_more_each and is_warned(pat, launch)
@@ -47,8 +47,7 @@ test "a sale isn't canceled if a later bundle has changed one of its prices" wit
     pat = open_cafe(tea_and_coffee)
     sale = serving(pat, "Sale", 5, "## Tea|Price 4|## Coffee|Price 5")
     later = serving(pat, "Later", 8, "## Tea|Price 4|## Coffee|Price 8")
-    tab = pat.open_tab("/studio/bundles/{sale}")
-    tab.click("Cancel release…")
+    tab = open_dialog(pat, sale, "Cancel release…")
     expect tab.texts(css(".left-page")) == conflict_in("Later", "Price 8", "Price 6")
     expect carrying(pat, sale, :canceled) fails e and e.message.contains("“Later” builds on “Sale”")
     expect drinks(pat, later) == "## Tea|Price 4|## Coffee|Price 8"
@@ -66,8 +65,7 @@ test "if four prices each go up by one, only the one that a fix changed is a con
     pat = open_cafe(four_drinks([5, 6, 7, 8]))
     launch = serving(pat, "Launch", 10, four_drinks([6, 7, 8, 9]))
     fix = serving(pat, "Fix", none, four_drinks([5, 6, 10, 8]))
-    tab = pat.open_tab("/studio/bundles/{fix}")
-    tab.click("Release now…")
+    tab = open_dialog(pat, fix, "Release now…")
     expect tab.texts(css(".left-page")) == conflict_in("Launch", "Price 8", "Price 10")
     tab.click("Go live")
     bring_up_to_date(pat, launch, "/drinks", [:keep])

@@ -9,6 +9,7 @@ import ./main { play }
 import ./page { Content }
 import ./people { invited }
 import ./releases
+import ./studio { OpenEditor, open_dialog }
 import ./team { builds_on, march, seen, wait_until }
 import ./website
 
@@ -220,9 +221,7 @@ test "if one publisher cancels the sale while another schedules the hours, only 
 test "the publisher's dialog names a tie that a move would break" with test_tabs {
   play(() => {
     pat = signed_in("admin")
-    tab = pat.open_tab("/studio/bundles/{sale_then_hours(pat).0}")
-    tab.click("Move…")
-    tab.type("Release time", "2027-03-10T12:00")
+    tab = open_dialog(pat, sale_then_hours(pat).0, "Move…", day: 10)
     tab.click("Carry changes forward")
     expect tab.texts(css("dialog .problems p")) == ["/ in Hours builds on Sale"]
     expect tab.texts(css("dialog .problems small"))
@@ -425,46 +424,32 @@ type EditorStep =
 
 type EditorSteps = List<EditorStep> where it.size <= 8
 
-// The title and the text may each ask whose words to keep.
-fn answer_all(tab: BrowserTab, label: Str) {
-  for button in [css(".columns button", text: label), css("button", text: label)] {
-    if tab.count(button) > 0 { tab.click(button) }
-  }
-}
-
 // The writer only ever adds to what the editor gave them, so any "$5" was copied by the app.
 fn expect_price_stays_in(steps: [EditorStep]) {
   play(() => {
     (pat, ann) = (signed_in("admin"), joined("ann"))
     (sale, hours) = sale_then_empty_hours(pat)
     team.edit_page(pat, sale, "/", Content { title: "$5", body: "$5" })
-    address: Text = "/studio/bundles/{hours}/edit?page=/"
-    var tab = ann.open_tab(address), is_on = true
+    var editing = OpenEditor(ann, hours), is_on = true
     finish: List<EditorStep> = [:go_online, :save, :keep_mine, :save]
     for step in steps + finish {
-      tab.set_allowed(:dialogs, true)
-      if step is :go_online | :reload | :reopen { tab.set_network(:ok) }
       match step {
-        :add_to(field) => tab.type(field.label, "{tab.value(field.label)}!")
+        :add_to(field) => editing.tab.type(field.label, "{editing.tab.value(field.label)}!")
         :toggle_sale => {
           if is_on { team.cancel(pat, sale) } else { team.schedule(pat, sale, march(5)) }
           is_on = not is_on
         }
-        :save => tab.click("Save page")
-        :keep_mine => answer_all(tab, "Keep mine")
-        :use_theirs => answer_all(tab, "Use theirs")
+        :save => editing.save()
+        :keep_mine => editing.answer_all("Keep mine")
+        :use_theirs => editing.answer_all("Use theirs")
         :discard => _ = team.discard(pat, hours, "/") fails _
-        :reload => tab.reload()
-        :reopen => {
-          tab.close()
-          tab = ann.open_tab(address)
-        }
-        :go_offline => tab.set_network(:offline)
-        :go_online => {}
+        :reload => editing.reload()
+        :reopen => editing.reopen()
+        :go_offline => editing.go_offline()
+        :go_online => editing.go_online()
       }
 
-      wait(3s)
-      if tab.address() != address { tab.visit(address) }
+      editing.settle()
     }
 
     if is_on { team.cancel(pat, sale) }

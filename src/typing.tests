@@ -9,6 +9,7 @@ import ./merge { Answer }
 import ./page { Body, Content, MenuLabel, Title }
 import ./releases { Timing }
 import ./story { is_warned, text }
+import ./studio { OpenEditor }
 import ./team { builds_on, carrying, march }
 import ./updates
 
@@ -117,14 +118,6 @@ fn land_fix(pat: TestClient, n: Int, field: Field, is_waiting: Bool) {
   if is_waiting { team.schedule(pat, fix, march(2 + n)) } else { team.release(pat, fix) }
 }
 
-// Each field that both have changed asks whose words to keep.
-fn answer_all(tab: BrowserTab, label: Str) {
-  for place in [".columns > :first-child", ".columns", "form"] {
-    button = css("{place} button", text: label)
-    if tab.count(button) > 0 { tab.click(button) }
-  }
-}
-
 fn take_in_fixes(pat: TestClient, id: Str) {
   count = pat.send(Server.updates.compare(id, "/", [])).conflicts.size
   team.bring_up_to_date(pat, id, "/", List.filled(count, Answer.take_incoming))
@@ -141,35 +134,28 @@ fn expect_warning_just_if_undone(steps: [Step], are_fixes_waiting: Bool) {
   play(() => {
     (pat, ann) = (story.open_site(), joined("ann"))
     launch = team.start_bundle(pat, "Launch", aiming_for: march(28))
-    address: Text = "/studio/bundles/{launch}/edit?page=/"
-    var tab = ann.open_tab(address), fix_count = 0
+    var editing = OpenEditor(ann, launch), fix_count = 0
     finish: List<Step> = [:go_online, :save, :keep_mine, :save]
     for step in steps + finish {
-      tab.set_allowed(:dialogs, true)
-      if step is :go_online | :reload | :reopen { tab.set_network(:ok) }
       match step {
-        :type_in(field) => tab.type(field.label, "!{tab.value(field.label)}")
+        :type_in(field) => editing.tab.type(field.label, "!{editing.tab.value(field.label)}")
         :fix(field) => {
           land_fix(pat, fix_count, field, are_fixes_waiting)
           fix_count += 1
         }
-        :save => tab.click("Save page")
-        :keep_mine => answer_all(tab, "Keep mine")
-        :use_theirs => answer_all(tab, "Use theirs")
+        :save => editing.save()
+        :keep_mine => editing.answer_all("Keep mine")
+        :use_theirs => editing.answer_all("Use theirs")
         :colleague_saves => team.reword(pat, launch, "/", "Open", "Open?")
         :colleague_updates => if is_warned(pat, launch) { take_in_fixes(pat, launch) }
         :colleague_discards => _ = team.discard(pat, launch, "/") fails _
-        :reload => tab.reload()
-        :reopen => {
-          tab.close()
-          tab = ann.open_tab(address)
-        }
-        :go_offline => tab.set_network(:offline)
-        :go_online => {}
+        :reload => editing.reload()
+        :reopen => editing.reopen()
+        :go_offline => editing.go_offline()
+        :go_online => editing.go_online()
       }
 
-      wait(3s)
-      if tab.address() != address { tab.visit(address) }
+      editing.settle()
     }
 
     expect is_warned(pat, launch) == (fixes_in(pat, launch) < fix_count)
