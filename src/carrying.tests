@@ -372,6 +372,79 @@ test "a publisher carries forward from a scheduled or a live bundle's screen" wi
   })
 }
 
+test "a bundle under “Together with” has its addresses carried too" with test_tabs {
+  play(() => {
+    pat = story.open_site()
+    prices = team.start_bundle(pat, "Prices")
+    team.edit_page(pat, prices, "/shop", shop("Beans 5\nMugs 8"))
+    team.release(pat, prices)
+    (launch, stock) = (story.launch(pat), team.start_bundle(pat, "Stock"))
+    team.reword(pat, launch, "/shop", "Mugs 8", "Mugs 9")
+    team.reword(pat, stock, "/shop", "Beans 5", "Beans 6")
+    before = pat.send(Server.review.of(launch)).activity
+
+    tab = open_dialog(pat, story.fix(pat), "Release now…")
+    expect tab.texts(css(".carried-page h3")) == ["/ in Launch"]
+    tab.type("Together with", "Stock")
+    tab.click(role(:option, "Stock"))
+    expect tab.texts(css(".carried-page h3")) == ["/ in Launch", "/shop in Launch"]
+    tab.click("Go live")
+    expect text(pat, launch) == "Meet Nova|Price 12|Open 9 to 5|Call 111"
+    expect pat.send(Server.editor.open(launch, "/shop")).content == shop("Beans 6\nMugs 9")
+    after = pat.send(Server.review.of(launch))
+    expect after.overwrites.is_empty() and after.activity[1..] == before
+    expect after.activity[0].happening == Happening.carried_into(["/", "/shop"])
+  })
+}
+
+test "carrying from a later bundle's screen brings an earlier one up to date first" with test_tabs {
+  play(() => {
+    pat = story.open_site()
+    (launch, phone) = (story.launch(pat), story.phone(pat))
+    team.release(pat, story.fix(pat))
+    expect is_warned(pat, launch) and not is_warned(pat, phone)
+
+    tab = open_dialog(pat, phone, "{switch}…")
+    expect tab.texts(css(".carried-page h3")) == ["/ in Launch", "/ in Phone"]
+    tab.click("Carry them")
+    expect text(pat, launch) == "Meet Nova|Price 12|Open 9 to 5|Call 111"
+    expect text(pat, phone) == "Meet Nova|Price 12|Open 9 to 5|Call 222"
+    expect not is_warned(pat, launch) and not is_warned(pat, phone)
+    expect builds_on(pat, phone) == ["Launch"]
+  })
+}
+
+test "the dialog counts a page's conflicts, and nothing is carried past it" with test_tabs {
+  play(() => {
+    pat = story.open_site()
+    launch = story.launch(pat)
+    team.reword(pat, launch, "/", "Price 10", "Price 15")
+    (phone, fix) = (story.phone(pat), story.fix(pat))
+    team.reword(pat, fix, "/", "Welcome", "Hello")
+    untouched = seen(pat, phone).value
+
+    tab = open_dialog(pat, fix, "Release now…")
+    expect tab.texts(css(".left-page")) == [
+      "/ in Launch is left as it is, with its warning. It has 2 conflicts, such as “Meet Nova” against “Hello”.",
+    ]
+    expect tab.count(css(".carried-page")) == 0
+    tab.click("Go live")
+    expect tab.is_visible("Went live") and is_warned(pat, launch)
+    expect seen(pat, phone).value == untouched and not is_warned(pat, phone)
+  })
+}
+
+test "a fix that was carried as it was released has nothing more to carry" with test_tabs {
+  play(() => {
+    pat = story.open_site()
+    (_, fix) = (story.launch(pat), story.fix(pat))
+    carrying(pat, fix, :now)
+    tab = open_dialog(pat, fix, "{switch}…")
+    expect tab.is_visible("There's no scheduled page to bring up to date at its addresses.")
+    expect tab.is_disabled("Carry them")
+  })
+}
+
 test "unfolding a carried page's text doesn't release the bundle" with test_tabs {
   play(() => {
     pat = story.open_site()

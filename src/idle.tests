@@ -26,6 +26,16 @@ fn sale_then_end(pat: TestClient) -> (Text, Text) {
   (sale, end)
 }
 
+// Promo adds /promo on March 5, and Retire removes it on March 8.
+fn promo_then_retire(pat: TestClient) -> (Text, Text) {
+  promo = team.draft(pat, "Promo", "/promo")
+  team.schedule(pat, promo, march(5))
+  retire = team.start_bundle(pat, "Retire", aiming_for: march(8))
+  pat.send(Server.changes.remove_page(retire, "/promo"))
+  team.schedule(pat, retire, march(8))
+  (promo, retire)
+}
+
 fn warnings_for(member: TestClient, id: Str) -> List<Text> {
   screen_of(member, id).texts(css(".idle"))
 }
@@ -63,12 +73,7 @@ test "moving a sale past its end warns too, but moving it by a day doesn't" with
 test "moving a promotion past its removal warns, until that's moved too" with test_tabs {
   play(() => {
     pat = story.open_site()
-    promo = team.draft(pat, "Promo", "/promo")
-    team.schedule(pat, promo, march(5))
-    retire = team.start_bundle(pat, "Retire", aiming_for: march(8))
-    pat.send(Server.changes.remove_page(retire, "/promo"))
-    team.schedule(pat, retire, march(8))
-
+    (promo, retire) = promo_then_retire(pat)
     moving = open_dialog(pat, promo, "Move…", day: 10)
     expect in_dialog(moving) == [retire_is_idle]
     moving.click("Set this time")
@@ -77,6 +82,21 @@ test "moving a promotion past its removal warns, until that's moved too" with te
     mending = open_dialog(pat, retire, "Move…", day: 12)
     expect in_dialog(mending).is_empty()
     mending.click("Set this time")
+    expect warnings_for(pat, retire).is_empty()
+  })
+}
+
+test "canceling a promotion warns of its removal, unless that's canceled with it" with test_tabs {
+  play(() => {
+    pat = story.open_site()
+    (promo, retire) = promo_then_retire(pat)
+    canceling = open_dialog(pat, promo, "Cancel release…")
+    expect in_dialog(canceling) == [retire_is_idle]
+    canceling.type("Together with", "Retire")
+    canceling.click(role(:option, "Retire"))
+    expect in_dialog(canceling).is_empty()
+    canceling.click("Take it off")
+    expect pat.send(Server.bundles.list()).map(it => it.status) == [:released, :draft, :draft]
     expect warnings_for(pat, retire).is_empty()
   })
 }

@@ -9,6 +9,7 @@ import ./main { play }
 import ./page { Content }
 import ./people { invited }
 import ./releases
+import ./story
 import ./studio { OpenEditor, open_dialog }
 import ./team { builds_on, march, seen, wait_until }
 import ./website
@@ -184,6 +185,23 @@ test "an edit of a page that a waiting bundle adds builds on that bundle too" {
     expect team.release(pat, hours) fails e
       and e.message == "/sale in “Hours” builds on “Sale”, which has to go live first."
     expect team.visitors_read("/sale").is_empty()
+  })
+}
+
+test "a draft that aims for the sale's very moment starts from the sale's version" with test_tabs {
+  play(() => {
+    pat = story.open_site()
+    _ = story.sale(pat)
+    dates = team.start_bundle(pat, "Dates", aiming_for: march(5))
+    tab = pat.open_tab("/studio/bundles/{dates}/edit?page=/")
+    expect tab.value("Text") == "Welcome\nHalf price\nPrice 10\nOpen 9 to 5\nCall 111"
+    tab.type("Text", tab.value("Text").replace("Call 111", "Call 222"))
+    tab.click("Save page")
+    expect builds_on(pat, dates) == ["Sale"]
+    expect team.schedule(pat, dates, march(5)) fails e
+      and e.message == "“Sale” and “Dates” would both change / at the same moment."
+    team.carrying(pat, dates, :at(march(6)))
+    expect not story.is_warned(pat, dates)
   })
 }
 

@@ -8,6 +8,7 @@ import ./main { play }
 import ./merge { Answer }
 import ./page { Body, Content, MenuLabel, Title }
 import ./releases { Timing }
+import ./review
 import ./story { is_warned, text }
 import ./studio { OpenEditor }
 import ./team { builds_on, carrying, march }
@@ -64,6 +65,22 @@ test "a writer who takes the fix and types again isn't behind" with test_tabs {
     type_nova(tab)
     tab.click("Save page")
     expect text(pat, launch) == with_both.replace("\n", "|") and not is_warned(pat, launch)
+  })
+}
+
+test "a writer who has only typed a title gets the fix's text, and isn't behind" with test_tabs {
+  play(() => {
+    pat = story.open_site()
+    launch = team.start_bundle(pat, "Launch", aiming_for: march(10))
+    tab = joined("ann").open_tab("/studio/bundles/{launch}/edit?page=/")
+    tab.type("Title", "Nova")
+    carrying(pat, story.fix(pat), :now)
+    fixed = Content { title: "Nova", body: "Welcome\nPrice 12\nOpen 9 to 5\nCall 111" }
+    tab.click("Save page")
+    expect pat.send(Server.review.of(launch)).differences.is_empty()
+    expect tab.value("Text") == fixed.body
+    tab.click("Save page")
+    expect pat.send(Server.editor.open(launch, "/")).content == fixed and not is_warned(pat, launch)
   })
 }
 
