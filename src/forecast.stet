@@ -1,6 +1,7 @@
 // Says what would go wrong if some bundles went live at a given time, or were canceled, and why.
 import ../share/page_text
 import ./carrying { Outline, Plan }
+import ./clashes
 import ./idle
 import ./idle { IdleChange }
 import ./link_check
@@ -38,7 +39,7 @@ pub data Forecast {
 // Whether that move would break no link and no tie, and bring no clash.
 pub spec fn is_harmless(schedule: Schedule, ids: [Text], at: Moment?) -> Bool {
   link_check.all_work(timeline.under(schedule.planned(ids, at), schedule.own_hosts), schedule.now)
-    and link_check.none_clash(schedule.planned(ids, at), schedule.now)
+    and clashes.none_clash(schedule.planned(ids, at), schedule.now)
     and ties.all_hold(schedule, ids, at)
 }
 
@@ -52,7 +53,7 @@ pub fn Forecast.new(schedule: Schedule, ids: [Text], at: Moment?) -> Forecast {
   versions = schedule.versions_if(ids, at)
   as_read = timeline.read_from(versions, schedule.own_hosts, schedule.now)
   problems = explain(schedule, versions, link_check.broken_from(as_read, schedule.now))
-  clashes = link_check.clashes_from(versions, schedule.now).map(clash => Clash {
+  named_clashes = clashes.find_from(versions, schedule.now).map(clash => Clash {
     address: clash.address,
     first: schedule.named(clash.bundle_id),
     second: schedule.named(clash.other_bundle_id),
@@ -60,7 +61,7 @@ pub fn Forecast.new(schedule: Schedule, ids: [Text], at: Moment?) -> Forecast {
 
   Forecast {
     problems,
-    clashes,
+    clashes: named_clashes,
     broken_ties: ties.broken_if(schedule, ids, at),
     overwrites: overwrites.involving(schedule, versions, ids),
     idle: idle.among(schedule, versions, schedule.addresses(ids)),

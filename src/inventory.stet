@@ -8,14 +8,14 @@ import ./state { State }
 import ./timeline
 
 // `at` is none if the bundle isn't scheduled.
-pub data Plan { bundle: Named, kind: ChangeKind, at: Moment? }
+pub data PlannedChange { bundle: Named, kind: ChangeKind, at: Moment? }
 
 pub data Entry {
   address: Text,
   title: Text,
   is_live: Bool,
-  linked_from: List<Text> = [],  // the other live pages that link to it
-  plans: List<Plan> = [],        // soonest first
+  linked_from: List<Text> = [],     // the other live pages that link to it
+  plans: List<PlannedChange> = [],  // soonest first
 }
 
 export query list(user: User, db: State, now: Now) -> List<Entry> {
@@ -26,7 +26,7 @@ export query list(user: User, db: State, now: Now) -> List<Entry> {
     for address, change in saved.changes {
       edit entry = entries.get_or_insert(address, Entry { address, title: "", is_live: false })
       if entry.title.is_empty() and change.page is some(page) { entry.title = page.content.title }
-      entry.plans.push(Plan {
+      entry.plans.push(PlannedChange {
         bundle: schedule.named(id),
         kind: change.kind(),
         at: saved.release_time(),

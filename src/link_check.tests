@@ -19,13 +19,6 @@ test "pages that link to each other can come and go together" {
   expect broken_from(versions, hour(0)).is_empty()
 }
 
-test "two bundles clash only if they change the same page at the same moment" {
-  rival = Version { ..written(2, "/a"), bundle_id: "rival" }
-  expect clashes_from([written(2, "/a"), rival], hour(2))
-    == [Clash { at: hour(2), address: "/a", bundle_id: "2", other_bundle_id: "rival" }]
-  expect clashes_from([written(1, "/a"), written(2, "/b"), rival], hour(0)).is_empty()
-}
-
 type Hour = Int where 0 <= it <= 5
 type PageNumber = Int where 0 <= it <= 3
 

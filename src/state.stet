@@ -5,6 +5,7 @@ import server/private_rows { Private }
 import server/saved_state
 import server/store
 import ./bundle { Bundle }
+import ./clashes
 import ./forecast
 import ./forecast { Problem }
 import ./link_check
@@ -166,7 +167,7 @@ fn judge(state: State, now: Moment) -> Verdict {
   Verdict {
     links_work: link_check.broken_from(timeline.read_from(versions, state.own_hosts, now), now)
       .is_empty(),
-    has_no_clash: link_check.clashes_from(versions, now).is_empty(),
+    has_no_clash: clashes.find_from(versions, now).is_empty(),
     ties_hold: ties.broken_if(whole, [], none).is_empty(),
   }
 }

@@ -6,7 +6,8 @@ import ../../src/carrying { LeftPage, Outline }
 import ../../src/forecast { Forecast }
 import ../../src/releases
 import ../../src/summary { Summary }
-import ./forecast_view { BundleLink, ForecastView, IdleWarnings, is_clear }
+import ./forecast_view { ForecastView, IdleWarnings, is_clear }
+import ./labels { BundleLink }
 import ./page_diff { PageDiff }
 import ./tie_views { TieNotes }
 

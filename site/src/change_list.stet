@@ -5,8 +5,8 @@ import ../../share/addresses { Address }
 import ../../src/changes
 import ../../src/review { Difference, Review }
 import ./change_dialogs { ChangeButtons }
-import ./forecast_view { BundleLink, IdleWarnings }
-import ./labels { KindIcon, kind_label }
+import ./forecast_view { IdleWarnings }
+import ./labels { BundleLink, KindIcon, kind_label }
 import ./page_diff { PageDiff }
 import ./tie_views { TieNotes }
 import ./update_dialog { UpdateDialog }

@@ -2,8 +2,7 @@
 import ../../share/page_text
 import ../../src/forecast { Forecast, Problem }
 import ../../src/idle { IdleChange }
-import ../../src/schedule { Named }
-import ./labels { when }
+import ./labels { BundleLink, when }
 import ./tie_views { BrokenTieItem }
 
 pub fn is_clear(forecast: Forecast) -> Bool {
@@ -86,5 +85,3 @@ pub view ProblemItem(problem: Problem) {
     </small>
   </li>
 }
-
-pub view BundleLink(bundle: Named) { <a href="/studio/bundles/{bundle.id}">{bundle.name}</a> }

@@ -2,11 +2,14 @@
 import icons { Icon }
 import locale
 import ../../src/bundle { ChangeKind, Status }
+import ../../src/schedule { Named }
 
 // Gives "Fri, Mar 5, 2027, 9:00 AM", in the reader's time zone.
 pub fn when(moment: Moment) -> Text {
   "{locale.moment_date(moment, :short_weekday)}, {locale.date_time(moment)}"
 }
+
+pub view BundleLink(bundle: Named) { <a href="/studio/bundles/{bundle.id}">{bundle.name}</a> }
 
 pub table status_label(status: Status) -> Str {
   :draft     => "Draft"

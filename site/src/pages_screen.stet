@@ -3,9 +3,8 @@ import fields
 import locale
 import extra/data_table { DataTable, column }
 import ../../src/inventory
-import ../../src/inventory { Plan }
-import ./forecast_view { BundleLink }
-import ./labels { KindIcon }
+import ../../src/inventory { PlannedChange }
+import ./labels { BundleLink, KindIcon }
 import ./layout { Studio }
 import ./preview_screen { preview_path }
 
@@ -57,7 +56,7 @@ view PagesScreen() at "/studio/pages" in Studio {
   </main>
 }
 
-view Plans(plans: [Plan]) {
+view Plans(plans: [PlannedChange]) {
   <div class="plans">
     for plan in plans key plan.bundle.id {
       <div>

@@ -13,7 +13,7 @@ pub view ReleaseCard(bundle: Review) {
   live summary = bundle.summary
   live decision = calls.deciding_on(@summary.revision)
   var intent: Intent? = none
-  var is_carrying = false
+  var is_carry_dialog_open = false
 
   fn carry_out(chosen: Decision) {
     match chosen.timing {
@@ -60,7 +60,7 @@ pub view ReleaseCard(bundle: Review) {
       <p class="muted">"Only a publisher can change it while it's scheduled."</p>
     }
     if bundle.allowed.has(:carry) {
-      <button on.click={@is_carrying = true}>"Carry changes forward…"</button>
+      <button on.click={@is_carry_dialog_open = true}>"Carry changes forward…"</button>
     }
     if bundle.allowed.has(:hand_over) {
       is_draft = @summary.status is :draft
@@ -72,8 +72,8 @@ pub view ReleaseCard(bundle: Review) {
       </button>
     }
   </section>
-  if @is_carrying {
-    <CarryDialog bundle={@summary} on.close={@is_carrying = false}/>
+  if @is_carry_dialog_open {
+    <CarryDialog bundle={@summary} on.close={@is_carry_dialog_open = false}/>
   }
   if @intent is some(intent) {
     <ReleaseDialog

@@ -8,8 +8,7 @@ import ../../src/sample
 import ../../src/summary { Summary }
 import ./bundle_forms { NewBundleButton }
 import ./day_strip { DayStrip }
-import ./forecast_view { BundleLink }
-import ./labels { KindIcon, when }
+import ./labels { BundleLink, KindIcon, when }
 import ./layout { Studio }
 
 view ScheduleScreen() at "/studio" in Studio {

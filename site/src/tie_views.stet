@@ -2,8 +2,7 @@
 import icons { Icon }
 import ../../src/bundle { Hold }
 import ../../src/ties { Tie }
-import ./forecast_view { BundleLink }
-import ./labels { when }
+import ./labels { BundleLink, when }
 
 // Goes beside the page itself.
 pub view TieNotes(ties: [Tie]) {

@@ -6,7 +6,7 @@ import ../../src/merge { Answer, Part, Piece }
 import ../../src/page { Body }
 import ../../src/updates
 import ../../src/updates { Comparison }
-import ./forecast_view { BundleLink }
+import ./labels { BundleLink }
 import ./page_diff { PageDiff }
 import ./tie_views { TieNotes }
 
