@@ -1,4 +1,5 @@
 // All the team's bundles, and what the site would be if some of them had other times.
+import ../share/sources
 import ../share/sources { Source }
 import ./bundle { Bundle, Change }
 import ./page { Content }
@@ -29,7 +30,12 @@ pub fn Schedule.source(self, id: Text, change: Change) -> Source {
   Source { bundle_id: id, change_number: change.number, name: @bundle(id).details.name }
 }
 
-pub fn Schedule.has_gone_live(self, source: Source, address: Text) -> Bool {
+// What the change to `address` builds on that hasn't gone live.
+pub fn Schedule.still_waiting(self, change: Change, address: Text) -> List<Source> {
+  sources.once_each(change.builds_on).filter(it => not @has_gone_live(it, address))
+}
+
+fn Schedule.has_gone_live(self, source: Source, address: Text) -> Bool {
   saved = @bundles.get(source.bundle_id) else return false
   saved.is_released(@now)
     and saved.changes.get(source.address_for(address))?.number == source.change_number

@@ -1,8 +1,8 @@
 // Keeps track of which of a page's lines are a waiting bundle's, so that combining can tell when
 // they've gone.
-import ../share/sources
 import ../share/sources { Source }
-import ./bundle { Change, Happening, Trail, Trails }
+import ./bundle { Change, Trail, Trails }
+import ./old_ties
 import ./page { Content }
 import ./schedule { Schedule }
 import ./wording
@@ -41,7 +41,7 @@ pub fn loans(
   }
 
   // Where the trail is lost, any of this bundle's own lines may be the other's.
-  own = own_lines(change, public, Set.of(traced.flat_map(loan => loan.lines)))
+  own = wording.own_lines(change, public, Set.of(traced.flat_map(loan => loan.lines)))
   untraced = ties.filter(it => it.1 is :lost(_)).map(it => Loan { source: it.0, lines: own })
   passed_on = (traced + untraced).filter(loan => not loan.lines.is_empty())
   [Loan { source: schedule.source(id, change), lines: own }] + passed_on
@@ -52,27 +52,15 @@ pub fn beyond(lines: [Text], counts: Tally, others: Tally) -> List<Text> {
   lines.filter(line => wording.count(counts, line) > wording.count(others, line))
 }
 
-// The lines that a change wrote. "I've checked" can hide one in its starting version, so this also
-// has any that's neither public nor `borrowed`.
-fn own_lines(change: Change, public: Tally, borrowed: Set<Text>) -> List<Text> {
-  (own, start) = (wording.tally(change.page?.content), wording.tally(change.base?.value))
-  own.keys().filter(line => {
-    times = wording.count(own, line)
-    times > wording.count(start, line)
-      or (times > wording.count(public, line) and not borrowed.has(line))
-  })
-}
-
 pub fn of_loans(all: [Loan]) -> Trails {
   Map.of(all, loan => (loan.source.key(), Trail.lines(Frozen.of(loan.lines))))
 }
 
-// The trails of a copy at `to`, if the page at `from` builds on `lenders` and has these trails. An
-// old tie is still marked as one, for `worked_out` to find.
+// The trails of a copy at `to`, if the page at `from` builds on `lenders` and has these trails.
 pub fn of_copy(lenders: [Source], known: Trails, from: Text, to: Text) -> Trails {
   Map.of(lenders, source => {
-    is_old = known.get(source.key()) is none | some(:lost(:unrecorded))
-    (source.for_copy(from, to).key(), Trail.lost(if is_old { :unrecorded } else { :copied }))
+    trail = old_ties.passed_to_copy(known, source) else Trail.lost(:copied)
+    (source.for_copy(from, to).key(), trail)
   })
 }
 
@@ -86,42 +74,11 @@ pub fn waiting(
 ) -> List<(Source, Trail)> {
   claim every it in result { change.builds_on.has(it.0) }
 
-  still_waiting(schedule, address, change).map(source => {
-    trail =
-      change.trails.get(source.key()) else worked_out(schedule, id, address, change, source, live)
+  schedule.still_waiting(change, address).map(source => {
+    trail = change.trails.get(source.key())
+      else old_ties.trail_for(schedule, id, address, change, source, live)
     (copy source, copy trail)
   })
-}
-
-fn still_waiting(schedule: Schedule, address: Text, change: Change) -> List<Source> {
-  sources.once_each(change.builds_on).filter(it => not schedule.has_gone_live(it, address))
-}
-
-// An earlier release kept no trails, and passed no ties on. So one can only be worked out if the
-// page still starts from the other's version as that stands, and the two aren't part of a longer
-// chain.
-fn worked_out(
-  schedule: Schedule,
-  id: Text,
-  address: Text,
-  change: Change,
-  source: Source,
-  live: Content?,
-) -> Trail {
-  lost = Trail.lost(:unrecorded)
-  lender = schedule.bundles.get(source.bundle_id)?.changes.get(address) else return lost
-  is_as_copied = lender.number == source.change_number
-    and lender.page?.content == change.base?.value
-    and not schedule.bundle(id).history.any(it => it.happening == Happening.checked(address))
-  is_in_chain = not still_waiting(schedule, address, lender).is_empty()
-    or schedule.bundles.any((_, other) => other.changes.any((at, later) => {
-      if later.builds_on.is_empty() { return false }
-      key = schedule.source(id, change).for_copy(address, at).key()
-      later.builds_on.any(it => it.key() == key) and (later.trails.get(key) else lost) == lost
-    }))
-
-  if not is_as_copied or is_in_chain { return lost }
-  :lines(Frozen.of(own_lines(lender, wording.tally(live), Set())))
 }
 
 // A change's trails once its starting version is replaced, after which its edits can't be seen.

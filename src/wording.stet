@@ -1,5 +1,6 @@
 // Follows lines through a writer's edit, to say which of the page's lines came from them.
 import unicode
+import ./bundle { Change }
 import ./merge
 import ./merge { Piece }
 import ./page { Content }
@@ -20,6 +21,16 @@ pub fn count(counts: Tally, line: Text) -> Int { counts.get(line) else 0 }
 // Visitors see neither blank lines nor the spaces around a line.
 pub fn tidy(lines: [Text]) -> List<Text> {
   lines.filter(line => not line.is_blank()).map(line => Text(line.trim()))
+}
+
+// The lines that a change wrote. "I've checked" can hide one in its starting version, so this also
+// has any that's neither public nor `borrowed`.
+pub fn own_lines(change: Change, public: Tally, borrowed: Set<Text>) -> List<Text> {
+  (own, start) = (tally(change.page?.content), tally(change.base?.value))
+  own.keys().filter(line => {
+    times = count(own, line)
+    times > count(start, line) or (times > count(public, line) and not borrowed.has(line))
+  })
 }
 
 // What a writer did to the version that they started from.

@@ -1,8 +1,10 @@
 // Ties that an earlier release saved, which have no trails and weren't passed on.
+import ../share/sources
 import ./bundle { Bundle, Details, Hold, Stage }
 import ./carrying { Plan }
 import ./page { Body, Page }
 import ./timeline { hour }
+import ./trails
 
 fn Schedule.add_old(edit self, name: Text, stage: Stage, from: Str?, body: Body) {
   var added = Bundle { details: Details { name }, author_id: "ann", stage }
@@ -62,7 +64,7 @@ test "an old tie also stays if a copy has the sale's line, and no record of whos
     original.page?.value,
     on_site: none,
     builds_on: sources.for_copy(original.builds_on, "/", "/copy"),
-    trails: of_copy(original.builds_on, original.trails, "/", "/copy"),
+    trails: trails.of_copy(original.builds_on, original.trails, "/", "/copy"),
   )
 
   expect trails_without_sale(schedule) == [Trail.lost(Hold.unrecorded)]
