@@ -1,18 +1,22 @@
 // Works out what became of each line of a text when it was edited.
 import ../share/page_text
 import ./line_pairs
+import ./positions
 
 // A text of n lines has 2n + 1 places, which are its lines and the gaps around them. The odd ones
 // are the lines. `was` and `now` are what a place held before and after the edit, so `was` is empty
 // for a gap, and `now` has at most one line unless it's a gap's.
 //
-// Places have the same `stretch` if no line of words was left as it was between them.
-pub data Place { was: List<Text> = [], now: List<Text> = [], stretch: Int = 0 }
+// The lines of words that were left as they were divide the text into stretches, which are numbered
+// from 0. Those lines are in no `stretch` themselves.
+pub data Place { was: List<Text> = [], now: List<Text> = [], stretch: Int? = none }
+
+pub fn Place.had_heading(self) -> Bool { @was.any(line => page_text.heading_level(line) > 0) }
 
 // Lines are matched in their order, so one that was moved counts as removed and added. Blank lines
 // are all alike and would mislead the match, so they're fitted in last.
 pub fn places(before: [Text], after: [Text]) -> List<Place> {
-  var found: List<Place> = [Place {}]
+  var found: List<Place> = [Place { stretch: 0 }]
   var from = 0, to = 0, stretch = 0
   for (i, j) in matches(before, after) {
     add_unmatched(edit found, before[from..i], after[to..j], stretch)
@@ -20,7 +24,7 @@ pub fn places(before: [Text], after: [Text]) -> List<Place> {
     found.push(Place {
       was: [before[i]],
       now: [after[j]],
-      stretch: if is_kept { -1 } else { stretch },
+      stretch: if is_kept { none } else { stretch },
     })
 
     if is_kept { stretch += 1 }
@@ -32,13 +36,6 @@ pub fn places(before: [Text], after: [Text]) -> List<Place> {
   found
 }
 
-// The places where the text had a heading.
-pub fn headings(all: [Place]) -> List<Int> {
-  List
-    .filled_by(all.size, i => Int(i))
-    .filter(i => { all[i].was.any(line => page_text.heading_level(line) > 0) })
-}
-
 // The positions of each line of words that was kept or changed, before and after.
 fn matches(before: [Text], after: [Text]) -> List<(Int, Int)> {
   (old_lines, new_lines) = (worded(before), worded(after))
@@ -46,9 +43,7 @@ fn matches(before: [Text], after: [Text]) -> List<(Int, Int)> {
   found.map(((i, j)) => (old_lines[i], new_lines[j]))
 }
 
-fn worded(lines: [Text]) -> List<Int> {
-  List.filled_by(lines.size, i => Int(i)).filter(i => not lines[i].is_blank())
-}
+fn worded(lines: [Text]) -> List<Int> { positions.passing(lines, (_, line) => not line.is_blank()) }
 
 // Only blank lines can have been kept here. `found` ends with a gap, before and after.
 fn add_unmatched(edit found: List<Place>, before: [Text], after: [Text], stretch: Int) {

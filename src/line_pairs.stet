@@ -2,6 +2,7 @@
 import diff
 import unicode
 import ../share/page_text
+import ./positions
 
 // A line's position before the edit, and after it.
 pub type Pair = (Int, Int)
@@ -15,7 +16,7 @@ type Clue =
   | landmark
   | same_line
   | same_words
-  | same_place
+  | same_position
 
 // The lines that were kept or changed, in their order.
 pub fn pairs(before: [Str], after: [Str]) -> List<Pair> { pairs_by(Clue.all, before, after) }
@@ -31,7 +32,8 @@ fn pairs_by(clues: [Clue], before: [Str], after: [Str]) -> List<Pair> {
     :landmark => landmarks(before, after)
     :same_line => common(before, after)
     :same_words => plain_pairs(before, after)
-    :same_place => diff.pair_lines(before, after, it => it.bytes).map(((i, j)) => (Int(i), Int(j)))
+    :same_position =>
+      diff.pair_lines(before, after, it => it.bytes).map(((i, j)) => (Int(i), Int(j)))
   }
 
   var found = List<Pair>(), from = 0, to = 0
@@ -57,26 +59,29 @@ pub fn common<T: Key>(before: [T], after: [T]) -> List<Pair> {
 
 // The lines that each version has just once, in their old order.
 fn once_in_both(before: [Str], after: [Str]) -> List<Pair> {
-  (old_places, new_places) = (only_places(before), only_places(after))
-  old_places.filter_map((line, i) => some((try i, try try new_places.get(line))))
+  (old_homes, new_homes) = (homes(before.map(line => [line])), homes(after.map(line => [line])))
+  old_homes.filter_map((line, i) => some((try i, try try new_homes.get(line))))
 }
 
-// Where each line is, or none if it's there more than once.
-fn only_places(lines: [Str]) -> Map<Str, Int?> {
+// Given the parts of each line, such as its words, this has the position of the one line that each
+// part is in, or none if it's in several.
+fn homes(lines: [List<Str>]) -> Map<Str, Int?> {
   var found = Map<Str, Int?>()
-  for i, line in lines {
-    edit place = found.get_or_insert(line, i)
-    if place != i { place = none }
+  for i, parts in lines {
+    for part in parts {
+      edit home = found.get_or_insert(part, i)
+      if home != i { home = none }
+    }
   }
 
   found
 }
 
 fn headings(lines: [Str]) -> List<Int> {
-  List.filled_by(lines.size, i => Int(i)).filter(i => page_text.heading_level(lines[i]) > 0)
+  positions.passing(lines, (_, line) => page_text.heading_level(line) > 0)
 }
 
-// If sections have changed places, those with the most lines in common count as having stayed.
+// If sections have been reordered, those with the most lines in common count as having stayed.
 fn same_headings(before: [Str], after: [Str]) -> List<Pair> {
   (olds, news) = (headings(before).map(i => before[i]), headings(after).map(j => after[j]))
   kept = Set.of(once_in_both(olds, news).map(it => olds[it.0]))
@@ -120,19 +125,24 @@ fn section_end(lines: [Str], others: [Str]) -> Int {
   headings(lines).first_where(i => not shared.has(lines[i])) else lines.size
 }
 
-// The lines that each version has once. If those have changed places, some were moved or only look
+// The lines that each version has once. If their order has changed, some were moved or only look
 // kept, and the ones to trust are those that leave the most lines alike and where they were.
 fn landmarks(before: [Str], after: [Str]) -> List<Pair> {
   found = once_in_both(before, after)
   if found.map(it => it.1).is_sorted() { return found }
-  best = Set.of(common(before.flat_map(traits), after.flat_map(traits)))
-  found.filter(((i, j)) => best.has((3 * i + 2, 3 * j + 2)))
+  (old_traits, new_traits) = (before.flat_map(traits), after.flat_map(traits))
+  best = Set.of(common(old_traits, new_traits))
+  (old_wholes, new_wholes) = (wholes(old_traits), wholes(new_traits))
+  found.filter(((i, j)) => best.has((old_wholes[i], new_wholes[j])))
 }
 
-// Two lines share the first of these just by being in one place, and all three if they're equal.
+// Two lines share the first of these just by being lined up, and all of them if they're equal.
 type Trait = is_a_line | wording(Text) | whole(Text)
 
 fn traits(line: Str) -> List<Trait> { [:is_a_line, :wording(without_numbers(line)), :whole(line)] }
+
+// Where each line's `whole` is, among the traits of all the lines.
+fn wholes(all: [Trait]) -> List<Int> { positions.passing(all, (_, it) => it is :whole(_)) }
 
 fn without_numbers(line: Str) -> Text {
   var rest = ""
@@ -151,10 +161,10 @@ fn is_number(word: Str) -> Bool {
 // Two lines plainly belong together if half their words are in both, and in no other line. A number
 // doesn't count, since it may have gone from one line to the next.
 fn plain_pairs(old_lines: [Str], new_lines: [Str]) -> List<Pair> {
-  (old_homes, new_homes) = (homes(old_lines), homes(new_lines))
-  sizes = old_lines.map(line => line.words().list().size)
-  origins: List<Int> = new_lines.map(line => {
-    words = line.words().list()
+  old_words = old_lines.map(line => line.words().list())
+  new_words = new_lines.map(line => line.words().list())
+  (old_homes, new_homes) = (homes(old_words), homes(new_words))
+  origins: List<Int> = new_words.map(words => {
     var votes = Map<Int, Int>()
     for word in words {
       if is_number(word) { continue }
@@ -163,21 +173,9 @@ fn plain_pairs(old_lines: [Str], new_lines: [Str]) -> List<Pair> {
       }
     }
 
-    votes.filter((i, count) => 2 * count >= max(words.size, sizes[i])).keys().first() else -1
+    votes.filter((i, count) => 2 * count >= max(words.size, old_words[i].size)).keys().first()
+      else -1
   })
 
   common(List.filled_by(old_lines.size, i => Int(i)), origins)
-}
-
-// The line that each word is in, or none if it's in several.
-fn homes(lines: [Str]) -> Map<Text, Int?> {
-  var found = Map<Text, Int?>()
-  for i, line in lines {
-    for word in line.words() {
-      edit home = found.get_or_insert(word, i)
-      if home != i { home = none }
-    }
-  }
-
-  found
 }

@@ -1,5 +1,4 @@
 // Combines two edits of one page: a bundle's own, and the incoming one that it would replace.
-import ./line_edits
 import ./page { Body, Content, MenuLabel, Title }
 import ./sections
 import ./shared_lines
@@ -60,38 +59,13 @@ fn ending(content: Content) -> List<Text> {
 }
 
 fn text_pieces(start: [Text], own: [Text], incoming: [Text]) -> List<Piece> {
-  var mine = line_edits.places(start, own), theirs = line_edits.places(start, incoming)
-  for is_own in [true, false] {
-    shared = if is_own {
-      shared_lines.put_in_start(mine, theirs)
-    } else {
-      shared_lines.put_in_start(theirs, mine)
-    }
-
-    agreed = shared else continue
-    (mine, theirs) = (line_edits.places(agreed, own), line_edits.places(agreed, incoming))
-  }
-
-  // Each place is a piece by itself, unless it's in a section that has to be settled whole.
-  var ends = List.filled_by(mine.size, i => Int(i) + 1)
-  for section in sections.disputed(mine, theirs) + sections.disputed(theirs, mine) {
-    ends[section.from] = max(ends[section.from], section.to)
-  }
-
-  var found = List<Piece>(), from = 0
-  while from < mine.size {
-    to = ends[from]
-    found.push(Piece {
-      part: :text,
-      start: mine[from..to].flat_map(it => it.was),
-      own: mine[from..to].flat_map(it => it.now),
-      incoming: theirs[from..to].flat_map(it => it.now),
-    })
-
-    from = to
-  }
-
-  found
+  (mine, theirs) = shared_lines.line_up(start, own, incoming)
+  sections.extents(mine, theirs).map(extent => Piece {
+    part: :text,
+    start: mine[extent.from..extent.to].flat_map(it => it.was),
+    own: mine[extent.from..extent.to].flat_map(it => it.now),
+    incoming: theirs[extent.from..extent.to].flat_map(it => it.now),
+  })
 }
 
 // Why there's no page to save.

@@ -1,21 +1,37 @@
 // Finds the sections that can't be combined line by line. If one side has removed or moved a
 // heading, whatever the other side did under it would land under some other heading.
 import ../share/page_text
-import ./line_edits
 import ./line_edits { Place }
+import ./positions
 
-// The places of a section are `from..to`.
-pub data Section { from: Int, to: Int }
+// The places `from..to`.
+pub data Extent { from: Int, to: Int }
+
+// Divides up the places. Each is an extent by itself, unless its section has to be settled whole.
+pub fn extents(mine: [Place], theirs: [Place]) -> List<Extent> {
+  var ends = List.filled_by(mine.size, i => Int(i) + 1)
+  for section in disputed(mine, theirs) + disputed(theirs, mine) {
+    ends[section.from] = max(ends[section.from], section.to)
+  }
+
+  var found = List<Extent>(), from = 0
+  while from < mine.size {
+    found.push(Extent { from, to: ends[from] })
+    from = ends[from]
+  }
+
+  found
+}
 
 // The sections whose heading only `mover` took away, and in which `writer` changed something.
-pub fn disputed(mover: [Place], writer: [Place]) -> List<Section> {
-  headings = line_edits.headings(mover)
+fn disputed(mover: [Place], writer: [Place]) -> List<Extent> {
+  headings = positions.passing(mover, (_, place) => place.had_heading())
   if headings.all(i => mover[i].now == mover[i].was) { return [] }
   var copies = Map<Text, Int>()
   for i in headings { copies.increment(mover[i].was[0]) }
   added = Set.of(mover.filter(it => it.now != it.was).flat_map(it => it.now))
 
-  var found = List<Section>()
+  var found = List<Extent>()
   for n, from in headings {
     if writer[from].now == mover[from].now or not is_taken_away(mover, from, copies, added) {
       continue
@@ -30,7 +46,7 @@ pub fn disputed(mover: [Place], writer: [Place]) -> List<Section> {
     // The last gap may just have a new section, which isn't part of this one.
     gap = (next else mover.size) - 1
     to = if goes_on(mover[gap].now) or goes_on(writer[gap].now) { gap + 1 } else { gap }
-    if has_own_change(writer[from..to], mover[from..to]) { found.push(Section { from, to }) }
+    if has_own_change(writer[from..to], mover[from..to]) { found.push(Extent { from, to }) }
   }
 
   found

@@ -3,6 +3,22 @@
 import ./line_edits
 import ./line_edits { Place }
 import ./line_pairs
+import ./positions
+
+// What each side did at each place. The lines that both wrote are first put in the starting lines,
+// where the own side has them or else where the incoming one does, so that they count once.
+pub fn line_up(start: [Text], own: [Text], incoming: [Text]) -> (List<Place>, List<Place>) {
+  var mine = line_edits.places(start, own), theirs = line_edits.places(start, incoming)
+  if put_in_start(mine, theirs) is some(agreed) {
+    (mine, theirs) = (line_edits.places(agreed, own), line_edits.places(agreed, incoming))
+  }
+
+  if put_in_start(theirs, mine) is some(agreed) {
+    (mine, theirs) = (line_edits.places(agreed, own), line_edits.places(agreed, incoming))
+  }
+
+  (mine, theirs)
+}
 
 // A line of words that a side added, or changed another into.
 data Written { place: Int, line: Text }
@@ -19,10 +35,10 @@ fn written(places: [Place]) -> List<Written> {
   found
 }
 
-// Returns the starting lines with each such line already in, where `ones` has it, or none if
-// there's no such line. If a heading, a line that's kept or one that only one side wrote comes
-// between the two places, they're two lines that happen to be alike.
-pub fn put_in_start(ones: [Place], others: [Place]) -> List<Text>? {
+// Returns the starting lines with each line that both wrote already in, where `ones` has it, or
+// none if there's no such line. If a heading, a line that's kept or one that only one side wrote
+// comes between the two places, they're two lines that happen to be alike.
+fn put_in_start(ones: [Place], others: [Place]) -> List<Text>? {
   (ours, theirs) = (written(ones), written(others))
   pairs = line_pairs.common(
     ours.map(it => (others[it.place].stretch, it.line)),
@@ -33,7 +49,7 @@ pub fn put_in_start(ones: [Place], others: [Place]) -> List<Text>? {
   our_own = unpaired(ours, pairs.map(it => it.0)).filter(it => ones[ours[it].place].was.is_empty())
   their_own = unpaired(theirs, pairs.map(it => it.1))
 
-  headings = line_edits.headings(ones)
+  headings = positions.passing(ones, (_, place) => place.had_heading())
   var shared = Map<Int, List<Text>>()
   for (i, j) in pairs {
     (here, there) = (ours[i].place, theirs[j].place)
@@ -54,7 +70,7 @@ pub fn put_in_start(ones: [Place], others: [Place]) -> List<Text>? {
 
 fn unpaired(all: [Written], paired: [Int]) -> List<Int> {
   is_paired = Set.of(paired)
-  List.filled_by(all.size, i => Int(i)).filter(i => not is_paired.has(i))
+  positions.passing(all, (i, _) => not is_paired.has(i))
 }
 
 // Whether none of the `obstacles`, which are positions in `all`, is at `place` or on the way there

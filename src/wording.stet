@@ -1,8 +1,9 @@
 // Follows lines through a writer's edit, to say which of the page's lines came from them.
 import unicode
 import ./bundle { Change }
+import ./line_edits
+import ./line_edits { Place }
 import ./merge
-import ./merge { Piece }
 import ./page { Content }
 
 // How often each line is on a page. Its title and menu label count as lines, and blank ones don't.
@@ -34,16 +35,25 @@ pub fn own_lines(change: Change, public: Tally, borrowed: Set<Text>) -> List<Tex
 }
 
 // What a writer did to the version that they started from.
-pub type Rewrite { start: Tally, own: Tally, edits: List<Piece> }
+pub type Rewrite { start: Tally, own: Tally, edits: List<Place> }
 
 pub fn Rewrite.new(start: Content?, own: Content) -> Rewrite {
-  edits: List<Piece> = if start is some(was) {
-    merge.pieces(was, own, was).filter(it => it.own != it.start)
+  edits: List<Place> = if start is some(was) {
+    places(was, own).filter(it => it.now != it.was)
   } else {
-    [Piece { part: :text, start: [], own: tally(own).keys(), incoming: [] }]
+    [Place { now: tally(own).keys() }]
   }
 
   Rewrite { start: tally(start), own: tally(own), edits }
+}
+
+fn places(before: Content, after: Content) -> List<Place> {
+  heading: List<Place> = [
+    Place { was: [before.title], now: [after.title] },
+    Place { was: [before.menu_label], now: [after.menu_label] },
+  ]
+
+  heading + line_edits.places(merge.split(before.body), merge.split(after.body))
 }
 
 // Returns `lines`, and those that the writer may have made from them. That's what they changed one
@@ -62,16 +72,16 @@ fn Rewrite.made_from(self, marked: Set<Text>) -> List<Text> {
     for word in words([line]) { lost.add(word) }
   }
 
-  for piece in @edits {
-    if not tidy(piece.start).any(line => marked.has(line)) { continue }
-    for line in tidy(piece.own) { found.add(line) }
-    for word in words_besides(piece.start, piece.own) { lost.add(word) }
+  for place in @edits {
+    if not tidy(place.was).any(line => marked.has(line)) { continue }
+    for line in tidy(place.now) { found.add(line) }
+    for word in words_besides(place.was, place.now) { lost.add(word) }
   }
 
   if lost.is_empty() { return found.keys() }
-  for piece in @edits {
-    for line in tidy(piece.own) {
-      if words_besides([line], piece.start).any(word => lost.has(word)) { found.add(line) }
+  for place in @edits {
+    for line in tidy(place.now) {
+      if words_besides([line], place.was).any(word => lost.has(word)) { found.add(line) }
     }
   }
 
