@@ -309,7 +309,7 @@ pub fn page_without(schedule: Schedule, id: Text, address: Text) -> Original? {
     }
   }
 
-  site = schedule.site_without(id, schedule.bundle(id).expected_at(schedule.now))
+  site = schedule.site_at_without(id, schedule.bundle(id).expected_at(schedule.now))
   version = try site.get(address)
   page = try version.page
   prove schedule.bundles.get(version.bundle_id) is some(holder)

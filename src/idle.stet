@@ -2,6 +2,7 @@
 // it was meant to end, as when a sale is moved behind it. It may be harmless, so it's only a
 // warning.
 import ./schedule { Named, Schedule }
+import ./timeline
 import ./timeline { Version }
 
 pub data IdleChange { bundle: Named, address: Text, is_removal: Bool }
@@ -49,8 +50,7 @@ fn does_nothing(versions: [Version], later: Version) -> Bool {
     result == (later.page is none)
   }
 
-  before = versions.filter(it => it.address == later.address and it.at < later.at)
-  before.max_by(it => it.at)?.page?.content == later.page?.content
+  timeline.last_before(versions, later.address, later.at)?.page?.content == later.page?.content
 }
 
 spec fn is_just_before(versions: [Version], earlier: Version, later: Version) -> Bool {

@@ -2,6 +2,7 @@
 // work is undone, unless the later writer started from it. That may be meant, so it's only a
 // warning.
 import ./schedule { Named, Schedule }
+import ./timeline
 import ./timeline { Version }
 
 // `later` replaces or removes the version of `address` that `earlier` left, and wasn't written from
@@ -56,8 +57,7 @@ pub fn involving(schedule: Schedule, versions: [Version], ids: [Text]) -> List<O
 }
 
 fn overwrite_by(schedule: Schedule, versions: [Version], later: Version) -> Overwrite? {
-  before = versions.filter(version => version.address == later.address and version.at < later.at)
-  earlier = try before.max_by(version => version.at)
+  earlier = try timeline.last_before(versions, later.address, later.at)
   if earlier.page is none and later.page is none { return none }
   change = try (try schedule.bundles.get(later.bundle_id)).changes.get(later.address)
   if earlier.page?.content == change.base?.value { return none }

@@ -41,7 +41,7 @@ pub data Review {
 export query of(user: User, db: State, now: Now, id: Text) -> Review {
   saved = access.bundle(db, user, now, id, :read)
   (schedule, at) = (access.schedule(db, user, now), saved.expected_at(now))
-  site = schedule.site_without(id, at)
+  site = schedule.site_at_without(id, at)
   differences = saved.changes.map((address, change) => Difference {
     address,
     kind: change.kind(),

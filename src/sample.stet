@@ -52,7 +52,7 @@ fn Sample.as_bundle(self, id: Text, user: User, schedule: Schedule) -> Bundle {
   claim result.stage == @stage and result.is_well_numbered()
 
   var added = Bundle { details: @details, author_id: user.id, stage: @stage }
-  site = schedule.site_without(id, added.expected_at(schedule.now))
+  site = schedule.site_at_without(id, added.expected_at(schedule.now))
   for (address, content) in @pages {
     invariant added.history.is_empty() and every _, change in added.changes { change.number == 0 }
 

@@ -117,7 +117,9 @@ pub fn Schedule.live_content(self, address: Text) -> Content? {
   timeline.site_at(@versions(), @now).get(address)?.page?.content
 }
 
-// The site that a bundle's changes would land on, if it went live at `at`.
-pub fn Schedule.site_without(self, id: Text, at: Moment) -> Site {
+// The site at `at` without the bundle `id`, which is what that bundle's pages are written from. It
+// has the other bundles that go live at that very moment, since this one may link to their pages.
+// So it isn't always what a change would replace, which `timeline.last_before` finds.
+pub fn Schedule.site_at_without(self, id: Text, at: Moment) -> Site {
   timeline.site_at(@versions_if([id], none), at)
 }

@@ -55,6 +55,22 @@ pub fn site_at(versions: [Version], moment: Moment) -> Site {
   site
 }
 
+// The version that a change to `address` at `moment` replaces. Unlike `site_at`, it leaves out one
+// at that very moment, which is the change itself or one that it clashes with.
+pub fn last_before(versions: [Version], address: Text, moment: Moment) -> Version? {
+  claim if result is some(found) {
+    found.address == address and found.at < moment and any it in versions { identical(it, found) }
+  }
+
+  claim every version in versions {
+    if version.address == address and version.at < moment {
+      result is some(found) and found.at >= version.at
+    }
+  }
+
+  versions.filter(it => it.address == address and it.at < moment).max_by(it => it.at)
+}
+
 pub fn has_page(site: Site, address: Text) -> Bool {
   site.get(address) is some(version) and version.page is not none
 }

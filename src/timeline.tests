@@ -35,6 +35,14 @@ test "the latest version wins, whatever order they were written in" {
   expect titles(versions, hour(5)) == ["/a at 5"]
 }
 
+test "a change replaces the last version before it, though the site then has one at that moment" {
+  versions = [written(5, "/a"), written(1, "/a"), removed(3, "/a"), written(4, "/b")]
+  expect last_before(versions, "/a", hour(5)) == removed(3, "/a")
+  expect site_at(versions, hour(5)).get("/a") == written(5, "/a")
+  expect last_before(versions, "/a", hour(5) + 1ms) == written(5, "/a")
+  expect last_before(versions, "/a", hour(1)) is none
+}
+
 test "the moments to come are listed once each, in order" {
   versions = [written(5, "/a"), written(1, "/a"), written(3, "/a"), written(5, "/b")]
   expect moments_from(versions, hour(2)) == [hour(2), hour(3), hour(5)]

@@ -12,6 +12,7 @@ import ./stamps { Stamper }
 import ./state { State }
 import ./ties
 import ./ties { Tie }
+import ./timeline
 
 pub type Prospect = ready(page: Page, ties: List<Tie>) | blocked(Obstacle)
 
@@ -97,8 +98,8 @@ fn find(schedule: Schedule, id: Text, address: Text) -> Found {
   saved = schedule.bundle(id)
   change = saved.changes.get(address) else fail nothing_to_do
   at = saved.expected_at(schedule.now)
-  before = schedule.versions().filter(it => it.address == address and it.at < at)
-  bundle_id = (before.max_by(it => it.at) else fail nothing_to_do).bundle_id
+  replaced = timeline.last_before(schedule.versions(), address, at) else fail nothing_to_do
+  bundle_id = replaced.bundle_id
   earlier = Incoming { bundle_id, change: schedule.change(bundle_id, address) }
   live = schedule.live_content(address)
   page = combining.behind(schedule, id, address, change, earlier, live) else fail nothing_to_do
