@@ -37,7 +37,7 @@ pub fn released_versions(db: State, now: Moment) -> List<Version> {
     invariant identical(versions, state.versions_in(rows[..done]).filter(it => it.at <= now))
 
     saved = stored.read(private_rows.read_as(stored.owner)) else never
-    spec own = versions_of(id, saved, [], none)
+    spec own = versions_of(id, saved, :no_move)
     prove identical(state.versions_in(rows[..done + 1]), state.versions_in(rows[..done]) + own)
     proof filter_join(state.versions_in(rows[..done]), own, it => it.at <= now)
     prove if saved.is_released(now) { identical(own.filter(it => it.at <= now), own) } by {

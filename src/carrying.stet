@@ -3,8 +3,9 @@ import ./bundle { Bundle, Change }
 import ./combining
 import ./combining { Incoming }
 import ./merge { Obstacle, Piece }
+import ./move { Move, time_if }
 import ./page { Content, Page }
-import ./schedule { Named, Schedule, time_if }
+import ./schedule { Named, Schedule }
 import ./stamps { Stamper }
 import ./ties
 import ./ties { Tie }
@@ -35,22 +36,21 @@ fn LeftPage.new(bundle: Named, address: Text, obstacle: Obstacle, conflicts: [Pi
 // `carried` goes by the bundle's id.
 pub data Plan { carried: Map<Text, Carried> = Map(), left: List<LeftPage> = [] }
 
-// Plans for the addresses that the `chosen` bundles change, supposing that those in `ids` go live
-// at `at`, or are canceled if that's none.
-pub fn Plan.new(schedule: Schedule, chosen: [Text], ids: [Text], at: Moment?) -> Plan {
+// Plans for the addresses that the move's chosen bundles change, supposing that it's made.
+pub fn Plan.new(schedule: Schedule, move: Move) -> Plan {
   // A bundle that's off the schedule or already live is never touched.
-  claim result.fits(schedule, ids, at)
+  claim result.fits(schedule, move)
 
-  addresses = schedule.addresses(chosen)
-  moved = schedule.moved(ids, at)
-  versions = schedule.versions_if(ids, at).filter(it => addresses.has(it.address))
+  addresses = schedule.addresses(move.chosen_ids())
+  moved = schedule.moved(move)
+  versions = schedule.versions_if(move).filter(it => addresses.has(it.address))
   var plan = Plan {}, last = Map<Text, (Moment, Incoming)>(), live = Map<Text, Content?>()
   for Version { address, at: time, bundle_id: id, page: _ } in versions.sorted_by(it => it.at) {
-    invariant plan.fits(schedule, ids, at)
+    invariant plan.fits(schedule, move)
 
     saved = schedule.bundle(id)
     var change = copy schedule.change(id, address)
-    prove time_if(id, saved, ids, at) is not none
+    prove time_if(id, saved, move) is not none
 
     // A bundle that this very move releases isn't live yet.
     if not saved.is_released(schedule.now)
@@ -75,12 +75,12 @@ pub fn Plan.new(schedule: Schedule, chosen: [Text], ids: [Text], at: Moment?) ->
   plan
 }
 
-pub spec fn Plan.fits(self, schedule: Schedule, ids: [Text], at: Moment?) -> Bool {
+pub spec fn Plan.fits(self, schedule: Schedule, move: Move) -> Bool {
   every id: Text {
     if @carried.get(id) is some(carried) {
       schedule.bundles.get(id) is some(saved)
         and not saved.is_released(schedule.now)
-        and time_if(id, saved, ids, at) is not none
+        and time_if(id, saved, move) is not none
         and carried.fits(saved)
     }
   }
@@ -146,10 +146,10 @@ pub data CarriedPage { bundle: Named, address: Text, before: Page?, after: Page?
 // What a dialog shows of a plan.
 pub data Outline { stamp: Text, carried: List<CarriedPage>, left: List<LeftPage> }
 
-pub fn Plan.outline(self, schedule: Schedule, ids: [Text], at: Moment?) -> Outline {
+pub fn Plan.outline(self, schedule: Schedule, move: Move) -> Outline {
   claim result.stamp == @stamp()
 
-  moved = schedule.moved(ids, at)
+  moved = schedule.moved(move)
   carried = @pages().map(((id, address, change)) => CarriedPage {
     bundle: schedule.named(id),
     address,

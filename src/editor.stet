@@ -60,7 +60,7 @@ export query targets(user: User, db: State, now: Now, id: Text) -> List<Target> 
   saved = access.bundle(db, user, now, id, :read)
   (schedule, at) = (access.schedule(db, user, now), saved.expected_at(now))
   var found = Map<Text, Target>()
-  for address, version in timeline.site_at(schedule.versions_if([id], at), at) {
+  for address, version in timeline.site_at(schedule.versions_if(:go_live([id], at)), at) {
     if version.page is some(page) {
       found[address] = Target { address, title: page.content.title }
     }

@@ -6,6 +6,7 @@ import ./idle
 import ./idle { IdleChange }
 import ./link_check
 import ./link_check { BrokenLink }
+import ./move { Move }
 import ./overwrites
 import ./overwrites { Overwrite }
 import ./schedule { Named, Schedule }
@@ -37,20 +38,20 @@ pub data Forecast {
 }
 
 // Whether that move would break no link and no tie, and bring no clash.
-pub spec fn is_harmless(schedule: Schedule, ids: [Text], at: Moment?) -> Bool {
-  link_check.all_work(timeline.under(schedule.planned(ids, at), schedule.own_hosts), schedule.now)
-    and clashes.none_clash(schedule.planned(ids, at), schedule.now)
-    and ties.all_hold(schedule, ids, at)
+pub spec fn is_harmless(schedule: Schedule, move: Move) -> Bool {
+  link_check.all_work(timeline.under(schedule.planned(move), schedule.own_hosts), schedule.now)
+    and clashes.none_clash(schedule.planned(move), schedule.now)
+    and ties.all_hold(schedule, move)
 }
 
 pub spec fn Forecast.is_clear(self) -> Bool {
   @problems.is_empty() and @clashes.is_empty() and @broken_ties.is_empty()
 }
 
-pub fn Forecast.new(schedule: Schedule, ids: [Text], at: Moment?) -> Forecast {
-  claim result.is_clear() == is_harmless(schedule, ids, at) and result.carry is none
+pub fn Forecast.new(schedule: Schedule, move: Move) -> Forecast {
+  claim result.is_clear() == is_harmless(schedule, move) and result.carry is none
 
-  versions = schedule.versions_if(ids, at)
+  versions = schedule.versions_if(move)
   as_read = timeline.read_from(versions, schedule.own_hosts, schedule.now)
   problems = explain(schedule, versions, link_check.broken_from(as_read, schedule.now))
   named_clashes = clashes.find_from(versions, schedule.now).map(clash => Clash {
@@ -62,29 +63,18 @@ pub fn Forecast.new(schedule: Schedule, ids: [Text], at: Moment?) -> Forecast {
   Forecast {
     problems,
     clashes: named_clashes,
-    broken_ties: ties.broken_if(schedule, ids, at),
-    overwrites: overwrites.involving(schedule, versions, ids),
-    idle: idle.among(schedule, versions, schedule.addresses(ids)),
+    broken_ties: ties.broken_if(schedule, move),
+    overwrites: overwrites.involving(schedule, versions, move.moved_ids()),
+    idle: idle.among(schedule, versions, schedule.addresses(move.chosen_ids())),
   }
 }
 
-// The same, once `plan` has carried the pages at the `chosen` bundles' addresses.
-pub fn with_carry(
-  schedule: Schedule,
-  plan: Plan,
-  chosen: [Text],
-  ids: [Text],
-  at: Moment?,
-) -> Forecast {
-  claim result.is_clear() == is_harmless(plan.applied_to(schedule), ids, at)
+// The same, once `plan` has been carried out.
+pub fn with_carry(schedule: Schedule, plan: Plan, move: Move) -> Forecast {
+  claim result.is_clear() == is_harmless(plan.applied_to(schedule), move)
   claim result.carry?.stamp == plan.stamp()
 
-  carried = plan.applied_to(schedule)
-  Forecast {
-    ..Forecast(carried, ids, at),
-    idle: idle.among(carried, carried.versions_if(ids, at), carried.addresses(chosen)),
-    carry: plan.outline(schedule, ids, at),
-  }
+  Forecast { ..Forecast(plan.applied_to(schedule), move), carry: plan.outline(schedule, move) }
 }
 
 // Each link that's broken now or later, once for each bundle that has it.

@@ -4,6 +4,7 @@ import server/backend { Tx, User }
 import ./access
 import ./bundle { Revision }
 import ./forecast
+import ./move { Move }
 import ./releases
 import ./releases { Timing }
 import ./schedule
@@ -34,24 +35,19 @@ pub fn is_accepted_as_foreseen(
   carry = Seen.of(dialog.carry.map(it => it.stamp))
   is_accepted = carry_out(user, edit db, edit tx, seen, others, timing, carry)
 
-  at: Moment? = match timing {
-    :at(moment) => moment
-    :now => now
-    :canceled => none
-  }
-
-  spec may_move = releases.may_move_all(before, user, now, all, at)
-  plan = releases.plan_for(before, user, now, ids, at, is_carrying)
+  move = timing.move_of(ids, now)
+  spec may_move = releases.may_move_all(before, user, now, all, timing)
+  plan = releases.plan_for(before, user, now, move, is_carrying)
   (saved, is_now) = (access.schedule(before, user, now), access.schedule(db, user, now))
   was = if is_carrying { plan.applied_to(copy saved) } else { copy saved }
 
   // A refused call has made its edits to `db`, and it's the store that then drops them.
   prove if may_move or is_accepted { dialog.is_clear() == is_accepted } by {
     state.any_reading_will_do(db, is_now)
-    prove if at is some(moment) { moment >= now }
-    prove dialog.is_clear() == forecast.is_harmless(was, ids, at)
+    prove if timing is :at(moment) { moment >= now }
+    prove dialog.is_clear() == forecast.is_harmless(was, move)
     same_ids(before, db, saved, is_now)
-    same_verdict(was, is_now, ids, at)
+    same_verdict(was, is_now, move)
   }
 
   proof_only(if is_accepted { dialog.is_clear() } else { not (may_move and dialog.is_clear()) })
@@ -81,19 +77,19 @@ fn carry_out(
 }
 
 // The dialog supposes a move, and a mutation makes it and then looks. They see the same versions.
-proof fn same_verdict(was: Schedule, is_now: Schedule, ids: [Text], at: Moment?) {
+proof fn same_verdict(was: Schedule, is_now: Schedule, move: Move) {
   require was.bundles.keys() == is_now.bundles.keys(), was.now == is_now.now
-  require is_now.is_moved(was, ids, at), identical(was.own_hosts, is_now.own_hosts)
-  claim forecast.is_harmless(was, ids, at) == forecast.is_harmless(is_now, [], none)
+  require is_now.is_moved(was, move), identical(was.own_hosts, is_now.own_hosts)
+  claim forecast.is_harmless(was, move) == forecast.is_harmless(is_now, :no_move)
 
-  ties.same_once_moved(was, is_now, ids, at)
+  ties.same_once_moved(was, is_now, move)
   (old_list, new_list) = (was.bundles.entry_list(), is_now.bundles.entry_list())
 
   flat_map_same(
     old_list,
-    it => schedule.versions_of(it.key, it.value, ids, at),
+    it => schedule.versions_of(it.key, it.value, move),
     new_list,
-    it => schedule.versions_of(it.key, it.value, [], none),
+    it => schedule.versions_of(it.key, it.value, :no_move),
   )
 }
 

@@ -30,7 +30,7 @@ pub spec fn State.is_sound(self, now: Moment) -> Bool {
   opaque
   every seen: Schedule {
     if @has_just(seen.bundles) and identical(seen.own_hosts, @own_hosts) and seen.now == now {
-      forecast.is_harmless(seen, [], none)
+      forecast.is_harmless(seen, :no_move)
     }
   }
 }
@@ -38,16 +38,16 @@ pub spec fn State.is_sound(self, now: Moment) -> Bool {
 // The store's rule and the mutations gather the bundles by different code, to the same effect.
 pub proof fn any_reading_will_do(state: State, seen: Schedule) {
   require state.has_just(seen.bundles), identical(seen.own_hosts, state.own_hosts)
-  claim state.is_sound(seen.now) == forecast.is_harmless(seen, [], none)
+  claim state.is_sound(seen.now) == forecast.is_harmless(seen, :no_move)
 
   prove every other: Schedule {
     if state.has_just(other.bundles)
         and identical(other.own_hosts, seen.own_hosts)
         and other.now == seen.now {
-      forecast.is_harmless(other, [], none) == forecast.is_harmless(seen, [], none)
+      forecast.is_harmless(other, :no_move) == forecast.is_harmless(seen, :no_move)
     }
   } by {
-    ties.same_once_moved(seen, other, [], none)
+    ties.same_once_moved(seen, other, :no_move)
   }
 }
 
@@ -55,18 +55,18 @@ pub proof fn any_reading_will_do(state: State, seen: Schedule) {
 pub spec fn State.versions(self) -> List<Version> { versions_in(@bundles.entries()) }
 
 pub spec fn versions_in(rows: [(Text, Private<Bundle>)]) -> List<Version> {
-  rows.flat_map(((id, row)) => versions_of(id, inside(row), [], none))
+  rows.flat_map(((id, row)) => versions_of(id, inside(row), :no_move))
 }
 
 pub proof fn same_versions(state: State, seen: Schedule) {
   require state.has_just(seen.bundles)
-  claim identical(seen.planned([], none), state.versions())
+  claim identical(seen.planned(:no_move), state.versions())
 
   flat_map_same(
     seen.bundles.entry_list(),
-    it => versions_of(it.key, it.value, [], none),
+    it => versions_of(it.key, it.value, :no_move),
     state.bundles.entries(),
-    ((id, row)) => versions_of(id, inside(row), [], none),
+    ((id, row)) => versions_of(id, inside(row), :no_move),
   )
 }
 

@@ -29,7 +29,7 @@ fn sale_then_hours() -> Schedule {
 }
 
 fn trails_without_sale(schedule: Schedule) -> List<Trail> {
-  plan = Plan(schedule, ["Sale"], ["Sale"], none)
+  plan = Plan(schedule, :cancel(["Sale"]))
   change = plan.applied_to(schedule).change("Hours", "/")
   expect change.page?.content.body == "Welcome\nOpen 8"
     and change.builds_on.size == change.trails.size

@@ -68,7 +68,7 @@ fn unscheduled(db: State, schedule: Schedule) -> List<Unscheduled> {
   var found = List<Unscheduled>()
   for id, saved in schedule.bundles {
     if saved.release_time() is not none { continue }
-    problems = Forecast(schedule, [id], saved.expected_at(schedule.now)).problems
+    problems = Forecast(schedule, :go_live([id], saved.expected_at(schedule.now))).problems
     found.push(Unscheduled {
       summary: Summary(db, schedule.now, id, saved),
       broken_links: problems.size,

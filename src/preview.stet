@@ -62,7 +62,7 @@ export query get(
 
 // Each draft goes in at the time that it aims for, or at `moment` if that's sooner.
 fn with_drafts(schedule: Schedule, drafts: [Text], moment: Moment) -> List<Version> {
-  claim if drafts.is_empty() { identical(result, schedule.planned([], none)) }
+  claim if drafts.is_empty() { identical(result, schedule.planned(:no_move)) }
 
   var versions = schedule.versions()
   for id, saved in schedule.bundles {

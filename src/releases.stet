@@ -4,16 +4,35 @@
 import calls { Seen }
 import server/backend { Now, Tx, User }
 import ./access
-import ./bundle { Happening, Revision }
+import ./bundle { Happening, Revision, Stage }
 import ./carrying { Plan }
 import ./forecast
 import ./forecast { Forecast }
+import ./move { Move }
 import ./roles { Role }
 import ./schedule { is_moved }
 import ./state
 import ./state { State }
 
 pub type Timing = now | at(Moment) | canceled
+
+// The dialog takes a time that has passed for now, though setting it is then refused.
+pub fn Timing.move_of(self, ids: [Text], now: Moment) -> Move {
+  match self {
+    :now => :go_live(ids, now)
+    :at(moment) => :go_live(ids, max(moment, now))
+    :canceled => :cancel(ids)
+  }
+}
+
+// The release time that a publisher asks for, in the terms that claims use.
+pub spec fn Timing.asked_for(self, now: Moment) -> Moment? {
+  match self {
+    :now => now
+    :at(moment) => moment
+    :canceled => none
+  }
+}
 
 // Says what would go wrong if these bundles were given this timing, and changes nothing.
 export query foresee(
@@ -24,15 +43,9 @@ export query foresee(
   timing: Timing,
   is_carrying: Bool = false,
 ) -> Forecast {
-  at: Moment? = match timing {
-    :now => now
-    :at(moment) => max(moment, now)
-    :canceled => none
-  }
-
-  whole = access.schedule(db, user, now)
-  if not is_carrying { return Forecast(whole, ids, at) }
-  forecast.with_carry(whole, plan_for(db, user, now, ids, at, is_carrying), ids, ids, at)
+  (whole, move) = (access.schedule(db, user, now), timing.move_of(ids, now))
+  if not is_carrying { return Forecast(whole, move) }
+  forecast.with_carry(whole, plan_for(db, user, now, move, is_carrying), move)
 }
 
 // Schedules them, or moves those that already have a time.
@@ -46,7 +59,7 @@ export mutation schedule(
   // allow(unchecked-edit): With carrying off, there's no page to have seen.
   carry: Seen<Text?> = Seen.of(none),
 ) {
-  set_times(edit db, user, tx, seen, others, at, carry, :scheduled(at))
+  set_times(edit db, user, tx, seen, others, :at(at), carry)
 }
 
 export mutation release_now(
@@ -58,7 +71,7 @@ export mutation release_now(
   // allow(unchecked-edit): With carrying off, there's no page to have seen.
   carry: Seen<Text?> = Seen.of(none),
 ) {
-  set_times(edit db, user, tx, seen, others, tx.now, carry, :released)
+  set_times(edit db, user, tx, seen, others, :now, carry)
 }
 
 // Makes them drafts again.
@@ -71,14 +84,14 @@ export mutation cancel(
   // allow(unchecked-edit): With carrying off, there's no page to have seen.
   carry: Seen<Text?> = Seen.of(none),
 ) {
-  set_times(edit db, user, tx, seen, others, none, carry, :canceled)
+  set_times(edit db, user, tx, seen, others, :canceled, carry)
 }
 
 // Says what `carry_forward` would do.
 export query foresee_carry(user: User, db: State, now: Now, id: Text) -> Forecast {
   _ = access.bundle(db, user, now, id, :carry)
-  whole = access.schedule(db, user, now)
-  forecast.with_carry(whole, Plan(whole, [id], [], none), [id], [], none)
+  (whole, move) = (access.schedule(db, user, now), Move.carry_from(id))
+  forecast.with_carry(whole, Plan(whole, move), move)
 }
 
 // Carries a scheduled or live bundle's changes forward, without moving it.
@@ -90,51 +103,44 @@ export mutation carry_forward(
   shown: Seen<Text?>,
 ) {
   _ = access.bundle(db, user, tx.now, id, :carry)
-  plan = Plan(access.schedule(db, user, tx.now), [id], [], none)
+  plan = Plan(access.schedule(db, user, tx.now), :carry_from(id))
   save_carried(edit db, user, tx, plan, shown)
   check_schedule(db, user, tx.now)
 }
 
 // All that a move needs, apart from leaving the schedule sound.
-pub spec fn may_move_all(db: State, user: User, now: Moment, all: [Revision], at: Moment?) -> Bool {
+pub spec fn may_move_all(
+  db: State,
+  user: User,
+  now: Moment,
+  all: [Revision],
+  timing: Timing,
+) -> Bool {
   every i in 0..all.size {
-    may_move(db, user, now, all[i], at) and every j in 0..i { all[j].id != all[i].id }
+    may_move(db, user, now, all[i], timing) and every j in 0..i { all[j].id != all[i].id }
   }
 }
 
-spec fn may_move(db: State, user: User, now: Moment, seen: Revision, at: Moment?) -> Bool {
+spec fn may_move(db: State, user: User, now: Moment, seen: Revision, timing: Timing) -> Bool {
   saved = db.bundle(seen.id) else return false
   user.role >= Role.publisher.rank()
     and seen.number == saved.history.size
     and not saved.is_released(now)
-    and match at {
+    and match timing.asked_for(now) {
       some(moment) => moment >= now and not saved.changes.is_empty()
       none => saved.stage is :scheduled(_)
     }
 }
 
-// Just these bundles have the new time, and no page has changed but those in `plan`.
-spec fn has_moved(db: State, before: State, all: [Revision], at: Moment?, plan: Plan) -> Bool {
+// Just the move's bundles have a new time, and no page has changed but those in `plan`.
+spec fn has_moved(db: State, before: State, move: Move, plan: Plan) -> Bool {
   every id: Text {
-    is_moved(
-      id,
-      db.bundle(id),
-      plan.applied_to_bundle(id, before.bundle(id)),
-      all.map(it => it.id),
-      at,
-    )
+    is_moved(id, db.bundle(id), plan.applied_to_bundle(id, before.bundle(id)), move)
   }
 }
 
 // What a move would carry, which is nothing with the switch off.
-pub fn plan_for(
-  db: State,
-  user: User,
-  now: Moment,
-  ids: [Text],
-  at: Moment?,
-  is_carrying: Bool,
-) -> Plan {
+pub fn plan_for(db: State, user: User, now: Moment, move: Move, is_carrying: Bool) -> Plan {
   claim if not is_carrying { result.carried.is_empty() }
   claim every id: Text {
     if result.carried.get(id) is some(carried) {
@@ -142,7 +148,7 @@ pub fn plan_for(
     }
   }
 
-  if is_carrying { Plan(access.schedule(db, user, now), ids, ids, at) } else { Plan {} }
+  if is_carrying { Plan(access.schedule(db, user, now), move) } else { Plan {} }
 }
 
 fn set_times(
@@ -151,21 +157,24 @@ fn set_times(
   tx: Tx,
   seen: Seen<Revision>,
   others: [Revision],
-  at: Moment?,
+  timing: Timing,
   carry: Seen<Text?>,
-  happening: Happening,
 ) {
   spec all = [seen.value] + others
-  spec planned = plan_for(old db, user, tx.now, all.map(it => it.id), at, carry.value is not none)
+  spec asked = timing.move_of(all.map(it => it.id), tx.now)
+  spec planned = plan_for(old db, user, tx.now, asked, carry.value is not none)
   spec is_as_shown = carry.value is none or carry.value == planned.stamp()
-  claim if succeeds { (at else tx.now) >= tx.now and is_as_shown }
-  claim if succeeds or (may_move_all(old db, user, tx.now, all, at) and is_as_shown) {
-    has_moved(db, old db, all, at, planned) and succeeds == db.is_sound(tx.now)
+  claim if succeeds {
+    (timing.asked_for(tx.now) else tx.now) >= tx.now and is_as_shown
   }
 
-  ids = ([seen.value] + others).map(it => it.id)
-  plan = plan_for(db, user, tx.now, ids, at, carry.value is not none)
-  move_each(edit db, user, tx, seen, others, at, happening)
+  claim if succeeds or (may_move_all(old db, user, tx.now, all, timing) and is_as_shown) {
+    has_moved(db, old db, asked, planned) and succeeds == db.is_sound(tx.now)
+  }
+
+  move = timing.move_of(([seen.value] + others).map(it => it.id), tx.now)
+  plan = plan_for(db, user, tx.now, move, carry.value is not none)
+  move_each(edit db, user, tx, seen, others, timing)
   if carry.value is not none { save_carried(edit db, user, tx, plan, carry) }
   check_schedule(db, user, tx.now)
 }
@@ -215,17 +224,17 @@ fn move_each(
   tx: Tx,
   seen: Seen<Revision>,
   others: [Revision],
-  at: Moment?,
-  happening: Happening,
+  timing: Timing,
 ) {
   spec all = [seen.value] + others
   claim if succeeds {
-    has_moved(db, old db, all, at, Plan {}) and (at else tx.now) >= tx.now
+    has_moved(db, old db, timing.move_of(all.map(it => it.id), tx.now), Plan {})
+      and (timing.asked_for(tx.now) else tx.now) >= tx.now
   }
 
-  claim if may_move_all(old db, user, tx.now, all, at) { succeeds }
+  claim if may_move_all(old db, user, tx.now, all, timing) { succeeds }
 
-  set_time(edit db, user, tx, seen, at, happening)
+  set_time(edit db, user, tx, seen, timing)
   for done, other in others {
     invariant every id: Text {
       identical(db.bundle(id), (old db).bundle(id)) or any i in 0..=done { all[i].id == id }
@@ -235,7 +244,7 @@ fn move_each(
       db.bundle(all[i].id) is some(moved)
         and (old db).bundle(all[i].id) is some(was)
         and moved.history.size > was.history.size
-        and moved.release_time() == at
+        and moved.release_time() == timing.asked_for(tx.now)
     }
 
     invariant every id: Text {
@@ -244,25 +253,18 @@ fn move_each(
       }
     }
 
-    set_time(edit db, user, tx, Seen.of(other), at, happening)
+    set_time(edit db, user, tx, Seen.of(other), timing)
   }
 }
 
-fn set_time(
-  edit db: State,
-  user: User,
-  tx: Tx,
-  seen: Seen<Revision>,
-  at: Moment?,
-  happening: Happening,
-) {
-  claim succeeds == may_move(old db, user, tx.now, seen.value, at)
+fn set_time(edit db: State, user: User, tx: Tx, seen: Seen<Revision>, timing: Timing) {
+  claim succeeds == may_move(old db, user, tx.now, seen.value, timing)
   claim if succeeds {
     db.bundle(seen.value.id) is some(moved)
       and (old db).bundle(seen.value.id) is some(was)
       and identical(moved.changes, was.changes)
       and moved.history.size > was.history.size
-      and moved.release_time() == at
+      and moved.release_time() == timing.asked_for(tx.now)
   }
 
   claim every other: Text {
@@ -275,19 +277,25 @@ fn set_time(
     saved.revision(id),
     "“{saved.details.name}” has changed since you saw it. Look it over, and try again.",
   )
-  if at is some(moment) and moment < tx.now {
+  if timing is :at(moment) and moment < tx.now {
     fail calls.invalid("That time has passed. Choose a later one, or release it now.")
   }
 
-  if at is none and saved.release_time() is none {
+  if timing is :canceled and saved.release_time() is none {
     fail calls.invalid("“{saved.details.name}” isn't scheduled.")
   }
 
-  if at is not none and saved.changes.is_empty() {
+  if timing is not :canceled and saved.changes.is_empty() {
     fail calls.invalid("“{saved.details.name}” has no changes in it yet.")
   }
 
-  saved.stage = if at is some(moment) { :scheduled(moment) } else { :draft }
+  (stage, happening): (Stage, Happening) = match timing {
+    :now => (:scheduled(tx.now), :released)
+    :at(moment) => (:scheduled(moment), :scheduled(moment))
+    :canceled => (:draft, :canceled)
+  }
+
+  saved.stage = stage
   saved.record(happening, user.id, tx.now)
   db.save(id, saved)
 }
@@ -299,6 +307,6 @@ pub fn check_schedule(db: State, user: User, now: Moment) {
 
   whole = access.schedule(db, user, now)
   proof state.any_reading_will_do(db, whole)
-  outlook = Forecast(whole, [], none)
+  outlook = Forecast(whole, :no_move)
   if outlook.objection() is some(reason) { fail calls.invalid(reason) }
 }

@@ -55,8 +55,12 @@ export query of(user: User, db: State, now: Now, id: Text) -> Review {
     expected_at: if at == now { none } else { at },
     allowed: Action.all.filter(action => access.refusal(user, now, saved, action) is none),
     differences: differences.sorted_by(it => it.address[..]),
-    forecast: if saved.release_time() is none { Forecast(schedule, [id], at) } else { none },
-    overwrites: overwrites.involving(schedule, schedule.versions_if([id], at), [id])
+    forecast: if saved.release_time() is none {
+      Forecast(schedule, :go_live([id], at))
+    } else {
+      none
+    },
+    overwrites: overwrites.involving(schedule, schedule.versions_if(:go_live([id], at)), [id])
       .filter(it => it.later.id == id),
     idle: idle.among(schedule, schedule.versions(), schedule.addresses([id]))
       .filter(it => it.bundle.id == id),

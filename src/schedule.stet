@@ -2,6 +2,7 @@
 import ../share/sources
 import ../share/sources { Source }
 import ./bundle { Bundle, Change }
+import ./move { Move, time_if }
 import ./page { Content }
 import ./timeline
 import ./timeline { Site, Version }
@@ -56,60 +57,50 @@ pub fn Schedule.going_live(self, at: Moment) -> Map<Text, Bundle> {
   @bundles.filter((_, saved) => saved.release_time() == at)
 }
 
-pub fn Schedule.versions(self) -> List<Version> { @versions_if([], none) }
+pub fn Schedule.versions(self) -> List<Version> { @versions_if(:no_move) }
 
-// The versions if the bundles in `ids` all went live at `at`, or were canceled if that's none.
-pub fn Schedule.versions_if(self, ids: [Text], at: Moment?) -> List<Version> {
-  claim identical(result, @planned(ids, at))
+// The versions if that move were made.
+pub fn Schedule.versions_if(self, move: Move) -> List<Version> {
+  claim identical(result, @planned(move))
 
   var versions = List<Version>()
   for id, saved in @bundles {
-    if not ids.has(id) {
-      versions.append(saved.versions(id))
-    } else if at is some(moment) {
-      versions.append(saved.versions_if(id, moment))
-    }
+    if move.time_of(id, saved) is some(at) { versions.append(saved.versions_if(id, at)) }
   }
 
   versions
 }
 
 // The schedule if that move were made.
-pub fn Schedule.moved(self, ids: [Text], at: Moment?) -> Schedule {
+pub fn Schedule.moved(self, move: Move) -> Schedule {
   var after = copy self
-  for id in ids {
+  for id in move.moved_ids() {
     edit saved = after.bundles.get(id) else continue
-    saved.stage = if at is some(moment) { :scheduled(moment) } else { :draft }
+    saved.stage = if move is :go_live(_, at) { :scheduled(at) } else { :draft }
   }
 
   after
 }
 
 // What claims say in place of `versions_if`.
-pub spec fn Schedule.planned(self, ids: [Text], at: Moment?) -> List<Version> {
-  @bundles.entry_list().flat_map(it => versions_of(it.key, it.value, ids, at))
+pub spec fn Schedule.planned(self, move: Move) -> List<Version> {
+  @bundles.entry_list().flat_map(it => versions_of(it.key, it.value, move))
 }
 
-pub spec fn versions_of(id: Text, saved: Bundle, ids: [Text], at: Moment?) -> List<Version> {
-  if time_if(id, saved, ids, at) is some(time) { saved.changes_at(id, time) } else { [] }
+pub spec fn versions_of(id: Text, saved: Bundle, move: Move) -> List<Version> {
+  if time_if(id, saved, move) is some(time) { saved.changes_at(id, time) } else { [] }
 }
 
-pub spec fn time_if(id: Text, saved: Bundle, ids: [Text], at: Moment?) -> Moment? {
-  if ids.has(id) { at } else if saved.stage is :scheduled(time) { time } else { none }
+// Whether this has the same bundles and pages as `before`, once that move has been made.
+pub spec fn Schedule.is_moved(self, before: Schedule, move: Move) -> Bool {
+  every id: Text { is_moved(id, @bundles.get(id), before.bundles.get(id), move) }
 }
 
-// Whether this has the same bundles and pages as `before`, with those in `ids` moved to `at`.
-pub spec fn Schedule.is_moved(self, before: Schedule, ids: [Text], at: Moment?) -> Bool {
-  every id: Text {
-    is_moved(id, @bundles.get(id), before.bundles.get(id), ids, at)
-  }
-}
-
-pub spec fn is_moved(id: Text, after: Bundle?, before: Bundle?, ids: [Text], at: Moment?) -> Bool {
+pub spec fn is_moved(id: Text, after: Bundle?, before: Bundle?, move: Move) -> Bool {
   was = before else return after is none
   after is some(saved)
     and identical(saved.changes, was.changes)
-    and saved.release_time() == time_if(id, was, ids, at)
+    and saved.release_time() == time_if(id, was, move)
 }
 
 // What visitors have at `address` now.
@@ -121,5 +112,5 @@ pub fn Schedule.live_content(self, address: Text) -> Content? {
 // has the other bundles that go live at that very moment, since this one may link to their pages.
 // So it isn't always what a change would replace, which `timeline.last_before` finds.
 pub fn Schedule.site_at_without(self, id: Text, at: Moment) -> Site {
-  timeline.site_at(@versions_if([id], none), at)
+  timeline.site_at(@versions_if(:cancel([id])), at)
 }

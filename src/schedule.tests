@@ -13,7 +13,7 @@ type Hour = Int where 1 <= it <= 4
 
 // Each bundle changes one page, and either links that to a page or removes it.
 data Launch { page: Pick, link: Pick? }
-type Move = schedule(Pick, Hour) | cancel(Pick) | pass_an_hour
+type Step = schedule(Pick, Hour) | cancel(Pick) | pass_an_hour
 
 // Pages 0 and 1 are live to begin with. Page 2 isn't, so it can't be removed, and links to itself.
 fn Launch.target(self) -> Int? {
@@ -74,7 +74,7 @@ fn prepare(pat: TestClient, title: Str, launch: Launch) -> Text {
 
 test "the server refuses and shows just what the model does" (
   drawn: (Launch, Launch, Launch),
-  moves: List<Move>,
+  steps: List<Step>,
 ) with scenarios {
   set_time_limit(5m)
   play(() => {
@@ -83,8 +83,8 @@ test "the server refuses and shows just what the model does" (
     var model = Model { launches: [drawn.0, drawn.1, drawn.2] }, ids = List<Text>()
     for i, launch in model.launches { ids.push(prepare(pat, "Launch {i}", launch)) }
 
-    for move in moves {
-      match move {
+    for step in steps {
+      match step {
         :schedule(i, hour) => {
           expect (team.schedule(pat, ids[i], start + 1h * hour) fails _) != model.set_time(i, hour)
         }

@@ -168,7 +168,7 @@ fn judge(state: State, now: Moment) -> Verdict {
     links_work: link_check.broken_from(timeline.read_from(versions, state.own_hosts, now), now)
       .is_empty(),
     has_no_clash: clashes.find_from(versions, now).is_empty(),
-    ties_hold: ties.broken_if(whole, [], none).is_empty(),
+    ties_hold: ties.broken_if(whole, :no_move).is_empty(),
   }
 }
 

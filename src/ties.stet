@@ -3,7 +3,8 @@
 import ../share/sources
 import ../share/sources { Source }
 import ./bundle { Bundle, Hold, Trails }
-import ./schedule { Named, Schedule, time_if }
+import ./move { Move, time_if }
+import ./schedule { Named, Schedule }
 
 // What has become of the change that a page builds on.
 pub type Standing = scheduled(at: Moment) | unscheduled | discarded | deleted
@@ -25,58 +26,56 @@ spec fn comes_before(
   schedule: Schedule,
   source: Source,
   address: Text,
-  ids: [Text],
-  at: Moment?,
+  move: Move,
   time: Moment,
 ) -> Bool {
   holder(schedule, source, address) is some(earlier)
-    and time_if(source.bundle_id, earlier, ids, at) is some(sooner)
+    and time_if(source.bundle_id, earlier, move) is some(sooner)
     and sooner < time
 }
 
 // If this bundle has a time, all that it builds on has an earlier one.
-spec fn is_in_order(schedule: Schedule, id: Text, saved: Bundle, ids: [Text], at: Moment?) -> Bool {
-  time = time_if(id, saved, ids, at) else return true
+spec fn is_in_order(schedule: Schedule, id: Text, saved: Bundle, move: Move) -> Bool {
+  time = time_if(id, saved, move) else return true
   every address, change in saved.changes {
-    every source in change.builds_on { comes_before(schedule, source, address, ids, at, time) }
+    every source in change.builds_on { comes_before(schedule, source, address, move, time) }
   }
 }
 
-pub spec fn all_hold(schedule: Schedule, ids: [Text], at: Moment?) -> Bool {
-  every id, saved in schedule.bundles { is_in_order(schedule, id, saved, ids, at) }
+pub spec fn all_hold(schedule: Schedule, move: Move) -> Bool {
+  every id, saved in schedule.bundles { is_in_order(schedule, id, saved, move) }
 }
 
 // Supposing a move comes to the same as making it.
-pub proof fn same_once_moved(before: Schedule, after: Schedule, ids: [Text], at: Moment?) {
-  require after.is_moved(before, ids, at)
-  claim all_hold(before, ids, at) == all_hold(after, [], none)
+pub proof fn same_once_moved(before: Schedule, after: Schedule, move: Move) {
+  require after.is_moved(before, move)
+  claim all_hold(before, move) == all_hold(after, :no_move)
 }
 
-// Finds the ties that would be broken if the bundles in `ids` all went live at `at`, or were
-// canceled if that's none.
-pub fn broken_if(schedule: Schedule, ids: [Text], at: Moment?) -> List<Tie> {
-  claim result.is_empty() == all_hold(schedule, ids, at)
+// Finds the ties that would be broken if that move were made.
+pub fn broken_if(schedule: Schedule, move: Move) -> List<Tie> {
+  claim result.is_empty() == all_hold(schedule, move)
 
   var broken = List<Tie>()
-  for id, saved in schedule.bundles { broken.append(broken_in(schedule, id, saved, ids, at)) }
+  for id, saved in schedule.bundles { broken.append(broken_in(schedule, id, saved, move)) }
 
   broken
 }
 
-fn broken_in(schedule: Schedule, id: Text, saved: Bundle, ids: [Text], at: Moment?) -> List<Tie> {
-  claim result.is_empty() == is_in_order(schedule, id, saved, ids, at)
+fn broken_in(schedule: Schedule, id: Text, saved: Bundle, move: Move) -> List<Tie> {
+  claim result.is_empty() == is_in_order(schedule, id, saved, move)
 
-  time = (if ids.has(id) { at } else { saved.release_time() }) else return []
+  time = move.time_of(id, saved) else return []
   later = Named { id, name: saved.details.name }
   var broken = List<Tie>()
   for address, change in saved.changes {
     invariant broken.is_empty() == every key, other in saved.changes {
       _rest.has(key)
-        or every source in other.builds_on { comes_before(schedule, source, key, ids, at, time) }
+        or every source in other.builds_on { comes_before(schedule, source, key, move, time) }
     }
 
     ties = sources.once_each(change.builds_on)
-      .map(source => tie_if(schedule, later, address, source, change.trails, ids, at))
+      .map(source => tie_if(schedule, later, address, source, change.trails, move))
     broken.append(ties.filter(tie => not (tie.standing is :scheduled(sooner) and sooner < time)))
   }
 
@@ -85,7 +84,7 @@ fn broken_in(schedule: Schedule, id: Text, saved: Bundle, ids: [Text], at: Momen
 
 // If no tie is broken, there's no moment at which a page is live and what it copied from isn't.
 pub proof fn no_words_get_out(schedule: Schedule, moment: Moment) {
-  require broken_if(schedule, [], none).is_empty()
+  require broken_if(schedule, :no_move).is_empty()
   claim every _, saved in schedule.bundles {
     every address, change in saved.changes {
       every source in change.builds_on {
@@ -106,7 +105,7 @@ pub fn of_page(
   trails: Trails,
 ) -> List<Tie> {
   ties = sources.once_each(builds_on)
-    .map(source => tie_if(schedule, schedule.named(id), address, source, trails, [], none))
+    .map(source => tie_if(schedule, schedule.named(id), address, source, trails, :no_move))
   ties.filter(tie => not (tie.standing is :scheduled(at) and at <= schedule.now))
 }
 
@@ -129,8 +128,7 @@ fn tie_if(
   address: Text,
   source: Source,
   trails: Trails,
-  ids: [Text],
-  at: Moment?,
+  move: Move,
 ) -> Tie {
   hold: Hold? = if trails.get(source.key()) is some(:lost(reason)) { reason } else { none }
   id = source.bundle_id
@@ -142,11 +140,10 @@ fn tie_if(
     hold,
   }
 
-  time = if ids.has(id) { at } else { saved.release_time() }
   number = saved.changes.get(source.address_for(address))?.number
   standing: Standing = if number != source.change_number {
     :discarded
-  } else if time is some(moment) {
+  } else if move.time_of(id, saved) is some(moment) {
     :scheduled(moment)
   } else {
     :unscheduled
