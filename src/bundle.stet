@@ -82,17 +82,15 @@ pub data Bundle {
   history: List<Event> = [],
 }
 
-// `on_site` is what the site has there without this bundle. A change keeps the base that it began
-// with, and all that it builds on, however often it's edited. But if `page` was made from an
-// earlier base than the one that it has, `began_from` takes that one's place.
+// `base` is the page's starting version. A change keeps its number and all that it builds on,
+// however often it's edited.
 pub fn Bundle.set_page(
   edit self,
   address: Text,
   page: Page?,
-  on_site: Frozen<Page>?,
+  base: Content?,
   builds_on: [Source],
   trails: Trails = Map(),
-  began_from: Content? = none,
 ) {
   claim identical(self, Bundle { ..old self, changes: @changes })
   claim every other: Text {
@@ -103,16 +101,15 @@ pub fn Bundle.set_page(
   claim @changes.get(address) is some(made)
     and made.page?.value == page
     and made.number == ((old @changes).get(address)?.number else @history.size)
-    and (began_from is none or made.base is none or made.base?.value == began_from)
+    and made.base?.value == base
     and made.adds_ties((old self).builds_on(address), builds_on)
     and made.builds_on.size <= (old self).builds_on(address).size + builds_on.size
 
-  base = on_site.map(found => Frozen.of(found.content))
-  edit change = @changes.get_or_insert(address, Change { page: none, base, number: @history.size })
+  edit change = @changes.get_or_insert(address, Change { page: none, number: @history.size })
   change.page = page.map(it => Frozen.of(it))
+  change.base = base.map(it => Frozen.of(it))
   change.builds_on += sources.besides(builds_on, change.builds_on)
   change.trails = trails
-  if began_from is some(start) and change.base is not none { change.base = Frozen.of(start) }
 }
 
 pub spec fn Bundle.builds_on(self, address: Text) -> List<Source> {

@@ -8,6 +8,7 @@ import ../share/sources { Source }
 import ./access
 import ./bundle { Bundle, BundleName, Happening, Revision, Stage, Trails }
 import ./editor
+import ./origin { Origin }
 import ./page { Content, Page, Title }
 import ./releases
 import ./schedule { Schedule }
@@ -75,7 +76,7 @@ export mutation add_page(
   }
 
   from = copy_from else {
-    saved.set_page(address, Page(Content { title }), on_site: none, builds_on: [])
+    saved.set_page(address, Page(Content { title }), base: none, builds_on: [])
     return save_changes(edit db, user, tx, id, saved, :wrote(address))
   }
 
@@ -95,7 +96,7 @@ export mutation add_page(
   saved.set_page(
     address,
     Page(Content { title, body }, db.own_hosts),
-    on_site: none,
+    base: none,
     builds_on: sources.for_copy(lenders, from, address),
     trails: trails.of_copy(lenders, original.trails, from, address),
   )
@@ -103,10 +104,7 @@ export mutation add_page(
   save_changes(edit db, user, tx, id, saved, :copied(from, address))
 }
 
-// The first save of one of the site's pages is what puts that edit in the bundle. The schedule may
-// have changed while the writer typed, so `copied` is what the editor has given them in that time,
-// and `start_has_changed` says whether the page's starting version changed. If they kept
-// typing that was made from an earlier one, `began_from` is that, and the page starts from it.
+// The first save of one of the site's pages is what puts that edit in the bundle.
 export mutation save_page(
   user: User,
   edit db: State,
@@ -114,9 +112,7 @@ export mutation save_page(
   id: Text,
   address: Address,
   content: Edit<Content>,
-  copied: List<Source> = [],
-  start_has_changed: Bool = false,
-  began_from: Content? = none,
+  origin: Origin = Origin {},
 ) -> Content {
   // A save is only skipped if those words were there already.
   claim if succeeds and identical(db.bundle(id), (old db).bundle(id)) {
@@ -132,14 +128,14 @@ export mutation save_page(
       and any start: Original {
         (content.over(start.page.content) succeeds)
           and is_traced(old db, id, address, tx.now, start.page.content, start.builds_on)
-          and change.adds_ties(was.builds_on(address), start.builds_on + copied)
+          and change.adds_ties(was.builds_on(address), start.builds_on + origin.sources)
       }
   }
 
   // Typing is never taken to start from a later version than the editor says it does.
   claim if succeeds
       and not identical(db.bundle(id), (old db).bundle(id))
-      and began_from is some(start) {
+      and origin.earlier_start is some(start) {
     db.bundle(id)?.changes.get(address) is some(change)
       and (change.base is none or change.base?.value == start)
   }
@@ -150,30 +146,19 @@ export mutation save_page(
   typed = content.over(current.page.content)
   if typed == current.page.content { return typed }
 
-  unchecked = copied.filter(source => not current.builds_on.has(source))
+  unchecked = origin.sources.filter(source => not current.builds_on.has(source))
   if not unchecked.is_empty() and not could_be_real(current.builds_on + unchecked) {
     fail calls.invalid("This page can't build on all that. Discard its change, and edit it again.")
   }
 
-  // Words from a version that the page doesn't start from look just like the writer's own.
-  var known = copy current.trails
-  for source in if start_has_changed {
-    copied
-  } else {
-    sources.besides(copied, current.builds_on)
-  } {
-    known[source.key()] = :lost(:typed_meanwhile)
-  }
-
-  builds_on = current.builds_on + copied
   saved.set_page(
     address,
     Page(typed, db.own_hosts),
-    on_site?.page,
-    builds_on,
-    trails: known,
-    began_from: began_from,
+    base: origin.base(current.start),
+    builds_on: current.builds_on + origin.sources,
+    trails: trails.losing(current.trails, origin.untraceable(current.builds_on)),
   )
+
   save_changes(edit db, user, tx, id, saved, :wrote(address))
   typed
 }
@@ -201,7 +186,7 @@ export mutation remove_page(user: User, edit db: State, edit tx: Tx, id: Text, a
 
   on_site = page_without(access.schedule(db, user, tx.now), id, address)
     else fail calls.invalid("There's no page at {address} to remove.")
-  saved.set_page(address, none, on_site.page, builds_on: [])
+  saved.set_page(address, none, on_site.page.content, builds_on: [])
   save_changes(edit db, user, tx, id, saved, :removed(address))
 }
 
@@ -241,8 +226,15 @@ export mutation accept_base(
   db.save(id, saved)
 }
 
-// A page that a writer can start from, and what any copy of it builds on.
-pub data Original { page: Frozen<Page>, builds_on: List<Source> = [], trails: Trails = Map() }
+// A page that a writer can start from, and what any copy of it builds on. `start` is the starting
+// version that an edit of it has, which is the page itself unless the bundle has changed it
+// already.
+pub data Original {
+  page: Frozen<Page>,
+  start: Content?,
+  builds_on: List<Source> = [],
+  trails: Trails = Map(),
+}
 
 // Whether these are the words that the bundle `id` has scheduled for `address`, and `builds_on`
 // names that very change, and then only what that builds on. It's empty if that has gone live.
@@ -288,7 +280,12 @@ pub spec fn is_traced(
 pub fn page_to_edit(saved: Bundle, address: Text, on_site: Original?) -> Original {
   if saved.changes.get(address) is some(change) {
     page = change.page else fail calls.not_found("This bundle removes {address}.")
-    return Original { page, builds_on: change.builds_on, trails: change.trails }
+    return Original {
+      page,
+      start: change.base?.value,
+      builds_on: change.builds_on,
+      trails: change.trails,
+    }
   }
 
   on_site else fail calls.not_found("There's no page at {address} to edit.")
@@ -315,12 +312,17 @@ pub fn page_without(schedule: Schedule, id: Text, address: Text) -> Original? {
   prove schedule.bundles.get(version.bundle_id) is some(holder)
     and holder.stage == Stage.scheduled(version.at)
     and holder.changes.get(address)?.page == version.page
-  if version.at <= schedule.now { return Original { page } }
+  if version.at <= schedule.now { return Original { page, start: page.content } }
 
   change = schedule.change(version.bundle_id, address)
   live = schedule.live_content(address)
   loans = trails.loans(schedule, version.bundle_id, address, change, live)
-  Original { page, builds_on: loans.map(loan => loan.source), trails: trails.of_loans(loans) }
+  Original {
+    page,
+    start: page.content,
+    builds_on: loans.map(loan => loan.source),
+    trails: trails.of_loans(loans),
+  }
 }
 
 // What was handed to the publisher isn't what's there now, so a ready bundle becomes a draft again.

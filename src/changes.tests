@@ -50,7 +50,7 @@ fn save_made_up(ann: TestClient, id: Str, round: Int, count: Int, id_size: Int, 
 
   was = ann.send(Server.editor.open(id, "/sale")).content
   typed = Edit.of(was, Content { ..was, body: "Round {round}" })
-  _ = ann.send(Server.changes.save_page(id, "/sale", typed, copied: copied))
+  _ = ann.send(Server.changes.save_page(id, "/sale", typed, origin: Origin { sources: copied }))
 }
 
 test "a writer can't give a page thousands of ties" {
@@ -68,8 +68,9 @@ test "a writer can't tie a page to an address that no page could have" {
     id = team.draft(ann, "Sale", "/sale")
     source = Source { bundle_id: id, change_number: 0, name: "Sale", address: "/x".repeat(101) }
     typed = Edit.of(Content { title: "Sale" }, Content { title: "Deals" })
-    expect ann.send(Server.changes.save_page(id, "/sale", typed, copied: [source])) fails e
-      and e.kind is :invalid
+    expect ann.send(Server.changes.save_page(id, "/sale", typed, origin: Origin {
+      sources: [source],
+    })) fails e and e.kind is :invalid
   })
 }
 
@@ -80,7 +81,10 @@ test "a page that builds on fifty bundles with the longest names can still be ed
     save_made_up(ann, id, round: 0, count: 50, id_size: id.size, name_size: 80)
     opened = ann.send(Server.editor.open(id, "/sale"))
     typed = Edit.of(opened.content, Content { title: "Deals" })
-    _ = ann.send(Server.changes.save_page(id, "/sale", typed, copied: opened.builds_on))
+    _ = ann.send(Server.changes.save_page(id, "/sale", typed, origin: Origin {
+      sources: opened.builds_on,
+    }))
+
     expect ann.send(Server.editor.open(id, "/sale")).builds_on.size == 50
   })
 }

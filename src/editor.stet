@@ -33,11 +33,7 @@ export query open(user: User, db: State, now: Now, id: Text, address: Address) -
   OpenPage {
     bundle_name: saved.details.name,
     content: original.page.content,
-    start: if saved.changes.get(address) is some(own) {
-      own.base?.value
-    } else {
-      original.page.content
-    },
+    start: original.start,
     builds_on: original.builds_on,
     ties: ties.of_page(schedule, id, address, original.builds_on, original.trails),
     own_hosts: db.own_hosts,

@@ -15,7 +15,7 @@ fn Schedule.add_old(edit self, name: Text, stage: Stage, from: Str?, body: Body)
     []
   }
 
-  added.set_page("/", Page(Content { title: "Home", body }), start?.page, builds_on)
+  added.set_page("/", Page(Content { title: "Home", body }), start?.page?.content, builds_on)
   added.record(:started, "ann", hour(0))
   @bundles[name] = added
 }
@@ -43,7 +43,7 @@ test "an old tie ends if the page still starts from the other's version" {
 test "an old tie stays if the sale has been edited, or the page checked, or a third builds on it" {
   var schedule = sale_then_hours()
   match each(0..4) {
-    0 => schedule.bundles["Sale"].set_page("/", Page(Content { title: "Sale" }), none, [])
+    0 => schedule.bundles["Sale"].changes["/"].page = Frozen.of(Page(Content { title: "Sale" }))
     1 => schedule.bundles["Hours"].record(:checked("/"), "ann", hour(0))
     2 => schedule.add_old("Phone", :draft, "Hours", "Welcome\nHalf price, call us\nOpen 8")
     else => schedule.add_old("Phone", :scheduled(hour(12)), "Hours", "Half price\nWelcome\nOpen 8")
@@ -62,7 +62,7 @@ test "an old tie also stays if a copy has the sale's line, and no record of whos
   phone.set_page(
     "/copy",
     original.page?.value,
-    on_site: none,
+    base: none,
     builds_on: sources.for_copy(original.builds_on, "/", "/copy"),
     trails: trails.of_copy(original.builds_on, original.trails, "/", "/copy"),
   )

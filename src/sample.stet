@@ -59,7 +59,7 @@ fn Sample.as_bundle(self, id: Text, user: User, schedule: Schedule) -> Bundle {
     added.set_page(
       address,
       content.map(it => Page(it)),
-      on_site: site.get(address)?.page,
+      base: site.get(address)?.page?.content,
       builds_on: [],
     )
   }

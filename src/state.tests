@@ -114,7 +114,7 @@ test "two bundles never change the same page at the same moment" {
 fn building_on(bundle_id: Str, change_number: Int, stage: Stage) -> Bundle {
   var made = changing("/shop", "", stage)
   source = Source { bundle_id, change_number, name: "A bundle" }
-  made.set_page("/shop", Page(Content { title: "More" }), on_site: none, builds_on: [source])
+  made.set_page("/shop", Page(Content { title: "More" }), base: none, builds_on: [source])
   made
 }
 
@@ -131,7 +131,7 @@ test "a page may build on a change to another address, which then has to be ther
   (day, original): (Int, Text) = (each(19, 20, 21), each("/shop", "/jobs"))
   var made = changing("/copy", "", at(day))
   source = Source { bundle_id: "shop", change_number: 0, name: "Shop", address: original }
-  made.set_page("/copy", Page(Content { title: "Copy" }), on_site: none, builds_on: [source])
+  made.set_page("/copy", Page(Content { title: "Copy" }), base: none, builds_on: [source])
   expect saving(:publisher, "new", made)
     == if day == 21 and original == "/shop" {
       none

@@ -64,6 +64,12 @@ pub fn of_copy(lenders: [Source], known: Trails, from: Text, to: Text) -> Trails
   })
 }
 
+// These trails, without those of the sources whose words can't be told from a writer's typing.
+pub fn losing(take known: Trails, untraceable: [Source]) -> Trails {
+  for source in untraceable { known[source.key()] = :lost(:typed_meanwhile) }
+  known
+}
+
 // What a change builds on that hasn't gone live, and the trail of each.
 pub fn waiting(
   schedule: Schedule,

@@ -193,7 +193,8 @@ def check_price_list():
     # Typing that was made from the first list is behind, however late it's saved.
     was = call("editor/open", id=launch, address="/prices")["content"]
     edit = {"was": was, "now": {**was, "body": prices(2)}}
-    timed("changes/save_page", id=launch, address="/prices", content=edit, began_from={**was, "body": prices(0)})
+    origin = {"earlier_start": {**was, "body": prices(0)}}
+    timed("changes/save_page", id=launch, address="/prices", content=edit, origin=origin)
     assert len(call("review/of", id=launch)["overwrites"]) == 1
 
 

@@ -14,9 +14,9 @@ import ../../src/editor { Target }
 import ../../src/page { Content }
 import ../../src/website { Article }
 import ./body_field { BodyField }
+import ./editor_memory { Memory }
 import ./forecast_view { address_advice }
 import ./layout { Field, Studio }
-import ./origin { Origin }
 import ./site_view { ArticleView }
 import ./tie_views { TieNotes }
 
@@ -36,51 +36,12 @@ view EditorScreen(id: Text, page: Address = "/") at "/studio/bundles/{id}/edit" 
     not @targets.any(target => target.address == address and target.needs is none)
   })
 
-  // The form follows the server's page, but a field that has been typed in keeps its words. So
-  // unsaved work builds on all that the form has been given since it last matched that page.
-  var copied = @opened.builds_on
-  live matches_server = @draft.value() == @opened.content
+  var memory = Memory(@opened)
 
-  task remember_sources {
-    restart on @opened.builds_on, @matches_server
+  task remember_origin {
+    restart on @opened, @draft
 
-    if @matches_server { @copied = [] }
-    @copied += sources.besides(@opened.builds_on, @copied)
-  }
-
-  // The server tells a waiting bundle's lines by the starting version, so it has to know if the
-  // form may still have some from an earlier one.
-  var start = @opened.start
-  var start_has_changed = false
-
-  task watch_start {
-    restart on @opened.start, @matches_server
-
-    @start_has_changed = not @matches_server and (@start_has_changed or @start != @opened.start)
-    @start = @opened.start
-  }
-
-  // Typing that began before a fix landed doesn't have that fix, so it's saved with the starting
-  // version that it was made from.
-  var origin = Origin(@opened)
-  live latest = Origin(@opened)
-  live began_from: Content? = if @origin.start == @latest.start { none } else { @origin.start }
-
-  task follow_origin {
-    restart on @latest, @draft
-
-    @origin = @origin.followed(@latest, @draft)
-  }
-
-  // A reload forgets `copied`, but puts typing back if its field starts as it did before. So typing
-  // isn't stored once a waiting bundle's words have come in since the start.
-  var first_content = @opened.content
-  var may_store = true
-
-  task stop_storing {
-    run while @opened.content != @first_content and not @opened.builds_on.is_empty()
-
-    @may_store = false
+    @memory.follow(@opened, @draft)
   }
 
   task guard_unsaved_work {
@@ -96,16 +57,9 @@ view EditorScreen(id: Text, page: Address = "/") at "/studio/bundles/{id}/edit" 
       class="editor"
       edits={edit @draft}
       key={page}
-      data-never-store={if not @may_store { "" }}
+      data-never-store={if not @memory.may_store_typing { "" }}
       on.submit={
-        await Server.changes.save_page(
-          id,
-          page,
-          form,
-          copied: @copied,
-          start_has_changed: @start_has_changed,
-          began_from: @began_from,
-        )
+        await Server.changes.save_page(id, page, form, origin: @memory.origin(@opened))
         router.push("/studio/bundles/{id}")
       }
     >
@@ -121,7 +75,7 @@ view EditorScreen(id: Text, page: Address = "/") at "/studio/bundles/{id}/edit" 
           if index == 0 {
             <div class="stack editor-fields">
               <TieNotes ties={@opened.ties}/>
-              for i, source in sources.besides(@copied, @opened.builds_on) key i {
+              for i, source in sources.besides(@memory.sources, @opened.builds_on) key i {
                 <p class="alert warning">
                   "You started from the version in “{source.name}”, so this page still builds on that bundle."
                 </p>
