@@ -226,6 +226,7 @@ fn move_each(
   others: [Revision],
   timing: Timing,
 ) {
+  proved require others.size < Size.max_items()  // so that a Move can hold all of their ids
   spec all = [seen.value] + others
   claim if succeeds {
     has_moved(db, old db, timing.move_of(all.map(it => it.id), tx.now), Plan {})

@@ -130,6 +130,11 @@ fn tie_if(
   trails: Trails,
   move: Move,
 ) -> Tie {
+  claim every time: Moment {
+    (result.standing is :scheduled(sooner) and sooner < time)
+      == comes_before(schedule, source, address, move, time)
+  }
+
   hold: Hold? = if trails.get(source.key()) is some(:lost(reason)) { reason } else { none }
   id = source.bundle_id
   saved = schedule.bundles.get(id) else return Tie {
